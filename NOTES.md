@@ -1,0 +1,37 @@
+# Notes
+
+## Open questions
+- **How much may an organizer work out from "not available"?** A limit that's enforced can be felt:
+  if four hours are refused and three are taken, that says something. So the search takes only a
+  date, every refusal reads the same, and refused tries are rationed. Is that enough?
+- **May a volunteer go over their own allowance?** We assumed so. They can lower it below what's
+  booked, or confirm that a job ran long. Their bookings stand, and nobody can ask for more.
+- **Who counts as an organizer?** We assumed that the coordinator approves each one, since anyone can
+  make an account. Volunteers list themselves, with no approval.
+- **Do two organizers of one group share their requests?** We assumed not.
+
+## Rules that always hold
+### Who may see and do what
+- **A visitor** can only sign in or join. **A new member** can become a volunteer, apply to organize
+  for a group, or both, and sees nothing about anyone else.
+- **A volunteer** writes their own entries, sets their own allowance and rest days, answers the
+  requests made of them, and confirms the time that they worked. Nobody does those for them.
+- **An approved organizer** reads the directory, makes requests, and sees and cancels their own.
+- **A coordinator** approves organizers, reads the directory and every volunteer's diary, tidies the
+  headings, and asks for cover on a group's behalf. **An admin** is a coordinator who also gives roles.
+
+### Hours
+- All of my entries draw on one monthly allowance, and travel counts toward it.
+- No request takes me over my allowance, even if two arrive at once.
+- I'm never booked for two things at once, counting the travel to and from each.
+- Nobody can ask for me on a rest day.
+- A request holds its hours until I answer it, it's canceled or it expires.
+- Canceling gives back exactly the hours that were held.
+- A request's date, times and travel never change, and one that has ended never comes back.
+- I can't accept a request after it has expired.
+
+### Privacy
+- An organizer never sees my allowance, my hours, or why I'm unavailable.
+- An organizer gets my phone number and email address only once I've accepted their request.
+
+## Other rules
