@@ -1,0 +1,42 @@
+import test_tabs
+import server/scenarios { TestClient }
+import ./account { joined }
+import ./main { play }
+
+pub fn volunteer(name: Str, hours: Allowance = 10) -> TestClient {
+  client = joined(name)
+  client.send(Server.terms.sign_up(Terms { allowance: hours, phone: "555-0100" }))
+  client
+}
+
+test "a member signs up as a volunteer, after a mistake in each field" with scenarios, test_tabs {
+  play(() => {
+    vera = joined("vera")
+    tab = vera.open_tab("/")
+    tab.click("Become a volunteer")
+    tab.type("Hours a month", "900")
+    tab.type("Phone", "ask me")
+    tab.click("Sign me up")
+    expect tab.is_visible("Choose a whole number of hours, from 0 to 200.")
+    expect tab.is_visible("Enter a phone number with at least 7 digits.")
+
+    tab.type("Hours a month", "9")
+    tab.type("Phone", "555-0142")
+    tab.click("Sign me up")
+    expect vera.send(Server.terms.mine()) == Terms { allowance: 9, phone: "555-0142" }
+  })
+}
+
+test "a volunteer changes their allowance, but can't sign up twice" with scenarios, test_tabs {
+  play(() => {
+    vera = volunteer("vera", hours: 10)
+    tab = vera.open_tab("/volunteer")
+    expect tab.value("Hours a month") == "10"
+    tab.type("Hours a month", "6")
+    tab.click("Save")
+
+    expect vera.send(Server.terms.sign_up(Terms { allowance: 1, phone: "555-0100" })) fails e
+      and e.message == "You've already signed up as a volunteer."
+    expect vera.send(Server.terms.mine())?.allowance == 6
+  })
+}
