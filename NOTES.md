@@ -13,7 +13,7 @@
 ## Rules that always hold
 ### Who may see and do what
 - **A visitor** can only sign in or join. **A new member** can become a volunteer, apply to organize
-  for a group, or both, and sees nothing about anyone else.
+  for a group, or both, and sees the directory's headings but nothing about any person.
 - **A volunteer** writes their own entries, sets their own allowance and rest days, answers the
   requests made of them, and confirms the time that they worked. Nobody does those for them.
 - **An approved organizer** reads the directory, makes requests, and sees and cancels their own.
@@ -35,3 +35,6 @@
 - An organizer gets my phone number and email address only once I've accepted their request.
 
 ## Other rules
+- A volunteer has at most 12 entries, each under a different heading. They may make up a heading. One
+  that differs from another only in capitals or spacing is the same heading.
+- Each entry says how long its volunteer travels each way, up to an hour. Organizers can't change it.

@@ -21,6 +21,8 @@ main { overflow-wrap: break-word }
 .brand { font: italic 1.3rem var(--font-heading); white-space: nowrap }
 .account-links { --gap: 0; flex-wrap: nowrap }
 .kicker { color: var(--primary-text); font-size: .75rem; letter-spacing: .16em; text-transform: uppercase }
+.reading { max-width: 56rem }
+.prose { font: 1.08rem / 1.4 var(--font-heading) }
 .hint { display: block; margin-top: .3rem; color: var(--muted-foreground) }
 
 .cover { display: grid; gap: 2rem; max-width: 34rem; margin-inline: auto; padding: 9vh 1rem 2rem }

@@ -3,6 +3,7 @@
 import calls
 import server/backend { User }
 import server/private_rows { Private }
+import ./entry { Entry }
 import ./roles { Role }
 import ./state { State }
 import ./volunteer { Contact, Limits }
@@ -30,4 +31,15 @@ pub fn limits(db: State, user: User, volunteer_id: Str) -> Limits {
 pub fn contact(db: State, user: User, volunteer_id: Str) -> Contact {
   stored = db.contacts.get(volunteer_id) else fail calls.not_found(not_a_volunteer)
   confidential(user, stored) else fail calls.not_found(not_a_volunteer)
+}
+
+// ## Entries
+
+pub fn check_is_volunteer(db: State, user: User) {
+  if not db.volunteers.has(user.id) { fail calls.forbidden(not_a_volunteer) }
+}
+
+pub fn own_entry(db: State, user: User, id: Str) -> Entry {
+  if db.entries.get(id) is some(saved) and saved.volunteer_id == user.id { return saved }
+  fail calls.not_found("That entry has been removed.")
 }

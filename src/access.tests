@@ -1,9 +1,13 @@
+import calls { Edit }
 import server/access_test { Customer }
-import server/scenarios { anonymous }
+import server/scenarios { TestClient, anonymous }
 import server/two_worlds
 import ./account { joined, signed_in }
+import ./entries
+import ./entry { Offer }
 import ./main { play }
 import ./people { invited }
+import ./terms { Terms }
 
 // This fails if a user can see or change what's another's, or use what's only for coordinators. It
 // finds each export by itself.
@@ -12,6 +16,7 @@ test "each route keeps users apart" with scenarios {
   access_test.run(play, set_up_users, [
     :shared("/_calls/account/join"),
     :shared("/_calls/reset/*"),
+    :shared_reply("/_calls/skills/suggestions"),  // The headings, without who is under them.
   ])
 }
 
@@ -43,6 +48,7 @@ fn set_up_users(name: Str) -> Customer {
   expect signed_out.post("/_calls/sign_out", "").status() == 204
   ((clerk, _), (leaver, leaver_id)) =
     (invited("clerk-{name}", :coordinator), invited("left-{name}", :coordinator))
+  volunteer_as(user, name)
   Customer {
     people: [user],
     staff: [copy admin, copy clerk],  // They may see every user's data.
@@ -50,4 +56,11 @@ fn set_up_users(name: Str) -> Customer {
     refused: [(signed_out, "/_calls/account/me"), (clerk, only_for_admins)],
     leavers: [(leaver, admin.new_call(Server.people.set_disabled(leaver_id, true)))],
   }
+}
+
+fn volunteer_as(user: TestClient, name: Str) {
+  given = Terms { allowance: 20, phone: "555-0100 {name}" }
+  user.send(Server.terms.sign_up(given))
+  _ = user.send(Server.terms.update(Edit.of(given, given)))
+  _ = user.send(Server.entries.add(Offer { skill: "First aid", description: "Ask for {name}." }))
 }

@@ -4,6 +4,7 @@ import server/members
 import server/private_rows { Private }
 import server/saved_state
 import server/store
+import ./entry { Entry, EntryIndexes }
 import ./roles { Role }
 import ./rules
 import ./volunteer { Contact, Limits, Volunteer }
@@ -18,6 +19,8 @@ pub type State {
   pub volunteers: store.Table<Text, Volunteer> = store.Table(),
   pub limits: store.Table<Text, Private<Limits>> = store.Table(),
   pub contacts: store.Table<Text, Private<Contact>> = store.Table(),
+
+  pub entries: store.Table<Text, Entry, store.InMemory, EntryIndexes> = store.Table(),
 }
 
 pub State is store.Tables
@@ -44,7 +47,7 @@ pub State is saved_state.Stored {
   // nothing is saved. To add a rule, copy one of these, and test it in state.tests.
   fn rules(before: State, after: State, edit tx: saved_state.Tx) {
     // A new table won't compile until it's listed here. Give it a rule, or write `name: _`.
-    State { names, volunteers: _, limits, contacts } = after
+    State { names, volunteers: _, limits, contacts, entries } = after
 
     only_own_name = names.all_changes(before.names, (id, _, _) => id == tx.user_id)
     tx.guard_rule(
@@ -55,5 +58,11 @@ pub State is saved_state.Stored {
     only_own_terms = limits.all_changes(before.limits, (id, _, _) => rules.is_by(tx, id))
       and contacts.all_changes(before.contacts, (id, _, _) => rules.is_by(tx, id))
     tx.guard_rule("only a volunteer sets their own limits and contact details", only_own_terms)
+
+    only_own_entries = entries.all_old_rows(
+      before.entries,
+      row => rules.is_by(tx, row.volunteer_id),
+    ) and entries.all_new_values(before.entries, row => row.volunteer_id, id => rules.is_by(tx, id))
+    tx.guard_rule("only a volunteer writes their own entries", only_own_entries)
   }
 }

@@ -1,5 +1,6 @@
 // These tests break each rule in `State.rules` on purpose. The mutations never do, so nothing else
 // would notice if a rule were weakened or removed.
+import ./entry { Offer }
 
 // Vera is a volunteer, who gives five hours a month.
 fn starting_state() -> State {
@@ -32,4 +33,10 @@ test "only a volunteer sets their own limits and contact details" {
   expect broken_by("vera", db => db.limits.put("vera", more)) == ""
   expect broken_by(other, db => db.limits.put("vera", more)).contains("own limits")
   expect broken_by(other, db => db.contacts.put("vera", contact)).contains("own limits")
+}
+
+test "only a volunteer writes their own entries" {
+  van = Entry { volunteer_id: "vera", offer: Offer { skill: "Driving", description: "A van" } }
+  expect broken_by("vera", db => db.entries.put("van", van)) == ""
+  expect broken_by(each("omar", "cora"), db => db.entries.put("van", van)).contains("own entries")
 }

@@ -3,6 +3,7 @@
 import calls { CallError }
 import site
 import ./account_screen
+import ./entries_screen
 import ./home_screen
 import ./layout { Cover }
 import ./people_screen

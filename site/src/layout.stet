@@ -59,6 +59,9 @@ pub view Shell(children: view()) in Layout {
 
 view Navigation(me: Me) {
   <nav>
+    if me.is_volunteer {
+      <NavLink to="entries"><Icon name={icons.pen_line}/>"Entries"</NavLink>
+    }
     if me.is_coordinator {
       <NavLink to="people"><Icon name={icons.users}/>"People"</NavLink>
     }
