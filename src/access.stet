@@ -10,6 +10,10 @@ import ./volunteer { Contact, Limits }
 
 pub fn is_coordinator(user: User) -> Bool { user.role >= Role.coordinator.rank() }
 
+pub fn is_organizer(db: State, user: User) -> Bool {
+  db.organizers.get(user.id)?.standing == :approved
+}
+
 // ## A volunteer's private rows
 
 // Opens a row for its owner or a coordinator, and for nobody else.

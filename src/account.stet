@@ -1,6 +1,6 @@
 // Joining, signing in, and a user's own account.
 import calls { Edit }
-import server/backend { Password, Session, User }
+import server/backend { Password, Session, Tx, User }
 import ../share/joining { anyone_may_join }
 import ./access
 import ./account_mail
@@ -11,13 +11,24 @@ pub type UserName = state.UserName
 
 pub fn name_of(db: State, user_id: Str) -> Text { db.names.get(user_id) else "" }
 
+pub fn email_of(tx: Tx, user: User) -> Text {
+  tx.members.get(user.id)?.name else panic("whoever is signed in has an account")
+}
+
 // Who the user is, which decides the screens that they're offered.
-pub data Me { name: UserName, is_volunteer: Bool, is_coordinator: Bool, is_admin: Bool }
+pub data Me {
+  name: UserName,
+  is_volunteer: Bool,
+  is_organizer: Bool,
+  is_coordinator: Bool,
+  is_admin: Bool,
+}
 
 export query me(user: User, db: State) -> Me {
   Me {
     name: db.names.get(user.id) else panic("every account is given a name"),
     is_volunteer: db.volunteers.has(user.id),
+    is_organizer: access.is_organizer(db, user),
     is_coordinator: access.is_coordinator(user),
     is_admin: user.role >= Role.admin.rank(),
   }

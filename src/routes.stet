@@ -4,6 +4,7 @@ import server/http
 import ./account
 import ./account_mail
 import ./entries
+import ./organizers
 import ./people
 import ./reset
 import ./skills
@@ -21,6 +22,7 @@ pub fn config() -> http.Config {
 pub fn add(edit router: backend.Router) {
   account.add_routes(edit router)
   entries.add_routes(edit router)
+  organizers.add_routes(edit router)
   people.add_routes(edit router)
   reset.add_routes(edit router)
   skills.add_routes(edit router)

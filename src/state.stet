@@ -5,6 +5,7 @@ import server/private_rows { Private }
 import server/saved_state
 import server/store
 import ./entry { Entry, EntryIndexes }
+import ./organizer { Organizer }
 import ./roles { Role }
 import ./rules
 import ./volunteer { Contact, Limits, Volunteer }
@@ -19,6 +20,7 @@ pub type State {
   pub volunteers: store.Table<Text, Volunteer> = store.Table(),
   pub limits: store.Table<Text, Private<Limits>> = store.Table(),
   pub contacts: store.Table<Text, Private<Contact>> = store.Table(),
+  pub organizers: store.Table<Text, Organizer> = store.Table(),
 
   pub entries: store.Table<Text, Entry, store.InMemory, EntryIndexes> = store.Table(),
 }
@@ -47,7 +49,7 @@ pub State is saved_state.Stored {
   // nothing is saved. To add a rule, copy one of these, and test it in state.tests.
   fn rules(before: State, after: State, edit tx: saved_state.Tx) {
     // A new table won't compile until it's listed here. Give it a rule, or write `name: _`.
-    State { names, volunteers: _, limits, contacts, entries } = after
+    State { names, volunteers: _, limits, contacts, organizers, entries } = after
 
     only_own_name = names.all_changes(before.names, (id, _, _) => id == tx.user_id)
     tx.guard_rule(
@@ -64,5 +66,15 @@ pub State is saved_state.Stored {
       row => rules.is_by(tx, row.volunteer_id),
     ) and entries.all_new_values(before.entries, row => row.volunteer_id, id => rules.is_by(tx, id))
     tx.guard_rule("only a volunteer writes their own entries", only_own_entries)
+
+    no_approvals = organizers.all_new_values(
+      before.organizers,
+      row => (row.standing, row.application.group),
+      ((standing, _)) => standing is :waiting,
+    )
+    tx.guard_rule(
+      "only a coordinator approves an organizer",
+      no_approvals or rules.is_by_coordinator(tx),
+    )
   }
 }

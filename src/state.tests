@@ -1,12 +1,20 @@
 // These tests break each rule in `State.rules` on purpose. The mutations never do, so nothing else
 // would notice if a rule were weakened or removed.
 import ./entry { Offer }
+import ./organizer { Application }
 
-// Vera is a volunteer, who gives five hours a month.
+const food_bank = Organizer {
+  application: Application { group: "Food Bank", phone: "555-0199" },
+  email: "omar@example.com",
+  standing: :approved,
+}
+
+// Vera is a volunteer, who gives five hours a month, and Omar is an approved organizer.
 fn starting_state() -> State {
   var db = State {}
   db.volunteers.put("vera", Volunteer {})
   db.limits.put("vera", Private("vera", Limits { allowance: 5 }))
+  db.organizers.put("omar", food_bank)
   db
 }
 
@@ -39,4 +47,15 @@ test "only a volunteer writes their own entries" {
   van = Entry { volunteer_id: "vera", offer: Offer { skill: "Driving", description: "A van" } }
   expect broken_by("vera", db => db.entries.put("van", van)) == ""
   expect broken_by(each("omar", "cora"), db => db.entries.put("van", van)).contains("own entries")
+}
+
+test "only a coordinator approves an organizer" {
+  scouts = Organizer {
+    ..food_bank,
+    application: Application { group: "Scouts", phone: "555-0199" },
+  }
+
+  expect broken_by("cora", db => db.organizers.put("mal", scouts)) == ""
+  expect broken_by("mal", db => db.organizers.put("mal", scouts)).contains("approves")
+  expect broken_by("omar", db => db.organizers.put("omar", scouts)).contains("approves")
 }

@@ -3,6 +3,7 @@ import calls { Edit }
 import server/backend { Tx, User }
 import server/private_rows { Private }
 import ./access
+import ./account
 import ./state { State }
 import ./volunteer { Allowance, Contact, Limits, Phone, Volunteer }
 
@@ -22,7 +23,7 @@ export mutation sign_up(user: User, edit db: State, edit tx: Tx, terms: Terms) {
     fail calls.invalid("You've already signed up as a volunteer.")
   }
 
-  email = tx.members.get(user.id)?.name else panic("whoever is signed in has an account")
+  email = account.email_of(tx, user)
   db.volunteers.put(user.id, Volunteer {})
   db.limits.put(user.id, Private(user.id, Limits { allowance: terms.allowance }))
   db.contacts.put(user.id, Private(user.id, Contact { phone: terms.phone, email }))

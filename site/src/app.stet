@@ -4,6 +4,7 @@ import calls { CallError }
 import site
 import ./account_screen
 import ./entries_screen
+import ./group_screen
 import ./home_screen
 import ./layout { Cover }
 import ./people_screen

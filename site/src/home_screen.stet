@@ -8,5 +8,6 @@ view HomeScreen() at "/" in Shell {
   <main class="flow">
     <h1>"Welcome, {@me.name}"</h1>
     <a class="button" href="/volunteer">"Become a volunteer"</a>
+    <a class="button" href="/group">"Find help for a group"</a>
   </main>
 }

@@ -1,17 +1,27 @@
 // The coordinator's list of accounts. For anyone else the query is refused, and they get the error
 // page.
 import ../../src/account
+import ../../src/organizers
 import ../../src/people { Person }
 import ../../src/roles { Role }
 import ./layout { Field, Shell }
+import ./organizer_list { OrganizerList }
 
 view PeopleScreen() at "/people" in Shell {
   live everyone = await Server.people.list()
+  live applicants = await Server.organizers.list()
   live me = await Server.account.me()
 
   <title>"People"</title>
   <main class="flow">
     <h1>"People"</h1>
+    <section>
+      <h2>"Organizers"</h2>
+      if @applicants.is_empty() {
+        <p class="muted">"Nobody has applied to organize for a group yet."</p>
+      }
+      <OrganizerList applicants={@applicants}/>
+    </section>
     <div class="columns">
       <section class="wide">
         <h2>"Accounts"</h2>

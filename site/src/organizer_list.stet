@@ -1,0 +1,40 @@
+// The coordinator's list of organizers, with the buttons that approve them.
+import calls
+import ../../src/organizers { Applicant }
+
+pub view OrganizerList(applicants: [Applicant]) {
+  <ul class="list organizers">
+    for applicant in applicants { <OrganizerRow applicant={applicant}/> }
+  </ul>
+}
+
+view OrganizerRow(applicant: Applicant) {
+  live decision = calls.deciding_on(applicant)
+  live refusal = if applicant.standing is :approved { "Suspend" } else { "Refuse" }
+
+  <li>
+    <div>
+      {applicant.application.group}
+      <small>"{applicant.name} · {applicant.email} · {applicant.application.phone}"</small>
+    </div>
+    if applicant.standing is :refused {
+      <span class="badge">"Not approved"</span>
+    } else {
+      <button
+        class="ghost"
+        aria-label="{@refusal} {applicant.name}"
+        on.click={await Server.organizers.decide(@decision.seen, :refused)}
+      >
+        {@refusal}
+      </button>
+    }
+    if applicant.standing is not :approved {
+      <button
+        aria-label="Approve {applicant.name}"
+        on.click={await Server.organizers.decide(@decision.seen, :approved)}
+      >
+        "Approve"
+      </button>
+    }
+  </li>
+}

@@ -1,0 +1,58 @@
+import test_tabs { css }
+import server/scenarios { TestClient, becomes_true }
+import ./account { joined, signed_in }
+import ./main { play }
+import ./organizer { GroupName }
+
+pub fn approved_organizer(name: Str, group: GroupName = "Food Bank") -> TestClient {
+  client = joined(name)
+  client.send(Server.organizers.apply(Application { group, phone: "555-0199" }))
+  set_standing(client, :approved)
+  client
+}
+
+pub fn set_standing(client: TestClient, standing: Standing) {
+  signed_in("admin").send(Server.organizers.decide(Seen.of(own_application(client)), standing))
+}
+
+fn own_application(client: TestClient) -> Applicant {
+  client.send(Server.organizers.mine()) else panic("they haven't applied")
+}
+
+test "a member applies for a group, and the coordinator approves them" with scenarios, test_tabs {
+  play(() => {
+    tab = joined("omar").open_tab("/")
+    tab.click("Find help for a group")
+    tab.type("Group", "Food Bank")
+    tab.type("Phone", "555-0199")
+    tab.click("Apply")
+    expect tab.is_visible("Your application is with the coordinator.")
+
+    office = signed_in("admin").open_tab("/people")
+    expect office.texts(css(".organizers small")) == ["omar · omar@example.com · 555-0199"]
+    office.click("Approve omar")
+    expect becomes_true(5s, () => tab.has_text(css(".alert"), "You're approved."))
+  })
+}
+
+test "an approval outlasts a new phone number, but not a new group" with scenarios {
+  play(() => {
+    omar = approved_organizer("omar", "Food Bank")
+    omar.send(Server.organizers.apply(Application { group: "Food Bank", phone: "555-0111" }))
+    expect own_application(omar).standing is :approved
+    omar.send(Server.organizers.apply(Application { group: "Scouts", phone: "555-0111" }))
+    expect own_application(omar).standing is :waiting
+  })
+}
+
+test "nobody approves themselves, or swaps the group as it's being approved" with scenarios {
+  play(() => {
+    mal = joined("mal")
+    mal.send(Server.organizers.apply(Application { group: "Chess Club", phone: "555-0111" }))
+    approving = Server.organizers.decide(Seen.of(own_application(mal)), :approved)
+    expect mal.send(approving) fails e and e.kind is :forbidden
+
+    mal.send(Server.organizers.apply(Application { group: "Hospice", phone: "555-0111" }))
+    expect signed_in("admin").send(approving) fails e and e.code == "changed_elsewhere"
+  })
+}
