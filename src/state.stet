@@ -4,6 +4,7 @@ import server/members
 import server/private_rows { Private }
 import server/saved_state
 import server/store
+import ./booking { Booking, BookingIndexes, MonthKey }
 import ./entry { Entry, EntryIndexes }
 import ./organizer { Organizer }
 import ./roles { Role }
@@ -23,6 +24,10 @@ pub type State {
   pub organizers: store.Table<Text, Organizer> = store.Table(),
 
   pub entries: store.Table<Text, Entry, store.InMemory, EntryIndexes> = store.Table(),
+  pub bookings: store.Table<Text, Booking, store.InMemory, BookingIndexes> = store.Table(),
+
+  // The minutes that a volunteer's bookings hold in each month.
+  pub used: store.Table<MonthKey, Size> = store.Table(),
 }
 
 pub State is store.Tables
@@ -49,7 +54,8 @@ pub State is saved_state.Stored {
   // nothing is saved. To add a rule, copy one of these, and test it in state.tests.
   fn rules(before: State, after: State, edit tx: saved_state.Tx) {
     // A new table won't compile until it's listed here. Give it a rule, or write `name: _`.
-    State { names, volunteers: _, limits, contacts, organizers, entries } = after
+    State { names, volunteers: _, limits, contacts, organizers, entries, bookings: _, used: _ } =
+      after
 
     only_own_name = names.all_changes(before.names, (id, _, _) => id == tx.user_id)
     tx.guard_rule(
@@ -76,5 +82,18 @@ pub State is saved_state.Stored {
       "only a coordinator approves an organizer",
       no_approvals or rules.is_by_coordinator(tx),
     )
+  }
+
+  // A new release also tests this on the rows that it starts with.
+  fn invariants(before: State, after: State, edit checks: saved_state.Checks) {
+    adds_up = after.bookings.totals_match(
+      before.bookings,
+      key: booking => booking.month(),
+      amount: booking => booking.held(),
+      totals: after.used,
+      totals_before: before.used,
+      total: minutes => minutes,
+    )
+    checks.guard_rule("a month's used hours are what its bookings hold", adds_up)
   }
 }

@@ -1,0 +1,37 @@
+// When a job is, by the town's clocks.
+import time
+import ./hours { Travel }
+
+// Jobs run from 6 am to 11 pm. So a job and its travel stay within one date, and never meet the
+// hour at which the clocks change.
+pub const earliest = 6 * 60
+pub const latest = 23 * 60
+
+// The minutes since midnight.
+pub type ClockTime = Int
+  where earliest <= it <= latest and it % hours.step == 0,
+    "Choose a quarter hour from 6 am to 11 pm."
+
+pub data Slot { date: time.Date, start: ClockTime, end: ClockTime, travel: Travel }
+  where start < end
+
+pub fn Slot.sets_out(self) -> Int { @start - @travel }
+pub fn Slot.gets_home(self) -> Int { @end + @travel }
+
+// How much of an allowance it takes.
+pub fn Slot.minutes(self) -> Int {
+  claim result == @travel + (@end - @start) + @travel
+
+  @gets_home() - @sets_out()
+}
+
+pub fn Slot.clashes(self, other: Slot) -> Bool {
+  // If two slots don't clash, there's no minute at which the volunteer is out for both.
+  claim if not result and @date == other.date {
+    every minute: Int { not (@is_out_at(minute) and other.is_out_at(minute)) }
+  }
+
+  @date == other.date and @sets_out() < other.gets_home() and other.sets_out() < @gets_home()
+}
+
+spec fn Slot.is_out_at(self, minute: Int) -> Bool { @start - @travel <= minute < @end + @travel }

@@ -1,0 +1,55 @@
+// Holds a volunteer's hours and gives them back. Every booking is made and moved on here, which
+// keeps each month's total in step with its bookings.
+import time
+import server/private_rows
+import ../share/slot { Slot }
+import ./booking { Booking, month_key, Status }
+import ./state { State }
+
+// The minutes that are asked for, booked or worked in the month of `date`.
+pub fn used(db: State, volunteer_id: Str, date: time.Date) -> Int {
+  db.used.get(month_key(volunteer_id, date)) else 0
+}
+
+// Whether an open booking, other than `own_id`, has the volunteer out at some time in the slot.
+pub fn has_clash(db: State, volunteer_id: Str, slot: Slot, own_id: Str? = none) -> Bool {
+  for row in db.bookings.all_with_key(it => it.day, (volunteer_id, slot.date)) {
+    other = row.value()
+    if row.key() != own_id and other.status.is_open() and other.slot.clashes(slot) { return true }
+  }
+
+  false
+}
+
+// This reads a volunteer's limits on anyone's behalf, so it only ever says yes or no.
+pub fn is_free(db: State, volunteer_id: Str, slot: Slot) -> Bool {
+  stored = db.limits.get(volunteer_id) else return false
+  limits = stored.read(private_rows.read_as(volunteer_id)) else return false
+  not limits.is_resting(slot.date)
+    and used(db, volunteer_id, slot.date) + slot.minutes() <= limits.minutes()
+    and not has_clash(db, volunteer_id, slot)
+}
+
+// Saves a new booking and holds its hours. Returns false if its volunteer isn't free.
+pub fn hold(edit db: State, id: Str, booking: Booking) -> Bool {
+  claim result == is_free(old db, booking.volunteer_id, booking.slot)
+  claim if not result { identical(db, old db) }
+
+  if not is_free(db, booking.volunteer_id, booking.slot) { return false }
+  db.bookings.insert(id, booking)
+  adjust(edit db, booking, booking.held())
+  true
+}
+
+pub fn set_status(edit db: State, id: Str, status: Status) {
+  saved = db.bookings.get(id) else panic("the caller has just found it")
+  if not saved.status.can_become(status) { panic("the caller has checked its status") }
+
+  moved = Booking { ..saved, status }
+  db.bookings.put(id, moved)
+  adjust(edit db, saved, moved.held() - saved.held())
+}
+
+fn adjust(edit db: State, booking: Booking, minutes: Int) {
+  db.used.put(booking.month(), (db.used.get(booking.month()) else 0) + minutes)
+}
