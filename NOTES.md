@@ -15,7 +15,8 @@
 - **A visitor** can only sign in or join. **A new member** can become a volunteer, apply to organize
   for a group, or both, and sees the directory's headings but nothing about any person.
 - **A volunteer** writes their own entries, sets their own allowance and rest days, answers the
-  requests made of them, and confirms the time that they worked. Nobody does those for them.
+  requests made of them, and confirms the time that they worked. Nobody does those for them,
+  except that a coordinator can pass on a refusal or a cancellation.
 - **An approved organizer** reads the directory, makes requests, and sees and cancels their own.
 - **A coordinator** approves organizers, reads the directory and every volunteer's diary, tidies the
   headings, and asks for cover on a group's behalf. **An admin** is a coordinator who also gives roles.

@@ -1,7 +1,107 @@
-// The tests that `State.rules` makes of every change.
+// The tests that `State.rules` makes of every change. Each is given the State before and after it.
+import server/private_rows
 import server/saved_state { Tx }
+import ./booking { Booking }
+import ./ledger
 import ./roles { Role }
+import ./state { State }
+import ./volunteer { Limits }
 
-pub fn is_by_coordinator(tx: Tx) -> Bool { tx.role >= Role.coordinator.rank() }
+fn is_by_coordinator(tx: Tx) -> Bool { tx.role >= Role.coordinator.rank() }
 
-pub fn is_by(tx: Tx, person_id: Str) -> Bool { person_id == tx.user_id }
+fn is_by(tx: Tx, person_id: Str) -> Bool { person_id == tx.user_id }
+
+// ## People and entries
+
+pub fn only_own_name(before: State, after: State, tx: Tx) -> Bool {
+  is_by_coordinator(tx) or after.names.all_changes(before.names, (id, _, _) => id == tx.user_id)
+}
+
+pub fn only_own_terms(before: State, after: State, tx: Tx) -> Bool {
+  after.limits.all_changes(before.limits, (id, _, _) => is_by(tx, id))
+    and after.contacts.all_changes(before.contacts, (id, _, _) => is_by(tx, id))
+}
+
+pub fn only_own_entries(before: State, after: State, tx: Tx) -> Bool {
+  after.entries.all_old_rows(before.entries, row => is_by(tx, row.volunteer_id))
+    and after.entries.all_new_values(before.entries, row => row.volunteer_id, id => is_by(tx, id))
+}
+
+pub fn only_coordinators_approve(before: State, after: State, tx: Tx) -> Bool {
+  is_by_coordinator(tx)
+    or after.organizers.all_new_values(
+      before.organizers,
+      row => (row.standing, row.application.group),
+      ((standing, _)) => standing is :waiting,
+    )
+}
+
+// ## New bookings
+
+pub fn never_overdrawn(before: State, after: State) -> Bool {
+  after.bookings.all_changes(before.bookings, (_, previous, current) => {
+    (none, some(added)) = (previous, current) else return true
+    limits = limits_of(after, added.volunteer_id) else return false
+    ledger.used(after, added.volunteer_id, added.slot.date) <= limits.allowance * 60
+  })
+}
+
+pub fn never_double_booked(before: State, after: State) -> Bool {
+  after.bookings.all_changes(before.bookings, (id, previous, current) => {
+    (none, some(added)) = (previous, current) else return true
+    not added.status.is_open()
+      or not ledger.has_clash(after, added.volunteer_id, added.slot, own_id: id)
+  })
+}
+
+pub fn never_on_rest_days(before: State, after: State) -> Bool {
+  after.bookings.all_changes(before.bookings, (_, previous, current) => {
+    (none, some(added)) = (previous, current) else return true
+    limits_of(after, added.volunteer_id) is some(limits) and not limits.is_resting(added.slot.date)
+  })
+}
+
+pub fn only_approved_organizers_ask(before: State, after: State, tx: Tx) -> Bool {
+  after.bookings.all_new_values(
+    before.bookings,
+    row => row.job.organizer_id,
+    id => {
+      after.organizers.get(id)?.standing == :approved and (is_by(tx, id) or is_by_coordinator(tx))
+    },
+  )
+}
+
+fn limits_of(db: State, volunteer_id: Str) -> Limits? {
+  stored = try db.limits.get(volunteer_id)
+  stored.read(private_rows.read_as(volunteer_id))
+}
+
+// ## Changes to bookings
+
+pub fn only_moves_forward(before: State, after: State) -> Bool {
+  after.bookings.all_changes(before.bookings, (_, previous, current) => {
+    was = previous else return true
+    now = current else return false
+    (now.volunteer_id, now.job, now.slot, now.expires)
+        == (was.volunteer_id, was.job, was.slot, was.expires)
+      and (now.status == was.status or was.status.can_become(now.status))
+  })
+}
+
+pub fn only_the_right_person_decides(before: State, after: State, tx: Tx) -> Bool {
+  after.bookings.all_changes(before.bookings, (_, previous, current) => {
+    now = current else return true
+    previous?.status == now.status or may_give_status(tx, now)
+  })
+}
+
+fn may_give_status(tx: Tx, booking: Booking) -> Bool {
+  match booking.status {
+    :pending => true
+    :accepted => is_by(tx, booking.volunteer_id) and tx.now < booking.expires
+    :worked(_) => is_by(tx, booking.volunteer_id)
+    :declined | :dropped => is_by(tx, booking.volunteer_id) or is_by_coordinator(tx)
+    :withdrawn => is_by(tx, booking.job.organizer_id) or is_by_coordinator(tx)
+    :expired => tx.now >= booking.expires
+  }
+}

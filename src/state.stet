@@ -51,36 +51,39 @@ pub State is saved_state.Stored {
   staff_role = Role.coordinator.rank()  // The lowest rank for an export that takes `Staff`.
 
   // This runs after every change, whichever mutation, job or sign-up made it. If a rule is broken,
-  // nothing is saved. To add a rule, copy one of these, and test it in state.tests.
+  // nothing is saved. The rules are written out in rules.stet, and broken on purpose in
+  // state.tests.
   fn rules(before: State, after: State, edit tx: saved_state.Tx) {
-    // A new table won't compile until it's listed here. Give it a rule, or write `name: _`.
-    State { names, volunteers: _, limits, contacts, organizers, entries, bookings: _, used: _ } =
-      after
-
-    only_own_name = names.all_changes(before.names, (id, _, _) => id == tx.user_id)
     tx.guard_rule(
       "only a coordinator can set someone else's name",
-      only_own_name or rules.is_by_coordinator(tx),
+      rules.only_own_name(before, after, tx),
     )
-
-    only_own_terms = limits.all_changes(before.limits, (id, _, _) => rules.is_by(tx, id))
-      and contacts.all_changes(before.contacts, (id, _, _) => rules.is_by(tx, id))
-    tx.guard_rule("only a volunteer sets their own limits and contact details", only_own_terms)
-
-    only_own_entries = entries.all_old_rows(
-      before.entries,
-      row => rules.is_by(tx, row.volunteer_id),
-    ) and entries.all_new_values(before.entries, row => row.volunteer_id, id => rules.is_by(tx, id))
-    tx.guard_rule("only a volunteer writes their own entries", only_own_entries)
-
-    no_approvals = organizers.all_new_values(
-      before.organizers,
-      row => (row.standing, row.application.group),
-      ((standing, _)) => standing is :waiting,
+    tx.guard_rule(
+      "only a volunteer sets their own limits and contact details",
+      rules.only_own_terms(before, after, tx),
+    )
+    tx.guard_rule(
+      "only a volunteer writes their own entries",
+      rules.only_own_entries(before, after, tx),
     )
     tx.guard_rule(
       "only a coordinator approves an organizer",
-      no_approvals or rules.is_by_coordinator(tx),
+      rules.only_coordinators_approve(before, after, tx),
+    )
+    tx.guard_rule("no request overdraws an allowance", rules.never_overdrawn(before, after))
+    tx.guard_rule("nobody is double-booked", rules.never_double_booked(before, after))
+    tx.guard_rule("nobody is asked for on a rest day", rules.never_on_rest_days(before, after))
+    tx.guard_rule(
+      "a request is from an approved organizer",
+      rules.only_approved_organizers_ask(before, after, tx),
+    )
+    tx.guard_rule(
+      "a booking keeps its terms, and only moves forward",
+      rules.only_moves_forward(before, after),
+    )
+    tx.guard_rule(
+      "the right person decides, in time",
+      rules.only_the_right_person_decides(before, after, tx),
     )
   }
 

@@ -1,6 +1,8 @@
 // These tests break each rule in `State.rules` on purpose. The mutations never do, so nothing else
 // would notice if a rule were weakened or removed.
+import ./booking { Status }
 import ./entry { Offer }
+import ./ledger { march, request_for }
 import ./organizer { Application }
 
 const food_bank = Organizer {
@@ -9,21 +11,32 @@ const food_bank = Organizer {
   standing: :approved,
 }
 
-// Vera is a volunteer, who gives five hours a month, and Omar is an approved organizer.
+// Vera is a volunteer, who gives five hours a month and rests on March 20. Omar is an approved
+// organizer, whose request "1" holds three of those hours.
 fn starting_state() -> State {
   var db = State {}
   db.volunteers.put("vera", Volunteer {})
-  db.limits.put("vera", Private("vera", Limits { allowance: 5 }))
+  db.limits.put("vera", Private("vera", Limits { allowance: 5, rest_dates: [march(20)] }))
   db.organizers.put("omar", food_bank)
+  force(edit db, "1", first_request)
   db
+}
+
+const first_request = request_for(march(9), 9, 11)
+
+// Saves a booking and its month's total, with none of the ledger's checks.
+fn force(edit db: State, id: Str, booking: Booking) {
+  held_before = db.bookings.get(id)?.held() else 0
+  db.bookings.put(id, booking)
+  db.used.put(booking.month(), (db.used.get(booking.month()) else 0) - held_before + booking.held())
 }
 
 // Returns the name of the rule that stops `user_id` from making this edit, or "" if none does. Cora
 // is the coordinator.
-fn broken_by(user_id: Str, make_edit: fn(edit State)) -> Text {
+fn broken_by(user_id: Str, later: Duration = 0s, make_edit: fn(edit State)) -> Text {
   role = if user_id == "cora" { Role.coordinator } else { Role.member }
   before = starting_state()
-  var after = copy before, tx = saved_state.fake_tx(user_id, Moment.epoch(), role.rank())
+  var after = copy before, tx = saved_state.fake_tx(user_id, Moment.epoch() + later, role.rank())
   make_edit(edit after)
   saved_state.run_rules(before, after, edit tx)
   if tx.broken_rule is some(rule) { "{rule.text()}" } else { "" }
@@ -58,4 +71,53 @@ test "only a coordinator approves an organizer" {
   expect broken_by("cora", db => db.organizers.put("mal", scouts)) == ""
   expect broken_by("mal", db => db.organizers.put("mal", scouts)).contains("approves")
   expect broken_by("omar", db => db.organizers.put("omar", scouts)).contains("approves")
+}
+
+fn broken_by_asking(user_id: Str, booking: Booking) -> Text {
+  broken_by(user_id, db => force(edit db, "2", booking))
+}
+
+test "a new request has to fit, even if the coordinator makes it" {
+  asker = each("omar", "cora")
+  expect broken_by_asking(asker, request_for(march(9), 12, 13)) == ""
+  expect broken_by_asking(asker, request_for(march(10), 9, 11)).contains("overdraws")
+  expect broken_by_asking(asker, request_for(march(9), 11, 12)).contains("double-booked")
+  expect broken_by_asking(asker, request_for(march(20), 9, 10)).contains("rest day")
+}
+
+test "a request is from an approved organizer" {
+  var booking = request_for(march(10), 9, 10)
+  booking.job.organizer_id = each("omar", "mal")
+  expect broken_by_asking("mal", booking).contains("approved organizer")
+}
+
+test "a booking keeps its terms, and only moves forward" {
+  changed = each(request_for(march(9), 9, 12), Booking { ..first_request, status: :worked(60) })
+  expect broken_by("vera", db => force(edit db, "1", changed)).contains("moves forward")
+  expect broken_by("cora", db => {
+    db.bookings.remove("1")
+    db.used.remove(first_request.month())
+  }).contains("moves forward")
+}
+
+fn who_may_give(status: Status, later: Duration = 0s) -> List<Str> {
+  ["vera", "omar", "cora", "mal"].filter(user_id => {
+    broken_by(user_id, later, db => force(edit db, "1", Booking { ..first_request, status })) == ""
+  })
+}
+
+test "the right person decides, in time" {
+  expect who_may_give(:accepted, later: 59m) == ["vera"]
+  expect who_may_give(:accepted, later: 1h).is_empty()
+  expect who_may_give(:declined) == ["vera", "cora"]
+  expect who_may_give(:withdrawn) == ["omar", "cora"]
+  expect who_may_give(:expired, later: 59m).is_empty()
+}
+
+test "canceling can't give back more or less than was held" {
+  left_over = each(15, 180)
+  expect broken_by("omar", db => {
+    force(edit db, "1", Booking { ..first_request, status: :withdrawn })
+    db.used.put(first_request.month(), left_over)
+  }).contains("what its bookings hold")
 }
