@@ -39,3 +39,8 @@
 - A volunteer has at most 12 entries, each under a different heading. They may make up a heading. One
   that differs from another only in capitals or spacing is the same heading.
 - Each entry says how long its volunteer travels each way, up to an hour. Organizers can't change it.
+- A job is between 6 am and 11 pm by the town's clocks, in quarter hours, up to 180 days ahead. It
+  counts toward the calendar month of its date, and unused hours don't carry over.
+- A search by date lists whoever could do a one-hour job at some time that day.
+- "Least recently asked" is by person, across all their entries and all groups, whatever the answer
+  was. Those never asked come first, by name.

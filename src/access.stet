@@ -3,6 +3,7 @@
 import calls
 import server/backend { User }
 import server/private_rows { Private }
+import ./availability
 import ./entry { Entry }
 import ./roles { Role }
 import ./state { State }
@@ -46,4 +47,21 @@ pub fn check_is_volunteer(db: State, user: User) {
 pub fn own_entry(db: State, user: User, id: Str) -> Entry {
   if db.entries.get(id) is some(saved) and saved.volunteer_id == user.id { return saved }
   fail calls.not_found("That entry has been removed.")
+}
+
+const not_an_organizer = "That's only for organizers whom the coordinator has approved."
+
+pub fn directory(db: State, user: User) -> List<(Text, Entry)> {
+  if not is_organizer(db, user) and not is_coordinator(user) {
+    fail calls.forbidden(not_an_organizer)
+  }
+
+  availability.listed_entries(db)
+}
+
+// Returns why the user may not request this entry, or none if they may.
+pub fn asking_refusal(db: State, user: User, entry: Entry) -> Str? {
+  if not is_organizer(db, user) { return not_an_organizer }
+  if entry.volunteer_id == user.id { return "That's your own entry." }
+  none
 }

@@ -13,12 +13,17 @@ import server/http
 import server/private_rows
 import server/saved_state
 import ./access
+import ./ledger
 import ./people
 import ./routes
 import ./state { database }
 
 // Only these can look inside a volunteer's limits or contact details.
-claim never uses private_rows.read_as except [access.confidential, state.State.rules]
+claim never uses private_rows.read_as except [
+  access.confidential,
+  ledger.is_free,
+  state.State.rules,
+]
 
 fn main() {
   system.private_file_modes()  // so that this machine's other users can't read what it saves

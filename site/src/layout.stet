@@ -62,6 +62,9 @@ view Navigation(me: Me) {
     if me.is_volunteer {
       <NavLink to="entries"><Icon name={icons.pen_line}/>"Entries"</NavLink>
     }
+    if me.is_organizer or me.is_coordinator {
+      <NavLink to="directory"><Icon name={icons.book_open}/>"Directory"</NavLink>
+    }
     if me.is_coordinator {
       <NavLink to="people"><Icon name={icons.users}/>"People"</NavLink>
     }

@@ -1,0 +1,57 @@
+// Who can be asked for, and whose turn it is.
+import calls
+import time
+import ../share/hours
+import ../share/slot { Slot }
+import ./account
+import ./entry { Entry }
+import ./ledger
+import ./state { State }
+import ./town_clock
+
+// A volunteer always has this long to answer before they would have to set out.
+const least_notice = 1h
+
+pub fn gives_notice(slot: Slot, now: Moment) -> Bool {
+  town_clock.moment(slot.date, slot.sets_out()) >= now + least_notice
+}
+
+pub fn check_date(date: time.Date, now: Moment) {
+  if date_problem(date, now) is some(problem) { fail calls.invalid(problem) }
+}
+
+pub fn date_problem(date: time.Date, now: Moment) -> Text? {
+  if date < town_clock.today(now) { return "That date has passed." }
+  if date > town_clock.last_date(now) {
+    return "You can ask up to {town_clock.days_ahead} days ahead."
+  }
+
+  none
+}
+
+// Whether the volunteer could do an hour's job at some time on this date. The search asks nothing
+// finer, since an organizer could then measure the hours that someone has left.
+pub fn is_free_on(db: State, entry: Entry, date: time.Date, now: Moment) -> Bool {
+  for start in slot.earliest..=slot.latest - 60 by hours.step {
+    hour = Slot { date, start, end: start + 60, travel: entry.offer.travel }
+    if gives_notice(hour, now) and ledger.is_free(db, entry.volunteer_id, hour) { return true }
+  }
+
+  false
+}
+
+// Sorting by this puts those who have never been asked first, and then the least recently asked.
+pub fn turn(db: State, volunteer_id: Str) -> (Moment, Text) {
+  last_asked = db.volunteers.get(volunteer_id)?.last_asked else Moment.epoch()
+  (last_asked, account.name_of(db, volunteer_id))
+}
+
+// The entries that are in the directory, each with its id, in the order of their volunteers' turns.
+pub fn listed_entries(db: State) -> List<(Text, Entry)> {
+  listed = db.entries.all().to_list().filter(((_, entry)) => is_listed(db, entry))
+  listed.sorted_by(((_, entry)) => turn(db, entry.volunteer_id))
+}
+
+pub fn is_listed(db: State, entry: Entry) -> Bool {
+  entry.offer.is_listed and db.volunteers.has(entry.volunteer_id)
+}

@@ -1,0 +1,47 @@
+// The directory, as an organizer reads it.
+import time
+import server/backend { Now, User }
+import ./access
+import ./account
+import ./availability
+import ./state { State }
+import ./town_clock
+
+pub data Listing {
+  key id: Text,
+  name: Text,
+  skill: Text,
+  description: Text,
+  travel: Int,
+  may_ask: Bool,
+}
+
+// `listings` has the least recently asked first. `problem` is what's wrong with the date.
+pub data Directory {
+  today: time.Date,
+  last_date: time.Date,
+  listings: List<Listing> = [],
+  problem: Text? = none,
+}
+
+// With a date, this leaves out whoever is unavailable then, whatever the reason.
+export query search(user: User, db: State, now: Now, date: time.Date?) -> Directory {
+  entries = access.directory(db, user)
+  var found = Directory { today: town_clock.today(now), last_date: town_clock.last_date(now) }
+  if date is some(day) { found.problem = availability.date_problem(day, now) }
+  if found.problem is not none { return found }
+
+  for (id, entry) in entries {
+    if date is some(day) and not availability.is_free_on(db, entry, day, now) { continue }
+    found.listings.push(Listing {
+      id,
+      name: account.name_of(db, entry.volunteer_id),
+      skill: entry.offer.skill,
+      description: entry.offer.description,
+      travel: entry.offer.travel,
+      may_ask: access.asking_refusal(db, user, entry) is none,
+    })
+  }
+
+  found
+}

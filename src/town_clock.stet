@@ -1,0 +1,28 @@
+// Goes between moments and what the town's calendars and clocks show.
+import time
+import tzdata
+import zone
+import ../share/town
+
+const town_zone = tzdata.load(town.time_zone) else panic("share/town.stet names an unknown zone")
+
+// How far ahead a volunteer can be asked for.
+pub const days_ahead = 180
+
+pub fn today(now: Moment) -> time.Date { town_zone.to_local(now).date }
+
+pub fn last_date(now: Moment) -> time.Date { today(now + 24h * days_ahead) }
+
+// `minutes` counts from midnight.
+pub fn moment(date: time.Date, minutes: Int) -> Moment {
+  time_of_day = time.TimeOfDay.from_ms_since_midnight(minutes * 60_000)
+  match town_zone.to_moment(zone.LocalTime { date, time: time_of_day }) {
+    :unique(found) | :ambiguous(found, _) | :skipped(_, found) => found
+  }
+}
+
+test "the town's clocks go forward on March 14, 2027" {
+  [before, after] = [13, 14].map(day => time.Date.of(2027, 3, day) else never) else never
+  expect moment(after, 9 * 60) - moment(before, 9 * 60) == 23h
+  expect today(moment(before, 23 * 60)) == before
+}
