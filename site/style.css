@@ -23,6 +23,7 @@ main { overflow-wrap: break-word }
 .kicker { color: var(--primary-text); font-size: .75rem; letter-spacing: .16em; text-transform: uppercase }
 .reading { max-width: 56rem }
 .prose { font: 1.08rem / 1.4 var(--font-heading) }
+.side-by-side { display: grid; grid-template-columns: repeat(auto-fit, minmax(8rem, 1fr)); gap: .75rem }
 .hint { display: block; margin-top: .3rem; color: var(--muted-foreground) }
 
 .cover { display: grid; gap: 2rem; max-width: 34rem; margin-inline: auto; padding: 9vh 1rem 2rem }

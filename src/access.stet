@@ -65,3 +65,17 @@ pub fn asking_refusal(db: State, user: User, entry: Entry) -> Str? {
   if entry.volunteer_id == user.id { return "That's your own entry." }
   none
 }
+
+// Returns the entry, and the group that the user asks for.
+pub fn entry_to_request(db: State, user: User, id: Str) -> (Entry, Text) {
+  if not is_organizer(db, user) { fail calls.forbidden(not_an_organizer) }
+
+  entry = listed_entry(db, id)
+  if asking_refusal(db, user, entry) is some(reason) { fail calls.forbidden(reason) }
+  (entry, db.organizers.get(user.id)?.application.group else panic("an organizer has a group"))
+}
+
+fn listed_entry(db: State, id: Str) -> Entry {
+  if db.entries.get(id) is some(entry) and availability.is_listed(db, entry) { return entry }
+  fail calls.not_found("That entry is no longer in the directory.")
+}

@@ -17,6 +17,7 @@ test "each route keeps users apart" with scenarios {
   access_test.run(play, set_up_users, [
     :shared("/_calls/account/join"),
     :shared("/_calls/reset/*"),
+    :shared_input("/_calls/requests/make", "entry_id"),
     :shared_reply("/_calls/directory/search"),
     :shared_reply("/_calls/skills/suggestions"),  // The headings, without who is under them.
   ])

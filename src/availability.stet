@@ -16,8 +16,11 @@ pub fn gives_notice(slot: Slot, now: Moment) -> Bool {
   town_clock.moment(slot.date, slot.sets_out()) >= now + least_notice
 }
 
-pub fn check_date(date: time.Date, now: Moment) {
-  if date_problem(date, now) is some(problem) { fail calls.invalid(problem) }
+pub fn check_timing(slot: Slot, now: Moment) {
+  if date_problem(slot.date, now) is some(problem) { fail calls.invalid(problem) }
+  if not gives_notice(slot, now) {
+    fail calls.invalid("That's too soon. A volunteer needs an hour to answer before setting out.")
+  }
 }
 
 pub fn date_problem(date: time.Date, now: Moment) -> Text? {

@@ -7,6 +7,7 @@ import ./directory
 import ./entries
 import ./organizers
 import ./people
+import ./requests
 import ./reset
 import ./skills
 import ./state { database }
@@ -26,6 +27,7 @@ pub fn add(edit router: backend.Router) {
   entries.add_routes(edit router)
   organizers.add_routes(edit router)
   people.add_routes(edit router)
+  requests.add_routes(edit router)
   reset.add_routes(edit router)
   skills.add_routes(edit router)
   terms.add_routes(edit router)

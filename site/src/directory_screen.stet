@@ -6,6 +6,7 @@ import ../../share/hours
 import ../../share/town
 import ../../src/directory { Directory, Listing }
 import ./layout { Shell }
+import ./request_dialog { RequestDialog }
 
 view DirectoryScreen(
   edit date: time.Date? = none,
@@ -14,6 +15,7 @@ view DirectoryScreen(
   live found = await Server.directory.search(@date)
   live shown = @found.listings.filter(listing => matches(listing, @search))
   live skills = Set.of(@shown.map(listing => listing.skill)).keys().sorted_by(text_search.fold)
+  var wanted: Listing? = none
 
   <title>"Directory"</title>
   <main class="flow">
@@ -28,11 +30,16 @@ view DirectoryScreen(
         <section>
           <h2>{skill}</h2>
           <ol>
-            for listing in @shown if listing.skill == skill { <ListingRow listing={listing}/> }
+            for listing in @shown if listing.skill == skill {
+              <ListingRow listing={listing} on.request={@wanted = listing}/>
+            }
           </ol>
         </section>
       }
     </div>
+    if @wanted is some(wanted) {
+      <RequestDialog listing={wanted} date={@date} on.close={@wanted = none}/>
+    }
   </main>
 }
 
@@ -61,11 +68,20 @@ view Finder(edit date: time.Date?, edit search: Text, found: Directory) {
   </div>
 }
 
-view ListingRow(listing: Listing) {
+view ListingRow(listing: Listing, on.request) {
   <li>
     <div class="line">
       <h3>{listing.name}</h3>
       <span class="leader"></span>
+      if listing.may_ask {
+        <button
+          class="link"
+          aria-label="Request {listing.name} for {listing.skill}"
+          on.click={on.request()}
+        >
+          "Request"
+        </button>
+      }
     </div>
     <p>{listing.description} " " <i>"{hours.travel_text(listing.travel)}."</i></p>
   </li>

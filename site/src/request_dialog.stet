@@ -1,0 +1,58 @@
+// The form that asks for a volunteer.
+import calls
+import time
+import widgets/dialog
+import widgets/toasts
+import ../../share/dates
+import ../../share/hours
+import ../../share/slot
+import ../../src/directory { Listing }
+import ../../src/requests { Request }
+import ./layout { Field }
+
+pub view RequestDialog(listing: Listing, date: time.Date?, on.close) {
+  fn send(request: Request) {
+    outcome = await Server.requests.make(listing.id, request)
+    if outcome.asked.is_empty() {
+      fail calls.invalid("{listing.name} isn't available then. Try someone else, or another time.")
+    }
+
+    toasts.show("Your request has gone to {listing.name}.", kind: :success)
+    await on.close()
+  }
+
+  <dialog.Dialog aria-label="Request {listing.name}" on.close={on.close()}>
+    <form on.submit={await send(form)}>
+      <hgroup><h2>"Request {listing.name}"</h2><p>{listing.skill}</p></hgroup>
+      <div class="side-by-side">
+        <Field label="Date" name="date" type="date" value={date.map(day => "{day}")} required/>
+        <TimeField label="From" name="start" value="540"/>
+        <TimeField label="Until" name="end" value="660"/>
+      </div>
+      <Field label="Where" name="place" required/>
+      <div>
+        <label>"What needs doing" <textarea name="duty" rows="3" required></textarea></label>
+      </div>
+      <p class="muted">
+        "They have up to three days to answer. You'll get their contact details if they accept."
+      </p>
+      <footer>
+        <button type="button" on.click={on.close()}>"Cancel"</button>
+        <button class="primary">"Send request"</button>
+      </footer>
+    </form>
+  </dialog.Dialog>
+}
+
+view TimeField(label: Str, ...select) {
+  <div>
+    <label>
+      {label}
+      <select ...>
+        for quarter in slot.earliest / hours.step..=slot.latest / hours.step {
+          <option value={quarter * hours.step}>{dates.clock(quarter * hours.step)}</option>
+        }
+      </select>
+    </label>
+  </div>
+}

@@ -1,0 +1,143 @@
+import calls { ExportCall }
+import tasks
+import test_tabs { BrowserTab, css }
+import server/scenarios { TestClient, kill, start, stored_rows, wait }
+import ./directory { names_listed }
+import ./entries { offers }
+import ./ledger { march }
+import ./main { play }
+import ./organizers { approved_organizer }
+import ./terms { Terms, volunteer }
+
+// Vera drives a van, and travels for half an hour each way. Omar organizes for the Food Bank.
+pub data Cast { vera: TestClient, omar: TestClient, van: Text }
+
+pub fn cast(hours: Int = 10) -> Cast {
+  vera = volunteer("vera", hours)
+  van = offers(vera, "Van driving", travel: 30)
+  Cast { vera, omar: approved_organizer("omar"), van }
+}
+
+// A request for a day in March, between two whole hours.
+pub fn on_day(day: Int, from: Int = 9, to: Int = 11) -> Request {
+  Request {
+    date: march(day),
+    start: from * 60,
+    end: to * 60,
+    place: "The hall",
+    duty: "Move boxes",
+  }
+}
+
+pub fn asking(entry_id: Str, day: Int, from: Int = 9, to: Int = 11) -> ExportCall<Outcome> {
+  Server.requests.make(entry_id, on_day(day, from, to))
+}
+
+pub fn asks(client: TestClient, entry_id: Str, day: Int, from: Int = 9, to: Int = 11) -> Bool {
+  not client.send(asking(entry_id, day, from, to)).asked.is_empty()
+}
+
+fn fill_in_request(client: TestClient) -> BrowserTab {
+  tab = client.open_tab("/directory?date=2027-03-09")
+  tab.click("Request vera for Van driving")
+  tab.type("Where", "The hall")
+  tab.type("What needs doing", "Move boxes")
+  tab
+}
+
+test "an organizer is told what's wrong with a request, and then sends it"
+    with scenarios, test_tabs {
+  play(() => {
+    tab = fill_in_request(cast(hours: 4).omar)
+    tab.type("Until", "8:00 am")
+    tab.click("Send request")
+    expect tab.is_visible("It has to end after it starts.")
+
+    tab.type("Until", "12:15 pm")
+    tab.click("Send request")
+    expect tab.is_visible("vera isn't available then. Try someone else, or another time.")
+
+    tab.type("Until", "12:00 pm")
+    tab.click("Send request")
+    expect tab.is_visible("Your request has gone to vera.") and tab.count(css("form")) == 0
+  })
+}
+
+test "all of a volunteer's entries draw on one allowance, for every group" with scenarios {
+  play(() => {
+    Cast { vera, omar, van } = cast(hours: 5)
+    (accounts, pia) = (offers(vera, "Checking accounts", travel: 0), approved_organizer("pia"))
+    expect asks(omar, van, 9)
+    expect not asks(pia, accounts, 10, to: 12)
+    expect asks(pia, accounts, 10, to: 11)
+    expect names_listed(omar, march(11)).is_empty()
+  })
+}
+
+test "being asked for one entry moves a volunteer to the back under every heading" with scenarios {
+  play(() => {
+    Cast { vera, omar, van } = cast()
+    (_, walts_first_aid) = (offers(vera, "First aid"), offers(volunteer("walt"), "First aid"))
+    expect names_listed(omar) == ["vera", "vera", "walt"]
+    expect asks(omar, van, 9) and names_listed(omar) == ["walt", "vera", "vera"]
+    wait(1s)
+    expect asks(omar, walts_first_aid, 2) and names_listed(omar) == ["vera", "vera", "walt"]
+  })
+}
+
+test "four groups ask at once, and nobody is overdrawn or double-booked" with scenarios {
+  // Seven hours have room for two jobs, and one morning has room for one.
+  (days_apart, winners) = each((1, 2), (0, 1))
+  play(() => {
+    simulate(only: [], () => {
+      van = offers(volunteer("vera", hours: 7), "Van driving", travel: 30)
+      groups = ["omar", "pia", "quin", "rosa"].map(name => approved_organizer(name))
+      won = tasks.map_index(4, i => asks(groups[i], van, 9 + i * days_apart))
+      expect won.count(it => it) == winners
+    })
+  })
+}
+
+test "a request is made once, whatever the network does" with scenarios, test_tabs {
+  play(() => {
+    tab = fill_in_request(cast().omar)
+    tab.set_network(each(:lost_request(1), :lost_reply(1), :repeat(5s)))
+    tab.click("Send request")
+    wait(45s)
+    expect stored_rows("bookings").size == 1 and tab.count(css("form")) == 0
+  })
+}
+
+test "held hours outlast a restart" with scenarios {
+  play(() => {
+    Cast { omar, van, .. } = cast(hours: 5)
+    expect asks(omar, van, 9)
+    kill()
+    start([])
+    expect not asks(omar, van, 10) and asks(omar, van, 10, to: 10)
+  })
+}
+
+test "a request can't be too late or too early" with scenarios {
+  play(() => {
+    Cast { omar, van, .. } = cast()
+    wait(28h)  // In the town it's now 8 am on March 2.
+    far_off = Request { ..on_day(2), date: march(2).plus_days(181) else never }
+    expect asks(omar, van, 1) fails e and e.message == "That date has passed."
+    expect asks(omar, van, 2, from: 9) fails e and e.message.starts_with("That's too soon.")
+    expect omar.send(Server.requests.make(van, far_off)) fails e and e.message.contains("180 days")
+    expect asks(omar, van, 2, from: 10)
+  })
+}
+
+test "only an organizer can ask, and not for themselves" with scenarios {
+  play(() => {
+    Cast { vera, omar, .. } = cast()
+    omar.send(Server.terms.sign_up(Terms { allowance: 9, phone: "555-0199" }))
+    own = offers(omar, "First aid")
+    expect asks(vera, own, 9) fails e and e.kind is :forbidden
+    expect asks(omar, own, 9) fails e and e.message == "That's your own entry."
+    expect asks(omar, "gone", 9) fails e
+      and e.message == "That entry is no longer in the directory."
+  })
+}
