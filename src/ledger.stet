@@ -13,6 +13,14 @@ pub fn used(db: State, volunteer_id: Str, date: time.Date) -> Int {
 
 // Whether an open booking, other than `own_id`, has the volunteer out at some time in the slot.
 pub fn has_clash(db: State, volunteer_id: Str, slot: Slot, own_id: Str? = none) -> Bool {
+  claim result == any id: Text {
+    id != own_id
+      and db.bookings.row(id) is some(other)
+      and other.volunteer_id == volunteer_id
+      and other.status.is_open()
+      and other.slot.clashes(slot)
+  }
+
   for row in db.bookings.all_with_key(it => it.day, (volunteer_id, slot.date)) {
     other = row.value()
     if row.key() != own_id and other.status.is_open() and other.slot.clashes(slot) { return true }
@@ -42,6 +50,13 @@ pub fn hold(edit db: State, id: Str, booking: Booking) -> Bool {
 }
 
 pub fn set_status(edit db: State, id: Str, status: Status) {
+  // Canceling, declining or expiring gives back exactly what was held, travel included.
+  claim if (old db).bookings.row(id) is some(was)
+      and status is :withdrawn | :dropped | :declined | :expired {
+    used(db, was.volunteer_id, was.slot.date)
+      == used(old db, was.volunteer_id, was.slot.date) - was.slot.minutes()
+  }
+
   saved = db.bookings.get(id) else panic("the caller has just found it")
   if not saved.status.can_become(status) { panic("the caller has checked its status") }
 

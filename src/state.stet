@@ -54,37 +54,58 @@ pub State is saved_state.Stored {
   // nothing is saved. The rules are written out in rules.stet, and broken on purpose in
   // state.tests.
   fn rules(before: State, after: State, edit tx: saved_state.Tx) {
-    tx.guard_rule(
+    kept_names = tx.keeps_rule(
       "only a coordinator can set someone else's name",
       rules.only_own_name(before, after, tx),
     )
-    tx.guard_rule(
+    proved require kept_names
+
+    kept_terms = tx.keeps_rule(
       "only a volunteer sets their own limits and contact details",
       rules.only_own_terms(before, after, tx),
     )
-    tx.guard_rule(
+    proved require kept_terms
+
+    kept_entries = tx.keeps_rule(
       "only a volunteer writes their own entries",
       rules.only_own_entries(before, after, tx),
     )
-    tx.guard_rule(
+    proved require kept_entries
+
+    kept_approvals = tx.keeps_rule(
       "only a coordinator approves an organizer",
       rules.only_coordinators_approve(before, after, tx),
     )
-    tx.guard_rule("no request overdraws an allowance", rules.never_overdrawn(before, after))
-    tx.guard_rule("nobody is double-booked", rules.never_double_booked(before, after))
-    tx.guard_rule("nobody is asked for on a rest day", rules.never_on_rest_days(before, after))
-    tx.guard_rule(
+    proved require kept_approvals
+
+    kept_allowances =
+      tx.keeps_rule("no request overdraws an allowance", rules.never_overdrawn(before, after))
+    proved require kept_allowances
+
+    kept_times = tx.keeps_rule("nobody is double-booked", rules.never_double_booked(before, after))
+    proved require kept_times
+
+    kept_rest_days =
+      tx.keeps_rule("nobody is asked for on a rest day", rules.never_on_rest_days(before, after))
+    proved require kept_rest_days
+
+    kept_askers = tx.keeps_rule(
       "a request is from an approved organizer",
       rules.only_approved_organizers_ask(before, after, tx),
     )
-    tx.guard_rule(
+    proved require kept_askers
+
+    kept_order = tx.keeps_rule(
       "a booking keeps its terms, and only moves forward",
       rules.only_moves_forward(before, after),
     )
-    tx.guard_rule(
+    proved require kept_order
+
+    kept_deciders = tx.keeps_rule(
       "the right person decides, in time",
       rules.only_the_right_person_decides(before, after, tx),
     )
+    proved require kept_deciders
   }
 
   // A new release also tests this on the rows that it starts with.
@@ -97,6 +118,7 @@ pub State is saved_state.Stored {
       totals_before: before.used,
       total: minutes => minutes,
     )
-    checks.guard_rule("a month's used hours are what its bookings hold", adds_up)
+    kept_totals = checks.keeps_rule("a month's used hours are what its bookings hold", adds_up)
+    proved require kept_totals
   }
 }
