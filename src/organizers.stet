@@ -1,5 +1,5 @@
 // Applying to organize for a group, and the coordinator's answer.
-import calls { Seen }
+import calls { Edit, Seen }
 import server/backend { Staff, Tx, User }
 import ./account
 import ./organizer { Application, Organizer, Standing }
@@ -22,14 +22,18 @@ export query mine(user: User, db: State) -> Applicant? {
   applicant(db, user.id, try db.organizers.get(user.id))
 }
 
-// An approval is for one group, so naming another goes back to the coordinator.
 export mutation apply(user: User, edit db: State, edit tx: Tx, application: Application) {
-  if db.organizers.get(user.id) is some(saved) and saved.application.group == application.group {
-    db.organizers.put(user.id, Organizer { ..saved, application })
-    return
-  }
-
+  if db.organizers.has(user.id) { fail calls.invalid("You've already applied.") }
   db.organizers.put(user.id, Organizer { application, email: account.email_of(tx, user) })
+}
+
+// An approval is for one group, so naming another goes back to the coordinator.
+export mutation update(user: User, edit db: State, change: Edit<Application>) -> Application {
+  saved = db.organizers.get(user.id) else fail calls.not_found("You haven't applied yet.")
+  application = change.over(saved.application)
+  standing = if application.group == saved.application.group { saved.standing } else { :waiting }
+  db.organizers.put(user.id, Organizer { ..saved, application, standing })
+  application
 }
 
 export query list(_: Staff, db: State) -> List<Applicant> {

@@ -19,6 +19,11 @@ fn own_application(client: TestClient) -> Applicant {
   client.send(Server.organizers.mine()) else panic("they haven't applied")
 }
 
+fn change_details(client: TestClient, group: GroupName) {
+  change = Edit.of(own_application(client).application, Application { group, phone: "555-0111" })
+  _ = client.send(Server.organizers.update(change))
+}
+
 test "a member applies for a group, and the coordinator approves them" with scenarios, test_tabs {
   play(() => {
     tab = joined("omar").open_tab("/")
@@ -38,9 +43,9 @@ test "a member applies for a group, and the coordinator approves them" with scen
 test "an approval outlasts a new phone number, but not a new group" with scenarios {
   play(() => {
     omar = approved_organizer("omar", "Food Bank")
-    omar.send(Server.organizers.apply(Application { group: "Food Bank", phone: "555-0111" }))
+    change_details(omar, "Food Bank")
     expect own_application(omar).standing is :approved
-    omar.send(Server.organizers.apply(Application { group: "Scouts", phone: "555-0111" }))
+    change_details(omar, "Scouts")
     expect own_application(omar).standing is :waiting
   })
 }
@@ -52,7 +57,7 @@ test "nobody approves themselves, or swaps the group as it's being approved" wit
     approving = Server.organizers.decide(Seen.of(own_application(mal)), :approved)
     expect mal.send(approving) fails e and e.kind is :forbidden
 
-    mal.send(Server.organizers.apply(Application { group: "Hospice", phone: "555-0111" }))
+    change_details(mal, "Hospice")
     expect signed_in("admin").send(approving) fails e and e.code == "changed_elsewhere"
   })
 }

@@ -1,5 +1,7 @@
 // Where someone applies to organize for a group, and learns the answer.
+import editing { Draft }
 import widgets/toasts
+import ../../src/organizer { Application }
 import ../../src/organizers { Applicant }
 import ./layout { Field, Shell }
 
@@ -12,30 +14,50 @@ view GroupScreen() at "/group" in Shell {
       <h1>"Which group do you organize for?"</h1>
       <p>"The coordinator checks each organizer before opening the directory to them."</p>
     </hgroup>
-    if @mine is some(mine) { <Answer applicant={mine}/> }
-    <form
-      class="card"
-      on.submit={
-        await Server.organizers.apply(form)
-        toasts.show("Your details have been saved.", kind: :success)
-      }
-    >
-      <Field label="Group" name="group" value={@mine?.application.group} required/>
-      <Field
-        label="Phone"
-        hint="The volunteers that you ask will see this and your email address."
-        name="phone"
-        type="tel"
-        value={@mine?.application.phone}
-        required
-      />
-      <footer>
-        <button class="primary">
-          if @mine is none { "Apply" } else { "Save" }
-        </button>
-      </footer>
-    </form>
+    if @mine is some(mine) {
+      <Answer applicant={mine}/>
+      <ChangeForm saved={mine.application}/>
+    } else {
+      <ApplicationForm/>
+    }
   </main>
+}
+
+view ApplicationForm() {
+  var draft = Draft<Application>.blank()
+
+  <form class="card" edits={edit @draft} key={1} on.submit={await Server.organizers.apply(form)}>
+    <GroupFields draft={edit @draft}/>
+    <footer><button class="primary">"Apply"</button></footer>
+  </form>
+}
+
+view ChangeForm(saved: Application) {
+  var draft = Draft.of(saved)
+
+  <form
+    class="card"
+    edits={edit @draft}
+    key={1}
+    on.submit={
+      await Server.organizers.update(form)
+      toasts.show("Your details have been saved.", kind: :success)
+    }
+  >
+    <GroupFields draft={edit @draft}/>
+    <footer><button class="primary">"Save"</button></footer>
+  </form>
+}
+
+view GroupFields(edit draft: Draft<Application>) {
+  <Field label="Group" value={edit @draft.group} required/>
+  <Field
+    label="Phone"
+    hint="The volunteers that you ask will see this and your email address."
+    type="tel"
+    value={edit @draft.phone}
+    required
+  />
 }
 
 view Answer(applicant: Applicant) {

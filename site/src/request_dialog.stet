@@ -22,6 +22,7 @@ pub view RequestDialog(listing: Listing, date: time.Date?, on.close) {
   }
 
   <dialog.Dialog aria-label="Request {listing.name}" on.close={on.close()}>
+    // allow(unchecked-edit): It only suggests the date that was searched for.
     <form on.submit={await send(form)}>
       <hgroup><h2>"Request {listing.name}"</h2><p>{listing.skill}</p></hgroup>
       <div class="side-by-side">
