@@ -44,3 +44,7 @@
 - A search by date lists whoever could do a one-hour job at some time that day.
 - "Least recently asked" is by person, across all their entries and all groups, whatever the answer
   was. Those never asked come first, by name.
+- A request has to leave an hour before the volunteer would set out. It expires after 72 hours, or
+  when they would have set out, if that's sooner.
+- Either side can cancel until the job starts. The organizer then loses the contact details, as they
+  do if they're suspended. A volunteer sees the organizer's details while a request is open.

@@ -3,7 +3,9 @@
 import calls
 import server/backend { User }
 import server/private_rows { Private }
+import ./actions { Action }
 import ./availability
+import ./booking { Booking }
 import ./entry { Entry }
 import ./roles { Role }
 import ./state { State }
@@ -78,4 +80,44 @@ pub fn entry_to_request(db: State, user: User, id: Str) -> (Entry, Text) {
 fn listed_entry(db: State, id: Str) -> Entry {
   if db.entries.get(id) is some(entry) and availability.is_listed(db, entry) { return entry }
   fail calls.not_found("That entry is no longer in the directory.")
+}
+
+// ## Bookings
+
+pub fn own_requests(db: State, user: User) -> List<(Text, Booking)> {
+  db.bookings.all_with_key(it => it.organizer, user.id).to_list()
+}
+
+// A coordinator may pass on a volunteer's no, as after a phone call, but never say yes for them.
+pub fn may(user: User, saved: Booking, action: Action) -> Bool {
+  match action {
+    :accept => saved.volunteer_id == user.id
+    :decline | :drop => saved.volunteer_id == user.id or is_coordinator(user)
+    :withdraw => saved.job.organizer_id == user.id
+  }
+}
+
+pub fn booking_for(db: State, user: User, id: Str, action: Action) -> Booking {
+  if db.bookings.get(id) is some(saved) and may(user, saved, action) { return saved }
+  fail calls.not_found("That isn't one of your requests.")
+}
+
+pub fn volunteer_contact(db: State, user: User, saved: Booking) -> Contact? {
+  claim if result is not none {
+    saved.job.organizer_id == user.id and saved.status is :accepted | :worked(_)
+  }
+
+  if saved.job.organizer_id != user.id or not is_organizer(db, user) { return none }
+  if saved.status is not :accepted | :worked(_) { return none }
+
+  stored = try db.contacts.get(saved.volunteer_id)
+  stored.read(private_rows.read_as(saved.volunteer_id))
+}
+
+// For whoever has been asked, who may want to talk before they answer.
+pub fn organizer_contact(db: State, saved: Booking) -> Contact? {
+  if not saved.status.is_open() { return none }
+
+  organizer = try db.organizers.get(saved.job.organizer_id)
+  Contact { phone: organizer.application.phone, email: organizer.email }
 }

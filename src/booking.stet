@@ -62,10 +62,16 @@ pub fn month_key(volunteer_id: Str, date: time.Date) -> MonthKey {
 
 pub fn Booking.month(self) -> MonthKey { month_key(@volunteer_id, @slot.date) }
 
-pub data BookingIndexes { day: store.Index<(Text, time.Date)> }
+pub data BookingIndexes {
+  day: store.Index<(Text, time.Date)>,
+  organizer: store.Index<Text>,
+  expires: store.Due,
+}
 
 pub BookingIndexes is store.Indexes<Text, Booking> {
   fn add_keys(edit self, _id: Text, booking: Booking) {
     @day.add((booking.volunteer_id, booking.slot.date))
+    @organizer.add(booking.job.organizer_id)
+    if booking.status is :pending { @expires.add(booking.expires) }
   }
 }

@@ -21,6 +21,7 @@ import ./state { database }
 // Only these can look inside a volunteer's limits or contact details.
 claim never uses private_rows.read_as except [
   access.confidential,
+  access.volunteer_contact,
   ledger.is_free,
   state.State.rules,
 ]

@@ -3,8 +3,10 @@ import server/backend
 import server/http
 import ./account
 import ./account_mail
+import ./bookings
 import ./directory
 import ./entries
+import ./expiry
 import ./organizers
 import ./people
 import ./requests
@@ -23,6 +25,7 @@ pub fn config() -> http.Config {
 // A file's add_routes serves its queries and mutations.
 pub fn add(edit router: backend.Router) {
   account.add_routes(edit router)
+  bookings.add_routes(edit router)
   directory.add_routes(edit router)
   entries.add_routes(edit router)
   organizers.add_routes(edit router)
@@ -32,6 +35,7 @@ pub fn add(edit router: backend.Router) {
   skills.add_routes(edit router)
   terms.add_routes(edit router)
   backend.add_sign_out(edit router, database)
+  router.background(() => expiry.run())
   router.background(() => account_mail.send_codes(database))
   router.background(() => account_mail.send_links(database))
 }

@@ -1,0 +1,78 @@
+// Bookings as people are shown them, and the mutation that answers or cancels one.
+import calls { Seen }
+import server/backend { Now, Tx, User }
+import ../share/slot { Slot }
+import ./access
+import ./account
+import ./actions { Action, Side, Stage }
+import ./booking { Booking }
+import ./ledger
+import ./state { State }
+import ./town_clock
+
+// Nothing else about a booking can change, so this is all that a decision has to compare.
+pub data Progress { id: Text, stage: Stage }
+
+pub data ContactDetails { phone: Text, email: Text }
+
+// `person` and `contact` are those of the other side.
+pub data Card {
+  key id: Text,
+  stage: Stage,
+  slot: Slot,
+  group: Text,
+  skill: Text,
+  place: Text,
+  duty: Text,
+  person: Text,
+  contact: ContactDetails?,
+  expires: Moment,
+  is_over: Bool,
+  actions: List<Action>,
+}
+
+pub fn card(db: State, user: User, now: Moment, side: Side, id: Str, booking: Booking) -> Card {
+  Booking { job, slot, expires, .. } = booking
+  (other_id, contact) = match side {
+    :organizer => (booking.volunteer_id, access.volunteer_contact(db, user, booking))
+    :volunteer => (job.organizer_id, access.organizer_contact(db, booking))
+  }
+
+  Card {
+    id,
+    stage: actions.stage(booking, now),
+    slot,
+    group: job.group,
+    skill: job.skill,
+    place: job.place,
+    duty: job.duty,
+    person: account.name_of(db, other_id),
+    contact: contact.map(it => ContactDetails { phone: it.phone, email: it.email }),
+    expires,
+    is_over: town_clock.moment(slot.date, slot.end) <= now,
+    actions: Action.all.filter(action => {
+      action.side == side
+        and access.may(user, booking, action)
+        and actions.refusal(booking, action, now) is none
+    }),
+  }
+}
+
+pub fn by_date(cards: [Card]) -> List<Card> { cards.sorted_by(it => (it.slot.date, it.slot.start)) }
+
+// The requests that the user has made.
+export query requested(user: User, db: State, now: Now) -> List<Card> {
+  by_date(
+    access.own_requests(db, user)
+      .map(((id, booking)) => card(db, user, now, :organizer, id, booking))
+  )
+}
+
+export mutation act(user: User, edit db: State, edit tx: Tx, seen: Seen<Progress>, action: Action) {
+  id = seen.value.id
+  saved = access.booking_for(db, user, id, action)
+  if actions.refusal(saved, action, tx.now) is some(reason) { fail calls.invalid(reason) }
+
+  seen.check_unchanged(Progress { id, stage: actions.stage(saved, tx.now) })
+  ledger.set_status(edit db, id, action.outcome)
+}

@@ -1,0 +1,113 @@
+import calls { ExportCall }
+import tasks
+import server/scenarios { TestClient, kill, start, wait }
+import ./account { joined, signed_in }
+import ./main { play }
+import ./organizers { approved_organizer, set_standing }
+import ./requests { Cast, asks, cast }
+
+pub fn first_request(organizer: TestClient) -> Card {
+  organizer.send(Server.bookings.requested())[0]
+}
+
+pub fn acting(shown: Card, action: Action) -> ExportCall<()> {
+  Server.bookings.act(Seen.of(Progress { id: shown.id, stage: shown.stage }), action)
+}
+
+test "an organizer has the contact details only while their request is accepted" with scenarios {
+  play(() => {
+    Cast { vera, omar, van } = cast()
+    expect asks(omar, van, 9) and first_request(omar).contact is none
+    vera.send(acting(first_request(omar), :accept))
+    expect first_request(omar).contact
+      == ContactDetails { phone: "555-0100", email: "vera@example.com" }
+
+    if each(true, false) {
+      vera.send(acting(first_request(omar), :drop))
+    } else {
+      set_standing(omar, :refused)
+    }
+
+    expect first_request(omar).contact is none
+  })
+}
+
+test "declining or canceling gives back exactly the hours held, and only once" with scenarios {
+  play(() => {
+    Cast { vera, omar, van } = cast(hours: 5)
+    expect asks(omar, van, 9) and asks(omar, van, 10, to: 10)
+    action = each(Action.decline, Action.drop, Action.withdraw)
+    if action is :drop { vera.send(acting(first_request(omar), :accept)) }
+
+    (person, call) =
+      (if action is :withdraw { omar } else { vera }, acting(first_request(omar), action))
+    person.send(call)
+    expect person.send(call) fails e and e.kind is :invalid
+    expect not asks(omar, van, 9, to: 12) and asks(omar, van, 9, to: 11)
+  })
+}
+
+test "a request holds its hours for three days, even if the server is down" with scenarios {
+  play(() => {
+    Cast { vera, omar, van } = cast(hours: 3)
+    expect asks(omar, van, 9)
+    accepting = acting(first_request(omar), :accept)
+    wait(71h + 59m)
+    expect not asks(omar, van, 10)
+
+    kill()
+    wait(2m)
+    start([])
+    wait(5s)
+    expect vera.send(accepting) fails e and e.message == "That request has expired."
+    expect first_request(omar).stage is :expired and asks(omar, van, 10)
+  })
+}
+
+test "a request for today expires when the volunteer would have set out" with scenarios {
+  play(() => {
+    Cast { omar, van, .. } = cast()
+    expect asks(omar, van, 1, from: 9)
+    expect "{first_request(omar).expires}".starts_with("2027-03-01T13:30:00")
+  })
+}
+
+test "if one accepts as the other withdraws, exactly one of them succeeds" with scenarios {
+  play(() => {
+    simulate(only: [], () => {
+      Cast { vera, omar, van } = cast(hours: 3)
+      expect asks(omar, van, 9)
+      shown = first_request(omar)
+      racing = [vera.new_call(acting(shown, :accept)), omar.new_call(acting(shown, :withdraw))]
+      won = tasks.map_index(2, i => racing[i].send().status() == 200)
+      expect won[0] != won[1]
+      expect asks(omar, van, 10) == won[1]
+    })
+  })
+}
+
+test "only the volunteer accepts, and a stranger can do nothing" with scenarios {
+  play(() => {
+    Cast { vera, omar, van } = cast()
+    expect asks(omar, van, 9)
+    (shown, rival) = (first_request(omar), approved_organizer("pia"))
+    expect omar.send(acting(shown, :accept)) fails e and e.kind is :not_found
+    expect signed_in("admin").send(acting(shown, :accept)) fails e and e.kind is :not_found
+    expect vera.send(acting(shown, :withdraw)) fails e and e.kind is :not_found
+    for action in Action.all {
+      expect rival.send(acting(shown, action)) fails e and e.kind is :not_found
+    }
+  })
+}
+
+test "a job that has begun can't be canceled" with scenarios {
+  play(() => {
+    Cast { vera, omar, van } = cast()
+    expect asks(omar, van, 1, from: 9)
+    vera.send(acting(first_request(omar), :accept))
+    wait(5h)
+    expect first_request(omar).actions.is_empty()
+    expect omar.send(acting(first_request(omar), :withdraw)) fails e and e.message.contains("begun")
+    expect vera.send(acting(first_request(omar), :drop)) fails e and e.message.contains("begun")
+  })
+}
