@@ -1,5 +1,6 @@
 // When a job is, by the town's clocks.
 import time
+import ./dates
 import ./hours { Travel }
 
 // Jobs run from 6 am to 11 pm. So a job and its travel stay within one date, and never meet the
@@ -17,6 +18,8 @@ pub data Slot { date: time.Date, start: ClockTime, end: ClockTime, travel: Trave
 
 pub fn Slot.sets_out(self) -> Int { @start - @travel }
 pub fn Slot.gets_home(self) -> Int { @end + @travel }
+
+pub fn Slot.times(self) -> Text { "{dates.clock(@start)} to {dates.clock(@end)}" }
 
 // How much of an allowance it takes.
 pub fn Slot.minutes(self) -> Int {

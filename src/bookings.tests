@@ -1,5 +1,6 @@
 import calls { ExportCall }
 import tasks
+import test_tabs { css }
 import server/scenarios { TestClient, kill, start, wait }
 import ./account { joined, signed_in }
 import ./main { play }
@@ -109,5 +110,26 @@ test "a job that has begun can't be canceled" with scenarios {
     expect first_request(omar).actions.is_empty()
     expect omar.send(acting(first_request(omar), :withdraw)) fails e and e.message.contains("begun")
     expect vera.send(acting(first_request(omar), :drop)) fails e and e.message.contains("begun")
+  })
+}
+
+test "an organizer follows their requests, and withdraws one" with scenarios, test_tabs {
+  play(() => {
+    Cast { vera, omar, van } = cast(hours: 20)
+    expect asks(omar, van, 12) and asks(omar, van, 9, from: 13, to: 15)
+    vera.send(acting(first_request(omar), :accept))
+    expect asks(omar, van, 1) and asks(approved_organizer("pia"), van, 20)
+    wait(24h)
+
+    tab = omar.open_tab("/requests")
+    expect tab.texts(css("#booked h3, #booked .when, #booked a"))
+      == ["vera · Van driving", "1:00 pm to 3:00 pm · The hall", "555-0100", "vera@example.com"]
+    expect tab.texts(css("#waiting .leaf b")) == ["12"] and tab.count(css(".contact")) == 1
+
+    tab.click("Withdraw Van driving on Fri, Mar 12")
+    tab.click("Withdraw it")
+    expect tab.texts(css("#ended .status")) == ["Canceled by the group"]
+    tab.click("Past")
+    expect tab.texts(css(".leaf b, .status")) == ["1", "Expired"]
   })
 }

@@ -9,6 +9,7 @@ import ./group_screen
 import ./home_screen
 import ./layout { Cover }
 import ./people_screen
+import ./requests_screen
 import ./reset_screens
 import ./sign_in { SignInForm }
 import ./terms_screen

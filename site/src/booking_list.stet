@@ -1,0 +1,122 @@
+// A list of bookings, as one side of them sees it, with the buttons that the server allows.
+import calls
+import icons { Icon }
+import widgets/dialog
+import widgets/relative_time { RelativeTime }
+import ../../share/dates
+import ../../share/hours
+import ../../src/actions { Action, Side, Stage }
+import ../../src/bookings { Card, ContactDetails, Progress }
+
+// This draws nothing if there are no cards.
+pub view BookingList(title: Str, cards: [Card], side: Side, ...section) {
+  if not cards.is_empty() {
+    <section ...>
+      <h2>{title}</h2>
+      <ul class="bookings">
+        for card in cards { <BookingRow card={card} side={side}/> }
+      </ul>
+    </section>
+  }
+}
+
+view BookingRow(card: Card, side: Side) {
+  live date = card.slot.date
+
+  <li class="booking {card.stage.name}" tabindex="-1">
+    <time class="leaf" datetime="{@date}">
+      <span>{dates.weekday(@date).title.first_bytes(3)}</span>
+      <b>"{@date.day}"</b>
+      <span>{dates.month_name(@date).first_bytes(3)}</span>
+    </time>
+    <div class="details">
+      <h3>
+        match side {
+          :organizer => "{card.person} · {card.skill}"
+          :volunteer => "{card.group} · {card.skill}"
+        }
+      </h3>
+      <p class="when">"{card.slot.times()} · {card.place}"</p>
+      <p class="prose">{card.duty}</p>
+      <Standing card={card} side={side}/>
+      if card.contact is some(contact) { <ContactLine name={card.person} contact={contact}/> }
+    </div>
+    <Buttons card={card}/>
+  </li>
+}
+
+table stage_label(stage: Stage) -> Str {
+  :pending   => "Waiting for an answer"
+  :accepted  => "Accepted"
+  :declined  => "Declined"
+  :expired   => "Expired"
+  :withdrawn => "Canceled by the group"
+  :dropped   => "Canceled by the volunteer"
+  :worked    => "Done"
+}
+
+view Standing(card: Card, side: Side) {
+  <p class="facts standing">
+    <span
+      class="status"
+      class.warning={card.stage is :pending}
+      class.success={card.stage is :accepted | :worked}
+    >
+      {stage_label(card.stage)}
+    </span>
+    if card.stage is :pending { <span>"Expires " <RelativeTime at={card.expires}/></span> }
+    if side is :volunteer and card.stage is :pending | :accepted {
+      <span class="held">"Holds {hours.text(card.slot.minutes())}, travel included"</span>
+    }
+  </p>
+}
+
+view ContactLine(name: Str, contact: ContactDetails) {
+  <p class="facts contact">
+    <span>{name}</span>
+    <a href="tel:{contact.phone}"><Icon name={icons.phone}/>{contact.phone}</a>
+    <a href="mailto:{contact.email}"><Icon name={icons.mail}/>{contact.email}</a>
+  </p>
+}
+
+table verb(choice: Action, stage: Stage) -> Str {
+  :accept   | _        => "Accept"
+  :decline  | _        => "Decline"
+  :withdraw | :pending => "Withdraw"
+  _         | _        => "Cancel"
+}
+
+view Buttons(card: Card) {
+  live decision = calls.deciding_on(Progress { id: card.id, stage: card.stage })
+  live job: Text = "{card.skill} on {dates.short(card.slot.date)}"
+
+  // Only an acceptance can be taken back, so the others ask first.
+  fn act(chosen: Action) {
+    word = verb(chosen, card.stage)
+    if chosen is not :accept {
+      is_sure = await dialog.confirm(
+        "{word} {@job}?",
+        detail: "{card.person} will be told. You don't have to give a reason.",
+        accept: "{word} it",
+        decline: "Go back",
+        is_destructive: true,
+      )
+      if not is_sure { return }
+    }
+
+    await Server.bookings.act(@decision.seen, chosen)
+  }
+
+  <div class="row buttons">
+    for choice in card.actions {
+      word = verb(choice, card.stage)
+      <button
+        class.primary={choice is :accept}
+        aria-label="{word} {@job}"
+        on.click={await act(choice)}
+      >
+        {word}
+      </button>
+    }
+  </div>
+}
