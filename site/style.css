@@ -26,6 +26,14 @@ main { overflow-wrap: break-word }
 .side-by-side { display: grid; grid-template-columns: repeat(auto-fit, minmax(8rem, 1fr)); gap: .75rem }
 .hint { display: block; margin-top: .3rem; color: var(--muted-foreground) }
 
+.with-aside { display: grid; grid-template-columns: minmax(0, 1fr); gap: 2.5rem; align-items: start }
+@media (width > 56rem) { .with-aside { grid-template-columns: minmax(0, 1fr) 24rem } }
+.sections { display: grid; grid-template-columns: minmax(0, 1fr); gap: 1.75rem }
+.sections > section > h2 { margin: 0; padding-bottom: .3rem; border-bottom: 1px solid var(--foreground); color: var(--primary-text); font-size: 1.25rem; font-variant: small-caps; letter-spacing: .05em }
+.month-picker { display: flex; gap: .5rem; align-items: center; justify-content: space-between }
+.hours-left { color: var(--muted-foreground); font: 1.15rem var(--font-heading) }
+.hours-left b { color: var(--foreground); font-size: 2rem; font-weight: 400 }
+
 .cover { display: grid; gap: 2rem; max-width: 34rem; margin-inline: auto; padding: 9vh 1rem 2rem }
 .cover > header { display: grid; gap: .75rem; padding-block: 2rem; border-block: 3px double var(--input); text-align: center }
 .cover h1 { font-size: 1.5rem }

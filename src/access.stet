@@ -1,6 +1,7 @@
 // Who may see and do what. Queries and mutations get their rows from these functions, and don't
 // test the user themselves.
 import calls
+import time
 import server/backend { User }
 import server/private_rows { Private }
 import ./actions { Action }
@@ -86,6 +87,27 @@ fn listed_entry(db: State, id: Str) -> Entry {
 
 pub fn own_requests(db: State, user: User) -> List<(Text, Booking)> {
   db.bookings.all_with_key(it => it.organizer, user.id).to_list()
+}
+
+fn check_may_read_diary(user: User, volunteer_id: Str) {
+  if volunteer_id != user.id and not is_coordinator(user) { fail calls.not_found() }
+}
+
+pub fn bookings_of(db: State, user: User, volunteer_id: Str) -> List<(Text, Booking)> {
+  check_may_read_diary(user, volunteer_id)
+  db.bookings.all_with_key(it => it.volunteer, volunteer_id).to_list()
+}
+
+pub fn bookings_in(
+  db: State,
+  user: User,
+  volunteer_id: Str,
+  month: time.YearMonth,
+) -> List<Booking> {
+  check_may_read_diary(user, volunteer_id)
+  db.bookings
+    .all_with_key(it => it.month, booking.month_key(volunteer_id, month.first_day()))
+    .values()
 }
 
 // A coordinator may pass on a volunteer's no, as after a phone call, but never say yes for them.

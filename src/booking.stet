@@ -64,6 +64,8 @@ pub fn Booking.month(self) -> MonthKey { month_key(@volunteer_id, @slot.date) }
 
 pub data BookingIndexes {
   day: store.Index<(Text, time.Date)>,
+  month: store.Index<MonthKey>,
+  volunteer: store.Index<Text>,
   organizer: store.Index<Text>,
   expires: store.Due,
 }
@@ -71,6 +73,8 @@ pub data BookingIndexes {
 pub BookingIndexes is store.Indexes<Text, Booking> {
   fn add_keys(edit self, _id: Text, booking: Booking) {
     @day.add((booking.volunteer_id, booking.slot.date))
+    @month.add(booking.month())
+    @volunteer.add(booking.volunteer_id)
     @organizer.add(booking.job.organizer_id)
     if booking.status is :pending { @expires.add(booking.expires) }
   }

@@ -60,10 +60,14 @@ pub view Shell(children: view()) in Layout {
 view Navigation(me: Me) {
   <nav>
     if me.is_volunteer {
+      <NavLink to="diary"><Icon name={icons.calendar_days}/>"Diary"</NavLink>
       <NavLink to="entries"><Icon name={icons.pen_line}/>"Entries"</NavLink>
     }
     if me.is_organizer or me.is_coordinator {
       <NavLink to="directory"><Icon name={icons.book_open}/>"Directory"</NavLink>
+    }
+    if me.is_organizer {
+      <NavLink to="requests"><Icon name={icons.send}/>"Requests"</NavLink>
     }
     if me.is_coordinator {
       <NavLink to="people"><Icon name={icons.users}/>"People"</NavLink>

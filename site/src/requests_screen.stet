@@ -28,7 +28,7 @@ view RequestsScreen(edit period: Period = :upcoming) at "/requests" in Shell {
     >
       view label(choice) { {choice.label} }
     </tabs.Tabs>
-    <tabs.Panel id="period" class="stack">
+    <tabs.Panel id="period" class="sections">
       if @shown.is_empty() { <p class="empty">"You have no {@period.name} requests."</p> }
       match @period {
         :upcoming => <Upcoming cards={@shown}/>

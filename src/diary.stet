@@ -1,0 +1,61 @@
+// A volunteer's month: their hours, their bookings and what's waiting for them.
+import time { YearMonth }
+import server/backend { Now, User }
+import ../share/tally { Tally }
+import ./access
+import ./account
+import ./bookings { Card }
+import ./state { State }
+import ./town_clock
+
+// `to_answer` is from every month, so that nothing waits unseen.
+pub data Diary {
+  name: Text,
+  today: time.Date,
+  month: YearMonth,
+  tally: Tally,
+  is_listed: Bool,
+  to_answer: List<Card>,
+  in_month: List<Card>,
+}
+
+export query mine(user: User, db: State, now: Now, month: YearMonth?) -> Diary {
+  open(db, user, now, user.id, month)
+}
+
+pub fn open(db: State, user: User, now: Moment, volunteer_id: Str, wanted: YearMonth?) -> Diary {
+  today = town_clock.today(now)
+  month = wanted else today.year_month()
+  tally = tally_of(db, user, volunteer_id, month)
+  saved = access.bookings_of(db, user, volunteer_id)
+    .filter(((_, it)) => it.status.is_open() or it.slot.date.year_month() == month)
+  cards =
+    bookings.by_date(saved.map(((id, it)) => bookings.card(db, user, now, :volunteer, id, it)))
+  entries = db.entries.all_with_key(it => it.volunteer, volunteer_id).values()
+
+  Diary {
+    name: account.name_of(db, volunteer_id),
+    today,
+    month,
+    tally,
+    is_listed: entries.any(entry => entry.offer.is_listed),
+    to_answer: cards.filter(card => card.stage is :pending),
+    in_month: cards.filter(
+      card => card.slot.date.year_month() == month and card.stage is not :pending
+    ),
+  }
+}
+
+pub fn tally_of(db: State, user: User, volunteer_id: Str, month: YearMonth) -> Tally {
+  var sums = Tally { allowance: access.limits(db, user, volunteer_id).minutes() }
+  for booking in access.bookings_in(db, user, volunteer_id, month) {
+    match booking.status {
+      :pending => sums.asked += booking.held()
+      :accepted => sums.booked += booking.held()
+      :worked(_) => sums.worked += booking.held()
+      :declined | :expired | :withdrawn | :dropped => {}
+    }
+  }
+
+  sums
+}

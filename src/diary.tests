@@ -1,0 +1,66 @@
+import calls { Edit }
+import test_tabs { css }
+import server/scenarios { TestClient, becomes_true, wait }
+import ./bookings { acting, first_request }
+import ./main { play }
+import ./requests { Cast, Request, asks, cast, on_day }
+import ./terms { Terms }
+
+pub fn own_diary(client: TestClient) -> Diary { client.send(Server.diary.mine(none)) }
+
+pub fn accept_all(client: TestClient) {
+  for card in own_diary(client).to_answer { client.send(acting(card, :accept)) }
+}
+
+test "a volunteer answers requests, and sees where each month's hours are"
+    with scenarios, test_tabs {
+  play(() => {
+    Cast { vera, omar, van } = cast(hours: 10)
+    expect asks(omar, van, 9) and asks(omar, van, 10, to: 10) and asks(omar, van, 11, to: 12)
+    in_april = Request { ..on_day(1), date: time.Date.of(2027, 4, 1) else never, end: 585 }
+    _ = omar.send(Server.requests.make(van, in_april))
+
+    tab = vera.open_tab("/diary")
+    figures = css(".hours-left, .meter-key dd")
+    expect tab.texts(css("#to-answer .leaf b")) == ["9", "10", "11", "1"]
+    expect tab.texts(figures) == ["1 h left of 10 h", "0 h", "0 h", "9 h"]
+
+    tab.click("Accept Van driving on Tue, Mar 9")
+    tab.click("Decline Van driving on Thu, Mar 11")
+    tab.click("Decline it")
+    expect tab.texts(figures) == ["5 h left of 10 h", "0 h", "3 h", "2 h"]
+    expect tab.attribute(css(".meter .booked"), "style")?.contains("30%") == true
+    expect tab.attribute(css(".meter .asked"), "style")?.contains("20%") == true
+    expect tab.texts(css("#booked h3, #booked .held, #booked a"))
+      == ["Food Bank · Van driving", "Holds 3 h, travel included", "555-0199", "omar@example.com"]
+
+    tab.click("Next month")
+    expect tab.texts(figures) == ["8¼ h left of 10 h", "0 h", "0 h", "1¾ h"]
+  })
+}
+
+test "a volunteer who accepts just too late is told what happened" with scenarios, test_tabs {
+  play(() => {
+    Cast { vera, omar, van } = cast(hours: 10)
+    expect asks(omar, van, 9)
+    tab = vera.open_tab("/diary")
+    tab.set_network(:late_request(2s))
+    tab.click("Accept Van driving on Tue, Mar 9")
+    omar.send(acting(first_request(omar), :withdraw))
+    expect becomes_true(10s, () => tab.is_visible("The group has canceled that request."))
+    expect becomes_true(10s, () => tab.is_visible("10 h left of 10 h"))
+  })
+}
+
+test "lowering an allowance keeps what's booked, and stops new requests" with scenarios, test_tabs {
+  play(() => {
+    Cast { vera, omar, van } = cast(hours: 10)
+    expect asks(omar, van, 9)
+    accept_all(vera)
+    before = Terms { allowance: 10, phone: "555-0100" }
+    _ = vera.send(Server.terms.update(Edit.of(before, Terms { ..before, allowance: 2 })))
+
+    expect vera.open_tab("/diary").texts(css(".hours-left")) == ["1 h over the allowance of 2 h"]
+    expect first_request(omar).stage is :accepted and not asks(omar, van, 10, to: 10)
+  })
+}
