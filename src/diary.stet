@@ -1,6 +1,7 @@
 // A volunteer's month: their hours, their bookings and what's waiting for them.
 import time { YearMonth }
 import server/backend { Now, User }
+import ../share/dates { Weekday }
 import ../share/tally { Tally }
 import ./access
 import ./account
@@ -8,12 +9,17 @@ import ./bookings { Card }
 import ./state { State }
 import ./town_clock
 
+pub data Day { key date: time.Date, minutes: Int, is_resting: Bool }
+
 // `to_answer` is from every month, so that nothing waits unseen.
 pub data Diary {
   name: Text,
   today: time.Date,
   month: YearMonth,
   tally: Tally,
+  days: List<Day>,
+  rest_weekdays: List<Weekday>,
+  is_own: Bool,
   is_listed: Bool,
   to_answer: List<Card>,
   in_month: List<Card>,
@@ -38,12 +44,25 @@ pub fn open(db: State, user: User, now: Moment, volunteer_id: Str, wanted: YearM
     today,
     month,
     tally,
+    days: days_of(db, user, volunteer_id, month),
+    rest_weekdays: access.limits(db, user, volunteer_id).rest_weekdays,
+    is_own: volunteer_id == user.id,
     is_listed: entries.any(entry => entry.offer.is_listed),
     to_answer: cards.filter(card => card.stage is :pending),
     in_month: cards.filter(
       card => card.slot.date.year_month() == month and card.stage is not :pending
     ),
   }
+}
+
+fn days_of(db: State, user: User, volunteer_id: Str, month: YearMonth) -> List<Day> {
+  limits = access.limits(db, user, volunteer_id)
+  saved = access.bookings_in(db, user, volunteer_id, month)
+  month.first_day().through(month.last_day()).map(date => Day {
+    date,
+    minutes: saved.filter(it => it.slot.date == date).sum(it => it.held()),
+    is_resting: limits.is_resting(date),
+  })
 }
 
 pub fn tally_of(db: State, user: User, volunteer_id: Str, month: YearMonth) -> Tally {

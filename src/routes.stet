@@ -12,6 +12,7 @@ import ./organizers
 import ./people
 import ./requests
 import ./reset
+import ./rest
 import ./skills
 import ./state { database }
 import ./terms
@@ -34,6 +35,7 @@ pub fn add(edit router: backend.Router) {
   people.add_routes(edit router)
   requests.add_routes(edit router)
   reset.add_routes(edit router)
+  rest.add_routes(edit router)
   skills.add_routes(edit router)
   terms.add_routes(edit router)
   backend.add_sign_out(edit router, database)

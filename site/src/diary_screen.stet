@@ -4,6 +4,7 @@ import ../../share/dates
 import ../../share/hours
 import ../../src/diary { Diary }
 import ./booking_list { BookingList }
+import ./calendar { Calendar }
 import ./layout { Shell }
 import ./meter { Meter, MeterKey }
 import ./month_picker { MonthPicker }
@@ -59,6 +60,7 @@ view DiaryPages(diary: Diary, on.month: YearMonth?) {
       </p>
       <Meter tally={diary.tally}/>
       <MeterKey tally={diary.tally}/>
+      <Calendar diary={diary}/>
     </aside>
   </div>
 }
