@@ -49,3 +49,5 @@
 - Either side can cancel until the job starts. The organizer then loses the contact details, as they
   do if they're suspended. A volunteer sees the organizer's details while a request is open.
 - A rest day is a date up to a year ahead, or a day of every week. Adding one cancels nothing.
+- Time worked is confirmed once, after the job ends, and replaces the hours held. Until then they stay
+  held.

@@ -18,6 +18,8 @@ pub fn is_organizer(db: State, user: User) -> Bool {
   db.organizers.get(user.id)?.standing == :approved
 }
 
+pub fn speaks_for(user: User, person_id: Str) -> Bool { person_id == user.id }
+
 // ## A volunteer's private rows
 
 // Opens a row for its owner or a coordinator, and for nobody else.
@@ -113,7 +115,7 @@ pub fn bookings_in(
 // A coordinator may pass on a volunteer's no, as after a phone call, but never say yes for them.
 pub fn may(user: User, saved: Booking, action: Action) -> Bool {
   match action {
-    :accept => saved.volunteer_id == user.id
+    :accept => speaks_for(user, saved.volunteer_id)
     :decline | :drop => saved.volunteer_id == user.id or is_coordinator(user)
     :withdraw => saved.job.organizer_id == user.id
   }
@@ -122,6 +124,11 @@ pub fn may(user: User, saved: Booking, action: Action) -> Bool {
 pub fn booking_for(db: State, user: User, id: Str, action: Action) -> Booking {
   if db.bookings.get(id) is some(saved) and may(user, saved, action) { return saved }
   fail calls.not_found("That isn't one of your requests.")
+}
+
+// Whoever may accept a request also confirms the time that it took.
+pub fn booking_to_confirm(db: State, user: User, id: Str) -> Booking {
+  booking_for(db, user, id, :accept)
 }
 
 pub fn volunteer_contact(db: State, user: User, saved: Booking) -> Contact? {

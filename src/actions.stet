@@ -31,6 +31,10 @@ pub fn has_started(booking: Booking, now: Moment) -> Bool {
   town_clock.moment(booking.slot.date, booking.slot.start) <= now
 }
 
+pub fn is_over(booking: Booking, now: Moment) -> Bool {
+  town_clock.moment(booking.slot.date, booking.slot.end) <= now
+}
+
 // Returns why it's the wrong time for `action`, or none if it can be done.
 pub fn refusal(booking: Booking, action: Action, now: Moment) -> Str? {
   claim if result is none { booking.status.can_become(action.outcome) }
@@ -49,4 +53,14 @@ table refusals(action: Action, current: Stage, is_under_way: Bool) -> Str? {
   _                   | :withdrawn | _     => "The group has canceled that request."
   _                   | :dropped   | _     => "The volunteer has canceled that job."
   _                   | :worked    | _     => "That job has already been done."
+}
+
+// Returns why the time worked can't be confirmed now, or none if it can.
+pub fn confirming_refusal(booking: Booking, now: Moment) -> Str? {
+  match booking.status {
+    :accepted if is_over(booking, now) => none
+    :accepted => "You can confirm your time once the job has ended."
+    :worked(_) => "You've already confirmed your time for that job."
+    else => "That job didn't go ahead, so there's no time to confirm."
+  }
 }

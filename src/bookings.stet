@@ -1,11 +1,11 @@
-// Bookings as people are shown them, and the mutation that answers or cancels one.
+// Bookings as people are shown them, and the mutations that move one on.
 import calls { Seen }
 import server/backend { Now, Tx, User }
 import ../share/slot { Slot }
 import ./access
 import ./account
 import ./actions { Action, Side, Stage }
-import ./booking { Booking }
+import ./booking { Booking, Worked }
 import ./ledger
 import ./state { State }
 import ./town_clock
@@ -15,7 +15,7 @@ pub data Progress { id: Text, stage: Stage }
 
 pub data ContactDetails { phone: Text, email: Text }
 
-// `person` and `contact` are those of the other side.
+// `person` and `contact` are those of the other side. An organizer never gets `worked`.
 pub data Card {
   key id: Text,
   stage: Stage,
@@ -29,6 +29,8 @@ pub data Card {
   expires: Moment,
   is_over: Bool,
   actions: List<Action>,
+  may_confirm: Bool,
+  worked: Int?,
 }
 
 pub fn card(db: State, user: User, now: Moment, side: Side, id: Str, booking: Booking) -> Card {
@@ -55,6 +57,10 @@ pub fn card(db: State, user: User, now: Moment, side: Side, id: Str, booking: Bo
         and access.may(user, booking, action)
         and actions.refusal(booking, action, now) is none
     }),
+    may_confirm: side is :volunteer
+      and access.speaks_for(user, booking.volunteer_id)
+      and actions.confirming_refusal(booking, now) is none,
+    worked: if side is :volunteer and booking.status is :worked(minutes) { minutes } else { none },
   }
 }
 
@@ -75,4 +81,11 @@ export mutation act(user: User, edit db: State, edit tx: Tx, seen: Seen<Progress
 
   seen.check_unchanged(Progress { id, stage: actions.stage(saved, tx.now) })
   ledger.set_status(edit db, id, action.outcome)
+}
+
+// The time that was worked takes the place of the time that was held.
+export mutation confirm_time(user: User, edit db: State, now: Now, id: Text, minutes: Worked) {
+  saved = access.booking_to_confirm(db, user, id)
+  if actions.confirming_refusal(saved, now) is some(reason) { fail calls.invalid(reason) }
+  ledger.set_status(edit db, id, :worked(minutes))
 }

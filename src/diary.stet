@@ -11,7 +11,7 @@ import ./town_clock
 
 pub data Day { key date: time.Date, minutes: Int, is_resting: Bool }
 
-// `to_answer` is from every month, so that nothing waits unseen.
+// `to_answer` and `to_confirm` are from every month, so that nothing waits unseen.
 pub data Diary {
   name: Text,
   today: time.Date,
@@ -22,6 +22,7 @@ pub data Diary {
   is_own: Bool,
   is_listed: Bool,
   to_answer: List<Card>,
+  to_confirm: List<Card>,
   in_month: List<Card>,
 }
 
@@ -49,11 +50,16 @@ pub fn open(db: State, user: User, now: Moment, volunteer_id: Str, wanted: YearM
     is_own: volunteer_id == user.id,
     is_listed: entries.any(entry => entry.offer.is_listed),
     to_answer: cards.filter(card => card.stage is :pending),
-    in_month: cards.filter(
-      card => card.slot.date.year_month() == month and card.stage is not :pending
-    ),
+    to_confirm: cards.filter(needs_confirming),
+    in_month: cards.filter(card => {
+      card.slot.date.year_month() == month
+        and card.stage is not :pending
+        and not needs_confirming(card)
+    }),
   }
 }
+
+fn needs_confirming(card: Card) -> Bool { card.stage is :accepted and card.is_over }
 
 fn days_of(db: State, user: User, volunteer_id: Str, month: YearMonth) -> List<Day> {
   limits = access.limits(db, user, volunteer_id)

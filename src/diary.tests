@@ -64,3 +64,40 @@ test "lowering an allowance keeps what's booked, and stops new requests" with sc
     expect first_request(omar).stage is :accepted and not asks(omar, van, 10, to: 10)
   })
 }
+
+test "the time that a volunteer confirms replaces the time that was held"
+    with scenarios, test_tabs {
+  play(() => {
+    Cast { vera, omar, van } = cast(hours: 10)
+    expect asks(omar, van, 1)
+    accept_all(vera)
+    wait(8h)
+
+    tab = vera.open_tab("/diary")
+    expect tab.value("Time for Van driving on Mon, Mar 1") == "180"
+    tab.type("Time for Van driving on Mon, Mar 1", "4½ h with travel")
+    tab.click("Confirm Van driving on Mon, Mar 1")
+    expect tab.texts(css(".hours-left, .meter-key dd"))
+      == ["5½ h left of 10 h", "4½ h", "0 h", "0 h"]
+    expect tab.texts(css("#done .held")) == ["Took 4½ h"]
+    expect first_request(omar).stage is :worked and first_request(omar).worked is none
+  })
+}
+
+test "time is confirmed by the volunteer, once, after the job" with scenarios {
+  play(() => {
+    Cast { vera, omar, van } = cast(hours: 3)
+    expect asks(omar, van, 1)
+    confirming = Server.bookings.confirm_time(first_request(omar).id, 240)
+    expect vera.send(confirming) fails e and e.message.contains("no time to confirm")
+    accept_all(vera)
+    wait(6h)
+    expect vera.send(confirming) fails e and e.message.contains("once the job has ended")
+
+    wait(1h)
+    expect omar.send(confirming) fails e and e.kind is :not_found
+    vera.send(confirming)
+    expect vera.send(confirming) fails e and e.message.contains("already confirmed")
+    expect own_diary(vera).tally.left() == -60
+  })
+}

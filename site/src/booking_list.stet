@@ -7,6 +7,7 @@ import ../../share/dates
 import ../../share/hours
 import ../../src/actions { Action, Side, Stage }
 import ../../src/bookings { Card, ContactDetails, Progress }
+import ./confirm_time_form { ConfirmTimeForm }
 
 // This draws nothing if there are no cards.
 pub view BookingList(title: Str, cards: [Card], side: Side, ...section) {
@@ -65,6 +66,7 @@ view Standing(card: Card, side: Side) {
       {stage_label(card.stage)}
     </span>
     if card.stage is :pending { <span>"Expires " <RelativeTime at={card.expires}/></span> }
+    if card.worked is some(minutes) { <span class="held">"Took {hours.text(minutes)}"</span> }
     if side is :volunteer and card.stage is :pending | :accepted {
       <span class="held">"Holds {hours.text(card.slot.minutes())}, travel included"</span>
     }
@@ -108,6 +110,7 @@ view Buttons(card: Card) {
   }
 
   <div class="row buttons">
+    if card.may_confirm { <ConfirmTimeForm card={card}/> }
     for choice in card.actions {
       word = verb(choice, card.stage)
       <button

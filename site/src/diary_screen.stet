@@ -40,6 +40,12 @@ view DiaryPages(diary: Diary, on.month: YearMonth?) {
     <div class="sections">
       <BookingList id="to-answer" title="To answer" cards={diary.to_answer} side={:volunteer}/>
       <BookingList
+        id="to-confirm"
+        title="How long did it take?"
+        cards={diary.to_confirm}
+        side={:volunteer}
+      />
+      <BookingList
         id="booked"
         title="Coming up in {@month_name}"
         cards={@booked}
