@@ -51,3 +51,5 @@
 - A rest day is a date up to a year ahead, or a day of every week. Adding one cancels nothing.
 - Time worked is confirmed once, after the job ends, and replaces the hours held. Until then they stay
   held.
+- A request can repeat every one, two or four weeks, for up to six dates. Each date is held, answered
+  and canceled by itself. Dates that don't fit are left out, and the organizer is told which.

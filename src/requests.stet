@@ -2,6 +2,8 @@
 import calls
 import time
 import server/backend { Tx, User }
+import ../share/hours { Travel }
+import ../share/repeat { DateCount, Repeat }
 import ../share/slot { ClockTime, Slot }
 import ./access
 import ./availability
@@ -12,11 +14,20 @@ import ./town_clock
 
 const time_to_answer = 72h
 
-pub data Request { date: time.Date, start: ClockTime, end: ClockTime, place: Place, duty: Duty }
+pub data Request {
+  date: time.Date,
+  start: ClockTime,
+  end: ClockTime,
+  place: Place,
+  duty: Duty,
+  repeat: Repeat = :once,
+  date_count: DateCount = 1,
+}
 
 // This never says why a date is unavailable.
 pub data Outcome { asked: List<time.Date> = [], unavailable: List<time.Date> = [] }
 
+// Asks for each of the dates that the volunteer is free for, earliest first.
 export mutation make(
   user: User,
   edit db: State,
@@ -25,19 +36,37 @@ export mutation make(
   request: Request,
 ) -> Outcome {
   (entry, group) = access.entry_to_request(db, user, entry_id)
-  Request { date, start, end, place, duty } = request
+  Request { place, duty, .. } = request
+  job = Job { organizer_id: user.id, group, skill: entry.offer.skill, place, duty }
+
+  var outcome = Outcome {}
+  for wanted in slots_of(request, entry.offer.travel, tx.now) {
+    if ask(edit db, edit tx, entry.volunteer_id, job, wanted) {
+      outcome.asked.push(wanted.date)
+    } else {
+      outcome.unavailable.push(wanted.date)
+    }
+  }
+
+  outcome
+}
+
+fn slots_of(request: Request, travel: Travel, now: Moment) -> List<Slot> {
+  Request { start, end, repeat, .. } = request
   if end <= start {
     fail calls.invalid("It has to end after it starts.", field: "end")
   }
 
-  wanted = Slot { date, start, end, travel: entry.offer.travel }
-  availability.check_timing(wanted, tx.now)
-  job = Job { organizer_id: user.id, group, skill: entry.offer.skill, place, duty }
-  if ask(edit db, edit tx, entry.volunteer_id, job, wanted) {
-    Outcome { asked: [date] }
-  } else {
-    Outcome { unavailable: [date] }
+  var slots = List<Slot>()
+  count = if repeat is :once { 1 } else { request.date_count }
+  for number in 0..count {
+    date = request.date.plus_days(number * repeat.days) else panic("the date before it was checked")
+    wanted = Slot { date, start, end, travel }
+    availability.check_timing(wanted, now)
+    slots.push(wanted)
   }
+
+  slots
 }
 
 // Returns false, and changes nothing, if the volunteer isn't free.

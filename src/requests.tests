@@ -2,11 +2,13 @@ import calls { ExportCall }
 import tasks
 import test_tabs { BrowserTab, css }
 import server/scenarios { TestClient, kill, start, stored_rows, wait }
+import ./diary { own_diary }
 import ./directory { names_listed }
 import ./entries { offers }
 import ./ledger { march }
 import ./main { play }
 import ./organizers { approved_organizer }
+import ./rest
 import ./terms { Terms, volunteer }
 
 // Vera drives a van, and travels for half an hour each way. Omar organizes for the Food Bank.
@@ -139,5 +141,32 @@ test "only an organizer can ask, and not for themselves" with scenarios {
     expect asks(omar, own, 9) fails e and e.message == "That's your own entry."
     expect asks(omar, "gone", 9) fails e
       and e.message == "That entry is no longer in the directory."
+  })
+}
+
+test "a weekly request takes the dates that fit, and names the others" with scenarios, test_tabs {
+  play(() => {
+    Cast { vera, omar, .. } = cast(hours: 7)
+    vera.send(Server.rest.set_date(march(16), true))
+    tab = fill_in_request(omar)
+    tab.type("How often", "Every week")
+    tab.type("How many dates", "5 dates")
+    tab.click("Send request")
+
+    expect tab.is_visible(
+      "vera has been asked for 3 dates, but isn't available on Tue, Mar 16 or Tue, Mar 30."
+    )
+    expect own_diary(vera).to_answer.map(card => "{card.slot.date}")
+      == ["2027-03-09", "2027-03-23", "2027-04-06"]
+  })
+}
+
+test "a repeat that runs too far ahead asks for nothing" with scenarios {
+  play(() => {
+    Cast { omar, van, .. } = cast()
+    date = march(1).plus_days(170) else never
+    request = Request { ..on_day(1), date, repeat: :weekly, date_count: 3 }
+    expect omar.send(Server.requests.make(van, request)) fails e and e.message.contains("180 days")
+    expect stored_rows("bookings").is_empty()
   })
 }

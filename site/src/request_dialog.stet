@@ -5,9 +5,10 @@ import widgets/dialog
 import widgets/toasts
 import ../../share/dates
 import ../../share/hours
+import ../../share/repeat { Repeat }
 import ../../share/slot
 import ../../src/directory { Listing }
-import ../../src/requests { Request }
+import ../../src/requests { Outcome, Request }
 import ./layout { Field }
 
 pub view RequestDialog(listing: Listing, date: time.Date?, on.close) {
@@ -17,7 +18,7 @@ pub view RequestDialog(listing: Listing, date: time.Date?, on.close) {
       fail calls.invalid("{listing.name} isn't available then. Try someone else, or another time.")
     }
 
-    toasts.show("Your request has gone to {listing.name}.", kind: :success)
+    report(outcome, listing.name)
     await on.close()
   }
 
@@ -30,6 +31,7 @@ pub view RequestDialog(listing: Listing, date: time.Date?, on.close) {
         <TimeField label="From" name="start" value="540"/>
         <TimeField label="Until" name="end" value="660"/>
       </div>
+      <RepeatFields/>
       <Field label="Where" name="place" required/>
       <div>
         <label>"What needs doing" <textarea name="duty" rows="3" required></textarea></label>
@@ -43,6 +45,43 @@ pub view RequestDialog(listing: Listing, date: time.Date?, on.close) {
       </footer>
     </form>
   </dialog.Dialog>
+}
+
+fn report(outcome: Outcome, name: Str) {
+  if outcome.unavailable.is_empty() {
+    toasts.show("Your request has gone to {name}.", kind: :success)
+    return
+  }
+
+  // This stays until it's dismissed, since those dates still need someone.
+  asked = outcome.asked.size.with_noun("date", "dates")
+  missed = outcome.unavailable.map(dates.short).join(" or ")
+  toasts.show(
+    "{name} has been asked for {asked}, but isn't available on {missed}.",
+    kind: :warning,
+    duration: 0s,
+  )
+}
+
+view RepeatFields() {
+  var chosen = Repeat.once
+
+  <div class="side-by-side">
+    <label>
+      "How often"
+      <select name="repeat" value={edit @chosen}>
+        for choice in Repeat.all { <option value={choice.name}>{choice.label}</option> }
+      </select>
+    </label>
+    if @chosen is not :once {
+      <label>
+        "How many dates"
+        <select name="date_count">
+          for count in 2..=repeat.max_dates { <option value={count}>"{count} dates"</option> }
+        </select>
+      </label>
+    }
+  </div>
 }
 
 view TimeField(label: Str, ...select) {
