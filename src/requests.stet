@@ -27,7 +27,6 @@ pub data Request {
 // This never says why a date is unavailable.
 pub data Outcome { asked: List<time.Date> = [], unavailable: List<time.Date> = [] }
 
-// Asks for each of the dates that the volunteer is free for, earliest first.
 export mutation make(
   user: User,
   edit db: State,
@@ -38,17 +37,8 @@ export mutation make(
   (entry, group) = access.entry_to_request(db, user, entry_id)
   Request { place, duty, .. } = request
   job = Job { organizer_id: user.id, group, skill: entry.offer.skill, place, duty }
-
-  var outcome = Outcome {}
-  for wanted in slots_of(request, entry.offer.travel, tx.now) {
-    if ask(edit db, edit tx, entry.volunteer_id, job, wanted) {
-      outcome.asked.push(wanted.date)
-    } else {
-      outcome.unavailable.push(wanted.date)
-    }
-  }
-
-  outcome
+  slots = slots_of(request, entry.offer.travel, tx.now)
+  ask(edit db, edit tx, entry.volunteer_id, job, slots)
 }
 
 fn slots_of(request: Request, travel: Travel, now: Moment) -> List<Slot> {
@@ -69,12 +59,35 @@ fn slots_of(request: Request, travel: Travel, now: Moment) -> List<Slot> {
   slots
 }
 
-// Returns false, and changes nothing, if the volunteer isn't free.
-pub fn ask(edit db: State, edit tx: Tx, volunteer_id: Str, job: Job, slot: Slot) -> Bool {
-  expires = min(tx.now + time_to_answer, town_clock.moment(slot.date, slot.sets_out()))
-  id = tx.new_id()
-  if not ledger.hold(edit db, id, Booking { volunteer_id, job, slot, expires }) { return false }
+// Asks for each of the slots that the volunteer is free for, in order.
+pub fn ask(edit db: State, edit tx: Tx, volunteer_id: Str, job: Job, slots: [Slot]) -> Outcome {
+  (request_id, now) = (tx.new_id(), tx.now)
+  wanted = slots.map(
+    slot => (
+      Text("{request_id}-{slot.date}"),
+      Booking { volunteer_id, job, slot, expires: expiry(slot, now) },
+    )
+  )
+  ledger.hold_each(edit db, wanted)
 
-  _ = db.volunteers.update(volunteer_id, volunteer => { volunteer.last_asked = tx.now })
-  true
+  outcome = outcome_of(db, wanted)
+  if not outcome.asked.is_empty() {
+    _ = db.volunteers.update(volunteer_id, volunteer => { volunteer.last_asked = now })
+  }
+
+  outcome
+}
+
+pub fn expiry(slot: Slot, asked_at: Moment) -> Moment {
+  min(asked_at + time_to_answer, town_clock.moment(slot.date, slot.sets_out()))
+}
+
+fn outcome_of(db: State, wanted: [(Text, Booking)]) -> Outcome {
+  var outcome = Outcome {}
+  for (id, booking) in wanted {
+    edit dates = if db.bookings.has(id) { outcome.asked } else { outcome.unavailable }
+    dates.push(booking.slot.date)
+  }
+
+  outcome
 }

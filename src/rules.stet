@@ -105,3 +105,14 @@ fn may_give_status(tx: Tx, booking: Booking) -> Bool {
     :expired => tx.now >= booking.expires
   }
 }
+
+pub fn totals_add_up(before: State, after: State) -> Bool {
+  after.bookings.totals_match(
+    before.bookings,
+    key: booking => booking.month(),
+    amount: booking => booking.held(),
+    totals: after.used,
+    totals_before: before.used,
+    total: minutes => minutes,
+  )
+}

@@ -110,14 +110,7 @@ pub State is saved_state.Stored {
 
   // A new release also tests this on the rows that it starts with.
   fn invariants(before: State, after: State, edit checks: saved_state.Checks) {
-    adds_up = after.bookings.totals_match(
-      before.bookings,
-      key: booking => booking.month(),
-      amount: booking => booking.held(),
-      totals: after.used,
-      totals_before: before.used,
-      total: minutes => minutes,
-    )
+    adds_up = rules.totals_add_up(before, after)
     kept_totals = checks.keeps_rule("a month's used hours are what its bookings hold", adds_up)
     proved require kept_totals
   }
