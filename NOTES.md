@@ -53,3 +53,5 @@
   held.
 - A request can repeat every one, two or four weeks, for up to six dates. Each date is held, answered
   and canceled by itself. Dates that don't fit are left out, and the organizer is told which.
+- After three requests for one volunteer in a day have found nothing available, that organizer can't
+  ask for them again until the next day.

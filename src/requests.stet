@@ -11,6 +11,7 @@ import ./booking { Booking, Duty, Job, Place }
 import ./ledger
 import ./state { State }
 import ./town_clock
+import ./tries
 
 const time_to_answer = 72h
 
@@ -38,7 +39,14 @@ export mutation make(
   Request { place, duty, .. } = request
   job = Job { organizer_id: user.id, group, skill: entry.offer.skill, place, duty }
   slots = slots_of(request, entry.offer.travel, tx.now)
-  ask(edit db, edit tx, entry.volunteer_id, job, slots)
+
+  tries.check_any_left(db, user.id, entry.volunteer_id, tx.now)
+  outcome = ask(edit db, edit tx, entry.volunteer_id, job, slots)
+  if outcome.asked.is_empty() {
+    tries.count_miss(edit db, user.id, entry.volunteer_id, tx.now)
+  }
+
+  outcome
 }
 
 fn slots_of(request: Request, travel: Travel, now: Moment) -> List<Slot> {

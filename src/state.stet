@@ -9,6 +9,7 @@ import ./entry { Entry, EntryIndexes }
 import ./organizer { Organizer }
 import ./roles { Role }
 import ./rules
+import ./tries { Misses }
 import ./volunteer { Contact, Limits, Volunteer }
 
 // A form shows the message that follows each `where`.
@@ -28,6 +29,9 @@ pub type State {
 
   // The minutes that a volunteer's bookings hold in each month.
   pub used: store.Table<MonthKey, Size> = store.Table(),
+
+  // By an organizer's id and a volunteer's.
+  pub misses: store.Table<(Text, Text), Misses> = store.Table(),
 }
 
 pub State is store.Tables
