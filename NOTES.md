@@ -55,3 +55,4 @@
   and canceled by itself. Dates that don't fit are left out, and the organizer is told which.
 - After three requests for one volunteer in a day have found nothing available, that organizer can't
   ask for them again until the next day.
+- "Nearly spent" means that some hours are used, and at most a quarter or under two hours are left.

@@ -4,6 +4,7 @@ import server/http
 import ./account
 import ./account_mail
 import ./bookings
+import ./desk
 import ./diary
 import ./directory
 import ./entries
@@ -28,6 +29,7 @@ pub fn config() -> http.Config {
 pub fn add(edit router: backend.Router) {
   account.add_routes(edit router)
   bookings.add_routes(edit router)
+  desk.add_routes(edit router)
   diary.add_routes(edit router)
   directory.add_routes(edit router)
   entries.add_routes(edit router)

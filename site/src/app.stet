@@ -3,6 +3,7 @@
 import calls { CallError }
 import site
 import ./account_screen
+import ./desk_screen
 import ./diary_screen
 import ./directory_screen
 import ./entries_screen

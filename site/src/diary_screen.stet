@@ -1,7 +1,8 @@
-// A volunteer's diary.
+// A volunteer's diary, as they see it and as the coordinator does.
 import time { YearMonth }
 import ../../share/dates
 import ../../share/hours
+import ../../src/desk
 import ../../src/diary { Diary }
 import ./booking_list { BookingList }
 import ./calendar { Calendar }
@@ -27,6 +28,19 @@ view DiaryScreen(edit month: YearMonth? = none) at "/diary" in Shell {
       </p>
     }
     <DiaryPages diary={@mine} on.month={@month = value}/>
+  </main>
+}
+
+view VolunteerScreen(id: Text, edit month: YearMonth? = none) at "/desk/{id}" in Shell {
+  live file = await Server.desk.volunteer_file(id, @month)
+
+  <title>{@file.diary.name}</title>
+  <main class="flow">
+    <hgroup>
+      <h1>{@file.diary.name}</h1>
+      <p>"{@file.contact.phone} · {@file.contact.email}"</p>
+    </hgroup>
+    <DiaryPages diary={@file.diary} on.month={@month = value}/>
   </main>
 }
 

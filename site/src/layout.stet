@@ -59,6 +59,9 @@ pub view Shell(children: view()) in Layout {
 
 view Navigation(me: Me) {
   <nav>
+    if me.is_coordinator {
+      <NavLink to="desk"><Icon name={icons.lamp_desk}/>"Desk"</NavLink>
+    }
     if me.is_volunteer {
       <NavLink to="diary"><Icon name={icons.calendar_days}/>"Diary"</NavLink>
       <NavLink to="entries"><Icon name={icons.pen_line}/>"Entries"</NavLink>

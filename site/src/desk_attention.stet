@@ -1,0 +1,69 @@
+// What the coordinator should look at first.
+import ../../share/dates
+import ../../share/hours
+import ../../src/desk { Overview }
+import ../../src/organizers { Applicant }
+import ./meter { Meter }
+import ./organizer_list { OrganizerList }
+
+pub view Attention(overview: Overview, applicants: [Applicant]) {
+  live waiting = applicants.filter(applicant => applicant.standing is :waiting)
+
+  <div class="with-aside">
+    <div class="sections">
+      <NearlySpent overview={overview}/>
+      if not @waiting.is_empty() {
+        <section><h2>"Organizers to approve"</h2><OrganizerList applicants={@waiting}/></section>
+      }
+    </div>
+    <div class="sections"><ThinSkills overview={overview}/></div>
+  </div>
+}
+
+view NearlySpent(overview: Overview) {
+  live spent = overview.loads.filter(load => load.tally.is_nearly_spent())
+
+  <section id="nearly-spent">
+    <h2>"Nearly spent in {dates.month_name(overview.month.first_day())}"</h2>
+    if @spent.is_empty() { <p class="all-clear">"Nobody is close to their limit."</p> }
+    <ul class="list">
+      for load in @spent {
+        <li class="load">
+          <div>
+            <a class="name" href="/desk/{load.id}?month={overview.month}">{load.name}</a>
+            <small>
+              "{hours.text(load.tally.used())} of {hours.text(load.tally.allowance)}, for {load.group_count.with_noun("group", "groups")}"
+            </small>
+          </div>
+          <Meter tally={load.tally}/>
+          <b>{load.tally.left_text()}</b>
+        </li>
+      }
+    </ul>
+  </section>
+}
+
+view ThinSkills(overview: Overview) {
+  live thin = overview.headings.filter(heading => heading.holders.size == 1)
+
+  <section id="thin-skills">
+    <h2>"Skills that rest on one person"</h2>
+    if @thin.is_empty() {
+      <p class="all-clear">"No skill depends on just one person."</p>
+    }
+    <ul class="list">
+      for heading in @thin {
+        holder = heading.holders.first() else continue
+        <li>
+          <div>
+            <span class="name">{heading.skill}</span>
+            <small><a href="/desk/{holder.id}?month={overview.month}">{holder.name}</a></small>
+          </div>
+          if overview.loads.any(load => load.id == holder.id and load.tally.is_nearly_spent()) {
+            <span class="badge primary">"Nearly spent"</span>
+          }
+        </li>
+      }
+    </ul>
+  </section>
+}

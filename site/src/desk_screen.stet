@@ -1,0 +1,45 @@
+// The coordinator's desk.
+import time { YearMonth }
+import widgets/tabs
+import ../../src/desk
+import ../../src/organizers
+import ./desk_attention { Attention }
+import ./layout { Shell }
+import ./load_table { LoadTable }
+import ./month_picker { MonthPicker }
+
+table DeskTab | label: Str {
+  attention   | "Needs attention"
+  volunteers  | "All volunteers"
+}
+
+view DeskScreen(
+  edit show: DeskTab = :attention,
+  edit month: YearMonth? = none,
+) at "/desk" in Shell {
+  live overview = await Server.desk.overview(@month)
+  live applicants = await Server.organizers.list()
+
+  <title>"Coordinator's desk"</title>
+  <main class="flow">
+    <header>
+      <h1>"Coordinator's desk"</h1>
+      <MonthPicker month={@overview.month} on.change={@month = value}/>
+    </header>
+    <tabs.Tabs
+      id="desk"
+      aria-label="Desk"
+      items={DeskTab.all}
+      selected={@show}
+      on.select={@show = value}
+    >
+      view label(choice) { {choice.label} }
+    </tabs.Tabs>
+    <tabs.Panel id="desk">
+      match @show {
+        :attention => <Attention overview={@overview} applicants={@applicants}/>
+        :volunteers => <LoadTable loads={@overview.loads} month={@overview.month}/>
+      }
+    </tabs.Panel>
+  </main>
+}

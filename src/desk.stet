@@ -1,0 +1,81 @@
+// What the coordinator sees of the whole town.
+import calls
+import fields
+import time { YearMonth }
+import server/backend { Now, Staff, User }
+import ../share/tally { Tally }
+import ./access
+import ./account
+import ./availability
+import ./bookings { ContactDetails }
+import ./diary { Diary }
+import ./state { State }
+import ./town_clock
+
+// One volunteer's month. `group_count` is how many groups their hours have gone to.
+pub data Load {
+  key id: Text,
+  name: Text,
+  tally: Tally,
+  left: Int,
+  group_count: Int,
+  last_asked: Moment?,
+}
+
+pub Load is fields.Fields
+
+pub data Holder { key id: Text, name: Text }
+
+// A skill, and the people who are listed under it.
+pub data Heading { key skill: Text, holders: List<Holder> }
+
+// `loads` has those with the fewest hours left first.
+pub data Overview { month: YearMonth, loads: List<Load>, headings: List<Heading> }
+
+export query overview(staff: Staff, db: State, now: Now, wanted: YearMonth?) -> Overview {
+  month = wanted else town_clock.today(now).year_month()
+  loads = db.volunteers.all().keys().map(id => load_of(db, User.of_staff(staff), id, month))
+  Overview { month, loads: loads.sorted_by(it => (it.left, it.name[..])), headings: headings(db) }
+}
+
+fn load_of(db: State, user: User, id: Str, month: YearMonth) -> Load {
+  tally = diary.tally_of(db, user, id, month)
+  holding = access.bookings_in(db, user, id, month).filter(booking => booking.held() > 0)
+  Load {
+    id,
+    name: account.name_of(db, id),
+    tally,
+    left: tally.left(),
+    group_count: Set.of(holding.map(booking => booking.job.group)).size,
+    last_asked: db.volunteers.get(id)?.last_asked,
+  }
+}
+
+fn headings(db: State) -> List<Heading> {
+  var by_skill = Map<Text, List<Holder>>()
+  for (_, entry) in availability.listed_entries(db) {
+    id = entry.volunteer_id
+    by_skill.get_or_insert(entry.offer.skill, []).push(Holder { id, name: account.name_of(db, id) })
+  }
+
+  by_skill.map((skill, holders) => Heading { skill, holders }).sorted_by(it => it.skill[..])
+}
+
+pub data VolunteerFile { diary: Diary, contact: ContactDetails }
+
+export query volunteer_file(
+  staff: Staff,
+  db: State,
+  now: Now,
+  id: Text,
+  month: YearMonth?,
+) -> VolunteerFile {
+  user = User.of_staff(staff)
+  if not db.volunteers.has(id) { fail calls.not_found("There's no such volunteer.") }
+
+  contact = access.contact(db, user, id)
+  VolunteerFile {
+    diary: diary.open(db, user, now, id, month),
+    contact: ContactDetails { phone: contact.phone, email: contact.email },
+  }
+}
