@@ -56,3 +56,6 @@
 - After three requests for one volunteer in a day have found nothing available, that organizer can't
   ask for them again until the next day.
 - "Nearly spent" means that some hours are used, and at most a quarter or under two hours are left.
+- A job needs cover from when its volunteer cancels until someone else accepts, it starts, or the
+  organizer or coordinator says that none is needed. One person is asked at a time, and nobody who has
+  already said no is offered. The organizer's own request for that skill and time counts as cover.

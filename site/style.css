@@ -24,6 +24,8 @@ main { overflow-wrap: break-word }
 .reading { max-width: 56rem }
 .prose { font: 1.08rem / 1.4 var(--font-heading) }
 .side-by-side { display: grid; grid-template-columns: repeat(auto-fit, minmax(8rem, 1fr)); gap: .75rem }
+.name { font: 1.12rem var(--font-heading) }
+.all-clear { padding-block: 1rem; color: var(--muted-foreground); font: italic 1.1rem var(--font-heading) }
 .hint { display: block; margin-top: .3rem; color: var(--muted-foreground) }
 
 .with-aside { display: grid; grid-template-columns: minmax(0, 1fr); gap: 2.5rem; align-items: start }

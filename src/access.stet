@@ -131,6 +131,10 @@ pub fn booking_to_confirm(db: State, user: User, id: Str) -> Booking {
   booking_for(db, user, id, :accept)
 }
 
+pub fn check_may_dismiss_gap(db: State, user: User, id: Str) {
+  if not is_coordinator(user) { _ = booking_for(db, user, id, :withdraw) }
+}
+
 pub fn volunteer_contact(db: State, user: User, saved: Booking) -> Contact? {
   claim if result is not none {
     saved.job.organizer_id == user.id and saved.status is :accepted | :worked(_)

@@ -6,6 +6,7 @@ import ./access
 import ./account
 import ./actions { Action, Side, Stage }
 import ./booking { Booking, Worked }
+import ./gaps
 import ./ledger
 import ./state { State }
 import ./town_clock
@@ -29,6 +30,7 @@ pub data Card {
   expires: Moment,
   is_over: Bool,
   actions: List<Action>,
+  needs_cover: Bool,
   may_confirm: Bool,
   worked: Int?,
 }
@@ -57,6 +59,9 @@ pub fn card(db: State, user: User, now: Moment, side: Side, id: Str, booking: Bo
         and access.may(user, booking, action)
         and actions.refusal(booking, action, now) is none
     }),
+    needs_cover: side is :organizer
+      and gaps.unfilled(db, id, now) is not none
+      and gaps.waiting_for(db, id) is none,
     may_confirm: side is :volunteer
       and access.speaks_for(user, booking.volunteer_id)
       and actions.confirming_refusal(booking, now) is none,
@@ -81,6 +86,7 @@ export mutation act(user: User, edit db: State, edit tx: Tx, seen: Seen<Progress
 
   seen.check_unchanged(Progress { id, stage: actions.stage(saved, tx.now) })
   ledger.set_status(edit db, id, action.outcome)
+  if action is :drop { gaps.open(edit db, id) }
 }
 
 // The time that was worked takes the place of the time that was held.

@@ -8,6 +8,7 @@ import ../share/slot { ClockTime, Slot }
 import ./access
 import ./availability
 import ./booking { Booking, Duty, Job, Place }
+import ./gaps
 import ./ledger
 import ./state { State }
 import ./town_clock
@@ -41,12 +42,17 @@ export mutation make(
   slots = slots_of(request, entry.offer.travel, tx.now)
 
   tries.check_any_left(db, user.id, entry.volunteer_id, tx.now)
-  outcome = ask(edit db, edit tx, entry.volunteer_id, job, slots)
-  if outcome.asked.is_empty() {
+  made = ask(edit db, edit tx, entry.volunteer_id, job, slots)
+  if made.is_empty() {
     tries.count_miss(edit db, user.id, entry.volunteer_id, tx.now)
   }
 
-  outcome
+  for (id, booking) in made {
+    if gaps.filled_by(db, booking, tx.now) is some(gap_id) { gaps.add_request(edit db, gap_id, id) }
+  }
+
+  asked = made.map(((_, booking)) => booking.slot.date)
+  Outcome { asked, unavailable: slots.map(it => it.date).filter(date => not asked.has(date)) }
 }
 
 fn slots_of(request: Request, travel: Travel, now: Moment) -> List<Slot> {
@@ -67,8 +73,15 @@ fn slots_of(request: Request, travel: Travel, now: Moment) -> List<Slot> {
   slots
 }
 
-// Asks for each of the slots that the volunteer is free for, in order.
-pub fn ask(edit db: State, edit tx: Tx, volunteer_id: Str, job: Job, slots: [Slot]) -> Outcome {
+// Asks for each of the slots that the volunteer is free for, in order. Returns the bookings that
+// were made, each with its id.
+pub fn ask(
+  edit db: State,
+  edit tx: Tx,
+  volunteer_id: Str,
+  job: Job,
+  slots: [Slot],
+) -> List<(Text, Booking)> {
   (request_id, now) = (tx.new_id(), tx.now)
   wanted = slots.map(
     slot => (
@@ -78,24 +91,14 @@ pub fn ask(edit db: State, edit tx: Tx, volunteer_id: Str, job: Job, slots: [Slo
   )
   ledger.hold_each(edit db, wanted)
 
-  outcome = outcome_of(db, wanted)
-  if not outcome.asked.is_empty() {
+  made = wanted.filter(((id, _)) => db.bookings.has(id))
+  if not made.is_empty() {
     _ = db.volunteers.update(volunteer_id, volunteer => { volunteer.last_asked = now })
   }
 
-  outcome
+  made
 }
 
 pub fn expiry(slot: Slot, asked_at: Moment) -> Moment {
   min(asked_at + time_to_answer, town_clock.moment(slot.date, slot.sets_out()))
-}
-
-fn outcome_of(db: State, wanted: [(Text, Booking)]) -> Outcome {
-  var outcome = Outcome {}
-  for (id, booking) in wanted {
-    edit dates = if db.bookings.has(id) { outcome.asked } else { outcome.unavailable }
-    dates.push(booking.slot.date)
-  }
-
-  outcome
 }

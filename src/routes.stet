@@ -4,6 +4,7 @@ import server/http
 import ./account
 import ./account_mail
 import ./bookings
+import ./cover
 import ./desk
 import ./diary
 import ./directory
@@ -29,6 +30,7 @@ pub fn config() -> http.Config {
 pub fn add(edit router: backend.Router) {
   account.add_routes(edit router)
   bookings.add_routes(edit router)
+  cover.add_routes(edit router)
   desk.add_routes(edit router)
   diary.add_routes(edit router)
   directory.add_routes(edit router)

@@ -6,6 +6,7 @@ import server/saved_state
 import server/store
 import ./booking { Booking, BookingIndexes, MonthKey }
 import ./entry { Entry, EntryIndexes }
+import ./gaps { Gap }
 import ./organizer { Organizer }
 import ./roles { Role }
 import ./rules
@@ -26,6 +27,7 @@ pub type State {
 
   pub entries: store.Table<Text, Entry, store.InMemory, EntryIndexes> = store.Table(),
   pub bookings: store.Table<Text, Booking, store.InMemory, BookingIndexes> = store.Table(),
+  pub gaps: store.Table<Text, Gap> = store.Table(),
 
   // The minutes that a volunteer's bookings hold in each month.
   pub used: store.Table<MonthKey, Size> = store.Table(),

@@ -8,6 +8,7 @@ import ../../share/hours
 import ../../src/actions { Action, Side, Stage }
 import ../../src/bookings { Card, ContactDetails, Progress }
 import ./confirm_time_form { ConfirmTimeForm }
+import ./cover_list { DismissButton }
 
 // This draws nothing if there are no cards.
 pub view BookingList(title: Str, cards: [Card], side: Side, ...section) {
@@ -111,6 +112,12 @@ view Buttons(card: Card) {
 
   <div class="row buttons">
     if card.may_confirm { <ConfirmTimeForm card={card}/> }
+    if card.needs_cover {
+      <DismissButton id={card.id} job={@job}/>
+      <a class="button" href="/directory?date={card.slot.date}&search={card.skill}">
+        "Find someone"
+      </a>
+    }
     for choice in card.actions {
       word = verb(choice, card.stage)
       <button

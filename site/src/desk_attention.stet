@@ -1,17 +1,20 @@
 // What the coordinator should look at first.
 import ../../share/dates
 import ../../share/hours
+import ../../src/cover { Cancellation }
 import ../../src/desk { Overview }
 import ../../src/organizers { Applicant }
+import ./cover_list { CoverList }
 import ./meter { Meter }
 import ./organizer_list { OrganizerList }
 
-pub view Attention(overview: Overview, applicants: [Applicant]) {
+pub view Attention(overview: Overview, applicants: [Applicant], cancellations: [Cancellation]) {
   live waiting = applicants.filter(applicant => applicant.standing is :waiting)
 
   <div class="with-aside">
     <div class="sections">
       <NearlySpent overview={overview}/>
+      <CoverList cancellations={cancellations}/>
       if not @waiting.is_empty() {
         <section><h2>"Organizers to approve"</h2><OrganizerList applicants={@waiting}/></section>
       }

@@ -1,6 +1,7 @@
 // The coordinator's desk.
 import time { YearMonth }
 import widgets/tabs
+import ../../src/cover
 import ../../src/desk
 import ../../src/organizers
 import ./desk_attention { Attention }
@@ -18,6 +19,7 @@ view DeskScreen(
   edit month: YearMonth? = none,
 ) at "/desk" in Shell {
   live overview = await Server.desk.overview(@month)
+  live cancellations = await Server.cover.list()
   live applicants = await Server.organizers.list()
 
   <title>"Coordinator's desk"</title>
@@ -37,7 +39,11 @@ view DeskScreen(
     </tabs.Tabs>
     <tabs.Panel id="desk">
       match @show {
-        :attention => <Attention overview={@overview} applicants={@applicants}/>
+        :attention => <Attention
+          overview={@overview}
+          applicants={@applicants}
+          cancellations={@cancellations}
+        />
         :volunteers => <LoadTable loads={@overview.loads} month={@overview.month}/>
       }
     </tabs.Panel>

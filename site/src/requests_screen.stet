@@ -46,8 +46,16 @@ view RequestsScreen(edit period: Period = :upcoming) at "/requests" in Shell {
 view Upcoming(cards: [Card]) {
   live booked = cards.filter(card => card.stage is :accepted | :worked)
   live waiting = cards.filter(card => card.stage is :pending)
-  live ended = cards.filter(card => card.stage is :declined | :expired | :withdrawn | :dropped)
+  live uncovered = cards.filter(card => card.needs_cover)
+  live ended =
+    cards.filter(card => not card.needs_cover and card.stage is not :accepted | :worked | :pending)
 
+  <BookingList
+    id="uncovered"
+    title="The coordinator is looking for cover"
+    cards={@uncovered}
+    side={:organizer}
+  />
   <BookingList id="booked" title="Booked" cards={@booked} side={:organizer}/>
   <BookingList id="waiting" title="Asked" cards={@waiting} side={:organizer}/>
   <BookingList id="ended" title="Not going ahead" cards={@ended} side={:organizer}/>

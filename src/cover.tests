@@ -1,0 +1,89 @@
+import test_tabs { css }
+import server/scenarios { TestClient, becomes_true, wait }
+import ./account { signed_in }
+import ./bookings { acting, first_request }
+import ./diary { accept_all, own_diary }
+import ./entries { offers }
+import ./ledger { march }
+import ./main { play }
+import ./organizers { approved_organizer }
+import ./requests { Cast, asks, cast }
+import ./rest
+import ./terms { volunteer }
+
+// Vera accepts Omar's job, from 9 to 11 on March 9, and then cancels.
+fn after_a_cancellation() -> Cast {
+  people = cast()
+  expect asks(people.omar, people.van, 9)
+  accept_all(people.vera)
+  people.vera.send(acting(first_request(people.omar), :drop))
+  people
+}
+
+fn driver(name: Str, hours: Int = 10) -> (TestClient, Text) {
+  client = volunteer(name, hours)
+  (client, offers(client, "Van driving"))
+}
+
+fn to_cover() -> List<Cancellation> { signed_in("admin").send(Server.cover.list()) }
+
+test "the coordinator sees who could cover, and asks until one accepts" with scenarios, test_tabs {
+  play(() => {
+    (omar, pia) = (after_a_cancellation().omar, approved_organizer("pia"))
+    ((abe, abes_van), (zoe, _)) = (driver("abe"), driver("zoe", hours: 4))
+    expect asks(pia, abes_van, 20) and asks(pia, driver("busy").1, 9)
+    driver("resting").0.send(Server.rest.set_date(march(9), true))
+    _ = (driver("spent", hours: 2), offers(volunteer("gardener"), "Gardening"))
+
+    tab = signed_in("admin").open_tab("/desk")
+    expect tab.texts(css("#cover .when"))
+      == ["Tuesday, March 9, 9:00 am to 11:00 am · The hall · vera canceled"]
+    expect tab.texts(css("#cover .name, #cover small"))
+      == ["zoe", "would have 1½ h left", "abe", "would have 5 h left"]
+    tab.click("Ask zoe to cover Tue, Mar 9")
+    expect tab.is_visible("Waiting for zoe to answer")
+
+    zoe.send(acting(own_diary(zoe).to_answer[0], :decline))
+    wait(5s)
+    expect tab.texts(css("#cover .name")) == ["abe"]
+    tab.click("Ask abe to cover Tue, Mar 9")
+    accept_all(abe)
+    expect becomes_true(5s, () => tab.is_visible("Nothing needs cover."))
+    booked = omar.send(Server.bookings.requested()).filter(card => card.stage is :accepted)
+    expect booked.map(card => card.person) == ["abe"]
+  })
+}
+
+test "only a coordinator asks for cover, and only one person at a time" with scenarios {
+  play(() => {
+    Cast { omar, van, .. } = after_a_cancellation()
+    (admin, id) = (signed_in("admin"), to_cover()[0].id)
+    (ask_abe, ask_zoe) =
+      (Server.cover.ask(id, driver("abe").1), Server.cover.ask(id, driver("zoe").1))
+    expect omar.send(ask_abe) fails e and e.kind is :forbidden
+    expect admin.send(Server.cover.ask(id, van)) fails e and e.message.contains("no longer cover")
+    admin.send(ask_abe)
+    expect admin.send(ask_zoe) fails e and e.message.contains("already been asked")
+    expect omar.send(Server.cover.dismiss(id)) fails e and e.message.contains("withdraw")
+  })
+}
+
+test "a replacement that the organizer finds counts as cover" with scenarios {
+  play(() => {
+    (omar, (_, abes_van)) = (after_a_cancellation().omar, driver("abe"))
+    expect asks(omar, abes_van, 9, from: 14, to: 15) and to_cover()[0].waiting_for is none
+    expect asks(omar, abes_van, 9, from: 10, to: 12) and to_cover()[0].waiting_for == "abe"
+  })
+}
+
+test "the organizer can say that no cover is needed, but the volunteer can't"
+    with scenarios, test_tabs {
+  play(() => {
+    Cast { vera, omar, .. } = after_a_cancellation()
+    expect vera.send(Server.cover.dismiss(to_cover()[0].id)) fails e and e.kind is :not_found
+    tab = omar.open_tab("/requests")
+    tab.click("No cover needed for Van driving on Tue, Mar 9")
+    tab.click("Stop looking")
+    expect to_cover().is_empty() and tab.count(css("#uncovered")) == 0
+  })
+}

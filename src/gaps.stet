@@ -1,0 +1,56 @@
+// When a volunteer cancels, the job becomes a gap until someone else accepts it, it starts, or it's
+// no longer needed. A gap is saved under the id of the booking that was canceled.
+import ./actions
+import ./booking { Booking }
+import ./state { State }
+
+// The ids of the bookings that have been made to fill it.
+pub data Gap { requests: List<Text> = [] }
+
+pub fn open(edit db: State, id: Str) { db.gaps.put(id, Gap {}) }
+
+// Returns the canceled booking, if its job still needs someone.
+pub fn unfilled(db: State, id: Str, now: Moment) -> Booking? {
+  if not db.gaps.has(id) { return none }
+
+  canceled = try db.bookings.get(id)
+  is_wanted = db.organizers.get(canceled.job.organizer_id)?.standing == :approved
+
+  // If whoever took it over cancels too, that opens a gap of its own.
+  is_filled = requests_for(db, id).any(it => it.status is :accepted | :worked(_) | :dropped)
+  if is_filled or not is_wanted or actions.has_started(canceled, now) { return none }
+  canceled
+}
+
+pub fn all_unfilled(db: State, now: Moment) -> List<(Text, Booking)> {
+  db.gaps.all().keys().filter_map(id => (id, try unfilled(db, id, now)))
+}
+
+// The id of the volunteer who has been asked to fill the gap, and has yet to answer.
+pub fn waiting_for(db: State, id: Str) -> Text? {
+  requests_for(db, id).first_where(it => it.status is :pending)?.volunteer_id
+}
+
+fn requests_for(db: State, id: Str) -> List<Booking> {
+  gap = db.gaps.get(id) else return []
+  gap.requests.filter_map(request_id => db.bookings.get(request_id))
+}
+
+pub fn add_request(edit db: State, id: Str, request_id: Str) {
+  _ = db.gaps.update(id, gap => gap.requests.push(request_id))
+}
+
+// An organizer may find their own replacement, which saves the coordinator from asking a second.
+// This returns the gap that a new request of theirs would fill.
+pub fn filled_by(db: State, request: Booking, now: Moment) -> Text? {
+  for (id, canceled) in all_unfilled(db, now) {
+    is_same_job = canceled.job.organizer_id == request.job.organizer_id
+      and canceled.job.skill == request.job.skill
+      and canceled.slot.date == request.slot.date
+      and canceled.slot.start < request.slot.end
+      and request.slot.start < canceled.slot.end
+    if is_same_job and waiting_for(db, id) is none { return id }
+  }
+
+  none
+}
