@@ -59,3 +59,5 @@
 - A job needs cover from when its volunteer cancels until someone else accepts, it starts, or the
   organizer or coordinator says that none is needed. One person is asked at a time, and nobody who has
   already said no is offered. The organizer's own request for that skill and time counts as cover.
+- A volunteer is mailed when they're asked or a group cancels. An organizer is mailed when a request
+  is answered, expires or is canceled by its volunteer.

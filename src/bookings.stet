@@ -7,7 +7,7 @@ import ./account
 import ./actions { Action, Side, Stage }
 import ./booking { Booking, Worked }
 import ./gaps
-import ./ledger
+import ./lifecycle
 import ./state { State }
 import ./town_clock
 
@@ -85,13 +85,12 @@ export mutation act(user: User, edit db: State, edit tx: Tx, seen: Seen<Progress
   if actions.refusal(saved, action, tx.now) is some(reason) { fail calls.invalid(reason) }
 
   seen.check_unchanged(Progress { id, stage: actions.stage(saved, tx.now) })
-  ledger.set_status(edit db, id, action.outcome)
-  if action is :drop { gaps.open(edit db, id) }
+  lifecycle.advance(edit db, edit tx, id, action.outcome)
 }
 
 // The time that was worked takes the place of the time that was held.
-export mutation confirm_time(user: User, edit db: State, now: Now, id: Text, minutes: Worked) {
+export mutation confirm_time(user: User, edit db: State, edit tx: Tx, id: Text, minutes: Worked) {
   saved = access.booking_to_confirm(db, user, id)
-  if actions.confirming_refusal(saved, now) is some(reason) { fail calls.invalid(reason) }
-  ledger.set_status(edit db, id, :worked(minutes))
+  if actions.confirming_refusal(saved, tx.now) is some(reason) { fail calls.invalid(reason) }
+  lifecycle.advance(edit db, edit tx, id, :worked(minutes))
 }

@@ -1,7 +1,7 @@
 // Gives back the hours of each request that isn't answered in time.
 import server/jobs
 import server/saved_state { Tx }
-import ./ledger
+import ./lifecycle
 import ./state { database, State }
 
 pub fn run() {
@@ -14,5 +14,5 @@ fn expire(edit db: State, edit tx: Tx, id: Str) {
     panic("the index only has pending requests, and gives each once it's due")
   }
 
-  ledger.set_status(edit db, id, :expired)
+  lifecycle.advance(edit db, edit tx, id, :expired)
 }

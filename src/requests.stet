@@ -10,6 +10,7 @@ import ./availability
 import ./booking { Booking, Duty, Job, Place }
 import ./gaps
 import ./ledger
+import ./notices
 import ./state { State }
 import ./town_clock
 import ./tries
@@ -94,6 +95,7 @@ pub fn ask(
   made = wanted.filter(((id, _)) => db.bookings.has(id))
   if not made.is_empty() {
     _ = db.volunteers.update(volunteer_id, volunteer => { volunteer.last_asked = now })
+    notices.tell_of_request(edit tx, made.map(it => it.1))
   }
 
   made

@@ -10,6 +10,7 @@ import ./diary
 import ./directory
 import ./entries
 import ./expiry
+import ./notices
 import ./organizers
 import ./people
 import ./requests
@@ -44,6 +45,7 @@ pub fn add(edit router: backend.Router) {
   terms.add_routes(edit router)
   backend.add_sign_out(edit router, database)
   router.background(() => expiry.run())
+  router.background(() => notices.run())
   router.background(() => account_mail.send_codes(database))
   router.background(() => account_mail.send_links(database))
 }
