@@ -61,3 +61,5 @@
   already said no is offered. The organizer's own request for that skill and time counts as cover.
 - A volunteer is mailed when they're asked or a group cancels. An organizer is mailed when a request
   is answered, expires or is canceled by its volunteer.
+- Disabling an account unlists its entries and ends its bookings that haven't started, on both sides.
+  Suspending an organizer withdraws theirs. An organizer who names another group needs a new approval.

@@ -56,5 +56,9 @@ pub fn listed_entries(db: State) -> List<(Text, Entry)> {
 }
 
 pub fn is_listed(db: State, entry: Entry) -> Bool {
-  entry.offer.is_listed and db.volunteers.has(entry.volunteer_id)
+  entry.offer.is_listed and is_active(db, entry.volunteer_id)
+}
+
+pub fn is_active(db: State, volunteer_id: Str) -> Bool {
+  db.volunteers.get(volunteer_id)?.has_left == false
 }

@@ -34,7 +34,8 @@ pub data Overview { month: YearMonth, loads: List<Load>, headings: List<Heading>
 
 export query overview(staff: Staff, db: State, now: Now, wanted: YearMonth?) -> Overview {
   month = wanted else town_clock.today(now).year_month()
-  loads = db.volunteers.all().keys().map(id => load_of(db, User.of_staff(staff), id, month))
+  active = db.volunteers.all().keys().filter(id => availability.is_active(db, id))
+  loads = active.map(id => load_of(db, User.of_staff(staff), id, month))
   Overview { month, loads: loads.sorted_by(it => (it.left, it.name[..])), headings: headings(db) }
 }
 

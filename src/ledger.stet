@@ -3,7 +3,8 @@
 import time
 import server/private_rows
 import ../share/slot { Slot }
-import ./booking { Booking, month_key, MonthKey, Status }
+import ./booking { Booking, month_key, Status }
+import ./ledger_specs { fits, has_only_added }
 import ./state { State }
 
 // The minutes that are asked for, booked or worked in the month of `date`.
@@ -49,44 +50,7 @@ pub fn hold_each(edit db: State, wanted: [(Text, Booking)]) {
   }
 }
 
-// All that has changed is that some of `wanted` have been added, each within its volunteer's
-// limits.
-pub spec fn has_only_added(before: State, after: State, wanted: [(Text, Booking)]) -> Bool {
-  identical(after, State { ..before, bookings: after.bookings, used: after.used })
-    and every id: Text {
-      if before.bookings.row(id) is none and after.bookings.row(id) is some(added) {
-        (any pair in wanted { identical(pair.1, added) }) and fits(after, id, added)
-      } else {
-        identical(after.bookings.row(id), before.bookings.row(id))
-      }
-    }
-    and every month: MonthKey {
-      (after.used.row(month) else 0) - (before.used.row(month) else 0)
-        == after.bookings.sum_change(before.bookings, it => if it.month() == month {
-          it.held()
-        } else {
-          0
-        })
-    }
-}
-
-spec fn fits(db: State, id: Str, added: Booking) -> Bool {
-  db.limits.row(added.volunteer_id) is some(stored)
-    and stored.read(private_rows.read_as(added.volunteer_id)) is some(limits)
-    and not limits.is_resting(added.slot.date)
-    and (db.used.row(added.month()) else 0) <= limits.minutes()
-    and every other_id: Text {
-      if other_id != id and db.bookings.row(other_id) is some(other) { are_apart(added, other) }
-    }
-}
-
-spec fn are_apart(a: Booking, b: Booking) -> Bool {
-  a.volunteer_id != b.volunteer_id
-    or not a.status.is_open()
-    or not b.status.is_open()
-    or not b.slot.clashes(a.slot)
-}
-
+// Returns false if its volunteer isn't free.
 fn hold(edit db: State, id: Str, booking: Booking) -> Bool {
   require booking.held() <= booking.slot.minutes()
   claim result == is_free(old db, booking.volunteer_id, booking.slot)

@@ -2,6 +2,7 @@
 import calls { Edit, Seen }
 import server/backend { Staff, Tx, User }
 import ./account
+import ./departures
 import ./organizer { Application, Organizer, Standing }
 import ./state { State }
 
@@ -41,9 +42,18 @@ export query list(_: Staff, db: State) -> List<Applicant> {
   everyone.sorted_by(it => (Int(it.standing), it.application.group[..]))
 }
 
-export mutation decide(_: Staff, edit db: State, seen: Seen<Applicant>, standing: Standing) {
+export mutation decide(
+  _: Staff,
+  edit db: State,
+  edit tx: Tx,
+  seen: Seen<Applicant>,
+  standing: Standing,
+) {
   id = seen.value.id
   saved = db.organizers.get(id) else fail calls.not_found("That person hasn't applied.")
   seen.check_unchanged(applicant(db, id, saved))
   db.organizers.put(id, Organizer { ..saved, standing })
+  if standing is not :approved {
+    departures.end_bookings(edit db, edit tx, volunteer_ids: [], organizer_ids: [id])
+  }
 }

@@ -9,7 +9,7 @@ pub type Phone = Text
     "Enter a phone number with at least 7 digits."
 
 // `last_asked` covers all of their entries and every group.
-pub data Volunteer { last_asked: Moment? = none }
+pub data Volunteer { last_asked: Moment? = none, has_left: Bool = false }
 
 // `allowance` is in hours for each calendar month.
 pub data Limits {

@@ -1,5 +1,6 @@
 // The coordinator's list of organizers, with the buttons that approve them.
 import calls
+import widgets/dialog
 import ../../src/organizers { Applicant }
 
 pub view OrganizerList(applicants: [Applicant]) {
@@ -12,6 +13,19 @@ view OrganizerRow(applicant: Applicant) {
   live decision = calls.deciding_on(applicant)
   live refusal = if applicant.standing is :approved { "Suspend" } else { "Refuse" }
 
+  fn refuse() {
+    detail =
+      "They won't be able to read the directory, and any requests of theirs will be canceled."
+    if await dialog.confirm(
+      "{@refusal} {applicant.name}?",
+      detail: detail,
+      accept: @refusal,
+      is_destructive: true,
+    ) {
+      await Server.organizers.decide(@decision.seen, :refused)
+    }
+  }
+
   <li>
     <div>
       {applicant.application.group}
@@ -20,11 +34,7 @@ view OrganizerRow(applicant: Applicant) {
     if applicant.standing is :refused {
       <span class="badge">"Not approved"</span>
     } else {
-      <button
-        class="ghost"
-        aria-label="{@refusal} {applicant.name}"
-        on.click={await Server.organizers.decide(@decision.seen, :refused)}
-      >
+      <button class="ghost" aria-label="{@refusal} {applicant.name}" on.click={await refuse()}>
         {@refusal}
       </button>
     }

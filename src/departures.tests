@@ -1,0 +1,49 @@
+import server/scenarios
+import ./account { signed_in }
+import ./cover
+import ./desk
+import ./diary { accept_all, own_diary }
+import ./directory { names_listed }
+import ./main { play }
+import ./organizers { set_standing }
+import ./people { id_of }
+import ./requests { Cast, asks, cast }
+import ./bookings
+
+// Vera has accepted one of Omar's requests, and hasn't answered the other.
+fn with_two_requests() -> Cast {
+  people = cast()
+  expect asks(people.omar, people.van, 9)
+  accept_all(people.vera)
+  expect asks(people.omar, people.van, 10)
+  people
+}
+
+fn set_disabled(name: Str, is_disabled: Bool) {
+  admin = signed_in("admin")
+  admin.send(Server.people.set_disabled(id_of(admin, name), is_disabled))
+}
+
+test "a volunteer who leaves is unlisted, and their jobs need cover" with scenarios {
+  play(() => {
+    Cast { omar, van, .. } = with_two_requests()
+    set_disabled("vera", true)
+    expect omar.send(Server.bookings.requested()).map(card => card.stage) == [:dropped, :declined]
+    expect signed_in("admin").send(Server.cover.list()).size == 1
+    expect signed_in("admin").send(Server.desk.overview(none)).loads.is_empty()
+    expect names_listed(omar).is_empty()
+    expect asks(omar, van, 11) fails e and e.kind is :not_found
+
+    set_disabled("vera", false)
+    expect names_listed(omar) == ["vera"]
+  })
+}
+
+test "an organizer who leaves or is suspended stops holding anyone's hours" with scenarios {
+  play(() => {
+    Cast { vera, omar, .. } = with_two_requests()
+    if each(true, false) { set_disabled("omar", true) } else { set_standing(omar, :refused) }
+    expect own_diary(vera).tally.used() == 0
+    expect own_diary(vera).in_month.map(card => card.stage) == [:withdrawn, :withdrawn]
+  })
+}

@@ -1,0 +1,61 @@
+// What a change to several bookings keeps true. The proofs of `State.rules` rest on these, and they
+// never run.
+import server/private_rows
+import ./booking { Booking, MonthKey }
+import ./state { State }
+
+// All that has changed is that some of `wanted` have been added, each within its volunteer's
+// limits.
+pub spec fn has_only_added(before: State, after: State, wanted: [(Text, Booking)]) -> Bool {
+  identical(after, State { ..before, bookings: after.bookings, used: after.used })
+    and totals_follow(before, after)
+    and every id: Text {
+      if before.bookings.row(id) is none and after.bookings.row(id) is some(added) {
+        (any pair in wanted { identical(pair.1, added) }) and fits(after, id, added)
+      } else {
+        identical(after.bookings.row(id), before.bookings.row(id))
+      }
+    }
+}
+
+// All that has changed is that some open bookings have been declined or canceled.
+pub spec fn has_only_ended(before: State, after: State) -> Bool {
+  identical(after, State { ..before, bookings: after.bookings, used: after.used, gaps: after.gaps })
+    and totals_follow(before, after)
+    and every id: Text {
+      identical(after.bookings.row(id), before.bookings.row(id))
+        or (before.bookings.row(id) is some(was)
+          and after.bookings.row(id) is some(now)
+          and identical(now, Booking { ..was, status: now.status })
+          and was.status.can_become(now.status)
+          and now.status is :declined | :dropped | :withdrawn)
+    }
+}
+
+spec fn totals_follow(before: State, after: State) -> Bool {
+  every month: MonthKey {
+    (after.used.row(month) else 0) - (before.used.row(month) else 0)
+      == after.bookings.sum_change(before.bookings, it => if it.month() == month {
+        it.held()
+      } else {
+        0
+      })
+  }
+}
+
+pub spec fn fits(db: State, id: Str, added: Booking) -> Bool {
+  db.limits.row(added.volunteer_id) is some(stored)
+    and stored.read(private_rows.read_as(added.volunteer_id)) is some(limits)
+    and not limits.is_resting(added.slot.date)
+    and (db.used.row(added.month()) else 0) <= limits.minutes()
+    and every other_id: Text {
+      if other_id != id and db.bookings.row(other_id) is some(other) { are_apart(added, other) }
+    }
+}
+
+spec fn are_apart(a: Booking, b: Booking) -> Bool {
+  a.volunteer_id != b.volunteer_id
+    or not a.status.is_open()
+    or not b.status.is_open()
+    or not b.slot.clashes(a.slot)
+}
