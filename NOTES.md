@@ -63,3 +63,5 @@
   is answered, expires or is canceled by its volunteer.
 - Disabling an account unlists its entries and ends its bookings that haven't started, on both sides.
   Suspending an organizer withdraws theirs. An organizer who names another group needs a new approval.
+- A coordinator can load and remove the sample town, and answers for its people, who can't sign in.
+  Real and made-up volunteers never cover for each other.

@@ -9,6 +9,7 @@ import ./availability
 import ./booking { Booking }
 import ./entry { Entry }
 import ./roles { Role }
+import ./sample
 import ./state { State }
 import ./volunteer { Contact, Limits }
 
@@ -18,7 +19,9 @@ pub fn is_organizer(db: State, user: User) -> Bool {
   db.organizers.get(user.id)?.standing == :approved
 }
 
-pub fn speaks_for(user: User, person_id: Str) -> Bool { person_id == user.id }
+pub fn speaks_for(user: User, person_id: Str) -> Bool {
+  person_id == user.id or (sample.is_made_up(person_id) and is_coordinator(user))
+}
 
 // ## A volunteer's private rows
 

@@ -11,6 +11,7 @@ import ./entry { Entry }
 import ./gaps
 import ./ledger
 import ./requests
+import ./sample
 import ./state { State }
 
 // `left_after` is the minutes that they would still have that month.
@@ -57,6 +58,7 @@ fn could_cover(db: State, entry: Entry, canceled: Booking, now: Moment) -> Bool 
   entry.offer.skill == canceled.job.skill
     and availability.is_listed(db, entry)
     and entry.volunteer_id != canceled.job.organizer_id
+    and sample.is_made_up(entry.volunteer_id) == sample.is_made_up(canceled.volunteer_id)
     and not has_said_no(db, entry.volunteer_id, canceled)
     and availability.gives_notice(wanted, now)
     and ledger.is_free(db, entry.volunteer_id, wanted)

@@ -4,6 +4,7 @@ import server/backend { Now, User }
 import ./access
 import ./account
 import ./availability
+import ./sample
 import ./state { State }
 import ./town_clock
 
@@ -13,6 +14,7 @@ pub data Listing {
   skill: Text,
   description: Text,
   travel: Int,
+  is_made_up: Bool,
   may_ask: Bool,
 }
 
@@ -39,6 +41,7 @@ export query search(user: User, db: State, now: Now, date: time.Date?) -> Direct
       skill: entry.offer.skill,
       description: entry.offer.description,
       travel: entry.offer.travel,
+      is_made_up: sample.is_made_up(entry.volunteer_id),
       may_ask: access.asking_refusal(db, user, entry) is none,
     })
   }

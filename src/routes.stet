@@ -16,6 +16,7 @@ import ./people
 import ./requests
 import ./reset
 import ./rest
+import ./sample
 import ./skills
 import ./state { database }
 import ./terms
@@ -41,6 +42,7 @@ pub fn add(edit router: backend.Router) {
   requests.add_routes(edit router)
   reset.add_routes(edit router)
   rest.add_routes(edit router)
+  sample.add_routes(edit router)
   skills.add_routes(edit router)
   terms.add_routes(edit router)
   backend.add_sign_out(edit router, database)

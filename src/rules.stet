@@ -4,12 +4,16 @@ import server/saved_state { Tx }
 import ./booking { Booking }
 import ./ledger
 import ./roles { Role }
+import ./sample
 import ./state { State }
 import ./volunteer { Limits }
 
 fn is_by_coordinator(tx: Tx) -> Bool { tx.role >= Role.coordinator.rank() }
 
-fn is_by(tx: Tx, person_id: Str) -> Bool { person_id == tx.user_id }
+// The sample town's people have no accounts, so a coordinator acts for them.
+fn is_by(tx: Tx, person_id: Str) -> Bool {
+  person_id == tx.user_id or (sample.is_made_up(person_id) and is_by_coordinator(tx))
+}
 
 // ## People and entries
 

@@ -23,6 +23,7 @@ test "a member signs up as a volunteer, after a mistake in each field" with scen
     tab.type("Hours a month", "9")
     tab.type("Phone", "555-0142")
     tab.click("Sign me up")
+    expect tab.address() == "/entries"
     expect vera.send(Server.terms.mine()) == Terms { allowance: 9, phone: "555-0142" }
   })
 }

@@ -2,6 +2,7 @@
 import editing { Draft }
 import widgets/toasts
 import ../../src/account { UserName }
+import ./home_screen { WaysIn }
 import ./layout { Field, Shell }
 
 view AccountScreen() at "/account" in Shell {
@@ -10,6 +11,7 @@ view AccountScreen() at "/account" in Shell {
   <title>"Your account"</title>
   <main class="flow narrow">
     <h1>"Your account"</h1>
+    <WaysIn me={@me}/>
     <NameForm name={@me.name}/>
     <PasswordForm/>
   </main>

@@ -4,10 +4,12 @@ import widgets/tabs
 import ../../src/cover
 import ../../src/desk
 import ../../src/organizers
+import ../../src/sample
 import ./desk_attention { Attention }
 import ./layout { Shell }
 import ./load_table { LoadTable }
 import ./month_picker { MonthPicker }
+import ./sample_switch { SampleSwitch }
 
 table DeskTab | label: Str {
   attention   | "Needs attention"
@@ -21,6 +23,7 @@ view DeskScreen(
   live overview = await Server.desk.overview(@month)
   live cancellations = await Server.cover.list()
   live applicants = await Server.organizers.list()
+  live has_sample = await Server.sample.is_loaded()
 
   <title>"Coordinator's desk"</title>
   <main class="flow">
@@ -47,5 +50,6 @@ view DeskScreen(
         :volunteers => <LoadTable loads={@overview.loads} month={@overview.month}/>
       }
     </tabs.Panel>
+    <SampleSwitch is_loaded={@has_sample}/>
   </main>
 }

@@ -11,7 +11,7 @@ h2 { margin-bottom: .6rem; padding-bottom: .2rem; border-bottom: 1px solid curre
 ol { margin: 0; padding: 0; list-style: none }
 li { padding-bottom: .8rem; break-inside: avoid }
 li p { padding-inline-start: 1rem; font-size: 1.02rem; line-height: 1.35 }
-i { color: var(--muted-foreground) }
+i, sup { color: var(--muted-foreground); font-weight: 400 }
 
 .line { display: flex; gap: .4rem; align-items: baseline }
 .line h3 { min-width: 0; font-size: 1.1rem; font-weight: 700 }

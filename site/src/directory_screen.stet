@@ -37,6 +37,9 @@ view DirectoryScreen(
         </section>
       }
     </div>
+    if @shown.any(listing => listing.is_made_up) {
+      <small class="muted">"† A made-up person from the sample town."</small>
+    }
     if @wanted is some(wanted) {
       <RequestDialog listing={wanted} date={@date} on.close={@wanted = none}/>
     }
@@ -71,7 +74,10 @@ view Finder(edit date: time.Date?, edit search: Text, found: Directory) {
 view ListingRow(listing: Listing, on.request) {
   <li>
     <div class="line">
-      <h3>{listing.name}</h3>
+      <h3>
+        {listing.name}
+        if listing.is_made_up { <sup>"†"</sup> }
+      </h3>
       <span class="leader"></span>
       if listing.may_ask {
         <button

@@ -2,8 +2,9 @@
 // page.
 import ../../src/account
 import ../../src/organizers
-import ../../src/people { Person }
+import ../../src/people
 import ../../src/roles { Role }
+import ./accounts_table { AccountsTable }
 import ./layout { Field, Shell }
 import ./organizer_list { OrganizerList }
 
@@ -15,21 +16,20 @@ view PeopleScreen() at "/people" in Shell {
   <title>"People"</title>
   <main class="flow">
     <h1>"People"</h1>
-    <section>
-      <h2>"Organizers"</h2>
-      if @applicants.is_empty() {
-        <p class="muted">"Nobody has applied to organize for a group yet."</p>
-      }
-      <OrganizerList applicants={@applicants}/>
-    </section>
-    <div class="columns">
-      <section class="wide">
-        <h2>"Accounts"</h2>
-        <ul class="list">
-          for person in @everyone { <PersonRow person={person} is_admin={@me.is_admin}/> }
-        </ul>
-      </section>
-      <section><h2>"Invite someone"</h2><InviteForm is_admin={@me.is_admin}/></section>
+    <div class="with-aside">
+      <div class="sections">
+        <section class="stack">
+          <h2>"Accounts"</h2><AccountsTable everyone={@everyone} is_admin={@me.is_admin}/>
+        </section>
+        <section>
+          <h2>"Organizers"</h2>
+          if @applicants.is_empty() {
+            <p class="all-clear">"Nobody has applied to organize for a group yet."</p>
+          }
+          <OrganizerList applicants={@applicants}/>
+        </section>
+      </div>
+      <InviteForm is_admin={@me.is_admin}/>
     </div>
   </main>
 }
@@ -42,6 +42,7 @@ view InviteForm(is_admin: Bool) {
       form.reset()
     }
   >
+    <h2>"Invite someone"</h2>
     <Field label="Their name" name="name" required autocomplete="off"/>
     <Field label="Their email" name="email" type="email" required autocomplete="off"/>
     <label>
@@ -57,41 +58,4 @@ view InviteForm(is_admin: Bool) {
     }
     <button class="primary">"Invite"</button>
   </form>
-}
-
-view PersonRow(person: Person, is_admin: Bool) {
-  <li tabindex="-1">
-    <div>
-      "{person.name} ({person.email})"
-      <small>
-        {person.role.name}
-        if person.is_invited { ", invited" }
-      </small>
-    </div>
-    if person.may_change {
-      for role in Role.all.filter(it => is_admin and it != person.role) key role {
-        <button
-          aria-label="Make {person.email} {role.name}"
-          on.click={await Server.people.set_role(person.id, role)}
-        >
-          "Make {role.name}"
-        </button>
-      }
-      verb = if person.is_disabled { "Enable" } else { "Disable" }
-      <button
-        aria-label="{verb} {person.email}"
-        on.click={await Server.people.set_disabled(person.id, not person.is_disabled)}
-      >
-        {verb}
-      </button>
-      if person.is_invited {
-        <button
-          aria-label="Delete {person.email}"
-          on.click={await Server.people.withdraw(person.id)}
-        >
-          "Delete"
-        </button>
-      }
-    }
-  </li>
 }

@@ -28,7 +28,7 @@ view SignUpForm() {
     key={1}
     on.submit={
       await Server.terms.sign_up(form)
-      router.push("/")
+      router.push("/entries")
     }
   >
     <TermsFields draft={edit @draft}/>
@@ -45,7 +45,7 @@ view ChangeForm(saved: Terms) {
     key={1}
     on.submit={
       await Server.terms.update(form)
-      router.push("/")
+      router.push("/diary")
     }
   >
     <TermsFields draft={edit @draft}/>
