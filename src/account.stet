@@ -20,6 +20,7 @@ pub data Me {
   name: UserName,
   is_volunteer: Bool,
   is_organizer: Bool,
+  has_requests: Bool,
   is_coordinator: Bool,
   is_admin: Bool,
 }
@@ -29,6 +30,7 @@ export query me(user: User, db: State) -> Me {
     name: db.names.get(user.id) else panic("every account is given a name"),
     is_volunteer: db.volunteers.has(user.id),
     is_organizer: access.is_organizer(db, user),
+    has_requests: db.bookings.count_by(it => it.organizer, user.id) > 0,
     is_coordinator: access.is_coordinator(user),
     is_admin: user.role >= Role.admin.rank(),
   }

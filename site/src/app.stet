@@ -9,7 +9,7 @@ import ./directory_screen
 import ./entries_screen
 import ./group_screen
 import ./home_screen
-import ./layout { Cover }
+import ./layout { Layout, TitlePage }
 import ./people_screen
 import ./requests_screen
 import ./reset_screens
@@ -21,12 +21,14 @@ const config = site.Config {}
 
 // This takes a screen's place if there's no such address, or if a query that the screen awaits is
 // refused.
-view ErrorPage(error: CallError) at else in Cover {
+view ErrorPage(error: CallError) at else in Layout {
   // If a session has just ended, the layout is already offering a sign-in.
   if error.kind is :signed_out and not Server.session_ended {
-    <SignInForm/>
+    <TitlePage><SignInForm/></TitlePage>
   } else {
-    <h1>{error.message}</h1>
-    <a href="/">"Go to the front page"</a>
+    <main class="flow narrow">
+      <h1>{error.message}</h1>
+      <p><a href="/">"Go to the front page"</a></p>
+    </main>
   }
 }

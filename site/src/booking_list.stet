@@ -30,6 +30,7 @@ view BookingRow(card: Card, side: Side) {
       <span>{dates.weekday(@date).title.first_bytes(3)}</span>
       <b>"{@date.day}"</b>
       <span>{dates.month_name(@date).first_bytes(3)}</span>
+      if card.is_over { <span>"{@date.year}"</span> }
     </time>
     <div class="details">
       <h3>

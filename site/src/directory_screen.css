@@ -3,7 +3,7 @@
 
 .finder { display: flex; flex-wrap: wrap; gap: .75rem; align-items: end; justify-content: center }
 .finder > :first-child { flex: 0 1 24rem }
-.summary { padding-block: .6rem; border-top: 3px double var(--foreground); border-bottom: 1px solid var(--foreground); font: italic 1rem var(--font-heading); text-align: center }
+.summary { max-width: none; padding-block: .6rem; border-top: 3px double var(--foreground); border-bottom: 1px solid var(--foreground); font: italic 1rem var(--font-heading); text-align: center }
 
 .directory { columns: 19rem; column-gap: 3rem; column-rule: 1px solid var(--border); font-family: var(--font-heading) }
 section { padding-bottom: 1.25rem; break-inside: avoid }
@@ -12,6 +12,8 @@ ol { margin: 0; padding: 0; list-style: none }
 li { padding-bottom: .8rem; break-inside: avoid }
 li p { padding-inline-start: 1rem; font-size: 1.02rem; line-height: 1.35 }
 i, sup { color: var(--muted-foreground); font-weight: 400 }
+i { white-space: nowrap }
+sup { line-height: 0 }
 
 .line { display: flex; gap: .4rem; align-items: baseline }
 .line h3 { min-width: 0; font-size: 1.1rem; font-weight: 700 }

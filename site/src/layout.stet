@@ -20,7 +20,9 @@ pub view Layout(children: view()) {
 }
 
 // Goes around the screens that a visitor sees, like the title page of a book.
-pub view Cover(children: view()) in Layout {
+pub view Cover(children: view()) in Layout { <TitlePage>children()</TitlePage> }
+
+pub view TitlePage(children: view()) {
   <div class="cover">
     <header>
       <p class="kicker">"{town.name} Volunteer Center"</p>
@@ -69,7 +71,7 @@ view Navigation(me: Me) {
     if me.is_organizer or me.is_coordinator {
       <NavLink to="directory"><Icon name={icons.book_open}/>"Directory"</NavLink>
     }
-    if me.is_organizer {
+    if me.is_organizer or me.has_requests {
       <NavLink to="requests"><Icon name={icons.send}/>"Requests"</NavLink>
     }
     if me.is_coordinator {

@@ -10,7 +10,7 @@ pub view SampleSwitch(is_loaded: Bool) {
     }
   }
 
-  <section class="row">
+  <aside class="card row">
     if is_loaded {
       <p class="muted">
         "The sample town is loaded. You can answer for its people from their diaries."
@@ -20,5 +20,5 @@ pub view SampleSwitch(is_loaded: Bool) {
       <p class="muted">"To see how it all works, fill the directory with made-up people."</p>
       <button class="end" on.click={await Server.sample.load()}>"Load the sample town"</button>
     }
-  </section>
+  </aside>
 }

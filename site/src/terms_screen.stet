@@ -49,9 +49,7 @@ view ChangeForm(saved: Terms) {
     }
   >
     <TermsFields draft={edit @draft}/>
-    <p class="muted">
-      "A change counts from this month on. Whatever is already booked stays booked."
-    </p>
+    <p class="muted">"A change counts at once. Whatever is already booked stays booked."</p>
     <footer><button class="primary">"Save"</button></footer>
   </form>
 }
