@@ -1,19 +1,21 @@
 import calls { Edit }
 import server/access_test { Customer }
-import server/scenarios { TestClient, anonymous }
-import server/two_worlds
+import server/scenarios { TestClient, wait }
 import ./account { joined, signed_in }
+import ./bookings { acting }
+import ./diary { accept_all, own_diary }
 import ./entries
 import ./entry { Offer }
 import ./main { play }
 import ./organizers { approved_organizer }
 import ./people { invited }
+import ./requests { Request }
 import ./terms { Terms }
 
 // This fails if a user can see or change what's another's, or use what's only for coordinators. It
-// finds each export by itself.
+// finds each export by itself. privacy.tests covers what the shared routes might give away.
 test "each route keeps users apart" with scenarios {
-  set_time_limit(5m)
+  set_time_limit(10m)
   access_test.run(play, set_up_users, [
     :shared("/_calls/account/join"),
     :shared("/_calls/reset/*"),
@@ -23,20 +25,15 @@ test "each route keeps users apart" with scenarios {
   ])
 }
 
-// This plays a scene twice, changing only a secret, and fails if any route then sends an outsider
-// something different.
-test "only staff can tell what a member's email address is" with scenarios {
-  set_time_limit(5m)
-  two_worlds.run(play, worlds => {
-    (admin, (bo, _)) = (signed_in("admin"), invited("bo"))
-    _ = worlds.secretly_either(
-      owner: admin,
-      outsiders: [bo, anonymous()],
-      () => admin.post_call(Server.people.invite("Ann", "ann@example.com", :member)),
-      () => admin.post_call(Server.people.invite("Ann", "amy@example.com", :member)),
-    )
-  })
-}
+const only_for_coordinators: List<Text> = [
+  "/_calls/people/*",
+  "/_calls/desk/*",
+  "/_calls/sample/*",
+  "/_calls/organizers/list",
+  "/_calls/organizers/decide",
+  "/_calls/cover/list",
+  "/_calls/cover/ask",
+]
 
 // List what a lower role may use after `except`, so that a route that's added later is refused too.
 const only_for_admins = """
@@ -44,27 +41,51 @@ const only_for_admins = """
   /_calls/people/set_disabled
   """
 
-// This is called for each of two users, on one server. If the test can't make an export work, it
-// prints a line to add here, and a release waits for that.
+// This is called twice on one server. Each time it makes an organizer and a volunteer, with a
+// booking at each stage between them. The organizer volunteers too.
 fn set_up_users(name: Str) -> Customer {
-  user = approved_organizer(name, "Friends of {name}")
+  (organizer, helper) = (approved_organizer(name, "Friends of {name}"), joined("kind-{name}"))
   (signed_out, admin) = (joined("old-{name}"), signed_in("admin"))
   expect signed_out.post("/_calls/sign_out", "").status() == 204
   ((clerk, _), (leaver, leaver_id)) =
     (invited("clerk-{name}", :coordinator), invited("left-{name}", :coordinator))
-  volunteer_as(user, name)
+
+  _ = list_entry(organizer, name)
+  make_bookings(organizer, helper, list_entry(helper, name), name)
   Customer {
-    people: [user],
+    people: [organizer, helper],
     staff: [copy admin, copy clerk],  // They may see every user's data.
-    staff_only: ["/_calls/people/*", "/_calls/organizers/list", "/_calls/organizers/decide"],
+    staff_only: only_for_coordinators,
     refused: [(signed_out, "/_calls/account/me"), (clerk, only_for_admins)],
     leavers: [(leaver, admin.new_call(Server.people.set_disabled(leaver_id, true)))],
   }
 }
 
-fn volunteer_as(user: TestClient, name: Str) {
-  given = Terms { allowance: 20, phone: "555-0100 {name}" }
-  user.send(Server.terms.sign_up(given))
-  _ = user.send(Server.terms.update(Edit.of(given, given)))
-  _ = user.send(Server.entries.add(Offer { skill: "First aid", description: "Ask for {name}." }))
+fn list_entry(helper: TestClient, name: Str) -> Text {
+  given = Terms { allowance: 6, phone: "555-0100 {name}" }
+  helper.send(Server.terms.sign_up(given))
+  _ = helper.send(Server.terms.update(Edit.of(given, given)))
+  _ = helper.send(Server.entries.add(Offer {
+    skill: "Gardening",
+    description: "{name} digs.",
+    is_listed: false,
+  }))
+
+  helper.send(Server.entries.add(Offer { skill: "First aid", description: "Ask for {name}." }))
+}
+
+// The first ends up over, the second canceled, the third accepted and the last unanswered.
+fn make_bookings(organizer: TestClient, helper: TestClient, entry_id: Str, name: Str) {
+  date = own_diary(helper).today.plus_days(1) else never
+  request = Request { date, start: 360, end: 420, place: "{name} hall", duty: "Help {name}." }
+  _ = organizer.send(Server.requests.make(entry_id, Request {
+    ..request,
+    repeat: :weekly,
+    date_count: 3,
+  }))
+
+  accept_all(helper)
+  helper.send(acting(own_diary(helper).in_month[1], :drop))
+  wait(48h)
+  _ = organizer.send(Server.requests.make(entry_id, Request { ..request, date: date.with_day(28) }))
 }

@@ -184,3 +184,14 @@ test "an organizer can't feel for the end of someone's hours by trying and tryin
     expect asks(omar, van, 9, to: 10)
   })
 }
+
+test "a request holds its hours once, even if the server crashes or its disk fails" with scenarios {
+  set_time_limit(5m)
+  play(() => {
+    Cast { vera, omar, van } = cast()
+    same_call = omar.with_header("idempotency-key", "first-request")
+    _ = simulate(() => same_call.post_call(asking(van, 9)))
+    expect asks(same_call, van, 9)
+    expect own_diary(vera).tally.asked == 180
+  })
+}

@@ -1,0 +1,86 @@
+// Each test plays a scene twice, changing only a secret. It fails if any route then sends an
+// outsider something different.
+import calls { Edit }
+import server/scenarios { Reply, TestClient, anonymous, wait }
+import server/two_worlds
+import ./account { signed_in }
+import ./bookings { acting, first_request }
+import ./diary { accept_all }
+import ./directory { names_listed }
+import ./ledger { march }
+import ./main { play }
+import ./organizers { approved_organizer }
+import ./people { invited }
+import ./requests { Cast, asking, asks, cast }
+import ./rest
+import ./terms { Terms }
+
+fn change_terms(client: TestClient, wanted: Terms) -> Reply {
+  saved = client.send(Server.terms.mine()) else never
+  client.post_call(Server.terms.update(Edit.of(saved, wanted)))
+}
+
+test "until they accept, an organizer can't tell a volunteer's allowance or phone" with scenarios {
+  set_time_limit(10m)
+  two_worlds.run(play, worlds => {
+    Cast { vera, omar, van } = cast()
+    _ = worlds.secretly_either(
+      owner: vera,
+      outsiders: [omar, anonymous()],
+      () => change_terms(vera, Terms { allowance: 40, phone: "555-0111" }),
+      () => change_terms(vera, Terms { allowance: 90, phone: "555-0122" }),
+    )
+
+    expect asks(omar, van, 9) and asks(omar, van, 10)
+    vera.send(acting(first_request(omar), :decline))
+  })
+}
+
+test "an organizer can't tell a volunteer who is spent from one who is resting" with scenarios {
+  set_time_limit(10m)
+  two_worlds.run(play, worlds => {
+    Cast { vera, omar, van } = cast(hours: 20)
+    expect asks(omar, van, 1)
+    accept_all(vera)
+    wait(8h)
+
+    // In one world that job takes all her hours. In the other she rests for the rest of the month.
+    id = first_request(omar).id
+    _ = worlds.secretly_either(
+      owner: vera,
+      outsiders: [omar],
+      () => {
+        for day in 1..=31 { vera.send(Server.rest.set_date(march(day), true)) }
+        vera.post_call(Server.bookings.confirm_time(id, 60))
+      },
+      () => vera.post_call(Server.bookings.confirm_time(id, 20 * 60)),
+    )
+
+    expect names_listed(omar, march(9)).is_empty() and not asks(omar, van, 9)
+  })
+}
+
+test "a refusal is the same for a rest day, another booking and a lack of hours" with scenarios {
+  play(() => {
+    Cast { vera, omar, van } = cast(hours: 7)
+    vera.send(Server.rest.set_date(march(8), true))
+    expect asks(approved_organizer("pia"), van, 9)
+    for (day, until) in [(8, 11), (9, 11), (10, 17)] {
+      expect omar.post_call(asking(van, day, to: until)).body
+        == "\{\"asked\":[],\"unavailable\":[\"{march(day)}\"]}"
+    }
+  })
+}
+
+test "only a coordinator can tell what a member's email address is" with scenarios {
+  set_time_limit(10m)
+  two_worlds.run(play, worlds => {
+    (admin, (bo, _)) = (signed_in("admin"), invited("bo"))
+    _ = worlds.secretly_either(
+      owner: admin,
+      outsiders: [bo, anonymous()],
+      () => admin.post_call(Server.people.invite("Ann", "ann@example.com", :member)),
+      () => admin.post_call(Server.people.invite("Ann", "amy@example.com", :member)),
+    )
+  })
+}
