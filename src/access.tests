@@ -1,8 +1,10 @@
 import calls { Edit }
 import server/access_test { Customer }
+import server/request_search
 import server/scenarios { TestClient, wait }
 import ./account { joined, signed_in }
 import ./bookings { acting }
+import ./cover
 import ./diary { accept_all, own_diary }
 import ./entries
 import ./entry { Offer }
@@ -52,6 +54,9 @@ fn set_up_users(name: Str) -> Customer {
 
   _ = list_entry(organizer, name)
   make_bookings(organizer, helper, list_entry(helper, name), name)
+  admin.send(
+    Server.cover.ask(own_diary(helper).in_month[0].id, list_entry(joined("spare-{name}"), name))
+  )
   Customer {
     people: [organizer, helper],
     staff: [copy admin, copy clerk],  // They may see every user's data.
@@ -62,7 +67,7 @@ fn set_up_users(name: Str) -> Customer {
 }
 
 fn list_entry(helper: TestClient, name: Str) -> Text {
-  given = Terms { allowance: 6, phone: "555-0100 {name}" }
+  given = Terms { allowance: 12, phone: "555-0100 {name}" }
   helper.send(Server.terms.sign_up(given))
   _ = helper.send(Server.terms.update(Edit.of(given, given)))
   _ = helper.send(Server.entries.add(Offer {
@@ -74,18 +79,23 @@ fn list_entry(helper: TestClient, name: Str) -> Text {
   helper.send(Server.entries.add(Offer { skill: "First aid", description: "Ask for {name}." }))
 }
 
-// The first ends up over, the second canceled, the third accepted and the last unanswered.
+// The first ends up over, the next two canceled, the fourth accepted and the last unanswered.
 fn make_bookings(organizer: TestClient, helper: TestClient, entry_id: Str, name: Str) {
   date = own_diary(helper).today.plus_days(1) else never
   request = Request { date, start: 360, end: 420, place: "{name} hall", duty: "Help {name}." }
   _ = organizer.send(Server.requests.make(entry_id, Request {
     ..request,
     repeat: :weekly,
-    date_count: 3,
+    date_count: 4,
   }))
 
   accept_all(helper)
-  helper.send(acting(own_diary(helper).in_month[1], :drop))
+  for card in own_diary(helper).in_month[1..3] { helper.send(acting(card, :drop)) }
   wait(48h)
   _ = organizer.send(Server.requests.make(entry_id, Request { ..request, date: date.with_day(28) }))
+}
+
+test "no request breaks a rule or panics" (seed: request_search.Seed) with scenarios {
+  set_time_limit(20m)
+  request_search.run(play, seed, set_up_users)
 }
