@@ -75,6 +75,11 @@ pub fn set_status(edit db: State, id: Str, status: Status) {
       == used(old db, was.volunteer_id, was.slot.date) - was.slot.minutes()
   }
 
+  // Saying yes costs no more than was held when they were asked.
+  claim if (old db).bookings.row(id) is some(was) and status is :accepted {
+    used(db, was.volunteer_id, was.slot.date) == used(old db, was.volunteer_id, was.slot.date)
+  }
+
   saved = db.bookings.get(id) else panic("the caller has just found it")
   if not saved.status.can_become(status) { panic("the caller has checked its status") }
 

@@ -60,6 +60,20 @@ pub State is saved_state.Stored {
   // nothing is saved. The rules are written out in rules.stet, and broken on purpose in
   // state.tests.
   fn rules(before: State, after: State, edit tx: saved_state.Tx) {
+    // A new table won't compile until it's listed here, so that its rules aren't forgotten.
+    State {
+      names: _,
+      volunteers: _,
+      limits: _,
+      contacts: _,
+      organizers: _,
+      entries: _,
+      bookings: _,
+      gaps: _,
+      used: _,
+      misses: _,
+    } = after
+
     kept_names = tx.keeps_rule(
       "only a coordinator can set someone else's name",
       rules.only_own_name(before, after, tx),
