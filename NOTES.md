@@ -58,7 +58,8 @@
 - "Nearly spent" means that some hours are used, and at most a quarter or under two hours are left.
 - A job needs cover from when its volunteer cancels until someone else accepts, it starts, or the
   organizer or coordinator says that none is needed. One person is asked at a time, and nobody who has
-  already said no is offered. The organizer's own request for that skill and time counts as cover.
+  already said no is offered. The organizer's own request for that skill and time counts as cover,
+  and if they cancel the cover, the search ends.
 - A volunteer is mailed when they're asked or a group cancels. An organizer is mailed when a request
   is answered, expires or is canceled by its volunteer.
 - Disabling an account unlists its entries and ends its bookings that haven't started, on both sides.

@@ -9,7 +9,6 @@ import ./booking { Booking, Worked }
 import ./gaps
 import ./lifecycle
 import ./state { State }
-import ./town_clock
 
 // Nothing else about a booking can change, so this is all that a decision has to compare.
 pub data Progress { id: Text, stage: Stage }
@@ -53,7 +52,7 @@ pub fn card(db: State, user: User, now: Moment, side: Side, id: Str, booking: Bo
     person: account.name_of(db, other_id),
     contact: contact.map(it => ContactDetails { phone: it.phone, email: it.email }),
     expires,
-    is_over: town_clock.moment(slot.date, slot.end) <= now,
+    is_over: actions.is_over(booking, now),
     actions: Action.all.filter(action => {
       action.side == side
         and access.may(user, booking, action)

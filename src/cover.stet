@@ -99,7 +99,9 @@ export mutation ask(_: Staff, edit db: State, edit tx: Tx, id: Text, entry_id: T
 export mutation dismiss(user: User, edit db: State, now: Now, id: Text) {
   access.check_may_dismiss_gap(db, user, id)
   if gaps.waiting_for(db, id) is not none {
-    fail calls.invalid("Someone has been asked to cover that job, so withdraw that request first.")
+    fail calls.invalid(
+      "Someone has been asked to cover that job, so withdraw that request instead."
+    )
   }
 
   if gaps.unfilled(db, id, now) is none {

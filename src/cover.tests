@@ -87,3 +87,22 @@ test "the organizer can say that no cover is needed, but the volunteer can't"
     expect to_cover().is_empty() and tab.count(css("#uncovered")) == 0
   })
 }
+
+test "if the cover is canceled too, the search goes on unless it was the group that canceled"
+    with scenarios {
+  play(() => {
+    (omar, (abe, abes_van)) = (after_a_cancellation().omar, driver("abe"))
+    signed_in("admin").send(Server.cover.ask(to_cover()[0].id, abes_van))
+    accept_all(abe)
+    covering = own_diary(abe).in_month[0]
+    if each(true, false) {
+      abe.send(acting(covering, :drop))
+      expect to_cover().map(it => it.canceled_by) == ["abe"] and to_cover()[0].candidates.is_empty()
+      wait(24h * 9)
+    } else {
+      omar.send(acting(covering, :withdraw))
+    }
+
+    expect to_cover().is_empty()
+  })
+}

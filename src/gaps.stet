@@ -16,9 +16,10 @@ pub fn unfilled(db: State, id: Str, now: Moment) -> Booking? {
   canceled = try db.bookings.get(id)
   is_wanted = db.organizers.get(canceled.job.organizer_id)?.standing == :approved
 
-  // If whoever took it over cancels too, that opens a gap of its own.
-  is_filled = requests_for(db, id).any(it => it.status is :accepted | :worked(_) | :dropped)
-  if is_filled or not is_wanted or actions.has_started(canceled, now) { return none }
+  // If whoever took it over cancels too, that opens a gap of its own. If the group cancels, nobody
+  // else should be asked.
+  is_settled = requests_for(db, id).any(it => it.status is not :pending | :declined | :expired)
+  if is_settled or not is_wanted or actions.has_started(canceled, now) { return none }
   canceled
 }
 
