@@ -71,7 +71,7 @@ fn list_entry(helper: TestClient, name: Str) -> Text {
   helper.send(Server.terms.sign_up(given))
   _ = helper.send(Server.terms.update(Edit.of(given, given)))
   _ = helper.send(Server.entries.add(Offer {
-    skill: "Gardening",
+    skill: "Gardening by {name}",
     description: "{name} digs.",
     is_listed: false,
   }))

@@ -1,6 +1,7 @@
 import test_tabs { css }
-import server/scenarios
+import server/scenarios { wait }
 import ./account { signed_in }
+import ./bookings { acting, first_request }
 import ./entries { offers }
 import ./main { play }
 import ./organizers { approved_organizer }
@@ -54,5 +55,19 @@ test "the desk is closed to volunteers and organizers" with scenarios {
       expect client.send(Server.desk.overview(none)) fails e and e.kind is :forbidden
       expect client.send(Server.desk.volunteer_file(id, none)) fails e and e.kind is :forbidden
     }
+  })
+}
+
+test "a declined request counts as being asked, but not as helping a group"
+    with scenarios, test_tabs {
+  play(() => {
+    (Cast { vera, omar, van }, _) = (cast(hours: 5), volunteer("walt"))
+    expect asks(omar, van, 9)
+    vera.send(acting(first_request(omar), :decline))
+    wait(3h + 1m)
+
+    tab = signed_in("admin").open_tab("/desk?show=volunteers")
+    expect tab.texts(css("tbody td:nth-child(5), tbody td:nth-child(6)"))
+      == ["0", "3 hours ago", "0", "Never"]
   })
 }

@@ -34,7 +34,11 @@ test "a volunteer answers requests, and sees where each month's hours are"
     expect tab.texts(css("#booked h3, #booked .held, #booked a"))
       == ["Food Bank · Van driving", "Holds 3 h, travel included", "555-0199", "omar@example.com"]
 
+    expect tab.texts(css(".day small")) == ["3 h", "2 h"]
+    expect tab.texts(css("#ended .leaf b, #ended .status")) == ["11", "Declined"]
+
     tab.click("Next month")
+    expect tab.count(css("#booked, #ended")) == 0
     expect tab.texts(figures) == ["8¼ h left of 10 h", "0 h", "0 h", "1¾ h"]
   })
 }
@@ -79,6 +83,7 @@ test "the time that a volunteer confirms replaces the time that was held"
     tab.click("Confirm Van driving on Mon, Mar 1")
     expect tab.texts(css(".hours-left, .meter-key dd"))
       == ["5½ h left of 10 h", "4½ h", "0 h", "0 h"]
+    expect tab.attribute(css(".meter .worked"), "style")?.contains("45%") == true
     expect tab.texts(css("#done .held")) == ["Took 4½ h"]
     expect first_request(omar).stage is :worked and first_request(omar).worked is none
   })
