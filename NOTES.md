@@ -9,6 +9,8 @@
 - **Who counts as an organizer?** We assumed that the coordinator approves each one, since anyone can
   make an account. Volunteers list themselves, with no approval.
 - **Do two organizers of one group share their requests?** We assumed not.
+- **Should the coordinator be able to merge two headings that mean the same?** For now only a
+  volunteer can move their entry.
 
 ## Rules that always hold
 ### Who may see and do what
@@ -18,8 +20,8 @@
   requests made of them, and confirms the time that they worked. Nobody does those for them,
   except that a coordinator can pass on a refusal or a cancellation.
 - **An approved organizer** reads the directory, makes requests, and sees and cancels their own.
-- **A coordinator** approves organizers, reads the directory and every volunteer's diary, tidies the
-  headings, and asks for cover on a group's behalf. **An admin** is a coordinator who also gives roles.
+- **A coordinator** approves organizers, reads the directory and every volunteer's diary,
+  and asks for cover on a group's behalf. **An admin** is a coordinator who also gives roles.
 
 ### Hours
 - All of my entries draw on one monthly allowance, and travel counts toward it.
@@ -41,6 +43,7 @@
 - Each entry says how long its volunteer travels each way, up to an hour. Organizers can't change it.
 - A job is between 6 am and 11 pm by the town's clocks, in quarter hours, up to 180 days ahead. It
   counts toward the calendar month of its date, and unused hours don't carry over.
+- There's one allowance for all months, so past months are shown against today's.
 - A search by date lists whoever could do a one-hour job at some time that day.
 - "Least recently asked" is by person, across all their entries and all groups, whatever the answer
   was. Those never asked come first, by name.
