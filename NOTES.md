@@ -3,7 +3,12 @@
 ## Open questions
 - **How much may an organizer work out from "not available"?** A limit that's enforced can be felt:
   if four hours are refused and three are taken, that says something. So the search takes only a
-  date, every refusal reads the same, and refused tries are rationed. Is that enough?
+  date, every refusal reads the same, and an organizer gets three tries a day at each volunteer.
+  That slows a determined organizer and doesn't stop them. They can carry on tomorrow, or ask for a repeat
+  that takes all that's left and count the dates that fit. Hiding it fully would mean letting
+  requests that can't fit wait and expire, and giving up the search by date. Is slowing it enough?
+- **Are three requests a day for one volunteer enough for an honest organizer?** Requests that are taken
+  count too, since a yes tells as much as a no. So a fourth separate job has to wait until tomorrow.
 - **May a volunteer go over their own allowance?** We assumed so. They can lower it below what's
   booked, or confirm that a job ran long. Their bookings stand, and nobody can ask for more.
 - **Who counts as an organizer?** We assumed that the coordinator approves each one, since anyone can
@@ -56,8 +61,9 @@
   held.
 - A request can repeat every one, two or four weeks, for up to six dates. Each date is held, answered
   and canceled by itself. Dates that don't fit are left out, and the organizer is told which.
-- After three requests for one volunteer in a day have found nothing available, that organizer can't
-  ask for them again until the next day.
+- An organizer can try each volunteer three times a day, by the town's clocks. Every request counts,
+  whether it's taken, refused or later withdrawn, and a repeat counts once. A mistake in the form doesn't
+  count, and nor does cover that the coordinator asks for.
 - "Nearly spent" means that some hours are used, and at most a quarter or under two hours are left.
 - A job needs cover from when its volunteer cancels until someone else accepts, it starts, or the
   organizer or coordinator says that none is needed. One person is asked at a time, and nobody who has

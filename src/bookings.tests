@@ -44,7 +44,8 @@ test "declining or canceling gives back exactly the hours held, and only once" w
       (if action is :withdraw { omar } else { vera }, acting(first_request(omar), action))
     person.send(call)
     expect person.send(call) fails e and e.kind is :invalid
-    expect not asks(omar, van, 9, to: 12) and asks(omar, van, 9, to: 11)
+    pia = approved_organizer("pia")
+    expect not asks(pia, van, 9, to: 12) and asks(pia, van, 9, to: 11)
   })
 }
 

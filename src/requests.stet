@@ -42,12 +42,8 @@ export mutation make(
   job = Job { organizer_id: user.id, group, skill: entry.offer.skill, place, duty }
   slots = slots_of(request, entry.offer.travel, tx.now)
 
-  tries.check_any_left(db, user.id, entry.volunteer_id, tx.now)
+  tries.use_one(edit db, user.id, entry.volunteer_id, tx.now)
   made = ask(edit db, edit tx, entry.volunteer_id, job, slots)
-  if made.is_empty() {
-    tries.count_miss(edit db, user.id, entry.volunteer_id, tx.now)
-  }
-
   for (id, booking) in made {
     if gaps.filled_by(db, booking, tx.now) is some(gap_id) { gaps.add_request(edit db, gap_id, id) }
   }

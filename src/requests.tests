@@ -171,20 +171,6 @@ test "a repeat that runs too far ahead asks for nothing" with scenarios {
   })
 }
 
-test "an organizer can't feel for the end of someone's hours by trying and trying" with scenarios {
-  play(() => {
-    Cast { omar, van, .. } = cast(hours: 4)
-    for until in [17, 16, 15] { expect not asks(omar, van, 9, to: until) }
-    for until in [14, 10] {
-      expect asks(omar, van, 9, to: until) fails e and e.message.contains("3 times today")
-    }
-
-    expect asks(approved_organizer("pia"), van, 10, to: 10)
-    wait(24h)
-    expect asks(omar, van, 9, to: 10)
-  })
-}
-
 test "a request holds its hours once, even if the server crashes or its disk fails" with scenarios {
   set_time_limit(5m)
   play(() => {

@@ -3,6 +3,7 @@ import server/scenarios
 import ./directory { names_listed }
 import ./ledger { march }
 import ./main { play }
+import ./organizers { approved_organizer }
 import ./requests { Cast, asks, cast }
 
 test "a volunteer blocks out days, and nobody can ask for them then" with scenarios, test_tabs {
@@ -19,7 +20,8 @@ test "a volunteer blocks out days, and nobody can ask for them then" with scenar
 
     tab.click("Rest on Tuesday, March 9")
     tab.click("Rest every Sunday")
-    expect tab.count(shaded) == 0 and asks(omar, van, 9) and asks(omar, van, 14)
+    expect tab.count(shaded) == 0 and asks(omar, van, 9)
+    expect asks(approved_organizer("pia"), van, 14)
   })
 }
 

@@ -10,7 +10,7 @@ import ./gaps { Gap }
 import ./organizer { Organizer }
 import ./roles { Role }
 import ./rules
-import ./tries { Misses }
+import ./tries { Tries }
 import ./volunteer { Contact, Limits, Volunteer }
 
 // A form shows the message that follows each `where`.
@@ -33,10 +33,10 @@ pub type State {
   pub used: store.Table<MonthKey, Size> = store.Table(),
 
   // By an organizer's id and a volunteer's.
-  pub misses: store.Table<(Text, Text), Misses> = store.Table(),
+  pub tries: store.Table<(Text, Text), Tries> = store.Table(),
 }
 
-pub State is store.Tables
+pub State is store.Tables { tries as "misses" }
 
 pub const database = saved_state.Database<State>.new()
 
@@ -71,7 +71,7 @@ pub State is saved_state.Stored {
       bookings: _,
       gaps: _,
       used: _,
-      misses: _,
+      tries: _,
     } = after
 
     kept_names = tx.keeps_rule(

@@ -1,28 +1,25 @@
-// Rations the requests that are refused outright. The volunteer never hears of those, so an
-// organizer could otherwise try shorter and shorter jobs, and measure the hours that are left.
+// Rations an organizer's requests for one volunteer. Each answer says whether a job of some length
+// fits, so enough of them would measure the hours that are left. A yes says as much as a no, and
+// can be withdrawn, so every request counts, whatever comes of it.
 import calls
 import time
 import ./state { State }
 import ./town_clock
 
-const max_misses = 3
+const daily_tries = 3
 
-pub data Misses { date: time.Date, count: Int }
+pub data Tries { date: time.Date, count: Int }
 
-fn misses_today(db: State, organizer_id: Str, volunteer_id: Str, now: Moment) -> Int {
-  misses = db.misses.get((organizer_id, volunteer_id)) else return 0
-  if misses.date == town_clock.today(now) { misses.count } else { 0 }
-}
-
-pub fn check_any_left(db: State, organizer_id: Str, volunteer_id: Str, now: Moment) {
-  if misses_today(db, organizer_id, volunteer_id, now) >= max_misses {
+// Fails if the organizer has none left today.
+pub fn use_one(edit db: State, organizer_id: Str, volunteer_id: Str, now: Moment) {
+  date = town_clock.today(now)
+  saved = db.tries.get((organizer_id, volunteer_id))
+  count = if saved is some(last) and last.date == date { last.count } else { 0 }
+  if count >= daily_tries {
     fail calls.invalid(
-      "You've tried this volunteer {max_misses} times today. Ask someone else, or try tomorrow."
+      "You've tried this volunteer {daily_tries} times today. Ask someone else, or try tomorrow."
     )
   }
-}
 
-pub fn count_miss(edit db: State, organizer_id: Str, volunteer_id: Str, now: Moment) {
-  count = misses_today(db, organizer_id, volunteer_id, now) + 1
-  db.misses.put((organizer_id, volunteer_id), Misses { date: town_clock.today(now), count })
+  db.tries.put((organizer_id, volunteer_id), Tries { date, count: count + 1 })
 }

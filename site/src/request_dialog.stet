@@ -38,6 +38,7 @@ pub view RequestDialog(listing: Listing, date: time.Date?, on.close) {
       </div>
       <p class="muted">
         "They have up to three days to answer. You'll get their contact details if they accept."
+        " You can try each volunteer three times a day."
       </p>
       <footer>
         <button type="button" on.click={on.close()}>"Cancel"</button>

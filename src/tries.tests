@@ -1,0 +1,105 @@
+import tasks
+import server/scenarios { kill, start, wait }
+import ./bookings { acting }
+import ./entries { offers }
+import ./ledger { march }
+import ./main { play }
+import ./organizers { approved_organizer }
+import ./requests { Cast, Request, asking, asks, cast, on_day }
+import ./terms { volunteer }
+
+const none_left = "You've tried this volunteer 3 times today. Ask someone else, or try tomorrow."
+
+test "asking for shorter and shorter jobs uses up one organizer's tries for the day"
+    with scenarios {
+  play(() => {
+    Cast { omar, van, .. } = cast(hours: 4)
+    for until in [17, 16, 15] { expect not asks(omar, van, 9, to: until) }
+    for until in [14, 10] {
+      expect asks(omar, van, 9, to: until) fails e and e.message.contains("3 times today")
+    }
+
+    expect asks(approved_organizer("pia"), van, 10, to: 10)
+    wait(24h)
+    expect asks(omar, van, 9, to: 10)
+  })
+}
+
+test "asking for longer and longer jobs uses up the tries, though each is taken and withdrawn"
+    with scenarios {
+  play(() => {
+    Cast { omar, van, .. } = cast(hours: 7)
+    for hours in 1..=3 {
+      expect asks(omar, van, 9, to: 9 + hours)
+      waiting = omar.send(Server.bookings.requested()).filter(card => card.stage is :pending)
+      omar.send(acting(waiting[0], :withdraw))
+    }
+
+    // Up to six hours would fit, and seven wouldn't.
+    for hours in 4..=7 {
+      expect asks(omar, van, 9, to: 9 + hours) fails e and e.message == none_left
+    }
+  })
+}
+
+test "piling up short jobs uses up the tries, though none is withdrawn" with scenarios {
+  play(() => {
+    Cast { omar, van, .. } = cast(hours: each(7, 20))
+    for day in 9..=11 { expect asks(omar, van, day, to: 10) }
+    expect asks(omar, van, 12, to: 10) fails e and e.message == none_left
+  })
+}
+
+test "a repeat uses a try, though one of its dates always fits" with scenarios {
+  play(() => {
+    Cast { omar, van, .. } = cast(hours: 20)
+    expect asks(approved_organizer("pia", "Scouts"), van, 20, from: 7, to: 21)
+    twice = Request { ..on_day(9), repeat: :four_weekly, date_count: 2 }
+    for hours in reverse 4..=12 {
+      call = Server.requests.make(van, Request { ..twice, end: (9 + hours) * 60 })
+      if hours < 10 {
+        expect omar.send(call) fails e and e.message == none_left
+        continue
+      }
+
+      expect omar.send(call).unavailable == [march(9)]
+      waiting = omar.send(Server.bookings.requested()).filter(card => card.stage is :pending)
+      omar.send(acting(waiting[0], :withdraw))
+    }
+  })
+}
+
+test "tries cover all of one volunteer's entries, outlast a restart, and end at the town's midnight"
+    with scenarios {
+  play(() => {
+    Cast { vera, omar, van } = cast(hours: 40)
+    first_aid = offers(vera, "First aid")
+    for day in 9..=11 { expect asks(omar, van, day) }
+    expect asks(omar, offers(volunteer("walt"), "First aid"), 12)
+
+    kill()
+    start([])
+    wait(19h + 55m)  // In the town it's now five to midnight.
+    expect asks(omar, first_aid, 12) fails e and e.message == none_left
+    wait(5m)
+    expect asks(omar, first_aid, 12)
+  })
+}
+
+test "a mistake in the form costs no try" with scenarios {
+  play(() => {
+    Cast { omar, van, .. } = cast()
+    expect asks(omar, van, 9, to: 8) fails e and e.message.contains("end after it starts")
+    for day in 9..=11 { expect asks(omar, van, day) }
+  })
+}
+
+test "of five requests that an organizer sends at once, three are answered" with scenarios {
+  play(() => {
+    simulate(only: [], () => {
+      Cast { omar, van, .. } = cast(hours: 40)
+      statuses = tasks.map_index(5, i => omar.post_call(asking(van, 9 + i)).status())
+      expect statuses.sorted() == [200, 200, 200, 400, 400]
+    })
+  })
+}
