@@ -1,8 +1,31 @@
 // What a change to several bookings keeps true. The proofs of `State.rules` rest on these, and they
 // never run.
+import time
 import server/private_rows
-import ./booking { Booking, MonthKey }
+import ./booking { Booking, month_key, MonthKey }
+import ./promises
 import ./state { State }
+
+// state.stet proves that a new server starts with this, and that every change keeps it.
+pub spec fn has_true_totals(db: State) -> Bool {
+  every month: MonthKey { (db.used.row(month) else 0) == held_under(db, month) }
+}
+
+spec fn held_under(db: State, month: MonthKey) -> Int {
+  db.bookings.sum(it => if it.month() == month { it.held() } else { 0 })
+}
+
+// The total that the ledger looks up is the one that the volunteer would work out by hand.
+pub proof fn totals_are_calendar_months(db: State, volunteer_id: Str, date: time.Date) {
+  about has_true_totals(db), promises.minutes_in_month(db, volunteer_id, date)
+  claim if has_true_totals(db) {
+    (db.used.row(month_key(volunteer_id, date)) else 0)
+      == promises.minutes_in_month(db, volunteer_id, date)
+  }
+
+  prove held_under(db, month_key(volunteer_id, date))
+    == promises.minutes_in_month(db, volunteer_id, date)
+}
 
 // All that has changed is that some of `wanted` have been added, each within its volunteer's
 // limits.

@@ -7,7 +7,9 @@ import server/store
 import ./booking { Booking, BookingIndexes, MonthKey }
 import ./entry { Entry, EntryIndexes }
 import ./gaps { Gap }
+import ./ledger_specs { has_true_totals }
 import ./organizer { Organizer }
+import ./promises
 import ./roles { Role }
 import ./rules
 import ./tries { Tries }
@@ -126,6 +128,15 @@ pub State is saved_state.Stored {
       rules.only_the_right_person_decides(before, after, tx),
     )
     proved require kept_deciders
+
+    // Those rules share helpers with the code that they test, and these promises share none.
+    if not tx.skips_proof {
+      proved require if has_true_totals(before) { has_true_totals(after) }
+      proved require if has_true_totals(after) { promises.nobody_is_overdrawn(before, after) }
+      proved require promises.nobody_is_double_booked(before, after)
+      proved require promises.nobody_loses_a_rest_day(before, after)
+      proved require promises.nothing_moves_or_comes_back(before, after)
+    }
   }
 
   // A new release also tests this on the rows that it starts with.
@@ -135,3 +146,5 @@ pub State is saved_state.Stored {
     proved require kept_totals
   }
 }
+
+pub proof fn starts_with_true_totals() { claim has_true_totals(State {}) }

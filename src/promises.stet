@@ -1,0 +1,120 @@
+// What a volunteer is promised, in the spec's own terms. The claims elsewhere are stated with these
+// functions, which never run. They read saved fields and call none of the app's code, so that a
+// slip in a helper can't change a promise along with the code. Keep it that way.
+import time
+import server/private_rows
+import ../share/dates { Weekday }
+import ../share/slot { Slot }
+import ./booking { Booking }
+import ./state { State }
+import ./volunteer { Limits }
+
+// The booking with this id, if the change from `before` to `after` made it.
+pub spec fn new_booking(before: State, after: State, id: Str) -> Booking? {
+  if before.bookings.row(id) is none { after.bookings.row(id) } else { none }
+}
+
+pub spec fn limits_set_by(db: State, volunteer_id: Str) -> Limits? {
+  stored = try db.limits.row(volunteer_id)
+  stored.read(private_rows.read_as(volunteer_id))
+}
+
+// ## Hours
+
+pub spec fn minutes_with_travel(slot: Slot) -> Int { slot.end - slot.start + 2 * slot.travel }
+
+pub spec fn minutes_taken(booking: Booking) -> Int {
+  if booking.status is :worked(minutes) { return minutes }
+  if booking.status is :pending | :accepted { minutes_with_travel(booking.slot) } else { 0 }
+}
+
+// What all of a volunteer's bookings take in the calendar month of `date`, for every group and
+// entry.
+pub spec fn minutes_in_month(db: State, volunteer_id: Str, date: time.Date) -> Int {
+  db.bookings.sum(it => {
+    is_that_month = it.slot.date.year == date.year and it.slot.date.month == date.month
+    if it.volunteer_id == volunteer_id and is_that_month { minutes_taken(it) } else { 0 }
+  })
+}
+
+pub spec fn nobody_is_overdrawn(before: State, after: State) -> Bool {
+  every id: Text {
+    if new_booking(before, after, id) is some(added) {
+      limits_set_by(after, added.volunteer_id) is some(limits)
+        and minutes_in_month(after, added.volunteer_id, added.slot.date) <= limits.allowance * 60
+    }
+  }
+}
+
+// ## Being in two places
+
+pub spec fn is_out(slot: Slot, minute: Int) -> Bool {
+  slot.start - slot.travel <= minute < slot.end + slot.travel
+}
+
+pub spec fn share_a_minute(a: Slot, b: Slot) -> Bool {
+  a.date == b.date and any minute: Int { is_out(a, minute) and is_out(b, minute) }
+}
+
+// Whether this booking has the volunteer at a job, or on the way, during any of the slot.
+pub spec fn is_in_the_way(booking: Booking, volunteer_id: Str, slot: Slot) -> Bool {
+  booking.volunteer_id == volunteer_id
+    and booking.status is :pending | :accepted
+    and share_a_minute(booking.slot, slot)
+}
+
+pub spec fn nobody_is_double_booked(before: State, after: State) -> Bool {
+  every id: Text {
+    if new_booking(before, after, id) is some(added) and added.status is :pending | :accepted {
+      every other_id: Text {
+        if other_id != id and after.bookings.row(other_id) is some(other) {
+          not is_in_the_way(other, added.volunteer_id, added.slot)
+        }
+      }
+    }
+  }
+}
+
+// Without this, an old booking could be moved onto another, or take its hours a second time.
+pub spec fn nothing_moves_or_comes_back(before: State, after: State) -> Bool {
+  every id: Text {
+    if before.bookings.row(id) is some(was) {
+      after.bookings.row(id) is some(now)
+        and now == Booking { ..was, status: now.status }
+        and match was.status {
+          :pending => now.status is not :dropped | :worked(_)
+          :accepted => now.status is not :pending | :declined | :expired
+          else => now.status == was.status
+        }
+    }
+  }
+}
+
+// ## Rest days
+
+// Day number 0 is January 1, 1970, which was a Thursday.
+pub spec fn day_of_week(date: time.Date) -> Weekday {
+  match date.day_number().floor_mod(7) {
+    0 => :thursday
+    1 => :friday
+    2 => :saturday
+    3 => :sunday
+    4 => :monday
+    5 => :tuesday
+    else => :wednesday
+  }
+}
+
+pub spec fn is_rest_day(limits: Limits, date: time.Date) -> Bool {
+  (any blocked in limits.rest_dates { blocked == date })
+    or any weekday in limits.rest_weekdays { weekday == day_of_week(date) }
+}
+
+pub spec fn nobody_loses_a_rest_day(before: State, after: State) -> Bool {
+  every id: Text {
+    if new_booking(before, after, id) is some(added) {
+      limits_set_by(after, added.volunteer_id) is some(limits)
+        and not is_rest_day(limits, added.slot.date)
+    }
+  }
+}
