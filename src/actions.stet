@@ -1,5 +1,6 @@
 // What people can do to a booking, and when. access.stet says who may.
 import ./booking { Booking, Status }
+import ./promises { is_time_for }
 import ./town_clock
 
 pub type Side = volunteer | organizer
@@ -15,6 +16,8 @@ pub table Action | side: Side | outcome: Status {
 pub type Stage = pending | accepted | declined | expired | withdrawn | dropped | worked
 
 pub fn stage(booking: Booking, now: Moment) -> Stage {
+  claim (result is :expired) == (booking.status is :expired or is_time_for(booking, :expired, now))
+
   match booking.status {
     // The job that expires a request may run late.
     :pending => if now < booking.expires { :pending } else { :expired }
@@ -38,6 +41,7 @@ pub fn is_over(booking: Booking, now: Moment) -> Bool {
 // Returns why it's the wrong time for `action`, or none if it can be done.
 pub fn refusal(booking: Booking, action: Action, now: Moment) -> Str? {
   claim if result is none { booking.status.can_become(action.outcome) }
+  claim (result is none) == is_time_for(booking, action.outcome, now)
 
   refusals(action, stage(booking, now), has_started(booking, now))
 }
@@ -57,6 +61,8 @@ table refusals(action: Action, current: Stage, is_under_way: Bool) -> Str? {
 
 // Returns why the time worked can't be confirmed now, or none if it can.
 pub fn confirming_refusal(booking: Booking, now: Moment) -> Str? {
+  claim (result is none) == is_time_for(booking, :worked(0), now)
+
   match booking.status {
     :accepted if is_over(booking, now) => none
     :accepted => "You can confirm your time once the job has ended."

@@ -8,6 +8,7 @@ import ./actions { Action, Side, Stage }
 import ./booking { Booking, Worked }
 import ./gaps
 import ./lifecycle
+import ./promises { is_time_for }
 import ./state { State }
 
 // Nothing else about a booking can change, so this is all that a decision has to compare.
@@ -79,6 +80,14 @@ export query requested(user: User, db: State, now: Now) -> List<Card> {
 }
 
 export mutation act(user: User, edit db: State, edit tx: Tx, seen: Seen<Progress>, action: Action) {
+  // Whoever acts on their own booking in good time, as it stands, isn't refused.
+  claim if (old db).bookings.row(seen.value.id) is some(was)
+      and user.id == (if action is :withdraw { was.job.organizer_id } else { was.volunteer_id })
+      and is_time_for(was, action.outcome, (old tx).now)
+      and (was.status, seen.value.stage) is (:pending, :pending) | (:accepted, :accepted) {
+    succeeds and db.bookings.row(seen.value.id)?.status == action.outcome
+  }
+
   id = seen.value.id
   saved = access.booking_for(db, user, id, action)
   if actions.refusal(saved, action, tx.now) is some(reason) { fail calls.invalid(reason) }
@@ -89,6 +98,12 @@ export mutation act(user: User, edit db: State, edit tx: Tx, seen: Seen<Progress
 
 // The time that was worked takes the place of the time that was held.
 export mutation confirm_time(user: User, edit db: State, edit tx: Tx, id: Text, minutes: Worked) {
+  claim if (old db).bookings.row(id) is some(was) and user.id == was.volunteer_id {
+    succeeds == is_time_for(was, :worked(minutes), (old tx).now)
+  }
+
+  claim if succeeds { db.bookings.row(id)?.status == :worked(minutes) }
+
   saved = access.booking_to_confirm(db, user, id)
   if actions.confirming_refusal(saved, tx.now) is some(reason) { fail calls.invalid(reason) }
   lifecycle.advance(edit db, edit tx, id, :worked(minutes))

@@ -18,10 +18,12 @@ pub fn come_back(edit db: State, person_id: Str) {
 
 // Declines, cancels or withdraws whatever these people still could themselves.
 pub fn end_bookings(edit db: State, edit tx: Tx, volunteer_ids: [Text], organizer_ids: [Text]) {
-  claim has_only_ended(old db, db) and tx.role == (old tx).role
+  claim has_only_ended(old db, db, tx.now) and tx.role == (old tx).role and tx.now == (old tx).now
 
   for id in db.bookings.all().keys() {
-    invariant has_only_ended(old db, db) and tx.role == (old tx).role
+    invariant has_only_ended(old db, db, tx.now)
+      and tx.role == (old tx).role
+      and tx.now == (old tx).now
 
     booking = db.bookings.get(id) else continue
     action: Action = if organizer_ids.has(booking.job.organizer_id) {

@@ -41,8 +41,8 @@ pub spec fn has_only_added(before: State, after: State, wanted: [(Text, Booking)
     }
 }
 
-// All that has changed is that some open bookings have been declined or canceled.
-pub spec fn has_only_ended(before: State, after: State) -> Bool {
+// All that has changed is that some open bookings have been declined or canceled, in good time.
+pub spec fn has_only_ended(before: State, after: State, moment: Moment) -> Bool {
   identical(after, State { ..before, bookings: after.bookings, used: after.used, gaps: after.gaps })
     and totals_follow(before, after)
     and every id: Text {
@@ -51,6 +51,7 @@ pub spec fn has_only_ended(before: State, after: State) -> Bool {
           and after.bookings.row(id) is some(now)
           and identical(now, Booking { ..was, status: now.status })
           and was.status.can_become(now.status)
+          and promises.is_time_for(was, now.status, moment)
           and now.status is :declined | :dropped | :withdrawn)
     }
 }

@@ -1,12 +1,14 @@
 // What a volunteer is promised, in the spec's own terms. The claims elsewhere are stated with these
 // functions, which never run. They read saved fields and call none of the app's code, so that a
-// slip in a helper can't change a promise along with the code. Keep it that way.
+// slip in a helper can't change a promise along with the code. Keep it that way. The one
+// exception is the town's clock, which town_clock.tests compares with one that's worked by hand.
 import time
 import server/private_rows
 import ../share/dates { Weekday }
 import ../share/slot { Slot }
-import ./booking { Booking }
+import ./booking { Booking, Status }
 import ./state { State }
+import ./town_clock
 import ./volunteer { Limits }
 
 // The booking with this id, if the change from `before` to `after` made it.
@@ -115,6 +117,45 @@ pub spec fn nobody_loses_a_rest_day(before: State, after: State) -> Bool {
     if new_booking(before, after, id) is some(added) {
       limits_set_by(after, added.volunteer_id) is some(limits)
         and not is_rest_day(limits, added.slot.date)
+    }
+  }
+}
+
+// ## Deadlines
+
+pub spec fn setting_out(slot: Slot) -> Moment {
+  town_clock.moment(slot.date, slot.start - slot.travel)
+}
+
+// A request starts unanswered, with at least an hour to go. It expires after 72 hours, or when its
+// volunteer would set out if that's sooner. The sample town is loaded with a made-up history.
+pub spec fn requests_get_their_deadline(before: State, after: State, now: Moment) -> Bool {
+  every id: Text {
+    if new_booking(before, after, id) is some(added)
+        and not added.volunteer_id.starts_with("sample-") {
+      added.status is :pending
+        and added.expires == min(now + 72h, setting_out(added.slot))
+        and added.expires >= now + 1h
+    }
+  }
+}
+
+// Whether `now` is a time at which the booking may be given this status.
+pub spec fn is_time_for(booking: Booking, next: Status, now: Moment) -> Bool {
+  Slot { date, start, end, .. } = booking.slot
+  match (booking.status, next) {
+    (:pending, :accepted | :declined | :withdrawn) => now < booking.expires
+    (:pending, :expired) => now >= booking.expires
+    (:accepted, :withdrawn | :dropped) => now < town_clock.moment(date, start)
+    (:accepted, :worked(_)) => now >= town_clock.moment(date, end)
+    else => false
+  }
+}
+
+pub spec fn nothing_is_early_or_late(before: State, after: State, now: Moment) -> Bool {
+  every id: Text {
+    if before.bookings.row(id) is some(was) and after.bookings.row(id) is some(moved) {
+      moved.status == was.status or is_time_for(was, moved.status, now)
     }
   }
 }

@@ -53,6 +53,10 @@ export mutation make(
 }
 
 fn slots_of(request: Request, travel: Travel, now: Moment) -> List<Slot> {
+  claim if succeeds {
+    every slot in result { availability.gives_notice(slot, now) }
+  }
+
   Request { start, end, repeat, .. } = request
   if end <= start {
     fail calls.invalid("It has to end after it starts.", field: "end")

@@ -11,7 +11,9 @@ pub const days_ahead = 180
 
 pub fn today(now: Moment) -> time.Date { town_zone.to_local(now).date }
 
-pub fn last_date(now: Moment) -> time.Date { today(now + 24h * days_ahead) }
+pub fn last_date(now: Moment) -> time.Date {
+  today(now).plus_days(days_ahead) else panic("the calendar runs until the year 9999")
+}
 
 // `minutes` counts from midnight.
 pub fn moment(date: time.Date, minutes: Int) -> Moment {
@@ -19,10 +21,4 @@ pub fn moment(date: time.Date, minutes: Int) -> Moment {
   match town_zone.to_moment(zone.LocalTime { date, time: time_of_day }) {
     :unique(found) | :ambiguous(found, _) | :skipped(_, found) => found
   }
-}
-
-test "the town's clocks go forward on March 14, 2027" {
-  [before, after] = [13, 14].map(day => time.Date.of(2027, 3, day) else never) else never
-  expect moment(after, 9 * 60) - moment(before, 9 * 60) == 23h
-  expect today(moment(before, 23 * 60)) == before
 }
