@@ -4,7 +4,8 @@ import time
 import server/private_rows
 import ../share/slot { Slot }
 import ./booking { Booking, month_key, Status }
-import ./ledger_specs { fits, has_only_added }
+import ./ledger_specs { fits, has_only_added, has_room, has_true_totals, is_settled }
+import ./promises { can_take }
 import ./state { State }
 
 // The minutes that are asked for, booked or worked in the month of `date`.
@@ -32,6 +33,13 @@ pub fn has_clash(db: State, volunteer_id: Str, slot: Slot, own_id: Str? = none) 
 
 // This reads a volunteer's limits on anyone's behalf, so it only ever says yes or no.
 pub fn is_free(db: State, volunteer_id: Str, slot: Slot) -> Bool {
+  claim result == has_room(db, volunteer_id, slot)
+  claim if has_true_totals(db) { result == can_take(db, volunteer_id, slot) }
+
+  prove every other: Slot { other.clashes(slot) == promises.share_a_minute(other, slot) } by {
+    ledger_specs.clashing_is_sharing_a_minute(other, slot)
+  }
+
   stored = db.limits.get(volunteer_id) else return false
   limits = stored.read(private_rows.read_as(volunteer_id)) else return false
   not limits.is_resting(slot.date)
@@ -42,9 +50,11 @@ pub fn is_free(db: State, volunteer_id: Str, slot: Slot) -> Bool {
 // Saves each new booking whose volunteer is free for it, in order, and holds its hours.
 pub fn hold_each(edit db: State, wanted: [(Text, Booking)]) {
   claim has_only_added(old db, db, wanted)
+  claim every pair in wanted { is_settled(db, pair.0, pair.1) }
 
-  for (id, booking) in wanted {
+  for done, (id, booking) in wanted {
     invariant has_only_added(old db, db, wanted)
+    invariant every i in 0..done { is_settled(db, wanted[i].0, wanted[i].1) }
 
     _ = hold(edit db, id, booking)
   }
@@ -58,6 +68,12 @@ fn hold(edit db: State, id: Str, booking: Booking) -> Bool {
   claim every other_id: Text {
     if (old db).bookings.row(other_id) is some(other) and fits(old db, other_id, other) {
       fits(db, other_id, other)
+    }
+  }
+
+  claim every other: Booking {
+    if has_room(db, other.volunteer_id, other.slot) {
+      has_room(old db, other.volunteer_id, other.slot)
     }
   }
 

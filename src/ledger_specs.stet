@@ -2,6 +2,7 @@
 // never run.
 import time
 import server/private_rows
+import ../share/slot { Slot }
 import ./booking { Booking, month_key, MonthKey }
 import ./promises
 import ./state { State }
@@ -67,6 +68,27 @@ spec fn totals_follow(before: State, after: State) -> Bool {
   }
 }
 
+// The booking has been saved, or there's no room for it.
+pub spec fn is_settled(db: State, id: Str, booking: Booking) -> Bool {
+  identical(db.bookings.row(id), some(booking))
+    or not has_room(db, booking.volunteer_id, booking.slot)
+}
+
+// This is `promises.can_take`, going by the month's saved total.
+pub spec fn has_room(db: State, volunteer_id: Str, slot: Slot) -> Bool {
+  claim if has_true_totals(db) { result == promises.can_take(db, volunteer_id, slot) }
+
+  promises.limits_set_by(db, volunteer_id) is some(limits)
+    and not promises.is_rest_day(limits, slot.date)
+    and (db.used.row(month_key(volunteer_id, slot.date)) else 0) + slot.minutes()
+      <= limits.minutes()
+    and every id: Text {
+      if db.bookings.row(id) is some(other) {
+        not promises.is_in_the_way(other, volunteer_id, slot)
+      }
+    }
+}
+
 pub spec fn fits(db: State, id: Str, added: Booking) -> Bool {
   db.limits.row(added.volunteer_id) is some(stored)
     and stored.read(private_rows.read_as(added.volunteer_id)) is some(limits)
@@ -82,4 +104,12 @@ spec fn are_apart(a: Booking, b: Booking) -> Bool {
     or not a.status.is_open()
     or not b.status.is_open()
     or not b.slot.clashes(a.slot)
+}
+
+// If two slots clash, the volunteer is out for both on setting out for the later one.
+pub proof fn clashing_is_sharing_a_minute(a: Slot, b: Slot) {
+  claim a.clashes(b) == promises.share_a_minute(a, b)
+
+  spec later = max(a.sets_out(), b.sets_out())
+  prove if a.clashes(b) { promises.is_out(a, later) and promises.is_out(b, later) }
 }

@@ -121,6 +121,18 @@ pub spec fn nobody_loses_a_rest_day(before: State, after: State) -> Bool {
   }
 }
 
+// ## Being available
+
+pub spec fn can_take(db: State, volunteer_id: Str, slot: Slot) -> Bool {
+  limits_set_by(db, volunteer_id) is some(limits)
+    and not is_rest_day(limits, slot.date)
+    and minutes_in_month(db, volunteer_id, slot.date) + minutes_with_travel(slot)
+      <= limits.allowance * 60
+    and every id: Text {
+      if db.bookings.row(id) is some(other) { not is_in_the_way(other, volunteer_id, slot) }
+    }
+}
+
 // ## Deadlines
 
 pub spec fn setting_out(slot: Slot) -> Moment {
@@ -158,4 +170,11 @@ pub spec fn nothing_is_early_or_late(before: State, after: State, now: Moment) -
       moved.status == was.status or is_time_for(was, moved.status, now)
     }
   }
+}
+
+// ## Tries
+
+pub spec fn tries_today(db: State, organizer_id: Str, volunteer_id: Str, now: Moment) -> Int {
+  saved = db.tries.row((organizer_id, volunteer_id)) else return 0
+  if saved.date == town_clock.today(now) { saved.count } else { 0 }
 }

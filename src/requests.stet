@@ -8,9 +8,12 @@ import ../share/slot { ClockTime, Slot }
 import ./access
 import ./availability
 import ./booking { Booking, Duty, Job, Place }
+import ./entry { Entry }
 import ./gaps
 import ./ledger
+import ./ledger_specs { has_true_totals }
 import ./notices
+import ./promises { can_take }
 import ./state { State }
 import ./town_clock
 import ./tries
@@ -37,6 +40,19 @@ export mutation make(
   entry_id: Text,
   request: Request,
 ) -> Outcome {
+  // A proper request gets an answer, and a date is left out only if the volunteer can't take it.
+  claim if (old db).entries.row(entry_id) is some(listed)
+      and may_ask(old db, user.id, listed, (old tx).now)
+      and slots_of(request, listed.offer.travel, (old tx).now) returns wanted {
+    succeeds
+      and if has_true_totals(old db) {
+        every slot in wanted {
+          is_waiting(db, user.id, listed.volunteer_id, slot)
+            or not can_take(db, listed.volunteer_id, slot)
+        }
+      }
+  }
+
   (entry, group) = access.entry_to_request(db, user, entry_id)
   Request { place, duty, .. } = request
   job = Job { organizer_id: user.id, group, skill: entry.offer.skill, place, duty }
@@ -55,6 +71,15 @@ export mutation make(
 fn slots_of(request: Request, travel: Travel, now: Moment) -> List<Slot> {
   claim if succeeds {
     every slot in result { availability.gives_notice(slot, now) }
+  }
+
+  claim succeeds == every i in 0..dates_wanted(request) {
+    slot_wanted(request, travel, i) is some(slot) and is_in_reach(slot, now)
+  }
+
+  claim if succeeds {
+    result.size == dates_wanted(request)
+      and every i in 0..result.size { slot_wanted(request, travel, i) == result[i] }
   }
 
   Request { start, end, repeat, .. } = request
@@ -83,6 +108,12 @@ pub fn ask(
   job: Job,
   slots: [Slot],
 ) -> List<(Text, Booking)> {
+  claim if has_true_totals(old db) {
+    every slot in slots {
+      is_waiting(db, job.organizer_id, volunteer_id, slot) or not can_take(db, volunteer_id, slot)
+    }
+  }
+
   (request_id, now) = (tx.new_id(), tx.now)
   wanted = slots.map(
     slot => (
@@ -91,6 +122,10 @@ pub fn ask(
     )
   )
   ledger.hold_each(edit db, wanted)
+  prove if has_true_totals(old db) { has_true_totals(db) }
+  prove every i in 0..slots.size {
+    ledger_specs.is_settled(db, wanted[i].0, wanted[i].1) and wanted[i].1.slot == slots[i]
+  }
 
   made = wanted.filter(((id, _)) => db.bookings.has(id))
   if not made.is_empty() {
@@ -103,4 +138,37 @@ pub fn ask(
 
 pub fn expiry(slot: Slot, asked_at: Moment) -> Moment {
   min(asked_at + time_to_answer, town_clock.moment(slot.date, slot.sets_out()))
+}
+
+spec fn is_waiting(db: State, organizer_id: Str, volunteer_id: Str, slot: Slot) -> Bool {
+  any id: Text {
+    db.bookings.row(id) is some(saved)
+      and saved.job.organizer_id == organizer_id
+      and saved.volunteer_id == volunteer_id
+      and saved.slot == slot
+      and saved.status is :pending
+  }
+}
+
+spec fn may_ask(db: State, organizer_id: Str, entry: Entry, now: Moment) -> Bool {
+  db.organizers.row(organizer_id)?.standing == :approved
+    and entry.offer.is_listed
+    and entry.volunteer_id != organizer_id
+    and db.volunteers.row(entry.volunteer_id)?.has_left == false
+    and promises.tries_today(db, organizer_id, entry.volunteer_id, now) < 3
+}
+
+spec fn dates_wanted(request: Request) -> Int {
+  if request.repeat is :once { 1 } else { request.date_count }
+}
+
+spec fn slot_wanted(request: Request, travel: Travel, number: Int) -> Slot? {
+  if request.end <= request.start or not (0 <= number < 6) { return none }
+  date = try request.date.plus_days(number * request.repeat.days)
+  Slot { date, start: request.start, end: request.end, travel }
+}
+
+spec fn is_in_reach(slot: Slot, now: Moment) -> Bool {
+  town_clock.today(now) <= slot.date <= town_clock.last_date(now)
+    and promises.setting_out(slot) >= now + 1h
 }
