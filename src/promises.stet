@@ -178,3 +178,21 @@ pub spec fn tries_today(db: State, organizer_id: Str, volunteer_id: Str, now: Mo
   saved = db.tries.row((organizer_id, volunteer_id)) else return 0
   if saved.date == town_clock.today(now) { saved.count } else { 0 }
 }
+
+// A count only goes up, by one, to at most three. So no try is given back, even by withdrawing.
+pub spec fn tries_are_only_used_up(before: State, after: State, now: Moment) -> Bool {
+  every pair: (Text, Text) {
+    after.tries.row(pair) == before.tries.row(pair)
+      or (tries_today(after, pair.0, pair.1, now) == tries_today(before, pair.0, pair.1, now) + 1
+        and tries_today(after, pair.0, pair.1, now) <= 3)
+  }
+}
+
+pub spec fn each_request_uses_a_try(before: State, after: State) -> Bool {
+  every id: Text {
+    if new_booking(before, after, id) is some(added) {
+      after.tries.row((added.job.organizer_id, added.volunteer_id))
+        != before.tries.row((added.job.organizer_id, added.volunteer_id))
+    }
+  }
+}

@@ -13,7 +13,7 @@ import ./gaps
 import ./ledger
 import ./ledger_specs { has_true_totals }
 import ./notices
-import ./promises { can_take }
+import ./promises { can_take, tries_today }
 import ./state { State }
 import ./town_clock
 import ./tries
@@ -51,6 +51,13 @@ export mutation make(
             or not can_take(db, listed.volunteer_id, slot)
         }
       }
+  }
+
+  // Every answer uses one of the day's three tries, whatever it says.
+  claim if succeeds and (old db).entries.row(entry_id) is some(listed) {
+    tries_today(old db, user.id, listed.volunteer_id, tx.now) < 3
+      and tries_today(db, user.id, listed.volunteer_id, tx.now)
+        == tries_today(old db, user.id, listed.volunteer_id, tx.now) + 1
   }
 
   (entry, group) = access.entry_to_request(db, user, entry_id)
@@ -155,7 +162,7 @@ spec fn may_ask(db: State, organizer_id: Str, entry: Entry, now: Moment) -> Bool
     and entry.offer.is_listed
     and entry.volunteer_id != organizer_id
     and db.volunteers.row(entry.volunteer_id)?.has_left == false
-    and promises.tries_today(db, organizer_id, entry.volunteer_id, now) < 3
+    and tries_today(db, organizer_id, entry.volunteer_id, now) < 3
 }
 
 spec fn dates_wanted(request: Request) -> Int {

@@ -138,6 +138,9 @@ pub State is saved_state.Stored {
       proved require promises.nothing_moves_or_comes_back(before, after)
       proved require promises.requests_get_their_deadline(before, after, tx.now)
       proved require promises.nothing_is_early_or_late(before, after, tx.now)
+      proved require promises.tries_are_only_used_up(before, after, tx.now)
+      proved require tx.role >= Role.coordinator.rank()
+        or promises.each_request_uses_a_try(before, after)
     }
   }
 
