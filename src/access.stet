@@ -8,6 +8,7 @@ import ./actions { Action }
 import ./availability
 import ./booking { Booking }
 import ./entry { Entry }
+import ./promises
 import ./roles { Role }
 import ./sample
 import ./state { State }
@@ -142,6 +143,8 @@ pub fn volunteer_contact(db: State, user: User, saved: Booking) -> Contact? {
   claim if result is not none {
     saved.job.organizer_id == user.id and saved.status is :accepted | :worked(_)
   }
+
+  claim result == promises.contact_earned(db, user.id, saved)
 
   if saved.job.organizer_id != user.id or not is_organizer(db, user) { return none }
   if saved.status is not :accepted | :worked(_) { return none }

@@ -73,6 +73,14 @@ pub fn by_date(cards: [Card]) -> List<Card> { cards.sorted_by(it => (it.slot.dat
 
 // The requests that the user has made.
 export query requested(user: User, db: State, now: Now) -> List<Card> {
+  claim succeeds and every shown in result {
+    db.bookings.row(shown.id) is some(saved)
+      and saved.job.organizer_id == user.id
+      and shown.worked is none
+      and shown.contact?.phone == promises.contact_earned(db, user.id, saved)?.phone
+      and shown.contact?.email == promises.contact_earned(db, user.id, saved)?.email
+  }
+
   by_date(
     access.own_requests(db, user)
       .map(((id, booking)) => card(db, user, now, :organizer, id, booking))

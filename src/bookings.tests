@@ -3,9 +3,12 @@ import tasks
 import test_tabs { css }
 import server/scenarios { TestClient, kill, start, wait }
 import ./account { joined, signed_in }
+import ./diary { accept_all }
+import ./entries { offers }
 import ./main { play }
 import ./organizers { approved_organizer, set_standing }
 import ./requests { Cast, asks, cast }
+import ./terms { volunteer }
 
 pub fn first_request(organizer: TestClient) -> Card {
   organizer.send(Server.bookings.requested())[0]
@@ -30,6 +33,25 @@ test "an organizer has the contact details only while their request is accepted"
     }
 
     expect first_request(omar).contact is none
+  })
+}
+
+test "each job has its own volunteer's details, which a suspended organizer loses though it stands"
+    with scenarios {
+  play(() => {
+    Cast { vera, omar, van } = cast()
+    walt = volunteer("walt")
+    expect asks(omar, van, 1) and asks(omar, offers(walt, "First aid"), 1, from: 10)
+    accept_all(vera)
+    accept_all(walt)
+    wait(8h)
+    vera.send(Server.bookings.confirm_time(first_request(omar).id, 180))
+    expect omar.send(Server.bookings.requested()).filter_map(it => it.contact?.email)
+      == ["vera@example.com", "walt@example.com"]
+
+    set_standing(omar, each(:refused, :waiting))
+    cards = omar.send(Server.bookings.requested())
+    expect cards.map(it => it.stage) == [:worked, :accepted] and cards.all(it => it.contact is none)
   })
 }
 

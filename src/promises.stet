@@ -9,7 +9,7 @@ import ../share/slot { Slot }
 import ./booking { Booking, Status }
 import ./state { State }
 import ./town_clock
-import ./volunteer { Limits }
+import ./volunteer { Contact, Limits }
 
 // The booking with this id, if the change from `before` to `after` made it.
 pub spec fn new_booking(before: State, after: State, id: Str) -> Booking? {
@@ -195,4 +195,27 @@ pub spec fn each_request_uses_a_try(before: State, after: State) -> Bool {
         != before.tries.row((added.job.organizer_id, added.volunteer_id))
     }
   }
+}
+
+// ## Private rows
+
+// A row opens for its owner, so one that was filed under another's id would open for the wrong
+// person.
+pub spec fn everyone_owns_their_rows(db: State) -> Bool {
+  every id: Text {
+    (if db.limits.row(id) is some(limits) { limits.owner == id })
+      and if db.contacts.row(id) is some(contact) { contact.owner == id }
+  }
+}
+
+// The details that a booking gives an organizer. They're its own volunteer's, and only once that
+// volunteer has accepted, and only while the organizer is approved.
+pub spec fn contact_earned(db: State, organizer_id: Str, booking: Booking) -> Contact? {
+  is_earned = booking.job.organizer_id == organizer_id
+    and db.organizers.row(organizer_id)?.standing == :approved
+    and booking.status is :accepted | :worked(_)
+  if not is_earned { return none }
+
+  stored = try db.contacts.row(booking.volunteer_id)
+  stored.read(private_rows.read_as(booking.volunteer_id))
 }

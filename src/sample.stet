@@ -6,6 +6,7 @@ import server/private_rows { Private }
 import ./departures
 import ./entry { Entry, Offer }
 import ./organizer { Application, Organizer }
+import ./promises
 import ./sample_bookings
 import ./sample_town { Charity, Neighbor }
 import ./state { State }
@@ -110,12 +111,13 @@ fn remove_entries(edit db: State) {
 }
 
 spec fn spares_real_people(before: State, after: State) -> Bool {
-  every id: Text {
-    (is_made_up(id) or identical(after.limits.row(id), before.limits.row(id)))
-      and (is_made_up(id) or identical(after.contacts.row(id), before.contacts.row(id)))
-      and (identical(after.entries.row(id), before.entries.row(id))
-        or not (is_real(before.entries.row(id)) or is_real(after.entries.row(id))))
-  }
+  (if promises.everyone_owns_their_rows(before) { promises.everyone_owns_their_rows(after) })
+    and every id: Text {
+      (is_made_up(id) or identical(after.limits.row(id), before.limits.row(id)))
+        and (is_made_up(id) or identical(after.contacts.row(id), before.contacts.row(id)))
+        and (identical(after.entries.row(id), before.entries.row(id))
+          or not (is_real(before.entries.row(id)) or is_real(after.entries.row(id))))
+    }
 }
 
 spec fn is_real(row: Entry?) -> Bool { row is some(entry) and not is_made_up(entry.volunteer_id) }

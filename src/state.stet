@@ -138,6 +138,10 @@ pub State is saved_state.Stored {
       proved require promises.nothing_moves_or_comes_back(before, after)
       proved require promises.requests_get_their_deadline(before, after, tx.now)
       proved require promises.nothing_is_early_or_late(before, after, tx.now)
+      proved require if promises.everyone_owns_their_rows(before) {
+        promises.everyone_owns_their_rows(after)
+      }
+
       proved require promises.tries_are_only_used_up(before, after, tx.now)
       proved require tx.role >= Role.coordinator.rank()
         or promises.each_request_uses_a_try(before, after)
@@ -152,4 +156,7 @@ pub State is saved_state.Stored {
   }
 }
 
-pub proof fn starts_with_true_totals() { claim has_true_totals(State {}) }
+// Every change keeps these true, so they always are.
+pub proof fn a_new_server_starts_right() {
+  claim has_true_totals(State {}) and promises.everyone_owns_their_rows(State {})
+}
