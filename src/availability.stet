@@ -6,6 +6,8 @@ import ../share/slot { Slot }
 import ./account
 import ./entry { Entry }
 import ./ledger
+import ./ledger_specs { has_true_totals }
+import ./promises { could_do_an_hour, could_start_at }
 import ./state { State }
 import ./town_clock
 
@@ -32,12 +34,34 @@ pub fn date_problem(date: time.Date, now: Moment) -> Text? {
   none
 }
 
+pub fn those_free_on(
+  db: State,
+  entries: [(Text, Entry)],
+  date: time.Date,
+  now: Moment,
+) -> List<(Text, Entry)> {
+  claim if has_true_totals(db) {
+    result == entries.filter(it => could_do_an_hour(db, it.1, date, now))
+  }
+
+  entries.filter(it => is_free_on(db, it.1, date, now))
+}
+
 // Whether the volunteer could do an hour's job at some time on this date. The search asks nothing
 // finer, since an organizer could then measure the hours that someone has left.
-pub fn is_free_on(db: State, entry: Entry, date: time.Date, now: Moment) -> Bool {
+fn is_free_on(db: State, entry: Entry, date: time.Date, now: Moment) -> Bool {
+  claim if has_true_totals(db) { result == could_do_an_hour(db, entry, date, now) }
+
   for start in slot.earliest..=slot.latest - 60 by hours.step {
+    invariant if has_true_totals(db) {
+      every earlier in 360..start { not could_start_at(db, entry, date, earlier, now) }
+    }
+
     hour = Slot { date, start, end: start + 60, travel: entry.offer.travel }
-    if gives_notice(hour, now) and ledger.is_free(db, entry.volunteer_id, hour) { return true }
+    if gives_notice(hour, now) and ledger.is_free(db, entry.volunteer_id, hour) {
+      prove if has_true_totals(db) { could_start_at(db, entry, date, start, now) }
+      return true
+    }
   }
 
   false

@@ -5,6 +5,7 @@ import ../share/dates { Weekday }
 import ../share/tally { Tally }
 import ./access
 import ./account
+import ./booking { Booking }
 import ./bookings { Card }
 import ./state { State }
 import ./town_clock
@@ -72,8 +73,13 @@ fn days_of(db: State, user: User, volunteer_id: Str, month: YearMonth) -> List<D
 }
 
 pub fn tally_of(db: State, user: User, volunteer_id: Str, month: YearMonth) -> Tally {
-  var sums = Tally { allowance: access.limits(db, user, volunteer_id).minutes() }
-  for booking in access.bookings_in(db, user, volunteer_id, month) {
+  allowance = access.limits(db, user, volunteer_id).minutes()
+  added_up(allowance, access.bookings_in(db, user, volunteer_id, month))
+}
+
+fn added_up(allowance: Int, saved: [Booking]) -> Tally {
+  var sums = Tally { allowance }
+  for booking in saved {
     match booking.status {
       :pending => sums.asked += booking.held()
       :accepted => sums.booked += booking.held()

@@ -33,18 +33,21 @@ export query search(user: User, db: State, now: Now, date: time.Date?) -> Direct
   if date is some(day) { found.problem = availability.date_problem(day, now) }
   if found.problem is not none { return found }
 
-  for (id, entry) in entries {
-    if date is some(day) and not availability.is_free_on(db, entry, day, now) { continue }
-    found.listings.push(Listing {
-      id,
-      name: account.name_of(db, entry.volunteer_id),
-      skill: entry.offer.skill,
-      description: entry.offer.description,
-      travel: entry.offer.travel,
-      is_made_up: sample.is_made_up(entry.volunteer_id),
-      may_ask: access.asking_refusal(db, user, entry) is none,
-    })
+  shown = if date is some(day) {
+    availability.those_free_on(db, entries, day, now)
+  } else {
+    entries
   }
+
+  found.listings = shown.map(((id, entry)) => Listing {
+    id,
+    name: account.name_of(db, entry.volunteer_id),
+    skill: entry.offer.skill,
+    description: entry.offer.description,
+    travel: entry.offer.travel,
+    is_made_up: sample.is_made_up(entry.volunteer_id),
+    may_ask: access.asking_refusal(db, user, entry) is none,
+  })
 
   found
 }

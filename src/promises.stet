@@ -7,6 +7,7 @@ import server/private_rows
 import ../share/dates { Weekday }
 import ../share/slot { Slot }
 import ./booking { Booking, Status }
+import ./entry { Entry }
 import ./state { State }
 import ./town_clock
 import ./volunteer { Contact, Limits }
@@ -131,6 +132,24 @@ pub spec fn can_take(db: State, volunteer_id: Str, slot: Slot) -> Bool {
     and every id: Text {
       if db.bookings.row(id) is some(other) { not is_in_the_way(other, volunteer_id, slot) }
     }
+}
+
+// Whether an hour's job could still be asked for, at some quarter hour from 6 am to 10 pm.
+pub spec fn could_do_an_hour(db: State, entry: Entry, date: time.Date, now: Moment) -> Bool {
+  any start in 360..=1320 { could_start_at(db, entry, date, start, now) }
+}
+
+pub spec fn could_start_at(
+  db: State,
+  entry: Entry,
+  date: time.Date,
+  start: Int,
+  now: Moment,
+) -> Bool {
+  if start % 15 != 0 or not (360 <= start <= 1320) { return false }
+
+  hour = Slot { date, start, end: start + 60, travel: entry.offer.travel }
+  setting_out(hour) >= now + 1h and can_take(db, entry.volunteer_id, hour)
 }
 
 // ## Deadlines

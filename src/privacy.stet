@@ -1,0 +1,143 @@
+// Proves that what an organizer is sent doesn't depend on a volunteer's secrets. Each function
+// makes the same call in two worlds, and compares the replies or refusals. Nothing calls this code.
+import time
+import server/backend { Now, User }
+import server/private_rows { Private }
+import server/store
+import ./account
+import ./availability
+import ./booking { MonthKey }
+import ./bookings
+import ./diary
+import ./directory
+import ./entries
+import ./organizers
+import ./skills
+import ./state { State }
+import ./terms
+import ./volunteer { Contact, Limits }
+
+type Answer<T, E> = replied(T) | refused(E)
+
+fn answer<T, E>(call: fn() -> T fails E) -> Answer<T, E> {
+  :replied(call() catch failure { return :refused(failure) })
+}
+
+fn agree<T, E>(one: State, other: State, call: fn(State) -> T fails E) -> ProofOnly<Bool> {
+  (first, second) = (answer(() => call(one)), answer(() => call(other)))
+  proof_only(identical(first, second))
+}
+
+// ## Queries that show nothing of someone else's secrets
+// These are all that are open to someone who isn't a coordinator. Add a function for each new one.
+
+// One volunteer's allowance, rest days and contact details, and everyone's used hours.
+pub data Secrets {
+  volunteer_id: Text,
+  limits: Limits,
+  contact: Contact?,
+  used: store.Table<MonthKey, Size>,
+}
+
+// Returns the world with those secrets in it, unless they're the user's own.
+fn swapped(db: State, user: User, secrets: Secrets) -> State {
+  var other = copy db
+  id = secrets.volunteer_id
+  if id == user.id { return other }
+
+  other.used = copy secrets.used
+  other.limits.put(id, Private(id, secrets.limits))
+  if secrets.contact is some(contact) { other.contacts.put(id, Private(id, contact)) }
+  other
+}
+
+pub fn not_in_account(db: State, user: User, secrets: Secrets) -> ProofOnly<Bool> fails nothing {
+  claim result
+
+  agree(db, swapped(db, user, secrets), it => account.me(user, it))
+}
+
+pub fn not_in_requests(db: State, user: User, now: Now, secrets: Secrets) -> ProofOnly<Bool>
+    fails nothing {
+  claim result
+
+  // The query's own claim says whose contact details it has.
+  if secrets.contact is not none { return proof_only(true) }
+  agree(db, swapped(db, user, secrets), it => bookings.requested(user, it, now))
+}
+
+pub fn not_in_whole_directory(db: State, user: User, now: Now, secrets: Secrets) -> ProofOnly<Bool>
+    fails nothing {
+  claim result
+
+  agree(db, swapped(db, user, secrets), it => directory.search(user, it, now, none))
+}
+
+pub fn not_in_own_diary(
+  db: State,
+  user: User,
+  now: Now,
+  month: time.YearMonth?,
+  secrets: Secrets,
+) -> ProofOnly<Bool> fails nothing {
+  claim result
+
+  agree(db, swapped(db, user, secrets), it => diary.mine(user, it, now, month))
+}
+
+pub fn not_in_own_entries(db: State, user: User, secrets: Secrets) -> ProofOnly<Bool>
+    fails nothing {
+  claim result
+
+  agree(db, swapped(db, user, secrets), it => entries.mine(user, it))
+}
+
+pub fn not_in_own_terms(db: State, user: User, secrets: Secrets) -> ProofOnly<Bool> fails nothing {
+  claim result
+
+  agree(db, swapped(db, user, secrets), it => terms.mine(user, it))
+}
+
+pub fn not_in_application(db: State, user: User, secrets: Secrets) -> ProofOnly<Bool>
+    fails nothing {
+  claim result
+
+  agree(db, swapped(db, user, secrets), it => organizers.mine(user, it))
+}
+
+pub fn not_in_skills(db: State, user: User, secrets: Secrets) -> ProofOnly<Bool> fails nothing {
+  claim result
+
+  agree(db, swapped(db, user, secrets), it => skills.suggestions(user, it))
+}
+
+// ## Calls that show whether someone is available, and never why not
+
+// Returns the world with everyone's limits, contact details and bookings taken from `source`.
+fn all_swapped(db: State, source: State) -> State {
+  State {
+    ..copy db,
+    limits: copy source.limits,
+    contacts: copy source.contacts,
+    bookings: copy source.bookings,
+    used: copy source.used,
+  }
+}
+
+// A search by date is the same in any two worlds where the same people could do an hour's job.
+// The claim on `those_free_on` says that this is all that it goes by.
+pub fn a_search_hides_why(
+  db: State,
+  user: User,
+  now: Now,
+  date: time.Date,
+  source: State,
+) -> ProofOnly<Bool> fails nothing {
+  claim result
+
+  other = all_swapped(db, source)
+  listed = availability.listed_entries(db)
+  free = availability.those_free_on(db, listed, date, now)
+  if free != availability.those_free_on(other, listed, date, now) { return proof_only(true) }
+  agree(db, other, it => directory.search(user, it, now, date))
+}
