@@ -4,7 +4,9 @@ import time
 import server/private_rows
 import ../share/slot { Slot }
 import ./booking { Booking, month_key, Status }
-import ./ledger_specs { fits, has_only_added, has_room, has_true_totals, is_settled }
+import ./ledger_specs {
+  are_taken_from, fits, has_no_more_room, has_only_added, has_room, has_true_totals, is_settled,
+}
 import ./promises { can_take }
 import ./state { State }
 
@@ -47,17 +49,31 @@ pub fn is_free(db: State, volunteer_id: Str, slot: Slot) -> Bool {
     and not has_clash(db, volunteer_id, slot)
 }
 
-// Saves each new booking whose volunteer is free for it, in order, and holds its hours.
-pub fn hold_each(edit db: State, wanted: [(Text, Booking)]) {
+// Saves each new booking whose volunteer is free for it, in order, and holds its hours. Returns
+// those that it saved.
+pub fn hold_each(edit db: State, wanted: [(Text, Booking)]) -> List<(Text, Booking)> {
   claim has_only_added(old db, db, wanted)
   claim every pair in wanted { is_settled(db, pair.0, pair.1) }
+  claim are_taken_from(result, wanted, old db, db)
+  claim if result.is_empty() {
+    every pair in wanted { not has_room(old db, pair.1.volunteer_id, pair.1.slot) }
+  }
 
+  var saved = List<(Text, Booking)>()
   for done, (id, booking) in wanted {
-    invariant has_only_added(old db, db, wanted)
+    invariant has_only_added(old db, db, wanted) and has_no_more_room(old db, db)
+    invariant are_taken_from(saved, wanted, old db, db) and saved.size <= done
+    invariant if saved.is_empty() {
+      identical(db, old db)
+        and every i in 0..done { not has_room(db, wanted[i].1.volunteer_id, wanted[i].1.slot) }
+    }
+
     invariant every i in 0..done { is_settled(db, wanted[i].0, wanted[i].1) }
 
-    _ = hold(edit db, id, booking)
+    if hold(edit db, id, booking) { saved.push((id, booking)) }
   }
+
+  saved
 }
 
 // Returns false if its volunteer isn't free.
@@ -71,11 +87,7 @@ fn hold(edit db: State, id: Str, booking: Booking) -> Bool {
     }
   }
 
-  claim every other: Booking {
-    if has_room(db, other.volunteer_id, other.slot) {
-      has_room(old db, other.volunteer_id, other.slot)
-    }
-  }
+  claim has_no_more_room(old db, db)
 
   if not is_free(db, booking.volunteer_id, booking.slot) { return false }
   db.bookings.insert(id, booking)

@@ -68,10 +68,32 @@ spec fn totals_follow(before: State, after: State) -> Bool {
   }
 }
 
+// Each of `taken` was wanted, had room, and has been saved.
+pub spec fn are_taken_from(
+  taken: [(Text, Booking)],
+  wanted: [(Text, Booking)],
+  before: State,
+  after: State,
+) -> Bool {
+  taken.size <= wanted.size and every pair in taken {
+    (any other in wanted { identical(other, pair) })
+      and has_room(before, pair.1.volunteer_id, pair.1.slot)
+      and identical(after.bookings.row(pair.0), some(pair.1))
+  }
+}
+
 // The booking has been saved, or there's no room for it.
 pub spec fn is_settled(db: State, id: Str, booking: Booking) -> Bool {
   identical(db.bookings.row(id), some(booking))
     or not has_room(db, booking.volunteer_id, booking.slot)
+}
+
+pub spec fn has_no_more_room(before: State, after: State) -> Bool {
+  every other: Booking {
+    if has_room(after, other.volunteer_id, other.slot) {
+      has_room(before, other.volunteer_id, other.slot)
+    }
+  }
 }
 
 // This is `promises.can_take`, going by the month's saved total.

@@ -1,7 +1,7 @@
 // Proves that what an organizer is sent doesn't depend on a volunteer's secrets. Each function
 // makes the same call in two worlds, and compares the replies or refusals. Nothing calls this code.
 import time
-import server/backend { Now, User }
+import server/backend { Now, Tx, User }
 import server/private_rows { Private }
 import server/store
 import ./account
@@ -12,6 +12,7 @@ import ./diary
 import ./directory
 import ./entries
 import ./organizers
+import ./requests { Request }
 import ./skills
 import ./state { State }
 import ./terms
@@ -140,4 +141,31 @@ pub fn a_search_hides_why(
   free = availability.those_free_on(db, listed, date, now)
   if free != availability.those_free_on(other, listed, date, now) { return proof_only(true) }
   agree(db, other, it => directory.search(user, it, now, date))
+}
+
+// Whatever the secrets are, a request that fails does so in the same words. One that's answered
+// says nothing beyond which dates were taken, and `requests.make` claims which those are.
+pub fn a_request_hides_why(
+  edit db: State,
+  user: User,
+  edit tx: Tx,
+  edit other_tx: Tx,
+  entry_id: Text,
+  request: Request,
+  source: State,
+) -> ProofOnly<Bool> fails nothing {
+  claim result
+
+  if tx.now != other_tx.now { return proof_only(true) }
+
+  var other = all_swapped(db, source)
+  first = answer(() => requests.make(user, edit db, edit tx, entry_id, request))
+
+  // allow(lost-edit): Only the reply matters.
+  second = answer(() => requests.make(user, edit other, edit other_tx, entry_id, request))
+  if first is :replied(one) and second is :replied(two) and one.asked != two.asked {
+    return proof_only(true)
+  }
+
+  proof_only(identical(first, second))
 }

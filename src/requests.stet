@@ -53,6 +53,25 @@ export mutation make(
       }
   }
 
+  // The reply only sorts the dates that were wanted, by whether the volunteer could take them.
+  claim if succeeds
+      and has_true_totals(old db)
+      and (old db).entries.row(entry_id) is some(listed)
+      and slots_of(request, listed.offer.travel, (old tx).now) returns wanted {
+    result.unavailable == wanted.map(it => it.date).filter(date => not result.asked.has(date))
+      and result.asked.size <= wanted.size
+      and (if result.asked.is_empty() {
+        every slot in wanted { not can_take(old db, listed.volunteer_id, slot) }
+      })
+      and every date in result.asked {
+        any slot in wanted {
+          slot.date == date
+            and can_take(old db, listed.volunteer_id, slot)
+            and is_waiting(db, user.id, listed.volunteer_id, slot)
+        }
+      }
+  }
+
   // Every answer uses one of the day's three tries, whatever it says.
   claim if succeeds and (old db).entries.row(entry_id) is some(listed) {
     tries_today(old db, user.id, listed.volunteer_id, tx.now) < 3
@@ -121,6 +140,18 @@ pub fn ask(
     }
   }
 
+  claim if has_true_totals(old db) {
+    result.size <= slots.size
+      and (if result.is_empty() {
+        every slot in slots { not can_take(old db, volunteer_id, slot) }
+      })
+      and every pair in result {
+        slots.has(pair.1.slot)
+          and can_take(old db, volunteer_id, pair.1.slot)
+          and is_waiting(db, job.organizer_id, volunteer_id, pair.1.slot)
+      }
+  }
+
   (request_id, now) = (tx.new_id(), tx.now)
   wanted = slots.map(
     slot => (
@@ -128,13 +159,12 @@ pub fn ask(
       Booking { volunteer_id, job, slot, expires: expiry(slot, now) },
     )
   )
-  ledger.hold_each(edit db, wanted)
+  made = ledger.hold_each(edit db, wanted)
   prove if has_true_totals(old db) { has_true_totals(db) }
   prove every i in 0..slots.size {
     ledger_specs.is_settled(db, wanted[i].0, wanted[i].1) and wanted[i].1.slot == slots[i]
   }
 
-  made = wanted.filter(((id, _)) => db.bookings.has(id))
   if not made.is_empty() {
     _ = db.volunteers.update(volunteer_id, volunteer => { volunteer.last_asked = now })
     notices.tell_of_request(edit tx, made.map(it => it.1))

@@ -17,7 +17,7 @@ pub fn add(edit db: State, load_id: Str, now: Moment) {
     if booking.status is :dropped { gaps.open(edit db, id) }
   }
 
-  ledger.hold_each(edit db, wanted)
+  _ = ledger.hold_each(edit db, wanted)
 }
 
 fn checked_plan(db: State, load_id: Str, now: Moment) -> List<(Text, Booking)> {
