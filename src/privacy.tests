@@ -7,13 +7,14 @@ import ./account { signed_in }
 import ./bookings { acting, first_request }
 import ./diary { accept_all }
 import ./directory { names_listed }
+import ./entries { offers }
 import ./ledger { march }
 import ./main { play }
 import ./organizers { approved_organizer }
 import ./people { invited }
-import ./requests { Cast, asking, asks, cast }
+import ./requests { Cast, Request, asking, asks, cast, on_day }
 import ./rest
-import ./terms { Terms }
+import ./terms { Terms, volunteer }
 
 fn change_terms(client: TestClient, wanted: Terms) -> Reply {
   saved = client.send(Server.terms.mine()) else never
@@ -57,6 +58,53 @@ test "an organizer can't tell a volunteer who is spent from one who is resting" 
     )
 
     expect names_listed(omar, march(9)).is_empty() and not asks(omar, van, 9)
+  })
+}
+
+type Reason = booked | asked_for | resting | spent
+
+// Each reason leaves Vera unable to help on March 31. Pia asks for her in every case, since the
+// directory's order is meant to show who has been asked lately.
+fn make_unavailable(people: Cast, pia: TestClient, reason: Reason) -> Reply {
+  Cast { vera, van, .. } = people
+  until = if reason is :booked | :asked_for { 22 } else { 8 }
+  reply = pia.post_call(asking(van, 31, from: 7, to: until))
+  if reason is :resting | :spent { vera.send(acting(first_request(pia), :decline)) }
+
+  match reason {
+    :booked => accept_all(vera)
+    :asked_for => {}
+    :resting => vera.send(Server.rest.set_date(march(31), true))
+    :spent => {
+      expect asks(pia, van, 29, from: 7, to: 16) and asks(pia, van, 30, from: 7, to: 16)
+      accept_all(vera)
+    }
+  }
+
+  reply
+}
+
+test "an organizer can't tell another group's booking from a request, a rest day or spent hours"
+    with scenarios {
+  set_time_limit(10m)
+  reason = each(Reason.asked_for, Reason.resting, Reason.spent)
+  two_worlds.run(play, worlds => {
+    // Omar looks on the month's last day, when spent hours rule out no more dates than the others.
+    wait(24h * 28)
+    (people, pia) = (cast(hours: 20), approved_organizer("pia", "Scouts"))
+    Cast { vera, omar, van } = people
+    _ = offers(volunteer("walt"), "Van driving")
+    _ = worlds.secretly_either(
+      owner: vera,
+      outsiders: [omar],
+      () => make_unavailable(people, pia, reason),
+      () => make_unavailable(people, pia, :booked),
+    )
+
+    wait(48h)
+    expect names_listed(omar, march(31)) == ["walt"] and not asks(omar, van, 31)
+    twice = Request { ..on_day(31), repeat: :weekly, date_count: 2 }
+    expect omar.send(Server.requests.make(van, twice)).unavailable == [march(31)]
   })
 }
 
