@@ -13,12 +13,12 @@ const food_bank = Organizer {
 
 // Vera is a volunteer, who gives five hours a month and rests on March 20. Omar is an approved
 // organizer, whose request "1" holds three of those hours.
-fn starting_state() -> State {
+fn starting_state(status: Status) -> State {
   var db = State {}
   db.volunteers.put("vera", Volunteer {})
   db.limits.put("vera", Private("vera", Limits { allowance: 5, rest_dates: [march(20)] }))
   db.organizers.put("omar", food_bank)
-  force(edit db, "1", first_request)
+  force(edit db, "1", Booking { ..first_request, status })
   db
 }
 
@@ -33,9 +33,14 @@ fn force(edit db: State, id: Str, booking: Booking) {
 
 // Returns the name of the rule that stops `user_id` from making this edit, or "" if none does. Cora
 // is the coordinator.
-fn broken_by(user_id: Str, later: Duration = 0s, make_edit: fn(edit State)) -> Text {
+fn broken_by(
+  user_id: Str,
+  later: Duration = 0s,
+  was: Status = :pending,
+  make_edit: fn(edit State),
+) -> Text {
   role = if user_id == "cora" { Role.coordinator } else { Role.member }
-  before = starting_state()
+  before = starting_state(was)
   var after = copy before, tx = saved_state.fake_tx(user_id, Moment.epoch() + later, role.rank())
   make_edit(edit after)
   saved_state.run_rules(before, after, edit tx)
@@ -100,9 +105,10 @@ test "a booking keeps its terms, and only moves forward" {
   }).contains("moves forward")
 }
 
-fn who_may_give(status: Status, later: Duration = 0s) -> List<Str> {
+fn who_may_give(status: Status, later: Duration = 0s, was: Status = :pending) -> List<Str> {
   ["vera", "omar", "cora", "mal"].filter(user_id => {
-    broken_by(user_id, later, db => force(edit db, "1", Booking { ..first_request, status })) == ""
+    broken_by(user_id, later, was, db => force(edit db, "1", Booking { ..first_request, status }))
+      == ""
   })
 }
 
@@ -112,6 +118,13 @@ test "the right person decides, in time" {
   expect who_may_give(:declined) == ["vera", "cora"]
   expect who_may_give(:withdrawn) == ["omar", "cora"]
   expect who_may_give(:expired, later: 59m).is_empty()
+}
+
+test "the right person cancels or confirms a job that has been accepted" {
+  expect who_may_give(:dropped, was: :accepted) == ["vera", "cora"]
+  expect who_may_give(:withdrawn, was: :accepted) == ["omar", "cora"]
+  expect who_may_give(:worked(60), was: :accepted) == ["vera"]
+  expect who_may_give(:worked(90), was: :worked(60)).is_empty()
 }
 
 test "canceling can't give back more or less than was held" {
