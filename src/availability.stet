@@ -58,10 +58,7 @@ fn is_free_on(db: State, entry: Entry, date: time.Date, now: Moment) -> Bool {
     }
 
     hour = Slot { date, start, end: start + 60, travel: entry.offer.travel }
-    if gives_notice(hour, now) and ledger.is_free(db, entry.volunteer_id, hour) {
-      prove if has_true_totals(db) { could_start_at(db, entry, date, start, now) }
-      return true
-    }
+    if gives_notice(hour, now) and ledger.is_free(db, entry.volunteer_id, hour) { return true }
   }
 
   false

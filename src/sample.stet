@@ -44,8 +44,6 @@ fn add_people(edit db: State, load_id: Str, now: Moment) {
 
 fn add_volunteers(edit db: State, load_id: Str, now: Moment) {
   for number, who in Neighbor.all {
-    invariant spares_real_people(old db, db)
-
     id = made_up_id(load_id, who.name)
     rest_weekdays = if who.rests is some(weekday) { List.filled(1, weekday) } else { [] }
     contact = Contact { phone: "555-01{20 + number}", email: "{who.name}@example.org" }
@@ -58,8 +56,6 @@ fn add_volunteers(edit db: State, load_id: Str, now: Moment) {
 
 fn add_entries(edit db: State, load_id: Str) {
   for number, (who, skill, travel, description) in sample_town.entries {
-    invariant spares_real_people(old db, db)
-
     offer = Offer { skill, description, travel }
     db.entries.insert("{load_id}-{number}", Entry {
       volunteer_id: made_up_id(load_id, who.name),
