@@ -7,6 +7,9 @@
   That slows a determined organizer and doesn't stop them. They can carry on tomorrow, or ask for a repeat
   that takes all that's left and count the dates that fit. Hiding it fully would mean letting
   requests that can't fit wait and expire, and giving up the search by date. Is slowing it enough?
+- **May the directory hint at why someone is unavailable?** We assumed so, since the spec asks for its
+  order and its search. Someone who moves to the back has just been asked, and someone
+  who's missing on every date of a month is probably spent. Searches aren't rationed.
 - **Are three requests a day for one volunteer enough for an honest organizer?** Requests that are taken
   count too, since a yes tells as much as a no. So a fourth separate job has to wait until tomorrow.
 - **May a volunteer go over their own allowance?** We assumed so. They can lower it below what's
@@ -37,10 +40,14 @@
 - Canceling gives back exactly the hours that were held.
 - A request's date, times and travel never change, and one that has ended never comes back.
 - I can't accept a request after it has expired.
+- A job can't be canceled once it has begun, and I confirm my time only after it ends.
+- A request that fits is taken, if its organizer has a try left.
 
 ### Privacy
 - An organizer never sees my allowance, my hours, or why I'm unavailable.
-- An organizer gets my phone number and email address only once I've accepted their request.
+- An organizer gets my phone number and email address only once I've accepted their request, and
+  only while they're approved.
+- An organizer gets answers to at most three requests for me in a day.
 
 ## Other rules
 - A volunteer has at most 12 entries, each under a different heading. They may make up a heading. One

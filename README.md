@@ -10,27 +10,47 @@ SPEC.md is the brief, and NOTES.md has the rules and the open questions.
 
 Open http://127.0.0.1:8081, sign in, and press **Load the sample town**. To try it as a volunteer or an organizer, sign up as either on your account page, or create more accounts. Mail, including the code to join, is printed in the terminal. This needs Node 22.15 or later.
 
-The server also starts with no settings, but then has no coordinator. The town's name and time zone are in share/town.stet.
+The server also starts with no settings, but then has no coordinator. The town's name and time zone are in share/town.stet, and the tests expect New York's.
 
 ## What's proved and what's tested
 
-`stet prove --thorough` proves these of every change that the server can make. They're also checked as each change is saved.
-- No new request takes a volunteer over their allowance, or falls on a rest day. What each booking holds, which month it's in and which dates are rest days come from short helpers that the proof shares with the code, and those are only tested.
-- No new request overlaps an open booking of the same volunteer, counting the travel for both. That "open" means pending or accepted is only tested.
-- A month's used hours always move by as much as its bookings hold.
-- A booking's terms never change, it's never deleted, and its status only follows the table `Status.can_become`.
+`stet prove --thorough` checks the proofs, and `stet test --thorough --scripts` runs the tests. The proofs trust Stet's store and sign-in, and say nothing of a call that panics.
+
+### Proved of every change that the server can make
+src/promises.stet states these from the saved fields, and shares no helper with the code but the town's clock.
+- No new request takes a volunteer over their allowance for its calendar month, counting all their bookings and the travel. A month's saved total stays equal to what its bookings take, so canceling gives back exactly what was held.
+- No new request falls on a rest day, or shares a minute with a pending or accepted booking of the same volunteer, counting the travel for both.
+- A booking's terms never change, it's never deleted, and one that has ended never comes back.
+- A request for a real volunteer has at least an hour to run. Its deadline is after 72 hours, or when they would set out if that's sooner. It can't expire before then, or be answered or withdrawn from then on.
+- An accepted job can't be canceled once it has begun, and its time can't be confirmed until it has ended.
+- Each request uses one of its organizer's three tries a day at that volunteer, and no try is given back. This leaves out what a coordinator asks for.
+- A volunteer's limits and contact details are never saved with someone else as their owner.
+
+src/rules.stet states these. It shares the coordinator's rank with the code, and the test of who is made up.
 - A request is in the name of an approved organizer, and only a coordinator approves one.
-- Only the volunteer sets their limits, writes their entries, accepts a request or confirms their time, and they can't accept after it has expired. A coordinator does these for the sample town's people.
+- Only the volunteer sets their limits, writes their entries, accepts a request or confirms their time. A coordinator does these for the sample town's people.
 
-These are proved of single functions:
-- Canceling, declining or expiring a booking gives back its length and both journeys, and accepting it takes nothing more.
-- `access.confidential` opens a volunteer's limits and contact details only for them or a coordinator. `access.volunteer_contact` gives contact details only to the organizer of a booking that's accepted or done. The compiler checks that nothing else opens those rows, apart from the rules and `ledger.is_free`, which answers yes or no.
+Those two and the first three above are also checked as each change is saved. The proofs start from an empty store. Of data that another release saved, only the totals are checked, as the server starts.
 
-The rest is only tested, by `stet test --thorough --scripts`. That includes that no reply shows an organizer someone's hours or why they're unavailable, that a request which fits is taken, when requests expire, the directory's order, the coordinator's lists, cover, mail, and every screen. An organizer can still infer a little from which requests go through, as NOTES.md explains.
+### Proved of the calls that the page makes
+- A request that fits is taken. If an approved organizer with a try left asks for someone else's listed entry, within the dates allowed and with an hour's notice, a date is left out only for a rest day, a clash or a lack of hours. The request's other dates count toward those hours.
+- A volunteer or organizer who answers, cancels or confirms their own booking in time, and has seen it as it stands, isn't refused.
+- An organizer's list has only their own requests, and never the time worked. One has contact details only while it's accepted or done and the organizer is still approved, and they're those of its own volunteer.
+- Someone else's allowance, rest days, used hours and contact details change no reply or refusal from the queries that an organizer can call, apart from those contact details and the search by date. src/privacy.stet lists the queries by hand, so a new one has to be added there.
+- The search by date is the same for any limits and bookings that leave the same entries free for an hour. The reply to a request only says which of its dates were taken, and its errors don't depend on anyone's limits or bookings.
+- `access.confidential` opens a volunteer's limits and contact details only for them or a coordinator. The compiler checks that nothing else opens those rows, apart from the rules, `access.volunteer_contact` and `ledger.is_free`.
+
+**This doesn't prove that an organizer can't work out someone's hours.** No one reply says why a volunteer is unavailable, but several can add up. The three tries only slow that down, and NOTES.md begins with what's still possible.
+
+### Only tested
+- That another group's bookings change nothing in an organizer's other queries, and that their other mutations give away no secret. src/privacy.tests plays these in two worlds, and doesn't compare timing or mail.
+- The town's clock, which is compared with one worked by hand, and the limit of 180 days.
+- That the job which expires requests runs, and so gives their hours back.
+- How far apart a repeat's dates are, the directory's order, the diary's figures, the coordinator's lists, cover, mail, and every screen.
 
 ## Reading the code
 
-- src/ is the server. Start with state.stet and rules.stet, then ledger.stet, which holds and returns hours, and access.stet, which says who may see and do what. routes.stet lists the files that the page calls.
+- src/ is the server. Start with promises.stet, state.stet and rules.stet, then ledger.stet, which holds and returns hours, and access.stet, which says who may see and do what. routes.stet lists the files that the page calls.
 - site/src/ is the page, with a file for each screen. share/ is what both sides use.
 - The page uses Stet's look, data tables, dialogs, toasts, tabs, menus, combobox and icons. The directory isn't a data table, since it's set like a printed page and sorting it would undo "least recently asked first". Bookings and the desk's short lists aren't either, since their rows are prose and buttons. There are no tooltips, since hints are printed where a phone can show them. Stet has no calendar or meter, so those are our own.
 
