@@ -43,7 +43,7 @@ Those two and the first three above are also checked as each change is saved. Th
 **This doesn't prove that an organizer can't work out someone's hours.** No one reply says why a volunteer is unavailable, but several can add up. The three tries only slow that down, and NOTES.md begins with what's still possible.
 
 ### Only tested
-- That another group's bookings change nothing in an organizer's other queries, and that their other mutations give away no secret. src/privacy.tests plays these in two worlds, and doesn't compare timing or mail.
+- That another group's bookings change nothing in an organizer's other queries, and that their other mutations give away no secret. src/privacy.tests plays these in two worlds. It doesn't compare timing or mail, and doesn't reach `entries.update` or `reset.set_password`.
 - The town's clock, which is compared with one worked by hand, and the limit of 180 days.
 - That the job which expires requests runs, and so gives their hours back.
 - How far apart a repeat's dates are, the directory's order, the diary's figures, the coordinator's lists, cover, mail, and every screen.
