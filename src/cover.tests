@@ -12,7 +12,7 @@ import ./rest
 import ./terms { volunteer }
 
 // Vera accepts Omar's job, from 9 to 11 on March 9, and then cancels.
-fn after_a_cancellation() -> Cast {
+pub fn after_a_cancellation() -> Cast {
   people = cast()
   expect asks(people.omar, people.van, 9)
   accept_all(people.vera)
@@ -20,12 +20,12 @@ fn after_a_cancellation() -> Cast {
   people
 }
 
-fn driver(name: Str, hours: Int = 10) -> (TestClient, Text) {
+pub fn driver(name: Str, hours: Int = 10) -> (TestClient, Text) {
   client = volunteer(name, hours)
   (client, offers(client, "Van driving"))
 }
 
-fn to_cover() -> List<Cancellation> { signed_in("admin").send(Server.cover.list()) }
+pub fn to_cover() -> List<Cancellation> { signed_in("admin").send(Server.cover.list()) }
 
 test "the coordinator sees who could cover, and asks until one accepts" with scenarios, test_tabs {
   play(() => {

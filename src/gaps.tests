@@ -1,0 +1,77 @@
+import server/scenarios { TestClient }
+import ./account { signed_in }
+import ./bookings { acting }
+import ./cover { Cancellation, after_a_cancellation, driver, to_cover }
+import ./diary { accept_all, own_diary }
+import ./directory
+import ./ledger { march }
+import ./main { play }
+import ./organizers { approved_organizer }
+import ./requests { asks }
+import ./sample
+
+// Omar books a driver for each of these spans of hours on March 9, and then they all cancel.
+fn let_down(spans: [(Int, Int)]) -> TestClient {
+  omar = approved_organizer("omar")
+  drivers = spans.map(((from, to)) => {
+    (client, van) = driver("from{from}to{to}")
+    expect asks(omar, van, 9, from, to)
+    accept_all(client)
+    client
+  })
+
+  for client in drivers { client.send(acting(own_diary(client).in_month[0], :drop)) }
+  omar
+}
+
+// This leaves out the sample town's.
+fn omars_gaps() -> List<Cancellation> { to_cover().filter(it => it.group == "Food Bank") }
+
+fn span_of(gap: Cancellation) -> (Int, Int) { (gap.slot.start / 60, gap.slot.end / 60) }
+
+// Loads the sample town, and returns the entry of a driver there who is free on March 9.
+fn made_up_van() -> Text {
+  admin = signed_in("admin")
+  admin.send(Server.sample.load())
+  listings = admin.send(Server.directory.search(march(9))).listings
+  listings.first_where(it => it.name == "Dale Kowalski" and it.skill == "Van driving")?.id
+    else never
+}
+
+test "an evening's job isn't cover for the whole day's that it overlaps" with scenarios {
+  play(() => {
+    (omar, (abe, van)) = (let_down([(9, 17)]), driver("abe"))
+    expect asks(omar, van, 9, from: 16, to: 19)
+    accept_all(abe)
+    expect omars_gaps().map(span_of) == [(9, 17)]
+  })
+}
+
+test "a replacement covers its own job, and not another that overlaps it" with scenarios {
+  play(() => {
+    (omar, (abe, van)) = (let_down([(9, 11), (10, 16)]), driver("abe"))
+    expect asks(omar, van, 9, from: 10, to: 16)
+    accept_all(abe)
+    expect omars_gaps().map(span_of) == [(9, 11)]
+  })
+}
+
+test "asking a made-up driver isn't cover for a real one" with scenarios {
+  play(() => {
+    expect asks(after_a_cancellation().omar, made_up_van(), 9)
+    expect omars_gaps()[0].waiting_for is none
+  })
+}
+
+test "the organizer's replacement counts though the coordinator has asked someone too"
+    with scenarios {
+  play(() => {
+    omar = after_a_cancellation().omar
+    ((abe, abes_van), (zoe, zoes_van)) = (driver("abe"), driver("zoe"))
+    signed_in("admin").send(Server.cover.ask(to_cover()[0].id, abes_van))
+    expect asks(omar, zoes_van, 9)
+    accept_all(zoe)
+    abe.send(acting(own_diary(abe).to_answer[0], :decline))
+    expect to_cover().is_empty()
+  })
+}
