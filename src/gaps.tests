@@ -4,6 +4,7 @@ import ./bookings { acting }
 import ./cover { Cancellation, after_a_cancellation, driver, to_cover }
 import ./diary { accept_all, own_diary }
 import ./directory
+import ./entries { offers }
 import ./ledger { march }
 import ./main { play }
 import ./organizers { approved_organizer }
@@ -73,5 +74,74 @@ test "the organizer's replacement counts though the coordinator has asked someon
     accept_all(zoe)
     abe.send(acting(own_diary(abe).to_answer[0], :decline))
     expect to_cover().is_empty()
+  })
+}
+
+type Which = Int where 0 <= it <= 2
+type Answer = accept | decline | withdraw
+type OtherWork = other_day | other_skill | other_group | barely_overlapping | made_up
+
+type Step =
+  | organizer_asks(job: Which)
+  | coordinator_asks(job: Which)
+  | answer(request: Which, Answer)
+  | unrelated(OtherWork)
+
+type Steps = List<Step> where it.size <= 14
+
+data Asked { job: Which, client: TestClient }
+
+fn ask_for(work: OtherWork, omar: TestClient) {
+  (client, van) = driver(work.name)
+  expect match work {
+    :other_day => asks(omar, van, 10)
+    :other_skill => asks(omar, offers(client, "First aid"), 9)
+    :other_group => asks(approved_organizer("pia", "Scouts"), van, 9)
+    :barely_overlapping => asks(omar, van, 9, from: 15, to: 19)
+    :made_up => asks(omar, made_up_van(), 9)
+  }
+}
+
+// The model never matches requests to jobs by their times, since it knows what each was meant for.
+test "the desk lists just the jobs that still need someone, whoever asks" (steps: Steps)
+    with scenarios {
+  set_time_limit(5m)
+  play(() => {
+    spans = [(8, 17), (9, 11), (10, 16)]
+    omar = let_down(spans)
+    var needed: List<Int> = [0, 1, 2], waiting = List<Asked>(), other_work = Set<OtherWork>()
+    for number, step in steps {
+      match step {
+        :organizer_asks(job) if needed.has(job) => {
+          (client, van) = driver("driver{number}")
+          expect asks(omar, van, 9, spans[job].0, spans[job].1)
+          waiting.push(Asked { job, client })
+        }
+        :coordinator_asks(job) if needed.has(job) and waiting.all(it => it.job != job) => {
+          (client, van) = driver("driver{number}")
+          id = omars_gaps().first_where(it => span_of(it) == spans[job])?.id else never
+          signed_in("admin").send(Server.cover.ask(id, van))
+          waiting.push(Asked { job, client })
+        }
+        :answer(request, answer) if not waiting.is_empty() => {
+          Asked { job, client } = waiting.remove(request % waiting.size)
+          card = own_diary(client).to_answer[0]
+          match answer {
+            :accept => client.send(acting(card, :accept))
+            :decline => client.send(acting(card, :decline))
+            :withdraw => omar.send(acting(card, :withdraw))
+          }
+
+          if answer is :accept or (answer is :withdraw and waiting.all(it => it.job != job)) {
+            needed.retain(it => it != job)
+          }
+        }
+        :unrelated(work) => if other_work.add(work) { ask_for(work, omar) }
+        else => {}
+      }
+
+      expect omars_gaps().map(it => (span_of(it), it.waiting_for is not none))
+        == needed.map(job => (spans[job], waiting.any(it => it.job == job)))
+    }
   })
 }
