@@ -73,9 +73,11 @@
   count, and nor does cover that the coordinator asks for.
 - "Nearly spent" means that some hours are used, and at most a quarter or under two hours are left.
 - A job needs cover from when its volunteer cancels until someone else accepts, it starts, or the
-  organizer or coordinator says that none is needed. One person is asked at a time, and nobody who has
-  already said no is offered. The organizer's own request for that skill and time counts as cover,
-  and if they cancel the cover, the search ends.
+  organizer or coordinator says that none is needed. The coordinator asks one person at a time, and
+  nobody who has already said no is offered.
+- The organizer's own request for that skill counts as cover if it takes in at least half of the job's
+  time. It covers one job, the nearest in time. If they cancel the cover, and nobody else has yet to
+  answer, the search ends.
 - A volunteer is mailed when they're asked or a group cancels. An organizer is mailed when a request
   is answered, expires or is canceled by its volunteer.
 - Disabling an account unlists its entries and ends its bookings that haven't started, on both sides.

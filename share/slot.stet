@@ -28,6 +28,12 @@ pub fn Slot.minutes(self) -> Int {
   @gets_home() - @sets_out()
 }
 
+// The minutes for which both jobs are under way, leaving out travel.
+pub fn Slot.overlap(self, other: Slot) -> Int {
+  if @date != other.date { return 0 }
+  max(0, min(@end, other.end) - max(@start, other.start))
+}
+
 pub fn Slot.clashes(self, other: Slot) -> Bool {
   // If two slots don't clash, there's no minute at which the volunteer is out for both.
   claim if not result and @date == other.date {

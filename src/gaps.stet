@@ -1,7 +1,9 @@
 // When a volunteer cancels, the job becomes a gap until someone else accepts it, it starts, or it's
 // no longer needed. A gap is saved under the id of the booking that was canceled.
+import ../share/slot { Slot }
 import ./actions
 import ./booking { Booking }
+import ./sample { is_made_up }
 import ./state { State }
 
 // The ids of the bookings that have been made to fill it.
@@ -41,17 +43,33 @@ pub fn add_request(edit db: State, id: Str, request_id: Str) {
   _ = db.gaps.update(id, gap => gap.requests.push(request_id))
 }
 
-// An organizer may find their own replacement, which saves the coordinator from asking a second.
-// This returns the gap that a new request of theirs would fill.
-pub fn filled_by(db: State, request: Booking, now: Moment) -> Text? {
-  for (id, canceled) in all_unfilled(db, now) {
-    is_same_job = canceled.job.organizer_id == request.job.organizer_id
-      and canceled.job.skill == request.job.skill
-      and canceled.slot.date == request.slot.date
-      and canceled.slot.start < request.slot.end
-      and request.slot.start < canceled.slot.end
-    if is_same_job and waiting_for(db, id) is none { return id }
+// A group that has two people asked, and withdraws one, still wants cover. So the gap forgets that
+// request, which would otherwise end the search.
+pub fn note_withdrawal(edit db: State, request_id: Str) {
+  (id, _) = db.gaps.all().to_list().first_where(it => it.1.requests.has(request_id)) else return
+  if waiting_for(db, id) is not none {
+    _ = db.gaps.update(id, gap => gap.requests.retain(other => other != request_id))
   }
-
-  none
 }
+
+// An organizer may find their own replacement, which saves the coordinator from asking a second.
+// This returns the gap that a new request of theirs would fill. If there are several, it's the one
+// whose times are nearest, and then one for which nobody has been asked.
+pub fn filled_by(db: State, request: Booking, now: Moment) -> Text? {
+  fillable = all_unfilled(db, now).filter(((_, canceled)) => stands_in_for(request, canceled))
+  (nearest, _) = try fillable.min_by(((id, canceled)) => {
+    (minutes_apart(request.slot, canceled.slot), waiting_for(db, id) is not none)
+  })
+
+  nearest
+}
+
+// A job may be moved a little to suit its replacement, but has to keep half of its time.
+fn stands_in_for(request: Booking, canceled: Booking) -> Bool {
+  request.job.organizer_id == canceled.job.organizer_id
+    and request.job.skill == canceled.job.skill
+    and is_made_up(request.volunteer_id) == is_made_up(canceled.volunteer_id)
+    and request.slot.overlap(canceled.slot) * 2 >= canceled.slot.end - canceled.slot.start
+}
+
+fn minutes_apart(a: Slot, b: Slot) -> Int { (a.start - b.start).abs() + (a.end - b.end).abs() }

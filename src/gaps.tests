@@ -14,9 +14,9 @@ import ./sample
 // Omar books a driver for each of these spans of hours on March 9, and then they all cancel.
 fn let_down(spans: [(Int, Int)]) -> TestClient {
   omar = approved_organizer("omar")
-  drivers = spans.map(((from, to)) => {
-    (client, van) = driver("from{from}to{to}")
-    expect asks(omar, van, 9, from, to)
+  drivers = List.filled_by(spans.size, i => {
+    (client, van) = driver("booked{i}")
+    expect asks(omar, van, 9, spans[i].0, spans[i].1)
     accept_all(client)
     client
   })
@@ -54,6 +54,14 @@ test "a replacement covers its own job, and not another that overlaps it" with s
     expect asks(omar, van, 9, from: 10, to: 16)
     accept_all(abe)
     expect omars_gaps().map(span_of) == [(9, 11)]
+  })
+}
+
+test "two jobs at the same time each need a replacement" with scenarios {
+  play(() => {
+    omar = let_down([(9, 11), (9, 11)])
+    expect asks(omar, driver("abe").1, 9) and asks(omar, driver("zoe").1, 9)
+    expect omars_gaps().filter_map(it => it.waiting_for) == ["abe", "zoe"]
   })
 }
 
