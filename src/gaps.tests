@@ -7,7 +7,7 @@ import ./directory
 import ./entries { offers }
 import ./ledger { march }
 import ./main { play }
-import ./organizers { approved_organizer }
+import ./organizers { approved_organizer, change_details, set_standing }
 import ./requests { asks }
 import ./sample
 
@@ -82,6 +82,40 @@ test "the organizer's replacement counts though the coordinator has asked someon
     accept_all(zoe)
     abe.send(acting(own_diary(abe).to_answer[0], :decline))
     expect to_cover().is_empty()
+  })
+}
+
+test "a job still needs cover while its organizer waits to have a new name approved"
+    with scenarios {
+  play(() => {
+    (omar, admin) = (after_a_cancellation().omar, signed_in("admin"))
+    change_details(omar, "The Food Bank")
+    expect to_cover().size == 1
+
+    ask_abe = Server.cover.ask(to_cover()[0].id, driver("abe").1)
+    expect admin.send(ask_abe) fails e and e.message.contains("Approve them first")
+    set_standing(omar, :approved)
+    admin.send(ask_abe)
+  })
+}
+
+test "a suspension ends the search for cover, and a new approval doesn't restart it"
+    with scenarios {
+  play(() => {
+    omar = after_a_cancellation().omar
+    set_standing(omar, :refused)
+    set_standing(omar, :approved)
+    expect to_cover().is_empty()
+  })
+}
+
+test "removing the sample town leaves no job that only its people could cover" with scenarios {
+  play(() => {
+    (omar, admin) = (after_a_cancellation().omar, signed_in("admin"))
+    expect asks(omar, made_up_van(), 10)
+    admin.send(acting(omar.send(Server.bookings.requested())[1], :accept))
+    admin.send(Server.sample.remove())
+    expect to_cover().map(it => it.canceled_by) == ["vera"]
   })
 }
 

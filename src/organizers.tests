@@ -19,7 +19,7 @@ fn own_application(client: TestClient) -> Applicant {
   client.send(Server.organizers.mine()) else panic("they haven't applied")
 }
 
-fn change_details(client: TestClient, group: GroupName) {
+pub fn change_details(client: TestClient, group: GroupName) {
   change = Edit.of(own_application(client).application, Application { group, phone: "555-0111" })
   _ = client.send(Server.organizers.update(change))
 }
