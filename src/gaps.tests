@@ -7,7 +7,9 @@ import ./directory
 import ./entries { offers }
 import ./ledger { march }
 import ./main { play }
+import ./organizer { GroupName }
 import ./organizers { approved_organizer, change_details, set_standing }
+import ./people { id_of }
 import ./requests { asks }
 import ./sample
 
@@ -122,12 +124,14 @@ test "removing the sample town leaves no job that only its people could cover" w
 type Which = Int where 0 <= it <= 2
 type Answer = accept | decline | withdraw
 type OtherWork = other_day | other_skill | other_group | barely_overlapping | made_up
+type Upheaval = renamed | approved | suspended | disabled_for_a_while | sample_removed
 
 type Step =
   | organizer_asks(job: Which)
   | coordinator_asks(job: Which)
   | answer(request: Which, Answer)
   | unrelated(OtherWork)
+  | upheaval(Upheaval)
 
 type Steps = List<Step> where it.size <= 14
 
@@ -144,22 +148,40 @@ fn ask_for(work: OtherWork, omar: TestClient) {
   }
 }
 
+fn go_through(event: Upheaval, edit omar: TestClient, new_name: GroupName) {
+  admin = signed_in("admin")
+  match event {
+    :renamed => change_details(omar, new_name)
+    :approved => set_standing(omar, :approved)
+    :suspended => set_standing(omar, :refused)
+    :sample_removed => admin.send(Server.sample.remove())
+    :disabled_for_a_while => {
+      for is_disabled in [true, false] {
+        admin.send(Server.people.set_disabled(id_of(admin, "omar"), is_disabled))
+      }
+
+      omar = signed_in("omar")
+    }
+  }
+}
+
 // The model never matches requests to jobs by their times, since it knows what each was meant for.
 test "the desk lists just the jobs that still need someone, whoever asks" (steps: Steps)
     with scenarios {
   set_time_limit(5m)
   play(() => {
     spans = [(8, 17), (9, 11), (10, 16)]
-    omar = let_down(spans)
+    var omar = let_down(spans), is_approved = true
     var needed: List<Int> = [0, 1, 2], waiting = List<Asked>(), other_work = Set<OtherWork>()
     for number, step in steps {
       match step {
-        :organizer_asks(job) if needed.has(job) => {
+        :organizer_asks(job) if is_approved and needed.has(job) => {
           (client, van) = driver("driver{number}")
           expect asks(omar, van, 9, spans[job].0, spans[job].1)
           waiting.push(Asked { job, client })
         }
-        :coordinator_asks(job) if needed.has(job) and waiting.all(it => it.job != job) => {
+        :coordinator_asks(job)
+            if is_approved and needed.has(job) and waiting.all(it => it.job != job) => {
           (client, van) = driver("driver{number}")
           id = omars_gaps().first_where(it => span_of(it) == spans[job])?.id else never
           signed_in("admin").send(Server.cover.ask(id, van))
@@ -178,7 +200,15 @@ test "the desk lists just the jobs that still need someone, whoever asks" (steps
             needed.retain(it => it != job)
           }
         }
-        :unrelated(work) => if other_work.add(work) { ask_for(work, omar) }
+        :unrelated(work) if is_approved => if other_work.add(work) { ask_for(work, omar) }
+        :upheaval(event) => {
+          go_through(event, edit omar, "Food Bank {number}")
+          if event is not :sample_removed { is_approved = event is :approved }
+          if event is :suspended | :disabled_for_a_while {
+            needed.clear()
+            waiting.clear()
+          }
+        }
         else => {}
       }
 
