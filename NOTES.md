@@ -81,6 +81,8 @@
 - A volunteer is mailed when they're asked or a group cancels. An organizer is mailed when a request
   is answered, expires or is canceled by its volunteer.
 - Disabling an account unlists its entries and ends its bookings that haven't started, on both sides.
-  Suspending an organizer withdraws theirs. An organizer who names another group needs a new approval.
+  Suspending an organizer withdraws theirs. Either ends that organizer's searches for cover, for good.
+- An organizer who names another group needs a new approval. Meanwhile their requests stand, and their
+  canceled jobs stay on the desk, but nobody can be asked to cover them.
 - A coordinator can load and remove the sample town, and answers for its people, who can't sign in.
   Real and made-up volunteers never cover for each other.

@@ -86,6 +86,10 @@ export mutation ask(_: Staff, edit db: State, edit tx: Tx, id: Text, entry_id: T
     fail calls.invalid("Someone has already been asked to cover that job.")
   }
 
+  if db.organizers.get(canceled.job.organizer_id)?.standing != :approved {
+    fail calls.invalid("That job's organizer has named another group. Approve them first.")
+  }
+
   entry = db.entries.get(entry_id) else fail calls.invalid("That entry has been removed.")
   if not could_cover(db, entry, canceled, tx.now) {
     fail calls.invalid("They can no longer cover that job.")

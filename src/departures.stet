@@ -1,6 +1,7 @@
 // What happens to someone's bookings when they leave, so that nobody is left waiting for them.
 import server/saved_state { Tx }
 import ./actions { Action }
+import ./gaps
 import ./ledger_specs { has_only_ended }
 import ./lifecycle
 import ./state { State }
@@ -16,10 +17,12 @@ pub fn come_back(edit db: State, person_id: Str) {
   _ = db.volunteers.update(person_id, volunteer => { volunteer.has_left = false })
 }
 
-// Declines, cancels or withdraws whatever these people still could themselves.
+// Declines, cancels or withdraws whatever these people still could themselves, and stops looking
+// for cover for the organizers.
 pub fn end_bookings(edit db: State, edit tx: Tx, volunteer_ids: [Text], organizer_ids: [Text]) {
   claim has_only_ended(old db, db, tx.now) and tx.role == (old tx).role and tx.now == (old tx).now
 
+  gaps.close_all_of(edit db, organizer_ids)
   for id in db.bookings.all().keys() {
     invariant has_only_ended(old db, db, tx.now)
       and tx.role == (old tx).role

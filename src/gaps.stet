@@ -11,17 +11,30 @@ pub data Gap { requests: List<Text> = [] }
 
 pub fn open(edit db: State, id: Str) { db.gaps.put(id, Gap {}) }
 
+pub fn close_all_of(edit db: State, organizer_ids: [Text]) {
+  for id in db.gaps.all().keys() {
+    if db.bookings.get(id) is some(canceled) and organizer_ids.has(canceled.job.organizer_id) {
+      db.gaps.remove(id)
+    }
+  }
+}
+
 // Returns the canceled booking, if its job still needs someone.
 pub fn unfilled(db: State, id: Str, now: Moment) -> Booking? {
   if not db.gaps.has(id) { return none }
 
   canceled = try db.bookings.get(id)
-  is_wanted = db.organizers.get(canceled.job.organizer_id)?.standing == :approved
+
+  // Only the sample town's people are ever removed, and nobody else may cover for them.
+  if not db.volunteers.has(canceled.volunteer_id) { return none }
+
+  // An earlier release left a suspended organizer's gaps in the table.
+  if db.organizers.get(canceled.job.organizer_id)?.standing == :refused { return none }
 
   // If whoever took it over cancels too, that opens a gap of its own. If the group cancels, nobody
   // else should be asked.
   is_settled = requests_for(db, id).any(it => it.status is not :pending | :declined | :expired)
-  if is_settled or not is_wanted or actions.has_started(canceled, now) { return none }
+  if is_settled or actions.has_started(canceled, now) { return none }
   canceled
 }
 
