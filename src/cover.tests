@@ -106,3 +106,12 @@ test "if the cover is canceled too, the search goes on unless it was the group t
     expect to_cover().is_empty()
   })
 }
+
+test "someone who declined the group's next job is still offered for this one" with scenarios {
+  play(() => {
+    (omar, (abe, abes_van)) = (after_a_cancellation().omar, driver("abe"))
+    expect asks(omar, abes_van, 9, from: 11, to: 13)
+    abe.send(acting(own_diary(abe).to_answer[0], :decline))
+    expect to_cover()[0].candidates.map(it => it.name) == ["abe"]
+  })
+}
