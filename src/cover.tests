@@ -1,5 +1,6 @@
 import test_tabs { css }
 import server/scenarios { TestClient, becomes_true, wait }
+import ../share/hours { Travel }
 import ./account { signed_in }
 import ./bookings { acting, first_request }
 import ./diary { accept_all, own_diary }
@@ -113,5 +114,35 @@ test "someone who declined the group's next job is still offered for this one" w
     expect asks(omar, abes_van, 9, from: 11, to: 13)
     abe.send(acting(own_diary(abe).to_answer[0], :decline))
     expect to_cover()[0].candidates.map(it => it.name) == ["abe"]
+  })
+}
+
+type Hour = Int where 6 <= it <= 13
+type Length = Int where 1 <= it <= 3
+type Response = waits | accepts | declines
+
+test "someone is offered as cover just if they're free and haven't said no to that time" (
+  from: Hour,
+  length: Length,
+  travel: Travel,
+  response: Response,
+  is_same_group: Bool,
+) with scenarios {
+  set_time_limit(5m)
+  play(() => {
+    (omar, abe, to) = (after_a_cancellation().omar, volunteer("abe", hours: 6), from + length)
+    asker = if is_same_group { omar } else { approved_organizer("pia", "Scouts") }
+    expect asks(asker, offers(abe, "Van driving", travel), 9, from, to)
+    if response is :accepts { accept_all(abe) }
+    if response is :declines { abe.send(acting(own_diary(abe).to_answer[0], :decline)) }
+
+    minutes_between = max(9 - to, from - 11) * 60
+    is_offered = if response is :declines {
+      minutes_between >= 0 or not is_same_group
+    } else {
+      minutes_between >= 2 * travel and (length + 2) * 60 + 4 * travel <= 6 * 60
+    }
+
+    expect to_cover()[0].candidates.any(it => it.name == "abe") == is_offered
   })
 }
