@@ -74,7 +74,7 @@
 - "Nearly spent" means that some hours are used, and at most a quarter or under two hours are left.
 - A job needs cover from when its volunteer cancels until someone else accepts, it starts, or the
   organizer or coordinator says that none is needed. The coordinator asks one person at a time, and
-  nobody who has already said no is offered.
+  nobody who has already said no to that group for any of that time is offered.
 - The organizer's own request for that skill counts as cover if it takes in at least half of the job's
   time. It covers one job, the nearest in time. If they cancel the cover, and nobody else has yet to
   answer, the search ends.

@@ -74,7 +74,7 @@ fn has_said_no(db: State, volunteer_id: Str, canceled: Booking) -> Bool {
   that_day.any(other => {
     other.status is :declined | :dropped
       and other.job.organizer_id == canceled.job.organizer_id
-      and other.slot.clashes(canceled.slot)
+      and other.slot.overlap(canceled.slot) > 0
   })
 }
 

@@ -132,7 +132,8 @@ test "someone is offered as cover just if they're free and haven't said no to th
   play(() => {
     (omar, abe, to) = (after_a_cancellation().omar, volunteer("abe", hours: 6), from + length)
     asker = if is_same_group { omar } else { approved_organizer("pia", "Scouts") }
-    expect asks(asker, offers(abe, "Van driving", travel), 9, from, to)
+    _ = offers(abe, "Van driving", travel)
+    expect asks(asker, offers(abe, "First aid", travel), 9, from, to)
     if response is :accepts { accept_all(abe) }
     if response is :declines { abe.send(acting(own_diary(abe).to_answer[0], :decline)) }
 
