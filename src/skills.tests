@@ -1,7 +1,9 @@
-import calls { Seen }
+import calls { Edit, Seen }
 import server/scenarios { TestClient }
+import ./account { signed_in }
 import ./bookings { acting, first_request }
 import ./cover { to_cover }
+import ./desk
 import ./diary { accept_all }
 import ./entries { offers }
 import ./entry { Offer }
@@ -39,3 +41,47 @@ test "an entry that isn't listed still takes its heading" with scenarios {
 }
 
 expect heading_for(State {}, "Van\u{a0}driving") == "Van driving"
+
+table Space | typed: Str {
+  plain     | " "
+  doubled   | "  "
+  tab       | "\t"
+  no_break  | "\u{a0}"
+  wide      | "\u{3000}"
+}
+
+data Spelling { is_capitals: Bool, is_composed: Bool, space: Space, is_padded: Bool }
+
+fn Spelling.typed(self) -> Skill {
+  cafe = if @is_composed { "Caf\u{e9}" } else { "Cafe\u{301}" }
+  padding = if @is_padded { @space.typed } else { "" }
+  text: Text = "{padding}{cafe}{@space.typed}work{padding}"
+  if @is_capitals { unicode.upper(text) } else { text }
+}
+
+type Fate = listed | unlisted | removed
+
+test "a skill is one skill however it's typed, and whatever becomes of its first entry" (
+  first: Spelling,
+  second: Spelling,
+  fate: Fate,
+) with scenarios {
+  set_time_limit(5m)
+  play(() => {
+    (vera, omar) = canceled_under(first.typed())
+    own = vera.send(Server.entries.mine())[0]
+    if fate is :removed {
+      vera.send(Server.entries.remove(Seen.of(own)))
+    } else {
+      change = Edit.of(own.offer, Offer { ..own.offer, is_listed: fate is :listed })
+      _ = vera.send(Server.entries.update(own.id, change))
+      expect offers(vera, second.typed()) fails e and e.message.contains("already have an entry")
+    }
+
+    abes_entry = offers(volunteer("abe"), second.typed())
+    _ = offers(volunteer("zoe"), "Caf\u{e9} workshops")
+    expect signed_in("admin").send(Server.desk.overview(none)).headings.size == 2
+    expect to_cover()[0].candidates.map(it => it.name) == ["abe"]
+    expect asks(omar, abes_entry, 9) and to_cover()[0].waiting_for == "abe"
+  })
+}
