@@ -1,5 +1,5 @@
-// The directory's headings. Volunteers may make up their own, but a skill is only ever spelled one
-// way, so that everyone who has it is listed and counted together.
+// The directory's headings. Volunteers may make up their own, but the directory spells each skill
+// one way, so that everyone who has it is listed and counted together.
 import calls
 import unicode
 import server/backend { User }
@@ -26,12 +26,19 @@ export query suggestions(_user: User, db: State) -> List<Skill> { known(db) }
 
 // Returns the heading that's already in use for what was typed, or else a new one.
 pub fn heading_for(db: State, typed: Skill) -> Skill {
-  tidied = tidy(typed)
-  key = unicode.name_key(tidied)
-  known(db).first_where(skill => unicode.name_key(skill) == key) else tidied
+  tidied = Skill.of(tidy(typed)) else fail calls.invalid("Name the skill.")
+  known(db).first_where(skill => are_same(skill, tidied)) else tidied
 }
 
-fn tidy(typed: Skill) -> Skill {
-  words = unicode.trim(typed).words().list()
-  Skill.of(words.join(" ")) else fail calls.invalid("Name the skill.")
+// Compare headings with this, since a booking or an unlisted entry may have an older spelling.
+pub fn are_same(a: Str, b: Str) -> Bool { unicode.name_key(tidy(a)) == unicode.name_key(tidy(b)) }
+
+// Leaves one plain space between words.
+fn tidy(typed: Str) -> Text {
+  var plain = ""
+  for char in unicode.trim(typed).chars {
+    plain.push_char(if char.is_space() { ' ' } else { char })
+  }
+
+  plain.words().list().join(" ")
 }
