@@ -9,6 +9,7 @@ import ./entries { offers }
 import ./entry { Offer }
 import ./main { play }
 import ./organizers { approved_organizer }
+import ./people { id_of }
 import ./requests { asks }
 import ./terms { volunteer }
 
@@ -83,5 +84,15 @@ test "a skill is one skill however it's typed, and whatever becomes of its first
     expect signed_in("admin").send(Server.desk.overview(none)).headings.size == 2
     expect to_cover()[0].candidates.map(it => it.name) == ["abe"]
     expect asks(omar, abes_entry, 9) and to_cover()[0].waiting_for == "abe"
+  })
+}
+
+test "disabling an account takes its headings out of everyone's suggestions" with scenarios {
+  play(() => {
+    _ = offers(volunteer("mal"), "Cheap pills")
+    admin = signed_in("admin")
+    expect admin.send(Server.skills.suggestions()).has("Cheap pills")
+    admin.send(Server.people.set_disabled(id_of(admin, "mal"), true))
+    expect not admin.send(Server.skills.suggestions()).has("Cheap pills")
   })
 }
