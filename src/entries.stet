@@ -45,7 +45,8 @@ export mutation remove(user: User, edit db: State, seen: Seen<OwnEntry>) {
 // Puts an offer under its heading, where the volunteer may appear only once.
 fn filed(db: State, user: User, id: Str, offer: Offer) -> Offer {
   skill = skills.heading_for(db, offer.skill)
-  if entries_of(db, user.id).any(other => other.id != id and skills.are_same(other.offer.skill, skill)) {
+  if entries_of(db, user.id)
+      .any(other => other.id != id and skills.are_same(other.offer.skill, skill)) {
     fail calls.invalid("You already have an entry under {skill}.")
   }
 

@@ -124,6 +124,10 @@ pub spec fn nobody_loses_a_rest_day(before: State, after: State) -> Bool {
 
 // ## Being available
 
+pub spec fn is_in_directory(db: State, entry: Entry) -> Bool {
+  entry.offer.is_listed and db.volunteers.row(entry.volunteer_id)?.has_left == false
+}
+
 pub spec fn can_take(db: State, volunteer_id: Str, slot: Slot) -> Bool {
   limits_set_by(db, volunteer_id) is some(limits)
     and not is_rest_day(limits, slot.date)

@@ -4,6 +4,7 @@ import calls
 import unicode
 import server/backend { User }
 import ./entry { Skill }
+import ./promises
 import ./state { State }
 
 const usual: List<Skill> = [
@@ -22,7 +23,20 @@ fn known(db: State) -> List<Skill> {
   skills.keys().sorted()
 }
 
-export query suggestions(_user: User, db: State) -> List<Skill> { known(db) }
+export query suggestions(_user: User, db: State) -> List<Skill> {
+  // Nothing that a member wrote is suggested unless it's in the directory.
+  claim succeeds and every skill in result { usual.has(skill) or is_offered(db, skill) }
+
+  known(db)
+}
+
+spec fn is_offered(db: State, skill: Str) -> Bool {
+  any id: Text {
+    db.entries.row(id) is some(entry)
+      and entry.offer.skill == skill
+      and promises.is_in_directory(db, entry)
+  }
+}
 
 // Returns the heading that's already in use for what was typed, or else a new one.
 pub fn heading_for(db: State, typed: Skill) -> Skill {
