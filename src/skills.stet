@@ -3,7 +3,8 @@
 import calls
 import unicode
 import server/backend { User }
-import ./entry { Skill }
+import ./availability
+import ./entry { Entry, Skill }
 import ./promises
 import ./state { State }
 
@@ -13,21 +14,20 @@ const usual: List<Skill> = [
   "Website help",
 ]
 
-fn known(db: State) -> List<Skill> {
-  var skills = Set.of(usual)
-  for row in db.entries.all() {
-    offer = row.value().offer
-    if offer.is_listed { skills.add(offer.skill) }
+// The usual headings, and those of these entries.
+fn headings(entries: [Entry]) -> List<Skill> {
+  claim every skill in result {
+    usual.has(skill) or entries.any(it => it.offer.skill == skill)
   }
 
-  skills.keys().sorted()
+  Set.of(usual + entries.map(entry => entry.offer.skill)).keys().sorted()
 }
 
 export query suggestions(_user: User, db: State) -> List<Skill> {
   // Nothing that a member wrote is suggested unless it's in the directory.
   claim succeeds and every skill in result { usual.has(skill) or is_offered(db, skill) }
 
-  known(db)
+  headings(db.entries.all().values().filter(entry => availability.is_listed(db, entry)))
 }
 
 spec fn is_offered(db: State, skill: Str) -> Bool {
@@ -41,7 +41,10 @@ spec fn is_offered(db: State, skill: Str) -> Bool {
 // Returns the heading that's already in use for what was typed, or else a new one.
 pub fn heading_for(db: State, typed: Skill) -> Skill {
   tidied = Skill.of(tidy(typed)) else fail calls.invalid("Name the skill.")
-  known(db).first_where(skill => are_same(skill, tidied)) else tidied
+
+  // This includes a disabled volunteer's, so that they're under the same heading if they come back.
+  in_use = headings(db.entries.all().values().filter(entry => entry.offer.is_listed))
+  in_use.first_where(skill => are_same(skill, tidied)) else tidied
 }
 
 // Compare headings with this, since a booking or an unlisted entry may have an older spelling.
