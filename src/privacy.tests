@@ -120,6 +120,14 @@ test "a refusal is the same for a rest day, another booking and a lack of hours"
   })
 }
 
+test "a search doesn't show that someone has only an hour left" with scenarios {
+  play(() => {
+    Cast { vera, omar, .. } = cast(hours: each(1, 40))
+    _ = offers(vera, "Checking accounts", travel: 0)
+    expect names_listed(omar, march(9)) == ["vera", "vera"]
+  })
+}
+
 test "only a coordinator can tell what a member's email address is" with scenarios {
   set_time_limit(10m)
   two_worlds.run(play, worlds => {
