@@ -44,6 +44,13 @@ pub fn those_free_on(
     result == entries.filter(it => could_do_an_hour(db, it.1, date, now))
   }
 
+  // Nobody is half listed, since the entries that are missing would show why.
+  claim every shown in result {
+    every other in entries {
+      if other.1.volunteer_id == shown.1.volunteer_id { result.has(other) }
+    }
+  }
+
   entries.filter(it => is_free_on(db, it.1, date, now))
 }
 
