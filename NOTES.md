@@ -56,7 +56,8 @@
 - A job is between 6 am and 11 pm by the town's clocks, in quarter hours, up to 180 days ahead. It
   counts toward the calendar month of its date, and unused hours don't carry over.
 - There's one allowance for all months, so past months are shown against today's.
-- A search by date lists whoever could do a one-hour job at some time that day.
+- A search by date lists whoever could do a one-hour job at some time that day, under any of their
+  entries. It lists all of those, so one with more travel may turn out not to fit.
 - "Least recently asked" is by person, across all their entries and all groups, whatever the answer
   was. Those never asked come first, by name.
 - A request has to leave an hour before the volunteer would set out. It expires after 72 hours, or

@@ -34,6 +34,7 @@ pub fn date_problem(date: time.Date, now: Moment) -> Text? {
   none
 }
 
+// All the entries of each volunteer who is free for any of theirs.
 pub fn those_free_on(
   db: State,
   entries: [(Text, Entry)],
@@ -41,7 +42,7 @@ pub fn those_free_on(
   now: Moment,
 ) -> List<(Text, Entry)> {
   claim if has_true_totals(db) {
-    result == entries.filter(it => could_do_an_hour(db, it.1, date, now))
+    result == entries.filter(it => could_help(db, entries, it.1.volunteer_id, date, now))
   }
 
   // Nobody is half listed, since the entries that are missing would show why.
@@ -51,7 +52,38 @@ pub fn those_free_on(
     }
   }
 
-  entries.filter(it => is_free_on(db, it.1, date, now))
+  free = free_volunteers(db, entries, date, now)
+  var found = List<(Text, Entry)>()
+  for done, listed in entries {
+    invariant found == entries[..done].filter(it => free.has(it.1.volunteer_id))
+    invariant if has_true_totals(db) {
+      found == entries[..done].filter(it => could_help(db, entries, it.1.volunteer_id, date, now))
+    }
+
+    if free.has(listed.1.volunteer_id) { found.push(listed) }
+  }
+
+  found
+}
+
+fn free_volunteers(db: State, entries: [(Text, Entry)], date: time.Date, now: Moment) -> Set<Text> {
+  claim if has_true_totals(db) {
+    every id: Text { result.has(id) == could_help(db, entries, id, date, now) }
+  }
+
+  Set.of(entries.filter(it => is_free_on(db, it.1, date, now)).map(it => it.1.volunteer_id))
+}
+
+spec fn could_help(
+  db: State,
+  entries: [(Text, Entry)],
+  volunteer_id: Str,
+  date: time.Date,
+  now: Moment,
+) -> Bool {
+  any listed in entries {
+    listed.1.volunteer_id == volunteer_id and could_do_an_hour(db, listed.1, date, now)
+  }
 }
 
 // Whether the volunteer could do an hour's job at some time on this date. The search asks nothing

@@ -18,19 +18,21 @@ test "an organizer searches the directory by words and by date" with scenarios, 
     (walt, vera) = (volunteer("walt", hours: 1), volunteer("vera"))
     _ = (offers(walt, "Van driving"), offers(vera, "Van driving"))
     _ = offers(walt, "Checking accounts", travel: 0)
+    _ = offers(volunteer("zoe", hours: 1), "Van driving")
 
     tab = approved_organizer("omar").open_tab("/directory")
     headings_and_names = css(".directory h2, .directory h3")
     expect tab.texts(headings_and_names)
-      == ["Checking accounts", "walt", "Van driving", "vera", "walt"]
+      == ["Checking accounts", "walt", "Van driving", "vera", "walt", "zoe"]
 
-    // Walt's one hour is only enough for a job that needs no travel.
+    // One hour is only enough for a job that needs no travel, which Walt offers and Zoe doesn't.
     tab.type("On what date?", "2027-03-09")
-    expect tab.texts(headings_and_names) == ["Checking accounts", "walt", "Van driving", "vera"]
-    expect tab.has_text(css(".summary"), "2 entries for Tuesday, March 9.")
+    expect tab.texts(headings_and_names)
+      == ["Checking accounts", "walt", "Van driving", "vera", "walt"]
+    expect tab.has_text(css(".summary"), "3 entries for Tuesday, March 9.")
 
     tab.type("What do you need?", "van")
-    expect tab.texts(headings_and_names) == ["Van driving", "vera"]
+    expect tab.texts(headings_and_names) == ["Van driving", "vera", "walt"]
     tab.visit("/directory?date=2027-02-28")
     expect tab.is_visible("That date has passed.") and tab.count(headings_and_names) == 0
   })
