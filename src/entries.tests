@@ -4,6 +4,7 @@ import ../share/hours { Travel }
 import ./account { joined }
 import ./entry { Skill }
 import ./main { play }
+import ./requests { click_outside }
 import ./terms { volunteer }
 
 // Adds an entry, and returns its id.
@@ -30,6 +31,18 @@ test "a volunteer adds an entry, takes it off the list, and removes it" with sce
     tab.click("Remove Van driving")
     tab.click("Remove")
     expect tab.has_text(css("main"), "You aren't in the directory yet.")
+  })
+}
+
+test "a stray click beside an entry's form keeps what was typed" with scenarios, test_tabs {
+  play(() => {
+    vera = volunteer("vera")
+    _ = offers(vera, "First aid")
+    tab = vera.open_tab("/entries")
+    tab.click(each("Add an entry", "Edit First aid"))
+    tab.type("What you offer", "I was a nurse.")
+    click_outside(tab)
+    expect tab.count(css("form")) == 1 and tab.value("What you offer") == "I was a nurse."
   })
 }
 

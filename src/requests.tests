@@ -65,6 +65,20 @@ test "an organizer is told what's wrong with a request, and then sends it"
   })
 }
 
+pub fn click_outside(tab: BrowserTab) {
+  tab.point_at(css("dialog"), -40.0, 40.0)
+  tab.pointer_down()
+  tab.pointer_up()
+}
+
+test "a stray click beside a request keeps what was typed" with scenarios, test_tabs {
+  play(() => {
+    tab = fill_in_request(cast().omar)
+    click_outside(tab)
+    expect tab.count(css("form")) == 1 and tab.value("What needs doing") == "Move boxes"
+  })
+}
+
 test "all of a volunteer's entries draw on one allowance, for every group" with scenarios {
   play(() => {
     Cast { vera, omar, van } = cast(hours: 5)
