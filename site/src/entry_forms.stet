@@ -1,4 +1,4 @@
-// The forms that add an entry and edit one.
+// The forms that add an entry and edit one. A plain Dialog would lose the typing at a stray click.
 import editing { Draft }
 import text_search
 import widgets/combobox
@@ -11,7 +11,7 @@ import ../../src/skills
 pub view NewEntryDialog(on.close) {
   var draft = Draft<Offer>.blank()
 
-  <dialog.Dialog aria-label="New entry" on.close={on.close()}>
+  <dialog.AlertDialog aria-label="New entry" on.close={on.close()}>
     <form
       edits={edit @draft}
       key={1}
@@ -23,13 +23,13 @@ pub view NewEntryDialog(on.close) {
       <h2>"New entry"</h2>
       <OfferFields draft={edit @draft} on.cancel={on.close()}/>
     </form>
-  </dialog.Dialog>
+  </dialog.AlertDialog>
 }
 
 pub view EditEntryDialog(entry: OwnEntry, on.close) {
   var draft = Draft.of(entry.offer)
 
-  <dialog.Dialog aria-label="Edit entry" on.close={on.close()}>
+  <dialog.AlertDialog aria-label="Edit entry" on.close={on.close()}>
     <form
       edits={edit @draft}
       key={entry.id}
@@ -41,7 +41,7 @@ pub view EditEntryDialog(entry: OwnEntry, on.close) {
       <h2>"Edit entry"</h2>
       <OfferFields draft={edit @draft} on.cancel={on.close()}/>
     </form>
-  </dialog.Dialog>
+  </dialog.AlertDialog>
 }
 
 view OfferFields(edit draft: Draft<Offer>, on.cancel) {

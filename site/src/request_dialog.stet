@@ -1,4 +1,4 @@
-// The form that asks for a volunteer.
+// The form that asks for a volunteer. A plain Dialog would lose the typing at a stray click.
 import calls
 import time
 import widgets/dialog
@@ -22,7 +22,7 @@ pub view RequestDialog(listing: Listing, date: time.Date?, on.close) {
     await on.close()
   }
 
-  <dialog.Dialog aria-label="Request {listing.name}" on.close={on.close()}>
+  <dialog.AlertDialog aria-label="Request {listing.name}" on.close={on.close()}>
     // allow(unchecked-edit): It only suggests the date that was searched for.
     <form on.submit={await send(form)}>
       <hgroup><h2>"Request {listing.name}"</h2><p>{listing.skill}</p></hgroup>
@@ -45,7 +45,7 @@ pub view RequestDialog(listing: Listing, date: time.Date?, on.close) {
         <button class="primary">"Send request"</button>
       </footer>
     </form>
-  </dialog.Dialog>
+  </dialog.AlertDialog>
 }
 
 fn report(outcome: Outcome, name: Str) {
