@@ -1,4 +1,5 @@
 import server/scenarios { checkpoint, last_as_reply, wait }
+import ./actions { Action }
 import ./bookings { acting, first_request }
 import ./main { play }
 import ./requests { Cast, Request, asks, cast, on_day }
@@ -39,5 +40,35 @@ test "an organizer is mailed when a volunteer declines or cancels" with scenario
     vera.send(acting(first_request(omar), :accept))
     expect mail_to("omar", () => vera.send(acting(first_request(omar), :drop)))
       .contains("had to cancel")
+  })
+}
+
+// No claim covers mail, and the test of two worlds doesn't read it. So this checks every word.
+test "an organizer's mail says what happened, and nothing more about the volunteer" with scenarios {
+  play(() => {
+    Cast { vera, omar, van } = cast()
+    expect asks(omar, van, 9)
+    (action, subject) = each(
+      (some(Action.accept), "Your request has been accepted"),
+      (some(Action.decline), "Your request has been declined"),
+      (some(Action.drop), "Your volunteer has had to cancel"),
+      (none, "Your request has expired"),
+    )
+    if action == :drop { vera.send(acting(first_request(omar), :accept)) }
+
+    body = mail_to("omar", () => {
+      if action is some(chosen) {
+        vera.send(acting(first_request(omar), chosen))
+      } else {
+        wait(72h)
+      }
+    })
+
+    expect body.lines().filter(line => not line.is_blank()) == [
+      "{subject}.",
+      "vera for Food Bank (Van driving)",
+      "Tuesday, March 9, 9:00 am to 11:00 am",
+      "https://app.example",
+    ]
   })
 }
