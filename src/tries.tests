@@ -86,6 +86,22 @@ test "tries cover all of one volunteer's entries, outlast a restart, and end at 
   })
 }
 
+// This shows a leak that's still open. It's the first question in NOTES.md.
+test "a day's three tries are enough to measure an allowance, if they're repeats" with scenarios {
+  play(() => {
+    allowance = each(3, 10, 23, 60)
+    (omar, van) =
+      (approved_organizer("omar"), offers(volunteer("vera", allowance), "Van driving", 0))
+    var measured = 0
+    for (day, hours) in [(1, 12), (2, 4), (3, 1)] {
+      request = Request { ..on_day(day, to: 9 + hours), repeat: :weekly, date_count: 5 }
+      measured += hours * omar.send(Server.requests.make(van, request)).asked.size
+    }
+
+    expect measured == allowance
+  })
+}
+
 test "a mistake in the form costs no try" with scenarios {
   play(() => {
     Cast { omar, van, .. } = cast()
