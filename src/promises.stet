@@ -49,6 +49,21 @@ pub spec fn nobody_is_overdrawn(before: State, after: State) -> Bool {
   }
 }
 
+// The hours are counted from a booking's own travel, so that has to be what its volunteer set.
+pub spec fn requests_are_for_what_is_offered(before: State, after: State) -> Bool {
+  every id: Text {
+    if new_booking(before, after, id) is some(added)
+        and not added.volunteer_id.starts_with("sample-") {
+      any entry_id: Text {
+        before.entries.row(entry_id) is some(entry)
+          and is_in_directory(before, entry)
+          and entry.volunteer_id == added.volunteer_id
+          and entry.offer.travel == added.slot.travel
+      }
+    }
+  }
+}
+
 // ## Being in two places
 
 pub spec fn is_out(slot: Slot, minute: Int) -> Bool {

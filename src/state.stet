@@ -133,6 +133,7 @@ pub State is saved_state.Stored {
     if not tx.skips_proof {
       proved require if has_true_totals(before) { has_true_totals(after) }
       proved require if has_true_totals(after) { promises.nobody_is_overdrawn(before, after) }
+      proved require promises.requests_are_for_what_is_offered(before, after)
       proved require promises.nobody_is_double_booked(before, after)
       proved require promises.nobody_loses_a_rest_day(before, after)
       proved require promises.nothing_moves_or_comes_back(before, after)
