@@ -1,19 +1,27 @@
 # Notes
 
 ## Open questions
-- **How much may an organizer work out from "not available"?** A limit that's enforced can be felt:
-  if four hours are refused and three are taken, that says something. So the search takes only a
-  date, every refusal reads the same, and an organizer gets three tries a day at each volunteer.
-  That slows a determined organizer and doesn't stop them. They can carry on tomorrow, or ask for a repeat
-  that takes all that's left and count the dates that fit. Hiding it fully would mean letting
-  requests that can't fit wait and expire, and giving up the search by date. Is slowing it enough?
-- **May the directory hint at why someone is unavailable?** We assumed so, since the spec asks for its
-  order and its search. Someone who moves to the back has just been asked, and someone
-  who's missing on every date of a month is probably spent. Searches aren't rationed.
+- **An organizer can measure an allowance, which the spec says they never see. Is that acceptable?**
+  Decide this before real volunteers rely on it. Three weekly repeats, of 12 hours, 4 hours and 1 hour,
+  take all that's left of a month, and the dates that fit add up to it. That takes one sitting, and is
+  exact up to 60 hours in a quiet month. The volunteer sees those requests. Taking a repeat whole or
+  not at all would slow it. Stopping it means letting requests that can't fit wait and expire, and
+  giving up the search by date.
+- **May the directory give away why someone is unavailable?** We assumed so, since the spec asks for
+  its order and its search. Someone who moves to the back has just been asked, someone who's missing
+  every Sunday is resting, and someone who's missing all month is probably spent. Searches aren't
+  rationed, and the volunteer doesn't see them.
+- **May a coordinator also organize for a group?** We assumed so. They can approve themselves, and
+  still see every allowance.
+- **How long should an organizer keep contact details?** After a job they have them for good, with any
+  later phone number, even if the volunteer said that it didn't happen. They could lapse instead.
 - **Are three requests a day for one volunteer enough for an honest organizer?** Requests that are taken
   count too, since a yes tells as much as a no. So a fourth separate job has to wait until tomorrow.
 - **May a volunteer go over their own allowance?** We assumed so. They can lower it below what's
-  booked, or confirm that a job ran long. Their bookings stand, and nobody can ask for more.
+  booked, or confirm that a job ran long. Their bookings stand, and nobody can ask for more. They can
+  still accept a request that was waiting, as they can on a day that they've since blocked out.
+- **Does someone who gives no hours count as having a skill?** They do, so a skill that they share with
+  one other isn't shown as resting on one person.
 - **Who counts as an organizer?** We assumed that the coordinator approves each one, since anyone can
   make an account. Volunteers list themselves, with no approval.
 - **Do two organizers of one group share their requests?** We assumed not.
@@ -44,7 +52,8 @@
 - A request that fits is taken, if its organizer has a try left.
 
 ### Privacy
-- An organizer never sees my allowance, my hours, or why I'm unavailable.
+- An organizer is never shown my allowance, my hours, or why I'm unavailable. The first two questions
+  above say what they can work out.
 - An organizer gets my phone number and email address only once I've accepted their request, and
   only while they're approved.
 - An organizer gets answers to at most three requests for me in a day.

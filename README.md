@@ -19,6 +19,7 @@ The server also starts with no settings, but then has no coordinator. The town's
 ### Proved of every change that the server can make
 src/promises.stet states these from the saved fields, and shares no helper with the code but the town's clock.
 - No new request takes a volunteer over their allowance for its calendar month, counting all their bookings and the travel. A month's saved total stays equal to what its bookings take, so canceling gives back exactly what was held.
+- A request for a real volunteer is made only while they have an entry in the directory, and has the travel of one of their listed entries.
 - No new request falls on a rest day, or shares a minute with a pending or accepted booking of the same volunteer, counting the travel for both.
 - A booking's terms never change, it's never deleted, and one that has ended never comes back.
 - A request for a real volunteer has at least an hour to run. Its deadline is after 72 hours, or when they would set out if that's sooner. It can't expire before then, or be answered or withdrawn from then on.
@@ -30,23 +31,27 @@ src/rules.stet states these. It shares the coordinator's rank with the code, and
 - A request is in the name of an approved organizer, and only a coordinator approves one.
 - Only the volunteer sets their limits, writes their entries, accepts a request or confirms their time. A coordinator does these for the sample town's people.
 
-Those two and the first three above are also checked as each change is saved. The proofs start from an empty store. Of data that another release saved, only the totals are checked, as the server starts.
+Those two, and the promises on allowances, rest days, clashes and a booking's terms, are also checked as each change is saved. The proofs start from an empty store. Of data that another release saved, only the totals are checked, as the server starts.
 
 ### Proved of the calls that the page makes
 - A request that fits is taken. If an approved organizer with a try left asks for someone else's listed entry, within the dates allowed and with an hour's notice, a date is left out only for a rest day, a clash or a lack of hours. The request's other dates count toward those hours.
 - A volunteer or organizer who answers, cancels or confirms their own booking in time, and has seen it as it stands, isn't refused.
 - An organizer's list has only their own requests, and never the time worked. One has contact details only while it's accepted or done and the organizer is still approved, and they're those of its own volunteer.
-- Someone else's allowance, rest days, used hours and contact details change no reply or refusal from the queries that an organizer can call, apart from those contact details and the search by date. src/privacy.stet lists the queries by hand, so a new one has to be added there.
-- The search by date is the same for any limits and bookings that leave the same entries free for an hour. The reply to a request only says which of its dates were taken, and its errors don't depend on anyone's limits or bookings.
-- `access.confidential` opens a volunteer's limits and contact details only for them or a coordinator. The compiler checks that nothing else opens those rows, apart from the rules, `access.volunteer_contact` and `ledger.is_free`.
+- Someone else's allowance, rest days, saved monthly totals and contact details change no reply or refusal from the queries that an organizer can call, apart from those contact details and the search by date. src/privacy.stet lists the queries by hand, and test/privacy_list.sh fails if one is missing.
+- The search by date lists all of a volunteer's listed entries or none, and is the same for any limits and bookings that leave the same people free for an hour. The reply to a request only says which of its dates were taken, and its errors don't depend on anyone's limits or bookings.
+- A heading is suggested only if it's a usual one or is in the directory.
+- `access.confidential` opens a volunteer's limits and contact details only for them or a coordinator. The compiler checks that nothing else opens those rows, apart from the rules, `access.volunteer_contact` and `ledger.is_free`. That doesn't cover the copy of an email address that its owner signs in with.
 
-**This doesn't prove that an organizer can't work out someone's hours.** No one reply says why a volunteer is unavailable, but several can add up. The three tries only slow that down, and NOTES.md begins with what's still possible.
+**An organizer can still work out someone's allowance.** No reply gives a reason, but the dates that three repeats take add up to the hours that were left, as src/tries.tests shows. Searching several dates shows a weekly rest day. NOTES.md begins with these.
 
 ### Only tested
 - That another group's bookings change nothing in an organizer's other queries, and that their other mutations give away no secret. src/privacy.tests plays these in two worlds. It doesn't compare timing or mail, and doesn't reach `entries.update` or `reset.set_password`.
+- That an organizer's mail has nothing private. src/notices.tests checks its whole text.
 - The town's clock, which is compared with one worked by hand, and the limit of 180 days.
+- That nobody is asked to set out while on the way home from a job whose time they've confirmed.
 - That the job which expires requests runs, and so gives their hours back.
-- How far apart a repeat's dates are, the directory's order, the diary's figures, the coordinator's lists, cover, mail, and every screen.
+- Which canceled jobs need cover, which is compared with a model, and who could cover them.
+- How far apart a repeat's dates are, the directory's order, the diary's figures, the coordinator's lists, mail, and every screen.
 
 ## Reading the code
 

@@ -32,7 +32,7 @@ fn agree<T, E>(one: State, other: State, call: fn(State) -> T fails E) -> ProofO
 // ## Queries that show nothing of someone else's secrets
 // These are all that are open to someone who isn't a coordinator. Add a function for each new one.
 
-// One volunteer's allowance, rest days and contact details, and everyone's used hours.
+// One volunteer's allowance, rest days and contact details, and everyone's monthly totals.
 pub data Secrets {
   volunteer_id: Text,
   limits: Limits,
