@@ -7,26 +7,10 @@
   exact up to 60 hours in a quiet month. The volunteer sees those requests. Taking a repeat whole or
   not at all would slow it. Stopping it means letting requests that can't fit wait and expire, and
   giving up the search by date.
-- **May the directory give away why someone is unavailable?** We assumed so, since the spec asks for
-  its order and its search. Someone who moves to the back has just been asked, someone who's missing
-  every Sunday is resting, and someone who's missing all month is probably spent. Searches aren't
-  rationed, and the volunteer doesn't see them.
-- **May a coordinator also organize for a group?** We assumed so. They can approve themselves, and
-  still see every allowance.
 - **How long should an organizer keep contact details?** After a job they have them for good, with any
   later phone number, even if the volunteer said that it didn't happen. They could lapse instead.
-- **Are three requests a day for one volunteer enough for an honest organizer?** Requests that are taken
-  count too, since a yes tells as much as a no. So a fourth separate job has to wait until tomorrow.
-- **May a volunteer go over their own allowance?** We assumed so. They can lower it below what's
-  booked, or confirm that a job ran long. Their bookings stand, and nobody can ask for more. They can
-  still accept a request that was waiting, as they can on a day that they've since blocked out.
 - **Does someone who gives no hours count as having a skill?** They do, so a skill that they share with
   one other isn't shown as resting on one person.
-- **Who counts as an organizer?** We assumed that the coordinator approves each one, since anyone can
-  make an account. Volunteers list themselves, with no approval.
-- **Do two organizers of one group share their requests?** We assumed not.
-- **Should the coordinator be able to merge two headings that mean the same?** For now only a
-  volunteer can move their entry.
 
 ## Rules that always hold
 ### Who may see and do what
@@ -35,9 +19,11 @@
 - **A volunteer** writes their own entries, sets their own allowance and rest days, answers the
   requests made of them, and confirms the time that they worked. Nobody does those for them,
   except that a coordinator can pass on a refusal or a cancellation.
-- **An approved organizer** reads the directory, makes requests, and sees and cancels their own.
-- **A coordinator** approves organizers, reads the directory and every volunteer's diary,
-  and asks for cover on a group's behalf. **An admin** is a coordinator who also gives roles.
+- **An approved organizer** reads the directory, makes requests, and sees and cancels their own. Two
+  organizers of one group don't share requests.
+- **A coordinator** approves each organizer, reads the directory and every volunteer's diary,
+  and asks for cover on a group's behalf. The role is a trusted one, so they may also organize, and
+  approve themselves. **An admin** is a coordinator who also gives roles.
 
 ### Hours
 - All of my entries draw on one monthly allowance, and travel counts toward it.
@@ -52,19 +38,24 @@
 - A request that fits is taken, if its organizer has a try left.
 
 ### Privacy
-- An organizer is never shown my allowance, my hours, or why I'm unavailable. The first two questions
-  above say what they can work out.
+- An organizer is never shown my allowance, my hours, or why I'm unavailable. The directory's order
+  and its search by date may hint at why.
 - An organizer gets my phone number and email address only once I've accepted their request, and
   only while they're approved.
 - An organizer gets answers to at most three requests for me in a day.
 
 ## Other rules
 - A volunteer has at most 12 entries, each under a different heading. They may make up a heading. One
-  that differs from another only in capitals or spacing is the same heading.
+  that differs from another only in capitals or spacing is the same heading. Headings aren't merged,
+  so only a volunteer can move their entry.
+- Volunteers list themselves, with no approval.
 - Each entry says how long its volunteer travels each way, up to an hour. Organizers can't change it.
 - A job is between 6 am and 11 pm by the town's clocks, in quarter hours, up to 180 days ahead. It
   counts toward the calendar month of its date, and unused hours don't carry over.
 - There's one allowance for all months, so past months are shown against today's.
+- A volunteer may go over their own allowance, by lowering it or by confirming that a job ran long.
+  Their bookings stand, and nobody can ask for more. They may still accept a waiting request, as they
+  may on a day that they've since blocked out.
 - A search by date lists whoever could do a one-hour job at some time that day, under any of their
   entries. It lists all of those, so one with more travel may turn out not to fit.
 - "Least recently asked" is by person, across all their entries and all groups, whatever the answer
