@@ -1,14 +1,15 @@
 import calls { ExportCall }
 import tasks
 import test_tabs { css }
-import server/scenarios { TestClient, kill, start, wait }
+import server/scenarios { TestClient, becomes_true, kill, start, wait }
 import ./account { joined, signed_in }
 import ./diary { accept_all }
 import ./entries { offers }
+import ./ledger { march }
 import ./main { play }
 import ./organizers { approved_organizer, set_standing }
-import ./requests { Cast, asks, cast }
-import ./terms { volunteer }
+import ./requests { Cast, Request, asks, cast, on_day }
+import ./terms { Terms, change_terms, volunteer }
 
 pub fn first_request(organizer: TestClient) -> Card {
   organizer.send(Server.bookings.requested())[0]
@@ -52,6 +53,51 @@ test "each job has its own volunteer's details, which a suspended organizer lose
     set_standing(omar, each(:refused, :waiting))
     cards = omar.send(Server.bookings.requested())
     expect cards.map(it => it.stage) == [:worked, :accepted] and cards.all(it => it.contact is none)
+  })
+}
+
+// Waits until the town's clocks show this time, on a day in March.
+pub fn wait_until(day: Int, hour: Int, minute: Int = 0) {
+  hours_behind_utc = if (day, hour) < (14, 2) { 5 } else { 4 }
+  wait(march(day).start_of_day() + 1h * (hour + hours_behind_utc) + 1m * minute - Clock.now())
+}
+
+test "contact details lapse as the seventh day after the job ends, whatever time was confirmed"
+    with scenarios, test_tabs {
+  play(() => {
+    Cast { vera, omar, van } = cast(hours: 20)
+    expect asks(omar, van, 9)
+    accept_all(vera)
+    wait_until(12, 12)
+    if each(some(180), some(0), none) is some(minutes) {
+      vera.send(Server.bookings.confirm_time(first_request(omar).id, minutes))
+    }
+
+    wait_until(16, 23, 59)
+    tab = omar.open_tab("/requests?period=past")
+    expect tab.texts(css("h3, .contact a"))
+      == ["vera · Van driving", "555-0100", "vera@example.com"]
+
+    wait_until(17, 0)
+    sent = omar.post_call(Server.bookings.requested()).body
+    expect sent.contains("vera") and not sent.contains("555-0100") and not sent.contains("vera@")
+    expect becomes_true(5s, () => tab.texts(css("h3, .contact a")) == ["vera · Van driving"])
+  })
+}
+
+test "each date of a repeat lapses by itself, so an old one doesn't show a new number"
+    with scenarios {
+  play(() => {
+    Cast { vera, omar, van } = cast(hours: 20)
+    twice = Request { ..on_day(9), repeat: :weekly, date_count: 2 }
+    _ = omar.send(Server.requests.make(van, twice))
+    accept_all(vera)
+
+    wait_until(20, 12)
+    change_terms(vera, Terms { allowance: 20, phone: "555-0142" })
+    expect omar.send(Server.bookings.requested()).map(it => it.contact?.phone) == [none, "555-0142"]
+    wait_until(24, 0)
+    expect omar.send(Server.bookings.requested()).map(it => it.contact) == [none, none]
   })
 }
 

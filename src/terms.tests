@@ -9,6 +9,11 @@ pub fn volunteer(name: Str, hours: Allowance = 10) -> TestClient {
   client
 }
 
+pub fn change_terms(client: TestClient, wanted: Terms) {
+  saved = client.send(Server.terms.mine()) else panic("they haven't signed up")
+  _ = client.send(Server.terms.update(Edit.of(saved, wanted)))
+}
+
 test "a member signs up as a volunteer, after a mistake in each field" with scenarios, test_tabs {
   play(() => {
     vera = joined("vera")
