@@ -139,12 +139,12 @@ pub fn check_may_dismiss_gap(db: State, user: User, id: Str) {
   if not is_coordinator(user) { _ = booking_for(db, user, id, :withdraw) }
 }
 
-pub fn volunteer_contact(db: State, user: User, saved: Booking) -> Contact? {
+pub fn volunteer_contact(db: State, user: User, saved: Booking, now: Moment) -> Contact? {
   claim if result is not none {
     saved.job.organizer_id == user.id and saved.status is :accepted | :worked(_)
   }
 
-  claim result == promises.contact_earned(db, user.id, saved)
+  claim result == promises.contact_earned(db, user.id, saved, now)
 
   if saved.job.organizer_id != user.id or not is_organizer(db, user) { return none }
   if saved.status is not :accepted | :worked(_) { return none }

@@ -38,7 +38,7 @@ pub data Card {
 pub fn card(db: State, user: User, now: Moment, side: Side, id: Str, booking: Booking) -> Card {
   Booking { job, slot, expires, .. } = booking
   (other_id, contact) = match side {
-    :organizer => (booking.volunteer_id, access.volunteer_contact(db, user, booking))
+    :organizer => (booking.volunteer_id, access.volunteer_contact(db, user, booking, now))
     :volunteer => (job.organizer_id, access.organizer_contact(db, booking))
   }
 
@@ -77,8 +77,8 @@ export query requested(user: User, db: State, now: Now) -> List<Card> {
     db.bookings.row(shown.id) is some(saved)
       and saved.job.organizer_id == user.id
       and shown.worked is none
-      and shown.contact?.phone == promises.contact_earned(db, user.id, saved)?.phone
-      and shown.contact?.email == promises.contact_earned(db, user.id, saved)?.email
+      and shown.contact?.phone == promises.contact_earned(db, user.id, saved, now)?.phone
+      and shown.contact?.email == promises.contact_earned(db, user.id, saved, now)?.email
   }
 
   by_date(

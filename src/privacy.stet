@@ -4,6 +4,7 @@ import time
 import server/backend { Now, Tx, User }
 import server/private_rows { Private }
 import server/store
+import ./access
 import ./account
 import ./availability
 import ./booking { MonthKey }
@@ -12,10 +13,12 @@ import ./diary
 import ./directory
 import ./entries
 import ./organizers
+import ./promises
 import ./requests { Request }
 import ./skills
 import ./state { State }
 import ./terms
+import ./town_clock
 import ./volunteer { Contact, Limits }
 
 type Answer<T, E> = replied(T) | refused(E)
@@ -62,9 +65,28 @@ pub fn not_in_requests(db: State, user: User, now: Now, secrets: Secrets) -> Pro
     fails nothing {
   claim result
 
-  // The query's own claim says whose contact details it has.
-  if secrets.contact is not none { return proof_only(true) }
-  agree(db, swapped(db, user, secrets), it => bookings.requested(user, it, now))
+  // The query's own claim says whose contact details it has. A week after someone's last job for
+  // the user, a new phone number changes nothing at all in the reply.
+  if secrets.contact is not none and has_recent_job(db, user, now, secrets.volunteer_id) {
+    return proof_only(true)
+  }
+
+  other = swapped(db, user, secrets)
+  prove every pair in access.own_requests(db, user) {
+    promises.contact_earned(db, user.id, pair.1, now)
+      == promises.contact_earned(other, user.id, pair.1, now)
+  }
+
+  agree(db, other, it => bookings.requested(user, it, now))
+}
+
+// Whether the volunteer has accepted a job of the user's, dated at most seven days ago.
+fn has_recent_job(db: State, user: User, now: Now, volunteer_id: Str) -> Bool {
+  access.own_requests(db, user).any(((_, it)) => {
+    it.volunteer_id == volunteer_id
+      and it.status is :accepted | :worked(_)
+      and town_clock.today(now).day_number() - it.slot.date.day_number() <= 7
+  })
 }
 
 pub fn not_in_whole_directory(db: State, user: User, now: Now, secrets: Secrets) -> ProofOnly<Bool>

@@ -247,11 +247,18 @@ pub spec fn everyone_owns_their_rows(db: State) -> Bool {
 }
 
 // The details that a booking gives an organizer. They're its own volunteer's, and only once that
-// volunteer has accepted, and only while the organizer is approved.
-pub spec fn contact_earned(db: State, organizer_id: Str, booking: Booking) -> Contact? {
+// volunteer has accepted, only while the organizer is approved, and only until the end of the
+// seventh day after the job's date.
+pub spec fn contact_earned(
+  db: State,
+  organizer_id: Str,
+  booking: Booking,
+  now: Moment,
+) -> Contact? {
   is_earned = booking.job.organizer_id == organizer_id
     and db.organizers.row(organizer_id)?.standing == :approved
     and booking.status is :accepted | :worked(_)
+    and town_clock.today(now).day_number() <= booking.slot.date.day_number() + 7
   if not is_earned { return none }
 
   stored = try db.contacts.row(booking.volunteer_id)

@@ -39,3 +39,14 @@ test "the last date to ask for is 180 days away, even near midnight with a clock
     }
   }
 }
+
+test "the date changes at the town's midnight, and not a moment sooner, for three years" {
+  for days in 0..3 * 365 {
+    (date, next) = (first_day.plus_days(days) else never, first_day.plus_days(days + 1) else never)
+    midnight = next.start_of_day() + 1h * hours_behind_utc(date)
+    expect today(midnight - 1ms) == date
+
+    // The clocks change in these hours, and mustn't bring back a day that has ended.
+    for minutes in 0..5 * 60 by 15 { expect today(midnight + 1m * minutes) == next }
+  }
+}
