@@ -7,8 +7,6 @@
   exact up to 60 hours in a quiet month. The volunteer sees those requests. Taking a repeat whole or
   not at all would slow it. Stopping it means letting requests that can't fit wait and expire, and
   giving up the search by date.
-- **How long should an organizer keep contact details?** After a job they have them for good, with any
-  later phone number, even if the volunteer said that it didn't happen. They could lapse instead.
 - **Does someone who gives no hours count as having a skill?** They do, so a skill that they share with
   one other isn't shown as resting on one person.
 
@@ -40,8 +38,8 @@
 ### Privacy
 - An organizer is never shown my allowance, my hours, or why I'm unavailable. The directory's order
   and its search by date may hint at why.
-- An organizer gets my phone number and email address only once I've accepted their request, and
-  only while they're approved.
+- An organizer gets my phone number and email address only for a job that I accepted, only while
+  they're approved, and never after the seventh day following its date, by the town's clocks.
 - An organizer gets answers to at most three requests for me in a day.
 
 ## Other rules
@@ -64,6 +62,8 @@
   when they would have set out, if that's sooner.
 - Either side can cancel until the job starts. The organizer then loses the contact details, as they
   do if they're suspended. A volunteer sees the organizer's details while a request is open.
+- Each date of a repeat has its own week of contact details, and confirming the time, even as none,
+  doesn't move its end. Afterwards the booking stays in the organizer's list, with the volunteer's name.
 - A rest day is a date up to a year ahead, or a day of every week. Adding one cancels nothing.
 - Time worked is confirmed once, after the job ends, and replaces the hours held. Until then they stay
   held.

@@ -36,7 +36,7 @@ Those two, and the promises on allowances, rest days, clashes and a booking's te
 ### Proved of the calls that the page makes
 - A request that fits is taken. If an approved organizer with a try left asks for someone else's listed entry, within the dates allowed and with an hour's notice, a date is left out only for a rest day, a clash or a lack of hours. The request's other dates count toward those hours.
 - A volunteer or organizer who answers, cancels or confirms their own booking in time, and has seen it as it stands, isn't refused.
-- An organizer's list has only their own requests, and never the time worked. One has contact details only while it's accepted or done and the organizer is still approved, and they're those of its own volunteer.
+- An organizer's list has only their own requests, and never the time worked. One has contact details just while it's accepted or done, the organizer is still approved, and the seventh day after its date hasn't ended. They're those of its own volunteer. Once all of a volunteer's jobs for that organizer are past that day, their details change nothing in the list.
 - Someone else's allowance, rest days, saved monthly totals and contact details change no reply or refusal from the queries that an organizer can call, apart from those contact details and the search by date. src/privacy.stet lists the queries by hand, and test/privacy_list.sh fails if one is missing.
 - The search by date lists all of a volunteer's listed entries or none, and is the same for any limits and bookings that leave the same people free for an hour. The reply to a request only says which of its dates were taken, and its errors don't depend on anyone's limits or bookings.
 - A heading is suggested only if it's a usual one or is in the directory.

@@ -12,6 +12,7 @@ import ./promises
 import ./roles { Role }
 import ./sample
 import ./state { State }
+import ./town_clock
 import ./volunteer { Contact, Limits }
 
 pub fn is_coordinator(user: User) -> Bool { user.role >= Role.coordinator.rank() }
@@ -139,6 +140,9 @@ pub fn check_may_dismiss_gap(db: State, user: User, id: Str) {
   if not is_coordinator(user) { _ = booking_for(db, user, id, :withdraw) }
 }
 
+// An organizer could go on ringing a volunteer, past their allowance, so the details lapse.
+const days_of_contact = 7
+
 pub fn volunteer_contact(db: State, user: User, saved: Booking, now: Moment) -> Contact? {
   claim if result is not none {
     saved.job.organizer_id == user.id and saved.status is :accepted | :worked(_)
@@ -148,6 +152,9 @@ pub fn volunteer_contact(db: State, user: User, saved: Booking, now: Moment) -> 
 
   if saved.job.organizer_id != user.id or not is_organizer(db, user) { return none }
   if saved.status is not :accepted | :worked(_) { return none }
+
+  last_day = saved.slot.date.plus_days(days_of_contact) else panic("no job is in the year 9999")
+  if town_clock.today(now) > last_day { return none }
 
   stored = try db.contacts.get(saved.volunteer_id)
   stored.read(private_rows.read_as(saved.volunteer_id))

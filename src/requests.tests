@@ -65,6 +65,15 @@ test "an organizer is told what's wrong with a request, and then sends it"
   })
 }
 
+test "an organizer is told how long they'll have the contact details" with scenarios, test_tabs {
+  play(() => {
+    expect fill_in_request(cast().omar).has_text(
+      css("form"),
+      "You'll have their contact details from when they accept until a week after the job.",
+    )
+  })
+}
+
 pub fn click_outside(tab: BrowserTab) {
   tab.point_at(css("dialog"), -40.0, 40.0)
   tab.pointer_down()

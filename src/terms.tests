@@ -1,4 +1,4 @@
-import test_tabs
+import test_tabs { css }
 import server/scenarios { TestClient }
 import ./account { joined }
 import ./main { play }
@@ -44,5 +44,13 @@ test "a volunteer changes their allowance, but can't sign up twice" with scenari
     expect vera.send(Server.terms.sign_up(Terms { allowance: 1, phone: "555-0100" })) fails e
       and e.message == "You've already signed up as a volunteer."
     expect vera.send(Server.terms.mine())?.allowance == 6
+  })
+}
+
+test "both forms say how long a group has the contact details" with scenarios, test_tabs {
+  play(() => {
+    vera = if each(true, false) { joined("vera") } else { volunteer("vera") }
+    expect vera.open_tab("/volunteer").texts(css(".hint")).last()
+      == "A group has this and your email address from when you accept its request until a week after the job."
   })
 }

@@ -37,7 +37,8 @@ pub view RequestDialog(listing: Listing, date: time.Date?, on.close) {
         <label>"What needs doing" <textarea name="duty" rows="3" required></textarea></label>
       </div>
       <p class="muted">
-        "They have up to three days to answer. You'll get their contact details if they accept."
+        "They have up to three days to answer."
+        " You'll have their contact details from when they accept until a week after the job."
         " You can try each volunteer three times a day."
       </p>
       <footer>

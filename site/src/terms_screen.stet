@@ -64,7 +64,7 @@ view TermsFields(edit draft: Draft<Terms>) {
   />
   <Field
     label="Phone"
-    hint="An organizer gets this and your email address only after you accept their request."
+    hint="A group has this and your email address from when you accept its request until a week after the job."
     type="tel"
     autocomplete="tel"
     value={edit @draft.phone}
