@@ -2,11 +2,12 @@ import test_tabs { css }
 import server/scenarios { wait }
 import ./account { signed_in }
 import ./bookings { acting, first_request }
+import ./directory { names_listed }
 import ./entries { offers }
 import ./main { play }
 import ./organizers { approved_organizer }
 import ./requests { Cast, asks, cast }
-import ./terms { volunteer }
+import ./terms { Terms, change_terms, volunteer }
 
 test "the coordinator sees who is nearly spent, and which skills rest on one person"
     with scenarios, test_tabs {
@@ -31,6 +32,25 @@ test "the coordinator sees who is nearly spent, and which skills rest on one per
     tab.click("All volunteers")
     expect tab.texts(css("tbody td:nth-child(3), tbody td:nth-child(4), tbody td:nth-child(5)"))
       == ["3 h left", "12 h", "2", "5½ h left", "8 h", "1"]
+  })
+}
+
+// Each skill's name, then its people, and then any warning.
+fn thin_skills() -> List<Text> {
+  signed_in("admin").open_tab("/desk").texts(css("#thin-skills span, #thin-skills a"))
+}
+
+test "someone who gives no hours doesn't hold a skill, but someone who is spent does"
+    with scenarios, test_tabs {
+  play(() => {
+    (omar, walt) = (cast(hours: 20).omar, volunteer("walt", hours: 0))
+    (_, first_aid) = (offers(walt, "Van driving"), offers(walt, "First aid", travel: 30))
+    expect thin_skills() == ["First aid", "walt", "Nobody is giving hours", "Van driving", "vera"]
+    expect names_listed(omar) == ["vera", "walt", "walt"]
+
+    change_terms(walt, Terms { allowance: 3, phone: "555-0100" })
+    expect asks(omar, first_aid, 9)
+    expect thin_skills() == ["First aid", "walt", "Nearly spent"]
   })
 }
 
