@@ -1,11 +1,13 @@
 import test_tabs { css }
-import server/scenarios { wait }
+import server/scenarios { TestClient, wait }
 import ./account { signed_in }
 import ./bookings { acting, first_request }
 import ./directory { names_listed }
 import ./entries { offers }
+import ./entry { Offer }
 import ./main { play }
 import ./organizers { approved_organizer }
+import ./people { id_of }
 import ./requests { Cast, asks, cast }
 import ./terms { Terms, change_terms, volunteer }
 
@@ -51,6 +53,75 @@ test "someone who gives no hours doesn't hold a skill, but someone who is spent 
     change_terms(walt, Terms { allowance: 3, phone: "555-0100" })
     expect asks(omar, first_aid, 9)
     expect thin_skills() == ["First aid", "walt", "Nearly spent"]
+  })
+}
+
+// Someone who has `stopped` took a request, and then lowered their allowance to 0.
+type Giving = free | spent | never_gave | stopped | disabled
+
+// These are in the order of the alphabet, as the desk's are.
+table Craft | title: Str {
+  first_aid | "First aid"
+  gardening | "Gardening"
+  van       | "Van driving"
+}
+
+data Neighbor { giving: Giving, listed: List<Craft> }
+
+// Each also has an entry that isn't listed, under every other heading.
+fn move_in(name: Str, neighbor: Neighbor, omar: TestClient) {
+  client = volunteer(name, hours: if neighbor.giving is :never_gave { 0 } else { 3 })
+  var entry_id: Text? = none
+  for craft in Craft.all {
+    is_listed = neighbor.listed.has(craft)
+    offer = Offer { skill: craft.title, description: "Glad to help.", travel: 30, is_listed }
+    id = client.send(Server.entries.add(offer))
+    if is_listed { entry_id = id }
+  }
+
+  if neighbor.giving is :spent | :stopped and entry_id is some(id) { expect asks(omar, id, 9) }
+  if neighbor.giving is :stopped {
+    change_terms(client, Terms { allowance: 0, phone: "555-0100" })
+  }
+
+  if neighbor.giving is :disabled {
+    admin = signed_in("admin")
+    admin.send(Server.people.set_disabled(id_of(admin, name), true))
+  }
+}
+
+test "the desk lists each skill that has at most one person giving hours"
+    with scenarios, test_tabs {
+  set_time_limit(5m)
+  people = [
+    ("abe", Neighbor { giving: each(Giving.all), listed: [:first_aid, :van] }),
+    ("bea", Neighbor { giving: each(Giving.all), listed: [:gardening, :van] }),
+    ("cal", Neighbor { giving: each(Giving.all), listed: [:van] }),
+  ]
+
+  play(() => {
+    omar = approved_organizer("omar")
+    for (name, neighbor) in people { move_in(name, neighbor, omar) }
+
+    var on_nobody = List<Text>(), on_one = List<Text>()
+    for craft in Craft.all {
+      listed = people.filter(it => it.1.listed.has(craft) and it.1.giving is not :disabled)
+      match listed.filter(it => it.1.giving is :free | :spent) {
+        [] if not listed.is_empty() => {
+          on_nobody.push(craft.title)
+          for (name, _) in listed { on_nobody.push(name) }
+          on_nobody.push("Nobody is giving hours")
+        }
+        [(name, only)] => {
+          on_one.push(craft.title)
+          on_one.push(name)
+          if only.giving is :spent { on_one.push("Nearly spent") }
+        }
+        else => {}
+      }
+    }
+
+    expect thin_skills() == on_nobody + on_one
   })
 }
 

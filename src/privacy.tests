@@ -3,6 +3,7 @@
 import calls { Edit }
 import server/scenarios { Reply, TestClient, anonymous, wait }
 import server/two_worlds
+import ../share/dates { Weekday }
 import ./account { signed_in }
 import ./bookings { acting, first_request }
 import ./diary { accept_all }
@@ -57,6 +58,26 @@ test "an organizer can't tell a volunteer who is spent from one who is resting" 
       () => vera.post_call(Server.bookings.confirm_time(id, 20 * 60)),
     )
 
+    expect names_listed(omar, march(9)).is_empty() and not asks(omar, van, 9)
+  })
+}
+
+test "an organizer can't tell a volunteer who gives no hours from one who rests every day"
+    with scenarios {
+  set_time_limit(10m)
+  two_worlds.run(play, worlds => {
+    Cast { vera, omar, van } = cast(hours: 20)
+    _ = worlds.secretly_either(
+      owner: vera,
+      outsiders: [omar],
+      () => change_terms(vera, Terms { allowance: 0, phone: "555-0100" }),
+      () => {
+        for weekday in Weekday.all { vera.send(Server.rest.set_weekday(weekday, true)) }
+        change_terms(vera, Terms { allowance: 20, phone: "555-0100" })
+      },
+    )
+
+    expect names_listed(omar) == ["vera"]
     expect names_listed(omar, march(9)).is_empty() and not asks(omar, van, 9)
   })
 }
