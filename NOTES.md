@@ -7,8 +7,6 @@
   exact up to 60 hours in a quiet month. The volunteer sees those requests. Taking a repeat whole or
   not at all would slow it. Stopping it means letting requests that can't fit wait and expire, and
   giving up the search by date.
-- **Does someone who gives no hours count as having a skill?** They do, so a skill that they share with
-  one other isn't shown as resting on one person.
 
 ## Rules that always hold
 ### Who may see and do what
@@ -38,6 +36,8 @@
 ### Privacy
 - An organizer is never shown my allowance, my hours, or why I'm unavailable. The directory's order
   and its search by date may hint at why.
+- Nothing that an organizer is sent shows that my allowance is 0, beyond my being unavailable. My
+  entries stay in the directory.
 - An organizer gets my phone number and email address only for a job that I accepted, only while
   they're approved, and never after the seventh day following its date, by the town's clocks.
 - An organizer gets answers to at most three requests for me in a day.
@@ -73,6 +73,9 @@
   whether it's taken, refused or later withdrawn, and a repeat counts once. A mistake in the form doesn't
   count, and nor does cover that the coordinator asks for.
 - "Nearly spent" means that some hours are used, and at most a quarter or under two hours are left.
+- On the desk, someone whose allowance is 0 doesn't count as holding a skill, and someone who has only
+  used up the month does. A skill whose people all give 0 hours comes before those that rest on one
+  person, with their names and "Nobody is giving hours".
 - A job needs cover from when its volunteer cancels until someone else accepts, it starts, or the
   organizer or coordinator says that none is needed. The coordinator asks one person at a time, and
   nobody who has already said no to that group for any of that time is offered.

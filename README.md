@@ -50,6 +50,7 @@ Those two, and the promises on allowances, rest days, clashes and a booking's te
 - The town's clock, which is compared with one worked by hand, and the limit of 180 days.
 - That nobody is asked to set out while on the way home from a job whose time they've confirmed.
 - That the job which expires requests runs, and so gives their hours back.
+- Which skills rest on one person or on nobody, which is compared with a model.
 - Which canceled jobs need cover, which is compared with a model, and who could cover them.
 - How far apart a repeat's dates are, the directory's order, the diary's figures, the coordinator's lists, mail, and every screen.
 

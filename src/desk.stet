@@ -26,17 +26,23 @@ pub Load is fields.Fields
 
 pub data Holder { key id: Text, name: Text }
 
-// A skill, and the people who are listed under it.
-pub data Heading { key skill: Text, holders: List<Holder> }
+// A skill, and the people who are listed under it. Those whose allowance is 0 are in
+// `without_hours`, and someone who has only used up the month is still one of the `holders`.
+pub data Heading { key skill: Text, holders: List<Holder> = [], without_hours: List<Holder> = [] }
 
 // `loads` has those with the fewest hours left first.
 pub data Overview { month: YearMonth, loads: List<Load>, headings: List<Heading> }
 
 export query overview(staff: Staff, db: State, now: Now, wanted: YearMonth?) -> Overview {
+  user = User.of_staff(staff)
   month = wanted else town_clock.today(now).year_month()
   active = db.volunteers.all().keys().filter(id => availability.is_active(db, id))
-  loads = active.map(id => load_of(db, User.of_staff(staff), id, month))
-  Overview { month, loads: loads.sorted_by(it => (it.left, it.name[..])), headings: headings(db) }
+  loads = active.map(id => load_of(db, user, id, month))
+  Overview {
+    month,
+    loads: loads.sorted_by(it => (it.left, it.name[..])),
+    headings: headings(db, user),
+  }
 }
 
 fn load_of(db: State, user: User, id: Str, month: YearMonth) -> Load {
@@ -52,14 +58,20 @@ fn load_of(db: State, user: User, id: Str, month: YearMonth) -> Load {
   }
 }
 
-fn headings(db: State) -> List<Heading> {
-  var by_skill = Map<Text, List<Holder>>()
+fn headings(db: State, user: User) -> List<Heading> {
+  var by_skill = Map<Text, Heading>()
   for (_, entry) in availability.listed_entries(db) {
-    id = entry.volunteer_id
-    by_skill.get_or_insert(entry.offer.skill, []).push(Holder { id, name: account.name_of(db, id) })
+    (id, skill) = (entry.volunteer_id, entry.offer.skill)
+    edit heading = by_skill.get_or_insert(skill, Heading { skill })
+    person = Holder { id, name: account.name_of(db, id) }
+    if access.limits(db, user, id).allowance > 0 {
+      heading.holders.push(person)
+    } else {
+      heading.without_hours.push(person)
+    }
   }
 
-  by_skill.map((skill, holders) => Heading { skill, holders }).sorted_by(it => it.skill[..])
+  by_skill.values().sorted_by(it => it.skill[..])
 }
 
 pub data VolunteerFile { diary: Diary, contact: ContactDetails }

@@ -47,7 +47,7 @@ view NearlySpent(overview: Overview) {
 }
 
 view ThinSkills(overview: Overview) {
-  live thin = overview.headings.filter(heading => heading.holders.size == 1)
+  live thin = overview.headings.filter(it => it.holders.size <= 1).sorted_by(it => it.holders.size)
 
   <section id="thin-skills">
     <h2>"Skills that rest on one person"</h2>
@@ -56,14 +56,23 @@ view ThinSkills(overview: Overview) {
     }
     <ul class="list">
       for heading in @thin {
-        holder = heading.holders.first() else continue
+        people = if heading.holders.is_empty() { heading.without_hours } else { heading.holders }
         <li>
           <div>
             <span class="name">{heading.skill}</span>
-            <small><a href="/desk/{holder.id}?month={overview.month}">{holder.name}</a></small>
+            <small>
+              for i, person in people.sorted_by(it => it.name[..]) {
+                if i > 0 { ", " }
+                <a href="/desk/{person.id}?month={overview.month}">{person.name}</a>
+              }
+            </small>
           </div>
-          if overview.loads.any(load => load.id == holder.id and load.tally.is_nearly_spent()) {
-            <span class="badge primary">"Nearly spent"</span>
+          if heading.holders.first() is some(holder) {
+            if overview.loads.any(load => load.id == holder.id and load.tally.is_nearly_spent()) {
+              <span class="badge primary">"Nearly spent"</span>
+            }
+          } else {
+            <span class="badge danger">"Nobody is giving hours"</span>
           }
         </li>
       }
