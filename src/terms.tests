@@ -54,3 +54,16 @@ test "both forms say how long a group has the contact details" with scenarios, t
       == "A group has this and your email address from when you accept its request until a week after the job."
   })
 }
+
+// tries.tests shows an organizer doing it.
+test "both forms say that an allowance can be worked out" with scenarios, test_tabs {
+  play(() => {
+    vera = if each(true, false) { joined("vera") } else { volunteer("vera") }
+    tab = vera.open_tab("/volunteer")
+    expect not tab.screen().contains("Only you")
+    expect tab.has_text(
+      css("form"),
+      "Organizers are never shown it, but an organizer who keeps asking could work it out.",
+    )
+  })
+}
