@@ -1,12 +1,7 @@
 # Notes
 
 ## Open questions
-- **An organizer can measure an allowance, which the spec says they never see. Is that acceptable?**
-  Decide this before real volunteers rely on it. Three weekly repeats, of 12 hours, 4 hours and 1 hour,
-  take all that's left of a month, and the dates that fit add up to it. That takes one sitting, and is
-  exact up to 60 hours in a quiet month. The volunteer sees those requests. Taking a repeat whole or
-  not at all would slow it. Stopping it means letting requests that can't fit wait and expire, and
-  giving up the search by date.
+There are none.
 
 ## Rules that always hold
 ### Who may see and do what
@@ -36,6 +31,7 @@
 ### Privacy
 - An organizer is never shown my allowance, my hours, or why I'm unavailable. The directory's order
   and its search by date may hint at why.
+- An organizer who keeps asking could work out my allowance, and I'm told so wherever I set it.
 - Nothing that an organizer is sent shows that my allowance is 0, beyond my being unavailable. My
   entries stay in the directory.
 - An organizer gets my phone number and email address only for a job that I accepted, only while

@@ -42,7 +42,7 @@ Those two, and the promises on allowances, rest days, clashes and a booking's te
 - A heading is suggested only if it's a usual one or is in the directory.
 - `access.confidential` opens a volunteer's limits and contact details only for them or a coordinator. The compiler checks that nothing else opens those rows, apart from the rules, `access.volunteer_contact` and `ledger.is_free`. That doesn't cover the copy of an email address that its owner signs in with.
 
-**An organizer can still work out someone's allowance.** No reply gives a reason, but the dates that three repeats take add up to the hours that were left, as src/tries.tests shows. The directory's order and its search by date may also hint at why someone is unavailable, as when they're missing every Sunday.
+**Organizers are never shown an allowance, but one who keeps asking could work it out.** That limit is accepted, and volunteers are told of it wherever they set their allowance. No reply gives a reason, but the dates that three repeats take add up to the hours that were left, as src/tries.tests shows. Single requests, with searches between them, can measure a small allowance too. The directory's order and its search by date may also hint at why someone is unavailable, as when they're missing every Sunday.
 
 ### Only tested
 - That another group's bookings change nothing in an organizer's other queries, and that their other mutations give away no secret. src/privacy.tests plays these in two worlds. It doesn't compare timing or mail, and doesn't reach `entries.update` or `reset.set_password`.

@@ -86,7 +86,7 @@ test "tries cover all of one volunteer's entries, outlast a restart, and end at 
   })
 }
 
-// This shows a leak that's still open. It's the first question in NOTES.md.
+// The owner accepts this limit, and the allowance form tells volunteers of it.
 test "a day's three tries are enough to measure an allowance, if they're repeats" with scenarios {
   play(() => {
     allowance = each(3, 10, 23, 60)

@@ -57,7 +57,7 @@ view ChangeForm(saved: Terms) {
 view TermsFields(edit draft: Draft<Terms>) {
   <Field
     label="Hours a month"
-    hint="For all groups together, travel included. Only you and the coordinator see this."
+    hint="For all groups together, travel included. You and the coordinator see this. Organizers are never shown it, but an organizer who keeps asking could work it out."
     inputmode="numeric"
     value={edit @draft.allowance}
     required
