@@ -1,8 +1,12 @@
 import test_tabs { css }
 import server/scenarios { TestClient, becomes_true }
 import ./account { joined, signed_in }
+import ./bookings { first_request }
+import ./desk
+import ./diary { accept_all }
 import ./main { play }
 import ./organizer { GroupName }
+import ./requests { Cast, asks, cast }
 
 pub fn approved_organizer(name: Str, group: GroupName = "Food Bank") -> TestClient {
   client = joined(name)
@@ -47,6 +51,35 @@ test "an approval outlasts a new phone number, but not a new group" with scenari
     expect own_application(omar).standing is :approved
     change_details(omar, "Scouts")
     expect own_application(omar).standing is :waiting
+  })
+}
+
+test "respelling a group keeps its approval and its contact details, and it's still one group"
+    with scenarios {
+  play(() => {
+    Cast { vera, omar, van } = cast(hours: 20)
+    expect asks(omar, van, 9)
+    accept_all(vera)
+
+    change_details(omar, "food  bank")
+    expect own_application(omar).application.group == "food  bank"
+    expect own_application(omar).standing is :approved
+    expect first_request(omar).contact?.phone == "555-0100" and asks(omar, van, 10)
+    expect signed_in("admin").send(Server.desk.overview(none)).loads[0].group_count == 1
+
+    for group in ["Food Banks", "FOOD BANKS", "Food Bank"] {
+      change_details(omar, group)
+      expect own_application(omar).standing is :waiting and first_request(omar).contact is none
+    }
+  })
+}
+
+test "respelling a group doesn't lift a suspension" with scenarios {
+  play(() => {
+    pia = approved_organizer("pia", "Scouts")
+    set_standing(pia, :refused)
+    change_details(pia, "SCOUTS")
+    expect own_application(pia).standing is :refused
   })
 }
 
