@@ -4,6 +4,7 @@ import server/backend { Staff, Tx, User }
 import ./account
 import ./departures
 import ./organizer { Application, Organizer, Standing }
+import ./promises
 import ./state { State }
 
 pub data Applicant {
@@ -30,6 +31,9 @@ export mutation apply(user: User, edit db: State, edit tx: Tx, application: Appl
 
 // An approval is for one group, so naming another goes back to the coordinator.
 export mutation update(user: User, edit db: State, change: Edit<Application>) -> Application {
+  // The store's rules let a coordinator approve themselves, but even they can't do it this way.
+  claim if succeeds { promises.nobody_becomes_approved(old db, db) }
+
   saved = db.organizers.get(user.id) else fail calls.not_found("You haven't applied yet.")
   application = change.over(saved.application)
   standing = if application.group == saved.application.group { saved.standing } else { :waiting }

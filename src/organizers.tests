@@ -4,9 +4,12 @@ import ./account { joined, signed_in }
 import ./bookings { first_request }
 import ./desk
 import ./diary { accept_all }
+import ./entries { offers }
 import ./main { play }
 import ./organizer { GroupName }
 import ./requests { Cast, asks, cast }
+import ./skills { Spelling }
+import ./terms { volunteer }
 
 pub fn approved_organizer(name: Str, group: GroupName = "Food Bank") -> TestClient {
   client = joined(name)
@@ -80,6 +83,37 @@ test "respelling a group doesn't lift a suspension" with scenarios {
     set_standing(pia, :refused)
     change_details(pia, "SCOUTS")
     expect own_application(pia).standing is :refused
+  })
+}
+
+test "a group is one group however it's typed, and any other name is another" (
+  first: Spelling,
+  second: Spelling,
+) with scenarios {
+  set_time_limit(5m)
+  play(() => {
+    (vera, admin) = (volunteer("vera", hours: 20), signed_in("admin"))
+    (van, omar) = (offers(vera, "Van driving"), approved_organizer("omar", first.typed()))
+
+    // These differ by a letter, an accent, a missing space and a mark.
+    others: [GroupName] = ["Caf\u{e9} works", "Cafe work", "Caf\u{e9}work", "Caf\u{e9} work."]
+    for standing in Standing.all {
+      for name in [GroupName(second.typed())] + others {
+        change_details(omar, first.typed())
+        set_standing(omar, standing)
+        change_details(omar, name)
+        expect own_application(omar).application.group == name
+        expect own_application(omar).standing == if others.has(name) { :waiting } else { standing }
+      }
+    }
+
+    // On the coordinator's lists, Pia and Rosa are from one group.
+    expect asks(approved_organizer("pia", first.typed()), van, 10)
+    expect asks(approved_organizer("quin", "Caf\u{e9} workshops"), van, 11)
+    expect asks(approved_organizer("rosa", second.typed()), van, 12)
+    expect admin.send(Server.desk.overview(none)).loads[0].group_count == 2
+    expect admin.send(Server.organizers.list()).map(it => it.name)
+      == ["omar", "pia", "rosa", "quin"]
   })
 }
 

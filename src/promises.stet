@@ -235,6 +235,17 @@ pub spec fn each_request_uses_a_try(before: State, after: State) -> Bool {
   }
 }
 
+// ## Approval
+
+// This doesn't compare names, so it holds however a group is respelled.
+pub spec fn nobody_becomes_approved(before: State, after: State) -> Bool {
+  every id: Text {
+    if after.organizers.row(id)?.standing == :approved {
+      before.organizers.row(id)?.standing == :approved
+    }
+  }
+}
+
 // ## Private rows
 
 // A row opens for its owner, so one that was filed under another's id would open for the wrong

@@ -43,7 +43,7 @@ test "an entry that isn't listed still takes its heading" with scenarios {
 
 expect heading_for(State {}, "Van\u{a0}driving") == "Van driving"
 
-table Space | typed: Str {
+pub table Space | typed: Str {
   plain     | " "
   doubled   | "  "
   tab       | "\t"
@@ -51,9 +51,10 @@ table Space | typed: Str {
   wide      | "\u{3000}"
 }
 
-data Spelling { is_capitals: Bool, is_composed: Bool, space: Space, is_padded: Bool }
+pub data Spelling { is_capitals: Bool, is_composed: Bool, space: Space, is_padded: Bool }
 
-fn Spelling.typed(self) -> Skill {
+// One of the ways to type "Café work".
+pub fn Spelling.typed(self) -> Skill {
   cafe = if @is_composed { "Caf\u{e9}" } else { "Cafe\u{301}" }
   padding = if @is_padded { @space.typed } else { "" }
   text: Text = "{padding}{cafe}{@space.typed}work{padding}"

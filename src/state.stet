@@ -146,6 +146,8 @@ pub State is saved_state.Stored {
       proved require promises.tries_are_only_used_up(before, after, tx.now)
       proved require tx.role >= Role.coordinator.rank()
         or promises.each_request_uses_a_try(before, after)
+      proved require tx.role >= Role.coordinator.rank()
+        or promises.nobody_becomes_approved(before, after)
     }
   }
 
