@@ -12,7 +12,7 @@ import ./gaps
 import ./ledger
 import ./requests
 import ./sample
-import ./skills
+import ./spelling
 import ./state { State }
 
 // `left_after` is the minutes that they would still have that month.
@@ -56,7 +56,7 @@ fn candidates(db: State, user: User, canceled: Booking, now: Moment) -> List<Can
 
 fn could_cover(db: State, entry: Entry, canceled: Booking, now: Moment) -> Bool {
   wanted = slot_for(entry, canceled)
-  skills.are_same(entry.offer.skill, canceled.job.skill)
+  spelling.are_same(entry.offer.skill, canceled.job.skill)
     and availability.is_listed(db, entry)
     and entry.volunteer_id != canceled.job.organizer_id
     and sample.is_made_up(entry.volunteer_id) == sample.is_made_up(canceled.volunteer_id)

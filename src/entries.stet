@@ -4,6 +4,7 @@ import server/backend { Tx, User }
 import ./access
 import ./entry { Entry, Offer }
 import ./skills
+import ./spelling
 import ./state { State }
 
 // One person can't fill the directory.
@@ -46,7 +47,7 @@ export mutation remove(user: User, edit db: State, seen: Seen<OwnEntry>) {
 fn filed(db: State, user: User, id: Str, offer: Offer) -> Offer {
   skill = skills.heading_for(db, offer.skill)
   if entries_of(db, user.id)
-      .any(other => other.id != id and skills.are_same(other.offer.skill, skill)) {
+      .any(other => other.id != id and spelling.are_same(other.offer.skill, skill)) {
     fail calls.invalid("You already have an entry under {skill}.")
   }
 

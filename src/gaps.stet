@@ -4,7 +4,7 @@ import ../share/slot { Slot }
 import ./actions
 import ./booking { Booking }
 import ./sample { is_made_up }
-import ./skills
+import ./spelling
 import ./state { State }
 
 // The ids of the bookings that have been made to fill it.
@@ -81,7 +81,7 @@ pub fn filled_by(db: State, request: Booking, now: Moment) -> Text? {
 // A job may be moved a little to suit its replacement, but has to keep half of its time.
 fn stands_in_for(request: Booking, canceled: Booking) -> Bool {
   request.job.organizer_id == canceled.job.organizer_id
-    and skills.are_same(request.job.skill, canceled.job.skill)
+    and spelling.are_same(request.job.skill, canceled.job.skill)
     and is_made_up(request.volunteer_id) == is_made_up(canceled.volunteer_id)
     and request.slot.overlap(canceled.slot) * 2 >= canceled.slot.end - canceled.slot.start
 }

@@ -1,11 +1,11 @@
 // The directory's headings. Volunteers may make up their own, but the directory spells each skill
 // one way, so that everyone who has it is listed and counted together.
 import calls
-import unicode
 import server/backend { User }
 import ./availability
 import ./entry { Entry, Skill }
 import ./promises
+import ./spelling
 import ./state { State }
 
 const usual: List<Skill> = [
@@ -40,22 +40,9 @@ spec fn is_offered(db: State, skill: Str) -> Bool {
 
 // Returns the heading that's already in use for what was typed, or else a new one.
 pub fn heading_for(db: State, typed: Skill) -> Skill {
-  tidied = Skill.of(tidy(typed)) else fail calls.invalid("Name the skill.")
+  tidied = Skill.of(spelling.tidy(typed)) else fail calls.invalid("Name the skill.")
 
   // This includes a disabled volunteer's, so that they're under the same heading if they come back.
   in_use = headings(db.entries.all().values().filter(entry => entry.offer.is_listed))
-  in_use.first_where(skill => are_same(skill, tidied)) else tidied
-}
-
-// Compare headings with this, since a booking or an unlisted entry may have an older spelling.
-pub fn are_same(a: Str, b: Str) -> Bool { unicode.name_key(tidy(a)) == unicode.name_key(tidy(b)) }
-
-// Leaves one plain space between words.
-fn tidy(typed: Str) -> Text {
-  var plain = ""
-  for char in unicode.trim(typed).chars {
-    plain.push_char(if char.is_space() { ' ' } else { char })
-  }
-
-  plain.words().list().join(" ")
+  in_use.first_where(skill => spelling.are_same(skill, tidied)) else tidied
 }

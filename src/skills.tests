@@ -1,4 +1,5 @@
 import calls { Edit, Seen }
+import unicode
 import server/scenarios { TestClient }
 import ./account { signed_in }
 import ./bookings { acting, first_request }
@@ -44,11 +45,11 @@ test "an entry that isn't listed still takes its heading" with scenarios {
 expect heading_for(State {}, "Van\u{a0}driving") == "Van driving"
 
 pub table Space | typed: Str {
-  plain     | " "
-  doubled   | "  "
-  tab       | "\t"
-  no_break  | "\u{a0}"
-  wide      | "\u{3000}"
+  plain         | " "
+  doubled       | "  "
+  tab           | "\t"
+  no_break      | "\u{a0}"
+  wide          | "\u{3000}"
 }
 
 pub data Spelling { is_capitals: Bool, is_composed: Bool, space: Space, is_padded: Bool }
