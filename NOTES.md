@@ -15,6 +15,7 @@ There are none.
 - **A coordinator** approves each organizer, reads the directory and every volunteer's diary,
   and asks for cover on a group's behalf. The role is a trusted one, so they may also organize, and
   approve themselves. **An admin** is a coordinator who also gives roles.
+- Nobody becomes approved by respelling their group's name.
 
 ### Hours
 - All of my entries draw on one monthly allowance, and travel counts toward it.
@@ -82,6 +83,9 @@ There are none.
   is answered, expires or is canceled by its volunteer.
 - Disabling an account unlists its entries and ends its bookings that haven't started, on both sides.
   Suspending an organizer withdraws theirs. Either ends that organizer's searches for cover, for good.
+- Group names that differ only in capitals or spacing are one group, as with headings, also where the
+  desk counts a volunteer's groups. A new spelling is saved as typed, and its organizer stays waiting,
+  approved or suspended. Leaving out the space between two words makes another name.
 - An organizer who names another group needs a new approval. Meanwhile their requests stand, and their
   canceled jobs stay on the desk, but nobody can be asked to cover them.
 - A coordinator can load and remove the sample town, and answers for its people, who can't sign in.

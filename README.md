@@ -25,10 +25,11 @@ src/promises.stet states these from the saved fields, and shares no helper with 
 - A request for a real volunteer has at least an hour to run. Its deadline is after 72 hours, or when they would set out if that's sooner. It can't expire before then, or be answered or withdrawn from then on.
 - An accepted job can't be canceled once it has begun, and its time can't be confirmed until it has ended.
 - Each request uses one of its organizer's three tries a day at that volunteer, and no try is given back. This leaves out what a coordinator asks for.
+- Nobody becomes approved except by a coordinator's change, however a group's name is respelled.
 - A volunteer's limits and contact details are never saved with someone else as their owner.
 
-src/rules.stet states these. It shares the coordinator's rank with the code, and the test of who is made up.
-- A request is in the name of an approved organizer, and only a coordinator approves one.
+src/rules.stet states these. It shares the coordinator's rank with the code, and the tests of who is made up and of whether two names are the same.
+- A request is in the name of an approved organizer, and only a coordinator approves one. An organizer who isn't a coordinator can't take an approval with them to another group.
 - Only the volunteer sets their limits, writes their entries, accepts a request or confirms their time. A coordinator does these for the sample town's people.
 
 Those two, and the promises on allowances, rest days, clashes and a booking's terms, are also checked as each change is saved. The proofs start from an empty store. Of data that another release saved, only the totals are checked, as the server starts.
@@ -36,6 +37,7 @@ Those two, and the promises on allowances, rest days, clashes and a booking's te
 ### Proved of the calls that the page makes
 - A request that fits is taken. If an approved organizer with a try left asks for someone else's listed entry, within the dates allowed and with an hour's notice, a date is left out only for a rest day, a clash or a lack of hours. The request's other dates count toward those hours.
 - A volunteer or organizer who answers, cancels or confirms their own booking in time, and has seen it as it stands, isn't refused.
+- Editing an application never approves anyone, even a coordinator.
 - An organizer's list has only their own requests, and never the time worked. One has contact details just while it's accepted or done, the organizer is still approved, and the seventh day after its date hasn't ended. They're those of its own volunteer. Once all of a volunteer's jobs for that organizer are past that day, their details change nothing in the list.
 - Someone else's allowance, rest days, saved monthly totals and contact details change no reply or refusal from the queries that an organizer can call, apart from those contact details and the search by date. src/privacy.stet lists the queries by hand, and test/privacy_list.sh fails if one is missing.
 - The search by date lists all of a volunteer's listed entries or none, and is the same for any limits and bookings that leave the same people free for an hour. The reply to a request only says which of its dates were taken, and its errors don't depend on anyone's limits or bookings.
@@ -50,6 +52,7 @@ Those two, and the promises on allowances, rest days, clashes and a booking's te
 - The town's clock, which is compared with one worked by hand, and the limit of 180 days.
 - That nobody is asked to set out while on the way home from a job whose time they've confirmed.
 - That the job which expires requests runs, and so gives their hours back.
+- Which names are the same group or heading, and that respelling a group leaves its organizer's standing as it was.
 - Which skills rest on one person or on nobody, which is compared with a model.
 - Which canceled jobs need cover, which is compared with a model, and who could cover them.
 - How far apart a repeat's dates are, the directory's order, the diary's figures, the coordinator's lists, mail, and every screen.

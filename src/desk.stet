@@ -9,6 +9,7 @@ import ./account
 import ./availability
 import ./bookings { ContactDetails }
 import ./diary { Diary }
+import ./spelling
 import ./state { State }
 import ./town_clock
 
@@ -53,7 +54,7 @@ fn load_of(db: State, user: User, id: Str, month: YearMonth) -> Load {
     name: account.name_of(db, id),
     tally,
     left: tally.left(),
-    group_count: Set.of(holding.map(booking => booking.job.group)).size,
+    group_count: Set.of(holding.map(booking => spelling.key_of(booking.job.group))).size,
     last_asked: db.volunteers.get(id)?.last_asked,
   }
 }

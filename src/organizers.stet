@@ -5,6 +5,7 @@ import ./account
 import ./departures
 import ./organizer { Application, Organizer, Standing }
 import ./promises
+import ./spelling
 import ./state { State }
 
 pub data Applicant {
@@ -36,14 +37,15 @@ export mutation update(user: User, edit db: State, change: Edit<Application>) ->
 
   saved = db.organizers.get(user.id) else fail calls.not_found("You haven't applied yet.")
   application = change.over(saved.application)
-  standing = if application.group == saved.application.group { saved.standing } else { :waiting }
+  is_same_group = spelling.are_same(application.group, saved.application.group)
+  standing = if is_same_group { saved.standing } else { :waiting }
   db.organizers.put(user.id, Organizer { ..saved, application, standing })
   application
 }
 
 export query list(_: Staff, db: State) -> List<Applicant> {
   everyone = db.organizers.all().map(row => applicant(db, row.key(), row.value()))
-  everyone.sorted_by(it => (Int(it.standing), it.application.group[..]))
+  everyone.sorted_by(it => (Int(it.standing), spelling.key_of(it.application.group)))
 }
 
 export mutation decide(

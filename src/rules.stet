@@ -5,6 +5,7 @@ import ./booking { Booking }
 import ./ledger
 import ./roles { Role }
 import ./sample
+import ./spelling
 import ./state { State }
 import ./volunteer { Limits }
 
@@ -33,11 +34,13 @@ pub fn only_own_entries(before: State, after: State, tx: Tx) -> Bool {
 
 pub fn only_coordinators_approve(before: State, after: State, tx: Tx) -> Bool {
   is_by_coordinator(tx)
-    or after.organizers.all_new_values(
-      before.organizers,
-      row => (row.standing, row.application.group),
-      ((standing, _)) => standing is :waiting,
-    )
+    or after.organizers.all_changes(before.organizers, (_, previous, current) => {
+      now = current else return true
+      now.standing is :waiting
+        or (previous is some(was)
+          and was.standing == now.standing
+          and spelling.are_same(was.application.group, now.application.group))
+    })
 }
 
 // ## New bookings

@@ -78,6 +78,19 @@ test "only a coordinator approves an organizer" {
   expect broken_by("omar", db => db.organizers.put("omar", scouts)).contains("approves")
 }
 
+test "an organizer may respell their group, but can't change their standing along with it" {
+  var respelled = food_bank
+  respelled.application.group = "food  bank"
+  expect broken_by("omar", db => db.organizers.put("omar", respelled)) == ""
+
+  var before = State {}
+  tx = saved_state.fake_tx("omar", Moment.epoch(), Role.member.rank())
+  before.organizers.put("omar", Organizer { ..food_bank, standing: each(:waiting, :refused) })
+  var after = copy before
+  after.organizers.put("omar", respelled)
+  expect not rules.only_coordinators_approve(before, after, tx)
+}
+
 fn broken_by_asking(user_id: Str, booking: Booking) -> Text {
   broken_by(user_id, db => force(edit db, "2", booking))
 }
