@@ -1,6 +1,6 @@
 import calls { ExportCall }
 import tasks
-import test_tabs { css }
+import test_tabs { BrowserTab, css }
 import server/scenarios { TestClient, becomes_true, kill, start, wait }
 import ./account { joined, signed_in }
 import ./diary { accept_all }
@@ -139,6 +139,23 @@ test "a request for today expires when the volunteer would have set out" with sc
     Cast { omar, van, .. } = cast()
     expect asks(omar, van, 1, from: 9)
     expect "{first_request(omar).expires}".starts_with("2027-03-01T13:30:00")
+  })
+}
+
+fn deadlines_on(tab: BrowserTab) -> List<Text> {
+  tab.texts(css(".standing span:not(.status):not(.held)"))
+}
+
+test "both sides are shown when a request expires, though the clocks go forward in between"
+    with scenarios, test_tabs {
+  play(() => {
+    Cast { vera, omar, van } = cast(hours: 20)
+    wait_until(12, 10)
+    expect asks(omar, van, 20) and asks(omar, van, 13)
+    for tab in [omar.open_tab("/requests"), vera.open_tab("/diary")] {
+      expect deadlines_on(tab)
+        == ["Expires Saturday, March 13 at 8:30 am", "Expires Monday, March 15 at 11:00 am"]
+    }
   })
 }
 
