@@ -159,6 +159,38 @@ test "both sides are shown when a request expires, though the clocks go forward 
   })
 }
 
+test "a request expires in the minute that's shown, at whatever hour it's made"
+    with scenarios, test_tabs {
+  set_time_limit(5m)
+  (day, hour) = (each(10, 11, 12), each(0..24))
+
+  // This counts the hours since March 1 on the town's clocks, which skip 2 am on Sunday the 14th.
+  var due = (day + 2) * 24 + hour
+  if due >= 13 * 24 + 2 { due += 1 }
+  (due_day, due_hour) = (due / 24 + 1, due % 24)
+  weekday = ["Saturday", "Sunday", "Monday", "Tuesday"][due_day - 13]
+  clock: Text = "{if due_hour % 12 == 0 { 12 } else { due_hour % 12 }}:07 {if due_hour < 12 { "am" } else { "pm" }}"
+
+  play(() => {
+    Cast { vera, omar, van } = cast()
+    wait_until(day, hour, 7)
+    wait(40s)
+    expect asks(omar, van, 20)
+
+    // A test's browser is on UTC, which is hours ahead of the town.
+    for (client, address) in [(omar, "/requests"), (vera, "/diary")] {
+      tab = client.open_tab(address)
+      expect deadlines_on(tab) == ["Expires {weekday}, March {due_day} at {clock}"]
+      tab.close()
+    }
+
+    wait_until(due_day, due_hour, 7)
+    expect first_request(omar).stage is :pending
+    wait(1m)
+    expect first_request(omar).stage is :expired
+  })
+}
+
 test "if one accepts as the other withdraws, exactly one of them succeeds" with scenarios {
   play(() => {
     simulate(only: [], () => {
