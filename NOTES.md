@@ -56,7 +56,8 @@ There are none.
 - "Least recently asked" is by person, across all their entries and all groups, whatever the answer
   was. Those never asked come first, by name.
 - A request has to leave an hour before the volunteer would set out. It expires after 72 hours, or
-  when they would have set out, if that's sooner.
+  when they would have set out, if that's sooner. Both sides are shown the weekday, date and time
+  when it expires, by the town's clocks.
 - Either side can cancel until the job starts. The organizer then loses the contact details, as they
   do if they're suspended. A volunteer sees the organizer's details while a request is open.
 - Each date of a repeat has its own week of contact details, and confirming the time, even as none,

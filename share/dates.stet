@@ -21,6 +21,11 @@ pub fn short(date: time.Date) -> Text {
 // "Tuesday, March 9"
 pub fn long(date: time.Date) -> Text { "{weekday(date).title}, {month_name(date)} {date.day}" }
 
+// "Tuesday, March 9 at 9:30 am"
+pub fn long_with_time(date: time.Date, at: time.TimeOfDay) -> Text {
+  "{long(date)} at {clock(Int(at.hour) * 60 + at.minute)}"
+}
+
 pub fn month_name(date: time.Date) -> Text { time.month_names[date.month - 1] }
 
 // Writes the minutes since midnight as "9:30 am".

@@ -1,5 +1,6 @@
 // Bookings as people are shown them, and the mutations that move one on.
 import calls { Seen }
+import zone
 import server/backend { Now, Tx, User }
 import ../share/slot { Slot }
 import ./access
@@ -10,6 +11,7 @@ import ./gaps
 import ./lifecycle
 import ./promises { is_time_for }
 import ./state { State }
+import ./town_clock
 
 // Nothing else about a booking can change, so this is all that a decision has to compare.
 pub data Progress { id: Text, stage: Stage }
@@ -27,7 +29,7 @@ pub data Card {
   duty: Text,
   person: Text,
   contact: ContactDetails?,
-  expires: Moment,
+  expires: zone.LocalTime,  // By the town's clocks, which may not be the reader's.
   is_over: Bool,
   actions: List<Action>,
   needs_cover: Bool,
@@ -52,7 +54,7 @@ pub fn card(db: State, user: User, now: Moment, side: Side, id: Str, booking: Bo
     duty: job.duty,
     person: account.name_of(db, other_id),
     contact: contact.map(it => ContactDetails { phone: it.phone, email: it.email }),
-    expires,
+    expires: town_clock.local_time(expires),
     is_over: actions.is_over(booking, now),
     actions: Action.all.filter(action => {
       action.side == side

@@ -138,7 +138,7 @@ test "a request for today expires when the volunteer would have set out" with sc
   play(() => {
     Cast { omar, van, .. } = cast()
     expect asks(omar, van, 1, from: 9)
-    expect "{first_request(omar).expires}".starts_with("2027-03-01T13:30:00")
+    expect "{first_request(omar).expires}".starts_with("2027-03-01T08:30")
   })
 }
 

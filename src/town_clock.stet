@@ -9,7 +9,9 @@ const town_zone = tzdata.load(town.time_zone) else panic("share/town.stet names 
 // How far ahead a volunteer can be asked for.
 pub const days_ahead = 180
 
-pub fn today(now: Moment) -> time.Date { town_zone.to_local(now).date }
+pub fn local_time(at: Moment) -> zone.LocalTime { town_zone.to_local(at) }
+
+pub fn today(now: Moment) -> time.Date { local_time(now).date }
 
 pub fn last_date(now: Moment) -> time.Date {
   today(now).plus_days(days_ahead) else panic("the calendar runs until the year 9999")

@@ -2,7 +2,6 @@
 import calls
 import icons { Icon }
 import widgets/dialog
-import widgets/relative_time { RelativeTime }
 import ../../share/dates
 import ../../share/hours
 import ../../src/actions { Action, Side, Stage }
@@ -67,7 +66,9 @@ view Standing(card: Card, side: Side) {
     >
       {stage_label(card.stage)}
     </span>
-    if card.stage is :pending { <span>"Expires " <RelativeTime at={card.expires}/></span> }
+    if card.stage is :pending {
+      <span>"Expires {dates.long_with_time(card.expires.date, card.expires.time)}"</span>
+    }
     if card.worked is some(minutes) { <span class="held">"Took {hours.text(minutes)}"</span> }
     if side is :volunteer and card.stage is :pending | :accepted {
       <span class="held">"Holds {hours.text(card.slot.minutes())}, travel included"</span>
