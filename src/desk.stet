@@ -49,12 +49,13 @@ export query overview(staff: Staff, db: State, now: Now, wanted: YearMonth?) -> 
 fn load_of(db: State, user: User, id: Str, month: YearMonth) -> Load {
   tally = diary.tally_of(db, user, id, month)
   holding = access.bookings_in(db, user, id, month).filter(booking => booking.held() > 0)
+  group_names = Set.of(holding.map(booking => booking.job.group)).keys()
   Load {
     id,
     name: account.name_of(db, id),
     tally,
     left: tally.left(),
-    group_count: Set.of(holding.map(booking => spelling.key_of(booking.job.group))).size,
+    group_count: Set.of(group_names.map(name => spelling.key_of(name))).size,
     last_asked: db.volunteers.get(id)?.last_asked,
   }
 }
