@@ -86,6 +86,19 @@ test "respelling a group doesn't lift a suspension" with scenarios {
   })
 }
 
+test "one group's organizers are listed together, however they spell it" with scenarios {
+  play(() => {
+    for (name, group) in [
+      ("omar", " Food Bank"), ("pia", "Chess Club"), ("quin", "Scouts"), ("rosa", "food bank"),
+    ] {
+      _ = approved_organizer(name, group)
+    }
+
+    expect signed_in("admin").send(Server.organizers.list()).map(it => it.name)
+      == ["pia", "omar", "rosa", "quin"]
+  })
+}
+
 test "a group is one group however it's typed, and any other name is another" (
   first: Spelling,
   second: Spelling,
