@@ -1,7 +1,8 @@
 # Notes
 
 ## Open questions
-There are none.
+- **Should an organizer's own details lapse too?** A volunteer sees them while a request is open, and an
+  accepted job stays open until its time is confirmed. So one who never confirms keeps them for good.
 
 ## Rules that always hold
 ### Who may see and do what
@@ -14,7 +15,8 @@ There are none.
   organizers of one group don't share requests.
 - **A coordinator** approves each organizer, reads the directory and every volunteer's diary,
   and asks for cover on a group's behalf. The role is a trusted one, so they may also organize, and
-  approve themselves. **An admin** is a coordinator who also gives roles.
+  approve themselves. They still see every allowance and all contact details on the desk.
+  **An admin** is a coordinator who also gives roles.
 - Nobody becomes approved by respelling their group's name.
 
 ### Hours

@@ -38,7 +38,7 @@ Those two, and the promises on allowances, rest days, clashes and a booking's te
 - A request that fits is taken. If an approved organizer with a try left asks for someone else's listed entry, within the dates allowed and with an hour's notice, a date is left out only for a rest day, a clash or a lack of hours. The request's other dates count toward those hours.
 - A volunteer or organizer who answers, cancels or confirms their own booking in time, and has seen it as it stands, isn't refused.
 - Editing an application never approves anyone, even a coordinator.
-- An organizer's list has only their own requests, and never the time worked. One has contact details just while it's accepted or done, the organizer is still approved, and the seventh day after its date hasn't ended. They're those of its own volunteer. Once all of a volunteer's jobs for that organizer are past that day, their details change nothing in the list.
+- An organizer's list has only their own requests, and never the time worked. One has contact details only while it's accepted or done, the organizer is still approved, and the seventh day after its date hasn't ended. It has them for all of that time, and they're those of its own volunteer. Once all of a volunteer's jobs for that organizer are past that day, their details change nothing in the list.
 - Someone else's allowance, rest days, saved monthly totals and contact details change no reply or refusal from the queries that an organizer can call, apart from those contact details and the search by date. src/privacy.stet lists the queries by hand, and test/privacy_list.sh fails if one is missing.
 - The search by date lists all of a volunteer's listed entries or none, and is the same for any limits and bookings that leave the same people free for an hour. The reply to a request only says which of its dates were taken, and its errors don't depend on anyone's limits or bookings.
 - A heading is suggested only if it's a usual one or is in the directory.
@@ -48,6 +48,8 @@ Those two, and the promises on allowances, rest days, clashes and a booking's te
 
 ### Only tested
 - That another group's bookings change nothing in an organizer's other queries, and that their other mutations give away no secret. src/privacy.tests plays these in two worlds. It doesn't compare timing or mail, and doesn't reach `entries.update` or `reset.set_password`.
+- That a booking stays in its organizer's list, with the volunteer's name, once its contact details have lapsed.
+- That the deadline which a page shows is the minute in which the request expires.
 - That an organizer's mail has nothing private. src/notices.tests checks its whole text.
 - The town's clock, which is compared with one worked by hand, and the limit of 180 days.
 - That nobody is asked to set out while on the way home from a job whose time they've confirmed.
