@@ -1,8 +1,10 @@
 # Notes
 
 ## Open questions
-- **Should an organizer's own details lapse too?** A volunteer sees them while a request is open, and an
-  accepted job stays open until its time is confirmed. So one who never confirms keeps them for good.
+- **May an appeal ask someone whom the coordinator has already asked to cover it?** For now it may, once,
+  unless they said no, since the appeal itself hasn't tried them. That includes cover that was withdrawn.
+- **Should an organizer's own entry make a heading real?** For now it does. So if the only others under it
+  are made up, their appeal asks nobody and is short at once.
 
 ## Rules that always hold
 ### Who may see and do what
@@ -11,8 +13,8 @@
 - **A volunteer** writes their own entries, sets their own allowance and rest days, answers the
   requests made of them, and confirms the time that they worked. Nobody does those for them,
   except that a coordinator can pass on a refusal or a cancellation.
-- **An approved organizer** reads the directory, makes requests, and sees and cancels their own. Two
-  organizers of one group don't share requests.
+- **An approved organizer** reads the directory, makes requests and appeals, and sees and cancels their
+  own. Two organizers of one group don't share them.
 - **A coordinator** approves each organizer, reads the directory and every volunteer's diary,
   and asks for cover on a group's behalf. The role is a trusted one, so they may also organize, and
   approve themselves. They still see every allowance and all contact details on the desk.
@@ -30,6 +32,14 @@
 - I can't accept a request after it has expired.
 - A job can't be canceled once it has begun, and I confirm my time only after it ends.
 - A request that fits is taken, if its organizer has a try left.
+
+### Appeals
+- An appeal never has more people waiting or accepted than it needs, even when answers, expiries and
+  cover arrive at once.
+- An appeal asks me at most once by itself, and never ahead of someone in its line whom the job fits.
+  Its requests keep all the rules on hours.
+- An appeal gives an organizer no way to test my hours without using a try.
+- An organizer is never told who was passed over, or why. A volunteer isn't told who else was asked.
 
 ### Privacy
 - An organizer is never shown my allowance, my hours, or why I'm unavailable. The directory's order
@@ -57,11 +67,12 @@
   entries. It lists all of those, so one with more travel may turn out not to fit.
 - "Least recently asked" is by person, across all their entries and all groups, whatever the answer
   was. Those never asked come first, by name.
-- A request has to leave an hour before the volunteer would set out. It expires after 72 hours, or
-  when they would have set out, if that's sooner. Both sides are shown the weekday, date and time
-  when it expires, by the town's clocks.
+- A request has to leave an hour before the volunteer would set out. It expires after 72 hours, or 24
+  if it came down an appeal's line, or when they would have set out, if that's sooner. Both sides are
+  shown the weekday, date and time when it expires, by the town's clocks.
 - Either side can cancel until the job starts. The organizer then loses the contact details, as they
-  do if they're suspended. A volunteer sees the organizer's details while a request is open.
+  do if they're suspended. A volunteer sees the organizer's details while a request is open, and those
+  don't lapse.
 - Each date of a repeat has its own week of contact details, and confirming the time, even as none,
   doesn't move its end. Afterwards the booking stays in the organizer's list, with the volunteer's name.
 - A rest day is a date up to a year ahead, or a day of every week. Adding one cancels nothing.
@@ -76,14 +87,15 @@
 - On the desk, someone whose allowance is 0 doesn't count as holding a skill, and someone who has only
   used up the month does. A skill whose people all give 0 hours comes before those that rest on one
   person, with their names and "Nobody is giving hours".
-- A job needs cover from when its volunteer cancels until someone else accepts, it starts, or the
-  organizer or coordinator says that none is needed. The coordinator asks one person at a time, and
-  nobody who has already said no to that group for any of that time is offered.
+- A job that was asked for by name needs cover from when its volunteer cancels until someone else
+  accepts, it starts, an appeal takes it over, or the organizer or coordinator says that none is needed.
+  The coordinator asks one person at a time, and nobody who has already said no to that group for any
+  of that time is offered.
 - The organizer's own request for that skill counts as cover if it takes in at least half of the job's
   time. It covers one job, the nearest in time. If they cancel the cover, and nobody else has yet to
   answer, the search ends.
 - A volunteer is mailed when they're asked or a group cancels. An organizer is mailed when a request
-  is answered, expires or is canceled by its volunteer.
+  by name is answered, expires or is canceled by its volunteer.
 - Disabling an account unlists its entries and ends its bookings that haven't started, on both sides.
   Suspending an organizer withdraws theirs. Either ends that organizer's searches for cover, for good.
 - Group names that differ only in capitals or spacing are one group, as with headings, also where the
@@ -93,3 +105,32 @@
   canceled jobs stay on the desk, but nobody can be asked to cover them.
 - A coordinator can load and remove the sample town, and answers for its people, who can't sign in.
   Real and made-up volunteers never cover for each other.
+
+## Other rules for appeals
+- An appeal is for one date and one heading, starts at least an hour ahead, and needs 1 to 6 people.
+  One that's refused uses no try.
+- When a place needs someone, the appeal goes through those then listed under its heading, least recently
+  asked first. It skips the organizer, anyone it has tried, anyone who has said no to that organizer for
+  any of that time, and anyone for whom the organizer has no try left today.
+- Each of the others uses a try, until the job fits someone, with their own travel and an hour's notice.
+  Those passed over keep their turn and hear nothing, and that appeal doesn't try them again.
+- An appeal uses only real volunteers, or only made-up ones if its heading had no real ones when it was
+  made. The sample town's own appeal always uses made-up ones. Removing the town cancels every appeal
+  that uses them.
+- When someone declines, lets it expire, cancels after accepting or is disabled, their place goes down
+  the line at once. That opens no cancellation on the desk.
+- If the line runs out, the place is short, and the appeal never tries to fill it again. Until the job
+  starts, the desk lists the job once, with its short places.
+- The coordinator asks one person at a time for each short place, with 72 hours to answer, and they count
+  as waiting. If they decline or let it expire, it's short again. If they accept and then cancel, it goes
+  down the line. The organizer's other requests never count as cover for it.
+- A new appeal takes over, for good, those of its organizer's cancellations that it would count as cover
+  for, if nobody's answer is awaited: at most one for each place, nearest in time first.
+- Withdrawing one person, or dismissing a short place, lowers the number needed by one, and asks nobody.
+- Until the job starts, the organizer can cancel the whole appeal, which withdraws everyone. Suspending or
+  disabling them does that too, for good. While they await approval for another group, nobody is asked,
+  and vacated places go short.
+- The organizer's list shows an appeal as one job, with how many are needed, accepted, waiting and short,
+  and each person asked beneath it. Someone who has confirmed their time still counts as accepted.
+- The organizer is mailed for an acceptance and a cancellation, and once each time that places go short,
+  as when cover is declined or expires. They aren't mailed for a decline or expiry that's passed on.
