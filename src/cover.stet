@@ -4,15 +4,11 @@ import server/backend { Now, Staff, Tx, User }
 import ../share/slot { Slot }
 import ./access
 import ./account
-import ./availability
-import ./booking { Booking }
 import ./diary
 import ./entry { Entry }
 import ./gaps
-import ./ledger
+import ./openings { Opening }
 import ./requests
-import ./sample
-import ./spelling
 import ./state { State }
 
 // `left_after` is the minutes that they would still have that month.
@@ -38,45 +34,24 @@ export query list(staff: Staff, db: State, now: Now) -> List<Cancellation> {
     slot: canceled.slot,
     canceled_by: account.name_of(db, canceled.volunteer_id),
     waiting_for: gaps.waiting_for(db, id).map(asked => account.name_of(db, asked)),
-    candidates: candidates(db, User.of_staff(staff), canceled, now),
+    candidates: candidates(db, User.of_staff(staff), openings.of_booking(canceled), now),
   })
 
   found.sorted_by(it => (it.slot.date, it.slot.start))
 }
 
 // The least recently asked come first.
-fn candidates(db: State, user: User, canceled: Booking, now: Moment) -> List<Candidate> {
-  able = access.directory(db, user).filter(((_, entry)) => could_cover(db, entry, canceled, now))
+fn candidates(db: State, user: User, opening: Opening, now: Moment) -> List<Candidate> {
+  able = access.directory(db, user).filter(((_, entry)) => could_cover(db, entry, opening, now))
   able.map(((entry_id, entry)) => {
-    tally = diary.tally_of(db, user, entry.volunteer_id, canceled.slot.date.year_month())
-    left_after = tally.left() - slot_for(entry, canceled).minutes()
+    tally = diary.tally_of(db, user, entry.volunteer_id, opening.slot.date.year_month())
+    left_after = tally.left() - opening.slot_for(entry).minutes()
     Candidate { entry_id, name: account.name_of(db, entry.volunteer_id), left_after }
   })
 }
 
-fn could_cover(db: State, entry: Entry, canceled: Booking, now: Moment) -> Bool {
-  wanted = slot_for(entry, canceled)
-  spelling.are_same(entry.offer.skill, canceled.job.skill)
-    and availability.is_listed(db, entry)
-    and entry.volunteer_id != canceled.job.organizer_id
-    and sample.is_made_up(entry.volunteer_id) == sample.is_made_up(canceled.volunteer_id)
-    and not has_said_no(db, entry.volunteer_id, canceled)
-    and availability.gives_notice(wanted, now)
-    and ledger.is_free(db, entry.volunteer_id, wanted)
-}
-
-// The same job, with this volunteer's own travel.
-fn slot_for(entry: Entry, canceled: Booking) -> Slot {
-  Slot { ..canceled.slot, travel: entry.offer.travel }
-}
-
-fn has_said_no(db: State, volunteer_id: Str, canceled: Booking) -> Bool {
-  that_day = db.bookings.all_with_key(it => it.day, (volunteer_id, canceled.slot.date)).values()
-  that_day.any(other => {
-    other.status is :declined | :dropped
-      and other.job.organizer_id == canceled.job.organizer_id
-      and other.slot.overlap(canceled.slot) > 0
-  })
+fn could_cover(db: State, entry: Entry, opening: Opening, now: Moment) -> Bool {
+  openings.is_open_to(db, opening, entry) and openings.fits(db, opening, entry, now)
 }
 
 // Makes an ordinary request in the group's name, which its volunteer is free to decline.
@@ -87,18 +62,23 @@ export mutation ask(_: Staff, edit db: State, edit tx: Tx, id: Text, entry_id: T
     fail calls.invalid("Someone has already been asked to cover that job.")
   }
 
-  if db.organizers.get(canceled.job.organizer_id)?.standing != :approved {
+  opening = openings.of_booking(canceled)
+  entry = entry_to_ask(db, opening, entry_id, tx.now)
+  made = requests.ask(edit db, edit tx, entry.volunteer_id, opening.job, [opening.slot_for(entry)])
+  for (request_id, _) in made { gaps.add_request(edit db, id, request_id) }
+}
+
+fn entry_to_ask(db: State, opening: Opening, entry_id: Str, now: Moment) -> Entry {
+  if db.organizers.get(opening.job.organizer_id)?.standing != :approved {
     fail calls.invalid("That job's organizer has named another group. Approve them first.")
   }
 
   entry = db.entries.get(entry_id) else fail calls.invalid("That entry has been removed.")
-  if not could_cover(db, entry, canceled, tx.now) {
+  if not could_cover(db, entry, opening, now) {
     fail calls.invalid("They can no longer cover that job.")
   }
 
-  made =
-    requests.ask(edit db, edit tx, entry.volunteer_id, canceled.job, [slot_for(entry, canceled)])
-  for (request_id, _) in made { gaps.add_request(edit db, id, request_id) }
+  entry
 }
 
 export mutation dismiss(user: User, edit db: State, now: Now, id: Text) {

@@ -3,7 +3,8 @@
 import ../share/slot { Slot }
 import ./actions
 import ./booking { Booking }
-import ./sample { is_made_up }
+import ./openings { Opening }
+import ./sample
 import ./spelling
 import ./state { State }
 
@@ -70,7 +71,8 @@ pub fn note_withdrawal(edit db: State, request_id: Str) {
 // This returns the gap that a new request of theirs would fill. If there are several, it's the one
 // whose times are nearest, and then one for which nobody has been asked.
 pub fn filled_by(db: State, request: Booking, now: Moment) -> Text? {
-  fillable = all_unfilled(db, now).filter(((_, canceled)) => stands_in_for(request, canceled))
+  opening = openings.of_booking(request)
+  fillable = all_unfilled(db, now).filter(((_, canceled)) => stands_in_for(opening, canceled))
   (nearest, _) = try fillable.min_by(((id, canceled)) => {
     (minutes_apart(request.slot, canceled.slot), waiting_for(db, id) is not none)
   })
@@ -79,11 +81,11 @@ pub fn filled_by(db: State, request: Booking, now: Moment) -> Text? {
 }
 
 // A job may be moved a little to suit its replacement, but has to keep half of its time.
-fn stands_in_for(request: Booking, canceled: Booking) -> Bool {
-  request.job.organizer_id == canceled.job.organizer_id
-    and spelling.are_same(request.job.skill, canceled.job.skill)
-    and is_made_up(request.volunteer_id) == is_made_up(canceled.volunteer_id)
-    and request.slot.overlap(canceled.slot) * 2 >= canceled.slot.end - canceled.slot.start
+fn stands_in_for(opening: Opening, canceled: Booking) -> Bool {
+  opening.job.organizer_id == canceled.job.organizer_id
+    and spelling.are_same(opening.job.skill, canceled.job.skill)
+    and opening.is_made_up == sample.is_made_up(canceled.volunteer_id)
+    and opening.slot.overlap(canceled.slot) * 2 >= canceled.slot.end - canceled.slot.start
 }
 
 fn minutes_apart(a: Slot, b: Slot) -> Int { (a.start - b.start).abs() + (a.end - b.end).abs() }
