@@ -5,6 +5,7 @@ import time
 import server/backend { User }
 import server/private_rows { Private }
 import ./actions { Action }
+import ./appeal { Appeal }
 import ./availability
 import ./booking { Booking }
 import ./entry { Entry }
@@ -76,18 +77,28 @@ pub fn asking_refusal(db: State, user: User, entry: Entry) -> Str? {
   none
 }
 
+pub fn group_to_ask_for(db: State, user: User) -> Text {
+  if not is_organizer(db, user) { fail calls.forbidden(not_an_organizer) }
+  db.organizers.get(user.id)?.application.group else panic("an organizer has a group")
+}
+
 // Returns the entry, and the group that the user asks for.
 pub fn entry_to_request(db: State, user: User, id: Str) -> (Entry, Text) {
-  if not is_organizer(db, user) { fail calls.forbidden(not_an_organizer) }
-
+  group = group_to_ask_for(db, user)
   entry = listed_entry(db, id)
   if asking_refusal(db, user, entry) is some(reason) { fail calls.forbidden(reason) }
-  (entry, db.organizers.get(user.id)?.application.group else panic("an organizer has a group"))
+  (entry, group)
 }
 
 fn listed_entry(db: State, id: Str) -> Entry {
   if db.entries.get(id) is some(entry) and availability.is_listed(db, entry) { return entry }
   fail calls.not_found("That entry is no longer in the directory.")
+}
+
+// ## Appeals
+
+pub fn own_appeals(db: State, user: User) -> List<(Text, Appeal)> {
+  db.appeals.all_with_key(it => it.organizer, user.id).to_list()
 }
 
 // ## Bookings

@@ -36,12 +36,26 @@ pub table Status.can_become(self, next: Status) -> Bool {
 // once the entry has gone.
 pub data Job { organizer_id: Text, group: Text, skill: Skill, place: Place, duty: Duty }
 
+// How a volunteer came to be asked. The last two have an appeal's id.
+pub type Origin =
+  | by_name
+  | turn(Text)   // The appeal's line reached them.
+  | cover(Text)  // The coordinator asked them to fill a short place.
+
 pub data Booking {
   volunteer_id: Text,
   job: Job,
   slot: Slot,
   expires: Moment,
   status: Status = :pending,
+  origin: Origin = :by_name,
+}
+
+pub fn Booking.appeal_id(self) -> Text? {
+  match @origin {
+    :by_name => none
+    :turn(id) | :cover(id) => id
+  }
 }
 
 // The minutes that it takes from its volunteer's allowance.
@@ -67,6 +81,7 @@ pub data BookingIndexes {
   month: store.Index<MonthKey>,
   volunteer: store.Index<Text>,
   organizer: store.Index<Text>,
+  appeal: store.Index<Text>,
   expires: store.Due,
 }
 
@@ -76,6 +91,7 @@ pub BookingIndexes is store.Indexes<Text, Booking> {
     @month.add(booking.month())
     @volunteer.add(booking.volunteer_id)
     @organizer.add(booking.job.organizer_id)
+    if booking.appeal_id() is some(appeal_id) { @appeal.add(appeal_id) }
     if booking.status is :pending { @expires.add(booking.expires) }
   }
 }

@@ -7,7 +7,9 @@ import server/jobs
 import server/mail
 import server/saved_state { Tx }
 import ../share/dates
+import ../share/slot { Slot }
 import ./account
+import ./appeal { Appeal }
 import ./booking { Booking }
 import ./mail_settings
 import ./state { database, State }
@@ -29,7 +31,7 @@ pub fn tell_of_request(edit tx: Tx, made: [Booking]) {
   text: Text = """
     {job.group} has asked for your help ({job.skill}) at {job.place}:
 
-    {made.map(when).join("\n")}
+    {made.map(it => when(it.slot)).join("\n")}
 
     It fits your allowance, but you're free to decline. If you don't answer, it will expire.
     """
@@ -51,11 +53,19 @@ pub fn tell_of_status(db: State, edit tx: Tx, booking: Booking) {
     :pending | :worked(_) => return
   }
 
-  text: Text = "{subject}.\n\n{account.name_of(db, volunteer_id)} for {job.group} ({job.skill})\n{when(booking)}"
+  text: Text = "{subject}.\n\n{account.name_of(db, volunteer_id)} for {job.group} ({job.skill})\n{when(booking.slot)}"
   Notices {}.add(edit tx, person_id, Notice { person_id, subject, text })
 }
 
-fn when(booking: Booking) -> Text { "{dates.long(booking.slot.date)}, {booking.slot.times()}" }
+// This names nobody, and gives no reason.
+pub fn tell_of_shortfall(edit tx: Tx, appeal: Appeal) {
+  (job, slot) = (appeal.opening.job, appeal.opening.slot)
+  subject: Text = "Your appeal is {appeal.short.with_noun("place", "places")} short"
+  text: Text = "{subject}.\n\n{job.group} ({job.skill})\n{when(slot)}"
+  Notices {}.add(edit tx, job.organizer_id, Notice { person_id: job.organizer_id, subject, text })
+}
+
+fn when(slot: Slot) -> Text { "{dates.long(slot.date)}, {slot.times()}" }
 
 // Sends the notices until the server stops.
 pub fn run() { Notices {}.run_calls(database, :one_peer, job => send(job)) }

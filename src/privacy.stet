@@ -6,6 +6,7 @@ import server/private_rows { Private }
 import server/store
 import ./access
 import ./account
+import ./appeals
 import ./availability
 import ./booking { MonthKey }
 import ./bookings
@@ -87,6 +88,12 @@ fn has_recent_job(db: State, user: User, now: Now, volunteer_id: Str) -> Bool {
       and it.status is :accepted | :worked(_)
       and town_clock.today(now).day_number() - it.slot.date.day_number() <= 7
   })
+}
+
+pub fn not_in_appeals(db: State, user: User, secrets: Secrets) -> ProofOnly<Bool> fails nothing {
+  claim result
+
+  agree(db, swapped(db, user, secrets), it => appeals.mine(user, it))
 }
 
 pub fn not_in_whole_directory(db: State, user: User, now: Now, secrets: Secrets) -> ProofOnly<Bool>

@@ -7,7 +7,7 @@ import ../share/repeat { DateCount, Repeat }
 import ../share/slot { ClockTime, Slot }
 import ./access
 import ./availability
-import ./booking { Booking, Duty, Job, Place }
+import ./booking { Booking, Duty, Job, Origin, Place }
 import ./entry { Entry }
 import ./gaps
 import ./ledger
@@ -18,7 +18,11 @@ import ./state { State }
 import ./town_clock
 import ./tries
 
-const time_to_answer = 72h
+// Others are waiting behind someone whose turn it is.
+table time_to_answer(origin: Origin) -> Duration {
+  :turn(_) => 24h
+  else     => 72h
+}
 
 pub data Request {
   date: time.Date,
@@ -84,6 +88,7 @@ export mutation make(
   job = Job { organizer_id: user.id, group, skill: entry.offer.skill, place, duty }
   slots = slots_of(request, entry.offer.travel, tx.now)
 
+  tries.check_has_one_left(db, user.id, entry.volunteer_id, tx.now)
   tries.use_one(edit db, user.id, entry.volunteer_id, tx.now)
   made = ask(edit db, edit tx, entry.volunteer_id, job, slots)
   for (id, booking) in made {
@@ -94,7 +99,7 @@ export mutation make(
   Outcome { asked, unavailable: slots.map(it => it.date).filter(date => not asked.has(date)) }
 }
 
-fn slots_of(request: Request, travel: Travel, now: Moment) -> List<Slot> {
+pub fn slots_of(request: Request, travel: Travel, now: Moment) -> List<Slot> {
   claim if succeeds {
     every slot in result { availability.gives_notice(slot, now) }
   }
@@ -133,6 +138,7 @@ pub fn ask(
   volunteer_id: Str,
   job: Job,
   slots: [Slot],
+  origin: Origin = :by_name,
 ) -> List<(Text, Booking)> {
   claim if has_true_totals(old db) {
     every slot in slots {
@@ -156,7 +162,7 @@ pub fn ask(
   wanted = slots.map(
     slot => (
       Text("{request_id}-{slot.date}"),
-      Booking { volunteer_id, job, slot, expires: expiry(slot, now) },
+      Booking { volunteer_id, job, slot, expires: expiry(slot, now, origin), origin },
     )
   )
   made = ledger.hold_each(edit db, wanted)
@@ -173,8 +179,8 @@ pub fn ask(
   made
 }
 
-pub fn expiry(slot: Slot, asked_at: Moment) -> Moment {
-  min(asked_at + time_to_answer, town_clock.moment(slot.date, slot.sets_out()))
+pub fn expiry(slot: Slot, asked_at: Moment, origin: Origin = :by_name) -> Moment {
+  min(asked_at + time_to_answer(origin), town_clock.moment(slot.date, slot.sets_out()))
 }
 
 spec fn is_waiting(db: State, organizer_id: Str, volunteer_id: Str, slot: Slot) -> Bool {

@@ -3,6 +3,7 @@ import server/backend
 import server/http
 import ./account
 import ./account_mail
+import ./appeals
 import ./bookings
 import ./cover
 import ./desk
@@ -31,6 +32,7 @@ pub fn config() -> http.Config {
 // A file's add_routes serves its queries and mutations.
 pub fn add(edit router: backend.Router) {
   account.add_routes(edit router)
+  appeals.add_routes(edit router)
   bookings.add_routes(edit router)
   cover.add_routes(edit router)
   desk.add_routes(edit router)

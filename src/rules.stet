@@ -89,8 +89,8 @@ pub fn only_moves_forward(before: State, after: State) -> Bool {
   after.bookings.all_changes(before.bookings, (_, previous, current) => {
     was = previous else return true
     now = current else return false
-    (now.volunteer_id, now.job, now.slot, now.expires)
-        == (was.volunteer_id, was.job, was.slot, was.expires)
+    (now.volunteer_id, now.job, now.slot, now.expires, now.origin)
+        == (was.volunteer_id, was.job, was.slot, was.expires, was.origin)
       and (now.status == was.status or was.status.can_become(now.status))
   })
 }

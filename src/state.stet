@@ -4,6 +4,7 @@ import server/members
 import server/private_rows { Private }
 import server/saved_state
 import server/store
+import ./appeal { Appeal, AppealIndexes }
 import ./booking { Booking, BookingIndexes, MonthKey }
 import ./entry { Entry, EntryIndexes }
 import ./gaps { Gap }
@@ -30,6 +31,7 @@ pub type State {
   pub entries: store.Table<Text, Entry, store.InMemory, EntryIndexes> = store.Table(),
   pub bookings: store.Table<Text, Booking, store.InMemory, BookingIndexes> = store.Table(),
   pub gaps: store.Table<Text, Gap> = store.Table(),
+  pub appeals: store.Table<Text, Appeal, store.InMemory, AppealIndexes> = store.Table(),
 
   // The minutes that a volunteer's bookings hold in each month.
   pub used: store.Table<MonthKey, Size> = store.Table(),
@@ -72,6 +74,7 @@ pub State is saved_state.Stored {
       entries: _,
       bookings: _,
       gaps: _,
+      appeals: _,
       used: _,
       tries: _,
     } = after

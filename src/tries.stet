@@ -10,16 +10,28 @@ const daily_tries = 3
 
 pub data Tries { date: time.Date, count: Int }
 
-// Fails if the organizer has none left today.
-pub fn use_one(edit db: State, organizer_id: Str, volunteer_id: Str, now: Moment) {
-  date = town_clock.today(now)
+fn used_today(db: State, organizer_id: Str, volunteer_id: Str, now: Moment) -> Int {
   saved = db.tries.get((organizer_id, volunteer_id))
-  count = if saved is some(last) and last.date == date { last.count } else { 0 }
-  if count >= daily_tries {
+  if saved is some(last) and last.date == town_clock.today(now) { last.count } else { 0 }
+}
+
+pub fn has_one_left(db: State, organizer_id: Str, volunteer_id: Str, now: Moment) -> Bool {
+  used_today(db, organizer_id, volunteer_id, now) < daily_tries
+}
+
+pub fn check_has_one_left(db: State, organizer_id: Str, volunteer_id: Str, now: Moment) {
+  if not has_one_left(db, organizer_id, volunteer_id, now) {
     fail calls.invalid(
       "You've tried this volunteer {daily_tries} times today. Ask someone else, or try tomorrow."
     )
   }
+}
 
-  db.tries.put((organizer_id, volunteer_id), Tries { date, count: count + 1 })
+pub fn use_one(edit db: State, organizer_id: Str, volunteer_id: Str, now: Moment) {
+  count = used_today(db, organizer_id, volunteer_id, now)
+  if count >= daily_tries { panic("the caller has checked that there's one left") }
+  db.tries.put((organizer_id, volunteer_id), Tries {
+    date: town_clock.today(now),
+    count: count + 1,
+  })
 }

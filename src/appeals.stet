@@ -1,0 +1,94 @@
+// Asking for whoever's turn it is.
+import calls
+import time
+import server/backend { Now, Tx, User }
+import ../share/headcount { Headcount }
+import ../share/slot { ClockTime, Slot }
+import ./access
+import ./appeal { Appeal }
+import ./booking { Duty, Job, Place }
+import ./line
+import ./openings { Opening }
+import ./requests { Request }
+import ./sample
+import ./spelling
+import ./state { State }
+import ./town_clock
+
+pub data NewAppeal {
+  date: time.Date,
+  start: ClockTime,
+  end: ClockTime,
+  place: Place,
+  duty: Duty,
+  needed: Headcount,
+}
+
+// An appeal as its organizer sees it, with nothing about who was passed over.
+pub data AppealCard {
+  key id: Text,
+  skill: Text,
+  place: Text,
+  duty: Text,
+  slot: Slot,
+  needed: Int,
+  accepted: Int,
+  waiting: Int,
+  short: Int,
+}
+
+export mutation make(
+  user: User,
+  edit db: State,
+  edit tx: Tx,
+  heading: Text,
+  wanted: NewAppeal,
+) -> AppealCard {
+  id = start(edit db, edit tx, opening_for(db, user, heading, wanted, tx.now), wanted.needed)
+  card(db, id, db.appeals.get(id) else panic("it has just been saved"))
+}
+
+// A refusal uses no try, so none of these may depend on anyone's hours.
+fn opening_for(db: State, user: User, heading: Str, wanted: NewAppeal, now: Moment) -> Opening {
+  group = access.group_to_ask_for(db, user)
+  listed = access.directory(db, user).filter(it => spelling.are_same(it.1.offer.skill, heading))
+  (_, first) =
+    listed.first() else fail calls.not_found("That heading is no longer in the directory.")
+
+  NewAppeal { date, start, end, place, duty, .. } = wanted
+  Opening {
+    job: Job { organizer_id: user.id, group, skill: first.offer.skill, place, duty },
+    slot: requests.slots_of(Request { date, start, end, place, duty }, travel: 0, now)[0],
+    is_made_up: listed.all(it => sample.is_made_up(it.1.volunteer_id)),
+  }
+}
+
+// Returns the new appeal's id.
+pub fn start(edit db: State, edit tx: Tx, opening: Opening, needed: Headcount) -> Text {
+  id = tx.new_id()
+  db.appeals.insert(id, Appeal { opening, needed, short: needed })
+  line.fill(edit db, edit tx, id, needed)
+  id
+}
+
+// The people who have been asked are among `bookings.requested`.
+export query mine(user: User, db: State) -> List<AppealCard> {
+  cards = access.own_appeals(db, user).map(((id, appeal)) => card(db, id, appeal))
+  cards.sorted_by(it => (it.slot.date, it.slot.start))
+}
+
+fn card(db: State, id: Str, appeal: Appeal) -> AppealCard {
+  Opening { job, slot, .. } = appeal.opening
+  asked = db.bookings.all_with_key(it => it.appeal, id).values()
+  AppealCard {
+    id,
+    skill: job.skill,
+    place: job.place,
+    duty: job.duty,
+    slot,
+    needed: appeal.needed,
+    accepted: asked.count(it => it.status is :accepted | :worked(_)),
+    waiting: asked.count(it => it.status is :pending),
+    short: appeal.short,
+  }
+}

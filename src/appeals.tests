@@ -1,0 +1,175 @@
+import calls { ExportCall }
+import server/scenarios { Checkpoint, TestClient, checkpoint, stored_rows, wait }
+import ../share/dates
+import ../share/hours { Travel }
+import ./account { signed_in }
+import ./actions { Action }
+import ./bookings { acting }
+import ./diary { own_diary }
+import ./directory { names_listed }
+import ./entries { offers }
+import ./ledger { march }
+import ./main { play }
+import ./organizers { approved_organizer }
+import ./requests { asking, asks }
+import ./rest
+import ./sample
+import ./terms { Terms, change_terms, volunteer }
+
+pub data Driver { client: TestClient, van: Text }
+
+pub fn van_driver(name: Str, travel: Travel = 30) -> Driver {
+  client = volunteer(name, hours: 20)
+  Driver { client, van: offers(client, "Van driving", travel) }
+}
+
+pub data Town { ana: Driver, ben: Driver, cy: Driver, dee: Driver, eve: Driver, omar: TestClient }
+
+// Five drivers have never been asked, and it's 10 am on Monday, March 1. They join out of order, so
+// that their ids don't sort as their names do.
+pub fn town(anas_travel: Travel = 30) -> Town {
+  people = Town {
+    dee: van_driver("dee"),
+    ben: van_driver("ben"),
+    eve: van_driver("eve"),
+    ana: van_driver("ana", anas_travel),
+    cy: van_driver("cy"),
+    omar: approved_organizer("omar"),
+  }
+
+  wait_until(1, 10)
+  people
+}
+
+// Waits until the town's clocks show this time, on a day in March.
+pub fn wait_until(day: Int, hour: Int, minute: Int = 0) {
+  wait(town_clock.moment(march(day), hour * 60 + minute) - Clock.now())
+}
+
+// The job is on Saturday, March 13, from 9 to 11 am.
+pub fn for_people(needed: Headcount) -> NewAppeal {
+  NewAppeal { date: march(13), start: 540, end: 660, place: "The hall", duty: "Move boxes", needed }
+}
+
+pub fn appealing(needed: Headcount) -> ExportCall<AppealCard> {
+  Server.appeals.make("Van driving", for_people(needed))
+}
+
+// Returns the appeal's id.
+pub fn appeals_for(organizer: TestClient, needed: Headcount) -> Text {
+  organizer.send(appealing(needed)).id
+}
+
+// How many are needed, accepted, waiting and short, in the organizer's only appeal.
+pub fn counts(organizer: TestClient) -> [Int; 4] {
+  [only] = organizer.send(Server.appeals.mine()) else panic("they should have one appeal")
+  [only.needed, only.accepted, only.waiting, only.short]
+}
+
+// Each person in the organizer's list, as in "ana pending".
+pub fn asked(organizer: TestClient) -> List<Text> {
+  organizer.send(Server.bookings.requested()).map(card => "{card.person} {card.stage.name}")
+}
+
+pub fn deadline(who: Driver) -> Text {
+  expires = own_diary(who.client).to_answer[0].expires
+  dates.long_with_time(expires.date, expires.time)
+}
+
+pub fn hours_held(who: Driver) -> Int { own_diary(who.client).tally.used() / 60 }
+
+// Finds out by using them up, while the volunteer gives no hours.
+pub fn tries_left(organizer: TestClient, who: Driver) -> Int {
+  saved = who.client.send(Server.terms.mine()) else never
+  change_terms(who.client, Terms { ..saved, allowance: 0 })
+  var left = 0
+  while organizer.post_call(asking(who.van, 30)).status() == 200 { left += 1 }
+  change_terms(who.client, saved)
+  left
+}
+
+// The first line of each mail that someone has been sent.
+pub fn mails(name: Str, since: Checkpoint) -> List<Text> {
+  wait(20s)
+  since.outgoing_calls("MAIL {name}@example.com").map(it => Text(it.body.lines()[0]))
+}
+
+test "case 1: an appeal passes over those whom it doesn't fit, who keep their turn" with scenarios {
+  play(() => {
+    Town { ana, ben, cy, dee, eve, omar } = town()
+    ana.client.send(Server.rest.set_date(march(13), true))
+    change_terms(ben.client, Terms { allowance: 2, phone: "555-0100" })
+    since = checkpoint()
+
+    reply = omar.post_call(appealing(2)).body + omar.post_call(Server.appeals.mine()).body
+    expect asked(omar) == ["cy pending", "dee pending"] and counts(omar) == [2, 0, 2, 0]
+    expect not reply.contains("ana") and not reply.contains("ben")
+    for who in [cy, dee] {
+      expect hours_held(who) == 3 and deadline(who) == "Tuesday, March 2 at 10:00 am"
+    }
+
+    expect names_listed(omar) == ["ana", "ben", "eve", "cy", "dee"]
+    expect ["ana", "ben", "cy", "dee", "eve", "omar"].map(name => mails(name, since).size)
+      == [0, 0, 1, 1, 0, 0]
+    expect [ana, ben, cy, dee, eve].map(who => tries_left(omar, who)) == [2, 2, 2, 2, 3]
+  })
+}
+
+test "case 1: an appeal for 0 or 7 is refused, and uses no try" with scenarios {
+  play(() => {
+    omar = town().omar
+    wanted = `"date":"2027-03-13","start":540,"end":660,"place":"Hall","duty":"Go","needed"`
+    for (needed, status) in [(0, 400), (7, 400), (6, 200)] {
+      expect stored_rows("misses").is_empty() and stored_rows("appeals").is_empty()
+      body: Text = "\{\"heading\":\"Van driving\",\"wanted\":\{{wanted}:{needed}}}"
+      expect omar.post("/_calls/appeals/make", body).status() == status
+    }
+  })
+}
+
+test "an appeal is from an approved organizer, for a listed heading, and within the limits"
+    with scenarios {
+  play(() => {
+    Town { ana, omar, .. } = town()
+    expect ana.client.send(appealing(1)) fails e and e.kind is :forbidden
+    expect signed_in("admin").send(appealing(1)) fails e and e.kind is :forbidden
+    expect omar.send(Server.appeals.make("First aid", for_people(1))) fails e
+      and e.kind is :not_found
+
+    usual = for_people(1)
+    for (wanted, problem) in [
+      (NewAppeal { ..usual, end: 540 }, "end after it starts"),
+      (NewAppeal { ..usual, date: march(1), start: 645 }, "too soon"),
+      (NewAppeal { ..usual, date: march(1).plus_days(181) else never }, "180 days"),
+    ] {
+      expect omar.send(Server.appeals.make("Van driving", wanted)) fails e
+        and e.message.contains(problem)
+    }
+
+    expect stored_rows("misses").is_empty() and stored_rows("appeals").is_empty()
+    expect omar.send(Server.appeals.make("van  DRIVING", usual)).skill == "Van driving"
+  })
+}
+
+test "an appeal skips its organizer, and says once that it's short" with scenarios {
+  play(() => {
+    omar = town().omar
+    omar.send(Server.terms.sign_up(Terms { allowance: 20, phone: "555-0199" }))
+    _ = offers(omar, "Van driving")
+    since = checkpoint()
+    _ = appeals_for(omar, 6)
+    expect counts(omar) == [6, 0, 5, 1] and own_diary(omar).to_answer.is_empty()
+    expect mails("omar", since) == ["Your appeal is 1 place short."]
+  })
+}
+
+test "an appeal uses made-up people only if its heading has no real ones" with scenarios {
+  play(() => {
+    (omar, _) = (approved_organizer("omar"), van_driver("ana"))
+    signed_in("admin").send(Server.sample.load())
+    _ = appeals_for(omar, 3)
+    expect asked(omar) == ["ana pending"]
+    _ = omar.send(Server.appeals.make("Website help", for_people(1)))
+    expect asked(omar) == ["ana pending", "Priya Raman pending"]
+  })
+}
