@@ -4,7 +4,7 @@ import ../share/dates
 import ../share/hours { Travel }
 import ./account { signed_in }
 import ./actions { Action }
-import ./bookings { acting }
+import ./bookings { Card, acting }
 import ./diary { own_diary }
 import ./directory { names_listed }
 import ./entries { offers }
@@ -69,6 +69,14 @@ pub fn counts(organizer: TestClient) -> [Int; 4] {
 // Each person in the organizer's list, as in "ana pending".
 pub fn asked(organizer: TestClient) -> List<Text> {
   organizer.send(Server.bookings.requested()).map(card => "{card.person} {card.stage.name}")
+}
+
+// The volunteer does this to their latest open request.
+pub fn does(who: Driver, action: Action) { who.client.send(acting(open_request(who), action)) }
+
+pub fn open_request(who: Driver) -> Card {
+  diary = own_diary(who.client)
+  (diary.in_month + diary.to_answer).last_where(it => it.stage is :pending | :accepted) else never
 }
 
 pub fn deadline(who: Driver) -> Text {

@@ -58,6 +58,11 @@ pub fn Booking.appeal_id(self) -> Text? {
   }
 }
 
+// Whether it takes up one of an appeal's places.
+pub fn Booking.has_a_place(self) -> Bool {
+  @origin is not :by_name and @status is :pending | :accepted | :worked(_)
+}
+
 // The minutes that it takes from its volunteer's allowance.
 pub fn Booking.held(self) -> Int {
   match @status {

@@ -1,14 +1,41 @@
 // Everything that follows when a booking's status changes.
 import server/saved_state { Tx }
-import ./booking { Status }
+import ./booking { Booking, Status }
 import ./gaps
 import ./ledger
+import ./line
 import ./notices
 import ./state { State }
 
 pub fn advance(edit db: State, edit tx: Tx, id: Str, status: Status) {
+  if record(edit db, edit tx, id, status) is some(appeal_id) {
+    line.fill(edit db, edit tx, appeal_id, 1)
+  }
+}
+
+// Does all but pass a place on. If one has to go down an appeal's line, this returns the appeal's
+// id.
+pub fn record(edit db: State, edit tx: Tx, id: Str, status: Status) -> Text? {
   ledger.set_status(edit db, id, status)
+  moved = db.bookings.get(id) else panic("it has just been saved")
+  if moved.appeal_id() is some(appeal_id) {
+    return record_in_appeal(edit db, edit tx, appeal_id, moved)
+  }
+
   if status is :dropped { gaps.open(edit db, id) }
   if status is :withdrawn { gaps.note_withdrawal(edit db, id) }
-  if db.bookings.get(id) is some(moved) { notices.tell_of_status(db, edit tx, moved) }
+  notices.tell_of_status(db, edit tx, moved)
+  none
+}
+
+fn record_in_appeal(edit db: State, edit tx: Tx, appeal_id: Str, moved: Booking) -> Text? {
+  var appeal = line.saved(db, appeal_id)
+  is_vacated = moved.status is :declined | :expired | :dropped
+  if is_vacated { appeal.short += 1 }
+  if moved.status is :withdrawn { appeal.needed -= 1 }
+  db.appeals.put(appeal_id, appeal)
+
+  // Of a decline or an expiry, the organizer hears only if it leaves a place short.
+  if moved.status is not :declined | :expired { notices.tell_of_status(db, edit tx, moved) }
+  if is_vacated { appeal_id } else { none }
 }

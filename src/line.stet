@@ -41,12 +41,15 @@ fn next_turn(db: State, appeal: Appeal, now: Moment) -> Turn {
   Turn { reached: line[..at + 1], chosen: line[at] }
 }
 
-// The least recently asked come first.
+// The least recently asked come first. Nobody is asked for an organizer who awaits approval.
 fn in_line(db: State, appeal: Appeal, now: Moment) -> List<Entry> {
+  organizer_id = appeal.opening.job.organizer_id
+  if db.organizers.get(organizer_id)?.standing != :approved { return [] }
+
   able = db.entries.all().values().filter(entry => {
     openings.is_open_to(db, appeal.opening, entry)
       and not appeal.tried.has(entry.volunteer_id)
-      and tries.has_one_left(db, appeal.opening.job.organizer_id, entry.volunteer_id, now)
+      and tries.has_one_left(db, organizer_id, entry.volunteer_id, now)
   })
 
   able.sorted_by(entry => availability.turn(db, entry.volunteer_id))
@@ -75,4 +78,4 @@ fn ask(edit db: State, edit tx: Tx, id: Str, entry: Entry, origin: Origin) {
   db.appeals.put(id, Appeal { ..appeal, short: appeal.short - 1 })
 }
 
-fn saved(db: State, id: Str) -> Appeal { db.appeals.get(id) else panic("no appeal is deleted") }
+pub fn saved(db: State, id: Str) -> Appeal { db.appeals.get(id) else panic("no appeal is deleted") }

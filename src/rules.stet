@@ -1,6 +1,7 @@
 // The tests that `State.rules` makes of every change. Each is given the State before and after it.
 import server/private_rows
 import server/saved_state { Tx }
+import ../share/slot { Slot }
 import ./booking { Booking }
 import ./ledger
 import ./roles { Role }
@@ -69,13 +70,21 @@ pub fn never_on_rest_days(before: State, after: State) -> Bool {
 }
 
 pub fn only_approved_organizers_ask(before: State, after: State, tx: Tx) -> Bool {
-  after.bookings.all_new_values(
-    before.bookings,
-    row => row.job.organizer_id,
-    id => {
-      after.organizers.get(id)?.standing == :approved and (is_by(tx, id) or is_by_coordinator(tx))
-    },
-  )
+  after.bookings.all_changes(before.bookings, (_, previous, current) => {
+    now = current else return true
+    id = now.job.organizer_id
+    previous?.job.organizer_id == id
+      or (after.organizers.get(id)?.standing == :approved
+        and (is_by(tx, id) or is_by_coordinator(tx) or is_passed_on(before, now)))
+  })
+}
+
+// An appeal goes on asking for its own job when its organizer isn't there.
+fn is_passed_on(before: State, added: Booking) -> Bool {
+  added.origin is :turn(id)
+    and before.appeals.get(id) is some(appeal)
+    and added.job == appeal.opening.job
+    and added.slot == Slot { ..appeal.opening.slot, travel: added.slot.travel }
 }
 
 fn limits_of(db: State, volunteer_id: Str) -> Limits? {
@@ -121,5 +130,29 @@ pub fn totals_add_up(before: State, after: State) -> Bool {
     totals: after.used,
     totals_before: before.used,
     total: minutes => minutes,
+  )
+}
+
+// ## Appeals
+
+pub fn only_own_appeals(before: State, after: State, tx: Tx) -> Bool {
+  after.appeals.all_changes(before.appeals, (_, previous, current) => {
+    now = current else return false
+    is_theirs = is_by(tx, now.opening.job.organizer_id) or is_by_coordinator(tx)
+    was = previous else return is_theirs
+    now.opening == was.opening
+      and (now.needed == was.needed or (now.needed < was.needed and is_theirs))
+  })
+}
+
+// No appeal is short of fewer than none, so this keeps its people within the number needed.
+pub fn places_add_up(before: State, after: State) -> Bool {
+  after.bookings.totals_match(
+    before.bookings,
+    key: booking => booking.appeal_id() else "",
+    amount: booking => if booking.has_a_place() { 1 } else { 0 },
+    totals: after.appeals,
+    totals_before: before.appeals,
+    total: appeal => appeal.needed - appeal.short,
   )
 }

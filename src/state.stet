@@ -132,6 +132,12 @@ pub State is saved_state.Stored {
     )
     proved require kept_deciders
 
+    kept_appeals = tx.keeps_rule(
+      "an appeal keeps its job, and only its organizer or a coordinator makes it or needs fewer",
+      rules.only_own_appeals(before, after, tx),
+    )
+    proved require kept_appeals
+
     // Those rules share helpers with the code that they test, and these promises share none.
     if not tx.skips_proof {
       proved require if has_true_totals(before) { has_true_totals(after) }
@@ -159,6 +165,12 @@ pub State is saved_state.Stored {
     adds_up = rules.totals_add_up(before, after)
     kept_totals = checks.keeps_rule("a month's used hours are what its bookings hold", adds_up)
     proved require kept_totals
+
+    kept_places = checks.keeps_rule(
+      "each place of an appeal is short or has one person",
+      rules.places_add_up(before, after),
+    )
+    proved require kept_places
   }
 }
 

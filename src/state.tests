@@ -1,8 +1,9 @@
 // These tests break each rule in `State.rules` on purpose. The mutations never do, so nothing else
 // would notice if a rule were weakened or removed.
-import ./booking { Status }
+import ./booking { Job, Status }
 import ./entry { Offer }
 import ./ledger { march, request_for }
+import ./openings
 import ./organizer { Application }
 
 const food_bank = Organizer {
@@ -12,15 +13,19 @@ const food_bank = Organizer {
 }
 
 // Vera is a volunteer, who gives five hours a month and rests on March 20. Omar is an approved
-// organizer, whose request "1" holds three of those hours.
+// organizer, whose request "1" holds three of those hours. His appeal "A" is one place short.
 fn starting_state(status: Status) -> State {
   var db = State {}
   db.volunteers.put("vera", Volunteer {})
   db.limits.put("vera", Private("vera", Limits { allowance: 5, rest_dates: [march(20)] }))
   db.organizers.put("omar", food_bank)
   force(edit db, "1", Booking { ..first_request, status })
+  db.appeals.put("A", short_appeal)
   db
 }
+
+const in_turn = Booking { ..request_for(march(10), 9, 10), origin: :turn("A") }
+const short_appeal = Appeal { opening: openings.of_booking(in_turn), needed: 1, short: 1 }
 
 const first_request = request_for(march(9), 9, 11)
 
@@ -146,4 +151,41 @@ test "canceling can't give back more or less than was held" {
     force(edit db, "1", Booking { ..first_request, status: :withdrawn })
     db.used.put(first_request.month(), left_over)
   }).contains("what its bookings hold")
+}
+
+fn broken_by_filling(user_id: Str, booking: Booking, short: Size = 0) -> Text {
+  broken_by(user_id, db => {
+    force(edit db, "2", booking)
+    db.appeals.put("A", Appeal { ..short_appeal, short })
+  })
+}
+
+test "with nobody signed in, an appeal asks only for its own job, and only in turn" {
+  expect broken_by_filling("", in_turn) == ""
+  other = each(
+    Booking { ..in_turn, slot: request_for(march(11), 9, 10).slot },
+    Booking { ..in_turn, job: Job { ..in_turn.job, place: "Barn" } },
+    Booking { ..in_turn, origin: :cover("A") },
+  )
+  expect broken_by_filling("", other).contains("approved organizer")
+}
+
+test "an appeal can't take someone on without giving them a place" {
+  expect broken_by_filling("cora", in_turn, short: 1).contains("each place")
+  expect broken_by("cora", db => db.appeals.put("A", Appeal { ..short_appeal, short: 0 }))
+    .contains("each place")
+}
+
+test "an appeal keeps its job, and only its organizer or a coordinator makes it or needs fewer" {
+  (id, appeal) = each(("B", short_appeal), ("A", Appeal { ..short_appeal, needed: 0, short: 0 }))
+  expect ["vera", "omar", "cora", ""]
+    .filter(user_id => broken_by(user_id, db => db.appeals.put(id, appeal)) == "")
+    == ["omar", "cora"]
+
+  moved = Appeal { ..short_appeal, opening: openings.of_booking(first_request) }
+  for changed in [moved, Appeal { ..short_appeal, needed: 2, short: 2 }] {
+    expect broken_by("omar", db => db.appeals.put("A", changed)).contains("keeps its job")
+  }
+
+  expect broken_by("omar", db => db.appeals.remove("A")).contains("keeps its job")
 }

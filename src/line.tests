@@ -1,0 +1,141 @@
+import server/scenarios { checkpoint, kill, start, wait }
+import ./account { signed_in }
+import ./appeals {
+  Town, appeals_for, asked, counts, deadline, does, hours_held, mails, open_request, town,
+  tries_left, van_driver, wait_until,
+}
+import ./bookings { acting }
+import ./cover { to_cover }
+import ./ledger { march }
+import ./main { play }
+import ./organizers { approved_organizer, change_details, set_standing }
+import ./requests { asks }
+import ./rest
+
+test "case 2: a place passes on at a decline, and at an expiry with nobody signed in"
+    with scenarios {
+  play(() => {
+    Town { ana, ben, cy, dee, omar, .. } = town()
+    since = checkpoint()
+    _ = appeals_for(omar, 2)
+    expect asked(omar) == ["ana pending", "ben pending"]
+
+    wait_until(1, 12)
+    does(ana, :decline)
+    expect deadline(cy) == "Tuesday, March 2 at 12:00 pm"
+
+    wait_until(2, 9, 59)
+    expect mails("dee", since).is_empty() and hours_held(ben) == 3
+    wait_until(2, 10)
+    expect mails("dee", since) == ["Food Bank has asked for your help (Van driving) at The hall:"]
+    expect hours_held(ben) == 0
+
+    wait_until(2, 11)
+    for who in [cy, dee] { does(who, :accept) }
+    wait_until(12, 10)
+    expect omar.send(Server.bookings.requested()).filter_map(it => it.contact?.email)
+      == ["cy@example.com", "dee@example.com"]
+    expect mails("omar", since) == List.filled(2, "Your request has been accepted.")
+    expect asked(omar) == ["ana declined", "ben expired", "cy accepted", "dee accepted"]
+    expect counts(omar) == [2, 2, 0, 0]
+  })
+}
+
+test "case 3: a cancellation goes down the line as it stands then, and not to the desk"
+    with scenarios {
+  play(() => {
+    Town { ana, ben, omar, .. } = town()
+    _ = appeals_for(omar, 1)
+    does(ana, :accept)
+    expect asks(approved_organizer("pia", "Scouts"), ben.van, 20)
+
+    wait_until(5, 10)
+    since = checkpoint()
+    does(ana, :drop)
+    expect asked(omar) == ["ana dropped", "cy pending"] and to_cover().is_empty()
+    expect mails("omar", since) == ["Your volunteer has had to cancel."]
+  })
+}
+
+test "case 5: someone who was skipped for want of a try is in line the next day" with scenarios {
+  play(() => {
+    Town { ana, ben, omar, .. } = town()
+    ana.client.send(Server.rest.set_date(march(9), true))
+    for _ in 0..3 { expect not asks(omar, ana.van, 9) }
+    _ = appeals_for(omar, 1)
+    expect asked(omar) == ["ben pending"]
+
+    wait_until(2, 9)
+    does(ben, :decline)
+    expect asked(omar) == ["ben declined", "ana pending"] and tries_left(omar, ana) == 2
+  })
+}
+
+test "someone who was passed over isn't tried again, though the job would now fit" with scenarios {
+  play(() => {
+    Town { ana, ben, omar, .. } = town()
+    ana.client.send(Server.rest.set_date(march(13), true))
+    _ = appeals_for(omar, 1)
+    ana.client.send(Server.rest.set_date(march(13), false))
+    does(ben, :decline)
+    expect asked(omar) == ["ben declined", "cy pending"] and tries_left(omar, ana) == 2
+  })
+}
+
+test "a newcomer is asked for a place that's vacated, and not for one that's already short"
+    with scenarios {
+  play(() => {
+    Town { ana, omar, .. } = town()
+    _ = appeals_for(omar, 6)
+    _ = (van_driver("flo"), van_driver("gus"))
+    since = checkpoint()
+    does(ana, :decline)
+    expect asked(omar).last() == "flo pending" and counts(omar) == [6, 0, 5, 1]
+    expect mails("omar", since).is_empty()
+  })
+}
+
+test "withdrawing someone needs one fewer, and asks nobody new" with scenarios {
+  play(() => {
+    Town { ana, cy, omar, .. } = town()
+    _ = appeals_for(omar, 3)
+    does(ana, :accept)
+    omar.send(acting(open_request(cy), :withdraw))
+    expect counts(omar) == [2, 1, 1, 0]
+    omar.send(acting(open_request(ana), :withdraw))
+    expect counts(omar) == [1, 0, 1, 0]
+    expect asked(omar) == ["ana withdrawn", "ben pending", "cy withdrawn"]
+  })
+}
+
+test "while its organizer awaits approval, a vacated place goes short, and stays so"
+    with scenarios {
+  play(() => {
+    Town { ana, ben, cy, omar, .. } = town()
+    _ = appeals_for(omar, 2)
+    change_details(omar, "Scouts")
+    since = checkpoint()
+    does(ana, :decline)
+    expect counts(omar) == [2, 0, 1, 1] and mails("omar", since).size == 1
+
+    set_standing(omar, :approved)
+    expect counts(omar) == [2, 0, 1, 1] and tries_left(omar, cy) == 3
+    wait_until(2, 9)
+    does(ben, :decline)
+    expect asked(omar) == ["ana declined", "ben declined", "cy pending"]
+    expect counts(omar) == [2, 0, 1, 1]
+  })
+}
+
+test "a place that expired while the server was down passes on when it starts" with scenarios {
+  play(() => {
+    Town { ben, omar, .. } = town()
+    _ = appeals_for(omar, 1)
+    kill()
+    wait_until(4, 15)
+    start([])
+    wait(5s)
+    expect asked(omar) == ["ana expired", "ben pending"]
+    expect deadline(ben) == "Friday, March 5 at 3:00 pm"
+  })
+}
