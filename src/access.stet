@@ -101,6 +101,14 @@ pub fn own_appeals(db: State, user: User) -> List<(Text, Appeal)> {
   db.appeals.all_with_key(it => it.organizer, user.id).to_list()
 }
 
+pub fn own_appeal(db: State, user: User, id: Str) -> Appeal {
+  if db.appeals.get(id) is some(saved) and saved.opening.job.organizer_id == user.id {
+    return saved
+  }
+
+  fail calls.not_found("That isn't one of your appeals.")
+}
+
 // ## Bookings
 
 pub fn own_requests(db: State, user: User) -> List<(Text, Booking)> {

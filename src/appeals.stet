@@ -7,13 +7,13 @@ import ../share/slot { ClockTime, Slot }
 import ./access
 import ./appeal { Appeal }
 import ./booking { Duty, Job, Place }
+import ./lifecycle
 import ./line
 import ./openings { Opening }
 import ./requests { Request }
 import ./sample
 import ./spelling
 import ./state { State }
-import ./town_clock
 
 pub data NewAppeal {
   date: time.Date,
@@ -35,6 +35,7 @@ pub data AppealCard {
   accepted: Int,
   waiting: Int,
   short: Int,
+  is_canceled: Bool,
 }
 
 export mutation make(
@@ -45,7 +46,7 @@ export mutation make(
   wanted: NewAppeal,
 ) -> AppealCard {
   id = start(edit db, edit tx, opening_for(db, user, heading, wanted, tx.now), wanted.needed)
-  card(db, id, db.appeals.get(id) else panic("it has just been saved"))
+  card(db, id, line.saved(db, id))
 }
 
 // A refusal uses no try, so none of these may depend on anyone's hours.
@@ -71,6 +72,16 @@ pub fn start(edit db: State, edit tx: Tx, opening: Opening, needed: Headcount) -
   id
 }
 
+export mutation cancel(user: User, edit db: State, edit tx: Tx, id: Text) {
+  appeal = access.own_appeal(db, user, id)
+  if appeal.is_canceled { fail calls.invalid("That appeal has already been canceled.") }
+  if not appeal.is_open(tx.now) {
+    fail calls.invalid("That job has already begun, so it can't be canceled.")
+  }
+
+  lifecycle.cancel_appeal(edit db, edit tx, id)
+}
+
 // The people who have been asked are among `bookings.requested`.
 export query mine(user: User, db: State) -> List<AppealCard> {
   cards = access.own_appeals(db, user).map(((id, appeal)) => card(db, id, appeal))
@@ -90,5 +101,6 @@ fn card(db: State, id: Str, appeal: Appeal) -> AppealCard {
     accepted: asked.count(it => it.status is :accepted | :worked(_)),
     waiting: asked.count(it => it.status is :pending),
     short: appeal.short,
+    is_canceled: appeal.is_canceled,
   }
 }

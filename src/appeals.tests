@@ -10,11 +10,13 @@ import ./directory { names_listed }
 import ./entries { offers }
 import ./ledger { march }
 import ./main { play }
-import ./organizers { approved_organizer }
+import ./organizers { approved_organizer, set_standing }
+import ./people { id_of }
 import ./requests { asking, asks }
 import ./rest
 import ./sample
 import ./terms { Terms, change_terms, volunteer }
+import ./town_clock
 
 pub data Driver { client: TestClient, van: Text }
 
@@ -179,5 +181,91 @@ test "an appeal uses made-up people only if its heading has no real ones" with s
     expect asked(omar) == ["ana pending"]
     _ = omar.send(Server.appeals.make("Website help", for_people(1)))
     expect asked(omar) == ["ana pending", "Priya Raman pending"]
+  })
+}
+
+pub fn set_disabled(name: Str, is_disabled: Bool) {
+  admin = signed_in("admin")
+  admin.send(Server.people.set_disabled(id_of(admin, name), is_disabled))
+}
+
+type Ending = canceled | suspended | disabled
+
+test "case 7: an appeal that's canceled, or whose organizer is put out, ends for good"
+    with scenarios {
+  play(() => {
+    Town { ana, ben, cy, dee, omar, .. } = town()
+    id = appeals_for(omar, 3)
+    does(ana, :accept)
+    omar.send(acting(open_request(cy), :withdraw))
+    expect counts(omar) == [2, 1, 1, 0] and hours_held(dee) == 0
+
+    wait(20s)
+    since = checkpoint()
+    ending = each(Ending.canceled, Ending.suspended, Ending.disabled)
+    match ending {
+      :canceled => omar.send(Server.appeals.cancel(id))
+      :suspended => set_standing(omar, :refused)
+      :disabled => for is_disabled in [true, false] { set_disabled("omar", is_disabled) }
+    }
+
+    back = signed_in("omar")
+    set_standing(back, :approved)
+    wait_until(4, 10)
+    expect asked(back) == ["ana withdrawn", "ben withdrawn", "cy withdrawn"]
+    expect hours_held(ana) == 0 and hours_held(ben) == 0 and mails("omar", since).is_empty()
+    for name in ["ana", "ben"] {
+      expect mails(name, since) == ["A group has canceled its request."]
+    }
+
+    expect back.send(Server.appeals.mine())[0].is_canceled
+    expect back.send(Server.appeals.cancel(id)) fails e and e.message.contains("already been")
+  })
+}
+
+test "only its organizer cancels an appeal, and only until the job starts" with scenarios {
+  play(() => {
+    Town { ana, omar, .. } = town()
+    cancel = Server.appeals.cancel(appeals_for(omar, 1))
+    does(ana, :accept)
+    for other in [ana.client, approved_organizer("pia"), signed_in("admin")] {
+      expect other.send(cancel) fails e and e.kind is :not_found
+    }
+
+    wait_until(13, 9)
+    expect omar.send(cancel) fails e and e.message.contains("already begun")
+    wait_until(13, 12)
+    ana.client.send(Server.bookings.confirm_time(own_diary(ana.client).to_confirm[0].id, 180))
+    set_standing(omar, :refused)
+    expect counts(omar) == [1, 1, 0, 0] and not omar.send(Server.appeals.mine())[0].is_canceled
+  })
+}
+
+test "a disabled volunteer's places pass on, in every appeal" with scenarios {
+  play(() => {
+    (omar, ana) = (approved_organizer("omar"), van_driver("ana"))
+    for day in [12, 13] {
+      _ = omar.send(Server.appeals.make("Van driving", NewAppeal {
+        ..for_people(1),
+        date: march(day),
+      }))
+    }
+
+    does(ana, :accept)
+    ben = van_driver("ben")
+    set_disabled("ana", true)
+    expect asked(omar) == ["ana declined", "ben pending", "ana dropped", "ben pending"]
+    expect tries_left(omar, ben) == 1
+  })
+}
+
+test "removing the sample town cancels an appeal that uses its people" with scenarios {
+  play(() => {
+    (omar, admin) = (approved_organizer("omar"), signed_in("admin"))
+    admin.send(Server.sample.load())
+    _ = appeals_for(omar, 1)
+    admin.send(Server.sample.remove())
+    expect asked(omar) == ["Dale Kowalski declined"]
+    expect omar.send(Server.appeals.mine())[0].is_canceled
   })
 }

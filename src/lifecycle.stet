@@ -1,5 +1,6 @@
 // Everything that follows when a booking's status changes.
 import server/saved_state { Tx }
+import ./actions
 import ./booking { Booking, Status }
 import ./gaps
 import ./ledger
@@ -35,7 +36,22 @@ fn record_in_appeal(edit db: State, edit tx: Tx, appeal_id: Str, moved: Booking)
   if moved.status is :withdrawn { appeal.needed -= 1 }
   db.appeals.put(appeal_id, appeal)
 
+  if appeal.is_canceled or not is_vacated {
+    notices.tell_of_status(db, edit tx, moved)
+    return none
+  }
+
   // Of a decline or an expiry, the organizer hears only if it leaves a place short.
-  if moved.status is not :declined | :expired { notices.tell_of_status(db, edit tx, moved) }
-  if is_vacated { appeal_id } else { none }
+  if moved.status is :dropped { notices.tell_of_status(db, edit tx, moved) }
+  appeal_id
+}
+
+pub fn cancel_appeal(edit db: State, edit tx: Tx, id: Str) {
+  line.close_each(edit db, [id], tx.now)
+  for booking_id in db.bookings.all_with_key(it => it.appeal, id).keys() {
+    booking = db.bookings.get(booking_id) else panic("no booking is deleted")
+    if actions.refusal(booking, :withdraw, tx.now) is none {
+      _ = record(edit db, edit tx, booking_id, :withdrawn)
+    }
+  }
 }

@@ -78,4 +78,13 @@ fn ask(edit db: State, edit tx: Tx, id: Str, entry: Entry, origin: Origin) {
   db.appeals.put(id, Appeal { ..appeal, short: appeal.short - 1 })
 }
 
+// Marks these appeals as canceled, unless their jobs have begun, so that they ask nobody else. The
+// caller ends their bookings.
+pub fn close_each(edit db: State, ids: [Text], now: Moment) {
+  for id in ids {
+    appeal = saved(db, id)
+    if appeal.is_open(now) { db.appeals.put(id, Appeal { ..appeal, is_canceled: true }) }
+  }
+}
+
 pub fn saved(db: State, id: Str) -> Appeal { db.appeals.get(id) else panic("no appeal is deleted") }

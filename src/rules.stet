@@ -142,6 +142,7 @@ pub fn only_own_appeals(before: State, after: State, tx: Tx) -> Bool {
     was = previous else return is_theirs
     now.opening == was.opening
       and (now.needed == was.needed or (now.needed < was.needed and is_theirs))
+      and (now.is_canceled == was.is_canceled or (now.is_canceled and is_theirs))
   })
 }
 

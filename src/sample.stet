@@ -5,6 +5,7 @@ import server/backend { Staff, Tx }
 import server/private_rows { Private }
 import ./departures
 import ./entry { Entry, Offer }
+import ./line
 import ./organizer { Application, Organizer }
 import ./promises
 import ./sample_bookings
@@ -78,6 +79,10 @@ fn add_organizers(edit db: State, load_id: Str) {
 
 // Their names stay, for any real organizer who asked for one of them.
 export mutation remove(_: Staff, edit db: State, edit tx: Tx) {
+  // Nobody would be left to ask for an appeal that uses them.
+  using_them = db.appeals.all().to_list().filter(it => it.1.opening.is_made_up).map(it => it.0)
+  line.close_each(edit db, using_them, tx.now)
+
   people = db.names.all().keys().filter(id => is_made_up(id))
   departures.end_bookings(edit db, edit tx, volunteer_ids: people, organizer_ids: people)
   remove_people(edit db, people)

@@ -177,7 +177,11 @@ test "an appeal can't take someone on without giving them a place" {
 }
 
 test "an appeal keeps its job, and only its organizer or a coordinator makes it or needs fewer" {
-  (id, appeal) = each(("B", short_appeal), ("A", Appeal { ..short_appeal, needed: 0, short: 0 }))
+  (id, appeal) = each(
+    ("B", short_appeal),
+    ("A", Appeal { ..short_appeal, needed: 0, short: 0 }),
+    ("A", Appeal { ..short_appeal, is_canceled: true }),
+  )
   expect ["vera", "omar", "cora", ""]
     .filter(user_id => broken_by(user_id, db => db.appeals.put(id, appeal)) == "")
     == ["omar", "cora"]
