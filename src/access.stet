@@ -109,6 +109,11 @@ pub fn own_appeal(db: State, user: User, id: Str) -> Appeal {
   fail calls.not_found("That isn't one of your appeals.")
 }
 
+pub fn appeal_to_dismiss_from(db: State, user: User, id: Str) -> Appeal {
+  if is_coordinator(user) and db.appeals.get(id) is some(saved) { return saved }
+  own_appeal(db, user, id)
+}
+
 // ## Bookings
 
 pub fn own_requests(db: State, user: User) -> List<(Text, Booking)> {

@@ -1,4 +1,5 @@
 // An appeal is one job for several people, who are asked as their turns come.
+import time
 import server/store
 import ./openings { Opening }
 import ./town_clock
@@ -19,10 +20,11 @@ pub fn Appeal.is_open(self, now: Moment) -> Bool {
   not @is_canceled and now < town_clock.moment(@opening.slot.date, @opening.slot.start)
 }
 
-pub data AppealIndexes { organizer: store.Index<Text> }
+pub data AppealIndexes { organizer: store.Index<Text>, date: store.Index<time.Date> }
 
 pub AppealIndexes is store.Indexes<Text, Appeal> {
   fn add_keys(edit self, _id: Text, appeal: Appeal) {
     @organizer.add(appeal.opening.job.organizer_id)
+    @date.add(appeal.opening.slot.date)
   }
 }

@@ -41,7 +41,7 @@ export query list(staff: Staff, db: State, now: Now) -> List<Cancellation> {
 }
 
 // The least recently asked come first.
-fn candidates(db: State, user: User, opening: Opening, now: Moment) -> List<Candidate> {
+pub fn candidates(db: State, user: User, opening: Opening, now: Moment) -> List<Candidate> {
   able = access.directory(db, user).filter(((_, entry)) => could_cover(db, entry, opening, now))
   able.map(((entry_id, entry)) => {
     tally = diary.tally_of(db, user, entry.volunteer_id, opening.slot.date.year_month())
@@ -68,7 +68,8 @@ export mutation ask(_: Staff, edit db: State, edit tx: Tx, id: Text, entry_id: T
   for (request_id, _) in made { gaps.add_request(edit db, id, request_id) }
 }
 
-fn entry_to_ask(db: State, opening: Opening, entry_id: Str, now: Moment) -> Entry {
+// Fails unless they can be asked to cover it.
+pub fn entry_to_ask(db: State, opening: Opening, entry_id: Str, now: Moment) -> Entry {
   if db.organizers.get(opening.job.organizer_id)?.standing != :approved {
     fail calls.invalid("That job's organizer has named another group. Approve them first.")
   }

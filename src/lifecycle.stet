@@ -41,8 +41,15 @@ fn record_in_appeal(edit db: State, edit tx: Tx, appeal_id: Str, moved: Booking)
     return none
   }
 
-  // Of a decline or an expiry, the organizer hears only if it leaves a place short.
-  if moved.status is :dropped { notices.tell_of_status(db, edit tx, moved) }
+  // Of a decline or an expiry, the organizer hears only if it leaves a place short. It always does
+  // for cover, since the line has already given up on that place.
+  if moved.status is :dropped {
+    notices.tell_of_status(db, edit tx, moved)
+  } else if moved.origin is :cover(_) {
+    notices.tell_of_shortfall(edit tx, appeal)
+    return none
+  }
+
   appeal_id
 }
 

@@ -68,7 +68,7 @@ fn use_tries(edit db: State, id: Str, reached: [Entry], now: Moment) {
 }
 
 // Gives a short place to someone whom the job fits.
-fn ask(edit db: State, edit tx: Tx, id: Str, entry: Entry, origin: Origin) {
+pub fn ask(edit db: State, edit tx: Tx, id: Str, entry: Entry, origin: Origin) {
   appeal = saved(db, id)
   (job, slot) = (appeal.opening.job, appeal.opening.slot_for(entry))
   if requests.ask(edit db, edit tx, entry.volunteer_id, job, [slot], origin).is_empty() {

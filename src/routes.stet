@@ -18,6 +18,7 @@ import ./requests
 import ./reset
 import ./rest
 import ./sample
+import ./shortfalls
 import ./skills
 import ./state { database }
 import ./terms
@@ -45,6 +46,7 @@ pub fn add(edit router: backend.Router) {
   reset.add_routes(edit router)
   rest.add_routes(edit router)
   sample.add_routes(edit router)
+  shortfalls.add_routes(edit router)
   skills.add_routes(edit router)
   terms.add_routes(edit router)
   backend.add_sign_out(edit router, database)

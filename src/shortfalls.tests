@@ -1,0 +1,158 @@
+import calls { ExportCall }
+import server/scenarios { checkpoint, wait }
+import ./account { signed_in }
+import ./appeals {
+  Driver, Town, appeals_for, asked, counts, deadline, does, mails, open_request, town, tries_left,
+  van_driver, wait_until,
+}
+import ./bookings { acting }
+import ./cover { to_cover }
+import ./diary { accept_all }
+import ./main { play }
+import ./organizers { approved_organizer, change_details, set_standing }
+import ./requests { asks }
+
+pub fn on_desk() -> List<Shortfall> { signed_in("admin").send(Server.shortfalls.list()) }
+
+pub fn ask_to_cover(id: Str, who: Driver) {
+  signed_in("admin").send(Server.shortfalls.ask(id, who.van))
+}
+
+pub fn dismissing(id: Str, needed: Int) -> ExportCall<()> {
+  Server.shortfalls.dismiss(Seen.of(Need { id, needed }))
+}
+
+// Omar appeals for six. Three accept, Dee declines, and Eve lets hers expire.
+pub fn three_short(people: Town) -> Text {
+  id = appeals_for(people.omar, 6)
+  for who in [people.ana, people.ben, people.cy] { does(who, :accept) }
+  does(people.dee, :decline)
+  wait_until(2, 11)
+  id
+}
+
+test "case 4: short places are covered or dismissed, and whoever covers counts" with scenarios {
+  play(() => {
+    people = town()
+    (eve, omar, since) = (people.eve, people.omar, checkpoint())
+    id = three_short(people)
+    expect counts(omar) == [6, 3, 0, 3]
+    expect mails("omar", since).filter(it => not it.contains("accepted")) == [
+      "Your appeal is 1 place short.",
+      "Your appeal is 2 places short.",
+      "Your appeal is 3 places short.",
+    ]
+
+    expect on_desk().map(it => it.short) == [3] and to_cover().is_empty()
+    expect on_desk()[0].candidates.map(it => it.name) == ["eve"]
+    ask_to_cover(id, eve)
+    expect deadline(eve) == "Friday, March 5 at 11:00 am" and counts(omar) == [6, 3, 1, 2]
+    expect on_desk()[0].waiting_for == ["eve"] and tries_left(omar, eve) == 3
+
+    does(eve, :accept)
+    omar.send(dismissing(id, 6))
+    expect counts(omar) == [5, 4, 0, 1] and on_desk().map(it => it.short) == [1]
+  })
+}
+
+test "case 6: each volunteer needs an hour's notice, and a short place leaves the desk at the start"
+    with scenarios {
+  play(() => {
+    Town { ben, eve, omar, .. } = town(anas_travel: 60)
+    wait_until(13, 7, 15)
+    since = checkpoint()
+    id = appeals_for(omar, 1)
+    expect asked(omar) == ["ben pending"] and deadline(ben) == "Saturday, March 13 at 8:30 am"
+
+    wait_until(13, 8, 30)
+    expect mails("omar", since) == ["Your appeal is 1 place short."]
+    expect asked(omar) == ["ben expired"] and counts(omar) == [1, 0, 0, 1]
+    wait_until(13, 8, 59)
+    expect on_desk().map(it => (it.short, it.candidates.size)) == [(1, 0)]
+    wait_until(13, 9)
+    expect on_desk().is_empty()
+    expect omar.send(dismissing(id, 1)) fails e and e.message.contains("no longer")
+    expect tries_left(omar, eve) == 2
+  })
+}
+
+type CoverEnds = declined | expired | withdrawn | dropped
+
+test "cover that's declined or expires leaves the place short, and cover that cancels passes it on"
+    with scenarios {
+  play(() => {
+    omar = town().omar
+    id = appeals_for(omar, 6)
+    for name in ["ana", "ben", "cy", "dee", "eve"] { accept_all(signed_in(name)) }
+    (flo, _) = (van_driver("flo"), van_driver("gus"))
+    ask_to_cover(id, flo)
+    expect on_desk().map(it => (it.short, it.candidates.size)) == [(0, 0)]
+
+    ending = each(CoverEnds.declined, CoverEnds.expired, CoverEnds.withdrawn, CoverEnds.dropped)
+    if ending is :dropped { does(flo, :accept) }
+    wait(20s)
+    since = checkpoint()
+    match ending {
+      :declined => does(flo, :decline)
+      :expired => wait(72h)
+      :withdrawn => omar.send(acting(open_request(flo), :withdraw))
+      :dropped => does(flo, :drop)
+    }
+
+    (expected, mail): ([Int; 4], List<Text>) = match ending {
+      :declined | :expired => ([6, 5, 0, 1], ["Your appeal is 1 place short."])
+      :withdrawn => ([5, 5, 0, 0], [])
+      :dropped => ([6, 5, 1, 0], ["Your volunteer has had to cancel."])
+    }
+
+    expect counts(omar) == expected and mails("omar", since) == mail
+    expect on_desk().size == expected[3] and to_cover().is_empty()
+  })
+}
+
+test "only a coordinator asks for cover, of one person for each short place" with scenarios {
+  play(() => {
+    Town { ana, omar, .. } = town()
+    id = appeals_for(omar, 6)
+    (flo, gus) = (van_driver("flo"), van_driver("gus"))
+    expect omar.send(Server.shortfalls.ask(id, flo.van)) fails e and e.kind is :forbidden
+    expect ask_to_cover(id, ana) fails e and e.message.contains("no longer cover")
+
+    change_details(omar, "Scouts")
+    expect ask_to_cover(id, flo) fails e and e.message.contains("Approve them first")
+    set_standing(omar, :approved)
+    ask_to_cover(id, flo)
+    expect ask_to_cover(id, gus) fails e and e.message == not_short
+    expect omar.send(dismissing(id, 6)) fails e and e.message == not_short
+  })
+}
+
+test "a place is dismissed by its organizer or the coordinator, and once if both press"
+    with scenarios {
+  play(() => {
+    people = town()
+    dismiss = dismissing(three_short(people), 6)
+    for other in [people.ana.client, approved_organizer("pia")] {
+      expect other.send(dismiss) fails e and e.kind is :not_found
+    }
+
+    signed_in("admin").send(dismiss)
+    expect people.omar.send(dismiss) fails _
+    expect counts(people.omar) == [5, 3, 0, 2]
+  })
+}
+
+test "a request by name isn't cover for a short place, and a canceled appeal leaves the desk"
+    with scenarios {
+  play(() => {
+    people = town()
+    id = three_short(people)
+    expect asks(people.omar, people.eve.van, 13)
+    does(people.eve, :accept)
+    expect counts(people.omar) == [6, 3, 0, 3] and on_desk().map(it => it.short) == [3]
+
+    people.omar.send(Server.appeals.cancel(id))
+    expect on_desk().is_empty() and asked(people.omar).last() == "eve accepted"
+    expect ask_to_cover(id, van_driver("flo")) fails e and e.message == not_short
+  })
+}
