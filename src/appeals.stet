@@ -7,6 +7,7 @@ import ../share/slot { ClockTime, Slot }
 import ./access
 import ./appeal { Appeal }
 import ./booking { Duty, Job, Place }
+import ./gaps
 import ./lifecycle
 import ./line
 import ./openings { Opening }
@@ -68,6 +69,7 @@ fn opening_for(db: State, user: User, heading: Str, wanted: NewAppeal, now: Mome
 pub fn start(edit db: State, edit tx: Tx, opening: Opening, needed: Headcount) -> Text {
   id = tx.new_id()
   db.appeals.insert(id, Appeal { opening, needed, short: needed })
+  gaps.take_over(edit db, opening, needed, tx.now)
   line.fill(edit db, edit tx, id, needed)
   id
 }

@@ -80,6 +80,15 @@ pub fn filled_by(db: State, request: Booking, now: Moment) -> Text? {
   nearest
 }
 
+// A new appeal takes the place of up to `count` gaps for which nobody's answer is awaited, the
+// nearest in time first.
+pub fn take_over(edit db: State, opening: Opening, count: Int, now: Moment) {
+  fillable = all_unfilled(db, now)
+    .filter(((id, canceled)) => stands_in_for(opening, canceled) and waiting_for(db, id) is none)
+  nearest = fillable.sorted_by(((_, canceled)) => minutes_apart(opening.slot, canceled.slot))
+  for (id, _) in nearest[..min(count, nearest.size)] { db.gaps.remove(id) }
+}
+
 // A job may be moved a little to suit its replacement, but has to keep half of its time.
 fn stands_in_for(opening: Opening, canceled: Booking) -> Bool {
   opening.job.organizer_id == canceled.job.organizer_id

@@ -1,5 +1,6 @@
 import server/scenarios { TestClient }
 import ./account { signed_in }
+import ./appeals { NewAppeal, Town, appeals_for, asked, does, for_people, town }
 import ./bookings { acting }
 import ./cover { Cancellation, after_a_cancellation, driver, to_cover }
 import ./diary { accept_all, own_diary }
@@ -12,6 +13,7 @@ import ./organizers { approved_organizer, change_details, set_standing }
 import ./people { id_of }
 import ./requests { asks }
 import ./sample
+import ./shortfalls { on_desk }
 
 // Omar books a driver for each of these spans of hours on March 9, and then they all cancel.
 fn let_down(spans: [(Int, Int)]) -> TestClient {
@@ -118,6 +120,56 @@ test "removing the sample town leaves no job that only its people could cover" w
     admin.send(acting(omar.send(Server.bookings.requested())[1], :accept))
     admin.send(Server.sample.remove())
     expect to_cover().map(it => it.canceled_by) == ["vera"]
+  })
+}
+
+test "case 8: an appeal takes over a cancellation, and the desk lists the job once" with scenarios {
+  play(() => {
+    Town { ana, ben, cy, dee, eve, omar } = town()
+    expect asks(omar, ana.van, 13)
+    does(ana, :accept)
+    does(ana, :drop)
+    expect to_cover().size == 1
+
+    _ = appeals_for(omar, 1)
+    expect asked(omar) == ["ana dropped", "ben pending"] and to_cover().is_empty()
+    for who in [ben, cy, dee, eve] { does(who, :decline) }
+    expect own_diary(ana.client).to_answer.is_empty()
+    expect to_cover().is_empty() and on_desk().map(it => it.short) == [1]
+  })
+}
+
+const on_march_9 = NewAppeal { ..for_people(2), date: march(9) }
+
+test "an appeal takes over one cancellation for each place, the nearest first, and for good"
+    with scenarios {
+  play(() => {
+    omar = let_down([(8, 12), (10, 16), (9, 12), (9, 11)])
+    _ = (driver("abe"), driver("zoe"))
+    (needed, left): (Int, List<(Int, Int)>) =
+      each((1, [(8, 12), (9, 12), (10, 16)]), (2, [(8, 12), (10, 16)]), (6, [(10, 16)]))
+    made = omar.send(Server.appeals.make("Van driving", NewAppeal { ..on_march_9, needed }))
+    expect omars_gaps().map(span_of).sorted() == left
+    expect omars_gaps().all(it => it.waiting_for is none)
+
+    omar.send(Server.appeals.cancel(made.id))
+    expect omars_gaps().map(span_of).sorted() == left
+  })
+}
+
+test "an appeal leaves a cancellation that awaits an answer, or is another group's or skill's"
+    with scenarios {
+  play(() => {
+    (omar, (abe, _)) = (after_a_cancellation().omar, driver("abe"))
+    _ = offers(abe, "First aid")
+    _ = omar.send(Server.appeals.make("First aid", on_march_9))
+    abe.send(acting(own_diary(abe).to_answer[0], :decline))
+    _ = approved_organizer("pia").send(Server.appeals.make("Van driving", on_march_9))
+    expect to_cover().size == 1
+
+    signed_in("admin").send(Server.cover.ask(to_cover()[0].id, driver("zoe").1))
+    _ = omar.send(Server.appeals.make("Van driving", on_march_9))
+    expect to_cover().map(it => it.waiting_for) == [some("zoe")]
   })
 }
 
