@@ -1,5 +1,6 @@
 import calls { ExportCall }
-import server/scenarios { Checkpoint, TestClient, checkpoint, stored_rows, wait }
+import test_tabs { css }
+import server/scenarios { Checkpoint, TestClient, becomes_true, checkpoint, stored_rows, wait }
 import ../share/dates
 import ../share/hours { Travel }
 import ./account { signed_in }
@@ -267,5 +268,36 @@ test "removing the sample town cancels an appeal that uses its people" with scen
     admin.send(Server.sample.remove())
     expect asked(omar) == ["Dale Kowalski declined"]
     expect omar.send(Server.appeals.mine())[0].is_canceled
+  })
+}
+
+test "an organizer appeals from a heading, and is told how it went" with scenarios, test_tabs {
+  play(() => {
+    omar = town().omar
+    expect signed_in("admin").open_tab("/directory").count(css(".appeal")) == 0
+
+    tab = omar.open_tab("/directory?date=2027-03-13")
+    tab.click("Ask whoever's turn it is for Van driving")
+    (people, report, expected): (Str, Str, [Int; 4]) = each(
+      ("2 people", "Your appeal has gone to 2 people.", [2, 0, 2, 0]),
+      (
+        "6 people",
+        "Your appeal has gone to 5 people. It's 1 place short, which the coordinator will see.",
+        [6, 0, 5, 1],
+      ),
+    )
+    tab.type("How many people", people)
+    tab.type("Where", "The hall")
+    tab.type("What needs doing", "Move boxes")
+    tab.type("Until", "8:00 am")
+    tab.click("Send appeal")
+    expect tab.is_visible("It has to end after it starts.")
+
+    // An appeal is made once, whatever the network does.
+    tab.type("Until", "11:00 am")
+    tab.set_network(:lost_reply(1))
+    tab.click("Send appeal")
+    expect becomes_true(45s, () => tab.is_visible(report))
+    expect tab.count(css("form")) == 0 and counts(omar) == expected
   })
 }

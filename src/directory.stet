@@ -22,6 +22,7 @@ pub data Listing {
 pub data Directory {
   today: time.Date,
   last_date: time.Date,
+  may_appeal: Bool,
   listings: List<Listing> = [],
   problem: Text? = none,
 }
@@ -29,7 +30,7 @@ pub data Directory {
 // With a date, this leaves out whoever is unavailable then, whatever the reason.
 export query search(user: User, db: State, now: Now, date: time.Date?) -> Directory {
   entries = access.directory(db, user)
-  var found = Directory { today: town_clock.today(now), last_date: town_clock.last_date(now) }
+  var found = Directory { today: town_clock.today(now), last_date: town_clock.last_date(now), may_appeal: access.is_organizer(db, user) }
   if date is some(day) { found.problem = availability.date_problem(day, now) }
   if found.problem is not none { return found }
 

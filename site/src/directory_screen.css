@@ -15,10 +15,11 @@ i, sup { color: var(--muted-foreground); font-weight: 400 }
 i { white-space: nowrap }
 sup { line-height: 0 }
 
+.appeal { min-height: 1.75rem; margin-bottom: .5rem; font: italic 1.1rem var(--font-heading) }
 .line { display: flex; gap: .4rem; align-items: baseline }
 .line h3 { min-width: 0; font-size: 1.1rem; font-weight: 700 }
 .line button { min-height: 1.75rem; font: italic 1.1rem var(--font-heading) }
 .leader { flex: 1; min-width: 1rem; border-bottom: 2px dotted var(--input) }
 .leader:last-child { display: none }
 
-@media print { .finder, .line button, .leader { display: none } }
+@media print { .finder, .appeal, .line button, .leader { display: none } }

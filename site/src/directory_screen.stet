@@ -5,6 +5,7 @@ import ../../share/dates
 import ../../share/hours
 import ../../share/town
 import ../../src/directory { Directory, Listing }
+import ./appeal_dialog { AppealDialog }
 import ./layout { Shell }
 import ./request_dialog { RequestDialog }
 
@@ -16,6 +17,7 @@ view DirectoryScreen(
   live shown = @found.listings.filter(listing => matches(listing, @search))
   live skills = Set.of(@shown.map(listing => listing.skill)).keys().sorted_by(text_search.fold)
   var wanted: Listing? = none
+  var appealing_for: Text? = none
 
   <title>"Directory"</title>
   <main class="flow">
@@ -29,6 +31,15 @@ view DirectoryScreen(
       for skill in @skills {
         <section>
           <h2>{skill}</h2>
+          if @found.may_appeal {
+            <button
+              class="link appeal"
+              aria-label="Ask whoever's turn it is for {skill}"
+              on.click={@appealing_for = skill}
+            >
+              "Ask whoever's turn it is"
+            </button>
+          }
           <ol>
             for listing in @shown if listing.skill == skill {
               <ListingRow listing={listing} on.request={@wanted = listing}/>
@@ -42,6 +53,9 @@ view DirectoryScreen(
     }
     if @wanted is some(wanted) {
       <RequestDialog listing={wanted} date={@date} on.close={@wanted = none}/>
+    }
+    if @appealing_for is some(heading) {
+      <AppealDialog heading={heading} date={@date} on.close={@appealing_for = none}/>
     }
   </main>
 }

@@ -26,16 +26,9 @@ pub view RequestDialog(listing: Listing, date: time.Date?, on.close) {
     // allow(unchecked-edit): It only suggests the date that was searched for.
     <form on.submit={await send(form)}>
       <hgroup><h2>"Request {listing.name}"</h2><p>{listing.skill}</p></hgroup>
-      <div class="side-by-side">
-        <Field label="Date" name="date" type="date" value={date.map(day => "{day}")} required/>
-        <TimeField label="From" name="start" value="540"/>
-        <TimeField label="Until" name="end" value="660"/>
-      </div>
+      <WhenFields date={date}/>
       <RepeatFields/>
-      <Field label="Where" name="place" required/>
-      <div>
-        <label>"What needs doing" <textarea name="duty" rows="3" required></textarea></label>
-      </div>
+      <WhatFields/>
       <p class="muted">
         "They have up to three days to answer."
         " You'll have their contact details from when they accept until a week after the job."
@@ -63,6 +56,21 @@ fn report(outcome: Outcome, name: Str) {
     kind: :warning,
     duration: 0s,
   )
+}
+
+pub view WhenFields(date: time.Date?) {
+  <div class="side-by-side">
+    <Field label="Date" name="date" type="date" value={date.map(day => "{day}")} required/>
+    <TimeField label="From" name="start" value="540"/>
+    <TimeField label="Until" name="end" value="660"/>
+  </div>
+}
+
+pub view WhatFields() {
+  <Field label="Where" name="place" required/>
+  <div>
+    <label>"What needs doing" <textarea name="duty" rows="3" required></textarea></label>
+  </div>
 }
 
 view RepeatFields() {
