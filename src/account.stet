@@ -30,7 +30,8 @@ export query me(user: User, db: State) -> Me {
     name: db.names.get(user.id) else panic("every account is given a name"),
     is_volunteer: db.volunteers.has(user.id),
     is_organizer: access.is_organizer(db, user),
-    has_requests: db.bookings.count_by(it => it.organizer, user.id) > 0,
+    has_requests: db.bookings.count_by(it => it.organizer, user.id) > 0
+      or db.appeals.count_by(it => it.organizer, user.id) > 0,
     is_coordinator: access.is_coordinator(user),
     is_admin: user.role >= Role.admin.rank(),
   }

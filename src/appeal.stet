@@ -12,8 +12,7 @@ pub data Appeal {
   short: Size,
   tried: List<Text> = [],
   is_canceled: Bool = false,
-}
-  where short <= needed
+} where short <= needed
 
 // Whether it can still be covered or canceled.
 pub fn Appeal.is_open(self, now: Moment) -> Bool {

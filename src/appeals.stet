@@ -15,6 +15,7 @@ import ./requests { Request }
 import ./sample
 import ./spelling
 import ./state { State }
+import ./town_clock
 
 pub data NewAppeal {
   date: time.Date,
@@ -37,6 +38,8 @@ pub data AppealCard {
   waiting: Int,
   short: Int,
   is_canceled: Bool,
+  is_open: Bool,
+  is_over: Bool,
 }
 
 export mutation make(
@@ -47,7 +50,7 @@ export mutation make(
   wanted: NewAppeal,
 ) -> AppealCard {
   id = start(edit db, edit tx, opening_for(db, user, heading, wanted, tx.now), wanted.needed)
-  card(db, id, line.saved(db, id))
+  card(db, tx.now, id, line.saved(db, id))
 }
 
 // A refusal uses no try, so none of these may depend on anyone's hours.
@@ -85,12 +88,12 @@ export mutation cancel(user: User, edit db: State, edit tx: Tx, id: Text) {
 }
 
 // The people who have been asked are among `bookings.requested`.
-export query mine(user: User, db: State) -> List<AppealCard> {
-  cards = access.own_appeals(db, user).map(((id, appeal)) => card(db, id, appeal))
+export query mine(user: User, db: State, now: Now) -> List<AppealCard> {
+  cards = access.own_appeals(db, user).map(((id, appeal)) => card(db, now, id, appeal))
   cards.sorted_by(it => (it.slot.date, it.slot.start))
 }
 
-fn card(db: State, id: Str, appeal: Appeal) -> AppealCard {
+fn card(db: State, now: Moment, id: Str, appeal: Appeal) -> AppealCard {
   Opening { job, slot, .. } = appeal.opening
   asked = db.bookings.all_with_key(it => it.appeal, id).values()
   AppealCard {
@@ -104,5 +107,7 @@ fn card(db: State, id: Str, appeal: Appeal) -> AppealCard {
     waiting: asked.count(it => it.status is :pending),
     short: appeal.short,
     is_canceled: appeal.is_canceled,
+    is_open: appeal.is_open(now),
+    is_over: town_clock.moment(slot.date, slot.end) <= now,
   }
 }

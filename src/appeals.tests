@@ -11,7 +11,7 @@ import ./directory { names_listed }
 import ./entries { offers }
 import ./ledger { march }
 import ./main { play }
-import ./organizers { approved_organizer, set_standing }
+import ./organizers { approved_organizer, change_details, set_standing }
 import ./people { id_of }
 import ./requests { asking, asks }
 import ./rest
@@ -299,5 +299,76 @@ test "an organizer appeals from a heading, and is told how it went" with scenari
     tab.click("Send appeal")
     expect becomes_true(45s, () => tab.is_visible(report))
     expect tab.count(css("form")) == 0 and counts(omar) == expected
+  })
+}
+
+test "the organizer's list has an appeal as one job, with each person asked beneath it"
+    with scenarios, test_tabs {
+  play(() => {
+    Town { ana, ben, cy, dee, omar, .. } = town()
+    ben.client.send(Server.rest.set_date(march(13), true))
+    _ = appeals_for(omar, 5)
+    expect asks(omar, ben.van, 12)
+    does(ana, :accept)
+    does(dee, :decline)
+
+    tab = omar.open_tab("/requests")
+    figures = css(".counts span")
+    expect tab.texts(css("#appeals h3, #appeals .when"))
+      == ["Van driving", "9:00 am to 11:00 am · The hall"]
+    expect tab.texts(figures) == ["5 needed", "1 accepted", "2 waiting", "2 short"]
+    expect tab.texts(css(".asked .name, .asked .status")).join(", ")
+      == "ana, Accepted, cy, Waiting for an answer, dee, Declined, eve, Waiting for an answer"
+    expect tab.texts(css(".asked a")) == ["555-0100", "ana@example.com"]
+    expect tab.texts(css("#booked h3, #waiting h3, #ended h3")) == ["ben · Van driving"]
+
+    tab.click("Withdraw cy for Van driving on Sat, Mar 13")
+    expect tab.has_text(css("dialog"), "Nobody will be asked in their place.")
+    tab.click("Withdraw it")
+    expect tab.texts(figures) == ["4 needed", "1 accepted", "1 waiting", "2 short"]
+    expect hours_held(cy) == 0
+
+    tab.click("Dismiss a short place for Van driving on Sat, Mar 13")
+    tab.click("Need one fewer")
+    expect tab.texts(figures) == ["3 needed", "1 accepted", "1 waiting", "1 short"]
+
+    tab.click("Cancel the appeal for Van driving on Sat, Mar 13")
+    tab.click("Cancel it")
+    expect tab.count(css("#appeals")) == 0 and tab.texts(figures) == ["Canceled"]
+    expect tab.count(css("#ended-appeals button, #ended-appeals a")) == 0
+  })
+}
+
+test "an appeal that asked nobody stays in its organizer's list, and moves to the past"
+    with scenarios, test_tabs {
+  play(() => {
+    omar = approved_organizer("omar")
+    van_driver("ana").client.send(Server.rest.set_date(march(13), true))
+    _ = appeals_for(omar, 2)
+    change_details(omar, "Scouts")
+    wait_until(13, 11)
+
+    tab = omar.open_tab("/account")
+    tab.click("Requests")
+    expect tab.is_visible("You have no upcoming requests.")
+    tab.click("Past")
+    expect tab.texts(css(".counts span")) == ["2 needed", "0 accepted", "0 waiting", "2 short"]
+    expect tab.count(css("#past-appeals button, .empty")) == 0
+  })
+}
+
+test "a volunteer is sent the same as for a request by name, apart from its id and deadline"
+    with scenarios {
+  play(() => {
+    Town { ana, eve, omar, .. } = town()
+    since = checkpoint()
+    _ = appeals_for(omar, 2)
+    expect asks(omar, eve.van, 13)
+    (in_turn, by_name) = (open_request(ana), open_request(eve))
+    expect Card { ..in_turn, id: by_name.id, expires: by_name.expires } == by_name
+
+    wait(20s)
+    expect since.outgoing_calls("MAIL ana@example.com").map(it => it.body)
+      == since.outgoing_calls("MAIL eve@example.com").map(it => it.body)
   })
 }

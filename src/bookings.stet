@@ -18,7 +18,8 @@ pub data Progress { id: Text, stage: Stage }
 
 pub data ContactDetails { phone: Text, email: Text }
 
-// `person` and `contact` are those of the other side. An organizer never gets `worked`.
+// `person` and `contact` are those of the other side. An organizer never gets `worked`, and a
+// volunteer never gets `appeal_id`.
 pub data Card {
   key id: Text,
   stage: Stage,
@@ -35,6 +36,7 @@ pub data Card {
   needs_cover: Bool,
   may_confirm: Bool,
   worked: Int?,
+  appeal_id: Text?,
 }
 
 pub fn card(db: State, user: User, now: Moment, side: Side, id: Str, booking: Booking) -> Card {
@@ -68,6 +70,7 @@ pub fn card(db: State, user: User, now: Moment, side: Side, id: Str, booking: Bo
       and access.speaks_for(user, booking.volunteer_id)
       and actions.confirming_refusal(booking, now) is none,
     worked: if side is :volunteer and booking.status is :worked(minutes) { minutes } else { none },
+    appeal_id: if side is :organizer { booking.appeal_id() } else { none },
   }
 }
 

@@ -30,7 +30,12 @@ pub data Directory {
 // With a date, this leaves out whoever is unavailable then, whatever the reason.
 export query search(user: User, db: State, now: Now, date: time.Date?) -> Directory {
   entries = access.directory(db, user)
-  var found = Directory { today: town_clock.today(now), last_date: town_clock.last_date(now), may_appeal: access.is_organizer(db, user) }
+  var found = Directory {
+    today: town_clock.today(now),
+    last_date: town_clock.last_date(now),
+    may_appeal: access.is_organizer(db, user),
+  }
+
   if date is some(day) { found.problem = availability.date_problem(day, now) }
   if found.problem is not none { return found }
 

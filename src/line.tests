@@ -1,5 +1,4 @@
 import server/scenarios { checkpoint, kill, start, wait }
-import ./account { signed_in }
 import ./appeals {
   Town, appeals_for, asked, counts, deadline, does, hours_held, mails, open_request, town,
   tries_left, van_driver, wait_until,

@@ -90,10 +90,11 @@ fn has_recent_job(db: State, user: User, now: Now, volunteer_id: Str) -> Bool {
   })
 }
 
-pub fn not_in_appeals(db: State, user: User, secrets: Secrets) -> ProofOnly<Bool> fails nothing {
+pub fn not_in_appeals(db: State, user: User, now: Now, secrets: Secrets) -> ProofOnly<Bool>
+    fails nothing {
   claim result
 
-  agree(db, swapped(db, user, secrets), it => appeals.mine(user, it))
+  agree(db, swapped(db, user, secrets), it => appeals.mine(user, it, now))
 }
 
 pub fn not_in_whole_directory(db: State, user: User, now: Now, secrets: Secrets) -> ProofOnly<Bool>

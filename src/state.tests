@@ -182,9 +182,9 @@ test "an appeal keeps its job, and only its organizer or a coordinator makes it 
     ("A", Appeal { ..short_appeal, needed: 0, short: 0 }),
     ("A", Appeal { ..short_appeal, is_canceled: true }),
   )
-  expect ["vera", "omar", "cora", ""]
-    .filter(user_id => broken_by(user_id, db => db.appeals.put(id, appeal)) == "")
-    == ["omar", "cora"]
+  expect ["vera", "omar", "cora", ""].filter(
+    user_id => broken_by(user_id, db => db.appeals.put(id, appeal)) == ""
+  ) == ["omar", "cora"]
 
   moved = Appeal { ..short_appeal, opening: openings.of_booking(first_request) }
   for changed in [moved, Appeal { ..short_appeal, needed: 2, short: 2 }] {

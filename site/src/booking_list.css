@@ -13,6 +13,11 @@
 .buttons { --gap: .5rem }
 .buttons:empty { display: none }
 
+.counts { color: var(--foreground); font-size: .95rem }
+.asked { grid-column: 2 / -1; margin: 0; padding: 0 0 0 1rem; border-inline-start: 2px solid var(--border); list-style: none }
+.asked:empty { display: none }
+.asked li { display: flex; gap: .5rem 1rem; align-items: start; justify-content: space-between; padding-block: .35rem }
+
 :is(.declined, .expired, .withdrawn, .dropped) :is(h3, p, .leaf b) { color: var(--muted-foreground) }
 
 @container (width < 36rem) {

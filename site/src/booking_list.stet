@@ -1,11 +1,14 @@
 // A list of bookings, as one side of them sees it, with the buttons that the server allows.
 import calls
 import icons { Icon }
+import time
 import widgets/dialog
 import ../../share/dates
 import ../../share/hours
 import ../../src/actions { Action, Side, Stage }
+import ../../src/appeals { AppealCard }
 import ../../src/bookings { Card, ContactDetails, Progress }
+import ./appeal_buttons { AppealButtons }
 import ./confirm_time_form { ConfirmTimeForm }
 import ./cover_list { DismissButton }
 
@@ -22,15 +25,8 @@ pub view BookingList(title: Str, cards: [Card], side: Side, ...section) {
 }
 
 view BookingRow(card: Card, side: Side) {
-  live date = card.slot.date
-
   <li class="booking {card.stage.name}" tabindex="-1">
-    <time class="leaf" datetime="{@date}">
-      <span>{dates.weekday(@date).title.first_bytes(3)}</span>
-      <b>"{@date.day}"</b>
-      <span>{dates.month_name(@date).first_bytes(3)}</span>
-      if card.is_over { <span>"{@date.year}"</span> }
-    </time>
+    <Leaf date={card.slot.date} is_over={card.is_over}/>
     <div class="details">
       <h3>
         match side {
@@ -45,6 +41,66 @@ view BookingRow(card: Card, side: Side) {
     </div>
     <Buttons card={card}/>
   </li>
+}
+
+// Each appeal is one job, with those of `cards` that it asked beneath it. This draws nothing if
+// there are no appeals.
+pub view AppealList(title: Str, appeals: [AppealCard], cards: [Card], ...section) {
+  if not appeals.is_empty() {
+    <section ...>
+      <h2>{title}</h2>
+      <ul class="bookings">
+        for appeal in appeals {
+          <AppealRow appeal={appeal} asked={cards.filter(card => card.appeal_id == appeal.id)}/>
+        }
+      </ul>
+    </section>
+  }
+}
+
+view AppealRow(appeal: AppealCard, asked: [Card]) {
+  <li class="booking" tabindex="-1">
+    <Leaf date={appeal.slot.date} is_over={appeal.is_over}/>
+    <div class="details">
+      <h3>{appeal.skill}</h3>
+      <p class="when">"{appeal.slot.times()} · {appeal.place}"</p>
+      <p class="prose">{appeal.duty}</p>
+      <p class="facts counts">
+        if appeal.is_canceled {
+          <span class="status">"Canceled"</span>
+        } else {
+          <span>"{appeal.needed} needed"</span>
+          <span>"{appeal.accepted} accepted"</span>
+          <span>"{appeal.waiting} waiting"</span>
+          <span class.danger={appeal.short > 0}>"{appeal.short} short"</span>
+        }
+      </p>
+    </div>
+    <div class="row buttons">
+      if appeal.is_open and appeal.needed > 0 { <AppealButtons appeal={appeal}/> }
+    </div>
+    <ul class="asked">
+      for card in asked {
+        <li class={card.stage.name} tabindex="-1">
+          <div class="details">
+            <p class="name">{card.person}</p>
+            <Standing card={card} side={:organizer}/>
+            if card.contact is some(contact) { <ContactLine name={card.person} contact={contact}/> }
+          </div>
+          <Buttons card={card}/>
+        </li>
+      }
+    </ul>
+  </li>
+}
+
+view Leaf(date: time.Date, is_over: Bool) {
+  <time class="leaf" datetime="{date}">
+    <span>{dates.weekday(date).title.first_bytes(3)}</span>
+    <b>"{date.day}"</b>
+    <span>{dates.month_name(date).first_bytes(3)}</span>
+    if is_over { <span>"{date.year}"</span> }
+  </time>
 }
 
 table stage_label(stage: Stage) -> Str {
@@ -93,15 +149,17 @@ table verb(choice: Action, stage: Stage) -> Str {
 
 view Buttons(card: Card) {
   live decision = calls.deciding_on(Progress { id: card.id, stage: card.stage })
-  live job: Text = "{card.skill} on {dates.short(card.slot.date)}"
+  live who: Text = if card.appeal_id is none { "" } else { "{card.person} for " }
+  live job: Text = "{@who}{card.skill} on {dates.short(card.slot.date)}"
 
   // Only an acceptance can be taken back, so the others ask first.
   fn act(chosen: Action) {
     word = verb(chosen, card.stage)
     if chosen is not :accept {
+      effect = if card.appeal_id is none { "" } else { " Nobody will be asked in their place." }
       is_sure = await dialog.confirm(
         "{word} {@job}?",
-        detail: "{card.person} will be told. You don't have to give a reason.",
+        detail: "{card.person} will be told. You don't have to give a reason.{effect}",
         accept: "{word} it",
         decline: "Go back",
         is_destructive: true,

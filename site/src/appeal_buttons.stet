@@ -1,0 +1,45 @@
+// The buttons that lower what an appeal needs.
+import calls
+import widgets/dialog
+import ../../share/dates
+import ../../src/appeals { AppealCard }
+import ../../src/shortfalls { Need }
+
+pub view AppealButtons(appeal: AppealCard) {
+  live job: Text = "{appeal.skill} on {dates.short(appeal.slot.date)}"
+
+  fn cancel() {
+    is_sure = await dialog.confirm(
+      "Cancel the appeal for {@job}?",
+      detail: "Everyone who is waiting or has accepted will be told.",
+      accept: "Cancel it",
+      decline: "Go back",
+      is_destructive: true,
+    )
+    if is_sure { await Server.appeals.cancel(appeal.id) }
+  }
+
+  if appeal.short > 0 {
+    <DismissPlaceButton need={Need { id: appeal.id, needed: appeal.needed }} job={@job}/>
+  }
+  <button aria-label="Cancel the appeal for {@job}" on.click={await cancel()}>
+    "Cancel appeal"
+  </button>
+}
+
+pub view DismissPlaceButton(need: Need, job: Text) {
+  live decision = calls.deciding_on(need)
+
+  fn dismiss() {
+    is_sure = await dialog.confirm(
+      "Stop looking for one of the people for {job}?",
+      accept: "Need one fewer",
+      decline: "Go back",
+    )
+    if is_sure { await Server.shortfalls.dismiss(@decision.seen) }
+  }
+
+  <button class="link" aria-label="Dismiss a short place for {job}" on.click={await dismiss()}>
+    "Dismiss a short place"
+  </button>
+}
