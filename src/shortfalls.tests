@@ -1,4 +1,5 @@
 import calls { ExportCall }
+import test_tabs { css }
 import server/scenarios { checkpoint, wait }
 import ./account { signed_in }
 import ./appeals {
@@ -154,5 +155,35 @@ test "a request by name isn't cover for a short place, and a canceled appeal lea
     people.omar.send(Server.appeals.cancel(id))
     expect on_desk().is_empty() and asked(people.omar).last() == "eve accepted"
     expect ask_to_cover(id, van_driver("flo")) fails e and e.message == not_short
+  })
+}
+
+test "the desk lists a short job once, and the coordinator covers or dismisses each place"
+    with scenarios, test_tabs {
+  play(() => {
+    people = town()
+    _ = three_short(people)
+    tab = signed_in("admin").open_tab("/desk")
+    (job, lines) = ("Saturday, March 13, 9:00 am to 11:00 am · The hall", css("#cover p"))
+    expect tab.texts(lines) == ["{job} · 3 places short"]
+    expect tab.texts(css("#cover .name, #cover small")) == ["eve", "would have 17 h left"]
+
+    tab.click("Ask eve to cover Sat, Mar 13")
+    expect tab.texts(lines) == [
+      "{job} · 3 places short",
+      "Waiting for eve to answer",
+      "Nobody else with this skill is free then",
+    ]
+
+    for _ in 0..2 {
+      tab.click("Dismiss a short place for Van driving on Sat, Mar 13")
+      tab.click("Need one fewer")
+    }
+
+    expect tab.texts(lines) == ["{job} · 1 place short", "Waiting for eve to answer"]
+    expect tab.count(css("#cover button")) == 0
+    does(people.eve, :accept)
+    wait(5s)
+    expect tab.texts(lines) == ["Nothing needs cover."] and counts(people.omar) == [4, 4, 0, 0]
   })
 }

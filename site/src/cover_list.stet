@@ -1,13 +1,25 @@
-// The jobs that a volunteer has canceled, each with the people who could take it over.
+// The jobs that a volunteer has canceled and the appeals that are short, each with the people who
+// could step in.
+import time
 import widgets/dialog
 import ../../share/dates
 import ../../share/hours
-import ../../src/cover { Cancellation }
+import ../../src/cover { Cancellation, Candidate }
+import ../../src/shortfalls { Need, Shortfall }
+import ./appeal_buttons { DismissPlaceButton }
 
-pub view CoverList(cancellations: [Cancellation]) {
+pub view CoverList(cancellations: [Cancellation], shortfalls: [Shortfall]) {
   <section id="cover">
-    <h2>"Cancellations to cover"</h2>
-    if cancellations.is_empty() { <p class="all-clear">"Nothing needs cover."</p> }
+    <h2>
+      if shortfalls.is_empty() {
+        "Cancellations to cover"
+      } else {
+        "Cancellations and short places"
+      }
+    </h2>
+    if cancellations.is_empty() and shortfalls.is_empty() {
+      <p class="all-clear">"Nothing needs cover."</p>
+    }
     for job in cancellations {
       <article>
         <h3>"{job.group} · {job.skill}"</h3>
@@ -17,27 +29,58 @@ pub view CoverList(cancellations: [Cancellation]) {
         if job.waiting_for is some(name) {
           <p class="status warning">"Waiting for {name} to answer"</p>
         } else {
-          <Candidates job={job}/>
+          <Candidates
+            candidates={job.candidates}
+            date={job.slot.date}
+            on.ask={await Server.cover.ask(job.id, value)}
+          />
           <DismissButton id={job.id} job="{job.skill} on {dates.short(job.slot.date)}"/>
         }
       </article>
     }
+    for job in shortfalls { <ShortJob job={job}/> }
   </section>
 }
 
-view Candidates(job: Cancellation) {
-  if job.candidates.is_empty() {
+view ShortJob(job: Shortfall) {
+  live places = (job.short + job.waiting_for.size).with_noun("place", "places")
+
+  <article>
+    <h3>"{job.group} · {job.skill}"</h3>
+    <p class="when">
+      "{dates.long(job.slot.date)}, {job.slot.times()} · {job.place} · {@places} short"
+    </p>
+    for i, name in job.waiting_for key i {
+      <p class="status warning">"Waiting for {name} to answer"</p>
+    }
+    if job.short > 0 {
+      <Candidates
+        candidates={job.candidates}
+        date={job.slot.date}
+        on.ask={await Server.shortfalls.ask(job.id, value)}
+      />
+      <DismissPlaceButton
+        need={Need { id: job.id, needed: job.needed }}
+        job="{job.skill} on {dates.short(job.slot.date)}"
+      />
+    }
+  </article>
+}
+
+// `on.ask` is given an entry's id.
+view Candidates(candidates: [Candidate], date: time.Date, on.ask: Text) {
+  if candidates.is_empty() {
     <p class="status danger">"Nobody else with this skill is free then"</p>
   }
   <ol>
-    for candidate in job.candidates {
+    for candidate in candidates {
       <li>
         <span class="name">{candidate.name}</span>
         <small class="muted">"would have {hours.text(candidate.left_after)} left"</small>
         <button
           class="small"
-          aria-label="Ask {candidate.name} to cover {dates.short(job.slot.date)}"
-          on.click={await Server.cover.ask(job.id, candidate.entry_id)}
+          aria-label="Ask {candidate.name} to cover {dates.short(date)}"
+          on.click={await on.ask(candidate.entry_id)}
         >
           "Ask"
         </button>

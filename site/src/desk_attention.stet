@@ -4,17 +4,23 @@ import ../../share/hours
 import ../../src/cover { Cancellation }
 import ../../src/desk { Overview }
 import ../../src/organizers { Applicant }
+import ../../src/shortfalls { Shortfall }
 import ./cover_list { CoverList }
 import ./meter { Meter }
 import ./organizer_list { OrganizerList }
 
-pub view Attention(overview: Overview, applicants: [Applicant], cancellations: [Cancellation]) {
+pub view Attention(
+  overview: Overview,
+  applicants: [Applicant],
+  cancellations: [Cancellation],
+  shortfalls: [Shortfall],
+) {
   live waiting = applicants.filter(applicant => applicant.standing is :waiting)
 
   <div class="with-aside">
     <div class="sections">
       <NearlySpent overview={overview}/>
-      <CoverList cancellations={cancellations}/>
+      <CoverList cancellations={cancellations} shortfalls={shortfalls}/>
       if not @waiting.is_empty() {
         <section><h2>"Organizers to approve"</h2><OrganizerList applicants={@waiting}/></section>
       }

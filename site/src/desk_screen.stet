@@ -5,6 +5,7 @@ import ../../src/cover
 import ../../src/desk
 import ../../src/organizers
 import ../../src/sample
+import ../../src/shortfalls
 import ./desk_attention { Attention }
 import ./layout { Shell }
 import ./load_table { LoadTable }
@@ -22,6 +23,7 @@ view DeskScreen(
 ) at "/desk" in Shell {
   live overview = await Server.desk.overview(@month)
   live cancellations = await Server.cover.list()
+  live short = await Server.shortfalls.list()
   live applicants = await Server.organizers.list()
   live has_sample = await Server.sample.is_loaded()
 
@@ -46,6 +48,7 @@ view DeskScreen(
           overview={@overview}
           applicants={@applicants}
           cancellations={@cancellations}
+          shortfalls={@short}
         />
         :volunteers => <LoadTable loads={@overview.loads} month={@overview.month}/>
       }
