@@ -32,6 +32,7 @@ export mutation load(_: Staff, edit db: State, edit tx: Tx) {
   (load_id, now) = (tx.new_id(), tx.now)
   add_people(edit db, load_id, now)
   sample_bookings.add(edit db, load_id, now)
+  sample_bookings.add_appeal(edit db, edit tx, load_id)
 }
 
 fn add_people(edit db: State, load_id: Str, now: Moment) {

@@ -3,10 +3,13 @@ import time
 import server/scenarios { wait }
 import ./account { signed_in }
 import ./bookings { acting, first_request }
+import ./diary { own_diary }
 import ./directory { names_listed }
+import ./entries { offers }
 import ./gaps
 import ./main { play }
 import ./requests { Cast, asks, cast }
+import ./shortfalls { on_desk }
 
 test "the coordinator loads the sample town, removes it, and loads it again"
     with scenarios, test_tabs {
@@ -56,4 +59,21 @@ test "the sample town has its bookings on whatever day it's loaded" {
     sample_bookings.add(edit db, "1", now)
     expect gaps.all_unfilled(db, now).size == 2 and db.bookings.size() >= 12
   }
+}
+
+test "the sample town has an appeal, which is short and asks nobody real" with scenarios {
+  play(() => {
+    (vera, admin) = (cast().vera, signed_in("admin"))
+    _ = offers(vera, "Gardening")
+    admin.send(Server.sample.load())
+    expect on_desk().map(it => "{it.group}, {it.slot.date}: {it.short} of {it.needed}")
+      == ["Friends of the Library, 2027-03-12: 1 of 3"]
+    expect on_desk()[0].candidates.is_empty()
+
+    wait(25h)
+    expect on_desk().map(it => it.short) == [3] and own_diary(vera).in_month.is_empty()
+    expect own_diary(vera).to_answer.is_empty()
+    admin.send(Server.sample.remove())
+    expect on_desk().is_empty()
+  })
 }

@@ -1,10 +1,13 @@
 // The sample town's bookings, which go through the ledger as any others do.
 import time
+import server/saved_state { Tx }
 import ../share/slot { Slot }
 import ./actions
+import ./appeals
 import ./booking { Booking, Job, Status }
 import ./gaps
 import ./ledger
+import ./openings { Opening }
 import ./requests
 import ./sample { is_made_up, made_up_id }
 import ./sample_town { Errand, Neighbor }
@@ -75,15 +78,28 @@ fn booking_of(
   (_, _, travel, _) = sample_town.entries.first_where(it => (it.0, it.1) == (who, errand.skill))
     else panic("{who.name} doesn't offer {errand.skill}")
   slot = Slot { date, start: errand.start * 60, end: errand.end * 60, travel }
-  job = Job {
+  job = job_of(load_id, errand)
+
+  // The others count as asked and answered just now, even if their dates have passed.
+  expires = if status is :pending { requests.expiry(slot, now) } else { now + 1h }
+  Booking { volunteer_id: made_up_id(load_id, who.name), job, slot, expires, status }
+}
+
+fn job_of(load_id: Str, errand: Errand) -> Job {
+  Job {
     organizer_id: made_up_id(load_id, errand.charity.name),
     group: errand.charity.title,
     skill: errand.skill,
     place: errand.place,
     duty: errand.duty(),
   }
+}
 
-  // The others count as asked and answered just now, even if their dates have passed.
-  expires = if status is :pending { requests.expiry(slot, now) } else { now + 1h }
-  Booking { volunteer_id: made_up_id(load_id, who.name), job, slot, expires, status }
+// It uses made-up people even if real ones have the skill, since the job isn't real.
+pub fn add_appeal(edit db: State, edit tx: Tx, load_id: Str) {
+  (days, needed, errand) = sample_town.appeal
+  date = town_clock.today(tx.now + 24h * days)
+  slot = Slot { date, start: errand.start * 60, end: errand.end * 60, travel: 0 }
+  opening = Opening { job: job_of(load_id, errand), slot, is_made_up: true }
+  _ = appeals.start(edit db, edit tx, opening, needed)
 }

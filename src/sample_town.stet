@@ -62,6 +62,7 @@ pub table Errand | charity: Charity | skill: Str              | start: Int | end
   audit          | :library         | "Checking accounts"     | 9          | 12       | "From home"
   dues           | :soccer          | "Checking accounts"     | 14         | 16       | "From home"
   shelves        | :pantry          | "Small repairs"         | 9          | 11       | "Mill Street"
+  border         | :library         | "Gardening"             | 9          | 11       | "Library lawn"
 }
 
 pub table Errand.duty(self) -> Str {
@@ -76,6 +77,7 @@ pub table Errand.duty(self) -> Str {
   :audit   => "Review the year-end accounts before our annual meeting."
   :dues    => "Reconcile the season's dues."
   :shelves => "Put up shelves in the storeroom."
+  :border  => "Weed and replant the reading garden."
 }
 
 // These fall on fixed days of the month, so that some people are nearly spent whenever it's loaded.
@@ -89,3 +91,6 @@ pub const this_month: [(Int, Neighbor, Errand)] = [
 // These fall some days after it's loaded.
 pub const unanswered: [(Int, Neighbor, Errand)] = [(8, :ruth, :beds), (9, :gloria, :lunch)]
 pub const canceled: [(Int, Neighbor, Errand)] = [(4, :tom, :books), (6, :ines, :school)]
+
+// This has the days ahead and the people needed. There are only two gardeners, so it reaches the desk.
+pub const appeal: (Int, Int, Errand) = (11, 3, :border)
