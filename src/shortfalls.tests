@@ -170,7 +170,7 @@ test "the desk lists a short job once, and the coordinator covers or dismisses e
 
     tab.click("Ask eve to cover Sat, Mar 13")
     expect tab.texts(lines) == [
-      "{job} · 3 places short",
+      "{job} · 2 places short",
       "Waiting for eve to answer",
       "Nobody else with this skill is free then",
     ]
@@ -180,7 +180,7 @@ test "the desk lists a short job once, and the coordinator covers or dismisses e
       tab.click("Need one fewer")
     }
 
-    expect tab.texts(lines) == ["{job} · 1 place short", "Waiting for eve to answer"]
+    expect tab.texts(lines) == ["{job} · cover asked for", "Waiting for eve to answer"]
     expect tab.count(css("#cover button")) == 0
     does(people.eve, :accept)
     wait(5s)

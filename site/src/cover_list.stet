@@ -43,12 +43,13 @@ pub view CoverList(cancellations: [Cancellation], shortfalls: [Shortfall]) {
 }
 
 view ShortJob(job: Shortfall) {
-  live places = (job.short + job.waiting_for.size).with_noun("place", "places")
+  live standing: Text =
+    if job.short > 0 { "{job.short.with_noun("place", "places")} short" } else { "cover asked for" }
 
   <article>
     <h3>"{job.group} · {job.skill}"</h3>
     <p class="when">
-      "{dates.long(job.slot.date)}, {job.slot.times()} · {job.place} · {@places} short"
+      "{dates.long(job.slot.date)}, {job.slot.times()} · {job.place} · {@standing}"
     </p>
     for i, name in job.waiting_for key i {
       <p class="status warning">"Waiting for {name} to answer"</p>
