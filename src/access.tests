@@ -3,6 +3,7 @@ import server/access_test { Customer }
 import server/request_search
 import server/scenarios { TestClient, wait }
 import ./account { joined, signed_in }
+import ./appeals { NewAppeal }
 import ./bookings { acting }
 import ./cover
 import ./diary { accept_all, own_diary }
@@ -12,6 +13,7 @@ import ./main { play }
 import ./organizers { approved_organizer }
 import ./people { invited }
 import ./requests { Request }
+import ./shortfalls
 import ./terms { Terms }
 
 // This fails if a user can see or change what's another's, or use what's only for coordinators. It
@@ -22,6 +24,7 @@ test "each route keeps users apart" with scenarios {
     :shared("/_calls/account/join"),
     :shared("/_calls/reset/*"),
     :shared_input("/_calls/requests/make", "entry_id"),
+    :shared_input("/_calls/appeals/make", "heading"),
     :shared_reply("/_calls/directory/search"),
     :shared_reply("/_calls/skills/suggestions"),  // The headings, without who is under them.
   ])
@@ -35,6 +38,8 @@ const only_for_coordinators: List<Text> = [
   "/_calls/organizers/decide",
   "/_calls/cover/list",
   "/_calls/cover/ask",
+  "/_calls/shortfalls/list",
+  "/_calls/shortfalls/ask",
 ]
 
 // List what a lower role may use after `except`, so that a route that's added later is refused too.
@@ -44,7 +49,7 @@ const only_for_admins = """
   """
 
 // This is called twice on one server. Each time it makes an organizer and a volunteer, with a
-// booking at each stage between them. The organizer volunteers too.
+// booking at each stage between them, and an appeal that's short. The organizer volunteers too.
 fn set_up_users(name: Str) -> Customer {
   (organizer, helper) = (approved_organizer(name, "Friends of {name}"), joined("kind-{name}"))
   (signed_out, admin) = (joined("old-{name}"), signed_in("admin"))
@@ -57,6 +62,7 @@ fn set_up_users(name: Str) -> Customer {
   admin.send(
     Server.cover.ask(own_diary(helper).in_month[0].id, list_entry(joined("spare-{name}"), name))
   )
+  make_appeal(organizer, helper, name)
   Customer {
     people: [organizer, helper],
     staff: [copy admin, copy clerk],  // They may see every user's data.
@@ -93,6 +99,29 @@ fn make_bookings(organizer: TestClient, helper: TestClient, entry_id: Str, name:
   for card in own_diary(helper).in_month[1..3] { helper.send(acting(card, :drop)) }
   wait(48h)
   _ = organizer.send(Server.requests.make(entry_id, Request { ..request, date: date.with_day(28) }))
+}
+
+// It's under a heading of the customer's own, so that it asks none of the other's people.
+fn make_appeal(organizer: TestClient, helper: TestClient, name: Str) {
+  offer = Offer {
+    skill: if name == access_test.names[0] { "Gardening" } else { "Photography" },
+    description: "Ask for {name}.",
+  }
+
+  _ = helper.send(Server.entries.add(offer))
+  date = own_diary(helper).today.with_day(27)
+  wanted = NewAppeal {
+    date,
+    start: 360,
+    end: 420,
+    place: "{name} hall",
+    duty: "Help {name}.",
+    needed: 4,
+  }
+
+  id = organizer.send(Server.appeals.make(offer.skill, wanted)).id
+  spare = signed_in("spare-{name}").send(Server.entries.add(offer))
+  signed_in("admin").send(Server.shortfalls.ask(id, spare))
 }
 
 test "no request breaks a rule or panics" (seed: request_search.Seed) with scenarios {

@@ -5,6 +5,7 @@ import server/scenarios { Reply, TestClient, anonymous, wait }
 import server/two_worlds
 import ../share/dates { Weekday }
 import ./account { signed_in }
+import ./appeals { appeals_for, asked, does, van_driver }
 import ./bookings { acting, first_request }
 import ./diary { accept_all }
 import ./directory { names_listed }
@@ -126,6 +127,42 @@ test "an organizer can't tell another group's booking from a request, a rest day
     expect names_listed(omar, march(31)) == ["walt"] and not asks(omar, van, 31)
     twice = Request { ..on_day(31), repeat: :weekly, date_count: 2 }
     expect omar.send(Server.requests.make(van, twice)).unavailable == [march(31)]
+  })
+}
+
+test "an organizer can't tell why an appeal passed someone over" with scenarios {
+  set_time_limit(10m)
+  two_worlds.run(play, worlds => {
+    (omar, ana, ben) = (approved_organizer("omar"), van_driver("ana").client, van_driver("ben"))
+
+    // An hour's job fits in neither world, so a search doesn't tell them apart either.
+    _ = worlds.secretly_either(
+      owner: ana,
+      outsiders: [omar, ben.client],
+      () => change_terms(ana, Terms { allowance: 1, phone: "555-0100" }),
+      () => {
+        for weekday in Weekday.all { ana.send(Server.rest.set_weekday(weekday, true)) }
+        change_terms(ana, Terms { allowance: 20, phone: "555-0100" })
+      },
+    )
+
+    _ = appeals_for(omar, 1)
+    does(ben, :decline)
+    expect asked(omar) == ["ben declined"]
+  })
+}
+
+test "with no try left at someone, an appeal goes the same whatever their hours" with scenarios {
+  play(() => {
+    (omar, ana, ben) = (approved_organizer("omar"), van_driver("ana"), van_driver("ben"))
+    _ = change_terms(ana.client, Terms { allowance: 0, phone: "555-0100" })
+    for _ in 0..3 { expect not asks(omar, ana.van, 13) }
+    _ = change_terms(ana.client, Terms { allowance: each(0, 2, 3, 20), phone: "555-0100" })
+
+    _ = appeals_for(omar, 2)
+    does(ben, :decline)
+    expect asked(omar) == ["ben declined"]
+    expect omar.send(Server.appeals.mine()).map(it => it.short) == [2]
   })
 }
 
