@@ -6,11 +6,13 @@ import ../share/headcount { Headcount }
 import ../share/slot { ClockTime, Slot }
 import ./access
 import ./appeal { Appeal }
+import ./appeal_specs { has_only_started, is_same_change }
 import ./booking { Duty, Job, Place }
 import ./gaps
 import ./lifecycle
 import ./line
 import ./openings { Opening }
+import ./promises
 import ./requests { Request }
 import ./sample
 import ./spelling
@@ -70,9 +72,14 @@ fn opening_for(db: State, user: User, heading: Str, wanted: NewAppeal, now: Mome
 
 // Returns the new appeal's id.
 pub fn start(edit db: State, edit tx: Tx, opening: Opening, needed: Headcount) -> Text {
+  claim has_only_started(old db, db, result, opening, tx.now) and is_same_change(old tx, tx)
+  claim promises.nobody_loses_a_rest_day(old db, db)
+
   id = tx.new_id()
   db.appeals.insert(id, Appeal { opening, needed, short: needed })
   gaps.take_over(edit db, opening, needed, tx.now)
+  prove appeal_specs.places_follow(old db, db)
+  prove if appeal_specs.has_true_turns(old db) { appeal_specs.has_true_turns(db) }
   line.fill(edit db, edit tx, id, needed)
   id
 }

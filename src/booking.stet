@@ -58,9 +58,9 @@ pub fn Booking.appeal_id(self) -> Text? {
   }
 }
 
-// Whether it takes up one of an appeal's places.
-pub fn Booking.has_a_place(self) -> Bool {
-  @origin is not :by_name and @status is :pending | :accepted | :worked(_)
+// How many of an appeal's places it takes up.
+pub fn Booking.places(self) -> Int {
+  if @origin is not :by_name and @status is :pending | :accepted | :worked(_) { 1 } else { 0 }
 }
 
 // The minutes that it takes from its volunteer's allowance.

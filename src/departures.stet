@@ -1,6 +1,7 @@
 // What happens to someone's bookings when they leave, so that nobody is left waiting for them.
 import server/saved_state { Tx }
 import ./actions { Action }
+import ./appeal_specs { has_only_asked, is_going, is_same_change }
 import ./gaps
 import ./ledger_specs { has_only_ended }
 import ./lifecycle
@@ -21,29 +22,49 @@ pub fn come_back(edit db: State, person_id: Str) {
 // Declines, cancels or withdraws whatever these people still could themselves. It also cancels the
 // organizers' appeals, and stops looking for cover for them.
 pub fn end_bookings(edit db: State, edit tx: Tx, volunteer_ids: [Text], organizer_ids: [Text]) {
+  // No place is passed on until all of those hours are back, since someone may need them to fit.
+  vacated = wind_up(edit db, edit tx, volunteer_ids, organizer_ids)
+  pass_on_each(edit db, edit tx, vacated)
+  prove appeal_specs.places_follow(old db, db)
+}
+
+// Does all of that but pass places on, and returns an appeal's id for each of those.
+pub fn wind_up(
+  edit db: State,
+  edit tx: Tx,
+  volunteer_ids: [Text],
+  organizer_ids: [Text],
+) -> List<Text> {
   gaps.close_all_of(edit db, organizer_ids)
   appeal_ids = organizer_ids.flat_map(id => db.appeals.all_with_key(it => it.organizer, id).keys())
   line.close_each(edit db, appeal_ids, tx.now)
-
-  // No place is passed on until all of those hours are back, since someone may need them to fit.
-  vacated = end_each(edit db, edit tx, volunteer_ids, organizer_ids)
-  for appeal_id in vacated { line.fill(edit db, edit tx, appeal_id, 1) }
+  end_each(edit db, edit tx, volunteer_ids, organizer_ids)
 }
 
-// Returns an appeal's id for each place that has to go down its line.
+fn pass_on_each(edit db: State, edit tx: Tx, appeal_ids: [Text]) {
+  proved require every id in appeal_ids { is_going(db, id) }
+  claim has_only_asked(old db, db, tx.now) and is_same_change(old tx, tx)
+
+  for id in appeal_ids {
+    invariant has_only_asked(old db, db, tx.now) and is_same_change(old tx, tx)
+
+    line.fill(edit db, edit tx, id, 1)
+  }
+}
+
 fn end_each(
   edit db: State,
   edit tx: Tx,
   volunteer_ids: [Text],
   organizer_ids: [Text],
 ) -> List<Text> {
-  claim has_only_ended(old db, db, tx.now) and tx.role == (old tx).role and tx.now == (old tx).now
+  claim has_only_ended(old db, db, tx.now) and is_same_change(old tx, tx)
+  claim every id in result { is_going(db, id) }
 
   var vacated = List<Text>()
   for id in db.bookings.all().keys() {
-    invariant has_only_ended(old db, db, tx.now)
-      and tx.role == (old tx).role
-      and tx.now == (old tx).now
+    invariant has_only_ended(old db, db, tx.now) and is_same_change(old tx, tx)
+    invariant every appeal_id in vacated { is_going(db, appeal_id) }
 
     booking = db.bookings.get(id) else continue
     action: Action = if organizer_ids.has(booking.job.organizer_id) {

@@ -83,6 +83,8 @@ pub fn filled_by(db: State, request: Booking, now: Moment) -> Text? {
 // A new appeal takes the place of up to `count` gaps for which nobody's answer is awaited, the
 // nearest in time first.
 pub fn take_over(edit db: State, opening: Opening, count: Int, now: Moment) {
+  claim identical(db, State { ..old db, gaps: db.gaps })
+
   fillable = all_unfilled(db, now)
     .filter(((id, canceled)) => stands_in_for(opening, canceled) and waiting_for(db, id) is none)
   nearest = fillable.sorted_by(((_, canceled)) => minutes_apart(opening.slot, canceled.slot))

@@ -3,9 +3,11 @@
 import time
 import server/private_rows
 import ../share/slot { Slot }
+import ./appeal_specs { takes_places }
 import ./booking { Booking, month_key, Status }
 import ./ledger_specs {
   are_taken_from, fits, has_no_more_room, has_only_added, has_room, has_true_totals, is_settled,
+  still_fit,
 }
 import ./promises { can_take }
 import ./state { State }
@@ -52,16 +54,24 @@ pub fn is_free(db: State, volunteer_id: Str, slot: Slot) -> Bool {
 // Saves each new booking whose volunteer is free for it, in order, and holds its hours. Returns
 // those that it saved.
 pub fn hold_each(edit db: State, wanted: [(Text, Booking)]) -> List<(Text, Booking)> {
-  claim has_only_added(old db, db, wanted)
+  claim has_only_added(old db, db, wanted) and still_fit(old db, db)
   claim every pair in wanted { is_settled(db, pair.0, pair.1) }
   claim are_taken_from(result, wanted, old db, db)
   claim if result.is_empty() {
     every pair in wanted { not has_room(old db, pair.1.volunteer_id, pair.1.slot) }
   }
 
+  claim if wanted.size == 1 and not result.is_empty() {
+    (old db).bookings.row(wanted[0].0) is none
+      and db.bookings.differs_only_at((old db).bookings, wanted[0].0)
+  }
+
+  claim every id: Text { takes_places(old db, db, id, wanted, result.size) }
+
   var saved = List<(Text, Booking)>()
   for done, (id, booking) in wanted {
     invariant has_only_added(old db, db, wanted) and has_no_more_room(old db, db)
+    invariant still_fit(old db, db)
     invariant are_taken_from(saved, wanted, old db, db) and saved.size <= done
     invariant if saved.is_empty() {
       identical(db, old db)
@@ -69,6 +79,12 @@ pub fn hold_each(edit db: State, wanted: [(Text, Booking)]) -> List<(Text, Booki
     }
 
     invariant every i in 0..done { is_settled(db, wanted[i].0, wanted[i].1) }
+    invariant if wanted.size == 1 and not saved.is_empty() {
+      (old db).bookings.row(wanted[0].0) is none
+        and db.bookings.differs_only_at((old db).bookings, wanted[0].0)
+    }
+
+    invariant every appeal_id: Text { takes_places(old db, db, appeal_id, wanted, saved.size) }
 
     if hold(edit db, id, booking) { saved.push((id, booking)) }
   }
@@ -81,13 +97,7 @@ fn hold(edit db: State, id: Str, booking: Booking) -> Bool {
   require booking.held() <= booking.slot.minutes()
   claim result == is_free(old db, booking.volunteer_id, booking.slot)
   claim if result { fits(db, id, booking) } else { identical(db, old db) }
-  claim every other_id: Text {
-    if (old db).bookings.row(other_id) is some(other) and fits(old db, other_id, other) {
-      fits(db, other_id, other)
-    }
-  }
-
-  claim has_no_more_room(old db, db)
+  claim still_fit(old db, db) and has_no_more_room(old db, db)
 
   if not is_free(db, booking.volunteer_id, booking.slot) { return false }
   db.bookings.insert(id, booking)

@@ -3,7 +3,9 @@
 import time
 import server/private_rows
 import ../share/slot { Slot }
-import ./booking { Booking, month_key, MonthKey }
+import ./appeal { Appeal }
+import ./appeal_specs { places_follow }
+import ./booking { Booking, month_key, MonthKey, Status }
 import ./promises
 import ./state { State }
 
@@ -44,8 +46,16 @@ pub spec fn has_only_added(before: State, after: State, wanted: [(Text, Booking)
 
 // All that has changed is that some open bookings have been declined or canceled, in good time.
 pub spec fn has_only_ended(before: State, after: State, moment: Moment) -> Bool {
-  identical(after, State { ..before, bookings: after.bookings, used: after.used, gaps: after.gaps })
+  identical(after, State {
+    ..before,
+    bookings: after.bookings,
+    used: after.used,
+    gaps: after.gaps,
+    appeals: after.appeals,
+  })
     and totals_follow(before, after)
+    and places_follow(before, after)
+    and (every id: Text { needs_no_more(before.appeals.row(id), after.appeals.row(id)) })
     and every id: Text {
       identical(after.bookings.row(id), before.bookings.row(id))
         or (before.bookings.row(id) is some(was)
@@ -57,7 +67,45 @@ pub spec fn has_only_ended(before: State, after: State, moment: Moment) -> Bool 
     }
 }
 
-spec fn totals_follow(before: State, after: State) -> Bool {
+// All that has changed is one booking's status, and what follows from that for its gap or appeal.
+pub spec fn has_only_moved(before: State, after: State, id: Str, status: Status) -> Bool {
+  identical(after, State {
+    ..before,
+    bookings: after.bookings,
+    used: after.used,
+    gaps: after.gaps,
+    appeals: after.appeals,
+  })
+    and totals_follow(before, after)
+    and places_follow(before, after)
+    and after.bookings.differs_only_at(before.bookings, id)
+    and before.bookings.row(id) is some(was)
+    and was.status.can_become(status)
+    and identical(after.bookings.row(id), some(Booking { ..was, status }))
+    and every appeal_id: Text {
+      if was.appeal_id() == appeal_id {
+        before.appeals.row(appeal_id)?.opening.job == was.job
+          and needs_no_more(before.appeals.row(appeal_id), after.appeals.row(appeal_id))
+          and (status is :withdrawn
+            or after.appeals.row(appeal_id)?.needed == before.appeals.row(appeal_id)?.needed)
+      } else {
+        identical(after.appeals.row(appeal_id), before.appeals.row(appeal_id))
+      }
+    }
+}
+
+spec fn needs_no_more(before: Appeal?, after: Appeal?) -> Bool {
+  if before is some(was) and after is some(now) {
+    identical(now.opening, was.opening)
+      and identical(now.tried, was.tried)
+      and now.is_canceled == was.is_canceled
+      and now.needed <= was.needed
+  } else {
+    before is none and after is none
+  }
+}
+
+pub spec fn totals_follow(before: State, after: State) -> Bool {
   every month: MonthKey {
     (after.used.row(month) else 0) - (before.used.row(month) else 0)
       == after.bookings.sum_change(before.bookings, it => if it.month() == month {
@@ -119,6 +167,13 @@ pub spec fn fits(db: State, id: Str, added: Booking) -> Bool {
     and every other_id: Text {
       if other_id != id and db.bookings.row(other_id) is some(other) { are_apart(added, other) }
     }
+}
+
+// What's been added hasn't crowded out any booking that was there.
+pub spec fn still_fit(before: State, after: State) -> Bool {
+  every id: Text {
+    if before.bookings.row(id) is some(other) and fits(before, id, other) { fits(after, id, other) }
+  }
 }
 
 spec fn are_apart(a: Booking, b: Booking) -> Bool {

@@ -1,9 +1,11 @@
 // Everything that follows when a booking's status changes.
 import server/saved_state { Tx }
 import ./actions
+import ./appeal_specs { has_only_withdrawn_from, is_going, is_same_change }
 import ./booking { Booking, Status }
 import ./gaps
 import ./ledger
+import ./ledger_specs { has_only_ended, has_only_moved }
 import ./line
 import ./notices
 import ./state { State }
@@ -12,11 +14,18 @@ pub fn advance(edit db: State, edit tx: Tx, id: Str, status: Status) {
   if record(edit db, edit tx, id, status) is some(appeal_id) {
     line.fill(edit db, edit tx, appeal_id, 1)
   }
+
+  prove appeal_specs.places_follow(old db, db)
 }
 
 // Does all but pass a place on. If one has to go down an appeal's line, this returns the appeal's
 // id.
 pub fn record(edit db: State, edit tx: Tx, id: Str, status: Status) -> Text? {
+  claim has_only_moved(old db, db, id, status) and is_same_change(old tx, tx)
+  claim if result is some(appeal_id) {
+    is_going(db, appeal_id) and status is :declined | :expired | :dropped
+  }
+
   ledger.set_status(edit db, id, status)
   moved = db.bookings.get(id) else panic("it has just been saved")
   if moved.appeal_id() is some(appeal_id) {
@@ -31,6 +40,8 @@ pub fn record(edit db: State, edit tx: Tx, id: Str, status: Status) -> Text? {
 
 fn record_in_appeal(edit db: State, edit tx: Tx, appeal_id: Str, moved: Booking) -> Text? {
   var appeal = line.saved(db, appeal_id)
+  if moved.job != appeal.opening.job { panic("an appeal asks only for its own job") }
+
   is_vacated = moved.status is :declined | :expired | :dropped
   if is_vacated { appeal.short += 1 }
   if moved.status is :withdrawn { appeal.needed -= 1 }
@@ -55,10 +66,20 @@ fn record_in_appeal(edit db: State, edit tx: Tx, appeal_id: Str, moved: Booking)
 
 pub fn cancel_appeal(edit db: State, edit tx: Tx, id: Str) {
   line.close_each(edit db, [id], tx.now)
-  for booking_id in db.bookings.all_with_key(it => it.appeal, id).keys() {
-    booking = db.bookings.get(booking_id) else panic("no booking is deleted")
+  withdraw_all(edit db, edit tx, id)
+}
+
+fn withdraw_all(edit db: State, edit tx: Tx, appeal_id: Str) {
+  claim has_only_ended(old db, db, tx.now) and has_only_withdrawn_from(old db, db, appeal_id)
+  claim is_same_change(old tx, tx)
+
+  for id in db.bookings.all_with_key(it => it.appeal, appeal_id).keys() {
+    invariant has_only_ended(old db, db, tx.now) and has_only_withdrawn_from(old db, db, appeal_id)
+    invariant is_same_change(old tx, tx)
+
+    booking = db.bookings.get(id) else panic("no booking is deleted")
     if actions.refusal(booking, :withdraw, tx.now) is none {
-      _ = record(edit db, edit tx, booking_id, :withdrawn)
+      _ = record(edit db, edit tx, id, :withdrawn)
     }
   }
 }

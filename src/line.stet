@@ -1,19 +1,34 @@
 // Goes down an appeal's line, to find someone for each of its places.
 import server/saved_state { Tx }
+import ../share/slot { Slot }
 import ./appeal { Appeal }
+import ./appeal_specs {
+  has_only_asked, has_only_closed, has_only_placed, has_only_tried, has_paid_for, has_tried,
+  is_going, is_same_change,
+}
 import ./availability
-import ./booking { Origin }
+import ./booking { Booking, Origin }
 import ./entry { Entry }
+import ./ledger_specs
 import ./notices
 import ./openings
+import ./promises
 import ./requests
+import ./spelling
 import ./state { State }
 import ./tries
 
 // Asks someone for each of `count` places, which have just been counted as short. Any that the
 // line can't fill stay so.
 pub fn fill(edit db: State, edit tx: Tx, id: Str, count: Int) {
+  proved require is_going(db, id)
+  claim has_only_asked(old db, db, tx.now) and has_paid_for(old db, db, id, tx.now)
+  claim is_same_change(old tx, tx)
+
   for _ in 0..count {
+    invariant has_only_asked(old db, db, tx.now) and has_paid_for(old db, db, id, tx.now)
+    invariant is_same_change(old tx, tx)
+
     if not ask_next(edit db, edit tx, id) {
       notices.tell_of_shortfall(edit tx, saved(db, id))
       return
@@ -23,6 +38,10 @@ pub fn fill(edit db: State, edit tx: Tx, id: Str, count: Int) {
 
 // Returns false if the line has run out.
 fn ask_next(edit db: State, edit tx: Tx, id: Str) -> Bool {
+  proved require is_going(db, id)
+  claim has_only_asked(old db, db, tx.now) and has_paid_for(old db, db, id, tx.now)
+  claim is_same_change(old tx, tx)
+
   Turn { reached, chosen } = next_turn(db, saved(db, id), tx.now)
   use_tries(edit db, id, reached, tx.now)
 
@@ -35,6 +54,23 @@ fn ask_next(edit db: State, edit tx: Tx, id: Str) -> Bool {
 data Turn { reached: List<Entry>, chosen: Entry? }
 
 fn next_turn(db: State, appeal: Appeal, now: Moment) -> Turn {
+  claim every entry in result.reached { is_in_line(db, appeal, entry, now) and is_saved(db, entry) }
+  claim if result.chosen is some(chosen) {
+    result.reached.has(chosen)
+      and is_in_line(db, appeal, chosen, now)
+      and is_saved(db, chosen)
+      and has_room_for(db, appeal, chosen, now)
+  }
+
+  claim every id: Text {
+    if db.entries.row(id) is some(entry)
+        and is_in_line(db, appeal, entry, now)
+        and has_room_for(db, appeal, entry, now) {
+      result.chosen is some(chosen)
+        and last_asked(db, chosen.volunteer_id) <= last_asked(db, entry.volunteer_id)
+    }
+  }
+
   line = in_line(db, appeal, now)
   at = line.find_where(entry => openings.fits(db, appeal.opening, entry, now))
     else return Turn { reached: line, chosen: none }
@@ -43,6 +79,19 @@ fn next_turn(db: State, appeal: Appeal, now: Moment) -> Turn {
 
 // The least recently asked come first. Nobody is asked for an organizer who awaits approval.
 fn in_line(db: State, appeal: Appeal, now: Moment) -> List<Entry> {
+  claim every entry in result { is_in_line(db, appeal, entry, now) and is_saved(db, entry) }
+  claim every id: Text {
+    if db.entries.row(id) is some(entry) and is_in_line(db, appeal, entry, now) {
+      result.has(entry)
+    }
+  }
+
+  claim every j in 0..result.size {
+    every i in 0..j {
+      last_asked(db, result[i].volunteer_id) <= last_asked(db, result[j].volunteer_id)
+    }
+  }
+
   organizer_id = appeal.opening.job.organizer_id
   if db.organizers.get(organizer_id)?.standing != :approved { return [] }
 
@@ -57,18 +106,28 @@ fn in_line(db: State, appeal: Appeal, now: Moment) -> List<Entry> {
 
 // Being passed over says as much about someone's hours as being asked, so each uses a try.
 fn use_tries(edit db: State, id: Str, reached: [Entry], now: Moment) {
-  var appeal = saved(db, id)
-  for entry in reached {
+  claim has_only_tried(old db, db, id, now)
+  claim every entry in reached { has_tried(db, id, entry.volunteer_id) }
+
+  for done, entry in reached {
+    invariant has_only_tried(old db, db, id, now)
+    invariant every i in 0..done { has_tried(db, id, reached[i].volunteer_id) }
+
+    var appeal = saved(db, id)
     if appeal.tried.has(entry.volunteer_id) { continue }
     tries.use_one(edit db, appeal.opening.job.organizer_id, entry.volunteer_id, now)
     appeal.tried.push(entry.volunteer_id)
+    db.appeals.put(id, appeal)
   }
-
-  db.appeals.put(id, appeal)
 }
 
 // Gives a short place to someone whom the job fits.
 pub fn ask(edit db: State, edit tx: Tx, id: Str, entry: Entry, origin: Origin) {
+  proved require origin == :turn(id) or origin == :cover(id)
+  claim (old db).appeals.row(id) is some(appeal)
+    and has_only_placed(old db, db, id, request_to(entry, appeal, origin, tx.now))
+  claim is_same_change(old tx, tx)
+
   appeal = saved(db, id)
   (job, slot) = (appeal.opening.job, appeal.opening.slot_for(entry))
   if requests.ask(edit db, edit tx, entry.volunteer_id, job, [slot], origin).is_empty() {
@@ -81,10 +140,47 @@ pub fn ask(edit db: State, edit tx: Tx, id: Str, entry: Entry, origin: Origin) {
 // Marks these appeals as canceled, unless their jobs have begun, so that they ask nobody else. The
 // caller ends their bookings.
 pub fn close_each(edit db: State, ids: [Text], now: Moment) {
+  claim has_only_closed(old db, db, ids)
+
   for id in ids {
+    invariant has_only_closed(old db, db, ids)
+
     appeal = saved(db, id)
     if appeal.is_open(now) { db.appeals.put(id, Appeal { ..appeal, is_canceled: true }) }
   }
 }
 
 pub fn saved(db: State, id: Str) -> Appeal { db.appeals.get(id) else panic("no appeal is deleted") }
+
+// ## The line, in the words of its rules
+
+spec fn is_saved(db: State, entry: Entry) -> Bool {
+  any id: Text { identical(db.entries.row(id), some(entry)) }
+}
+
+spec fn is_in_line(db: State, appeal: Appeal, entry: Entry, now: Moment) -> Bool {
+  (job, who) = (appeal.opening.job, entry.volunteer_id)
+  db.organizers.row(job.organizer_id)?.standing == :approved
+    and promises.is_in_directory(db, entry)
+    and spelling.are_same(entry.offer.skill, job.skill)
+    and who.starts_with("sample-") == appeal.opening.is_made_up
+    and who != job.organizer_id
+    and not appeal.tried.has(who)
+    and not promises.has_said_no(db, who, job.organizer_id, appeal.opening.slot)
+    and promises.tries_today(db, job.organizer_id, who, now) < 3
+}
+
+spec fn has_room_for(db: State, appeal: Appeal, entry: Entry, now: Moment) -> Bool {
+  slot = Slot { ..appeal.opening.slot, travel: entry.offer.travel }
+  promises.setting_out(slot) >= now + 1h and ledger_specs.has_room(db, entry.volunteer_id, slot)
+}
+
+spec fn last_asked(db: State, volunteer_id: Str) -> Moment {
+  db.volunteers.row(volunteer_id)?.last_asked else Moment.epoch()
+}
+
+spec fn request_to(entry: Entry, appeal: Appeal, origin: Origin, now: Moment) -> Booking {
+  slot = Slot { ..appeal.opening.slot, travel: entry.offer.travel }
+  expires = requests.expiry(slot, now, origin)
+  Booking { volunteer_id: entry.volunteer_id, job: appeal.opening.job, slot, expires, origin }
+}

@@ -4,6 +4,7 @@ import ./availability
 import ./booking { Booking, Job }
 import ./entry { Entry }
 import ./ledger
+import ./promises
 import ./sample
 import ./spelling
 import ./state { State }
@@ -33,6 +34,8 @@ pub fn is_open_to(db: State, opening: Opening, entry: Entry) -> Bool {
 }
 
 fn has_said_no(db: State, volunteer_id: Str, opening: Opening) -> Bool {
+  claim result == promises.has_said_no(db, volunteer_id, opening.job.organizer_id, opening.slot)
+
   that_day = db.bookings.all_with_key(it => it.day, (volunteer_id, opening.slot.date)).values()
   that_day.any(other => {
     other.status is :declined | :dropped

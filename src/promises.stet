@@ -177,17 +177,23 @@ pub spec fn setting_out(slot: Slot) -> Moment {
   town_clock.moment(slot.date, slot.start - slot.travel)
 }
 
-// A request starts unanswered, with at least an hour to go. It expires after 72 hours, or when its
-// volunteer would set out if that's sooner. The sample town is loaded with a made-up history.
+// A request starts unanswered, with at least an hour to go. It expires after 72 hours, or 24 if it
+// came down an appeal's line, or when its volunteer would set out if that's sooner. The sample town
+// is loaded with a made-up history.
 pub spec fn requests_get_their_deadline(before: State, after: State, now: Moment) -> Bool {
   every id: Text {
     if new_booking(before, after, id) is some(added)
         and not added.volunteer_id.starts_with("sample-") {
-      added.status is :pending
-        and added.expires == min(now + 72h, setting_out(added.slot))
-        and added.expires >= now + 1h
+      has_its_deadline(added, now)
     }
   }
+}
+
+pub spec fn has_its_deadline(added: Booking, now: Moment) -> Bool {
+  latest = if added.origin is :turn(_) { now + 24h } else { now + 72h }
+  added.status is :pending
+    and added.expires == min(latest, setting_out(added.slot))
+    and added.expires >= now + 1h
 }
 
 // Whether `now` is a time at which the booking may be given this status.
@@ -217,12 +223,20 @@ pub spec fn tries_today(db: State, organizer_id: Str, volunteer_id: Str, now: Mo
   if saved.date == town_clock.today(now) { saved.count } else { 0 }
 }
 
-// A count only goes up, by one, to at most three. So no try is given back, even by withdrawing.
+// A count only goes up, to at most three. So no try is given back, even by withdrawing.
 pub spec fn tries_are_only_used_up(before: State, after: State, now: Moment) -> Bool {
   every pair: (Text, Text) {
     after.tries.row(pair) == before.tries.row(pair)
-      or (tries_today(after, pair.0, pair.1, now) == tries_today(before, pair.0, pair.1, now) + 1
-        and tries_today(after, pair.0, pair.1, now) <= 3)
+      or tries_today(before, pair.0, pair.1, now) < tries_today(after, pair.0, pair.1, now) <= 3
+  }
+}
+
+// This leaves out a coordinator's changes, since disabling a volunteer may pass on places in
+// several appeals.
+pub spec fn tries_go_one_at_a_time(before: State, after: State, now: Moment) -> Bool {
+  every pair: (Text, Text) {
+    after.tries.row(pair) == before.tries.row(pair)
+      or tries_today(after, pair.0, pair.1, now) == tries_today(before, pair.0, pair.1, now) + 1
   }
 }
 
@@ -231,6 +245,80 @@ pub spec fn each_request_uses_a_try(before: State, after: State) -> Bool {
     if new_booking(before, after, id) is some(added) {
       after.tries.row((added.job.organizer_id, added.volunteer_id))
         != before.tries.row((added.job.organizer_id, added.volunteer_id))
+    }
+  }
+}
+
+// ## Appeals
+
+// This is 1 if the booking is one of the appeal's, and is waiting, accepted or done.
+pub spec fn place_in(booking: Booking, appeal_id: Str) -> Int {
+  match booking.origin {
+    :turn(id) | :cover(id)
+      if id == appeal_id and booking.status is :pending | :accepted | :worked(_) => 1
+    else => 0
+  }
+}
+
+pub spec fn no_appeal_has_too_many(db: State) -> Bool {
+  every id: Text {
+    if db.appeals.row(id) is some(appeal) {
+      db.bookings.sum(it => place_in(it, id)) <= appeal.needed
+    }
+  }
+}
+
+pub spec fn no_appeal_asks_anyone_twice(db: State) -> Bool {
+  every id: Text {
+    every other_id: Text {
+      if db.bookings.row(id) is some(one)
+          and db.bookings.row(other_id) is some(other)
+          and one.origin is :turn(_)
+          and one.origin == other.origin
+          and one.volunteer_id == other.volunteer_id {
+        id == other_id
+      }
+    }
+  }
+}
+
+// Whether the appeal is still going, and this is its job, for someone of the kind that it uses.
+pub spec fn is_for_appeal(db: State, appeal_id: Str, added: Booking) -> Bool {
+  db.appeals.row(appeal_id) is some(appeal)
+    and not appeal.is_canceled
+    and added.job == appeal.opening.job
+    and added.slot == Slot { ..appeal.opening.slot, travel: added.slot.travel }
+    and added.volunteer_id.starts_with("sample-") == appeal.opening.is_made_up
+}
+
+pub spec fn appeals_ask_for_their_own_jobs(before: State, after: State) -> Bool {
+  every id: Text {
+    if new_booking(before, after, id) is some(added)
+        and added.origin is :turn(appeal_id) | :cover(appeal_id) {
+      is_for_appeal(after, appeal_id, added)
+    }
+  }
+}
+
+// Whether they've declined or canceled a job of the organizer's that shares any of the slot's time.
+pub spec fn has_said_no(db: State, volunteer_id: Str, organizer_id: Str, slot: Slot) -> Bool {
+  any id: Text {
+    db.bookings.row(id) is some(other)
+      and other.volunteer_id == volunteer_id
+      and other.job.organizer_id == organizer_id
+      and other.status is :declined | :dropped
+      and other.slot.date == slot.date
+      and other.slot.start < slot.end
+      and slot.start < other.slot.end
+  }
+}
+
+// This holds whoever's change it is, and with nobody signed in.
+pub spec fn each_turn_uses_a_try(before: State, after: State, now: Moment) -> Bool {
+  every id: Text {
+    if new_booking(before, after, id) is some(added) and added.origin is :turn(_) {
+      tries_today(after, added.job.organizer_id, added.volunteer_id, now)
+        > tries_today(before, added.job.organizer_id, added.volunteer_id, now)
     }
   }
 }

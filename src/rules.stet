@@ -2,6 +2,7 @@
 import server/private_rows
 import server/saved_state { Tx }
 import ../share/slot { Slot }
+import ./appeal_specs
 import ./booking { Booking }
 import ./ledger
 import ./roles { Role }
@@ -148,10 +149,12 @@ pub fn only_own_appeals(before: State, after: State, tx: Tx) -> Bool {
 
 // No appeal is short of fewer than none, so this keeps its people within the number needed.
 pub fn places_add_up(before: State, after: State) -> Bool {
+  claim if appeal_specs.places_follow(before, after) { result }
+
   after.bookings.totals_match(
     before.bookings,
     key: booking => booking.appeal_id() else "",
-    amount: booking => if booking.has_a_place() { 1 } else { 0 },
+    amount: booking => booking.places(),
     totals: after.appeals,
     totals_before: before.appeals,
     total: appeal => appeal.needed - appeal.short,

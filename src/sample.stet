@@ -3,8 +3,11 @@
 import calls
 import server/backend { Staff, Tx }
 import server/private_rows { Private }
+import ./appeal_specs
+import ./appeals
 import ./departures
 import ./entry { Entry, Offer }
+import ./ledger_specs
 import ./line
 import ./organizer { Application, Organizer }
 import ./promises
@@ -31,13 +34,27 @@ export mutation load(_: Staff, edit db: State, edit tx: Tx) {
 
   (load_id, now) = (tx.new_id(), tx.now)
   add_people(edit db, load_id, now)
-  sample_bookings.add(edit db, load_id, now)
-  sample_bookings.add_appeal(edit db, edit tx, load_id)
+  add_jobs(edit db, edit tx, load_id)
+}
+
+fn add_jobs(edit db: State, edit tx: Tx, load_id: Str) {
+  claim has_only_made_up_jobs(old db, db, tx.now) and appeal_specs.is_same_change(old tx, tx)
+  claim ledger_specs.totals_follow(old db, db) and appeal_specs.places_follow(old db, db)
+  claim if appeal_specs.has_true_turns(old db) { appeal_specs.has_true_turns(db) }
+  claim promises.appeals_ask_for_their_own_jobs(old db, db)
+  claim promises.each_turn_uses_a_try(old db, db, tx.now)
+  claim promises.tries_are_only_used_up(old db, db, tx.now)
+
+  sample_bookings.add(edit db, load_id, tx.now)
+  prove if appeal_specs.has_true_turns(old db) { appeal_specs.has_true_turns(db) }
+  opening = sample_bookings.opening_of_appeal(load_id, tx.now)
+  _ = appeals.start(edit db, edit tx, opening, sample_town.people_appealed_for)
 }
 
 fn add_people(edit db: State, load_id: Str, now: Moment) {
   claim spares_real_people(old db, db)
   claim identical(db.bookings, (old db).bookings) and identical(db.used, (old db).used)
+  claim identical(db.appeals, (old db).appeals)
 
   add_volunteers(edit db, load_id, now)
   add_entries(edit db, load_id)
@@ -80,12 +97,12 @@ fn add_organizers(edit db: State, load_id: Str) {
 
 // Their names stay, for any real organizer who asked for one of them.
 export mutation remove(_: Staff, edit db: State, edit tx: Tx) {
-  // Nobody would be left to ask for an appeal that uses them.
+  // Nobody would be left to ask for an appeal that uses them, so no place is passed on.
   using_them = db.appeals.all().to_list().filter(it => it.1.opening.is_made_up).map(it => it.0)
   line.close_each(edit db, using_them, tx.now)
 
   people = db.names.all().keys().filter(id => is_made_up(id))
-  departures.end_bookings(edit db, edit tx, volunteer_ids: people, organizer_ids: people)
+  _ = departures.wind_up(edit db, edit tx, volunteer_ids: people, organizer_ids: people)
   remove_people(edit db, people)
   remove_entries(edit db)
 }
@@ -123,3 +140,30 @@ spec fn spares_real_people(before: State, after: State) -> Bool {
 }
 
 spec fn is_real(row: Entry?) -> Bool { row is some(entry) and not is_made_up(entry.volunteer_id) }
+
+// The new bookings are for made-up people, and fit. No older booking or appeal has changed.
+pub spec fn has_only_made_up_jobs(before: State, after: State, now: Moment) -> Bool {
+  identical(after, State {
+    ..before,
+    bookings: after.bookings,
+    used: after.used,
+    gaps: after.gaps,
+    appeals: after.appeals,
+    tries: after.tries,
+    volunteers: after.volunteers,
+  })
+    and (every id: Text {
+      before.appeals.row(id) is none or identical(after.appeals.row(id), before.appeals.row(id))
+    })
+    and every id: Text {
+      if before.bookings.row(id) is none and after.bookings.row(id) is some(added) {
+        ledger_specs.fits(after, id, added)
+          and is_made_up(added.volunteer_id)
+          and before.organizers.row(added.job.organizer_id)?.standing == :approved
+          and added.status is not :expired
+          and now < added.expires
+      } else {
+        identical(after.bookings.row(id), before.bookings.row(id))
+      }
+    }
+}

@@ -1,20 +1,28 @@
 // The sample town's bookings, which go through the ledger as any others do.
 import time
-import server/saved_state { Tx }
 import ../share/slot { Slot }
 import ./actions
-import ./appeals
+import ./appeal_specs
 import ./booking { Booking, Job, Status }
 import ./gaps
 import ./ledger
+import ./ledger_specs
 import ./openings { Opening }
+import ./promises
 import ./requests
-import ./sample { is_made_up, made_up_id }
+import ./sample { has_only_made_up_jobs, is_made_up, made_up_id }
 import ./sample_town { Errand, Neighbor }
 import ./state { State }
 import ./town_clock
 
 pub fn add(edit db: State, load_id: Str, now: Moment) {
+  claim has_only_made_up_jobs(old db, db, now) and ledger_specs.totals_follow(old db, db)
+  claim identical(db.appeals, (old db).appeals) and identical(db.tries, (old db).tries)
+  claim appeal_specs.places_follow(old db, db)
+  claim every id: Text {
+    if promises.new_booking(old db, db, id) is some(added) { added.origin is :by_name }
+  }
+
   wanted = checked_plan(db, load_id, now)
   for (id, booking) in wanted {
     if booking.status is :dropped { gaps.open(edit db, id) }
@@ -43,6 +51,7 @@ fn is_among_made_up(db: State, booking: Booking, now: Moment) -> Bool {
   is_made_up(booking.volunteer_id)
     and db.organizers.get(booking.job.organizer_id)?.standing == :approved
     and booking.status is not :expired
+    and booking.origin is :by_name
     and now < booking.expires
 }
 
@@ -96,10 +105,11 @@ fn job_of(load_id: Str, errand: Errand) -> Job {
 }
 
 // It uses made-up people even if real ones have the skill, since the job isn't real.
-pub fn add_appeal(edit db: State, edit tx: Tx, load_id: Str) {
-  (days, needed, errand) = sample_town.appeal
-  date = town_clock.today(tx.now + 24h * days)
+pub fn opening_of_appeal(load_id: Str, now: Moment) -> Opening {
+  claim result.is_made_up
+
+  (days, errand) = sample_town.appeal
+  date = town_clock.today(now + 24h * days)
   slot = Slot { date, start: errand.start * 60, end: errand.end * 60, travel: 0 }
-  opening = Opening { job: job_of(load_id, errand), slot, is_made_up: true }
-  _ = appeals.start(edit db, edit tx, opening, needed)
+  Opening { job: job_of(load_id, errand), slot, is_made_up: true }
 }

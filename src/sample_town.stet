@@ -92,6 +92,6 @@ pub const this_month: [(Int, Neighbor, Errand)] = [
 pub const unanswered: [(Int, Neighbor, Errand)] = [(8, :ruth, :beds), (9, :gloria, :lunch)]
 pub const canceled: [(Int, Neighbor, Errand)] = [(4, :tom, :books), (6, :ines, :school)]
 
-// This has the days ahead and the people needed. There are only two gardeners, so it reaches the
-// desk.
-pub const appeal: (Int, Int, Errand) = (11, 3, :border)
+// There are only two gardeners, so the appeal is short, and shows on the desk.
+pub const appeal: (Int, Errand) = (11, :border)
+pub const people_appealed_for = 3

@@ -5,6 +5,7 @@ import server/private_rows { Private }
 import server/saved_state
 import server/store
 import ./appeal { Appeal, AppealIndexes }
+import ./appeal_specs { has_true_places, has_true_turns }
 import ./booking { Booking, BookingIndexes, MonthKey }
 import ./entry { Entry, EntryIndexes }
 import ./gaps { Gap }
@@ -154,9 +155,16 @@ pub State is saved_state.Stored {
 
       proved require promises.tries_are_only_used_up(before, after, tx.now)
       proved require tx.role >= Role.coordinator.rank()
+        or promises.tries_go_one_at_a_time(before, after, tx.now)
+      proved require tx.role >= Role.coordinator.rank()
         or promises.each_request_uses_a_try(before, after)
       proved require tx.role >= Role.coordinator.rank()
         or promises.nobody_becomes_approved(before, after)
+
+      proved require if has_true_places(before) { has_true_places(after) }
+      proved require if has_true_turns(before) { has_true_turns(after) }
+      proved require promises.appeals_ask_for_their_own_jobs(before, after)
+      proved require promises.each_turn_uses_a_try(before, after, tx.now)
     }
   }
 
@@ -177,4 +185,14 @@ pub State is saved_state.Stored {
 // Every change keeps these true, so they always are.
 pub proof fn a_new_server_starts_right() {
   claim has_true_totals(State {}) and promises.everyone_owns_their_rows(State {})
+  claim has_true_places(State {}) and has_true_turns(State {})
+}
+
+pub proof fn appeals_keep_their_promises(db: State) {
+  claim if has_true_places(db) { promises.no_appeal_has_too_many(db) }
+  claim if has_true_turns(db) { promises.no_appeal_asks_anyone_twice(db) }
+
+  prove every id: Text {
+    appeal_specs.taken(db, id) == db.bookings.sum(it => promises.place_in(it, id))
+  }
 }

@@ -43,8 +43,11 @@ pub view CoverList(cancellations: [Cancellation], shortfalls: [Shortfall]) {
 }
 
 view ShortJob(job: Shortfall) {
-  live standing: Text =
-    if job.short > 0 { "{job.short.with_noun("place", "places")} short" } else { "cover asked for" }
+  live standing: Text = if job.short > 0 {
+    "{job.short.with_noun("place", "places")} short"
+  } else {
+    "cover asked for"
+  }
 
   <article>
     <h3>"{job.group} · {job.skill}"</h3>
