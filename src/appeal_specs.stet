@@ -205,6 +205,8 @@ pub spec fn has_only_placed(before: State, after: State, id: Str, added: Booking
     and after.appeals.differs_only_at(before.appeals, id)
     and has_same_terms(before.appeals.row(id), after.appeals.row(id))
     and identical(after.appeals.row(id)?.tried, before.appeals.row(id)?.tried)
+    and before.appeals.row(id) is some(was)
+    and after.appeals.row(id)?.short == was.short - 1
     and any booking_id: Text {
       before.bookings.row(booking_id) is none
         and identical(after.bookings.row(booking_id), some(added))

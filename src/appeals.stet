@@ -51,12 +51,14 @@ export mutation make(
   heading: Text,
   wanted: NewAppeal,
 ) -> AppealCard {
+  claim succeeds == (opening_for(old db, user, heading, wanted, (old tx).now) returns _)
+
   id = start(edit db, edit tx, opening_for(db, user, heading, wanted, tx.now), wanted.needed)
   card(db, tx.now, id, line.saved(db, id))
 }
 
 // A refusal uses no try, so none of these may depend on anyone's hours.
-fn opening_for(db: State, user: User, heading: Str, wanted: NewAppeal, now: Moment) -> Opening {
+pub fn opening_for(db: State, user: User, heading: Str, wanted: NewAppeal, now: Moment) -> Opening {
   group = access.group_to_ask_for(db, user)
   listed = access.directory(db, user).filter(it => spelling.are_same(it.1.offer.skill, heading))
   (_, first) =

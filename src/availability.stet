@@ -60,6 +60,11 @@ pub fn those_free_on(
       found == entries[..done].filter(it => could_help(db, entries, it.1.volunteer_id, date, now))
     }
 
+    prove entries[..done + 1] == entries[..done] + [listed]
+    prove if has_true_totals(db) {
+      free.has(listed.1.volunteer_id) == could_help(db, entries, listed.1.volunteer_id, date, now)
+    }
+
     if free.has(listed.1.volunteer_id) { found.push(listed) }
   }
 

@@ -9,12 +9,11 @@ import ./appeal_specs {
 import ./availability
 import ./booking { Booking, Origin }
 import ./entry { Entry }
-import ./ledger_specs
+import ./line_specs { has_run_out, is_in_line, is_next, is_saved, last_asked }
 import ./notices
 import ./openings
-import ./promises
+import ./promises { new_booking, tries_today }
 import ./requests
-import ./spelling
 import ./state { State }
 import ./tries
 
@@ -42,6 +41,28 @@ fn ask_next(edit db: State, edit tx: Tx, id: Str) -> Bool {
   claim has_only_asked(old db, db, tx.now) and has_paid_for(old db, db, id, tx.now)
   claim is_same_change(old tx, tx)
 
+  // Nobody is asked ahead of someone in line whom the job fits, and it gives up only if there's
+  // none.
+  claim (old db).appeals.row(id) is some(appeal)
+    and if result {
+      db.appeals.row(id)?.short == appeal.short - 1 and any entry: Entry {
+        is_next(old db, appeal, entry, tx.now) and every booking_id: Text {
+          if new_booking(old db, db, booking_id) is some(added) {
+            added.volunteer_id == entry.volunteer_id
+          }
+        }
+      }
+    } else {
+      has_run_out(old db, appeal, tx.now) and identical(db.bookings, (old db).bookings)
+    }
+
+  // Everyone who is reached uses a try. privacy.stet proves that nobody else's hours matter.
+  claim (old db).appeals.row(id) is some(appeal)
+    and every entry in next_turn(old db, appeal, tx.now).reached {
+      tries_today(db, appeal.opening.job.organizer_id, entry.volunteer_id, tx.now)
+        == tries_today(old db, appeal.opening.job.organizer_id, entry.volunteer_id, tx.now) + 1
+    }
+
   Turn { reached, chosen } = next_turn(db, saved(db, id), tx.now)
   use_tries(edit db, id, reached, tx.now)
 
@@ -51,24 +72,14 @@ fn ask_next(edit db: State, edit tx: Tx, id: Str) -> Bool {
 }
 
 // `reached` is the line as far as `chosen`, or all of it if the job fits nobody.
-data Turn { reached: List<Entry>, chosen: Entry? }
+pub data Turn { reached: List<Entry>, chosen: Entry? }
 
-fn next_turn(db: State, appeal: Appeal, now: Moment) -> Turn {
+pub fn next_turn(db: State, appeal: Appeal, now: Moment) -> Turn {
   claim every entry in result.reached { is_in_line(db, appeal, entry, now) and is_saved(db, entry) }
   claim if result.chosen is some(chosen) {
-    result.reached.has(chosen)
-      and is_in_line(db, appeal, chosen, now)
-      and is_saved(db, chosen)
-      and has_room_for(db, appeal, chosen, now)
-  }
-
-  claim every id: Text {
-    if db.entries.row(id) is some(entry)
-        and is_in_line(db, appeal, entry, now)
-        and has_room_for(db, appeal, entry, now) {
-      result.chosen is some(chosen)
-        and last_asked(db, chosen.volunteer_id) <= last_asked(db, entry.volunteer_id)
-    }
+    result.reached.has(chosen) and is_next(db, appeal, chosen, now)
+  } else {
+    has_run_out(db, appeal, now)
   }
 
   line = in_line(db, appeal, now)
@@ -151,33 +162,6 @@ pub fn close_each(edit db: State, ids: [Text], now: Moment) {
 }
 
 pub fn saved(db: State, id: Str) -> Appeal { db.appeals.get(id) else panic("no appeal is deleted") }
-
-// ## The line, in the words of its rules
-
-spec fn is_saved(db: State, entry: Entry) -> Bool {
-  any id: Text { identical(db.entries.row(id), some(entry)) }
-}
-
-spec fn is_in_line(db: State, appeal: Appeal, entry: Entry, now: Moment) -> Bool {
-  (job, who) = (appeal.opening.job, entry.volunteer_id)
-  db.organizers.row(job.organizer_id)?.standing == :approved
-    and promises.is_in_directory(db, entry)
-    and spelling.are_same(entry.offer.skill, job.skill)
-    and who.starts_with("sample-") == appeal.opening.is_made_up
-    and who != job.organizer_id
-    and not appeal.tried.has(who)
-    and not promises.has_said_no(db, who, job.organizer_id, appeal.opening.slot)
-    and promises.tries_today(db, job.organizer_id, who, now) < 3
-}
-
-spec fn has_room_for(db: State, appeal: Appeal, entry: Entry, now: Moment) -> Bool {
-  slot = Slot { ..appeal.opening.slot, travel: entry.offer.travel }
-  promises.setting_out(slot) >= now + 1h and ledger_specs.has_room(db, entry.volunteer_id, slot)
-}
-
-spec fn last_asked(db: State, volunteer_id: Str) -> Moment {
-  db.volunteers.row(volunteer_id)?.last_asked else Moment.epoch()
-}
 
 spec fn request_to(entry: Entry, appeal: Appeal, origin: Origin, now: Moment) -> Booking {
   slot = Slot { ..appeal.opening.slot, travel: entry.offer.travel }

@@ -6,13 +6,16 @@ import server/private_rows { Private }
 import server/store
 import ./access
 import ./account
-import ./appeals
+import ./appeal { Appeal }
+import ./appeals { NewAppeal }
 import ./availability
 import ./booking { MonthKey }
 import ./bookings
 import ./diary
 import ./directory
 import ./entries
+import ./line
+import ./openings
 import ./organizers
 import ./promises
 import ./requests { Request }
@@ -198,4 +201,38 @@ pub fn a_request_hides_why(
   }
 
   proof_only(identical(first, second))
+}
+
+// Whom an appeal reaches and asks is the same whatever the allowances, rest days and monthly totals
+// are, so long as the job fits the same ones among those it reaches. Each of those uses a try.
+pub fn a_line_shows_only_those_it_tries(
+  db: State,
+  appeal: Appeal,
+  now: Now,
+  source: State,
+) -> ProofOnly<Bool> fails nothing {
+  claim result
+
+  other = State { ..copy db, limits: copy source.limits, used: copy source.used }
+  differs = line.next_turn(db, appeal, now).reached.any(entry => {
+    openings.fits(db, appeal.opening, entry, now)
+      != openings.fits(other, appeal.opening, entry, now)
+  })
+
+  if differs { return proof_only(true) }
+  agree(db, other, it => line.next_turn(it, appeal, now))
+}
+
+// An appeal that's refused uses no try, so whether it is, and in what words, depends on no secret.
+pub fn a_refused_appeal_shows_nothing(
+  db: State,
+  user: User,
+  now: Now,
+  heading: Text,
+  wanted: NewAppeal,
+  source: State,
+) -> ProofOnly<Bool> fails nothing {
+  claim result
+
+  agree(db, all_swapped(db, source), it => appeals.opening_for(it, user, heading, wanted, now))
 }
