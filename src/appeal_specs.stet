@@ -2,8 +2,8 @@
 // never run.
 import server/saved_state { Tx }
 import ./appeal { Appeal }
-import ./booking { Booking }
-import ./ledger_specs { fits, still_fit, totals_follow }
+import ./booking { Booking, Status }
+import ./ledger_specs { fits, needs_no_more, still_fit, totals_follow }
 import ./openings { Opening }
 import ./promises { tries_today }
 import ./state { State }
@@ -96,6 +96,41 @@ pub spec fn has_only_started(
     and every booking_id: Text {
       if promises.new_booking(before, after, booking_id) is some(added) {
         added.origin == :turn(id)
+      }
+    }
+}
+
+// All that has changed is one booking's status, its gap or appeal, and whoever that then asked.
+pub spec fn has_only_advanced(
+  before: State,
+  after: State,
+  id: Str,
+  status: Status,
+  now: Moment,
+) -> Bool {
+  identical(after, State {
+    ..before,
+    bookings: after.bookings,
+    used: after.used,
+    gaps: after.gaps,
+    appeals: after.appeals,
+    tries: after.tries,
+    volunteers: after.volunteers,
+  })
+    and before.bookings.row(id) is some(was)
+    and was.status.can_become(status)
+    and identical(after.bookings.row(id), some(Booking { ..was, status }))
+    and (every appeal_id: Text {
+      has_same_terms(before.appeals.row(appeal_id), after.appeals.row(appeal_id))
+        or (status is :withdrawn
+          and before.appeals.row(appeal_id)?.opening.job == was.job
+          and needs_no_more(before.appeals.row(appeal_id), after.appeals.row(appeal_id)))
+    })
+    and every other_id: Text {
+      if before.bookings.row(other_id) is none and after.bookings.row(other_id) is some(added) {
+        fits(after, other_id, added) and is_asked_in_turn(before, after, added, now)
+      } else {
+        other_id == id or identical(after.bookings.row(other_id), before.bookings.row(other_id))
       }
     }
 }

@@ -25,7 +25,6 @@ pub fn end_bookings(edit db: State, edit tx: Tx, volunteer_ids: [Text], organize
   // No place is passed on until all of those hours are back, since someone may need them to fit.
   vacated = wind_up(edit db, edit tx, volunteer_ids, organizer_ids)
   pass_on_each(edit db, edit tx, vacated)
-  prove appeal_specs.places_follow(old db, db)
 }
 
 // Does all of that but pass places on, and returns an appeal's id for each of those.

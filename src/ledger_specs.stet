@@ -94,7 +94,7 @@ pub spec fn has_only_moved(before: State, after: State, id: Str, status: Status)
     }
 }
 
-spec fn needs_no_more(before: Appeal?, after: Appeal?) -> Bool {
+pub spec fn needs_no_more(before: Appeal?, after: Appeal?) -> Bool {
   if before is some(was) and after is some(now) {
     identical(now.opening, was.opening)
       and identical(now.tried, was.tried)

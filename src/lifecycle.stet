@@ -1,21 +1,29 @@
 // Everything that follows when a booking's status changes.
 import server/saved_state { Tx }
 import ./actions
-import ./appeal_specs { has_only_withdrawn_from, is_going, is_same_change }
+import ./appeal_specs {
+  has_only_advanced, has_only_withdrawn_from, has_true_turns, is_going, is_same_change,
+  places_follow,
+}
 import ./booking { Booking, Status }
 import ./gaps
 import ./ledger
-import ./ledger_specs { has_only_ended, has_only_moved }
+import ./ledger_specs { has_only_ended, has_only_moved, totals_follow }
 import ./line
 import ./notices
+import ./promises
 import ./state { State }
 
 pub fn advance(edit db: State, edit tx: Tx, id: Str, status: Status) {
-  if record(edit db, edit tx, id, status) is some(appeal_id) {
-    line.fill(edit db, edit tx, appeal_id, 1)
-  }
+  claim has_only_advanced(old db, db, id, status, tx.now) and is_same_change(old tx, tx)
+  claim totals_follow(old db, db) and places_follow(old db, db)
+  claim if has_true_turns(old db) { has_true_turns(db) }
+  claim promises.tries_are_only_used_up(old db, db, tx.now)
+  claim promises.tries_go_one_at_a_time(old db, db, tx.now)
 
-  prove appeal_specs.places_follow(old db, db)
+  vacated = record(edit db, edit tx, id, status)
+  prove if has_true_turns(old db) { has_true_turns(db) }
+  if vacated is some(appeal_id) { line.fill(edit db, edit tx, appeal_id, 1) }
 }
 
 // Does all but pass a place on. If one has to go down an appeal's line, this returns the appeal's
