@@ -1,10 +1,11 @@
 # Notes
 
 ## Open questions
-- **May an appeal ask someone whom the coordinator has already asked to cover it?** For now it may, once,
-  unless they said no, since the appeal itself hasn't tried them. That includes cover that was withdrawn.
-- **Should an organizer's own entry make a heading real?** For now it does. So if the only others under it
-  are made up, their appeal asks nobody and is short at once.
+- **Should a job that's moved onto the time of a cancellation count as cover for it?** For now it doesn't,
+  since a move adds nobody. Otherwise, putting a second driver back an hour would take the first one's
+  cancellation off the desk. The organizer can still say that no cover is needed.
+- **Should a volunteer who is over their allowance be movable within that month?** For now they aren't,
+  unless the moved job brings them back within it, since a move asks for them anew.
 
 ## Rules that always hold
 ### Who may see and do what
@@ -14,7 +15,7 @@
   requests made of them, and confirms the time that they worked. Nobody does those for them,
   except that a coordinator can pass on a refusal or a cancellation.
 - **An approved organizer** reads the directory, makes requests and appeals, and sees and cancels their
-  own. Two organizers of one group don't share them.
+  own. Only they can move one of their requests. Two organizers of one group don't share them.
 - **A coordinator** approves each organizer, reads the directory and every volunteer's diary,
   and asks for cover on a group's behalf. The role is a trusted one, so they may also organize, and
   approve themselves. They still see every allowance and all contact details on the desk.
@@ -26,12 +27,19 @@
 - No request takes me over my allowance, even if two arrive at once.
 - I'm never booked for two things at once, counting the travel to and from each.
 - Nobody can ask for me on a rest day.
-- A request holds its hours until I answer it, it's canceled or it expires.
+- A request holds its hours until I answer it, it's moved or canceled, or it expires.
 - Canceling gives back exactly the hours that were held.
-- A request's date, times and travel never change, and one that has ended never comes back.
+- A request's date, times and travel change only when it's moved, and one that has ended never comes back.
 - I can't accept a request after it has expired.
-- A job can't be canceled once it has begun, and I confirm my time only after it ends.
+- A job can't be moved or canceled once it has begun, and I confirm my time only after it ends.
 - A request that fits is taken, if its organizer has a try left.
+
+### Moves
+- A job that has moved holds hours for its new time only.
+- My yes to one time is never taken as a yes to another.
+- A move that's refused leaves the job as it was.
+- A move keeps all the rules on hours and privacy, as a new request does. The hours and the time that the
+  job itself held don't count against it.
 
 ### Appeals
 - An appeal never has more people waiting or accepted than it needs, even when answers, expiries and
@@ -49,7 +57,7 @@
   entries stay in the directory.
 - An organizer gets my phone number and email address only for a job that I accepted, only while
   they're approved, and never after the seventh day following its date, by the town's clocks.
-- An organizer gets answers to at most three requests for me in a day.
+- An organizer gets answers to at most three requests or moves for me in a day.
 
 ## Other rules
 - A volunteer has at most 12 entries, each under a different heading. They may make up a heading. One
@@ -91,7 +99,7 @@
   accepts, it starts, an appeal takes it over, or the organizer or coordinator says that none is needed.
   The coordinator asks one person at a time, and nobody who has already said no to that group for any
   of that time is offered.
-- The organizer's own request for that skill counts as cover if it takes in at least half of the job's
+- The organizer's own new request for that skill counts as cover if it takes in at least half of the job's
   time. It covers one job, the nearest in time. If they cancel the cover, and nobody else has yet to
   answer, the search ends.
 - A volunteer is mailed when they're asked or a group cancels. An organizer is mailed when a request
@@ -106,6 +114,22 @@
 - A coordinator can load and remove the sample town, and answers for its people, who can't sign in.
   Real and made-up volunteers never cover for each other.
 
+## Other rules for moves
+- A waiting or accepted request can be moved until its job starts, to any other date or times that a new
+  request could have. Its volunteer, group, place and duty stay. Each date of a repeat moves by itself.
+- The volunteer must still be listed under its heading, and the travel is what that entry now says.
+- The job then waits for an answer again, with a new request's deadline, and the organizer has no contact
+  details for it until it's accepted. It counts as asking the volunteer, for the directory's order.
+- A move uses a try, whether or not the volunteer is available, and the organizer isn't told why they
+  aren't. One that's refused for anything else, such as having the same date and times, uses none.
+- The volunteer gets one mail, with the old and new dates and times. Both sides see the job once, with
+  "Moved from" and the date and times that it had just before, even after it has ended.
+- An answer, a cancellation or a move is refused if it's from a page that shows the job at another time.
+- If a moved job is declined or expires, its old time doesn't come back, and nothing goes on the desk.
+- An appeal's requests can't be moved, and that includes cover for its short places.
+- Cover for a cancellation, whoever asked for it, can be moved only once it's accepted. That cancellation
+  then stays covered, and the job can be moved again before it's answered.
+
 ## Other rules for appeals
 - An appeal is for one date and one heading, starts at least an hour ahead, and needs 1 to 6 people.
   One that's refused uses no try.
@@ -114,9 +138,11 @@
   any of that time, and anyone for whom the organizer has no try left today.
 - Each of the others uses a try, until the job fits someone, with their own travel and an hour's notice.
   Those passed over keep their turn and hear nothing, and that appeal doesn't try them again.
+- An appeal may ask someone whom the coordinator has already asked to cover it, once, unless they said no.
+  That includes cover that was withdrawn.
 - An appeal uses only real volunteers, or only made-up ones if its heading had no real ones when it was
-  made. The sample town's own appeal always uses made-up ones. Removing the town cancels every appeal
-  that uses them.
+  made. The organizer's own entry makes a heading real. The sample town's own appeal always uses made-up
+  ones. Removing the town cancels every appeal that uses them.
 - When someone declines, lets it expire, cancels after accepting or is disabled, their place goes down
   the line at once. That opens no cancellation on the desk.
 - If the line runs out, the place is short, and the appeal never tries to fill it again. Until the job
