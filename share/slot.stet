@@ -21,6 +21,11 @@ pub fn Slot.gets_home(self) -> Int { @end + @travel }
 
 pub fn Slot.times(self) -> Text { "{dates.clock(@start)} to {dates.clock(@end)}" }
 
+// This leaves out the travel.
+pub fn Slot.is_same_time(self, other: Slot) -> Bool {
+  (@date, @start, @end) == (other.date, other.start, other.end)
+}
+
 // How much of an allowance it takes.
 pub fn Slot.minutes(self) -> Int {
   claim result == @travel + (@end - @start) + @travel

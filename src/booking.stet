@@ -42,6 +42,7 @@ pub type Origin =
   | turn(Text)   // The appeal's line reached them.
   | cover(Text)  // The coordinator asked them to fill a short place.
 
+// `moved_from` is the slot that it had just before its latest move.
 pub data Booking {
   volunteer_id: Text,
   job: Job,
@@ -49,6 +50,7 @@ pub data Booking {
   expires: Moment,
   status: Status = :pending,
   origin: Origin = :by_name,
+  moved_from: Slot? = none,
 }
 
 pub fn Booking.appeal_id(self) -> Text? {

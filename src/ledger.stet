@@ -1,10 +1,10 @@
-// Holds a volunteer's hours and gives them back. Every booking is made and moved on here, which
+// Holds a volunteer's hours and gives them back. Every booking is made and changed here, which
 // keeps each month's total in step with its bookings.
 import time
 import server/private_rows
 import ../share/slot { Slot }
 import ./appeal_specs { takes_places }
-import ./booking { Booking, month_key, Status }
+import ./booking { Booking, month_key, MonthKey, Status }
 import ./ledger_specs {
   are_taken_from, fits, has_no_more_room, has_only_added, has_room, has_true_totals, is_settled,
   still_fit,
@@ -35,10 +35,11 @@ pub fn has_clash(db: State, volunteer_id: Str, slot: Slot, own_id: Str? = none) 
   false
 }
 
-// This reads a volunteer's limits on anyone's behalf, so it only ever says yes or no.
-pub fn is_free(db: State, volunteer_id: Str, slot: Slot) -> Bool {
-  claim result == has_room(db, volunteer_id, slot)
-  claim if has_true_totals(db) { result == can_take(db, volunteer_id, slot) }
+// This reads a volunteer's limits on anyone's behalf, so it only ever says yes or no. `own_id` is a
+// booking that would move to the slot, so its hours and its time don't count against it.
+pub fn is_free(db: State, volunteer_id: Str, slot: Slot, own_id: Str? = none) -> Bool {
+  claim if own_id is none { result == has_room(db, volunteer_id, slot) }
+  claim if own_id is none and has_true_totals(db) { result == can_take(db, volunteer_id, slot) }
 
   prove every other: Slot { other.clashes(slot) == promises.share_a_minute(other, slot) } by {
     ledger_specs.clashing_is_sharing_a_minute(other, slot)
@@ -46,9 +47,14 @@ pub fn is_free(db: State, volunteer_id: Str, slot: Slot) -> Bool {
 
   stored = db.limits.get(volunteer_id) else return false
   limits = stored.read(private_rows.read_as(volunteer_id)) else return false
+  freed = if own_id is some(id) { held_in(db, id, month_key(volunteer_id, slot.date)) } else { 0 }
   not limits.is_resting(slot.date)
-    and used(db, volunteer_id, slot.date) + slot.minutes() <= limits.minutes()
-    and not has_clash(db, volunteer_id, slot)
+    and used(db, volunteer_id, slot.date) - freed + slot.minutes() <= limits.minutes()
+    and not has_clash(db, volunteer_id, slot, own_id)
+}
+
+fn held_in(db: State, id: Str, month: MonthKey) -> Int {
+  if db.bookings.get(id) is some(saved) and saved.month() == month { saved.held() } else { 0 }
 }
 
 // Saves each new booking whose volunteer is free for it, in order, and holds its hours. Returns
@@ -102,6 +108,19 @@ fn hold(edit db: State, id: Str, booking: Booking) -> Bool {
   if not is_free(db, booking.volunteer_id, booking.slot) { return false }
   db.bookings.insert(id, booking)
   adjust(edit db, booking, booking.held())
+  true
+}
+
+// Gives an open booking another slot, where it waits for an answer again. Returns false if its
+// volunteer isn't free.
+pub fn move(edit db: State, id: Str, slot: Slot, expires: Moment) -> Bool {
+  saved = db.bookings.get(id) else panic("the caller has just found it")
+  if not is_free(db, saved.volunteer_id, slot, own_id: id) { return false }
+
+  moved = Booking { ..saved, slot, expires, status: :pending, moved_from: saved.slot }
+  db.bookings.put(id, moved)
+  adjust(edit db, saved, -saved.held())
+  adjust(edit db, moved, moved.held())
   true
 }
 

@@ -53,8 +53,37 @@ test "a rest day may be one date, or the same day of every week" {
   expect refused == [march(7), march(9), march(14)]
 }
 
+test "a job that moves frees its own hours, but only in their own month" {
+  var db = state_with(Limits { allowance: 5 })
+  april = march(31).plus_days(1) else never
+  expect hold(edit db, "1", request_for(march(9), 9, 11))
+  expect hold(edit db, "2", request_for(april, 9, 11))
+
+  (fitting, too_long) = (request_for(april, 13, 14), request_for(april, 13, 15))
+  expect not move(edit db, "1", too_long.slot, too_long.expires)
+  expect (used(db, "vera", march(1)), used(db, "vera", april)) == (180, 180)
+  expect move(edit db, "1", fitting.slot, fitting.expires)
+  expect (used(db, "vera", march(1)), used(db, "vera", april)) == (0, 300)
+}
+
 type Small = Int where 0 <= it <= 3
-type Step = ask(day: Bool, from: Small, length: Small) | accept(Small) | cancel(Small)
+
+type Step =
+  | ask(day: Bool, from: Small, length: Small)
+  | move(id: Small, day: Bool, from: Small, length: Small)
+  | accept(Small)
+  | cancel(Small)
+
+type HalfHours = List<(Int, Int, Int)>
+
+fn half_hours(day: Int, from: Int, to: Int, id: Int) -> HalfHours {
+  List.filled_by((to - from) * 2 + 2, i => (day, from * 2 - 1 + i, id))
+}
+
+fn fit_beside(wanted: HalfHours, taken: HalfHours) -> Bool {
+  taken.size + wanted.size <= 14
+    and not wanted.any(mine => taken.any(other => (other.0, other.1) == (mine.0, mine.1)))
+}
 
 // The model lists every half hour that's taken, as its day, its number and the booking that has it.
 test "the ledger agrees with a diary that's kept in half hours" (steps: List<Step>) {
@@ -63,16 +92,21 @@ test "the ledger agrees with a diary that's kept in half hours" (steps: List<Ste
     match step {
       :ask(is_later, offset, length) => {
         (day, from, to) = (if is_later { 10 } else { 9 }, 9 + offset, 10 + offset + length)
-        var wanted = List<(Int, Int, Int)>()
-        for half in from * 2 - 1..to * 2 + 1 { wanted.push((day, half, count)) }
-        fits = taken.size + wanted.size <= 14
-          and not wanted.any(mine => taken.any(other => (other.0, other.1) == (mine.0, mine.1)))
-
+        wanted = half_hours(day, from, to, count)
+        fits = fit_beside(wanted, taken)
         expect hold(edit db, "{count}", request_for(march(day), from, to)) == fits
         if fits {
           taken.append(wanted)
           count += 1
         }
+      }
+      :move(id, is_later, offset, length) => if taken.any(it => it.2 == id) {
+        (day, from, to) = (if is_later { 10 } else { 9 }, 9 + offset, 10 + offset + length)
+        (wanted, others) = (half_hours(day, from, to, id), taken.filter(it => it.2 != id))
+        fits = fit_beside(wanted, others)
+        Booking { slot, expires, .. } = request_for(march(day), from, to)
+        expect move(edit db, "{id}", slot, expires) == fits
+        if fits { taken = others + wanted }
       }
       :accept(id) => if db.bookings.get("{id}")?.status == :pending {
         set_status(edit db, "{id}", :accepted)

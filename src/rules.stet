@@ -45,11 +45,16 @@ pub fn only_coordinators_approve(before: State, after: State, tx: Tx) -> Bool {
     })
 }
 
-// ## New bookings
+// ## New and moved bookings
+
+// The booking, if the change has made it or given it another slot.
+fn newly_asked(previous: Booking?, current: Booking?) -> Booking? {
+  if previous?.slot == current?.slot { none } else { current }
+}
 
 pub fn never_overdrawn(before: State, after: State) -> Bool {
   after.bookings.all_changes(before.bookings, (_, previous, current) => {
-    (none, some(added)) = (previous, current) else return true
+    added = newly_asked(previous, current) else return true
     limits = limits_of(after, added.volunteer_id) else return false
     ledger.used(after, added.volunteer_id, added.slot.date) <= limits.allowance * 60
   })
@@ -57,7 +62,7 @@ pub fn never_overdrawn(before: State, after: State) -> Bool {
 
 pub fn never_double_booked(before: State, after: State) -> Bool {
   after.bookings.all_changes(before.bookings, (id, previous, current) => {
-    (none, some(added)) = (previous, current) else return true
+    added = newly_asked(previous, current) else return true
     not added.status.is_open()
       or not ledger.has_clash(after, added.volunteer_id, added.slot, own_id: id)
   })
@@ -65,7 +70,7 @@ pub fn never_double_booked(before: State, after: State) -> Bool {
 
 pub fn never_on_rest_days(before: State, after: State) -> Bool {
   after.bookings.all_changes(before.bookings, (_, previous, current) => {
-    (none, some(added)) = (previous, current) else return true
+    added = newly_asked(previous, current) else return true
     limits_of(after, added.volunteer_id) is some(limits) and not limits.is_resting(added.slot.date)
   })
 }
@@ -95,13 +100,31 @@ fn limits_of(db: State, volunteer_id: Str) -> Limits? {
 
 // ## Changes to bookings
 
-pub fn only_moves_forward(before: State, after: State) -> Bool {
+pub fn only_goes_forward(before: State, after: State) -> Bool {
   after.bookings.all_changes(before.bookings, (_, previous, current) => {
     was = previous else return true
     now = current else return false
-    (now.volunteer_id, now.job, now.slot, now.expires, now.origin)
-        == (was.volunteer_id, was.job, was.slot, was.expires, was.origin)
+    if now.slot != was.slot { return is_move(was, now) }
+
+    now == Booking { ..was, status: now.status }
       and (now.status == was.status or was.status.can_become(now.status))
+  })
+}
+
+fn is_move(was: Booking, now: Booking) -> Bool {
+  Booking { slot, expires, .. } = now
+  was.status.is_open()
+    and was.origin is :by_name
+    and not slot.is_same_time(was.slot)
+    and now == Booking { ..was, slot, expires, status: :pending, moved_from: was.slot }
+}
+
+pub fn only_own_moves(before: State, after: State, tx: Tx) -> Bool {
+  after.bookings.all_changes(before.bookings, (_, previous, current) => {
+    was = previous else return true
+    id = was.job.organizer_id
+    newly_asked(previous, current) is none
+      or (id == tx.user_id and after.organizers.get(id)?.standing == :approved)
   })
 }
 

@@ -122,10 +122,16 @@ pub State is saved_state.Stored {
     proved require kept_askers
 
     kept_order = tx.keeps_rule(
-      "a booking keeps its terms, and only moves forward",
-      rules.only_moves_forward(before, after),
+      "a booking keeps its terms and only goes forward, unless it's moved and asked again",
+      rules.only_goes_forward(before, after),
     )
     proved require kept_order
+
+    kept_movers = tx.keeps_rule(
+      "only its own approved organizer moves a job",
+      rules.only_own_moves(before, after, tx),
+    )
+    proved require kept_movers
 
     kept_deciders = tx.keeps_rule(
       "the right person decides, in time",

@@ -1,6 +1,8 @@
 // These tests break each rule in `State.rules` on purpose. The mutations never do, so nothing else
 // would notice if a rule were weakened or removed.
-import ./booking { Job, Status }
+import time
+import ../share/slot { Slot }
+import ./booking { Job, Origin, Status }
 import ./entry { Offer }
 import ./ledger { march, request_for }
 import ./openings
@@ -31,9 +33,12 @@ const first_request = request_for(march(9), 9, 11)
 
 // Saves a booking and its month's total, with none of the ledger's checks.
 fn force(edit db: State, id: Str, booking: Booking) {
-  held_before = db.bookings.get(id)?.held() else 0
+  if db.bookings.get(id) is some(was) {
+    db.used.put(was.month(), (db.used.get(was.month()) else 0) - was.held())
+  }
+
   db.bookings.put(id, booking)
-  db.used.put(booking.month(), (db.used.get(booking.month()) else 0) - held_before + booking.held())
+  db.used.put(booking.month(), (db.used.get(booking.month()) else 0) + booking.held())
 }
 
 // Returns the name of the rule that stops `user_id` from making this edit, or "" if none does. Cora
@@ -114,13 +119,75 @@ test "a request is from an approved organizer" {
   expect broken_by_asking("mal", booking).contains("approved organizer")
 }
 
-test "a booking keeps its terms, and only moves forward" {
+test "a booking keeps its terms, and only goes forward" {
   changed = each(request_for(march(9), 9, 12), Booking { ..first_request, status: :worked(60) })
-  expect broken_by("vera", db => force(edit db, "1", changed)).contains("moves forward")
+  expect broken_by("vera", db => force(edit db, "1", changed)).contains("goes forward")
   expect broken_by("cora", db => {
     db.bookings.remove("1")
     db.used.remove(first_request.month())
-  }).contains("moves forward")
+  }).contains("goes forward")
+}
+
+fn moved_to(date: time.Date, from: Int, to: Int) -> Booking {
+  Booking { ..request_for(date, from, to), moved_from: first_request.slot }
+}
+
+fn broken_by_moving(booking: Booking, user_id: Str = "omar", was: Status = :accepted) -> Text {
+  broken_by(user_id, was: was, db => force(edit db, "1", booking))
+}
+
+test "a moved job has to fit, though not beside its own old time" {
+  expect broken_by_moving(moved_to(march(9), 9, 13), was: each(:pending, :accepted)) == ""
+  expect broken_by_moving(moved_to(march(10), 9, 14)).contains("overdraws")
+  expect broken_by_moving(moved_to(march(20), 9, 11)).contains("rest day")
+
+  var before = starting_state(:accepted)
+  force(edit before, "2", request_for(march(10), 9, 10))
+  var after = copy before
+  force(edit after, "1", moved_to(march(10), 10, 11))
+  expect not rules.never_double_booked(before, after)
+}
+
+test "a move keeps the job, drops its yes, and doesn't bring back one that has ended" {
+  moved = moved_to(march(10), 9, 11)
+  for changed in [
+    Booking { ..moved, status: :accepted },
+    Booking { ..moved, moved_from: none },
+    Booking { ..moved, job: Job { ..moved.job, place: "Barn" } },
+    Booking { ..moved, slot: Slot { ..first_request.slot, travel: 0 } },
+    Booking { ..first_request, expires: moved.expires + 1h },
+  ] {
+    expect broken_by_moving(changed).contains("goes forward")
+  }
+
+  was = each(Status.declined, :expired, :withdrawn, :dropped, :worked(60))
+  expect broken_by_moving(moved, was: was).contains("goes forward")
+}
+
+test "an appeal's request can't be moved" {
+  origin = each(Origin.turn("A"), Origin.cover("A"))
+  var before = State {}, after = State {}
+  force(edit before, "1", Booking { ..first_request, origin })
+  force(edit after, "1", Booking { ..moved_to(march(10), 9, 11), origin })
+  expect not rules.only_goes_forward(before, after)
+}
+
+test "only its own approved organizer moves a job" {
+  moved = moved_to(march(10), 9, 11)
+  expect broken_by_moving(moved, each("vera", "cora", "mal", "")).contains("moves a job")
+  expect broken_by("omar", db => {
+    db.organizers.put("omar", Organizer { ..food_bank, standing: :waiting })
+    force(edit db, "1", moved)
+  }).contains("moves a job")
+}
+
+test "a moved job can't go on holding hours in its old month" {
+  in_april = moved_to(march(31).plus_days(1) else never, 9, 11)
+  expect broken_by_moving(in_april) == ""
+  expect broken_by("omar", db => {
+    force(edit db, "1", in_april)
+    db.used.put(first_request.month(), 180)
+  }).contains("what its bookings hold")
 }
 
 fn who_may_give(status: Status, later: Duration = 0s, was: Status = :pending) -> List<Str> {
