@@ -155,6 +155,16 @@ pub fn booking_for(db: State, user: User, id: Str, action: Action) -> Booking {
   fail calls.not_found("That isn't one of your requests.")
 }
 
+pub fn may_move(db: State, user: User, saved: Booking) -> Bool {
+  may(user, saved, :withdraw) and is_organizer(db, user)
+}
+
+pub fn booking_to_move(db: State, user: User, id: Str) -> Booking {
+  saved = booking_for(db, user, id, :withdraw)
+  if not may_move(db, user, saved) { fail calls.forbidden(not_an_organizer) }
+  saved
+}
+
 // Whoever may accept a request also confirms the time that it took.
 pub fn booking_to_confirm(db: State, user: User, id: Str) -> Booking {
   booking_for(db, user, id, :accept)

@@ -59,6 +59,16 @@ table refusals(action: Action, current: Stage, is_under_way: Bool) -> Str? {
   _                   | :worked    | _     => "That job has already been done."
 }
 
+// Returns why the job can't be moved now, or none if it can.
+pub fn moving_refusal(booking: Booking, now: Moment) -> Str? {
+  if booking.origin is not :by_name { return "An appeal's requests can't be moved." }
+  if booking.status is :accepted and has_started(booking, now) {
+    return "That job has already begun, so it can't be moved."
+  }
+
+  refusal(booking, :withdraw, now)
+}
+
 // Returns why the time worked can't be confirmed now, or none if it can.
 pub fn confirming_refusal(booking: Booking, now: Moment) -> Str? {
   claim (result is none) == is_time_for(booking, :worked(0), now)

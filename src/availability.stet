@@ -114,6 +114,10 @@ pub fn turn(db: State, volunteer_id: Str) -> (Moment, Text) {
   (last_asked, account.name_of(db, volunteer_id))
 }
 
+pub fn note_asked(edit db: State, volunteer_id: Str, now: Moment) {
+  _ = db.volunteers.update(volunteer_id, volunteer => { volunteer.last_asked = now })
+}
+
 // The entries that are in the directory, each with its id, in the order of their volunteers' turns.
 pub fn listed_entries(db: State) -> List<(Text, Entry)> {
   listed = db.entries.all().to_list().filter(((_, entry)) => is_listed(db, entry))

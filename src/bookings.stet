@@ -1,4 +1,4 @@
-// Bookings as people are shown them, and the mutations that move one on.
+// Bookings as people are shown them, and the mutations that change their status.
 import calls { Seen }
 import zone
 import server/backend { Now, Tx, User }
@@ -13,8 +13,12 @@ import ./promises { is_time_for }
 import ./state { State }
 import ./town_clock
 
-// Nothing else about a booking can change, so this is all that a decision has to compare.
-pub data Progress { id: Text, stage: Stage }
+// What a decision has to compare. With the slot in it, a yes to one time isn't a yes to another.
+pub data Progress { id: Text, stage: Stage, slot: Slot }
+
+pub fn progress(id: Str, booking: Booking, now: Moment) -> Progress {
+  Progress { id, stage: actions.stage(booking, now), slot: booking.slot }
+}
 
 pub data ContactDetails { phone: Text, email: Text }
 
@@ -24,6 +28,7 @@ pub data Card {
   key id: Text,
   stage: Stage,
   slot: Slot,
+  moved_from: Slot?,
   group: Text,
   skill: Text,
   place: Text,
@@ -33,6 +38,7 @@ pub data Card {
   expires: zone.LocalTime,  // By the town's clocks, which may not be the reader's.
   is_over: Bool,
   actions: List<Action>,
+  may_move: Bool,
   needs_cover: Bool,
   may_confirm: Bool,
   worked: Int?,
@@ -50,6 +56,7 @@ pub fn card(db: State, user: User, now: Moment, side: Side, id: Str, booking: Bo
     id,
     stage: actions.stage(booking, now),
     slot,
+    moved_from: booking.moved_from,
     group: job.group,
     skill: job.skill,
     place: job.place,
@@ -63,6 +70,9 @@ pub fn card(db: State, user: User, now: Moment, side: Side, id: Str, booking: Bo
         and access.may(user, booking, action)
         and actions.refusal(booking, action, now) is none
     }),
+    may_move: side is :organizer
+      and access.may_move(db, user, booking)
+      and actions.moving_refusal(booking, now) is none,
     needs_cover: side is :organizer
       and gaps.unfilled(db, id, now) is not none
       and gaps.waiting_for(db, id) is none,
@@ -97,7 +107,8 @@ export mutation act(user: User, edit db: State, edit tx: Tx, seen: Seen<Progress
   claim if (old db).bookings.row(seen.value.id) is some(was)
       and user.id == (if action is :withdraw { was.job.organizer_id } else { was.volunteer_id })
       and is_time_for(was, action.outcome, (old tx).now)
-      and (was.status, seen.value.stage) is (:pending, :pending) | (:accepted, :accepted) {
+      and (was.status, seen.value.stage) is (:pending, :pending) | (:accepted, :accepted)
+      and seen.value.slot == was.slot {
     succeeds and db.bookings.row(seen.value.id)?.status == action.outcome
   }
 
@@ -105,7 +116,7 @@ export mutation act(user: User, edit db: State, edit tx: Tx, seen: Seen<Progress
   saved = access.booking_for(db, user, id, action)
   if actions.refusal(saved, action, tx.now) is some(reason) { fail calls.invalid(reason) }
 
-  seen.check_unchanged(Progress { id, stage: actions.stage(saved, tx.now) })
+  seen.check_unchanged(progress(id, saved, tx.now))
   lifecycle.advance(edit db, edit tx, id, action.outcome)
 }
 

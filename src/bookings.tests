@@ -15,8 +15,12 @@ pub fn first_request(organizer: TestClient) -> Card {
   organizer.send(Server.bookings.requested())[0]
 }
 
+pub fn seeing(shown: Card) -> Seen<Progress> {
+  Seen.of(Progress { id: shown.id, stage: shown.stage, slot: shown.slot })
+}
+
 pub fn acting(shown: Card, action: Action) -> ExportCall<()> {
-  Server.bookings.act(Seen.of(Progress { id: shown.id, stage: shown.stage }), action)
+  Server.bookings.act(seeing(shown), action)
 }
 
 test "an organizer has the contact details only while their request is accepted" with scenarios {

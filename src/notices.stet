@@ -25,6 +25,9 @@ Notices is jobs.Queue {
   Value = Notice
 }
 
+const free_to_decline =
+  "It fits your allowance, but you're free to decline. If you don't answer, it will expire."
+
 // One mail covers all the dates of a request.
 pub fn tell_of_request(edit tx: Tx, made: [Booking]) {
   Booking { volunteer_id, job, .. } = made.first() else return
@@ -33,11 +36,28 @@ pub fn tell_of_request(edit tx: Tx, made: [Booking]) {
 
     {made.map(it => when(it.slot)).join("\n")}
 
-    It fits your allowance, but you're free to decline. If you don't answer, it will expire.
+    {free_to_decline}
     """
   Notices {}.add(edit tx, volunteer_id, Notice {
     person_id: volunteer_id,
     subject: "A group has asked for your help",
+    text,
+  })
+}
+
+pub fn tell_of_move(edit tx: Tx, was: Booking, slot: Slot) {
+  Booking { volunteer_id, job, .. } = was
+  text: Text = """
+    Your job for {job.group} ({job.skill}) at {job.place} has moved, and needs a new answer.
+
+    Old time: {when(was.slot)}
+    New time: {when(slot)}
+
+    {free_to_decline}
+    """
+  Notices {}.add(edit tx, volunteer_id, Notice {
+    person_id: volunteer_id,
+    subject: "A job has moved",
     text,
   })
 }

@@ -172,7 +172,7 @@ pub fn ask(
   }
 
   if not made.is_empty() {
-    _ = db.volunteers.update(volunteer_id, volunteer => { volunteer.last_asked = now })
+    availability.note_asked(edit db, volunteer_id, now)
     notices.tell_of_request(edit tx, made.map(it => it.1))
   }
 

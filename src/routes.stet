@@ -11,6 +11,7 @@ import ./diary
 import ./directory
 import ./entries
 import ./expiry
+import ./moves
 import ./notices
 import ./organizers
 import ./people
@@ -40,6 +41,7 @@ pub fn add(edit router: backend.Router) {
   diary.add_routes(edit router)
   directory.add_routes(edit router)
   entries.add_routes(edit router)
+  moves.add_routes(edit router)
   organizers.add_routes(edit router)
   people.add_routes(edit router)
   requests.add_routes(edit router)

@@ -148,7 +148,7 @@ table verb(choice: Action, stage: Stage) -> Str {
 }
 
 view Buttons(card: Card) {
-  live decision = calls.deciding_on(Progress { id: card.id, stage: card.stage })
+  live decision = calls.deciding_on(Progress { id: card.id, stage: card.stage, slot: card.slot })
   live who: Text = if card.appeal_id is none { "" } else { "{card.person} for " }
   live job: Text = "{@who}{card.skill} on {dates.short(card.slot.date)}"
 

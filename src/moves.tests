@@ -1,0 +1,268 @@
+import calls { Edit, ExportCall }
+import server/scenarios { TestClient, checkpoint, wait }
+import ../share/dates
+import ./account { signed_in }
+import ./appeals {
+  Driver, NewAppeal, Town, asked, deadline, does, for_people, mails, town, wait_until,
+}
+import ./bookings { Card, acting, first_request, seeing }
+import ./cover { to_cover }
+import ./diary { accept_all, own_diary }
+import ./directory { names_listed }
+import ./entry { Offer }
+import ./ledger { march }
+import ./main { play }
+import ./organizers { approved_organizer, change_details }
+import ./requests { asks, on_day }
+import ./entries
+
+// It's 10 am on Monday, March 1, and Omar has just asked Ana for March 13, from 9 to 11 am.
+pub fn after_asking() -> Town {
+  people = town()
+  expect asks(people.omar, people.ana.van, 13)
+  people
+}
+
+pub fn after_accepting() -> Town {
+  people = after_asking()
+  does(people.ana, :accept)
+  people
+}
+
+// A day in March, between two whole hours.
+pub fn to_day(day: Int, from: Int = 9, to: Int = 11) -> NewTime {
+  NewTime { date: march(day), start: from * 60, end: to * 60 }
+}
+
+const april_3 = NewTime { ..to_day(1), date: time.Date { year: 2027, month: 4, day: 3 } }
+
+pub fn moving(shown: Card, wanted: NewTime) -> ExportCall<Bool> {
+  Server.moves.make(seeing(shown), wanted)
+}
+
+// The organizer moves the first job in their list.
+pub fn moves_to(organizer: TestClient, wanted: NewTime) -> Bool {
+  organizer.send(moving(first_request(organizer), wanted))
+}
+
+fn when(slot: Slot) -> Text { "{dates.short(slot.date)}, {slot.times()}" }
+
+fn summary(card: Card) -> Text {
+  from: Text = if card.moved_from is some(was) { ", from {when(was)}" } else { "" }
+  "{card.stage.name} {when(card.slot)}{from}"
+}
+
+fn jobs(organizer: TestClient) -> List<Text> {
+  organizer.send(Server.bookings.requested()).map(summary)
+}
+
+// The hours that are booked, and those that are waiting.
+fn hours(who: Driver, month: time.Date = march(1)) -> (Int, Int) {
+  tally = who.client.send(Server.diary.mine(month.year_month())).tally
+  (tally.booked / 60, tally.asked / 60)
+}
+
+fn change_offer(who: Driver, change: fn(Offer) -> Offer) {
+  saved = who.client.send(Server.entries.mine())[0].offer
+  _ = who.client.send(Server.entries.update(who.van, Edit.of(saved, change(saved))))
+}
+
+const as_it_was: List<Text> = ["accepted Sat, Mar 13, 9:00 am to 11:00 am"]
+
+test "case 1: a moved job waits for a new answer, and its volunteer gets one mail" with scenarios {
+  play(() => {
+    Town { ana, omar, .. } = after_accepting()
+    wait_until(2, 12)
+    since = checkpoint()
+    expect moves_to(omar, to_day(13, from: 10, to: 13))
+    expect deadline(ana) == "Friday, March 5 at 12:00 pm" and hours(ana) == (0, 4)
+
+    shown = "pending Sat, Mar 13, 10:00 am to 1:00 pm, from Sat, Mar 13, 9:00 am to 11:00 am"
+    diary = own_diary(ana.client)
+    expect jobs(omar) == [shown] and (diary.to_answer + diary.in_month).map(summary) == [shown]
+
+    expect mails("ana", since).size == 1 and mails("omar", since).is_empty()
+    expect since.outgoing_calls("MAIL ana@example.com")[0].body
+        .lines()
+        .filter(it => not it.is_blank())
+      == [
+        "Your job for Food Bank (Van driving) at The hall has moved, and needs a new answer.",
+        "Old time: Saturday, March 13, 9:00 am to 11:00 am",
+        "New time: Saturday, March 13, 10:00 am to 1:00 pm",
+        "It fits your allowance, but you're free to decline. If you don't answer, it will expire.",
+        "https://app.example",
+      ]
+
+    does(ana, :accept)
+    expect mails("omar", since) == ["Your request has been accepted."] and hours(ana) == (4, 0)
+  })
+}
+
+test "case 2: the hours go to the new month, and an answer to the old time is refused"
+    with scenarios {
+  play(() => {
+    Town { ana, omar, .. } = after_asking()
+    stale = own_diary(ana.client).to_answer[0]
+    wait_until(1, 12)
+    expect moves_to(omar, april_3)
+    expect hours(ana) == (0, 0) and hours(ana, april_3.date) == (0, 3)
+    expect deadline(ana) == "Thursday, March 4 at 12:00 pm"
+
+    expect ana.client.send(acting(stale, each(:accept, :decline))) fails e
+      and e.code == "changed_elsewhere"
+    expect omar.send(acting(stale, :withdraw)) fails e and e.code == "changed_elsewhere"
+    expect omar.send(moving(stale, to_day(20))) fails e and e.code == "changed_elsewhere"
+
+    wait_until(4, 11, 59)
+    expect asked(omar) == ["ana pending"] and hours(ana, april_3.date) == (0, 3)
+    wait_until(4, 12, 1)
+    expect asked(omar) == ["ana expired"] and hours(ana, april_3.date) == (0, 0)
+  })
+}
+
+test "case 3: a moved job that's declined or expires ends as any request does" with scenarios {
+  play(() => {
+    Town { ana, omar, .. } = after_accepting()
+    wait(1m)
+    since = checkpoint()
+    expect moves_to(omar, to_day(20))
+    outcome = each("declined", "expired")
+    if outcome == "declined" { does(ana, :decline) } else { wait(72h) }
+
+    expect mails("omar", since) == [
+      if outcome == "declined" {
+        "Your request has been declined."
+      } else {
+        "Your request has expired."
+      },
+    ]
+    expect jobs(omar)
+      == ["{outcome} Sat, Mar 20, 9:00 am to 11:00 am, from Sat, Mar 13, 9:00 am to 11:00 am"]
+    expect hours(ana) == (0, 0) and to_cover().is_empty() and not first_request(omar).may_move
+    expect moves_to(omar, to_day(21)) fails e and e.message.contains(outcome)
+  })
+}
+
+test "case 4: each date of a repeat moves by itself" with scenarios {
+  play(() => {
+    Town { ana, omar, .. } = town()
+    weekly = Request { ..on_day(13), repeat: :weekly, date_count: 3 }
+    _ = omar.send(Server.requests.make(ana.van, weekly))
+    accept_all(ana.client)
+
+    expect omar.send(moving(omar.send(Server.bookings.requested())[1], to_day(21)))
+    expect hours(ana) == (6, 3)
+      and jobs(omar) == [
+        "accepted Sat, Mar 13, 9:00 am to 11:00 am",
+        "pending Sun, Mar 21, 9:00 am to 11:00 am, from Sat, Mar 20, 9:00 am to 11:00 am",
+        "accepted Sat, Mar 27, 9:00 am to 11:00 am",
+      ]
+  })
+}
+
+test "case 5: a move needs another time, and an hour's notice" with scenarios {
+  play(() => {
+    Town { ana, omar, .. } = after_accepting()
+    wait(1m)
+    since = checkpoint()
+    expect moves_to(omar, to_day(13)) fails e
+      and e.message.starts_with("That's when it is already.")
+    expect moves_to(omar, NewTime { ..to_day(1, to: 12), start: 11 * 60 + 15 }) fails e
+      and e.message.starts_with("That's too soon.")
+    expect jobs(omar) == as_it_was and mails("ana", since).is_empty()
+
+    expect moves_to(omar, NewTime { ..to_day(1, to: 13), start: 11 * 60 + 45 })
+    expect deadline(ana) == "Monday, March 1 at 11:15 am"
+    wait_until(1, 11, 16)
+    expect asked(omar) == ["ana expired"] and hours(ana) == (0, 0)
+  })
+}
+
+test "a job moves only to dates and times that the request form allows" with scenarios {
+  play(() => {
+    omar = after_accepting().omar
+    last = NewTime { ..to_day(1), date: march(1).plus_days(180) else never }
+    for (wanted, reason) in [
+      (to_day(20, from: 11, to: 11), "It has to end after it starts."),
+      (NewTime { ..last, date: march(1).plus_days(-1) else never }, "That date has passed."),
+      (
+        NewTime { ..last, date: march(2).plus_days(180) else never },
+        "You can ask up to 180 days ahead.",
+      ),
+    ] {
+      expect moves_to(omar, wanted) fails e and e.message == reason
+    }
+
+    expect jobs(omar) == as_it_was and moves_to(omar, last)
+  })
+}
+
+test "case 6: the travel is what the entry now says" with scenarios {
+  play(() => {
+    Town { ana, omar, .. } = after_accepting()
+    change_offer(ana, offer => Offer { ..offer, travel: 60 })
+    expect moves_to(omar, to_day(13)) fails e
+      and e.message.starts_with("That's when it is already.")
+    expect moves_to(omar, to_day(20)) and hours(ana) == (0, 4)
+  })
+}
+
+test "case 6: the volunteer must still be listed under that heading" with scenarios {
+  play(() => {
+    Town { ana, omar, .. } = after_accepting()
+    if each(true, false) {
+      change_offer(ana, offer => Offer { ..offer, is_listed: false })
+    } else {
+      change_offer(ana, offer => Offer { ..offer, skill: "First aid" })
+    }
+
+    expect moves_to(omar, to_day(20)) fails e and e.message.contains("no longer listed")
+    expect jobs(omar) == as_it_was and hours(ana) == (3, 0)
+  })
+}
+
+test "case 7: only its organizer moves a job, until it starts, and never an appeal's"
+    with scenarios {
+  play(() => {
+    Town { ana, ben, omar, .. } = after_accepting()
+    job = first_request(omar)
+    _ = omar.send(Server.appeals.make("Van driving", NewAppeal { ..for_people(1), date: march(6) }))
+    if each(true, false) { does(ben, :accept) }
+    expect omar.send(Server.bookings.requested()).map(it => (it.person, it.may_move))
+      == [("ben", false), ("ana", true)]
+    expect moves_to(omar, to_day(7)) fails e and e.message == "An appeal's requests can't be moved."
+
+    expect not own_diary(ana.client).in_month[0].may_move
+    for other in [approved_organizer("pia"), ana.client, signed_in("admin")] {
+      expect other.send(moving(job, to_day(20))) fails e and e.kind is :not_found
+    }
+
+    wait_until(13, 8, 59)
+    expect omar.send(Server.bookings.requested()).filter(it => it.may_move) == [job]
+    wait_until(13, 9)
+    expect omar.send(Server.bookings.requested()).all(it => not it.may_move)
+    expect omar.send(moving(job, to_day(20))) fails e and e.message.contains("begun")
+  })
+}
+
+test "an organizer who awaits a new approval can't move a job" with scenarios {
+  play(() => {
+    omar = after_accepting().omar
+    change_details(omar, "Scouts")
+    expect moves_to(omar, to_day(20)) fails e and e.kind is :forbidden
+    expect jobs(omar) == as_it_was and not first_request(omar).may_move
+  })
+}
+
+test "a move counts as asking, and a second one shows the time just before it" with scenarios {
+  play(() => {
+    Town { ben, omar, .. } = after_accepting()
+    wait(1m)
+    expect asks(approved_organizer("pia"), ben.van, 9) and names_listed(omar)[3..] == ["ana", "ben"]
+    wait(1m)
+    expect moves_to(omar, to_day(20)) and names_listed(omar)[3..] == ["ben", "ana"]
+    expect moves_to(omar, to_day(27))
+    expect jobs(omar)
+      == ["pending Sat, Mar 27, 9:00 am to 11:00 am, from Sat, Mar 20, 9:00 am to 11:00 am"]
+  })
+}
