@@ -72,7 +72,8 @@ pub fn card(db: State, user: User, now: Moment, side: Side, id: Str, booking: Bo
     }),
     may_move: side is :organizer
       and access.may_move(db, user, booking)
-      and actions.moving_refusal(booking, now) is none,
+      and actions.moving_refusal(booking, now) is none
+      and not gaps.is_unanswered_cover(db, id, booking),
     needs_cover: side is :organizer
       and gaps.unfilled(db, id, now) is not none
       and gaps.waiting_for(db, id) is none,

@@ -1,5 +1,6 @@
 // When a volunteer cancels, the job becomes a gap until someone else accepts it, it starts, or it's
 // no longer needed. A gap is saved under the id of the booking that was canceled.
+import server/store
 import ../share/slot { Slot }
 import ./actions
 import ./booking { Booking }
@@ -10,6 +11,14 @@ import ./state { State }
 
 // The ids of the bookings that have been made to fill it.
 pub data Gap { requests: List<Text> = [] }
+
+pub data GapIndexes { request: store.Index<Text> }
+
+pub GapIndexes is store.Indexes<Text, Gap> {
+  fn add_keys(edit self, _id: Text, gap: Gap) {
+    for request_id in gap.requests { @request.add(request_id) }
+  }
+}
 
 pub fn open(edit db: State, id: Str) { db.gaps.put(id, Gap {}) }
 
@@ -34,8 +43,11 @@ pub fn unfilled(db: State, id: Str, now: Moment) -> Booking? {
   if db.organizers.get(canceled.job.organizer_id)?.standing == :refused { return none }
 
   // If whoever took it over cancels too, that opens a gap of its own. If the group cancels, nobody
-  // else should be asked.
-  is_settled = requests_for(db, id).any(it => it.status is not :pending | :declined | :expired)
+  // else should be asked. Cover that has moved was accepted first, whatever has become of it since.
+  is_settled = requests_for(db, id).any(it => {
+    it.status is not :pending | :declined | :expired or it.moved_from is not none
+  })
+
   if is_settled or actions.has_started(canceled, now) { return none }
   canceled
 }
@@ -49,6 +61,13 @@ pub fn waiting_for(db: State, id: Str) -> Text? {
   requests_for(db, id).first_where(it => it.status is :pending)?.volunteer_id
 }
 
+// Whether the booking was made to fill a gap, and still waits for its first answer.
+pub fn is_unanswered_cover(db: State, request_id: Str, request: Booking) -> Bool {
+  request.status is :pending
+    and request.moved_from is none
+    and db.gaps.count_by(it => it.request, request_id) > 0
+}
+
 fn requests_for(db: State, id: Str) -> List<Booking> {
   gap = db.gaps.get(id) else return []
   gap.requests.filter_map(request_id => db.bookings.get(request_id))
@@ -59,8 +78,10 @@ pub fn add_request(edit db: State, id: Str, request_id: Str) {
 }
 
 // A group that has two people asked, and withdraws one, still wants cover. So the gap forgets that
-// request, which would otherwise end the search.
+// request, which would otherwise end the search. One that has moved has ended it for good.
 pub fn note_withdrawal(edit db: State, request_id: Str) {
+  if db.bookings.get(request_id)?.moved_from is not none { return }
+
   (id, _) = db.gaps.all().to_list().first_where(it => it.1.requests.has(request_id)) else return
   if waiting_for(db, id) is not none {
     _ = db.gaps.update(id, gap => gap.requests.retain(other => other != request_id))

@@ -9,6 +9,7 @@ import ./availability
 import ./booking { Booking }
 import ./bookings { Progress }
 import ./entry { Entry }
+import ./gaps
 import ./ledger
 import ./notices
 import ./requests { Request }
@@ -30,6 +31,11 @@ export mutation make(
   (id, now) = (seen.value.id, tx.now)
   saved = access.booking_to_move(db, user, id)
   if actions.moving_refusal(saved, now) is some(reason) { fail calls.invalid(reason) }
+  if gaps.is_unanswered_cover(db, id, saved) {
+    fail calls.invalid(
+      "That's cover for a cancellation, so it can be moved only once it's accepted."
+    )
+  }
 
   seen.check_unchanged(bookings.progress(id, saved, now))
   slot = slot_for(db, saved, wanted, now)

@@ -266,3 +266,87 @@ test "a move counts as asking, and a second one shows the time just before it" w
       == ["pending Sat, Mar 27, 9:00 am to 11:00 am, from Sat, Mar 20, 9:00 am to 11:00 am"]
   })
 }
+
+fn request_to(organizer: TestClient, name: Str) -> Card {
+  organizer.send(Server.bookings.requested()).first_where(it => it.person == name) else never
+}
+
+// Ana accepts and cancels, and then Ben is asked to cover.
+fn after_asking_for_cover(is_by_coordinator: Bool = true) -> Town {
+  people = after_accepting()
+  does(people.ana, :drop)
+  if is_by_coordinator {
+    signed_in("admin").send(Server.cover.ask(to_cover()[0].id, people.ben.van))
+  } else {
+    expect asks(people.omar, people.ben.van, 13)
+  }
+
+  people
+}
+
+test "case 8: cover moves only once it's accepted, and the cancellation stays off the desk"
+    with scenarios {
+  play(() => {
+    Town { ben, omar, .. } = after_asking_for_cover(is_by_coordinator: each(true, false))
+    expect not request_to(omar, "ben").may_move
+    expect omar.send(moving(request_to(omar, "ben"), to_day(20))) fails e
+      and e.message.contains("only once it's accepted")
+
+    does(ben, :accept)
+    expect request_to(omar, "ben").may_move
+      and omar.send(moving(request_to(omar, "ben"), to_day(20)))
+    expect to_cover().is_empty()
+
+    match each("declines", "expires", "is withdrawn", "moves again") {
+      "declines" => does(ben, :decline)
+      "expires" => wait(73h)
+      "is withdrawn" => omar.send(acting(request_to(omar, "ben"), :withdraw))
+      else => {
+        expect omar.send(moving(request_to(omar, "ben"), to_day(27)))
+      }
+    }
+
+    expect to_cover().is_empty() and not request_to(omar, "ana").needs_cover
+  })
+}
+
+test "moving one person's cover doesn't free another's that's unanswered" with scenarios {
+  play(() => {
+    Town { ben, cy, omar, .. } = after_asking_for_cover()
+    expect asks(omar, cy.van, 13)
+    does(cy, :accept)
+    expect omar.send(moving(request_to(omar, "cy"), to_day(20)))
+    expect not request_to(omar, "ben").may_move
+
+    if each(true, false) {
+      does(cy, :decline)
+    } else {
+      omar.send(acting(request_to(omar, "cy"), :withdraw))
+    }
+
+    does(ben, :decline)
+    expect to_cover().is_empty()
+  })
+}
+
+test "a moved job that's accepted and then canceled needs cover at its new time" with scenarios {
+  play(() => {
+    Town { ben, omar, .. } = after_asking_for_cover()
+    does(ben, :accept)
+    expect omar.send(moving(request_to(omar, "ben"), to_day(20)))
+    does(ben, :accept)
+    does(ben, :drop)
+    expect to_cover().map(it => (it.canceled_by, it.slot.date)) == [("ben", march(20))]
+  })
+}
+
+test "putting a second driver back an hour doesn't cover for the first" with scenarios {
+  play(() => {
+    Town { ana, ben, omar, .. } = after_accepting()
+    expect asks(omar, ben.van, 13)
+    does(ana, :drop)
+    expect omar.send(moving(request_to(omar, "ben"), to_day(13, from: 10, to: 12)))
+    does(ben, :accept)
+    expect to_cover().map(it => it.canceled_by) == ["ana"]
+  })
+}

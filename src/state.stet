@@ -8,7 +8,7 @@ import ./appeal { Appeal, AppealIndexes }
 import ./appeal_specs { has_true_places, has_true_turns }
 import ./booking { Booking, BookingIndexes, MonthKey }
 import ./entry { Entry, EntryIndexes }
-import ./gaps { Gap }
+import ./gaps { Gap, GapIndexes }
 import ./ledger_specs { has_true_totals }
 import ./organizer { Organizer }
 import ./promises
@@ -31,7 +31,7 @@ pub type State {
 
   pub entries: store.Table<Text, Entry, store.InMemory, EntryIndexes> = store.Table(),
   pub bookings: store.Table<Text, Booking, store.InMemory, BookingIndexes> = store.Table(),
-  pub gaps: store.Table<Text, Gap> = store.Table(),
+  pub gaps: store.Table<Text, Gap, store.InMemory, GapIndexes> = store.Table(),
   pub appeals: store.Table<Text, Appeal, store.InMemory, AppealIndexes> = store.Table(),
 
   // The minutes that a volunteer's bookings hold in each month.
