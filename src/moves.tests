@@ -1,9 +1,10 @@
 import calls { Edit, ExportCall }
-import server/scenarios { TestClient, checkpoint, wait }
+import test_tabs { css }
+import server/scenarios { TestClient, becomes_true, checkpoint, wait }
 import ../share/dates
 import ./account { signed_in }
 import ./appeals {
-  Driver, NewAppeal, Town, asked, deadline, does, for_people, mails, town, wait_until,
+  Driver, NewAppeal, Town, asked, deadline, does, for_people, mails, town, tries_left, wait_until,
 }
 import ./bookings { Card, acting, first_request, seeing }
 import ./cover { to_cover }
@@ -15,6 +16,7 @@ import ./main { play }
 import ./organizers { approved_organizer, change_details }
 import ./requests { asks, on_day }
 import ./entries
+import ./rest
 
 // It's 10 am on Monday, March 1, and Omar has just asked Ana for March 13, from 9 to 11 am.
 pub fn after_asking() -> Town {
@@ -348,5 +350,113 @@ test "putting a second driver back an hour doesn't cover for the first" with sce
     expect omar.send(moving(request_to(omar, "ben"), to_day(13, from: 10, to: 12)))
     does(ben, :accept)
     expect to_cover().map(it => it.canceled_by) == ["ana"]
+  })
+}
+
+test "an organizer moves a job from their list, and both sides see it once"
+    with scenarios, test_tabs {
+  play(() => {
+    Town { ana, omar, .. } = town()
+    ana.client.send(Server.rest.set_date(march(14), true))
+    expect asks(omar, ana.van, 13, from: 14, to: 15)
+    does(ana, :accept)
+
+    tab = omar.open_tab("/requests")
+    expect tab.count(css(".moved")) == 0
+    tab.click("Move Van driving on Sat, Mar 13")
+    expect ["Date", "From", "Until"].map(it => tab.value(it)) == ["2027-03-13", "840", "900"]
+    tab.click("Move it")
+    expect tab.is_visible("That's when it is already. Choose another date or other times.")
+
+    tab.type("Date", "2027-03-14")
+    tab.click("Move it")
+    expect tab.is_visible("ana isn't available then, so the job stays as it was.")
+
+    tab.type("Date", "2027-03-20")
+    tab.type("Until", "5:00 pm")
+    tab.click("Move it")
+    expect tab.is_visible("The job has moved, and ana has been asked again.")
+    expect tab.count(css("form")) == 0
+
+    diary = ana.client.open_tab("/diary")
+    for shown in [tab, diary] {
+      expect shown.texts(css(".leaf b, .when, .moved, .status")) == [
+        "20",
+        "2:00 pm to 5:00 pm · The hall",
+        "Moved from Saturday, March 13, 2:00 pm to 3:00 pm",
+        "Waiting for an answer",
+      ]
+    }
+
+    expect diary.texts(css(".booking button, .held"))
+      == ["Holds 4 h, travel included", "Accept", "Decline"]
+  })
+}
+
+test "a yes is stopped if the job moves under the volunteer's eyes" with scenarios, test_tabs {
+  play(() => {
+    Town { ana, omar, .. } = after_asking()
+    tab = ana.client.open_tab("/diary")
+    expect moves_to(omar, to_day(13, from: 10, to: 13))
+    expect becomes_true(5s, () => tab.count(css(".moved")) == 1)
+
+    tab.click("Accept Van driving on Sat, Mar 13")
+    expect asked(omar) == ["ana pending"]
+    tab.click("Accept Van driving on Sat, Mar 13")
+    expect asked(omar) == ["ana accepted"]
+  })
+}
+
+test "case 2: Accept is refused on a page that still shows the old date" with scenarios, test_tabs {
+  play(() => {
+    Town { ana, omar, .. } = after_asking()
+    tab = ana.client.open_tab("/diary")
+    tab.set_network(:offline)
+    expect moves_to(omar, april_3)
+    tab.click("Accept Van driving on Sat, Mar 13")
+    tab.set_network(:ok)
+    wait(1m)
+    expect asked(omar) == ["ana pending"] and tab.is_visible("Accept Van driving on Sat, Apr 3")
+  })
+}
+
+test "only what can be moved has the button" with scenarios, test_tabs {
+  play(() => {
+    Town { cy, omar, .. } = after_asking_for_cover()
+    expect asks(omar, cy.van, 20)
+    _ = omar.send(Server.appeals.make("Van driving", NewAppeal { ..for_people(1), date: march(6) }))
+    tab = omar.open_tab("/requests")
+    expect tab.count(css("button", text: "Move")) == 1
+      and tab.is_visible("Move Van driving on Sat, Mar 20")
+  })
+}
+
+test "what was typed for one job doesn't turn up in another's form" with scenarios, test_tabs {
+  play(() => {
+    Town { ben, omar, .. } = after_asking()
+    expect asks(omar, ben.van, 20)
+    tab = omar.open_tab("/requests")
+    tab.click("Move Van driving on Sat, Mar 13")
+    tab.type("Date", "2027-03-14")
+    if each(true, false) { tab.click("Go back") } else { tab.reload() }
+
+    tab.click("Move Van driving on Sat, Mar 20")
+    expect tab.value("Date") == "2027-03-20"
+  })
+}
+
+test "a job is moved once, whatever the network does" with scenarios, test_tabs {
+  play(() => {
+    Town { ana, omar, .. } = after_asking()
+    tab = omar.open_tab("/requests")
+    tab.click("Move Van driving on Sat, Mar 13")
+    tab.type("Date", "2027-03-20")
+    wait(1m)
+    since = checkpoint()
+    tab.set_network(each(:lost_request(1), :lost_reply(1), :repeat(5s)))
+    tab.click("Move it")
+    wait(45s)
+    expect first_request(omar).slot.date == march(20) and tab.count(css("form")) == 0
+    expect mails("ana", since).size == 1 and tries_left(omar, ana) == 1
   })
 }

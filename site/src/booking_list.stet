@@ -11,6 +11,7 @@ import ../../src/bookings { Card, ContactDetails, Progress }
 import ./appeal_buttons { AppealButtons }
 import ./confirm_time_form { ConfirmTimeForm }
 import ./cover_list { DismissButton }
+import ./move_dialog { MoveDialog }
 
 // This draws nothing if there are no cards.
 pub view BookingList(title: Str, cards: [Card], side: Side, ...section) {
@@ -35,6 +36,9 @@ view BookingRow(card: Card, side: Side) {
         }
       </h3>
       <p class="when">"{card.slot.times()} · {card.place}"</p>
+      if card.moved_from is some(was) {
+        <p class="facts moved">"Moved from {dates.long(was.date)}, {was.times()}"</p>
+      }
       <p class="prose">{card.duty}</p>
       <Standing card={card} side={side}/>
       if card.contact is some(contact) { <ContactLine name={card.person} contact={contact}/> }
@@ -151,6 +155,7 @@ view Buttons(card: Card) {
   live decision = calls.deciding_on(Progress { id: card.id, stage: card.stage, slot: card.slot })
   live who: Text = if card.appeal_id is none { "" } else { "{card.person} for " }
   live job: Text = "{@who}{card.skill} on {dates.short(card.slot.date)}"
+  var is_moving = false
 
   // Only an acceptance can be taken back, so the others ask first.
   fn act(chosen: Action) {
@@ -178,6 +183,9 @@ view Buttons(card: Card) {
         "Find someone"
       </a>
     }
+    if card.may_move {
+      <button aria-label="Move {@job}" on.click={@is_moving = true}>"Move"</button>
+    }
     for choice in card.actions {
       word = verb(choice, card.stage)
       <button
@@ -189,4 +197,7 @@ view Buttons(card: Card) {
       </button>
     }
   </div>
+  if @is_moving {
+    <MoveDialog card={card} seen={@decision.seen} on.close={@is_moving = false}/>
+  }
 }

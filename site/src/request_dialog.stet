@@ -58,11 +58,11 @@ fn report(outcome: Outcome, name: Str) {
   )
 }
 
-pub view WhenFields(date: time.Date?) {
+pub view WhenFields(date: time.Date?, start: Int = 9 * 60, end: Int = 11 * 60) {
   <div class="side-by-side">
     <Field label="Date" name="date" type="date" value={date.map(day => "{day}")} required/>
-    <TimeField label="From" name="start" value="540"/>
-    <TimeField label="Until" name="end" value="660"/>
+    <TimeField label="From" name="start" value="{start}"/>
+    <TimeField label="Until" name="end" value="{end}"/>
   </div>
 }
 
