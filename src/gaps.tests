@@ -8,6 +8,7 @@ import ./directory
 import ./entries { offers }
 import ./ledger { march }
 import ./main { play }
+import ./moves { moving, to_day }
 import ./organizer { GroupName }
 import ./organizers { approved_organizer, change_details, set_standing }
 import ./people { id_of }
@@ -174,7 +175,7 @@ test "an appeal leaves a cancellation that awaits an answer, or is another group
 }
 
 type Which = Int where 0 <= it <= 2
-type Answer = accept | decline | withdraw
+type Answer = accept | decline | withdraw | accept_and_move(then_declines: Bool)
 type OtherWork = other_day | other_skill | other_group | barely_overlapping | made_up
 type Upheaval = renamed | approved | suspended | disabled_for_a_while | sample_removed
 
@@ -246,9 +247,18 @@ test "the desk lists just the jobs that still need someone, whoever asks" (steps
             :accept => client.send(acting(card, :accept))
             :decline => client.send(acting(card, :decline))
             :withdraw => omar.send(acting(card, :withdraw))
+            :accept_and_move(then_declines) => {
+              client.send(acting(card, :accept))
+              move = moving(own_diary(client).in_month[0], to_day(20))
+              expect (omar.post_call(move).body == "true") == is_approved
+              if then_declines and is_approved {
+                client.send(acting(own_diary(client).to_answer[0], :decline))
+              }
+            }
           }
 
-          if answer is :accept or (answer is :withdraw and waiting.all(it => it.job != job)) {
+          if answer is :accept | :accept_and_move(_)
+              or (answer is :withdraw and waiting.all(it => it.job != job)) {
             needed.retain(it => it != job)
           }
         }

@@ -1,4 +1,5 @@
 import calls { Edit, ExportCall }
+import tasks
 import test_tabs { css }
 import server/scenarios { TestClient, becomes_true, checkpoint, wait }
 import ../share/dates
@@ -17,6 +18,7 @@ import ./organizers { approved_organizer, change_details }
 import ./requests { asks, on_day }
 import ./entries
 import ./rest
+import ./terms { Terms, change_terms }
 
 // It's 10 am on Monday, March 1, and Omar has just asked Ana for March 13, from 9 to 11 am.
 pub fn after_asking() -> Town {
@@ -266,6 +268,104 @@ test "a move counts as asking, and a second one shows the time just before it" w
     expect moves_to(omar, to_day(27))
     expect jobs(omar)
       == ["pending Sat, Mar 27, 9:00 am to 11:00 am, from Sat, Mar 20, 9:00 am to 11:00 am"]
+  })
+}
+
+test "a move that doesn't fit changes nothing but the tries" with scenarios {
+  play(() => {
+    Town { ana, ben, omar, .. } = after_accepting()
+    pia = approved_organizer("pia", "Scouts")
+    ana.client.send(Server.rest.set_date(march(14), true))
+    expect asks(pia, ana.van, 15, from: 7, to: 19)
+    wait(1m)
+    expect asks(pia, ben.van, 15)
+    wait(1m)
+    (shown, since) = (first_request(omar), checkpoint())
+
+    // These are a rest day, a clash on the way home, and an hour more than she has left.
+    expect not moves_to(omar, each(to_day(14), to_day(15, from: 19, to: 20), to_day(13, to: 16)))
+    expect first_request(omar) == shown and hours(ana) == (3, 13) and mails("ana", since).is_empty()
+    expect names_listed(omar)[3..] == ["ana", "ben"]
+    expect moves_to(omar, to_day(13, to: 15))
+      and hours(ana) == (0, 20)
+      and tries_left(omar, ana) == 0
+  })
+}
+
+test "someone who is over their allowance is moved only to where the job fits" with scenarios {
+  play(() => {
+    Town { ana, omar, .. } = after_accepting()
+    change_terms(ana.client, Terms { allowance: 2, phone: "555-0100" })
+    expect not moves_to(omar, to_day(13, from: 10, to: 12))
+    expect moves_to(omar, to_day(13, from: 10, to: 11))
+  })
+}
+
+test "a move frees the old time for another group" with scenarios {
+  play(() => {
+    (Town { ana, omar, .. }, pia) = (after_accepting(), approved_organizer("pia", "Scouts"))
+    expect not asks(pia, ana.van, 13) and moves_to(omar, to_day(20))
+    expect asks(pia, ana.van, 13) and not asks(pia, ana.van, 20)
+  })
+}
+
+test "if a yes and a move arrive at once, the new time is never accepted" with scenarios {
+  set_time_limit(5m)
+  play(() => {
+    Town { ana, omar, .. } = after_asking()
+    shown = first_request(omar)
+    racing = [ana.client.new_call(acting(shown, :accept)), omar.new_call(moving(shown, to_day(20)))]
+    won = simulate(only: [], () => tasks.map_index(2, i => racing[i].send().status() == 200))
+    now = first_request(omar)
+    expect won[0] != won[1]
+    expect (now.stage, now.slot.date)
+      == if won[0] { (:accepted, march(13)) } else { (:pending, march(20)) }
+  })
+}
+
+test "two moves and a request want one morning at once, and one of them gets it" with scenarios {
+  set_time_limit(5m)
+  play(() => {
+    Town { ana, omar, .. } = after_accepting()
+    (pia, quin) = (approved_organizer("pia"), approved_organizer("quin"))
+    expect asks(pia, ana.van, 14)
+    calls = [omar, pia].map(it => (it, moving(first_request(it), to_day(20))))
+    won = simulate(only: [], () => tasks.map_index(3, i => {
+      if i == 2 { asks(quin, ana.van, 20) } else { calls[i].0.send(calls[i].1) }
+    }))
+
+    expect won.count(it => it) == 1
+    expect own_diary(ana.client).days[19].minutes == 180
+    expect hours(ana) == if won[0] { (0, 6) } else if won[1] { (3, 3) } else { (3, 6) }
+  })
+}
+
+test "a move at the moment of expiry gets a whole new deadline, or is refused" with scenarios {
+  set_time_limit(5m)
+  play(() => {
+    Town { ana, omar, .. } = town()
+    due = Clock.now() + 72h
+    expect asks(omar, ana.van, 13)
+    call = moving(first_request(omar), to_day(20))
+    wait(due - Clock.now() + each(-50ms, -5ms, 0ms, 5ms, 50ms))
+    is_moved = simulate(only: [], () => omar.post_call(call).status() == 200)
+    wait(71h)
+    expect (asked(omar)[0], hours(ana))
+      == if is_moved { ("ana pending", (0, 3)) } else { ("ana expired", (0, 0)) }
+  })
+}
+
+test "a move happens once, even if the server crashes or its disk fails" with scenarios {
+  set_time_limit(5m)
+  play(() => {
+    Town { ana, omar, .. } = after_accepting()
+    same_call = omar.with_header("idempotency-key", "first-move")
+    call = moving(first_request(omar), april_3)
+    _ = simulate(() => same_call.post_call(call))
+    expect same_call.send(call)
+    expect hours(ana) == (0, 0)
+      and hours(ana, april_3.date) == (0, 3)
+      and tries_left(omar, ana) == 1
   })
 }
 
