@@ -10,6 +10,7 @@ import ./diary { accept_all, own_diary }
 import ./entries
 import ./entry { Offer }
 import ./main { play }
+import ./moves { NewTime, moving }
 import ./organizers { approved_organizer }
 import ./people { invited }
 import ./requests { Request }
@@ -85,7 +86,8 @@ fn list_entry(helper: TestClient, name: Str) -> Text {
   helper.send(Server.entries.add(Offer { skill: "First aid", description: "Ask for {name}." }))
 }
 
-// The first ends up over, the next two canceled, the fourth accepted and the last unanswered.
+// The first ends up over, the next two canceled, the fourth accepted and the last moved and
+// unanswered.
 fn make_bookings(organizer: TestClient, helper: TestClient, entry_id: Str, name: Str) {
   date = own_diary(helper).today.plus_days(1) else never
   request = Request { date, start: 360, end: 420, place: "{name} hall", duty: "Help {name}." }
@@ -99,6 +101,8 @@ fn make_bookings(organizer: TestClient, helper: TestClient, entry_id: Str, name:
   for card in own_diary(helper).in_month[1..3] { helper.send(acting(card, :drop)) }
   wait(48h)
   _ = organizer.send(Server.requests.make(entry_id, Request { ..request, date: date.with_day(28) }))
+  later = NewTime { date: date.with_day(28), start: 420, end: 480 }
+  expect organizer.send(moving(own_diary(helper).to_answer[0], later))
 }
 
 // It's under a heading of the customer's own, so that it asks none of the other's people.

@@ -5,13 +5,14 @@ import server/scenarios { Reply, TestClient, anonymous, wait }
 import server/two_worlds
 import ../share/dates { Weekday }
 import ./account { signed_in }
-import ./appeals { appeals_for, asked, does, van_driver }
+import ./appeals { Town, appeals_for, asked, does, van_driver }
 import ./bookings { acting, first_request }
 import ./diary { accept_all }
 import ./directory { names_listed }
 import ./entries { offers }
 import ./ledger { march }
 import ./main { play }
+import ./moves { after_accepting, moves_to, moving, to_day }
 import ./organizers { approved_organizer }
 import ./people { invited }
 import ./requests { Cast, Request, asking, asks, cast, on_day }
@@ -175,6 +176,47 @@ test "a refusal is the same for a rest day, another booking and a lack of hours"
       expect omar.post_call(asking(van, day, to: until)).body
         == "\{\"asked\":[],\"unavailable\":[\"{march(day)}\"]}"
     }
+  })
+}
+
+test "an organizer can't tell why a job couldn't be moved" with scenarios {
+  set_time_limit(10m)
+  two_worlds.run(play, worlds => {
+    Cast { vera, omar, van } = cast(hours: 20)
+    expect asks(omar, van, 9)
+    _ = worlds.secretly_either(
+      owner: vera,
+      outsiders: [omar],
+      () => change_terms(vera, Terms { allowance: 0, phone: "555-0100" }),
+      () => {
+        for weekday in Weekday.all { vera.send(Server.rest.set_weekday(weekday, true)) }
+        change_terms(vera, Terms { allowance: 20, phone: "555-0100" })
+      },
+    )
+
+    expect not moves_to(omar, to_day(10))
+  })
+}
+
+test "a refused move is the same for a rest day, another booking and a lack of hours"
+    with scenarios {
+  play(() => {
+    Cast { vera, omar, van } = cast(hours: 7)
+    vera.send(Server.rest.set_date(march(8), true))
+    expect asks(approved_organizer("pia"), van, 9) and asks(omar, van, 20)
+    wanted = each(to_day(8), to_day(9), to_day(10, to: 17))
+    reply = omar.post_call(moving(first_request(omar), wanted))
+    expect reply.status() == 200 and reply.body == "false"
+  })
+}
+
+test "a move takes the contact details away until the new time is accepted" with scenarios {
+  play(() => {
+    Town { ana, omar, .. } = after_accepting()
+    expect moves_to(omar, to_day(30)) and first_request(omar).contact is none
+    does(ana, :accept)
+    wait(24h * 28)
+    expect first_request(omar).contact?.phone == "555-0100"
   })
 }
 

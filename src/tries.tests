@@ -1,9 +1,10 @@
 import tasks
 import server/scenarios { kill, start, wait }
-import ./bookings { acting }
+import ./bookings { acting, first_request }
 import ./entries { offers }
 import ./ledger { march }
 import ./main { play }
+import ./moves { moves_to, to_day }
 import ./organizers { approved_organizer }
 import ./requests { Cast, Request, asking, asks, cast, on_day }
 import ./terms { volunteer }
@@ -39,6 +40,26 @@ test "asking for longer and longer jobs uses up the tries, though each is taken 
     for hours in 4..=7 {
       expect asks(omar, van, 9, to: 9 + hours) fails e and e.message == none_left
     }
+  })
+}
+
+test "moving a job uses up the same tries, whether it fits or not, but a mistake uses none"
+    with scenarios {
+  play(() => {
+    Cast { omar, van, .. } = cast(hours: 5)
+    expect asks(omar, van, 9)
+    wait(1h)  // It's now just after 5 am.
+    for mistake in [to_day(9), to_day(9, to: 8), to_day(1, from: 6)] {
+      expect moves_to(omar, mistake) fails e and e.message != none_left
+    }
+
+    expect not moves_to(omar, to_day(9, to: 14)) and moves_to(omar, to_day(9, to: 13))
+    expect moves_to(omar, to_day(9, to: each(10, 17))) fails e and e.message == none_left
+    expect asks(omar, van, 10) fails e and e.message == none_left
+    expect first_request(omar).slot.end == 13 * 60
+
+    wait(24h)
+    expect moves_to(omar, to_day(10))
   })
 }
 
