@@ -1,6 +1,6 @@
 // What people can do to a booking, and when. access.stet says who may.
 import ./booking { Booking, Status }
-import ./promises { is_time_for }
+import ./promises { is_time_for, is_time_to_move }
 import ./town_clock
 
 pub type Side = volunteer | organizer
@@ -61,6 +61,8 @@ table refusals(action: Action, current: Stage, is_under_way: Bool) -> Str? {
 
 // Returns why the job can't be moved now, or none if it can.
 pub fn moving_refusal(booking: Booking, now: Moment) -> Str? {
+  claim (result is none) == (booking.origin is :by_name and is_time_to_move(booking, now))
+
   if booking.origin is not :by_name { return "An appeal's requests can't be moved." }
   if booking.status is :accepted and has_started(booking, now) {
     return "That job has already begun, so it can't be moved."

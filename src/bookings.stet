@@ -113,6 +113,9 @@ export mutation act(user: User, edit db: State, edit tx: Tx, seen: Seen<Progress
     succeeds and db.bookings.row(seen.value.id)?.status == action.outcome
   }
 
+  // An answer only ever counts for the date and times that were shown with it.
+  claim if succeeds { db.bookings.row(seen.value.id)?.slot == seen.value.slot }
+
   id = seen.value.id
   saved = access.booking_for(db, user, id, action)
   if actions.refusal(saved, action, tx.now) is some(reason) { fail calls.invalid(reason) }

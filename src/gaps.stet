@@ -16,7 +16,17 @@ pub data GapIndexes { request: store.Index<Text> }
 
 pub GapIndexes is store.Indexes<Text, Gap> {
   fn add_keys(edit self, _id: Text, gap: Gap) {
-    for request_id in gap.requests { @request.add(request_id) }
+    claim every id: Text {
+      @request.has(id) == ((old @request).has(id) or gap.requests.has(id))
+    }
+
+    for done, request_id in gap.requests {
+      invariant every id: Text {
+        @request.has(id) == ((old @request).has(id) or gap.requests[..done].has(id))
+      }
+
+      @request.add(request_id)
+    }
   }
 }
 
@@ -63,6 +73,11 @@ pub fn waiting_for(db: State, id: Str) -> Text? {
 
 // Whether the booking was made to fill a gap, and still waits for its first answer.
 pub fn is_unanswered_cover(db: State, request_id: Str, request: Booking) -> Bool {
+  claim result
+    == (request.status is :pending and request.moved_from is none and any id: Text {
+      db.gaps.row(id) is some(gap) and gap.requests.has(request_id)
+    })
+
   request.status is :pending
     and request.moved_from is none
     and db.gaps.count_by(it => it.request, request_id) > 0

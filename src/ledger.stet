@@ -9,7 +9,7 @@ import ./ledger_specs {
   are_taken_from, fits, has_no_more_room, has_only_added, has_room, has_true_totals, is_settled,
   still_fit,
 }
-import ./promises { can_take }
+import ./promises { can_move, can_take }
 import ./state { State }
 
 // The minutes that are asked for, booked or worked in the month of `date`.
@@ -40,6 +40,11 @@ pub fn has_clash(db: State, volunteer_id: Str, slot: Slot, own_id: Str? = none) 
 pub fn is_free(db: State, volunteer_id: Str, slot: Slot, own_id: Str? = none) -> Bool {
   claim if own_id is none { result == has_room(db, volunteer_id, slot) }
   claim if own_id is none and has_true_totals(db) { result == can_take(db, volunteer_id, slot) }
+  claim if own_id is some(id)
+      and db.bookings.row(id)?.volunteer_id == volunteer_id
+      and has_true_totals(db) {
+    result == can_move(db, id, slot)
+  }
 
   prove every other: Slot { other.clashes(slot) == promises.share_a_minute(other, slot) } by {
     ledger_specs.clashing_is_sharing_a_minute(other, slot)

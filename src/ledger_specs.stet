@@ -68,7 +68,7 @@ pub spec fn has_only_ended(before: State, after: State, moment: Moment) -> Bool 
 }
 
 // All that has changed is one booking's status, and what follows from that for its gap or appeal.
-pub spec fn has_only_moved(before: State, after: State, id: Str, status: Status) -> Bool {
+pub spec fn has_only_recorded(before: State, after: State, id: Str, status: Status) -> Bool {
   identical(after, State {
     ..before,
     bookings: after.bookings,

@@ -8,7 +8,7 @@ import ./appeal_specs {
 import ./booking { Booking, Status }
 import ./gaps
 import ./ledger
-import ./ledger_specs { has_only_ended, has_only_moved, totals_follow }
+import ./ledger_specs { has_only_ended, has_only_recorded, totals_follow }
 import ./line
 import ./notices
 import ./promises
@@ -29,7 +29,7 @@ pub fn advance(edit db: State, edit tx: Tx, id: Str, status: Status) {
 // Does all but pass a place on. If one has to go down an appeal's line, this returns the appeal's
 // id.
 pub fn record(edit db: State, edit tx: Tx, id: Str, status: Status) -> Text? {
-  claim has_only_moved(old db, db, id, status) and is_same_change(old tx, tx)
+  claim has_only_recorded(old db, db, id, status) and is_same_change(old tx, tx)
   claim if result is some(appeal_id) {
     is_going(db, appeal_id) and status is :declined | :expired | :dropped
   }

@@ -11,7 +11,9 @@ import ./bookings { Progress }
 import ./entry { Entry }
 import ./gaps
 import ./ledger
+import ./ledger_specs { has_true_totals }
 import ./notices
+import ./promises { minutes_in_month, minutes_taken_in, tries_today }
 import ./requests { Request }
 import ./spelling
 import ./state { State }
@@ -28,6 +30,47 @@ export mutation make(
   seen: Seen<Progress>,
   wanted: NewTime,
 ) -> Bool {
+  // A move that's refused leaves the job, and everything else but the tries, as it was.
+  claim if fails or not result { identical(db, State { ..old db, tries: db.tries }) }
+
+  // One that's taken changes only that job, and gives it the time that was wanted.
+  claim if succeeds and result {
+    db.bookings.differs_only_at((old db).bookings, seen.value.id)
+      and (old db).bookings.row(seen.value.id) is some(was)
+      and db.bookings.row(seen.value.id) is some(moved)
+      and promises.is_move(was, moved)
+      and promises.has_its_deadline(moved, tx.now)
+      and is_offered(old db, was, wanted, moved.slot)
+  }
+
+  // The job then holds hours for its new time only, in whichever month that is.
+  claim if succeeds
+      and result
+      and (old db).bookings.row(seen.value.id) is some(was)
+      and db.bookings.row(seen.value.id) is some(moved) {
+    every date: time.Date {
+      minutes_in_month(db, was.volunteer_id, date)
+        == minutes_in_month(old db, was.volunteer_id, date)
+          - minutes_taken_in(was, date)
+          + minutes_taken_in(moved, date)
+    }
+  }
+
+  // A proper move gets an answer, and nothing else does.
+  claim succeeds
+    == ((old db).bookings.row(seen.value.id) is some(was)
+      and may_move(old db, user.id, seen.value, was, (old tx).now)
+      and slot_for(old db, was, wanted, (old tx).now) returns _)
+
+  // The answer is just whether the volunteer could take it, and either one uses a try.
+  claim if succeeds
+      and (old db).bookings.row(seen.value.id) is some(was)
+      and slot_for(old db, was, wanted, tx.now) returns slot {
+    (if has_true_totals(old db) { result == promises.can_move(old db, seen.value.id, slot) })
+      and tries_today(db, user.id, was.volunteer_id, tx.now)
+        == tries_today(old db, user.id, was.volunteer_id, tx.now) + 1
+  }
+
   (id, now) = (seen.value.id, tx.now)
   saved = access.booking_to_move(db, user, id)
   if actions.moving_refusal(saved, now) is some(reason) { fail calls.invalid(reason) }
@@ -50,10 +93,26 @@ export mutation make(
 
 // Fails unless a new request for the job could have that time. This goes by no secret.
 fn slot_for(db: State, saved: Booking, wanted: NewTime, now: Moment) -> Slot {
+  claim if succeeds {
+    is_offered(db, saved, wanted, result) and requests.is_in_reach(result, now)
+  }
+
+  claim if fails and wanted.start < wanted.end {
+    (wanted.date, wanted.start, wanted.end) == (saved.slot.date, saved.slot.start, saved.slot.end)
+      or (every slot: Slot { not is_offered(db, saved, wanted, slot) })
+      or any slot: Slot {
+        is_offered(db, saved, wanted, slot) and not requests.is_in_reach(slot, now)
+      }
+  }
+
   entry = listed_entry(db, saved) else fail calls.invalid(
     "They're no longer listed under {saved.job.skill}, so it can't be moved."
   )
   NewTime { date, start, end } = wanted
+  prove if start < end {
+    is_offered(db, saved, wanted, Slot { date, start, end, travel: entry.offer.travel })
+  }
+
   request = Request { date, start, end, place: saved.job.place, duty: saved.job.duty }
   slot = requests.slots_of(request, entry.offer.travel, now)[0]
   if slot.is_same_time(saved.slot) {
@@ -64,8 +123,48 @@ fn slot_for(db: State, saved: Booking, wanted: NewTime, now: Moment) -> Slot {
 }
 
 fn listed_entry(db: State, saved: Booking) -> Entry? {
+  claim if result is some(entry) {
+    offers_job(db, saved, entry) and any id: Text { identical(db.entries.row(id), some(entry)) }
+  } else {
+    every id: Text {
+      if db.entries.row(id) is some(entry) { not offers_job(db, saved, entry) }
+    }
+  }
+
   theirs = db.entries.all_with_key(it => it.volunteer, saved.volunteer_id).values()
+  prove every entry in theirs { entry.volunteer_id == saved.volunteer_id }
   theirs.first_where(entry => {
     availability.is_listed(db, entry) and spelling.are_same(entry.offer.skill, saved.job.skill)
   })
+}
+
+spec fn may_move(db: State, user_id: Str, seen: Progress, was: Booking, now: Moment) -> Bool {
+  was.job.organizer_id == user_id
+    and db.organizers.row(user_id)?.standing == :approved
+    and was.origin is :by_name
+    and promises.is_time_to_move(was, now)
+    and not (was.status is :pending and was.moved_from is none and is_cover(db, seen.id))
+    and (was.status, seen.stage) is (:pending, :pending) | (:accepted, :accepted)
+    and seen.slot == was.slot
+    and tries_today(db, user_id, was.volunteer_id, now) < 3
+}
+
+spec fn is_cover(db: State, id: Str) -> Bool {
+  any gap_id: Text { db.gaps.row(gap_id) is some(gap) and gap.requests.has(id) }
+}
+
+// Whether the slot is the time that was wanted, with the travel of the volunteer's entry under the
+// job's heading.
+spec fn is_offered(db: State, was: Booking, wanted: NewTime, slot: Slot) -> Bool {
+  (slot.date, slot.start, slot.end) == (wanted.date, wanted.start, wanted.end) and any id: Text {
+    db.entries.row(id) is some(entry)
+      and offers_job(db, was, entry)
+      and entry.offer.travel == slot.travel
+  }
+}
+
+spec fn offers_job(db: State, was: Booking, entry: Entry) -> Bool {
+  promises.is_in_directory(db, entry)
+    and entry.volunteer_id == was.volunteer_id
+    and spelling.are_same(entry.offer.skill, was.job.skill)
 }

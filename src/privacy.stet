@@ -1,5 +1,6 @@
 // Proves that what an organizer is sent doesn't depend on a volunteer's secrets. Each function
 // makes the same call in two worlds, and compares the replies or refusals. Nothing calls this code.
+import calls { Seen }
 import time
 import server/backend { Now, Tx, User }
 import server/private_rows { Private }
@@ -10,11 +11,12 @@ import ./appeal { Appeal }
 import ./appeals { NewAppeal }
 import ./availability
 import ./booking { MonthKey }
-import ./bookings
+import ./bookings { Progress }
 import ./diary
 import ./directory
 import ./entries
 import ./line
+import ./moves { NewTime }
 import ./openings
 import ./organizers
 import ./promises
@@ -200,6 +202,32 @@ pub fn a_request_hides_why(
     return proof_only(true)
   }
 
+  proof_only(identical(first, second))
+}
+
+// The same goes for a move, whose answer is only a yes or a no. The job itself is no secret.
+pub fn a_move_hides_why(
+  edit db: State,
+  user: User,
+  edit tx: Tx,
+  edit other_tx: Tx,
+  seen: Seen<Progress>,
+  wanted: NewTime,
+  source: State,
+) -> ProofOnly<Bool> fails nothing {
+  claim result
+
+  id = seen.value.id
+  if tx.now != other_tx.now or db.bookings.get(id) != source.bookings.get(id) {
+    return proof_only(true)
+  }
+
+  var other = all_swapped(db, source)
+  first = answer(() => moves.make(user, edit db, edit tx, seen, wanted))
+
+  // allow(lost-edit): Only the reply matters.
+  second = answer(() => moves.make(user, edit other, edit other_tx, seen, wanted))
+  if first is :replied(_) and second is :replied(_) { return proof_only(true) }
   proof_only(identical(first, second))
 }
 

@@ -17,6 +17,13 @@ pub spec fn new_booking(before: State, after: State, id: Str) -> Booking? {
   if before.bookings.row(id) is none { after.bookings.row(id) } else { none }
 }
 
+// The booking with this id, if the change made it or moved it. Either asks its volunteer for a
+// time.
+pub spec fn asked_booking(before: State, after: State, id: Str) -> Booking? {
+  now = try after.bookings.row(id)
+  if before.bookings.row(id) is some(was) and was.slot == now.slot { none } else { now }
+}
+
 pub spec fn limits_set_by(db: State, volunteer_id: Str) -> Limits? {
   stored = try db.limits.row(volunteer_id)
   stored.read(private_rows.read_as(volunteer_id))
@@ -42,7 +49,7 @@ pub spec fn minutes_in_month(db: State, volunteer_id: Str, date: time.Date) -> I
 
 pub spec fn nobody_is_overdrawn(before: State, after: State) -> Bool {
   every id: Text {
-    if new_booking(before, after, id) is some(added) {
+    if asked_booking(before, after, id) is some(added) {
       limits_set_by(after, added.volunteer_id) is some(limits)
         and minutes_in_month(after, added.volunteer_id, added.slot.date) <= limits.allowance * 60
     }
@@ -52,7 +59,7 @@ pub spec fn nobody_is_overdrawn(before: State, after: State) -> Bool {
 // The hours are counted from a booking's own travel, so that has to be what its volunteer set.
 pub spec fn requests_are_for_what_is_offered(before: State, after: State) -> Bool {
   every id: Text {
-    if new_booking(before, after, id) is some(added)
+    if asked_booking(before, after, id) is some(added)
         and not added.volunteer_id.starts_with("sample-") {
       any entry_id: Text {
         before.entries.row(entry_id) is some(entry)
@@ -83,7 +90,7 @@ pub spec fn is_in_the_way(booking: Booking, volunteer_id: Str, slot: Slot) -> Bo
 
 pub spec fn nobody_is_double_booked(before: State, after: State) -> Bool {
   every id: Text {
-    if new_booking(before, after, id) is some(added) and added.status is :pending | :accepted {
+    if asked_booking(before, after, id) is some(added) and added.status is :pending | :accepted {
       every other_id: Text {
         if other_id != id and after.bookings.row(other_id) is some(other) {
           not is_in_the_way(other, added.volunteer_id, added.slot)
@@ -93,17 +100,41 @@ pub spec fn nobody_is_double_booked(before: State, after: State) -> Bool {
   }
 }
 
-// Without this, an old booking could be moved onto another, or take its hours a second time.
-pub spec fn nothing_moves_or_comes_back(before: State, after: State) -> Bool {
+// ## Changes to a booking
+
+// Without this, a booking could be handed to someone else, or take its hours a second time.
+pub spec fn only_a_move_changes_terms(before: State, after: State) -> Bool {
   every id: Text {
     if before.bookings.row(id) is some(was) {
-      after.bookings.row(id) is some(now)
-        and now == Booking { ..was, status: now.status }
-        and match was.status {
-          :pending => now.status is not :dropped | :worked(_)
-          :accepted => now.status is not :pending | :declined | :expired
-          else => now.status == was.status
-        }
+      after.bookings.row(id) is some(now) and (has_gone_forward(was, now) or is_move(was, now))
+    }
+  }
+}
+
+spec fn has_gone_forward(was: Booking, now: Booking) -> Bool {
+  now == Booking { ..was, status: now.status } and match was.status {
+    :pending => now.status is not :dropped | :worked(_)
+    :accepted => now.status is not :pending | :declined | :expired
+    else => now.status == was.status
+  }
+}
+
+// The same job, which was open and isn't an appeal's, waits for an answer at another time.
+pub spec fn is_move(was: Booking, now: Booking) -> Bool {
+  Booking { slot, expires, .. } = now
+  was.status is :pending | :accepted
+    and was.origin is :by_name
+    and (slot.date, slot.start, slot.end) != (was.slot.date, was.slot.start, was.slot.end)
+    and now == Booking { ..was, slot, expires, status: :pending, moved_from: was.slot }
+}
+
+// Nobody finds themselves booked, or down as having worked, for a time that they weren't asked for.
+pub spec fn a_yes_stays_with_its_time(before: State, after: State) -> Bool {
+  every id: Text {
+    if before.bookings.row(id) is some(was)
+        and after.bookings.row(id) is some(now)
+        and now.status is :accepted | :worked(_) {
+      now.slot == was.slot
     }
   }
 }
@@ -130,7 +161,7 @@ pub spec fn is_rest_day(limits: Limits, date: time.Date) -> Bool {
 
 pub spec fn nobody_loses_a_rest_day(before: State, after: State) -> Bool {
   every id: Text {
-    if new_booking(before, after, id) is some(added) {
+    if asked_booking(before, after, id) is some(added) {
       limits_set_by(after, added.volunteer_id) is some(limits)
         and not is_rest_day(limits, added.slot.date)
     }
@@ -150,6 +181,28 @@ pub spec fn can_take(db: State, volunteer_id: Str, slot: Slot) -> Bool {
       <= limits.allowance * 60
     and every id: Text {
       if db.bookings.row(id) is some(other) { not is_in_the_way(other, volunteer_id, slot) }
+    }
+}
+
+// What a booking takes in the calendar month of `date`.
+pub spec fn minutes_taken_in(booking: Booking, date: time.Date) -> Int {
+  is_that_month = booking.slot.date.year == date.year and booking.slot.date.month == date.month
+  if is_that_month { minutes_taken(booking) } else { 0 }
+}
+
+// This is `can_take`, as if the booking that would move weren't there.
+pub spec fn can_move(db: State, id: Str, slot: Slot) -> Bool {
+  db.bookings.row(id) is some(own)
+    and limits_set_by(db, own.volunteer_id) is some(limits)
+    and not is_rest_day(limits, slot.date)
+    and minutes_in_month(db, own.volunteer_id, slot.date)
+        - minutes_taken_in(own, slot.date)
+        + minutes_with_travel(slot)
+      <= limits.allowance * 60
+    and every other_id: Text {
+      if other_id != id and db.bookings.row(other_id) is some(other) {
+        not is_in_the_way(other, own.volunteer_id, slot)
+      }
     }
 }
 
@@ -177,12 +230,12 @@ pub spec fn setting_out(slot: Slot) -> Moment {
   town_clock.moment(slot.date, slot.start - slot.travel)
 }
 
-// A request starts unanswered, with at least an hour to go. It expires after 72 hours, or 24 if it
-// came down an appeal's line, or when its volunteer would set out if that's sooner. The sample town
-// is loaded with a made-up history.
+// A new or moved request starts unanswered, with at least an hour to go. It expires after 72 hours,
+// or 24 if it came down an appeal's line, or when its volunteer would set out if that's sooner. The
+// sample town is loaded with a made-up history.
 pub spec fn requests_get_their_deadline(before: State, after: State, now: Moment) -> Bool {
   every id: Text {
-    if new_booking(before, after, id) is some(added)
+    if asked_booking(before, after, id) is some(added)
         and not added.volunteer_id.starts_with("sample-") {
       has_its_deadline(added, now)
     }
@@ -208,10 +261,22 @@ pub spec fn is_time_for(booking: Booking, next: Status, now: Moment) -> Bool {
   }
 }
 
+pub spec fn is_time_to_move(booking: Booking, now: Moment) -> Bool {
+  match booking.status {
+    :pending => now < booking.expires
+    :accepted => now < town_clock.moment(booking.slot.date, booking.slot.start)
+    else => false
+  }
+}
+
 pub spec fn nothing_is_early_or_late(before: State, after: State, now: Moment) -> Bool {
   every id: Text {
-    if before.bookings.row(id) is some(was) and after.bookings.row(id) is some(moved) {
-      moved.status == was.status or is_time_for(was, moved.status, now)
+    if before.bookings.row(id) is some(was) and after.bookings.row(id) is some(changed) {
+      if changed.slot != was.slot {
+        is_time_to_move(was, now)
+      } else {
+        changed.status == was.status or is_time_for(was, changed.status, now)
+      }
     }
   }
 }
@@ -242,7 +307,7 @@ pub spec fn tries_go_one_at_a_time(before: State, after: State, now: Moment) -> 
 
 pub spec fn each_request_uses_a_try(before: State, after: State) -> Bool {
   every id: Text {
-    if new_booking(before, after, id) is some(added) {
+    if asked_booking(before, after, id) is some(added) {
       after.tries.row((added.job.organizer_id, added.volunteer_id))
         != before.tries.row((added.job.organizer_id, added.volunteer_id))
     }

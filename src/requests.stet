@@ -211,7 +211,7 @@ spec fn slot_wanted(request: Request, travel: Travel, number: Int) -> Slot? {
   Slot { date, start: request.start, end: request.end, travel }
 }
 
-spec fn is_in_reach(slot: Slot, now: Moment) -> Bool {
+pub spec fn is_in_reach(slot: Slot, now: Moment) -> Bool {
   town_clock.today(now) <= slot.date <= town_clock.last_date(now)
     and promises.setting_out(slot) >= now + 1h
 }

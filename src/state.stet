@@ -152,7 +152,8 @@ pub State is saved_state.Stored {
       proved require promises.requests_are_for_what_is_offered(before, after)
       proved require promises.nobody_is_double_booked(before, after)
       proved require promises.nobody_loses_a_rest_day(before, after)
-      proved require promises.nothing_moves_or_comes_back(before, after)
+      proved require promises.a_yes_stays_with_its_time(before, after)
+      proved require promises.only_a_move_changes_terms(before, after)
       proved require promises.requests_get_their_deadline(before, after, tx.now)
       proved require promises.nothing_is_early_or_late(before, after, tx.now)
       proved require if promises.everyone_owns_their_rows(before) {
