@@ -69,7 +69,7 @@ Those three, and the promises on allowances, rest days, clashes, a booking's ter
 - When an appeal's line is tried, and for how many places: as it's made, and as someone declines, expires or cancels, but not for a place that's short, withdrawn or dismissed. That, the order of people whose turns tie, and the figures in the organizer's list are compared with a model in src/appeal.tests.
 - That canceling an appeal, or suspending its organizer, withdraws everyone. Which cancellations an appeal takes over, whether it uses real or made-up people, and its limits on dates and times.
 - That a volunteer sees an appeal's request as an ordinary one.
-- That a move counts for the directory's order, which requests have "Move", which are recorded as cover, and that moving cover doesn't put its cancellation back on the desk.
+- That a move counts for the directory's order, which requests have "Move", which are recorded as cover, and that moving cover doesn't put its cancellation back on the desk. src/moves.tests also compares runs of moves and answers with a model.
 - How far apart a repeat's dates are, the directory's order, the diary's figures, the coordinator's lists, mail, and every screen.
 
 ## Reading the code

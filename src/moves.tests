@@ -4,6 +4,7 @@ import test_tabs { css }
 import server/scenarios { TestClient, becomes_true, checkpoint, wait }
 import ../share/dates
 import ./account { signed_in }
+import ./actions { Action, Stage }
 import ./appeals {
   Driver, NewAppeal, Town, asked, deadline, does, for_people, mails, town, tries_left, wait_until,
 }
@@ -15,7 +16,7 @@ import ./entry { Offer }
 import ./ledger { march }
 import ./main { play }
 import ./organizers { approved_organizer, change_details }
-import ./requests { asks, on_day }
+import ./requests { Cast, asks, cast, on_day }
 import ./entries
 import ./rest
 import ./terms { Terms, change_terms }
@@ -558,5 +559,101 @@ test "a job is moved once, whatever the network does" with scenarios, test_tabs 
     wait(45s)
     expect first_request(omar).slot.date == march(20) and tab.count(css("form")) == 0
     expect mails("ana", since).size == 1 and tries_left(omar, ana) == 1
+  })
+}
+
+// ## A model of two jobs, written from the rules alone
+
+type Which = Int where 0 <= it <= 1
+type Small = Int where 0 <= it <= 2
+
+// A stale step is sent from a page that shows the job as it was first asked for.
+type Step =
+  | move(job: Which, is_stale: Bool, day: Small, from: Small, length: Small)
+  | act(job: Which, is_stale: Bool, action: Action)
+  | next_day
+
+type Steps = List<Step> where it.size <= 14
+
+// `days_left` is how many more days it may wait for an answer.
+data Planned { time: NewTime, stage: Stage = :pending, days_left: Int = 3 }
+
+fn Planned.minutes(self) -> Int {
+  if @stage is :pending | :accepted { @time.end - @time.start + 60 } else { 0 }
+}
+
+// Vera gives seven hours, and rests on March 22. She needs an hour between two jobs.
+fn fits_beside(wanted: NewTime, other: Planned) -> Bool {
+  is_apart = wanted.date != other.time.date
+    or wanted.start >= other.time.end + 60
+    or other.time.start >= wanted.end + 60
+  wanted.date != march(22)
+    and (is_apart or other.minutes() == 0)
+    and Planned { time: wanted }.minutes() + other.minutes() <= 7 * 60
+}
+
+test "moves and answers, from fresh pages and stale ones, go as the rules say" (steps: Steps)
+    with scenarios {
+  set_time_limit(5m)
+  play(() => {
+    Cast { vera, omar, van } = cast(hours: 7)
+    vera.send(Server.rest.set_date(march(22), true))
+    wait_until(1, 10)
+    expect asks(omar, van, 20) and asks(omar, van, 21)
+    first = omar.send(Server.bookings.requested())
+    var model = [20, 21].map(day => Planned { time: to_day(day) }), tries_used = 2
+    var cards = copy first
+
+    for step in steps {
+      match step {
+        :move(job, is_stale, day, from, length) => {
+          shown = if is_stale { first[job] } else { cards[job] }
+          wanted = to_day(20 + day, 9 + 2 * from, 10 + 2 * from + length)
+          is_answered = model[job].minutes() > 0
+            and (shown.stage, shown.slot) == (cards[job].stage, cards[job].slot)
+            and wanted != model[job].time
+            and tries_used < 3
+          reply = omar.post_call(moving(shown, wanted))
+          expect reply.status() == if is_answered { 200 } else { 400 }
+          if is_answered {
+            tries_used += 1
+            expect reply.body == "{fits_beside(wanted, model[1 - job])}"
+            if reply.body == "true" { model[job] = Planned { time: wanted } }
+          }
+        }
+        :act(job, is_stale, action) => {
+          shown = if is_stale { first[job] } else { cards[job] }
+          next: Stage? = match (model[job].stage, action) {
+            _ if (shown.stage, shown.slot) != (cards[job].stage, cards[job].slot) => none
+            (:pending, :accept) => :accepted
+            (:pending, :decline) => :declined
+            (:accepted, :drop) => :dropped
+            (:pending | :accepted, :withdraw) => :withdrawn
+            else => none
+          }
+
+          person = if action is :withdraw { omar } else { vera }
+          expect person.post_call(acting(shown, action)).status()
+            == if next is none { 400 } else { 200 }
+          if next is some(stage) { model[job].stage = stage }
+        }
+        :next_day => {
+          wait(24h + 1m)
+          tries_used = 0
+          for edit job in model {
+            job.days_left -= 1
+            if job.stage is :pending and job.days_left == 0 { job.stage = :expired }
+          }
+        }
+      }
+
+      listed = omar.send(Server.bookings.requested())
+      cards = first.map(card => listed.first_where(it => it.id == card.id) else never)
+      expect listed.size == 2
+      expect cards.map(
+        it => (it.stage, NewTime { date: it.slot.date, start: it.slot.start, end: it.slot.end })
+      ) == model.map(it => (it.stage, it.time))
+      expect own_diary(vera).tally.used() == model.sum(it => it.minutes())
+    }
   })
 }
