@@ -2,7 +2,7 @@
 
 A town's directory of volunteer skills. Each volunteer sets one private monthly allowance of hours, and it holds across every group that asks for them. Organizers search by date and make requests, by name or as an appeal to whoever's turn it is, and can move a job that they asked for by name. Volunteers answer them, block out rest days and confirm the time that they worked. The coordinator sees who is nearly spent, which skills rest on one person, and who could cover a cancellation or an appeal that's short.
 
-SPEC.md is the brief, and NOTES.md has the rules and the open questions.
+SPEC.md is the brief, NOTES.md has the rules and the open questions, and REVIEWS.md has what reviews have found.
 
 ## Starting it
 
@@ -14,48 +14,75 @@ The server also starts with no settings, but then has no coordinator. The town's
 
 ## What's proved and what's tested
 
-`stet prove --thorough` checks the proofs, and `stet test --thorough --scripts` runs the tests. The proofs trust Stet's store and sign-in, and say nothing of a call that panics.
+`stet prove --thorough` checks the proofs, and `stet test --thorough --scripts` runs the tests.
+
+The proofs trust Stet's store and sign-in, and say nothing of a call that panics. They take the code's word for what the town's clocks show, whether two names are the same group or heading, and who is a coordinator or made up. They start from an empty store. Of data that another release saved, only the monthly totals and the appeals' places are checked, as the server starts.
+
+A *try* is one of the three times a day that an organizer may ask for one volunteer. An appeal's *line* is the people whom it may still ask. A job *fits* someone if it's not on a rest day, clashes with nothing of theirs, and is within the hours that they have left.
 
 ### Proved of every change that the server can make
-src/promises.stet states these from the saved fields, and shares no helper with the code but the town's clock.
-- No new or moved request takes a volunteer over their allowance for its calendar month, counting all their bookings and the travel. A month's saved total stays equal to what its bookings take, so canceling gives back exactly what was held.
-- A request for a real volunteer is made or moved only while they have an entry in the directory, and has the travel of one of their listed entries.
-- No new or moved request falls on a rest day, or shares a minute with a pending or accepted booking of the same volunteer, counting the travel for both.
-- A booking is never deleted, and one that has ended never comes back. Its volunteer, group, place and duty never change. Its date, times, travel and deadline change only in a move, which leaves it waiting for an answer and records the time that it had just before. An appeal's requests never move.
-- No change both gives a job another time and leaves it accepted or done.
-- A new or moved request for a real volunteer has at least an hour to run. Its deadline is after 72 hours, or 24 if it came down an appeal's line, or when they would set out if that's sooner. It can't expire before then, or be answered, moved or withdrawn from then on.
+These are in src/promises.stet and src/rules.stet.
+
+**Hours**
+- No new or moved request takes a volunteer over their allowance for its calendar month, counting all their bookings and the travel.
+- A month's total is always what its bookings take, so canceling gives back exactly what was held.
+- No new or moved request falls on a rest day, or overlaps a waiting or accepted booking of the same volunteer, counting the travel for both.
+- A real volunteer is asked only while they're in the directory, and with the travel of one of their listed entries.
+
+**Bookings and moves**
+- A booking is never deleted, and one that has ended never comes back. Its volunteer, group, place and duty never change.
+- Its date, times, travel and deadline change only in a move. The job then waits for a new answer, even if it was accepted, and records the time that it had just before.
+- A real volunteer has 72 hours to answer, or 24 if an appeal's line asked them. That ends sooner if they would have to set out, but is always at least an hour.
+- A waiting request can't expire before its deadline. From then on it can't be answered, moved or withdrawn.
 - An accepted job can't be moved or canceled once it has begun, and its time can't be confirmed until it has ended.
-- Each request or move uses one of its organizer's three tries a day at that volunteer, and no try is given back. This leaves out what a coordinator moves, or asks for by name or as cover. A request that comes down a line always uses one, even with nobody signed in.
+
+**Appeals**
 - An appeal never has more people waiting, accepted or done than it needs, counting cover. Its line asks nobody twice.
-- An appeal's requests are for its own job and times, and only for real volunteers or only for made-up ones. None is made once it's canceled. All the promises above hold for them too.
-- Nobody becomes approved except by a coordinator's change, however a group's name is respelled.
-- A volunteer's limits and contact details are never saved with someone else as their owner.
+- Its requests are for its own job and times, and never move. They go only to real volunteers, or only to made-up ones.
+- It keeps its job, and its number of people never goes up. Once it's canceled, it stays so and asks nobody.
 
-src/rules.stet states these. It shares the coordinator's rank with the code, and the tests of who is made up and of whether two names are the same.
-- A request is in the name of an approved organizer, and only a coordinator approves one. An organizer who isn't a coordinator can't take an approval with them to another group.
-- A request is made by its organizer, by a coordinator, or by the line of that organizer's appeal. Only its organizer moves it, and only while they're approved. An appeal keeps its job, never needs more, and stays canceled. Only its organizer or a coordinator makes it, cancels it or lowers its number.
+**Who may do what**
+- Only a coordinator approves an organizer. An organizer can't take that approval to another group, unless they're a coordinator too.
+- A request is always in the name of an approved organizer. It's made by them, by their appeal's line or by a coordinator. Only that organizer moves it, and only while they're approved.
+- Only its organizer or a coordinator makes an appeal, cancels it or lowers its number.
 - Only the volunteer sets their limits, writes their entries, accepts a request or confirms their time. A coordinator does these for the sample town's people.
-
-Those three, and the promises on allowances, rest days, clashes, a booking's terms and an appeal's number of people, are also checked as each change is saved. The proofs start from an empty store. Of data that another release saved, only the monthly totals and the appeals' places are checked, as the server starts.
+- Each request or move uses a try, and no try is given back. A repeat counts once. Cover that a coordinator asks for is left out, and so are the sample town's own bookings.
 
 ### Proved of the calls that the page makes
-- A request that fits is taken. If an approved organizer with a try left asks for someone else's listed entry, within the dates allowed and with an hour's notice, a date is left out only for a rest day, a clash or a lack of hours. The request's other dates count toward those hours.
-- A volunteer or organizer who answers, cancels or confirms their own booking in time, and has seen it as it stands, isn't refused.
-- An answer or a cancellation is taken only if the date, times and travel that came with it are the job's. That the page sends those which the person was looking at is only tested.
-- A move that's refused changes nothing that's saved in the app's tables but the organizer's tries. One that's taken changes no other booking. The job gets the date and times that were asked for, a new deadline, and the travel of its volunteer's listed entry under its heading. In every month, it then holds hours for its new time only.
-- A move gets an answer just if it's the approved organizer's own waiting or accepted job, seen as it stands and in time, they have a try left, its volunteer is listed under its heading, and the new time is another that a request could have. It can't be an appeal's, or one that's recorded as cover and has never been accepted. The answer uses a try, even a coordinator's, and is no only for a rest day, a clash or a lack of hours, leaving out the job's own. Its errors depend on nobody's limits or other bookings. These claims share the test of whether two headings are the same with the code.
-- Each time an appeal's line is tried for a place, it asks someone in line whom the job fits, and nobody ahead of one who was asked longer ago and whom it also fits. It gives up only if the job fits nobody in line. src/line_specs.stet says who is in line, and shares the test of whether two headings are the same with the code.
-- Everyone whom the line reaches uses a try. Nobody else's allowance, rest days or monthly total changes whom it reaches or asks, and of those it reaches, all that matters is whether the job fits. Whether an appeal is refused, and in what words, depends on nobody's limits or bookings.
+
+**Asking and answering**
+- A request that fits is taken, if it's from an approved organizer with a try left, for someone else's listed entry, within the dates allowed and with an hour's notice. A date of a repeat is left out only if it doesn't fit beside the others.
+- A volunteer or organizer who answers, cancels or confirms their own booking in time isn't refused, if they've seen it as it stands.
+- An answer or a cancellation counts only for the date, times and travel that were sent with it. That the page sends the ones on the screen is only tested.
 - Editing an application never approves anyone, even a coordinator.
-- An organizer's list has only their own requests, and never the time worked. One has contact details only while it's accepted or done, the organizer is still approved, and the seventh day after its date hasn't ended. It has them for all of that time, and they're those of its own volunteer. Once all of a volunteer's jobs for that organizer are past that day, their details change nothing in the list.
-- Someone else's allowance, rest days, saved monthly totals and contact details change no reply or refusal from the queries that an organizer can call, apart from those contact details and the search by date. src/privacy.stet lists the queries by hand, and test/privacy_list.sh fails if one is missing.
-- The search by date lists all of a volunteer's listed entries or none, and is the same for any limits and bookings that leave the same people free for an hour. The reply to a request only says which of its dates were taken, and its errors don't depend on anyone's limits or bookings.
+
+**Moving**
+- A move is taken if all of these are true, and not otherwise:
+  - The job is the approved organizer's own, they've seen it as it stands, and they have a try left.
+  - It's still waiting, or is accepted and hasn't begun. It isn't an appeal's, or cover that has never been accepted.
+  - Its volunteer is still listed under its heading.
+  - The new time is different, and is one that a request could have.
+  - It fits, leaving out the job's own hours and time.
+- The job then has the date and times that were asked for, a new deadline, and the travel that the entry now gives. It holds hours for its new time only, and no other booking changes.
+- A move that's refused leaves every booking and everyone's hours as they were. It can only use up a try.
+
+**An appeal's line**
+- The line asks someone whom the job fits, and never ahead of another in line whom it fits and who was last asked longer ago. It gives up only if the job fits nobody in line. That each request records when its volunteer was asked is only tested. src/line_specs.stet says who is in line.
+- Everyone whom the line asks or passes over uses a try. Whom it asks depends on whether the job fits those people, and on nothing else about anyone's allowance, rest days or monthly total.
+
+**Privacy**, from an organizer who isn't a coordinator
+- An organizer's list has only their own requests, and never the time worked.
+- A job in that list has its volunteer's contact details while it's accepted or done and the organizer is approved, until the end of the seventh day after its date. It never has them otherwise, and never has anyone else's.
+- Apart from those details and the search by date, nothing that an organizer can look up depends on someone else's allowance, rest days, monthly totals or contact details. src/privacy.stet lists the queries by hand, and test/privacy_list.sh fails if one is missing.
+- The search by date shows who is free for an hour, and not why the others aren't. It lists all of a volunteer's entries in the directory, or none.
+- The reply to a request only says which dates were taken, and the reply to a move only says yes or no. No error from a request, a move or an appeal depends on anyone's limits or other bookings.
 - A heading is suggested only if it's a usual one or is in the directory.
-- `access.confidential` opens a volunteer's limits and contact details only for them or a coordinator. The compiler checks that nothing else opens those rows, apart from the rules, `access.volunteer_contact` and `ledger.is_free`. That doesn't cover the copy of an email address that its owner signs in with.
+- A volunteer's limits and contact details open only for them or a coordinator. The compiler checks that the only other code to read them is the store's rules, the test of whether a job fits, and the contact details above. That doesn't cover the address that they sign in with, which is saved separately.
 
 **Organizers are never shown an allowance, but one who keeps asking could work it out.** That limit is accepted, and volunteers are told of it wherever they set their allowance. No reply gives a reason, but the dates that three repeats take add up to the hours that were left, as src/tries.tests shows. Single requests and moves, with searches between them, can measure a small allowance too. An appeal names nobody that it passed over, but comparing it with the directory's order shows who they were, at the cost of a try each. The directory's order and its search by date may also hint at why someone is unavailable, as when they're missing every Sunday.
 
 ### Only tested
+- That a new request or appeal is saved with its organizer's group, and with the heading, place and duty that they gave. The same goes for an appeal's date, times and number of people.
 - That another group's bookings change nothing in an organizer's other queries, and that their other mutations give away no secret. src/privacy.tests plays these in two worlds. It doesn't compare timing or mail, and doesn't reach `entries.update` or `reset.set_password`.
 - That a booking stays in its organizer's list, with the volunteer's name, once its contact details have lapsed.
 - That the deadline which a page shows is the minute in which the request expires.
