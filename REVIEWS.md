@@ -65,3 +65,73 @@ Each of these was seen, and breaks no written rule, but could hurt someone.
   "Van driving" off that list, though made-up people can't cover for her.
 - **An allowance can be measured in one sitting,** which the owner has accepted. Three repeats found that
   it was 13 hours.
+
+## January 8, 2027: a second look, where the first didn't go (6a6d65d)
+
+The code is the same as in the review above, so its two bugs stand. I didn't try them again.
+
+**Tried on the built server:** upgrading from data that three earlier releases saved, with an old page
+still open; a data file cut short or missing, a linked data folder, and a second server on the same data;
+a relay that refuses or defers one address among good ones; and odd addresses, names and places.
+
+**Tried in Chromium:** double clicks, double taps and a held Enter; a new request arriving under a
+finger; typing a date; a phone's width; and 300 volunteers with 3,600 entries, 1,800 requests and 100
+cancellations. There the desk took 7 s to open and 3 s to show an "Ask", and the other screens that were
+timed took under 2.5 s.
+
+**Tried in scenes:** invitations, roles and disabling; a session that ends over an open form; two tabs
+saving one allowance; an entry that changes under a request; a server that's down over an appeal's
+deadlines; odd dates in the address bar; and loading and removing the sample town on 62 days running.
+Nothing broke the rules on hours or privacy. I didn't try `stet release`, Docker or a backup.
+
+### Bugs, worst first
+
+**1. A request can be saved under a heading that its organizer didn't ask for.**
+- *Input:* Omar presses "Request" on Vera's "Van driving" entry, and fills in the form. Meanwhile she
+  edits that entry's skill to "First aid". A minute later, with "Van driving" still at the top of his
+  form, he sends it.
+- *Right answer:* It's refused, as it is when the entry has been removed, since she no longer offers what
+  he asked for. README.md says that a request is saved "with the heading, place and duty that they gave".
+- *What it did:* It said "Your request has gone to vera", and saved a request for First aid. Her mail and
+  her diary both said First aid, beside his duty of "Drive boxes".
+
+**2. Names that start with an accent or a small letter come after Z, and so lose their turn.**
+- *Input:* Ángel Ruiz, ben cole, Cy Dunn and Zoe Young drive vans, and none has been asked. Omar opens the
+  directory, and then appeals for two drivers.
+- *Right answer:* They're listed in that order, and the appeal asks Ángel and ben. NOTES.md says that
+  "those never asked come first, by name".
+- *What it did:* It listed Cy, Zoe, ben and Ángel, and the appeal asked Cy and Zoe.
+
+**3. After an upgrade, a search for cover that a suspension ended can come back.** This needs data from a
+release before ece89d0. I saw it with 8bd5d13 and 896ef13, and not with 97540e9 or with new data.
+- *Input:* On the old release, Ana accepts Pia's job and cancels, and the coordinator suspends Pia. After
+  the upgrade, the coordinator approves Pia again.
+- *Right answer:* Nothing of Pia's needs cover. NOTES.md says that suspending "ends that organizer's
+  searches for cover, for good".
+- *What it did:* The job was back on the desk, and Pia's list had it as needing cover.
+
+**4. A phone number that's too long is refused for being too short.**
+- *Input:* A volunteer gives their phone as `555-0100 (home), 555-0101 (work)`.
+- *Right answer:* It's saved, or they're told that it's too long. It has 14 digits.
+- *What it did:* It said "Enter a phone number with at least 7 digits."
+
+### For the owner to decide
+Each of these was seen, and breaks no written rule, but could hurt someone.
+- **A second tap on "Accept" accepts the next job too.** On a phone, the next request slides under the
+  finger. Taps 0.5 or 0.7 s apart accepted two jobs every time, with no question asked. Quicker taps and
+  double clicks accepted one.
+- **A volunteer isn't told when the coordinator cancels their job.** That goes for canceling from their
+  diary, and for disabling their account. Only the organizer is mailed, so after a slip the volunteer
+  could still turn up.
+- **Disabling someone by mistake counts as their no.** Once Vera was enabled again, her diary said
+  "Canceled by the volunteer", and the desk wouldn't offer her for her own job.
+- **The diary hides tomorrow's job at the end of a month.** On the evening of March 31, with a job accepted
+  for April 1, it only said "Nothing is coming up in March."
+- **The mail that asks someone doesn't say how long they have.** It only says that the request "will
+  expire". That can be three days, a day for an appeal, or as little as an hour.
+- **A real appeal can wait on made-up people, and doesn't say so.** With the sample town loaded and no real
+  driver, Omar's list showed Dale and Tom as waiting, with none of the directory's † marks.
+- **A heading's capitals can't be mended by editing it.** The only person under "Cpr training" changed it
+  to "CPR training". The save was taken, and the heading stayed as it was.
+- **A suspended organizer can put themselves back under "Organizers to approve",** by naming another group
+  and then the old one. The desk shows them as it does a new applicant, with no sign of the suspension.
