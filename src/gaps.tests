@@ -1,6 +1,7 @@
+import test_tabs { css }
 import server/scenarios { TestClient }
 import ./account { signed_in }
-import ./appeals { NewAppeal, Town, appeals_for, asked, does, for_people, town }
+import ./appeals { Driver, NewAppeal, Town, appeals_for, asked, does, for_people, town }
 import ./bookings { acting }
 import ./cover { Cancellation, after_a_cancellation, driver, to_cover }
 import ./diary { accept_all, own_diary }
@@ -8,7 +9,7 @@ import ./directory
 import ./entries { offers }
 import ./ledger { march }
 import ./main { play }
-import ./moves { moving, to_day }
+import ./moves { after_accepting, moving, to_day }
 import ./organizer { GroupName }
 import ./organizers { approved_organizer, change_details, set_standing }
 import ./people { id_of }
@@ -171,6 +172,100 @@ test "an appeal leaves a cancellation that awaits an answer, or is another group
     signed_in("admin").send(Server.cover.ask(to_cover()[0].id, driver("zoe").1))
     _ = omar.send(Server.appeals.make("Van driving", on_march_9))
     expect to_cover().map(it => it.waiting_for) == [some("zoe")]
+  })
+}
+
+fn coordinator_asks(who: Driver) {
+  signed_in("admin").send(Server.cover.ask(to_cover()[0].id, who.van))
+}
+
+// Each cancellation on the desk, as in "waiting for cy" or "offers dee, eve".
+fn desk() -> List<Text> {
+  to_cover().map(job => {
+    if job.waiting_for is some(name) { return Text("waiting for {name}") }
+    Text("offers {job.candidates.map(it => it.name).join(", ")}")
+  })
+}
+
+fn uncovered_count(organizer: TestClient) -> Int {
+  organizer.send(Server.bookings.requested()).count(it => it.needs_cover)
+}
+
+// Ana accepts and cancels. The coordinator asks Cy to cover, and Omar asks Ben, who accepts.
+fn with_two_replacements() -> Town {
+  people = after_accepting()
+  does(people.ana, :drop)
+  coordinator_asks(people.cy)
+  expect asks(people.omar, people.ben.van, 13)
+  does(people.ben, :accept)
+  people
+}
+
+// Ana and Ben both accept, and then Ana cancels and the coordinator asks Cy.
+fn with_one_of_two_replaced() -> Town {
+  people = after_accepting()
+  expect asks(people.omar, people.ben.van, 13)
+  does(people.ben, :accept)
+  does(people.ana, :drop)
+  coordinator_asks(people.cy)
+  people
+}
+
+test "when one of two replacements cancels, the desk waits for the other"
+    with scenarios, test_tabs {
+  play(() => {
+    Town { ben, cy, dee, omar, .. } = with_two_replacements()
+    does(ben, :drop)
+    expect signed_in("admin").open_tab("/desk").texts(css("#cover .status"))
+      == ["Waiting for cy to answer"]
+    expect coordinator_asks(dee) fails e and e.message.contains("already been asked")
+
+    if each(true, false) {
+      does(cy, :accept)
+      expect desk().is_empty() and uncovered_count(omar) == 0
+    } else {
+      does(cy, :decline)
+      expect desk() == ["offers dee, eve"] and uncovered_count(omar) == 1
+    }
+  })
+}
+
+test "when one of two who accepted cancels, the job is covered until the other does too"
+    with scenarios {
+  play(() => {
+    Town { ben, cy, omar, .. } = with_two_replacements()
+    does(cy, :accept)
+    does(ben, :drop)
+    expect desk().is_empty() and uncovered_count(omar) == 0
+    does(cy, :drop)
+    expect desk() == ["offers dee, eve"]
+  })
+}
+
+test "a spare replacement covers for the job's other driver" with scenarios {
+  play(() => {
+    Town { ben, cy, dee, omar, .. } = with_one_of_two_replaced()
+    expect asks(omar, dee.van, 13)
+    does(ben, :drop)
+    expect desk().sorted() == ["waiting for cy", "waiting for dee"]
+
+    does(cy, :accept)
+    if each(true, false) {
+      does(dee, :accept)
+      expect desk().is_empty()
+    } else {
+      does(dee, :decline)
+      expect desk() == ["offers eve"]
+    }
+  })
+}
+
+test "a cancellation's only replacement doesn't cover for the other driver too" with scenarios {
+  play(() => {
+    Town { ben, cy, .. } = with_one_of_two_replaced()
+    does(cy, :accept)
+    does(ben, :drop)
+    expect desk() == ["offers dee, eve"]
   })
 }
 
