@@ -1,7 +1,9 @@
 import test_tabs { css }
 import server/scenarios { TestClient }
 import ./account { signed_in }
-import ./appeals { Driver, NewAppeal, Town, appeals_for, asked, does, for_people, town }
+import ./appeals {
+  Driver, NewAppeal, Town, appeals_for, asked, does, for_people, open_request, town, van_driver,
+}
 import ./bookings { acting }
 import ./cover { Cancellation, after_a_cancellation, driver, to_cover }
 import ./diary { accept_all, own_diary }
@@ -9,7 +11,7 @@ import ./directory
 import ./entries { offers }
 import ./ledger { march }
 import ./main { play }
-import ./moves { after_accepting, moving, to_day }
+import ./moves { NewTime, after_accepting, moving, to_day }
 import ./organizer { GroupName }
 import ./organizers { approved_organizer, change_details, set_standing }
 import ./people { id_of }
@@ -371,6 +373,80 @@ test "the desk lists just the jobs that still need someone, whoever asks" (steps
 
       expect omars_gaps().map(it => (span_of(it), it.waiting_for is not none))
         == needed.map(job => (spans[job], waiting.any(it => it.job == job)))
+    }
+  })
+}
+
+type DriverCount = Int where 1 <= it <= 3
+type Nth = Int where 0 <= it <= 5
+type Response = waits | accepts | accepts_a_later_start | declines
+
+// Omar and the desk ask people, those who are waiting reply, and then someone who has accepted
+// cancels.
+data Round { desk_asks: Bool, omar_asks: Which, replies: [Response; 4], canceler: Nth }
+
+type Rounds = List<Round> where it.size <= 4
+
+// The cancellations on the desk for which nobody has been asked.
+fn vacant() -> List<Cancellation> { to_cover().filter(it => it.waiting_for is none) }
+
+fn asked_by(omar: TestClient, name: Str) -> Driver {
+  who = van_driver(name)
+  expect asks(omar, who.van, 13)
+  who
+}
+
+// This counts heads, and never works out who stands in for whom.
+test "a cancellation leaves a place vacant just if nobody is spare, and nobody fills two" (
+  needed: DriverCount,
+  rounds: Rounds,
+) with scenarios {
+  set_time_limit(5m)
+  play(() => {
+    omar = approved_organizer("omar")
+    var booked = List.filled_by(needed, i => asked_by(omar, "first{i}")), waiting = List<Driver>()
+    for who in booked { does(who, :accept) }
+    does(booked.remove(0), :drop)
+
+    for number, round in rounds {
+      if round.desk_asks and vacant().first() is some(job) {
+        who = van_driver("desk{number}")
+        signed_in("admin").send(Server.cover.ask(job.id, who.van))
+        waiting.push(who)
+      }
+
+      if not to_cover().is_empty() {
+        for i in 0..round.omar_asks { waiting.push(asked_by(omar, "omar{number}-{i}")) }
+      }
+
+      for i, who in replace(edit waiting, []) {
+        reply = round.replies[i % 4]
+        match reply {
+          :waits => waiting.push(who)
+          :declines => does(who, :decline)
+          :accepts | :accepts_a_later_start => {
+            does(who, :accept)
+            if reply is :accepts_a_later_start {
+              expect omar.send(moving(open_request(who), NewTime { ..to_day(13), start: 555 }))
+              does(who, :accept)
+            }
+
+            booked.push(who)
+          }
+        }
+      }
+
+      if not booked.is_empty() {
+        vacancies = vacant().size
+        spare = booked.size + waiting.size - (needed - vacancies)
+        does(booked.remove(round.canceler % booked.size), :drop)
+        expect vacant().size == vacancies + (if spare > 0 { 0 } else { 1 })
+      }
+
+      // The desk never hides a place that nobody has accepted, or lists more than there are.
+      awaited = to_cover().filter_map(it => it.waiting_for)
+      expect needed - booked.size <= to_cover().size <= needed
+      expect Set.of(awaited).size == awaited.size <= waiting.size
     }
   })
 }

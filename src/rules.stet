@@ -157,6 +157,15 @@ pub fn totals_add_up(before: State, after: State) -> Bool {
   )
 }
 
+// ## Cover
+
+pub fn nobody_covers_two(before: State, after: State) -> Bool {
+  after.gaps.all_changes(before.gaps, (_, _, current) => {
+    gap = current else return true
+    gap.requests.all(id => after.gaps.count_by(it => it.request, id) == 1)
+  })
+}
+
 // ## Appeals
 
 pub fn only_own_appeals(before: State, after: State, tx: Tx) -> Bool {

@@ -145,6 +145,8 @@ pub State is saved_state.Stored {
     )
     proved require kept_appeals
 
+    tx.guard_rule("nobody covers two cancellations at once", rules.nobody_covers_two(before, after))
+
     // Those rules share helpers with the code that they test, and these promises share none.
     if not tx.skips_proof {
       proved require if has_true_totals(before) { has_true_totals(after) }

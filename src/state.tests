@@ -260,3 +260,13 @@ test "an appeal keeps its job, and only its organizer or a coordinator makes it 
 
   expect broken_by("omar", db => db.appeals.remove("A")).contains("keeps its job")
 }
+
+test "nobody covers two cancellations at once" {
+  (second, rule) = each(("3", ""), ("1", "nobody covers two cancellations at once"))
+  broken = broken_by("cora", db => {
+    db.gaps.put("one", Gap { requests: ["2", "1"] })
+    db.gaps.put("other", Gap { requests: [second] })
+  })
+
+  expect broken == rule
+}
