@@ -34,6 +34,9 @@
 - A job can't be moved or canceled once it has begun, and I confirm my time only after it ends.
 - A request that fits is taken, if its organizer has a try left.
 
+### Cover
+- A spare replacement covers the job's next cancellation, and nobody covers two at once.
+
 ### Moves
 - A job that has moved holds hours for its new time only.
 - My yes to one time is never taken as a yes to another.
@@ -102,6 +105,12 @@
 - The organizer's own new request for that skill counts as cover if it takes in at least half of the job's
   time. It covers one job, the nearest in time. If they cancel the cover, and nobody else has yet to
   answer, the search ends.
+- A replacement is spare while they and someone else are both waiting or accepted for one cancellation.
+  When a volunteer cancels, one who was spare counts as cover for that instead, if their request would as
+  the organizer's new one. The choice goes to one who hasn't been moved, then to the nearest in time, and
+  then to one who has yet to answer.
+- If whoever cancels was a replacement, the others who were asked for that same place come first. All of
+  them who would count stay with it, so that a third is still spare.
 - A volunteer is mailed when they're asked or a group cancels. An organizer is mailed when a request
   by name is answered, expires or is canceled by its volunteer.
 - Disabling an account unlists its entries and ends its bookings that haven't started, on both sides.
@@ -128,7 +137,8 @@
 - If a moved job is declined or expires, its old time doesn't come back, and nothing goes on the desk.
 - An appeal's requests can't be moved, and that includes cover for its short places.
 - Cover for a cancellation, whoever asked for it, can be moved only once it's accepted. That cancellation
-  then stays covered, and the job can be moved again before it's answered.
+  then stays covered, and the job can be moved again before it's answered. That ends if they're taken as a
+  spare for another cancellation. If their move is then unanswered, they're like any cover that's waiting.
 
 ## Other rules for appeals
 - An appeal is for one date and one heading, starts at least an hour ahead, and needs 1 to 6 people.

@@ -12,6 +12,15 @@ Open http://127.0.0.1:8081, sign in, and press **Load the sample town**. To try 
 
 The server also starts with no settings, but then has no coordinator. The town's name and time zone are in share/town.stet, and the tests expect New York's.
 
+## Cover is a guess
+
+A request by name doesn't say which job it belongs to, or how many people that job needs. So the desk guesses which cancellation it covers, from its organizer, heading and times, by the rules in NOTES.md. The guess has these limits:
+
+- **It can take separate work for cover.** An extra person, or a job at another place, counts if it has the same organizer and heading and takes in half of the canceled time. A replacement counts in full, though they may do only that half.
+- **It misses** anyone who was asked before the cancellation and wasn't a spare replacement, anyone whom another organizer of the group asked, and a job that's moved onto the canceled time. The desk then goes on looking until someone presses "No cover needed".
+- **Two replacements can count for the same cancellation,** if it's the nearest in time for both, while another one stays on the desk.
+- **A spare is handed on only at the moment that a volunteer cancels a job that was asked for by name.** They don't step in when another cancellation's cover is declined or expires, or for an appeal. Until then both people stay asked, and it's for the organizer to withdraw one.
+
 ## What's proved and what's tested
 
 `stet prove --thorough` checks the proofs, and `stet test --thorough --scripts` runs the tests.
@@ -59,7 +68,7 @@ These are in src/promises.stet and src/rules.stet.
 **Moving**
 - A move is taken if all of these are true, and not otherwise:
   - The job is the approved organizer's own, they've seen it as it stands, and they have a try left.
-  - It's still waiting, or is accepted and hasn't begun. It isn't an appeal's, or cover that has never been accepted.
+  - It's still waiting, or is accepted and hasn't begun. It isn't an appeal's, or cover that hasn't been accepted since it became cover.
   - Its volunteer is still listed under its heading.
   - The new time is different, and is one that a request could have.
   - It fits, leaving out the job's own hours and time.
@@ -93,6 +102,7 @@ These are in src/promises.stet and src/rules.stet.
 - Which names are the same group or heading, and that respelling a group leaves its organizer's standing as it was.
 - Which skills rest on one person or on nobody, which is compared with a model.
 - Which canceled jobs need cover, which is compared with a model, and who could cover them.
+- That a spare replacement covers the next cancellation. src/gaps.tests counts heads after random runs of requests, answers and cancellations. That nobody covers two at once is checked on every change.
 - When an appeal's line is tried, and for how many places: as it's made, and as someone declines, expires or cancels, but not for a place that's short, withdrawn or dismissed. That, the order of people whose turns tie, and the figures in the organizer's list are compared with a model in src/appeal.tests.
 - That canceling an appeal, or suspending its organizer, withdraws everyone. Which cancellations an appeal takes over, whether it uses real or made-up people, and its limits on dates and times.
 - That a volunteer sees an appeal's request as an ordinary one.

@@ -9,8 +9,14 @@ import ./sample
 import ./spelling
 import ./state { State }
 
-// The ids of the bookings that have been made to fill it.
-pub data Gap { requests: List<Text> = [] }
+// `requests` has the ids of the bookings that count as cover for it. Those in `unanswered_moves`
+// too came to it as spares, after a move that they hadn't accepted, and still haven't.
+pub data Gap { requests: List<Text> = [], unanswered_moves: List<Text> = [] }
+
+// Cover moves only once it's accepted, so it then keeps the gap closed, whatever becomes of it.
+fn Gap.is_closed_by_move(self, request_id: Str, request: Booking) -> Bool {
+  request.moved_from is not none and not @unanswered_moves.has(request_id)
+}
 
 pub data GapIndexes { request: store.Index<Text> }
 
@@ -32,6 +38,49 @@ pub GapIndexes is store.Indexes<Text, Gap> {
 
 pub fn open(edit db: State, id: Str) { db.gaps.put(id, Gap {}) }
 
+// Opens a gap for a job that its volunteer has just canceled, and hands it any spare cover.
+pub fn note_cancellation(edit db: State, id: Str, canceled: Booking) {
+  var gap = Gap {}
+  for (request_id, request) in spare_cover(db, id, canceled) {
+    forget(edit db, request_id)
+    gap.requests.push(request_id)
+    if request.status is :pending and request.moved_from is not none {
+      gap.unanswered_moves.push(request_id)
+    }
+  }
+
+  db.gaps.put(id, gap)
+}
+
+// If the canceled job was itself cover, the others who were asked for that place stay with it.
+// Otherwise it gets one person from a gap that has several: the nearest in time, and then one who
+// has yet to answer. Cover that has moved is the last resort, since its own gap should stay closed.
+fn spare_cover(db: State, id: Str, canceled: Booking) -> List<(Text, Booking)> {
+  if covered_by(db, id) is some((_, own)) {
+    others = able_to_cover(open_requests(db, own), canceled)
+    if not others.is_empty() { return others }
+  }
+
+  spares = db.gaps.all().values().filter(gap => gap.requests.size > 1).flat_map(gap => {
+    asked = open_requests(db, gap)
+    if asked.size > 1 { able_to_cover(asked.reversed(), canceled) } else { [] }
+  })
+
+  best = spares.min_by(((_, it)) => {
+    (it.moved_from is not none, minutes_apart(it.slot, canceled.slot), it.status is :accepted)
+  })
+
+  if best is some(spare) { [spare] } else { [] }
+}
+
+fn open_requests(db: State, gap: Gap) -> List<(Text, Booking)> {
+  requests_of(db, gap).filter(((_, it)) => it.status.is_open())
+}
+
+fn able_to_cover(asked: [(Text, Booking)], canceled: Booking) -> List<(Text, Booking)> {
+  asked.filter(((_, it)) => stands_in_for(openings.of_booking(it), canceled))
+}
+
 pub fn close_all_of(edit db: State, organizer_ids: [Text]) {
   for id in db.gaps.all().keys() {
     if db.bookings.get(id) is some(canceled) and organizer_ids.has(canceled.job.organizer_id) {
@@ -42,8 +91,7 @@ pub fn close_all_of(edit db: State, organizer_ids: [Text]) {
 
 // Returns the canceled booking, if its job still needs someone.
 pub fn unfilled(db: State, id: Str, now: Moment) -> Booking? {
-  if not db.gaps.has(id) { return none }
-
+  gap = try db.gaps.get(id)
   canceled = try db.bookings.get(id)
 
   // Only the sample town's people are ever removed, and nobody else may cover for them.
@@ -53,9 +101,9 @@ pub fn unfilled(db: State, id: Str, now: Moment) -> Booking? {
   if db.organizers.get(canceled.job.organizer_id)?.standing == :refused { return none }
 
   // If whoever took it over cancels too, that opens a gap of its own. If the group cancels, nobody
-  // else should be asked. Cover that has moved was accepted first, whatever has become of it since.
-  is_settled = requests_for(db, id).any(it => {
-    it.status is not :pending | :declined | :expired or it.moved_from is not none
+  // else should be asked.
+  is_settled = requests_of(db, gap).any(((request_id, it)) => {
+    it.status is not :pending | :declined | :expired or gap.is_closed_by_move(request_id, it)
   })
 
   if is_settled or actions.has_started(canceled, now) { return none }
@@ -68,38 +116,58 @@ pub fn all_unfilled(db: State, now: Moment) -> List<(Text, Booking)> {
 
 // The id of the volunteer who has been asked to fill the gap, and has yet to answer.
 pub fn waiting_for(db: State, id: Str) -> Text? {
-  requests_for(db, id).first_where(it => it.status is :pending)?.volunteer_id
+  (_, waiting) = try requests_of(db, try db.gaps.get(id)).first_where(it => it.1.status is :pending)
+  waiting.volunteer_id
 }
 
-// Whether the booking was made to fill a gap, and still waits for its first answer.
+// Whether the booking counts as cover for a gap, and hasn't been accepted since it began to.
 pub fn is_unanswered_cover(db: State, request_id: Str, request: Booking) -> Bool {
   claim result
-    == (request.status is :pending and request.moved_from is none and any id: Text {
-      db.gaps.row(id) is some(gap) and gap.requests.has(request_id)
+    == (request.status is :pending and any id: Text {
+      db.gaps.row(id) is some(gap)
+        and gap.requests.has(request_id)
+        and (request.moved_from is none or gap.unanswered_moves.has(request_id))
     })
 
   request.status is :pending
-    and request.moved_from is none
-    and db.gaps.count_by(it => it.request, request_id) > 0
+    and db.gaps
+      .all_with_key(it => it.request, request_id)
+      .values()
+      .any(gap => not gap.is_closed_by_move(request_id, request))
 }
 
-fn requests_for(db: State, id: Str) -> List<Booking> {
-  gap = db.gaps.get(id) else return []
-  gap.requests.filter_map(request_id => db.bookings.get(request_id))
+fn requests_of(db: State, gap: Gap) -> List<(Text, Booking)> {
+  gap.requests.filter_map(id => (id, try db.bookings.get(id)))
+}
+
+// The gap that the booking counts as cover for, with its id.
+fn covered_by(db: State, request_id: Str) -> (Text, Gap)? {
+  db.gaps.all_with_key(it => it.request, request_id).to_list().first()
 }
 
 pub fn add_request(edit db: State, id: Str, request_id: Str) {
   _ = db.gaps.update(id, gap => gap.requests.push(request_id))
 }
 
+fn forget(edit db: State, request_id: Str) {
+  (id, _) = covered_by(db, request_id) else return
+  _ = db.gaps.update(id, gap => {
+    gap.requests.retain(other => other != request_id)
+    gap.unanswered_moves.retain(other => other != request_id)
+  })
+}
+
+pub fn note_acceptance(edit db: State, request_id: Str) {
+  (id, _) = covered_by(db, request_id) else return
+  _ = db.gaps.update(id, gap => gap.unanswered_moves.retain(other => other != request_id))
+}
+
 // A group that has two people asked, and withdraws one, still wants cover. So the gap forgets that
 // request, which would otherwise end the search. One that has moved has ended it for good.
-pub fn note_withdrawal(edit db: State, request_id: Str) {
-  if db.bookings.get(request_id)?.moved_from is not none { return }
-
-  (id, _) = db.gaps.all().to_list().first_where(it => it.1.requests.has(request_id)) else return
-  if waiting_for(db, id) is not none {
-    _ = db.gaps.update(id, gap => gap.requests.retain(other => other != request_id))
+pub fn note_withdrawal(edit db: State, request_id: Str, request: Booking) {
+  (id, gap) = covered_by(db, request_id) else return
+  if not gap.is_closed_by_move(request_id, request) and waiting_for(db, id) is not none {
+    forget(edit db, request_id)
   }
 }
 

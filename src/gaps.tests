@@ -1,5 +1,6 @@
+import tasks
 import test_tabs { css }
-import server/scenarios { TestClient }
+import server/scenarios { TestClient, kill, start }
 import ./account { signed_in }
 import ./appeals {
   Driver, NewAppeal, Town, appeals_for, asked, does, for_people, open_request, town, van_driver,
@@ -11,7 +12,7 @@ import ./directory
 import ./entries { offers }
 import ./ledger { march }
 import ./main { play }
-import ./moves { NewTime, after_accepting, moving, to_day }
+import ./moves { NewTime, after_accepting, after_asking_for_cover, moving, to_day }
 import ./organizer { GroupName }
 import ./organizers { approved_organizer, change_details, set_standing }
 import ./people { id_of }
@@ -268,6 +269,87 @@ test "a cancellation's only replacement doesn't cover for the other driver too" 
     does(cy, :accept)
     does(ben, :drop)
     expect desk() == ["offers dee, eve"]
+  })
+}
+
+test "a spare replacement covers just if their request would as a new one" with scenarios {
+  play(() => {
+    Town { eve, omar, .. } = with_two_replacements()
+    (asker, heading, day, from, is_covered) = each(
+      ("omar", "Van driving", 13, 10, true),
+      ("omar", "Van driving", 13, 11, false),
+      ("omar", "Van driving", 20, 9, false),
+      ("omar", "First aid", 13, 9, false),
+      ("pia", "Van driving", 13, 9, false),
+    )
+    organizer = if asker == "omar" { omar } else { approved_organizer(asker) }
+    entry_id = if heading == "First aid" { offers(eve.client, "First aid") } else { eve.van }
+    expect asks(organizer, entry_id, day, from, to: from + 2)
+    does(eve, :accept)
+    does(eve, :drop)
+    expect to_cover().map(it => it.waiting_for) == [if is_covered { some("cy") } else { none }]
+  })
+}
+
+test "three replacements cover one place, however many of them drop out" with scenarios {
+  play(() => {
+    Town { ben, cy, dee, omar, .. } = after_asking_for_cover()
+    expect asks(omar, cy.van, 13) and asks(omar, dee.van, 13)
+    does(ben, :accept)
+    does(ben, :drop)
+    expect desk() == ["waiting for cy"]
+    does(cy, :decline)
+    expect desk() == ["waiting for dee"]
+    does(dee, :decline)
+    expect desk() == ["offers eve"]
+  })
+}
+
+test "a spare whose move is unanswered has to accept before the cancellation is covered"
+    with scenarios {
+  play(() => {
+    Town { ben, cy, omar, .. } = with_two_replacements()
+    does(cy, :accept)
+    expect omar.send(moving(open_request(cy), to_day(13, from: 10, to: 12)))
+    does(ben, :drop)
+    expect desk() == ["waiting for cy"]
+    expect omar.send(moving(open_request(cy), to_day(20))) fails e
+      and e.message.contains("only once it's accepted")
+
+    is_accepted = each(true, false)
+    if is_accepted {
+      does(cy, :accept)
+      expect omar.send(moving(open_request(cy), to_day(20))) and desk().is_empty()
+    }
+
+    does(cy, :decline)
+    expect desk() == if is_accepted { [] } else { ["offers dee, eve"] }
+  })
+}
+
+test "a spare covers for someone who is disabled, and outlasts a restart" with scenarios {
+  play(() => {
+    (admin, _) = (signed_in("admin"), with_two_replacements())
+    admin.send(Server.people.set_disabled(id_of(admin, "ben"), true))
+    kill()
+    start([])
+    expect desk() == ["waiting for cy"]
+  })
+}
+
+test "two volunteers cancel at once, and the one spare covers just one of them" with scenarios {
+  play(() => {
+    Town { ana, ben, cy, dee, eve, omar } = after_accepting()
+    for who in [ben, eve] {
+      expect asks(omar, who.van, 13)
+      does(who, :accept)
+    }
+
+    does(ana, :drop)
+    expect asks(omar, cy.van, 13) and asks(omar, dee.van, 13)
+    leavers = [ben, eve]
+    simulate(only: [], () => _ = tasks.map_index(2, i => does(leavers[i], :drop)))
+    expect desk().sorted() == ["offers ", "waiting for cy", "waiting for dee"]
   })
 }
 

@@ -40,8 +40,9 @@ pub fn record(edit db: State, edit tx: Tx, id: Str, status: Status) -> Text? {
     return record_in_appeal(edit db, edit tx, appeal_id, moved)
   }
 
-  if status is :dropped { gaps.open(edit db, id) }
-  if status is :withdrawn { gaps.note_withdrawal(edit db, id) }
+  if status is :accepted { gaps.note_acceptance(edit db, id) }
+  if status is :dropped { gaps.note_cancellation(edit db, id, moved) }
+  if status is :withdrawn { gaps.note_withdrawal(edit db, id, moved) }
   notices.tell_of_status(db, edit tx, moved)
   none
 }

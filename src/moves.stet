@@ -143,14 +143,19 @@ spec fn may_move(db: State, user_id: Str, seen: Progress, was: Booking, now: Mom
     and db.organizers.row(user_id)?.standing == :approved
     and was.origin is :by_name
     and promises.is_time_to_move(was, now)
-    and not (was.status is :pending and was.moved_from is none and is_cover(db, seen.id))
+    and not (was.status is :pending and is_new_cover(db, seen.id, was))
     and (was.status, seen.stage) is (:pending, :pending) | (:accepted, :accepted)
     and seen.slot == was.slot
     and tries_today(db, user_id, was.volunteer_id, now) < 3
 }
 
-spec fn is_cover(db: State, id: Str) -> Bool {
-  any gap_id: Text { db.gaps.row(gap_id) is some(gap) and gap.requests.has(id) }
+// Whether it's cover for a cancellation, and hasn't moved since it began to be.
+spec fn is_new_cover(db: State, id: Str, was: Booking) -> Bool {
+  any gap_id: Text {
+    db.gaps.row(gap_id) is some(gap)
+      and gap.requests.has(id)
+      and (was.moved_from is none or gap.unanswered_moves.has(id))
+  }
 }
 
 // Whether the slot is the time that was wanted, with the travel of the volunteer's entry under the

@@ -375,7 +375,7 @@ fn request_to(organizer: TestClient, name: Str) -> Card {
 }
 
 // Ana accepts and cancels, and then Ben is asked to cover.
-fn after_asking_for_cover(is_by_coordinator: Bool = true) -> Town {
+pub fn after_asking_for_cover(is_by_coordinator: Bool = true) -> Town {
   people = after_accepting()
   does(people.ana, :drop)
   if is_by_coordinator {
