@@ -1,7 +1,11 @@
-import server/scenarios { checkpoint, last_as_reply, wait }
+import server/scenarios {
+  Behavior, Checkpoint, checkpoint, kill, last_as_reply, set_peer, set_peer_behavior, start, wait,
+}
 import ./actions { Action }
+import ./appeals { Town, does, open_request }
 import ./bookings { acting, first_request }
 import ./main { play }
+import ./moves { after_accepting, after_asking, moves_to, to_day }
 import ./requests { Cast, Request, asks, cast, on_day }
 
 // Runs a step, and returns the one mail that it sends to this person.
@@ -70,5 +74,66 @@ test "an organizer's mail says what happened, and nothing more about the volunte
       "Tuesday, March 9, 9:00 am to 11:00 am",
       "https://app.example",
     ]
+  })
+}
+
+// The relay answers "try later" for this person, and takes everyone else's mail.
+fn put_off_mail_to(name: Str) {
+  deferral = Behavior { response: :status(451), path: "{name}@example.com" }
+  set_peer_behavior("smtp", deferral, optional: true)
+}
+
+fn take_all_mail() { set_peer("smtp", :ok, optional: true) }
+
+// Each mail's subject and the last day that it gives, as in "A job has moved: 14".
+fn inbox(name: Str, since: Checkpoint) -> List<Text> {
+  since.outgoing_calls("MAIL {name}@example.com").map(it => {
+    line = it.body.lines().last_where(line => line.contains("March ")) else never
+    Text("{it.header("subject")}: {(line.cut_text("March ").1 else never).cut(',').0}")
+  })
+}
+
+test "a mail that's put off isn't overtaken, and holds up nobody else's" with scenarios {
+  play(() => {
+    Town { ana, ben, omar, .. } = after_accepting()
+    wait(20s)
+    since = checkpoint()
+    put_off_mail_to("ana")
+    expect moves_to(omar, to_day(14)) and asks(omar, ben.van, 20)
+    wait(1s)
+    expect inbox("ben", since) == ["A group has asked for your help: 20"]
+    wait(19s)
+    expect inbox("ana", since).is_empty()
+    take_all_mail()
+
+    (restarts, cancels) = (each(false, true), each(false, true))
+    if restarts {
+      kill()
+      start([])
+    }
+
+    if cancels {
+      omar.send(acting(open_request(ana), :withdraw))
+    } else {
+      expect moves_to(omar, to_day(15))
+    }
+
+    wait(1h)
+    last = if cancels { "A group has canceled its request: 14" } else { "A job has moved: 15" }
+    expect inbox("ana", since) == ["A job has moved: 14", last]
+  })
+}
+
+test "an organizer isn't told of an acceptance after its cancellation" with scenarios {
+  play(() => {
+    (ana, since) = (after_asking().ana, checkpoint())
+    put_off_mail_to("omar")
+    does(ana, :accept)
+    wait(20s)
+    take_all_mail()
+    does(ana, :drop)
+    wait(1h)
+    expect inbox("omar", since)
+      == ["Your request has been accepted: 13", "Your volunteer has had to cancel: 13"]
   })
 }
