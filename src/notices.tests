@@ -1,11 +1,13 @@
 import server/scenarios {
-  Behavior, Checkpoint, checkpoint, kill, last_as_reply, set_peer, set_peer_behavior, start, wait,
+  Behavior, Checkpoint, checkpoint, kill, last_as_reply, move_clock, set_peer, set_peer_behavior,
+  start, wait,
 }
-import ./actions { Action }
-import ./appeals { Town, does, open_request }
+import ./actions { Action, Stage }
+import ./appeals { Town, does, open_request, van_driver }
 import ./bookings { acting, first_request }
 import ./main { play }
-import ./moves { after_accepting, after_asking, moves_to, to_day }
+import ./moves { after_accepting, after_asking, moves_to, moving, to_day }
+import ./organizers { approved_organizer }
 import ./requests { Cast, Request, asks, cast, on_day }
 
 // Runs a step, and returns the one mail that it sends to this person.
@@ -135,5 +137,86 @@ test "an organizer isn't told of an acceptance after its cancellation" with scen
     wait(1h)
     expect inbox("omar", since)
       == ["Your request has been accepted: 13", "Your volunteer has had to cancel: 13"]
+  })
+}
+
+type Trouble = takes_all | puts_off_ana | puts_off_omar | is_down | server_restarts
+type Pause = Int where 0 <= it <= 400
+
+// The trouble begins, the job is carried on or ended by whoever's turn it is, and `seconds` pass.
+data Event { trouble: Trouble, ends_job: Bool, seconds: Pause }
+
+type Events = List<Event> where it.size <= 9
+
+test "everyone gets their mail in the order that things happened, whatever the relay does" (
+  events: Events,
+) with scenarios {
+  set_time_limit(5m)
+  play(() => {
+    (ana, omar) = (van_driver("ana"), approved_organizer("omar"))
+    since = checkpoint()
+    var to_ana = List<Text>(), to_omar = List<Text>(), stage = Stage.withdrawn, day = 9
+    for count, Event { trouble, ends_job, seconds } in events {
+      take_all_mail()
+      match trouble {
+        :takes_all => {}
+        :puts_off_ana => put_off_mail_to("ana")
+        :puts_off_omar => put_off_mail_to("omar")
+        :is_down => set_peer("smtp", :down, optional: true)
+        :server_restarts => {
+          kill()
+          start([])
+        }
+      }
+
+      // Omar has three tries a day.
+      if stage is not :pending and day % 3 == 0 and count > 0 { move_clock(24h) }
+      match (stage, ends_job) {
+        (:pending, false) => {
+          does(ana, :accept)
+          to_omar.push("Your request has been accepted: {day}")
+        }
+        (:pending, true) => {
+          omar.send(acting(open_request(ana), :withdraw))
+          to_ana.push("A group has canceled its request: {day}")
+        }
+        (:accepted, false) => {
+          day += 1
+          expect omar.send(moving(open_request(ana), to_day(day)))
+          to_ana.push("A job has moved: {day}")
+        }
+        (:accepted, true) => {
+          does(ana, :drop)
+          to_omar.push("Your volunteer has had to cancel: {day}")
+        }
+        else => {
+          day += 1
+          expect asks(omar, ana.van, day)
+          to_ana.push("A group has asked for your help: {day}")
+        }
+      }
+
+      stage = match (stage, ends_job) {
+        (:pending | :accepted, true) => :withdrawn
+        (:pending, false) => :accepted
+        else => :pending
+      }
+
+      wait(1s * seconds + 1s)
+
+      // Someone whose own mail has never been put off has all of it already.
+      so_far = events[..count + 1].map(it => it.trouble)
+      if not so_far.any(it => it is :puts_off_ana | :is_down) {
+        expect inbox("ana", since) == to_ana
+      }
+
+      if not so_far.any(it => it is :puts_off_omar | :is_down) {
+        expect inbox("omar", since) == to_omar
+      }
+    }
+
+    take_all_mail()
+    wait(1h)
+    expect inbox("ana", since) == to_ana and inbox("omar", since) == to_omar
   })
 }
