@@ -52,6 +52,10 @@
 - An appeal gives an organizer no way to test my hours without using a try.
 - An organizer is never told who was passed over, or why. A volunteer isn't told who else was asked.
 
+### Mail
+- No mail about my job is sent to me after a newer one, whether I'm its volunteer or its organizer.
+- A delay in someone else's mail never holds up mine.
+
 ### Privacy
 - An organizer is never shown my allowance, my hours, or why I'm unavailable. The directory's order
   and its search by date may hint at why.
@@ -113,6 +117,8 @@
   them who would count stay with it, so that a third is still spare.
 - A volunteer is mailed when they're asked or a group cancels. An organizer is mailed when a request
   by name is answered, expires or is canceled by its volunteer.
+- If the relay puts off a mail, that person's later mail about the same organizer's jobs waits behind it,
+  and then goes in order. A mail is given up if the relay refuses it, or hasn't taken it in three days.
 - Disabling an account unlists its entries and ends its bookings that haven't started, on both sides.
   Suspending an organizer withdraws theirs. Either ends that organizer's searches for cover, for good.
 - Group names that differ only in capitals or spacing are one group, as with headings, also where the

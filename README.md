@@ -96,6 +96,7 @@ These are in src/promises.stet and src/rules.stet.
 - That a booking stays in its organizer's list, with the volunteer's name, once its contact details have lapsed.
 - That the deadline which a page shows is the minute in which the request expires.
 - That an organizer's mail has nothing private. src/notices.tests checks its whole text.
+- That each person's mail goes in order, and holds up nobody else's, while the relay fails and the server restarts.
 - The town's clock, which is compared with one worked by hand, and the limit of 180 days.
 - That nobody is asked to set out while on the way home from a job whose time they've confirmed.
 - That the job which expires requests runs, and so gives their hours back.

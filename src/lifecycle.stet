@@ -43,7 +43,7 @@ pub fn record(edit db: State, edit tx: Tx, id: Str, status: Status) -> Text? {
   if status is :accepted { gaps.note_acceptance(edit db, id) }
   if status is :dropped { gaps.note_cancellation(edit db, id, moved) }
   if status is :withdrawn { gaps.note_withdrawal(edit db, id, moved) }
-  notices.tell_of_status(db, edit tx, moved)
+  notices.tell_of_status(edit db, edit tx, moved)
   none
 }
 
@@ -57,16 +57,16 @@ fn record_in_appeal(edit db: State, edit tx: Tx, appeal_id: Str, moved: Booking)
   db.appeals.put(appeal_id, appeal)
 
   if appeal.is_canceled or not is_vacated {
-    notices.tell_of_status(db, edit tx, moved)
+    notices.tell_of_status(edit db, edit tx, moved)
     return none
   }
 
   // Of a decline or an expiry, the organizer hears only if it leaves a place short. It always does
   // for cover, since the line has already given up on that place.
   if moved.status is :dropped {
-    notices.tell_of_status(db, edit tx, moved)
+    notices.tell_of_status(edit db, edit tx, moved)
   } else if moved.origin is :cover(_) {
-    notices.tell_of_shortfall(edit tx, appeal)
+    notices.tell_of_shortfall(edit db, edit tx, appeal)
     return none
   }
 

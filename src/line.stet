@@ -29,7 +29,7 @@ pub fn fill(edit db: State, edit tx: Tx, id: Str, count: Int) {
     invariant is_same_change(old tx, tx)
 
     if not ask_next(edit db, edit tx, id) {
-      notices.tell_of_shortfall(edit tx, saved(db, id))
+      notices.tell_of_shortfall(edit db, edit tx, saved(db, id))
       return
     }
   }

@@ -87,7 +87,7 @@ export mutation make(
   if not ledger.move(edit db, id, slot, requests.expiry(slot, now)) { return false }
 
   availability.note_asked(edit db, saved.volunteer_id, now)
-  notices.tell_of_move(edit tx, saved, slot)
+  notices.tell_of_move(edit db, edit tx, saved, slot)
   true
 }
 

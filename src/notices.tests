@@ -1,6 +1,6 @@
 import server/scenarios {
   Behavior, Checkpoint, checkpoint, kill, last_as_reply, move_clock, set_peer, set_peer_behavior,
-  start, wait,
+  start, stored_rows, wait,
 }
 import ./actions { Action, Stage }
 import ./appeals { Town, does, open_request, van_driver }
@@ -137,6 +137,31 @@ test "an organizer isn't told of an acceptance after its cancellation" with scen
     wait(1h)
     expect inbox("omar", since)
       == ["Your request has been accepted: 13", "Your volunteer has had to cancel: 13"]
+  })
+}
+
+test "mail that the relay will never take holds up no other group's, and is given up in the end"
+    with scenarios {
+  play(() => {
+    (ana, omar, pia) = (van_driver("ana"), approved_organizer("omar"), approved_organizer("pia"))
+    since = checkpoint()
+    put_off_mail_to("ana")
+    expect asks(omar, ana.van, 13) and moves_to(omar, to_day(14))
+    wait(20s)
+    take_all_mail()
+    expect asks(pia, ana.van, 20)
+    wait(1s)
+    expect inbox("ana", since) == ["A group has asked for your help: 20"]
+
+    // The relay then refuses both of Omar's mails, or puts off the first for its three days.
+    is_refused = each(true, false)
+    if is_refused { set_peer("smtp", :status(550)) } else { put_off_mail_to("ana") }
+    wait(73h)
+    take_all_mail()
+    wait(1h)
+    left: List<Text> = if is_refused { [] } else { ["A job has moved: 14"] }
+    expect inbox("ana", since)[1..] == left and stored_rows("outbox").is_empty()
+    expect since.was_logged("gave up on a mail")
   })
 }
 

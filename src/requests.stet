@@ -173,7 +173,7 @@ pub fn ask(
 
   if not made.is_empty() {
     availability.note_asked(edit db, volunteer_id, now)
-    notices.tell_of_request(edit tx, made.map(it => it.1))
+    notices.tell_of_request(edit db, edit tx, made.map(it => it.1))
   }
 
   made

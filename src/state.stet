@@ -10,6 +10,7 @@ import ./booking { Booking, BookingIndexes, MonthKey }
 import ./entry { Entry, EntryIndexes }
 import ./gaps { Gap, GapIndexes }
 import ./ledger_specs { has_true_totals }
+import ./notices { Notice }
 import ./organizer { Organizer }
 import ./promises
 import ./roles { Role }
@@ -39,6 +40,9 @@ pub type State {
 
   // By an organizer's id and a volunteer's.
   pub tries: store.Table<(Text, Text), Tries> = store.Table(),
+
+  // Mail that waits behind an earlier one, by its person's id and one that sorts by time.
+  pub outbox: store.Table<(Text, Text), Notice> = store.Table(),
 }
 
 pub State is store.Tables { tries as "misses" }
@@ -78,6 +82,7 @@ pub State is saved_state.Stored {
       appeals: _,
       used: _,
       tries: _,
+      outbox: _,
     } = after
 
     kept_names = tx.keeps_rule(
