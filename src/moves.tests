@@ -67,7 +67,7 @@ fn hours(who: Driver, month: time.Date = march(1)) -> (Int, Int) {
   (tally.booked / 60, tally.asked / 60)
 }
 
-fn change_offer(who: Driver, change: fn(Offer) -> Offer) {
+pub fn change_offer(who: Driver, change: fn(Offer) -> Offer) {
   saved = who.client.send(Server.entries.mine())[0].offer
   _ = who.client.send(Server.entries.update(who.van, Edit.of(saved, change(saved))))
 }

@@ -1,12 +1,15 @@
 import calls { ExportCall }
 import tasks
 import test_tabs { BrowserTab, css }
-import server/scenarios { TestClient, kill, start, stored_rows, wait }
+import server/scenarios { TestClient, checkpoint, kill, start, stored_rows, wait }
+import ./appeals { Driver, Town, hours_held, mails, open_request, town, tries_left }
 import ./diary { own_diary }
 import ./directory { names_listed }
 import ./entries { offers }
+import ./entry { Offer }
 import ./ledger { march }
 import ./main { play }
+import ./moves { change_offer }
 import ./organizers { approved_organizer }
 import ./rest
 import ./terms { Terms, volunteer }
@@ -71,6 +74,42 @@ test "an organizer is told how long they'll have the contact details" with scena
       css("form"),
       "You'll have their contact details from when they accept until a week after the job.",
     )
+  })
+}
+
+// Omar fills in a request on Ana's entry, she changes it, and a minute later he sends the request.
+fn sent_after(ana: Driver, omar: TestClient, change: fn(Offer) -> Offer) -> BrowserTab {
+  tab = omar.open_tab("/directory?date=2027-03-13")
+  tab.click("Request ana for Van driving")
+  tab.type("Where", "The hall")
+  tab.type("What needs doing", "Drive boxes")
+  change_offer(ana, change)
+  wait(1m)
+  tab.click("Send request")
+  tab
+}
+
+test "a request is refused if its entry has moved to another heading" with scenarios, test_tabs {
+  play(() => {
+    Town { ana, omar, .. } = town()
+    since = checkpoint()
+    tab = sent_after(ana, omar, it => Offer { ..it, skill: "First aid" })
+    expect tab.is_visible("ana no longer offers Van driving.")
+    expect tab.value("Where") == "The hall" and tab.value("What needs doing") == "Drive boxes"
+    expect hours_held(ana) == 0 and mails("ana", since).is_empty()
+
+    change_offer(ana, it => Offer { ..it, skill: "Van driving" })
+    expect tries_left(omar, ana) == 3
+  })
+}
+
+test "a request is taken if only its entry's description or travel has changed"
+    with scenarios, test_tabs {
+  play(() => {
+    Town { ana, omar, .. } = town()
+    tab = sent_after(ana, omar, it => Offer { ..it, description: "A bigger van.", travel: 60 })
+    expect tab.is_visible("Your request has gone to ana.")
+    expect open_request(ana).skill == "Van driving" and hours_held(ana) == 4
   })
 }
 
