@@ -91,7 +91,7 @@ fn list_entry(helper: TestClient, name: Str) -> Text {
 fn make_bookings(organizer: TestClient, helper: TestClient, entry_id: Str, name: Str) {
   date = own_diary(helper).today.plus_days(1) else never
   request = Request { date, start: 360, end: 420, place: "{name} hall", duty: "Help {name}." }
-  _ = organizer.send(Server.requests.make(entry_id, Request {
+  _ = organizer.send(Server.requests.make(entry_id, "First aid", Request {
     ..request,
     repeat: :weekly,
     date_count: 4,
@@ -100,7 +100,11 @@ fn make_bookings(organizer: TestClient, helper: TestClient, entry_id: Str, name:
   accept_all(helper)
   for card in own_diary(helper).in_month[1..3] { helper.send(acting(card, :drop)) }
   wait(48h)
-  _ = organizer.send(Server.requests.make(entry_id, Request { ..request, date: date.with_day(28) }))
+  _ = organizer.send(Server.requests.make(entry_id, "First aid", Request {
+    ..request,
+    date: date.with_day(28),
+  }))
+
   later = NewTime { date: date.with_day(28), start: 420, end: 480 }
   expect organizer.send(moving(own_diary(helper).to_answer[0], later))
 }

@@ -46,7 +46,8 @@ test "each job has its own volunteer's details, which a suspended organizer lose
   play(() => {
     Cast { vera, omar, van } = cast()
     walt = volunteer("walt")
-    expect asks(omar, van, 1) and asks(omar, offers(walt, "First aid"), 1, from: 10)
+    expect asks(omar, van, 1)
+      and asks(omar, offers(walt, "First aid"), 1, from: 10, heading: "First aid")
     accept_all(vera)
     accept_all(walt)
     wait(8h)
@@ -94,7 +95,7 @@ test "each date of a repeat lapses by itself, so an old one doesn't show a new n
   play(() => {
     Cast { vera, omar, van } = cast(hours: 20)
     twice = Request { ..on_day(9), repeat: :weekly, date_count: 2 }
-    _ = omar.send(Server.requests.make(van, twice))
+    _ = omar.send(Server.requests.make(van, "Van driving", twice))
     accept_all(vera)
 
     wait_until(20, 12)

@@ -133,7 +133,7 @@ test "someone is offered as cover just if they're free and haven't said no to th
     (omar, abe, to) = (after_a_cancellation().omar, volunteer("abe", hours: 6), from + length)
     asker = if is_same_group { omar } else { approved_organizer("pia", "Scouts") }
     _ = offers(abe, "Van driving", travel)
-    expect asks(asker, offers(abe, "First aid", travel), 9, from, to)
+    expect asks(asker, offers(abe, "First aid", travel), 9, from, to, heading: "First aid")
     if response is :accepts { accept_all(abe) }
     if response is :declines { abe.send(acting(own_diary(abe).to_answer[0], :decline)) }
 

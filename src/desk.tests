@@ -51,7 +51,7 @@ test "someone who gives no hours doesn't hold a skill, but someone who is spent 
     expect names_listed(omar) == ["vera", "walt", "walt"]
 
     change_terms(walt, Terms { allowance: 3, phone: "555-0100" })
-    expect asks(omar, first_aid, 9)
+    expect asks(omar, first_aid, 9, heading: "First aid")
     expect thin_skills() == ["First aid", "walt", "Nearly spent"]
   })
 }
@@ -71,15 +71,18 @@ data Neighbor { giving: Giving, listed: List<Craft> }
 // Each also has an entry that isn't listed, under every other heading.
 fn move_in(name: Str, neighbor: Neighbor, omar: TestClient) {
   client = volunteer(name, hours: if neighbor.giving is :never_gave { 0 } else { 3 })
-  var entry_id: Text? = none
+  var last_listed: (Text, Craft)? = none
   for craft in Craft.all {
     is_listed = neighbor.listed.has(craft)
     offer = Offer { skill: craft.title, description: "Glad to help.", travel: 30, is_listed }
     id = client.send(Server.entries.add(offer))
-    if is_listed { entry_id = id }
+    if is_listed { last_listed = (id, craft) }
   }
 
-  if neighbor.giving is :spent | :stopped and entry_id is some(id) { expect asks(omar, id, 9) }
+  if neighbor.giving is :spent | :stopped and last_listed is some((id, craft)) {
+    expect asks(omar, id, 9, heading: craft.title)
+  }
+
   if neighbor.giving is :stopped {
     change_terms(client, Terms { allowance: 0, phone: "555-0100" })
   }

@@ -19,7 +19,7 @@ test "a volunteer answers requests, and sees where each month's hours are"
     Cast { vera, omar, van } = cast(hours: 10)
     expect asks(omar, van, 9) and asks(omar, van, 10, to: 10) and asks(omar, van, 11, to: 12)
     in_april = Request { ..on_day(1), date: time.Date.of(2027, 4, 1) else never, end: 585 }
-    _ = approved_organizer("pia").send(Server.requests.make(van, in_april))
+    _ = approved_organizer("pia").send(Server.requests.make(van, "Van driving", in_april))
 
     tab = vera.open_tab("/diary")
     figures = css(".hours-left, .meter-key dd")

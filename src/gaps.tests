@@ -284,7 +284,7 @@ test "a spare replacement covers just if their request would as a new one" with 
     )
     organizer = if asker == "omar" { omar } else { approved_organizer(asker) }
     entry_id = if heading == "First aid" { offers(eve.client, "First aid") } else { eve.van }
-    expect asks(organizer, entry_id, day, from, to: from + 2)
+    expect asks(organizer, entry_id, day, from, to: from + 2, heading: heading)
     does(eve, :accept)
     does(eve, :drop)
     expect to_cover().map(it => it.waiting_for) == [if is_covered { some("cy") } else { none }]
@@ -373,7 +373,7 @@ fn ask_for(work: OtherWork, omar: TestClient) {
   (client, van) = driver(work.name)
   expect match work {
     :other_day => asks(omar, van, 10)
-    :other_skill => asks(omar, offers(client, "First aid"), 9)
+    :other_skill => asks(omar, offers(client, "First aid"), 9, heading: "First aid")
     :other_group => asks(approved_organizer("pia", "Scouts"), van, 9)
     :barely_overlapping => asks(omar, van, 9, from: 15, to: 19)
     :made_up => asks(omar, made_up_van(), 9)

@@ -152,7 +152,7 @@ test "case 4: each date of a repeat moves by itself" with scenarios {
   play(() => {
     Town { ana, omar, .. } = town()
     weekly = Request { ..on_day(13), repeat: :weekly, date_count: 3 }
-    _ = omar.send(Server.requests.make(ana.van, weekly))
+    _ = omar.send(Server.requests.make(ana.van, "Van driving", weekly))
     accept_all(ana.client)
 
     expect omar.send(moving(omar.send(Server.bookings.requested())[1], to_day(21)))

@@ -25,7 +25,7 @@ test "each side is mailed what the other has done" with scenarios {
   play(() => {
     Cast { vera, omar, van } = cast()
     twice = Request { ..on_day(9), repeat: :fortnightly, date_count: 2 }
-    asked = mail_to("vera", () => _ = omar.send(Server.requests.make(van, twice)))
+    asked = mail_to("vera", () => _ = omar.send(Server.requests.make(van, "Van driving", twice)))
     expect asked.contains("Tuesday, March 9, 9:00 am to 11:00 am") and asked.contains("March 23")
 
     accepted = mail_to("omar", () => vera.send(acting(first_request(omar), :accept)))

@@ -186,6 +186,7 @@ pub fn a_request_hides_why(
   edit tx: Tx,
   edit other_tx: Tx,
   entry_id: Text,
+  heading: Text,
   request: Request,
   source: State,
 ) -> ProofOnly<Bool> fails nothing {
@@ -194,10 +195,10 @@ pub fn a_request_hides_why(
   if tx.now != other_tx.now { return proof_only(true) }
 
   var other = all_swapped(db, source)
-  first = answer(() => requests.make(user, edit db, edit tx, entry_id, request))
+  first = answer(() => requests.make(user, edit db, edit tx, entry_id, heading, request))
 
   // allow(lost-edit): Only the reply matters.
-  second = answer(() => requests.make(user, edit other, edit other_tx, entry_id, request))
+  second = answer(() => requests.make(user, edit other, edit other_tx, entry_id, heading, request))
   if first is :replied(one) and second is :replied(two) and one.asked != two.asked {
     return proof_only(true)
   }

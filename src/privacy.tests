@@ -127,7 +127,7 @@ test "an organizer can't tell another group's booking from a request, a rest day
     wait(48h)
     expect names_listed(omar, march(31)) == ["walt"] and not asks(omar, van, 31)
     twice = Request { ..on_day(31), repeat: :weekly, date_count: 2 }
-    expect omar.send(Server.requests.make(van, twice)).unavailable == [march(31)]
+    expect omar.send(Server.requests.make(van, "Van driving", twice)).unavailable == [march(31)]
   })
 }
 

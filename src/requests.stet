@@ -14,6 +14,7 @@ import ./ledger
 import ./ledger_specs { has_true_totals }
 import ./notices
 import ./promises { can_take, tries_today }
+import ./spelling
 import ./state { State }
 import ./town_clock
 import ./tries
@@ -37,13 +38,24 @@ pub data Request {
 // This never says why a date is unavailable.
 pub data Outcome { asked: List<time.Date> = [], unavailable: List<time.Date> = [] }
 
+// `heading` is the one that the organizer was shown the entry under.
 export mutation make(
   user: User,
   edit db: State,
   edit tx: Tx,
   entry_id: Text,
+  heading: Text,
   request: Request,
 ) -> Outcome {
+  // Nobody is asked for anything but what the organizer saw and typed.
+  claim every id: Text {
+    if promises.new_booking(old db, db, id) is some(added) {
+      spelling.are_same(added.job.skill, heading)
+        and added.job.place == request.place
+        and added.job.duty == request.duty
+    }
+  }
+
   // A proper request gets an answer, and a date is left out only if the volunteer can't take it.
   claim if (old db).entries.row(entry_id) is some(listed)
       and may_ask(old db, user.id, listed, (old tx).now)
@@ -156,6 +168,10 @@ pub fn ask(
           and can_take(old db, volunteer_id, pair.1.slot)
           and is_waiting(db, job.organizer_id, volunteer_id, pair.1.slot)
       }
+  }
+
+  claim every id: Text {
+    if promises.new_booking(old db, db, id) is some(added) { added.job == job }
   }
 
   (request_id, now) = (tx.new_id(), tx.now)

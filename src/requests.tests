@@ -34,12 +34,25 @@ pub fn on_day(day: Int, from: Int = 9, to: Int = 11) -> Request {
   }
 }
 
-pub fn asking(entry_id: Str, day: Int, from: Int = 9, to: Int = 11) -> ExportCall<Outcome> {
-  Server.requests.make(entry_id, on_day(day, from, to))
+pub fn asking(
+  entry_id: Str,
+  day: Int,
+  from: Int = 9,
+  to: Int = 11,
+  heading: Str = "Van driving",
+) -> ExportCall<Outcome> {
+  Server.requests.make(entry_id, heading, on_day(day, from, to))
 }
 
-pub fn asks(client: TestClient, entry_id: Str, day: Int, from: Int = 9, to: Int = 11) -> Bool {
-  not client.send(asking(entry_id, day, from, to)).asked.is_empty()
+pub fn asks(
+  client: TestClient,
+  entry_id: Str,
+  day: Int,
+  from: Int = 9,
+  to: Int = 11,
+  heading: Str = "Van driving",
+) -> Bool {
+  not client.send(asking(entry_id, day, from, to, heading)).asked.is_empty()
 }
 
 fn fill_in_request(client: TestClient) -> BrowserTab {
@@ -132,8 +145,8 @@ test "all of a volunteer's entries draw on one allowance, for every group" with 
     Cast { vera, omar, van } = cast(hours: 5)
     (accounts, pia) = (offers(vera, "Checking accounts", travel: 0), approved_organizer("pia"))
     expect asks(omar, van, 9)
-    expect not asks(pia, accounts, 10, to: 12)
-    expect asks(pia, accounts, 10, to: 11)
+    expect not asks(pia, accounts, 10, to: 12, heading: "Checking accounts")
+    expect asks(pia, accounts, 10, to: 11, heading: "Checking accounts")
     expect names_listed(omar, march(11)).is_empty()
   })
 }
@@ -145,7 +158,8 @@ test "being asked for one entry moves a volunteer to the back under every headin
     expect names_listed(omar) == ["vera", "vera", "walt"]
     expect asks(omar, van, 9) and names_listed(omar) == ["walt", "vera", "vera"]
     wait(1s)
-    expect asks(omar, walts_first_aid, 2) and names_listed(omar) == ["vera", "vera", "walt"]
+    expect asks(omar, walts_first_aid, 2, heading: "First aid")
+      and names_listed(omar) == ["vera", "vera", "walt"]
   })
 }
 
@@ -189,7 +203,8 @@ test "a request can't be too late or too early" with scenarios {
     far_off = Request { ..on_day(2), date: march(2).plus_days(181) else never }
     expect asks(omar, van, 1) fails e and e.message == "That date has passed."
     expect asks(omar, van, 2, from: 9) fails e and e.message.starts_with("That's too soon.")
-    expect omar.send(Server.requests.make(van, far_off)) fails e and e.message.contains("180 days")
+    expect omar.send(Server.requests.make(van, "Van driving", far_off)) fails e
+      and e.message.contains("180 days")
     expect asks(omar, van, 2, from: 10)
   })
 }
@@ -199,8 +214,9 @@ test "only an organizer can ask, and not for themselves" with scenarios {
     Cast { vera, omar, .. } = cast()
     omar.send(Server.terms.sign_up(Terms { allowance: 9, phone: "555-0199" }))
     own = offers(omar, "First aid")
-    expect asks(vera, own, 9) fails e and e.kind is :forbidden
-    expect asks(omar, own, 9) fails e and e.message == "That's your own entry."
+    expect asks(vera, own, 9, heading: "First aid") fails e and e.kind is :forbidden
+    expect asks(omar, own, 9, heading: "First aid") fails e
+      and e.message == "That's your own entry."
     expect asks(omar, "gone", 9) fails e
       and e.message == "That entry is no longer in the directory."
   })
@@ -228,7 +244,8 @@ test "a repeat that runs too far ahead asks for nothing" with scenarios {
     Cast { omar, van, .. } = cast()
     date = march(1).plus_days(170) else never
     request = Request { ..on_day(1), date, repeat: :weekly, date_count: 3 }
-    expect omar.send(Server.requests.make(van, request)) fails e and e.message.contains("180 days")
+    expect omar.send(Server.requests.make(van, "Van driving", request)) fails e
+      and e.message.contains("180 days")
     expect stored_rows("bookings").is_empty()
   })
 }

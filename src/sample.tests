@@ -44,7 +44,7 @@ test "only a coordinator loads the sample town, once, and answers for its people
 
     listing =
       omar.send(Server.directory.search(none)).listings.first_where(it => it.is_made_up) else never
-    expect asks(omar, listing.id, 10)
+    expect asks(omar, listing.id, 10, heading: listing.skill)
     admin.send(acting(first_request(omar), :accept))
     expect first_request(omar).contact?.email == "marcus@example.org"
   })

@@ -17,7 +17,7 @@ import ./terms { volunteer }
 // Vera offers this skill, accepts Omar's job on March 9, and cancels it.
 fn canceled_under(skill: Skill) -> (TestClient, TestClient) {
   (vera, omar) = (volunteer("vera"), approved_organizer("omar"))
-  expect asks(omar, offers(vera, skill), 9)
+  expect asks(omar, offers(vera, skill), 9, heading: skill)
   accept_all(vera)
   vera.send(acting(first_request(omar), :drop))
   (vera, omar)
@@ -85,7 +85,7 @@ test "a skill is one skill however it's typed, and whatever becomes of its first
     _ = offers(volunteer("zoe"), "Caf\u{e9} workshops")
     expect signed_in("admin").send(Server.desk.overview(none)).headings.size == 2
     expect to_cover()[0].candidates.map(it => it.name) == ["abe"]
-    expect asks(omar, abes_entry, 9) and to_cover()[0].waiting_for == "abe"
+    expect asks(omar, abes_entry, 9, heading: first.typed()) and to_cover()[0].waiting_for == "abe"
   })
 }
 

@@ -77,7 +77,7 @@ test "a repeat uses a try, though one of its dates always fits" with scenarios {
     expect asks(approved_organizer("pia", "Scouts"), van, 20, from: 7, to: 21)
     twice = Request { ..on_day(9), repeat: :four_weekly, date_count: 2 }
     for hours in reverse 4..=12 {
-      call = Server.requests.make(van, Request { ..twice, end: (9 + hours) * 60 })
+      call = Server.requests.make(van, "Van driving", Request { ..twice, end: (9 + hours) * 60 })
       if hours < 10 {
         expect omar.send(call) fails e and e.message == none_left
         continue
@@ -96,14 +96,14 @@ test "tries cover all of one volunteer's entries, outlast a restart, and end at 
     Cast { vera, omar, van } = cast(hours: 40)
     first_aid = offers(vera, "First aid")
     for day in 9..=11 { expect asks(omar, van, day) }
-    expect asks(omar, offers(volunteer("walt"), "First aid"), 12)
+    expect asks(omar, offers(volunteer("walt"), "First aid"), 12, heading: "First aid")
 
     kill()
     start([])
     wait(19h + 55m)  // In the town it's now five to midnight.
-    expect asks(omar, first_aid, 12) fails e and e.message == none_left
+    expect asks(omar, first_aid, 12, heading: "First aid") fails e and e.message == none_left
     wait(5m)
-    expect asks(omar, first_aid, 12)
+    expect asks(omar, first_aid, 12, heading: "First aid")
   })
 }
 
@@ -116,7 +116,7 @@ test "a day's three tries are enough to measure an allowance, if they're repeats
     var measured = 0
     for (day, hours) in [(1, 12), (2, 4), (3, 1)] {
       request = Request { ..on_day(day, to: 9 + hours), repeat: :weekly, date_count: 5 }
-      measured += hours * omar.send(Server.requests.make(van, request)).asked.size
+      measured += hours * omar.send(Server.requests.make(van, "Van driving", request)).asked.size
     }
 
     expect measured == allowance

@@ -13,7 +13,7 @@ import ./layout { Field }
 
 pub view RequestDialog(listing: Listing, date: time.Date?, on.close) {
   fn send(request: Request) {
-    outcome = await Server.requests.make(listing.id, request)
+    outcome = await Server.requests.make(listing.id, listing.skill, request)
     if outcome.asked.is_empty() {
       fail calls.invalid("{listing.name} isn't available then. Try someone else, or another time.")
     }
