@@ -33,6 +33,7 @@
 - I can't accept a request after it has expired.
 - A job can't be moved or canceled once it has begun, and I confirm my time only after it ends.
 - A request that fits is taken, if its organizer has a try left.
+- A request is saved only under the heading that its organizer was shown.
 
 ### Cover
 - A spare replacement covers the job's next cancellation, and nobody covers two at once.
@@ -82,6 +83,9 @@
   entries. It lists all of those, so one with more travel may turn out not to fit.
 - "Least recently asked" is by person, across all their entries and all groups, whatever the answer
   was. Those never asked come first, by name.
+- If an entry goes under another heading while someone fills in a request for it, the form refuses it, says
+  that they no longer offer that, and keeps what was typed. That uses no try. A new description or travel,
+  or the heading's capitals or spacing, refuses nothing.
 - A request has to leave an hour before the volunteer would set out. It expires after 72 hours, or 24
   if it came down an appeal's line, or when they would have set out, if that's sooner. Both sides are
   shown the weekday, date and time when it expires, by the town's clocks.

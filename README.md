@@ -60,7 +60,8 @@ These are in src/promises.stet and src/rules.stet.
 ### Proved of the calls that the page makes
 
 **Asking and answering**
-- A request that fits is taken, if it's from an approved organizer with a try left, for someone else's listed entry, within the dates allowed and with an hour's notice. A date of a repeat is left out only if it doesn't fit beside the others.
+- A request that fits is taken, if it's from an approved organizer with a try left, for someone else's entry that's still listed under the heading that was sent, within the dates allowed and with an hour's notice. A date of a repeat is left out only if it doesn't fit beside the others.
+- A request is saved only under the heading that was sent with it, and with the place and duty that were sent. That the page sends the heading on the form is only tested.
 - A volunteer or organizer who answers, cancels or confirms their own booking in time isn't refused, if they've seen it as it stands.
 - An answer or a cancellation counts only for the date, times and travel that were sent with it. That the page sends the ones on the screen is only tested.
 - Editing an application never approves anyone, even a coordinator.
@@ -91,7 +92,8 @@ These are in src/promises.stet and src/rules.stet.
 **Organizers are never shown an allowance, but one who keeps asking could work it out.** That limit is accepted, and volunteers are told of it wherever they set their allowance. No reply gives a reason, but the dates that three repeats take add up to the hours that were left, as src/tries.tests shows. Single requests and moves, with searches between them, can measure a small allowance too. An appeal names nobody that it passed over, but comparing it with the directory's order shows who they were, at the cost of a try each. The directory's order and its search by date may also hint at why someone is unavailable, as when they're missing every Sunday.
 
 ### Only tested
-- That a new request or appeal is saved with its organizer's group, and with the heading, place and duty that they gave. The same goes for an appeal's date, times and number of people.
+- That a new request or appeal is saved with its organizer's group, and an appeal with the heading, place, duty, date, times and number of people that they gave.
+- That a request which is refused for its heading uses no try.
 - That another group's bookings change nothing in an organizer's other queries, and that their other mutations give away no secret. src/privacy.tests plays these in two worlds. It doesn't compare timing or mail, and doesn't reach `entries.update` or `reset.set_password`.
 - That a booking stays in its organizer's list, with the volunteer's name, once its contact details have lapsed.
 - That the deadline which a page shows is the minute in which the request expires.

@@ -6,6 +6,7 @@ import ../share/hours { Travel }
 import ../share/repeat { DateCount, Repeat }
 import ../share/slot { ClockTime, Slot }
 import ./access
+import ./account
 import ./availability
 import ./booking { Booking, Duty, Job, Origin, Place }
 import ./entry { Entry }
@@ -59,6 +60,7 @@ export mutation make(
   // A proper request gets an answer, and a date is left out only if the volunteer can't take it.
   claim if (old db).entries.row(entry_id) is some(listed)
       and may_ask(old db, user.id, listed, (old tx).now)
+      and spelling.are_same(listed.offer.skill, heading)
       and slots_of(request, listed.offer.travel, (old tx).now) returns wanted {
     succeeds
       and if has_true_totals(old db) {
@@ -96,6 +98,10 @@ export mutation make(
   }
 
   (entry, group) = access.entry_to_request(db, user, entry_id)
+  if not spelling.are_same(entry.offer.skill, heading) {
+    fail calls.invalid("{account.name_of(db, entry.volunteer_id)} no longer offers {heading}.")
+  }
+
   Request { place, duty, .. } = request
   job = Job { organizer_id: user.id, group, skill: entry.offer.skill, place, duty }
   slots = slots_of(request, entry.offer.travel, tx.now)

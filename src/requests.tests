@@ -126,6 +126,17 @@ test "a request is taken if only its entry's description or travel has changed"
   })
 }
 
+test "a request is taken if only its heading's capitals or spacing have changed" with scenarios {
+  play(() => {
+    (vera, omar) = (volunteer("vera"), approved_organizer("omar"))
+    tuning = Driver { client: vera, van: offers(vera, "Piano tuning") }
+    change_offer(tuning, it => Offer { ..it, skill: "First aid" })
+    change_offer(tuning, it => Offer { ..it, skill: "PIANO  Tuning" })
+    expect asks(omar, tuning.van, 9, heading: "Piano tuning")
+    expect open_request(tuning).skill == "PIANO Tuning"
+  })
+}
+
 pub fn click_outside(tab: BrowserTab) {
   tab.point_at(css("dialog"), -40.0, 40.0)
   tab.pointer_down()
