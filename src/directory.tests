@@ -1,12 +1,14 @@
 import calls { Edit }
 import test_tabs { css }
 import server/scenarios { TestClient, anonymous }
-import ./account { signed_in }
+import ./account { UserName, signed_in }
+import ./appeals { appeals_for, asked }
 import ./entries { offers }
-import ./entry { Offer }
+import ./entry { Offer, Skill }
 import ./ledger { march }
 import ./main { play }
 import ./organizers { approved_organizer, set_standing }
+import ./skills
 import ./terms { volunteer }
 
 pub fn names_listed(client: TestClient, date: time.Date? = none) -> List<Text> {
@@ -56,5 +58,63 @@ test "the directory is closed to all but approved organizers and coordinators" w
     expect names_listed(anonymous()) fails e and e.kind is :signed_out
     expect names_listed(vera) fails e and e.kind is :forbidden
     expect names_listed(omar, march(9)) fails e and e.kind is :forbidden
+  })
+}
+
+// Each joins under a plain name, which their address is made from, and then changes it.
+fn named(client: TestClient, name: UserName) -> TestClient {
+  _ = client.send(Server.account.rename(Edit.of(client.send(Server.account.me()).name, name)))
+  client
+}
+
+const in_order: List<Text> = ["Ángel Ruiz", "ben cole", "Cy Dunn", "Zoe Young"]
+
+fn join_as_drivers(hours: Int) {
+  for i, name in ["Zoe Young", "Ángel Ruiz", "Cy Dunn", "ben cole"] {
+    _ = offers(named(volunteer("driver{i}", hours), name), "Van driving", travel: 30)
+  }
+}
+
+test "capitals and accents don't count in the order of names, or for whose turn it is"
+    with scenarios, test_tabs {
+  play(() => {
+    join_as_drivers(hours: 20)
+    (omar, admin) = (approved_organizer("omar"), signed_in("admin"))
+    expect omar.open_tab("/directory").texts(css(".directory h3")) == in_order
+
+    desk = admin.open_tab("/desk?show=volunteers")
+    expect desk.texts(css("td .name")) == in_order
+    desk.click("Volunteer")
+    expect desk.texts(css("td .name")) == in_order
+    desk.visit("/people")
+    expect desk.texts(css("td .name")).filter(it => in_order.has(it)) == in_order
+
+    _ = appeals_for(omar, 2)
+    expect asked(omar) == ["Ángel Ruiz pending", "ben cole pending"]
+  })
+}
+
+test "capitals and accents don't count in the order of those who give no hours"
+    with scenarios, test_tabs {
+  play(() => {
+    join_as_drivers(hours: 0)
+    desk = signed_in("admin").open_tab("/desk")
+    expect desk.texts(css("#thin-skills a")) == in_order
+  })
+}
+
+test "capitals and accents don't count in the order of headings or groups"
+    with scenarios, test_tabs {
+  play(() => {
+    (vera, admin) = (volunteer("vera"), signed_in("admin"))
+    sorted: List<Skill> = ["abseiling", "E\u{301}clairs", "Élan", "emu care", "Zumba"]
+    for i, title in sorted.reversed() {
+      _ = (offers(vera, title), approved_organizer("organizer{i}", "{title}"))
+    }
+
+    expect admin.open_tab("/directory").texts(css(".directory h2")) == sorted
+    expect admin.open_tab("/desk").texts(css("#thin-skills .name")) == sorted
+    expect vera.send(Server.skills.suggestions()).filter(it => sorted.has(it)) == sorted
+    expect admin.send(Server.organizers.list()).map(it => Text(it.application.group)) == sorted
   })
 }
