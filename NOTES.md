@@ -83,6 +83,7 @@
   entries. It lists all of those, so one with more travel may turn out not to fit.
 - "Least recently asked" is by person, across all their entries and all groups, whatever the answer
   was. Those never asked come first, by name.
+- Wherever people, headings or groups go in order of name, capitals and accents don't count.
 - If an entry goes under another heading while someone fills in a request for it, the form refuses it, says
   that they no longer offer that, and keeps what was typed. That uses no try. A new description or travel,
   or the heading's capitals or spacing, refuses nothing.

@@ -1,5 +1,6 @@
 // Who can be asked for, and whose turn it is.
 import calls
+import text_search
 import time
 import ../share/hours
 import ../share/slot { Slot }
@@ -111,7 +112,7 @@ fn is_free_on(db: State, entry: Entry, date: time.Date, now: Moment) -> Bool {
 // Sorting by this puts those who have never been asked first, and then the least recently asked.
 pub fn turn(db: State, volunteer_id: Str) -> (Moment, Text) {
   last_asked = db.volunteers.get(volunteer_id)?.last_asked else Moment.epoch()
-  (last_asked, account.name_of(db, volunteer_id))
+  (last_asked, text_search.fold(account.name_of(db, volunteer_id)))
 }
 
 pub fn note_asked(edit db: State, volunteer_id: Str, now: Moment) {

@@ -1,6 +1,7 @@
 // What the coordinator sees of the whole town.
 import calls
 import fields
+import text_search
 import time { YearMonth }
 import server/backend { Now, Staff, User }
 import ../share/tally { Tally }
@@ -41,7 +42,7 @@ export query overview(staff: Staff, db: State, now: Now, wanted: YearMonth?) -> 
   loads = active.map(id => load_of(db, user, id, month))
   Overview {
     month,
-    loads: loads.sorted_by(it => (it.left, it.name[..])),
+    loads: loads.sorted_by(it => (it.left, text_search.fold(it.name))),
     headings: headings(db, user),
   }
 }
@@ -73,7 +74,7 @@ fn headings(db: State, user: User) -> List<Heading> {
     }
   }
 
-  by_skill.values().sorted_by(it => it.skill[..])
+  by_skill.values().sorted_by(it => text_search.fold(it.skill))
 }
 
 pub data VolunteerFile { diary: Diary, contact: ContactDetails }

@@ -1,5 +1,6 @@
 // Applying to organize for a group, and the coordinator's answer.
 import calls { Edit, Seen }
+import text_search
 import server/backend { Staff, Tx, User }
 import ./account
 import ./departures
@@ -45,7 +46,9 @@ export mutation update(user: User, edit db: State, change: Edit<Application>) ->
 
 export query list(_: Staff, db: State) -> List<Applicant> {
   everyone = db.organizers.all().map(row => applicant(db, row.key(), row.value()))
-  everyone.sorted_by(it => (Int(it.standing), spelling.key_of(it.application.group)))
+  everyone.sorted_by(
+    it => (Int(it.standing), text_search.fold(spelling.key_of(it.application.group)))
+  )
 }
 
 export mutation decide(

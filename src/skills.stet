@@ -1,6 +1,7 @@
 // The directory's headings. Volunteers may make up their own, but the directory spells each skill
 // one way, so that everyone who has it is listed and counted together.
 import calls
+import text_search
 import server/backend { User }
 import ./availability
 import ./entry { Entry, Skill }
@@ -20,7 +21,9 @@ fn headings(entries: [Entry]) -> List<Skill> {
     usual.has(skill) or entries.any(it => it.offer.skill == skill)
   }
 
-  Set.of(usual + entries.map(entry => entry.offer.skill)).keys().sorted()
+  Set.of(usual + entries.map(entry => entry.offer.skill))
+    .keys()
+    .sorted_by(it => text_search.fold(it))
 }
 
 export query suggestions(_user: User, db: State) -> List<Skill> {

@@ -4,7 +4,7 @@ import unicode
 
 pub fn are_same(a: Str, b: Str) -> Bool { key_of(a) == key_of(b) }
 
-// For sorting and counting. Every spelling of a name has the same key.
+// Every spelling of a name has the same key. It keeps accents, so sort by its `text_search.fold`.
 pub fn key_of(name: Str) -> Text { unicode.name_key(tidy(name)) }
 
 // Leaves one plain space between words.

@@ -1,4 +1,5 @@
 // What the coordinator should look at first.
+import text_search
 import ../../share/dates
 import ../../share/hours
 import ../../src/cover { Cancellation }
@@ -67,7 +68,7 @@ view ThinSkills(overview: Overview) {
           <div>
             <span class="name">{heading.skill}</span>
             <small>
-              for i, person in people.sorted_by(it => it.name[..]) {
+              for i, person in people.sorted_by(it => text_search.fold(it.name)) {
                 if i > 0 { ", " }
                 <a href="/desk/{person.id}?month={overview.month}">{person.name}</a>
               }
