@@ -1,8 +1,10 @@
 import calls { Edit }
-import test_tabs { css }
+import test_tabs { BrowserTab, css }
 import server/scenarios { TestClient, becomes_true, wait }
+import ./appeals { Town, asked }
 import ./bookings { acting, first_request }
 import ./main { play }
+import ./moves { after_asking }
 import ./organizers { approved_organizer }
 import ./requests { Cast, Request, asks, cast, on_day }
 import ./terms { Terms }
@@ -105,5 +107,45 @@ test "time is confirmed by the volunteer, once, after the job" with scenarios {
     vera.send(confirming)
     expect vera.send(confirming) fails e and e.message.contains("already confirmed")
     expect own_diary(vera).tally.left() == -60
+  })
+}
+
+// The middle of a button, in the window.
+fn spot_of(tab: BrowserTab, target: Str) -> (F64, F64) {
+  box = tab.bounding_box(target)
+  (box.x + box.width / 2.0, box.y + box.height / 2.0)
+}
+
+// Taps whatever is now at that spot.
+fn tap_at(tab: BrowserTab, spot: (F64, F64)) {
+  page = tab.bounding_box(css("html"))
+  tab.finger_down(css("html"), spot.0 - page.x, spot.1 - page.y)
+  tab.finger_up()
+}
+
+fn on_phone(client: TestClient, address: Str) -> BrowserTab {
+  tab = client.open_tab(address)
+  tab.resize(390, 844)
+  tab
+}
+
+test "a second tap doesn't accept the request that slides under it" with scenarios, test_tabs {
+  play(() => {
+    Town { ana, omar, .. } = after_asking()
+    pia = approved_organizer("pia", "Scouts")
+    expect asks(pia, ana.van, 20)
+
+    tab = on_phone(ana.client, "/diary")
+    spot = spot_of(tab, "Accept Van driving on Sat, Mar 13")
+    tap_at(tab, spot)
+    wait(500ms)
+    expect spot_of(tab, "Accept Van driving on Sat, Mar 20") == spot
+    tap_at(tab, spot)
+    wait(2s)
+    expect asked(omar) == ["ana accepted"] and asked(pia) == ["ana pending"]
+    expect first_request(pia).contact is none
+
+    tap_at(tab, spot)
+    expect becomes_true(1s, () => asked(pia) == ["ana accepted"])
   })
 }
