@@ -12,6 +12,7 @@ import ./appeal_buttons { AppealButtons }
 import ./confirm_time_form { ConfirmTimeForm }
 import ./cover_list { DismissButton }
 import ./move_dialog { MoveDialog }
+import ./presses
 
 // This draws nothing if there are no cards.
 pub view BookingList(title: Str, cards: [Card], side: Side, ...section) {
@@ -159,6 +160,8 @@ view Buttons(card: Card) {
 
   // Only an acceptance can be taken back, so the others ask first.
   fn act(chosen: Action) {
+    if presses.is_repeat() { return }
+
     word = verb(chosen, card.stage)
     if chosen is not :accept {
       effect = if card.appeal_id is none { "" } else { " Nobody will be asked in their place." }
@@ -172,7 +175,7 @@ view Buttons(card: Card) {
       if not is_sure { return }
     }
 
-    await Server.bookings.act(@decision.seen, chosen)
+    if presses.may_decide() { await Server.bookings.act(@decision.seen, chosen) }
   }
 
   <div class="row buttons">

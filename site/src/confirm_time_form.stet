@@ -2,13 +2,17 @@
 import ../../share/dates
 import ../../share/hours
 import ../../src/bookings { Card }
+import ./presses
 
 pub view ConfirmTimeForm(card: Card) {
   live job: Text = "{card.skill} on {dates.short(card.slot.date)}"
   live longest = min(24 * 60, card.slot.minutes() + 8 * 60)
 
   // allow(unchecked-edit): It suggests the time that was held, and is only ever saved once.
-  <form class="row" on.submit={await Server.bookings.confirm_time(card.id, form)}>
+  <form
+    class="row"
+    on.submit={if presses.may_decide() { await Server.bookings.confirm_time(card.id, form) }}
+  >
     <select name="minutes" aria-label="Time for {@job}" value="{card.slot.minutes()}">
       <option value="0">"It didn't happen"</option>
       for quarter in 1..=@longest / hours.step {

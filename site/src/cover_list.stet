@@ -7,6 +7,7 @@ import ../../share/hours
 import ../../src/cover { Cancellation, Candidate }
 import ../../src/shortfalls { Need, Shortfall }
 import ./appeal_buttons { DismissPlaceButton }
+import ./presses
 
 pub view CoverList(cancellations: [Cancellation], shortfalls: [Shortfall]) {
   <section id="cover">
@@ -84,7 +85,7 @@ view Candidates(candidates: [Candidate], date: time.Date, on.ask: Text) {
         <button
           class="small"
           aria-label="Ask {candidate.name} to cover {dates.short(date)}"
-          on.click={await on.ask(candidate.entry_id)}
+          on.click={if presses.may_decide() { await on.ask(candidate.entry_id) }}
         >
           "Ask"
         </button>

@@ -5,6 +5,7 @@ import widgets/dialog
 import widgets/toasts
 import ../../share/town
 import ../../src/account { Me }
+import ./presses
 import ./sign_in { SignInAgain }
 
 // Goes around every screen.
@@ -13,7 +14,7 @@ pub view Layout(children: view()) {
   if Server.session_ended { <SignInAgain/> }
 
   // An invisible screen keeps its typing and its scroll position.
-  <div class.signed-out={Server.session_ended}>children()</div>
+  <div class.signed-out={Server.session_ended} on.pointerdown={presses.note(event)}>children()</div>
 
   // The last title wins, and the screen's may be private.
   if Server.session_ended { <title>"Sign in again"</title> }

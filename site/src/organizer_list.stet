@@ -2,6 +2,7 @@
 import calls
 import widgets/dialog
 import ../../src/organizers { Applicant }
+import ./presses
 
 pub view OrganizerList(applicants: [Applicant]) {
   <ul class="list organizers">
@@ -41,7 +42,9 @@ view OrganizerRow(applicant: Applicant) {
     if applicant.standing is not :approved {
       <button
         aria-label="Approve {applicant.name}"
-        on.click={await Server.organizers.decide(@decision.seen, :approved)}
+        on.click={
+          if presses.may_decide() { await Server.organizers.decide(@decision.seen, :approved) }
+        }
       >
         "Approve"
       </button>

@@ -1,0 +1,34 @@
+// Once a row has been decided, the next one slides into its place. So for a second, another tap or
+// click on that spot decides nothing. Stet's own guard against that lasts only half as long.
+
+// `x` and `y` are in the window, since the page may scroll between two presses.
+data Press { x: F64, y: F64, at: MonotonicTime }
+
+const pause = 1s
+const fingertip = 44.0  // in pixels
+
+var latest: Press? = none
+var last_to_decide: Press? = none
+
+// The layout calls this whenever a pointer goes down.
+pub fn note(event: PointerEvent) {
+  @latest = Press { x: event.client_x, y: event.client_y, at: Clock.monotonic() }
+}
+
+// Whether the press that's being handled repeats the one that last decided something.
+pub fn is_repeat() -> Bool {
+  (some(first), some(second)) = (@last_to_decide, @latest) else return false
+
+  // An older press isn't the one that's being handled, which may be a key.
+  Clock.monotonic() - second.at <= pause
+    and second.at - first.at <= pause
+    and max((second.x - first.x).abs(), (second.y - first.y).abs()) <= fingertip
+}
+
+// Call this just before sending a decision, and send it only if this returns true.
+pub fn may_decide() -> Bool {
+  if is_repeat() { return false }
+
+  @last_to_decide = @latest.take().map(it => Press { ..it, at: Clock.monotonic() })
+  true
+}
