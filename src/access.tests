@@ -97,16 +97,18 @@ fn make_bookings(organizer: TestClient, helper: TestClient, entry_id: Str, name:
     date_count: 4,
   }))
 
+  last = Request { ..request, date: date.with_day(28) }
+  _ = organizer.send(Server.requests.make(entry_id, "First aid", last))
   accept_all(helper)
   for card in own_diary(helper).in_month[1..3] { helper.send(acting(card, :drop)) }
-  wait(48h)
-  _ = organizer.send(Server.requests.make(entry_id, "First aid", Request {
-    ..request,
-    date: date.with_day(28),
-  }))
 
-  later = NewTime { date: date.with_day(28), start: 420, end: 480 }
-  expect organizer.send(moving(own_diary(helper).to_answer[0], later))
+  // The search can't guess a booking's id, stage and slot together, but it replays these calls. So
+  // the last job goes back to where it began, with a try to spare, and they all work again.
+  later = NewTime { date: last.date, start: 420, end: 480 }
+  expect organizer.send(moving(own_diary(helper).in_month[4], later))
+  wait(48h)
+  as_at_first = NewTime { date: last.date, start: last.start, end: last.end }
+  expect organizer.send(moving(own_diary(helper).to_answer[0], as_at_first))
 }
 
 // It's under a heading of the customer's own, so that it asks none of the other's people.
