@@ -1,11 +1,10 @@
 # Notes
 
 ## Open questions
-- **Should a job that's moved onto the time of a cancellation count as cover for it?** For now it doesn't,
-  since a move adds nobody. Otherwise, putting a second driver back an hour would take the first one's
-  cancellation off the desk. The organizer can still say that no cover is needed.
-- **Should a volunteer who is over their allowance be movable within that month?** For now they aren't,
-  unless the moved job brings them back within it, since a move asks for them anew.
+- **If one of three replacements for a place cancels, should both of the others count as cover for that?**
+  The rule for spares speaks of one person. For now both stay with the place, and the desk still lists it
+  once. Otherwise the third would no longer be spare, and the desk would ask for a fourth while they were
+  booked, as soon as the second said no.
 
 ## Rules that always hold
 ### Who may see and do what
@@ -111,8 +110,8 @@
   person, with their names and "Nobody is giving hours".
 - A job that was asked for by name needs cover from when its volunteer cancels until someone else
   accepts, it starts, an appeal takes it over, or the organizer or coordinator says that none is needed.
-  The coordinator asks one person at a time, and nobody who has already said no to that group for any
-  of that time is offered.
+  The coordinator asks one person at a time, and nobody who has already said no to that organizer for any
+  of that time is offered. A no to another organizer of the same group doesn't count.
 - The organizer's own new request for that skill counts as cover if it takes in at least half of the job's
   time. It covers one job, the nearest in time. If they cancel the cover, and nobody else has yet to
   answer, the search ends.
@@ -148,6 +147,9 @@
   "Moved from" and the date and times that it had just before, even after it has ended.
 - An answer, a cancellation or a move is refused if it's from a page that shows the job at another time.
 - If a moved job is declined or expires, its old time doesn't come back, and nothing goes on the desk.
+- A job that's moved onto the time of a cancellation doesn't count as cover for it, since a move adds nobody.
+- A volunteer who is over their allowance can't be moved within that month, unless the moved job brings
+  them back within it.
 - An appeal's requests can't be moved, and that includes cover for its short places.
 - Cover for a cancellation, whoever asked for it, can be moved only once it's accepted. That cancellation
   then stays covered, and the job can be moved again before it's answered. That ends if they're taken as a

@@ -1,5 +1,9 @@
 # Reviews
 
+Five of these findings have since been fixed: two drivers for one job, late mail, a request under the
+wrong heading, the order of names, and a second tap on "Accept". A no counts for the organizer who asked
+and not for their group, and NOTES.md now says so. The rest stand.
+
 ## January 8, 2027: the whole project, after moves were added (9ad475a)
 
 **Tried on the built server:** strangers and the wrong members at the calls that move, cancel and

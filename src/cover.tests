@@ -117,6 +117,16 @@ test "someone who declined the group's next job is still offered for this one" w
   })
 }
 
+test "a no counts for the organizer who asked, and not for their whole group" with scenarios {
+  play(() => {
+    (omar, (abe, abes_van)) = (after_a_cancellation().omar, driver("abe"))
+    is_to_omar = each(true, false)
+    expect asks(if is_to_omar { omar } else { approved_organizer("pia", "Food Bank") }, abes_van, 9)
+    abe.send(acting(own_diary(abe).to_answer[0], :decline))
+    expect to_cover()[0].candidates.is_empty() == is_to_omar
+  })
+}
+
 type Hour = Int where 6 <= it <= 13
 type Length = Int where 1 <= it <= 3
 type Response = waits | accepts | declines
