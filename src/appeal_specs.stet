@@ -1,5 +1,5 @@
 // What going down an appeal's line keeps true. The proofs of `State.rules` rest on these, and they
-// never run.
+// never run. Where one says "all that has changed", that's apart from any mail that it posts.
 import server/saved_state { Tx }
 import ./appeal { Appeal }
 import ./booking { Booking, Status }
@@ -64,6 +64,7 @@ pub spec fn has_only_asked(before: State, after: State, now: Moment) -> Bool {
     appeals: after.appeals,
     tries: after.tries,
     volunteers: after.volunteers,
+    outbox: after.outbox,
   })
     and has_only_added_turns(before, after, now)
     and every id: Text {
@@ -87,6 +88,7 @@ pub spec fn has_only_started(
     appeals: after.appeals,
     tries: after.tries,
     volunteers: after.volunteers,
+    outbox: after.outbox,
   })
     and has_only_added_turns(before, after, now)
     and promises.tries_go_one_at_a_time(before, after, now)
@@ -116,6 +118,7 @@ pub spec fn has_only_advanced(
     appeals: after.appeals,
     tries: after.tries,
     volunteers: after.volunteers,
+    outbox: after.outbox,
   })
     and before.bookings.row(id) is some(was)
     and was.status.can_become(status)
@@ -232,6 +235,7 @@ pub spec fn has_only_placed(before: State, after: State, id: Str, added: Booking
     used: after.used,
     appeals: after.appeals,
     volunteers: after.volunteers,
+    outbox: after.outbox,
   })
     and totals_follow(before, after)
     and still_fit(before, after)

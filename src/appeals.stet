@@ -76,6 +76,12 @@ pub fn opening_for(db: State, user: User, heading: Str, wanted: NewAppeal, now: 
 pub fn start(edit db: State, edit tx: Tx, opening: Opening, needed: Headcount) -> Text {
   claim has_only_started(old db, db, result, opening, tx.now) and is_same_change(old tx, tx)
   claim promises.nobody_loses_a_rest_day(old db, db)
+  claim promises.nobody_is_double_booked(old db, db)
+  claim promises.each_request_uses_a_try(old db, db)
+  claim promises.each_turn_uses_a_try(old db, db, tx.now)
+  claim every id: Text {
+    if promises.new_booking(old db, db, id) is some(added) { added.job == opening.job }
+  }
 
   id = tx.new_id()
   db.appeals.insert(id, Appeal { opening, needed, short: needed })

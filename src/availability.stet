@@ -8,6 +8,7 @@ import ./account
 import ./entry { Entry }
 import ./ledger
 import ./ledger_specs { has_true_totals }
+import ./line_specs
 import ./promises { could_do_an_hour, could_start_at }
 import ./state { State }
 import ./town_clock
@@ -111,6 +112,8 @@ fn is_free_on(db: State, entry: Entry, date: time.Date, now: Moment) -> Bool {
 
 // Sorting by this puts those who have never been asked first, and then the least recently asked.
 pub fn turn(db: State, volunteer_id: Str) -> (Moment, Text) {
+  claim result.0 == line_specs.last_asked(db, volunteer_id)
+
   last_asked = db.volunteers.get(volunteer_id)?.last_asked else Moment.epoch()
   (last_asked, text_search.fold(account.name_of(db, volunteer_id)))
 }

@@ -1,5 +1,5 @@
 // What a change to several bookings keeps true. The proofs of `State.rules` rest on these, and they
-// never run.
+// never run. Where one says "all that has changed", that's apart from any mail that it posts.
 import time
 import server/private_rows
 import ../share/slot { Slot }
@@ -52,6 +52,7 @@ pub spec fn has_only_ended(before: State, after: State, moment: Moment) -> Bool 
     used: after.used,
     gaps: after.gaps,
     appeals: after.appeals,
+    outbox: after.outbox,
   })
     and totals_follow(before, after)
     and places_follow(before, after)
@@ -75,6 +76,7 @@ pub spec fn has_only_recorded(before: State, after: State, id: Str, status: Stat
     used: after.used,
     gaps: after.gaps,
     appeals: after.appeals,
+    outbox: after.outbox,
   })
     and totals_follow(before, after)
     and places_follow(before, after)

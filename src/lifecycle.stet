@@ -20,6 +20,8 @@ pub fn advance(edit db: State, edit tx: Tx, id: Str, status: Status) {
   claim if has_true_turns(old db) { has_true_turns(db) }
   claim promises.tries_are_only_used_up(old db, db, tx.now)
   claim promises.tries_go_one_at_a_time(old db, db, tx.now)
+  claim promises.each_request_uses_a_try(old db, db)
+  claim promises.each_turn_uses_a_try(old db, db, tx.now)
 
   vacated = record(edit db, edit tx, id, status)
   prove if has_true_turns(old db) { has_true_turns(db) }

@@ -151,6 +151,7 @@ pub spec fn has_only_made_up_jobs(before: State, after: State, now: Moment) -> B
     appeals: after.appeals,
     tries: after.tries,
     volunteers: after.volunteers,
+    outbox: after.outbox,
   })
     and (every id: Text {
       before.appeals.row(id) is none or identical(after.appeals.row(id), before.appeals.row(id))

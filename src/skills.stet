@@ -30,7 +30,9 @@ export query suggestions(_user: User, db: State) -> List<Skill> {
   // Nothing that a member wrote is suggested unless it's in the directory.
   claim succeeds and every skill in result { usual.has(skill) or is_offered(db, skill) }
 
-  headings(db.entries.all().values().filter(entry => availability.is_listed(db, entry)))
+  listed = db.entries.all().values().filter(entry => availability.is_listed(db, entry))
+  prove every entry in listed { is_offered(db, entry.offer.skill) }
+  headings(listed)
 }
 
 spec fn is_offered(db: State, skill: Str) -> Bool {
