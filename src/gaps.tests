@@ -509,7 +509,8 @@ test "a cancellation leaves a place vacant just if nobody is spare, and nobody f
           :accepts | :accepts_a_later_start => {
             does(who, :accept)
             if reply is :accepts_a_later_start {
-              expect omar.send(moving(open_request(who), NewTime { ..to_day(13), start: 555 }))
+              job = open_request(who)
+              expect omar.send(moving(job, NewTime { ..to_day(13), start: job.slot.start + 15 }))
               does(who, :accept)
             }
 
