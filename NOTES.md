@@ -94,8 +94,9 @@
   don't lapse.
 - Each date of a repeat has its own week of contact details, and confirming the time, even as none,
   doesn't move its end. Afterwards the booking stays in the organizer's list, with the volunteer's name.
-- Two taps or clicks on one spot, within a second, answer one job at most, and the second is ignored. The
-  same goes for confirming time, approving an organizer and asking for cover. Keys aren't held back.
+- Two taps or clicks on one spot, within a second, answer one job at most: the second is ignored if
+  another button has moved there. The same goes for confirming time, approving an organizer and asking for
+  cover. Keys aren't held back.
 - A rest day is a date up to a year ahead, or a day of every week. Adding one cancels nothing.
 - Time worked is confirmed once, after the job ends, and replaces the hours held. Until then they stay
   held.

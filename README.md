@@ -99,7 +99,7 @@ These are in src/promises.stet and src/rules.stet.
 - That the deadline which a page shows is the minute in which the request expires.
 - That an organizer's mail has nothing private. src/notices.tests checks its whole text.
 - That each person's mail goes in order, and holds up nobody else's, while the relay fails and the server restarts.
-- That a second tap or click on one spot decides nothing for a second, which is tried in Chromium.
+- That a second tap or click on one spot decides nothing else for a second, which is tried in Chromium.
 - The town's clock, which is compared with one worked by hand, and the limit of 180 days.
 - That nobody is asked to set out while on the way home from a job whose time they've confirmed.
 - That the job which expires requests runs, and so gives their hours back.

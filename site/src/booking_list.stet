@@ -160,7 +160,8 @@ view Buttons(card: Card) {
 
   // Only an acceptance can be taken back, so the others ask first.
   fn act(chosen: Action) {
-    if presses.is_repeat() { return }
+    button: Text = "{chosen.name} {card.id}"
+    if presses.is_stray(button) { return }
 
     word = verb(chosen, card.stage)
     if chosen is not :accept {
@@ -175,7 +176,7 @@ view Buttons(card: Card) {
       if not is_sure { return }
     }
 
-    if presses.may_decide() { await Server.bookings.act(@decision.seen, chosen) }
+    if presses.may_decide(button) { await Server.bookings.act(@decision.seen, chosen) }
   }
 
   <div class="row buttons">

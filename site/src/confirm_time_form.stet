@@ -11,7 +11,11 @@ pub view ConfirmTimeForm(card: Card) {
   // allow(unchecked-edit): It suggests the time that was held, and is only ever saved once.
   <form
     class="row"
-    on.submit={if presses.may_decide() { await Server.bookings.confirm_time(card.id, form) }}
+    on.submit={
+      if presses.may_decide("confirm {card.id}") {
+        await Server.bookings.confirm_time(card.id, form)
+      }
+    }
   >
     <select name="minutes" aria-label="Time for {@job}" value="{card.slot.minutes()}">
       <option value="0">"It didn't happen"</option>

@@ -31,6 +31,7 @@ pub view CoverList(cancellations: [Cancellation], shortfalls: [Shortfall]) {
           <p class="status warning">"Waiting for {name} to answer"</p>
         } else {
           <Candidates
+            job_id={job.id}
             candidates={job.candidates}
             date={job.slot.date}
             on.ask={await Server.cover.ask(job.id, value)}
@@ -60,6 +61,7 @@ view ShortJob(job: Shortfall) {
     }
     if job.short > 0 {
       <Candidates
+        job_id={job.id}
         candidates={job.candidates}
         date={job.slot.date}
         on.ask={await Server.shortfalls.ask(job.id, value)}
@@ -73,7 +75,7 @@ view ShortJob(job: Shortfall) {
 }
 
 // `on.ask` is given an entry's id.
-view Candidates(candidates: [Candidate], date: time.Date, on.ask: Text) {
+view Candidates(job_id: Text, candidates: [Candidate], date: time.Date, on.ask: Text) {
   if candidates.is_empty() {
     <p class="status danger">"Nobody else with this skill is free then"</p>
   }
@@ -85,7 +87,11 @@ view Candidates(candidates: [Candidate], date: time.Date, on.ask: Text) {
         <button
           class="small"
           aria-label="Ask {candidate.name} to cover {dates.short(date)}"
-          on.click={if presses.may_decide() { await on.ask(candidate.entry_id) }}
+          on.click={
+            if presses.may_decide("ask {candidate.entry_id} {job_id}") {
+              await on.ask(candidate.entry_id)
+            }
+          }
         >
           "Ask"
         </button>

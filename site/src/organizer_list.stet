@@ -43,7 +43,9 @@ view OrganizerRow(applicant: Applicant) {
       <button
         aria-label="Approve {applicant.name}"
         on.click={
-          if presses.may_decide() { await Server.organizers.decide(@decision.seen, :approved) }
+          if presses.may_decide("approve {applicant.id}") {
+            await Server.organizers.decide(@decision.seen, :approved)
+          }
         }
       >
         "Approve"
