@@ -357,6 +357,28 @@ test "an appeal that asked nobody stays in its organizer's list, and moves to th
   })
 }
 
+test "an appeal and a job by name show their date alike, and go to the past together"
+    with scenarios, test_tabs {
+  play(() => {
+    Town { ana, ben, omar, .. } = town()
+    expect asks(omar, ana.van, 13)
+    does(ana, :accept)
+    _ = appeals_for(omar, 1)
+    does(ben, :accept)
+    leaves = css(".leaf span, .leaf b")
+    upcoming = omar.open_tab("/requests")
+    expect upcoming.texts(leaves).join(" ") == "Sat 13 Mar Sat 13 Mar"
+    upcoming.close()
+
+    wait_until(13, 11)
+    past = omar.open_tab("/requests?period=past")
+    expect past.texts(leaves).join(" ") == "Sat 13 Mar 2027 Sat 13 Mar 2027"
+    expect past.texts(css(".contact a"))
+      == ["555-0100", "ben@example.com", "555-0100", "ana@example.com"]
+    expect past.count(css(".booking button")) == 0
+  })
+}
+
 test "a volunteer is sent the same as for a request by name, apart from its id and deadline"
     with scenarios {
   play(() => {

@@ -2,7 +2,7 @@ import calls { Edit }
 import test_tabs { css }
 import server/scenarios { TestClient, anonymous }
 import ./account { UserName, signed_in }
-import ./appeals { appeals_for, asked }
+import ./appeals { Town, appeals_for, asked, counts, for_people, town }
 import ./entries { offers }
 import ./entry { Offer, Skill }
 import ./ledger { march }
@@ -116,5 +116,22 @@ test "capitals and accents don't count in the order of headings or groups"
     expect admin.open_tab("/desk").texts(css("#thin-skills .name")) == sorted
     expect vera.send(Server.skills.suggestions()).filter(it => sorted.has(it)) == sorted
     expect admin.send(Server.organizers.list()).map(it => Text(it.application.group)) == sorted
+  })
+}
+
+test "an accent makes another heading, though it doesn't count in their order"
+    with scenarios, test_tabs {
+  play(() => {
+    Town { ana, ben, cy, omar, .. } = town()
+    for (who, skill) in [(ana, "Café help"), (ben, "Cafe help"), (cy, "Cage cleaning")] {
+      _ = offers(who.client, skill)
+    }
+
+    headings = omar.open_tab("/directory").texts(css(".directory h2"))
+    expect headings[..2].sorted() == ["Cafe help", "Café help"]
+    expect headings[2..] == ["Cage cleaning", "Van driving"]
+
+    _ = omar.send(Server.appeals.make("Café help", for_people(2)))
+    expect asked(omar) == ["ana pending"] and counts(omar) == [2, 0, 1, 1]
   })
 }

@@ -327,6 +327,68 @@ test "a spare whose move is unanswered has to accept before the cancellation is 
   })
 }
 
+// Each cancellation on the desk, as in "ana's: waiting for cy".
+fn desk_by_canceler() -> List<Text> {
+  lines = desk()
+  List.filled_by(lines.size, i => Text("{to_cover()[i].canceled_by}'s: {lines[i]}"))
+}
+
+test "of two spares, the one who is nearest in time covers the next cancellation" with scenarios {
+  play(() => {
+    Town { ana, ben, cy, dee, omar, .. } = after_accepting()
+    expect asks(omar, ben.van, 13, from: 10, to: 12)
+    does(ben, :accept)
+    does(ana, :drop)
+    expect asks(omar, dee.van, 13, from: 10, to: 12) and asks(omar, cy.van, 13)
+    does(ben, :drop)
+    expect desk_by_canceler() == ["ana's: waiting for cy", "ben's: waiting for dee"]
+  })
+}
+
+test "of two spares who are as near, one who has yet to answer goes, and else the later asked"
+    with scenarios {
+  play(() => {
+    Town { ben, dee, omar, .. } = with_one_of_two_replaced()
+    expect asks(omar, dee.van, 13)
+    is_accepted = each(true, false)
+    if is_accepted {
+      does(dee, :accept)
+      expect desk().is_empty()
+    }
+
+    does(ben, :drop)
+    expect desk_by_canceler()
+      == if is_accepted {
+        ["ben's: waiting for cy"]
+      } else {
+        ["ana's: waiting for cy", "ben's: waiting for dee"]
+      }
+  })
+}
+
+test "withdrawing cover that was accepted goes back to waiting for the other who was asked"
+    with scenarios {
+  play(() => {
+    Town { ben, cy, omar, .. } = with_two_replacements()
+    expect desk().is_empty()
+    omar.send(acting(open_request(ben), :withdraw))
+    expect desk() == ["waiting for cy"]
+    does(cy, :decline)
+    expect desk() == ["offers dee, eve, ben"]
+  })
+}
+
+test "withdrawing cover that was accepted and then moved leaves the search ended" with scenarios {
+  play(() => {
+    Town { ben, cy, omar, .. } = with_two_replacements()
+    expect omar.send(moving(open_request(ben), to_day(20)))
+    omar.send(acting(open_request(ben), :withdraw))
+    expect desk().is_empty()
+    does(cy, :decline)
+    expect desk().is_empty()
+  })
+}
+
 test "a spare covers for someone who is disabled, and outlasts a restart" with scenarios {
   play(() => {
     (admin, _) = (signed_in("admin"), with_two_replacements())

@@ -3,7 +3,7 @@ import server/scenarios {
   start, stored_rows, wait,
 }
 import ./actions { Action, Stage }
-import ./appeals { Town, does, open_request, van_driver }
+import ./appeals { Town, does, open_request, town, van_driver }
 import ./bookings { acting, first_request }
 import ./main { play }
 import ./moves { after_accepting, after_asking, moves_to, moving, to_day }
@@ -123,6 +123,24 @@ test "a mail that's put off isn't overtaken, and holds up nobody else's" with sc
     wait(1h)
     last = if cancels { "A group has canceled its request: 14" } else { "A job has moved: 15" }
     expect inbox("ana", since) == ["A job has moved: 14", last]
+  })
+}
+
+test "a repeat's mail that's put off isn't overtaken by one about a single date" with scenarios {
+  play(() => {
+    Town { ana, omar, .. } = town()
+    since = checkpoint()
+    put_off_mail_to("ana")
+    twice = Request { ..on_day(13), repeat: :weekly, date_count: 2 }
+    _ = omar.send(Server.requests.make(ana.van, "Van driving", twice))
+    wait(20s)
+    take_all_mail()
+    omar.send(acting(open_request(ana), :withdraw))
+
+    wait(1h)
+    expect inbox("ana", since)
+      == ["A group has asked for your help: 20", "A group has canceled its request: 20"]
+    expect since.outgoing_calls("MAIL ana@example.com")[0].body.contains("Saturday, March 13")
   })
 }
 
