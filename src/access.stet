@@ -170,7 +170,7 @@ pub fn booking_to_confirm(db: State, user: User, id: Str) -> Booking {
   booking_for(db, user, id, :accept)
 }
 
-pub fn check_may_dismiss_gap(db: State, user: User, id: Str) {
+pub fn check_may_dismiss_cancellation(db: State, user: User, id: Str) {
   if not is_coordinator(user) { _ = booking_for(db, user, id, :withdraw) }
 }
 

@@ -72,7 +72,8 @@ pub spec fn has_only_asked(before: State, after: State, now: Moment) -> Bool {
     }
 }
 
-// All that has changed is that this appeal has been made, taken over gaps and gone down its line.
+// All that has changed is that this appeal has been made, taken over cancellations and gone down
+// its line.
 pub spec fn has_only_started(
   before: State,
   after: State,
@@ -84,7 +85,7 @@ pub spec fn has_only_started(
     ..before,
     bookings: after.bookings,
     used: after.used,
-    gaps: after.gaps,
+    cancellations: after.cancellations,
     appeals: after.appeals,
     tries: after.tries,
     volunteers: after.volunteers,
@@ -102,7 +103,8 @@ pub spec fn has_only_started(
     }
 }
 
-// All that has changed is one booking's status, its gap or appeal, and whoever that then asked.
+// All that has changed is one booking's status, its cancellation or appeal, and whoever that then
+// asked.
 pub spec fn has_only_advanced(
   before: State,
   after: State,
@@ -114,7 +116,7 @@ pub spec fn has_only_advanced(
     ..before,
     bookings: after.bookings,
     used: after.used,
-    gaps: after.gaps,
+    cancellations: after.cancellations,
     appeals: after.appeals,
     tries: after.tries,
     volunteers: after.volunteers,

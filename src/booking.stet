@@ -36,11 +36,15 @@ pub table Status.can_become(self, next: Status) -> Bool {
 // once the entry has gone.
 pub data Job { organizer_id: Text, group: Text, skill: Skill, place: Place, duty: Duty }
 
-// How a volunteer came to be asked. The last two have an appeal's id.
+// How a volunteer came to be asked. The last two have an appeal's id. Cover for a cancellation is
+// asked for by name, and its `Cancellation` lists it.
 pub type Origin =
   | by_name
-  | turn(Text)   // The appeal's line reached them.
-  | cover(Text)  // The coordinator asked them to fill a short place.
+  | turn(Text)          // The appeal's line reached them.
+  | appeal_cover(Text)  // The coordinator asked them to fill a short place.
+
+// Older data has it under this name.
+pub Origin is store.Row { appeal_cover as "cover" }
 
 // `moved_from` is the slot that it had just before its latest move.
 pub data Booking {
@@ -56,7 +60,7 @@ pub data Booking {
 pub fn Booking.appeal_id(self) -> Text? {
   match @origin {
     :by_name => none
-    :turn(id) | :cover(id) => id
+    :turn(id) | :appeal_cover(id) => id
   }
 }
 

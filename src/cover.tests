@@ -26,7 +26,7 @@ pub fn driver(name: Str, hours: Int = 10) -> (TestClient, Text) {
   (client, offers(client, "Van driving"))
 }
 
-pub fn to_cover() -> List<Cancellation> { signed_in("admin").send(Server.cover.list()) }
+pub fn to_cover() -> List<CancellationCard> { signed_in("admin").send(Server.cover.list()) }
 
 test "the coordinator sees who could cover, and asks until one accepts" with scenarios, test_tabs {
   play(() => {

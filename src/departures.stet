@@ -2,7 +2,7 @@
 import server/saved_state { Tx }
 import ./actions { Action }
 import ./appeal_specs { has_only_asked, is_going, is_same_change }
-import ./gaps
+import ./cancellations
 import ./ledger_specs { has_only_ended }
 import ./lifecycle
 import ./line
@@ -34,7 +34,7 @@ pub fn wind_up(
   volunteer_ids: [Text],
   organizer_ids: [Text],
 ) -> List<Text> {
-  gaps.close_all_of(edit db, organizer_ids)
+  cancellations.close_all_of(edit db, organizer_ids)
   appeal_ids = organizer_ids.flat_map(id => db.appeals.all_with_key(it => it.organizer, id).keys())
   line.close_each(edit db, appeal_ids, tx.now)
   end_each(edit db, edit tx, volunteer_ids, organizer_ids)

@@ -50,7 +50,7 @@ pub spec fn has_only_ended(before: State, after: State, moment: Moment) -> Bool 
     ..before,
     bookings: after.bookings,
     used: after.used,
-    gaps: after.gaps,
+    cancellations: after.cancellations,
     appeals: after.appeals,
     outbox: after.outbox,
   })
@@ -68,13 +68,14 @@ pub spec fn has_only_ended(before: State, after: State, moment: Moment) -> Bool 
     }
 }
 
-// All that has changed is one booking's status, and what follows from that for its gap or appeal.
+// All that has changed is one booking's status, and what follows from that for its cancellation or
+// appeal.
 pub spec fn has_only_recorded(before: State, after: State, id: Str, status: Status) -> Bool {
   identical(after, State {
     ..before,
     bookings: after.bookings,
     used: after.used,
-    gaps: after.gaps,
+    cancellations: after.cancellations,
     appeals: after.appeals,
     outbox: after.outbox,
   })

@@ -6,7 +6,7 @@ import ./appeal_specs {
   places_follow,
 }
 import ./booking { Booking, Status }
-import ./gaps
+import ./cancellations
 import ./ledger
 import ./ledger_specs { has_only_ended, has_only_recorded, totals_follow }
 import ./line
@@ -42,9 +42,9 @@ pub fn record(edit db: State, edit tx: Tx, id: Str, status: Status) -> Text? {
     return record_in_appeal(edit db, edit tx, appeal_id, moved)
   }
 
-  if status is :accepted { gaps.note_acceptance(edit db, id) }
-  if status is :dropped { gaps.note_cancellation(edit db, id, moved) }
-  if status is :withdrawn { gaps.note_withdrawal(edit db, id, moved) }
+  if status is :accepted { cancellations.note_acceptance(edit db, id) }
+  if status is :dropped { cancellations.note_cancellation(edit db, id, moved) }
+  if status is :withdrawn { cancellations.note_withdrawal(edit db, id, moved) }
   notices.tell_of_status(edit db, edit tx, moved)
   none
 }
@@ -67,7 +67,7 @@ fn record_in_appeal(edit db: State, edit tx: Tx, appeal_id: Str, moved: Booking)
   // for cover, since the line has already given up on that place.
   if moved.status is :dropped {
     notices.tell_of_status(edit db, edit tx, moved)
-  } else if moved.origin is :cover(_) {
+  } else if moved.origin is :appeal_cover(_) {
     notices.tell_of_shortfall(edit db, edit tx, appeal)
     return none
   }

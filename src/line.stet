@@ -134,7 +134,7 @@ fn use_tries(edit db: State, id: Str, reached: [Entry], now: Moment) {
 
 // Gives a short place to someone whom the job fits.
 pub fn ask(edit db: State, edit tx: Tx, id: Str, entry: Entry, origin: Origin) {
-  proved require origin == :turn(id) or origin == :cover(id)
+  proved require origin == :turn(id) or origin == :appeal_cover(id)
   claim (old db).appeals.row(id) is some(appeal)
     and has_only_placed(old db, db, id, request_to(entry, appeal, origin, tx.now))
   claim is_same_change(old tx, tx)

@@ -8,8 +8,8 @@ import ./actions
 import ./availability
 import ./booking { Booking }
 import ./bookings { Progress }
+import ./cancellations
 import ./entry { Entry }
-import ./gaps
 import ./ledger
 import ./ledger_specs { has_true_totals }
 import ./notices
@@ -74,7 +74,7 @@ export mutation make(
   (id, now) = (seen.value.id, tx.now)
   saved = access.booking_to_move(db, user, id)
   if actions.moving_refusal(saved, now) is some(reason) { fail calls.invalid(reason) }
-  if gaps.is_unanswered_cover(db, id, saved) {
+  if cancellations.is_unanswered_cover(db, id, saved) {
     fail calls.invalid(
       "That's cover for a cancellation, so it can be moved only once it's accepted."
     )
@@ -151,10 +151,10 @@ spec fn may_move(db: State, user_id: Str, seen: Progress, was: Booking, now: Mom
 
 // Whether it's cover for a cancellation, and hasn't moved since it began to be.
 spec fn is_new_cover(db: State, id: Str, was: Booking) -> Bool {
-  any gap_id: Text {
-    db.gaps.row(gap_id) is some(gap)
-      and gap.requests.has(id)
-      and (was.moved_from is none or gap.unanswered_moves.has(id))
+  any cancellation_id: Text {
+    db.cancellations.row(cancellation_id) is some(cancellation)
+      and cancellation.requests.has(id)
+      and (was.moved_from is none or cancellation.unanswered_moves.has(id))
   }
 }
 

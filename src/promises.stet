@@ -319,7 +319,7 @@ pub spec fn each_request_uses_a_try(before: State, after: State) -> Bool {
 // This is 1 if the booking is one of the appeal's, and is waiting, accepted or done.
 pub spec fn place_in(booking: Booking, appeal_id: Str) -> Int {
   match booking.origin {
-    :turn(id) | :cover(id)
+    :turn(id) | :appeal_cover(id)
       if id == appeal_id and booking.status is :pending | :accepted | :worked(_) => 1
     else => 0
   }
@@ -359,7 +359,7 @@ pub spec fn is_for_appeal(db: State, appeal_id: Str, added: Booking) -> Bool {
 pub spec fn appeals_ask_for_their_own_jobs(before: State, after: State) -> Bool {
   every id: Text {
     if new_booking(before, after, id) is some(added)
-        and added.origin is :turn(appeal_id) | :cover(appeal_id) {
+        and added.origin is :turn(appeal_id) | :appeal_cover(appeal_id) {
       is_for_appeal(after, appeal_id, added)
     }
   }

@@ -9,8 +9,8 @@ import ./access
 import ./account
 import ./availability
 import ./booking { Booking, Duty, Job, Origin, Place }
+import ./cancellations
 import ./entry { Entry }
-import ./gaps
 import ./ledger
 import ./ledger_specs { has_true_totals }
 import ./notices
@@ -110,7 +110,9 @@ export mutation make(
   tries.use_one(edit db, user.id, entry.volunteer_id, tx.now)
   made = ask(edit db, edit tx, entry.volunteer_id, job, slots)
   for (id, booking) in made {
-    if gaps.filled_by(db, booking, tx.now) is some(gap_id) { gaps.add_request(edit db, gap_id, id) }
+    if cancellations.filled_by(db, booking, tx.now) is some(cancellation_id) {
+      cancellations.add_request(edit db, cancellation_id, id)
+    }
   }
 
   asked = made.map(((_, booking)) => booking.slot.date)

@@ -160,9 +160,9 @@ pub fn totals_add_up(before: State, after: State) -> Bool {
 // ## Cover
 
 pub fn nobody_covers_two(before: State, after: State) -> Bool {
-  after.gaps.all_changes(before.gaps, (_, _, current) => {
-    gap = current else return true
-    gap.requests.all(id => after.gaps.count_by(it => it.request, id) == 1)
+  after.cancellations.all_changes(before.cancellations, (_, _, current) => {
+    cancellation = current else return true
+    cancellation.requests.all(id => after.cancellations.count_by(it => it.request, id) == 1)
   })
 }
 

@@ -147,7 +147,7 @@ pub spec fn has_only_made_up_jobs(before: State, after: State, now: Moment) -> B
     ..before,
     bookings: after.bookings,
     used: after.used,
-    gaps: after.gaps,
+    cancellations: after.cancellations,
     appeals: after.appeals,
     tries: after.tries,
     volunteers: after.volunteers,

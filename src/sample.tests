@@ -3,10 +3,10 @@ import time
 import server/scenarios { wait }
 import ./account { signed_in }
 import ./bookings { acting, first_request }
+import ./cancellations
 import ./diary { own_diary }
 import ./directory { names_listed }
 import ./entries { offers }
-import ./gaps
 import ./main { play }
 import ./requests { Cast, asks, cast }
 import ./shortfalls { on_desk }
@@ -57,7 +57,7 @@ test "the sample town has its bookings on whatever day it's loaded" {
     add_volunteers(edit db, "1", now)
     add_organizers(edit db, "1")
     sample_bookings.add(edit db, "1", now)
-    expect gaps.all_unfilled(db, now).size == 2 and db.bookings.size() >= 12
+    expect cancellations.all_unfilled(db, now).size == 2 and db.bookings.size() >= 12
   }
 }
 

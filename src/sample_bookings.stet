@@ -4,7 +4,7 @@ import ../share/slot { Slot }
 import ./actions
 import ./appeal_specs
 import ./booking { Booking, Job, Status }
-import ./gaps
+import ./cancellations
 import ./ledger
 import ./ledger_specs
 import ./openings { Opening }
@@ -25,7 +25,7 @@ pub fn add(edit db: State, load_id: Str, now: Moment) {
 
   wanted = checked_plan(db, load_id, now)
   for (id, booking) in wanted {
-    if booking.status is :dropped { gaps.open(edit db, id) }
+    if booking.status is :dropped { cancellations.open(edit db, id) }
   }
 
   _ = ledger.hold_each(edit db, wanted)

@@ -53,7 +53,9 @@ export query list(staff: Staff, db: State, now: Now) -> List<Shortfall> {
 // The ids of those who have yet to answer.
 fn asked_to_cover(db: State, id: Str) -> List<Text> {
   asked = db.bookings.all_with_key(it => it.appeal, id).values()
-  asked.filter(it => it.origin is :cover(_) and it.status is :pending).map(it => it.volunteer_id)
+  asked
+    .filter(it => it.origin is :appeal_cover(_) and it.status is :pending)
+    .map(it => it.volunteer_id)
 }
 
 const not_short =
@@ -64,7 +66,7 @@ export mutation ask(_: Staff, edit db: State, edit tx: Tx, id: Text, entry_id: T
   if appeal.short == 0 or not appeal.is_open(tx.now) { fail calls.invalid(not_short) }
 
   entry = cover.entry_to_ask(db, appeal.opening, entry_id, tx.now)
-  line.ask(edit db, edit tx, id, entry, :cover(id))
+  line.ask(edit db, edit tx, id, entry, :appeal_cover(id))
 }
 
 // The organizer and the coordinator may both mean to dismiss the same place.

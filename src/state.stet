@@ -7,8 +7,8 @@ import server/store
 import ./appeal { Appeal, AppealIndexes }
 import ./appeal_specs { has_true_places, has_true_turns }
 import ./booking { Booking, BookingIndexes, MonthKey }
+import ./cancellations { Cancellation, CancellationIndexes }
 import ./entry { Entry, EntryIndexes }
-import ./gaps { Gap, GapIndexes }
 import ./ledger_specs { has_true_totals }
 import ./notices { Notice }
 import ./organizer { Organizer }
@@ -32,7 +32,8 @@ pub type State {
 
   pub entries: store.Table<Text, Entry, store.InMemory, EntryIndexes> = store.Table(),
   pub bookings: store.Table<Text, Booking, store.InMemory, BookingIndexes> = store.Table(),
-  pub gaps: store.Table<Text, Gap, store.InMemory, GapIndexes> = store.Table(),
+  pub cancellations: store.Table<Text, Cancellation, store.InMemory, CancellationIndexes> =
+    store.Table(),
   pub appeals: store.Table<Text, Appeal, store.InMemory, AppealIndexes> = store.Table(),
 
   // The minutes that a volunteer's bookings hold in each month.
@@ -45,7 +46,12 @@ pub type State {
   pub outbox: store.Table<(Text, Text), Notice> = store.Table(),
 }
 
-pub State is store.Tables { tries as "misses" }
+// A table stays on disk under the name that it was first saved with, so that older data still
+// opens. At first only a refused request used a try, and cancellations were called gaps.
+pub State is store.Tables {
+  tries as "misses"
+  cancellations as "gaps"
+}
 
 pub const database = saved_state.Database<State>.new()
 
@@ -78,7 +84,7 @@ pub State is saved_state.Stored {
       organizers: _,
       entries: _,
       bookings: _,
-      gaps: _,
+      cancellations: _,
       appeals: _,
       used: _,
       tries: _,

@@ -165,7 +165,7 @@ test "a move keeps the job, drops its yes, and doesn't bring back one that has e
 }
 
 test "an appeal's request can't be moved" {
-  origin = each(Origin.turn("A"), Origin.cover("A"))
+  origin = each(Origin.turn("A"), Origin.appeal_cover("A"))
   var before = State {}, after = State {}
   force(edit before, "1", Booking { ..first_request, origin })
   force(edit after, "1", Booking { ..moved_to(march(10), 9, 11), origin })
@@ -232,7 +232,7 @@ test "with nobody signed in, an appeal asks only for its own job, and only in tu
   other = each(
     Booking { ..in_turn, slot: request_for(march(11), 9, 10).slot },
     Booking { ..in_turn, job: Job { ..in_turn.job, place: "Barn" } },
-    Booking { ..in_turn, origin: :cover("A") },
+    Booking { ..in_turn, origin: :appeal_cover("A") },
   )
   expect broken_by_filling("", other).contains("approved organizer")
 }
@@ -264,8 +264,8 @@ test "an appeal keeps its job, and only its organizer or a coordinator makes it 
 test "nobody covers two cancellations at once" {
   (second, rule) = each(("3", ""), ("1", "nobody covers two cancellations at once"))
   broken = broken_by("cora", db => {
-    db.gaps.put("one", Gap { requests: ["2", "1"] })
-    db.gaps.put("other", Gap { requests: [second] })
+    db.cancellations.put("one", Cancellation { requests: ["2", "1"] })
+    db.cancellations.put("other", Cancellation { requests: [second] })
   })
 
   expect broken == rule

@@ -4,12 +4,12 @@ import time
 import widgets/dialog
 import ../../share/dates
 import ../../share/hours
-import ../../src/cover { Cancellation, Candidate }
+import ../../src/cover { CancellationCard, Candidate }
 import ../../src/shortfalls { Need, Shortfall }
 import ./appeal_buttons { DismissPlaceButton }
 import ./presses
 
-pub view CoverList(cancellations: [Cancellation], shortfalls: [Shortfall]) {
+pub view CoverList(cancellations: [CancellationCard], shortfalls: [Shortfall]) {
   <section id="cover">
     <h2>
       if shortfalls.is_empty() {

@@ -2,7 +2,7 @@
 import text_search
 import ../../share/dates
 import ../../share/hours
-import ../../src/cover { Cancellation }
+import ../../src/cover { CancellationCard }
 import ../../src/desk { Overview }
 import ../../src/organizers { Applicant }
 import ../../src/shortfalls { Shortfall }
@@ -13,7 +13,7 @@ import ./organizer_list { OrganizerList }
 pub view Attention(
   overview: Overview,
   applicants: [Applicant],
-  cancellations: [Cancellation],
+  cancellations: [CancellationCard],
   shortfalls: [Shortfall],
 ) {
   live waiting = applicants.filter(applicant => applicant.standing is :waiting)

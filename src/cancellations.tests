@@ -6,7 +6,7 @@ import ./appeals {
   Driver, NewAppeal, Town, appeals_for, asked, does, for_people, open_request, town, van_driver,
 }
 import ./bookings { acting }
-import ./cover { Cancellation, after_a_cancellation, driver, to_cover }
+import ./cover { CancellationCard, after_a_cancellation, driver, to_cover }
 import ./diary { accept_all, own_diary }
 import ./directory
 import ./entries { offers }
@@ -35,9 +35,13 @@ fn let_down(spans: [(Int, Int)]) -> TestClient {
 }
 
 // This leaves out the sample town's.
-fn omars_gaps() -> List<Cancellation> { to_cover().filter(it => it.group == "Food Bank") }
+fn omars_cancellations() -> List<CancellationCard> {
+  to_cover().filter(it => it.group == "Food Bank")
+}
 
-fn span_of(gap: Cancellation) -> (Int, Int) { (gap.slot.start / 60, gap.slot.end / 60) }
+fn span_of(cancellation: CancellationCard) -> (Int, Int) {
+  (cancellation.slot.start / 60, cancellation.slot.end / 60)
+}
 
 // Loads the sample town, and returns the entry of a driver there who is free on March 9.
 fn made_up_van() -> Text {
@@ -53,7 +57,7 @@ test "an evening's job isn't cover for the whole day's that it overlaps" with sc
     (omar, (abe, van)) = (let_down([(9, 17)]), driver("abe"))
     expect asks(omar, van, 9, from: 16, to: 19)
     accept_all(abe)
-    expect omars_gaps().map(span_of) == [(9, 17)]
+    expect omars_cancellations().map(span_of) == [(9, 17)]
   })
 }
 
@@ -62,7 +66,7 @@ test "a replacement covers its own job, and not another that overlaps it" with s
     (omar, (abe, van)) = (let_down([(9, 11), (10, 16)]), driver("abe"))
     expect asks(omar, van, 9, from: 10, to: 16)
     accept_all(abe)
-    expect omars_gaps().map(span_of) == [(9, 11)]
+    expect omars_cancellations().map(span_of) == [(9, 11)]
   })
 }
 
@@ -70,14 +74,14 @@ test "two jobs at the same time each need a replacement" with scenarios {
   play(() => {
     omar = let_down([(9, 11), (9, 11)])
     expect asks(omar, driver("abe").1, 9) and asks(omar, driver("zoe").1, 9)
-    expect omars_gaps().filter_map(it => it.waiting_for) == ["abe", "zoe"]
+    expect omars_cancellations().filter_map(it => it.waiting_for) == ["abe", "zoe"]
   })
 }
 
 test "asking a made-up driver isn't cover for a real one" with scenarios {
   play(() => {
     expect asks(after_a_cancellation().omar, made_up_van(), 9)
-    expect omars_gaps()[0].waiting_for is none
+    expect omars_cancellations()[0].waiting_for is none
   })
 }
 
@@ -154,11 +158,11 @@ test "an appeal takes over one cancellation for each place, the nearest first, a
     (needed, left): (Int, List<(Int, Int)>) =
       each((1, [(8, 12), (9, 12), (10, 16)]), (2, [(8, 12), (10, 16)]), (6, [(10, 16)]))
     made = omar.send(Server.appeals.make("Van driving", NewAppeal { ..on_march_9, needed }))
-    expect omars_gaps().map(span_of).sorted() == left
-    expect omars_gaps().all(it => it.waiting_for is none)
+    expect omars_cancellations().map(span_of).sorted() == left
+    expect omars_cancellations().all(it => it.waiting_for is none)
 
     omar.send(Server.appeals.cancel(made.id))
-    expect omars_gaps().map(span_of).sorted() == left
+    expect omars_cancellations().map(span_of).sorted() == left
   })
 }
 
@@ -477,7 +481,7 @@ test "the desk lists just the jobs that still need someone, whoever asks" (steps
         :coordinator_asks(job)
             if is_approved and needed.has(job) and waiting.all(it => it.job != job) => {
           (client, van) = driver("driver{number}")
-          id = omars_gaps().first_where(it => span_of(it) == spans[job])?.id else never
+          id = omars_cancellations().first_where(it => span_of(it) == spans[job])?.id else never
           signed_in("admin").send(Server.cover.ask(id, van))
           waiting.push(Asked { job, client })
         }
@@ -515,7 +519,7 @@ test "the desk lists just the jobs that still need someone, whoever asks" (steps
         else => {}
       }
 
-      expect omars_gaps().map(it => (span_of(it), it.waiting_for is not none))
+      expect omars_cancellations().map(it => (span_of(it), it.waiting_for is not none))
         == needed.map(job => (spans[job], waiting.any(it => it.job == job)))
     }
   })
@@ -532,7 +536,7 @@ data Round { desk_asks: Bool, omar_asks: Which, replies: [Response; 4], canceler
 type Rounds = List<Round> where it.size <= 4
 
 // The cancellations on the desk for which nobody has been asked.
-fn vacant() -> List<Cancellation> { to_cover().filter(it => it.waiting_for is none) }
+fn vacant() -> List<CancellationCard> { to_cover().filter(it => it.waiting_for is none) }
 
 fn asked_by(omar: TestClient, name: Str) -> Driver {
   who = van_driver(name)
