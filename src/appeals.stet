@@ -85,7 +85,7 @@ pub fn start(edit db: State, edit tx: Tx, opening: Opening, needed: Headcount) -
 
   id = tx.new_id()
   db.appeals.insert(id, Appeal { opening, needed, short: needed })
-  cancellations.take_over(edit db, opening, needed, tx.now)
+  cancellations.close_for_appeal(edit db, opening, needed, tx.now)
   prove appeal_specs.places_follow(old db, db)
   prove if appeal_specs.has_true_turns(old db) { appeal_specs.has_true_turns(db) }
   line.fill(edit db, edit tx, id, needed)

@@ -7,7 +7,7 @@ import ./access
 import ./account
 import ./actions { Action, Side, Stage }
 import ./booking { Booking, Worked }
-import ./cancellations
+import ./cover_search
 import ./lifecycle
 import ./promises { is_time_for }
 import ./state { State }
@@ -73,10 +73,10 @@ pub fn card(db: State, user: User, now: Moment, side: Side, id: Str, booking: Bo
     may_move: side is :organizer
       and access.may_move(db, user, booking)
       and actions.moving_refusal(booking, now) is none
-      and not cancellations.is_unanswered_cover(db, id, booking),
+      and not cover_search.is_unanswered_cover(db, id, booking),
     needs_cover: side is :organizer
-      and cancellations.unfilled(db, id, now) is not none
-      and cancellations.waiting_for(db, id) is none,
+      and cover_search.unfilled(db, id, now) is not none
+      and cover_search.waiting_for(db, id) is none,
     may_confirm: side is :volunteer
       and access.speaks_for(user, booking.volunteer_id)
       and actions.confirming_refusal(booking, now) is none,

@@ -1,10 +1,11 @@
-// Finding someone to cover a job that its volunteer has canceled.
+// The desk's calls for finding someone to cover a job that its volunteer has canceled.
 import calls
 import server/backend { Now, Staff, Tx, User }
 import ../share/slot { Slot }
 import ./access
 import ./account
 import ./cancellations
+import ./cover_search
 import ./diary
 import ./entry { Entry }
 import ./openings { Opening }
@@ -26,14 +27,14 @@ pub data CancellationCard {
 }
 
 export query list(staff: Staff, db: State, now: Now) -> List<CancellationCard> {
-  found = cancellations.all_unfilled(db, now).map(((id, canceled)) => CancellationCard {
+  found = cover_search.all_unfilled(db, now).map(((id, canceled)) => CancellationCard {
     id,
     group: canceled.job.group,
     skill: canceled.job.skill,
     place: canceled.job.place,
     slot: canceled.slot,
     canceled_by: account.name_of(db, canceled.volunteer_id),
-    waiting_for: cancellations.waiting_for(db, id).map(asked => account.name_of(db, asked)),
+    waiting_for: cover_search.waiting_for(db, id).map(asked => account.name_of(db, asked)),
     candidates: candidates(db, User.of_staff(staff), openings.of_booking(canceled), now),
   })
 
@@ -56,16 +57,18 @@ fn could_cover(db: State, entry: Entry, opening: Opening, now: Moment) -> Bool {
 
 // Makes an ordinary request in the group's name, which its volunteer is free to decline.
 export mutation ask(_: Staff, edit db: State, edit tx: Tx, id: Text, entry_id: Text) {
-  canceled = cancellations.unfilled(db, id, tx.now)
-    else fail calls.invalid("That job no longer needs cover.")
-  if cancellations.waiting_for(db, id) is not none {
+  canceled =
+    cover_search.unfilled(db, id, tx.now) else fail calls.invalid("That job no longer needs cover.")
+  if cover_search.waiting_for(db, id) is not none {
     fail calls.invalid("Someone has already been asked to cover that job.")
   }
 
   opening = openings.of_booking(canceled)
   entry = entry_to_ask(db, opening, entry_id, tx.now)
   made = requests.ask(edit db, edit tx, entry.volunteer_id, opening.job, [opening.slot_for(entry)])
-  for (request_id, _) in made { cancellations.add_request(edit db, id, request_id) }
+  for (request_id, request) in made {
+    cancellations.add_replacement(edit db, id, request_id, request)
+  }
 }
 
 // Fails unless they can be asked to cover it.
@@ -84,15 +87,15 @@ pub fn entry_to_ask(db: State, opening: Opening, entry_id: Str, now: Moment) -> 
 
 export mutation dismiss(user: User, edit db: State, now: Now, id: Text) {
   access.check_may_dismiss_cancellation(db, user, id)
-  if cancellations.waiting_for(db, id) is not none {
+  if cover_search.waiting_for(db, id) is not none {
     fail calls.invalid(
       "Someone has been asked to cover that job, so withdraw that request instead."
     )
   }
 
-  if cancellations.unfilled(db, id, now) is none {
+  if cover_search.unfilled(db, id, now) is none {
     fail calls.invalid("That job is no longer waiting for cover. Someone may have accepted it.")
   }
 
-  db.cancellations.remove(id)
+  cancellations.close(edit db, id)
 }

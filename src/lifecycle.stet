@@ -42,9 +42,7 @@ pub fn record(edit db: State, edit tx: Tx, id: Str, status: Status) -> Text? {
     return record_in_appeal(edit db, edit tx, appeal_id, moved)
   }
 
-  if status is :accepted { cancellations.note_acceptance(edit db, id) }
-  if status is :dropped { cancellations.note_cancellation(edit db, id, moved) }
-  if status is :withdrawn { cancellations.note_withdrawal(edit db, id, moved) }
+  cancellations.note_status(edit db, id, moved)
   notices.tell_of_status(edit db, edit tx, moved)
   none
 }

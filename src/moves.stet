@@ -8,7 +8,7 @@ import ./actions
 import ./availability
 import ./booking { Booking }
 import ./bookings { Progress }
-import ./cancellations
+import ./cover_search
 import ./entry { Entry }
 import ./ledger
 import ./ledger_specs { has_true_totals }
@@ -74,7 +74,7 @@ export mutation make(
   (id, now) = (seen.value.id, tx.now)
   saved = access.booking_to_move(db, user, id)
   if actions.moving_refusal(saved, now) is some(reason) { fail calls.invalid(reason) }
-  if cancellations.is_unanswered_cover(db, id, saved) {
+  if cover_search.is_unanswered_cover(db, id, saved) {
     fail calls.invalid(
       "That's cover for a cancellation, so it can be moved only once it's accepted."
     )

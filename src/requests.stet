@@ -109,11 +109,7 @@ export mutation make(
   tries.check_has_one_left(db, user.id, entry.volunteer_id, tx.now)
   tries.use_one(edit db, user.id, entry.volunteer_id, tx.now)
   made = ask(edit db, edit tx, entry.volunteer_id, job, slots)
-  for (id, booking) in made {
-    if cancellations.filled_by(db, booking, tx.now) is some(cancellation_id) {
-      cancellations.add_request(edit db, cancellation_id, id)
-    }
-  }
+  for (id, booking) in made { cancellations.note_request(edit db, id, booking, tx.now) }
 
   asked = made.map(((_, booking)) => booking.slot.date)
   Outcome { asked, unavailable: slots.map(it => it.date).filter(date => not asked.has(date)) }

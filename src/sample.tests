@@ -3,7 +3,7 @@ import time
 import server/scenarios { wait }
 import ./account { signed_in }
 import ./bookings { acting, first_request }
-import ./cancellations
+import ./cover_search
 import ./diary { own_diary }
 import ./directory { names_listed }
 import ./entries { offers }
@@ -57,7 +57,7 @@ test "the sample town has its bookings on whatever day it's loaded" {
     add_volunteers(edit db, "1", now)
     add_organizers(edit db, "1")
     sample_bookings.add(edit db, "1", now)
-    expect cancellations.all_unfilled(db, now).size == 2 and db.bookings.size() >= 12
+    expect cover_search.all_unfilled(db, now).size == 2 and db.bookings.size() >= 12
   }
 }
 

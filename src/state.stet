@@ -7,7 +7,7 @@ import server/store
 import ./appeal { Appeal, AppealIndexes }
 import ./appeal_specs { has_true_places, has_true_turns }
 import ./booking { Booking, BookingIndexes, MonthKey }
-import ./cancellations { Cancellation, CancellationIndexes }
+import ./cancellation { Cancellation, CancellationIndexes }
 import ./entry { Entry, EntryIndexes }
 import ./ledger_specs { has_true_totals }
 import ./notices { Notice }
