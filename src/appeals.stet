@@ -6,9 +6,10 @@ import ../share/headcount { Headcount }
 import ../share/slot { ClockTime, Slot }
 import ./access
 import ./appeal { Appeal }
-import ./appeal_specs { has_only_started, is_same_change }
+import ./appeal_specs
 import ./booking { Duty, Job, Place }
 import ./cancellations
+import ./change_specs { has_only_started, is_same_change }
 import ./lifecycle
 import ./line
 import ./openings { Opening }

@@ -1,9 +1,9 @@
 // What happens to someone's bookings when they leave, so that nobody is left waiting for them.
 import server/saved_state { Tx }
 import ./actions { Action }
-import ./appeal_specs { has_only_asked, is_going, is_same_change }
+import ./appeal_specs { is_going }
 import ./cancellations
-import ./ledger_specs { has_only_ended }
+import ./change_specs { has_only_asked, has_only_ended, is_same_change }
 import ./lifecycle
 import ./line
 import ./state { State }

@@ -5,9 +5,9 @@ import server/private_rows
 import ../share/slot { Slot }
 import ./appeal_specs { takes_places }
 import ./booking { Booking, month_key, MonthKey, Status }
+import ./change_specs { has_only_added }
 import ./ledger_specs {
-  are_taken_from, fits, has_no_more_room, has_only_added, has_room, has_true_totals, is_settled,
-  still_fit,
+  are_taken_from, fits, has_no_more_room, has_room, has_true_totals, is_settled, still_fit,
 }
 import ./promises { can_move, can_take }
 import ./state { State }

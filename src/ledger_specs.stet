@@ -1,13 +1,13 @@
-// What a change to several bookings keeps true. The proofs of `State.rules` rest on these, and they
-// never run. Where one says "all that has changed", that's apart from any mail that it posts.
+// What proofs say about a volunteer's hours: the monthly totals, and whether a booking has room.
+// These never run.
 import time
 import server/private_rows
 import ../share/slot { Slot }
-import ./appeal { Appeal }
-import ./appeal_specs { places_follow }
-import ./booking { Booking, month_key, MonthKey, Status }
+import ./booking { Booking, month_key, MonthKey }
 import ./promises
 import ./state { State }
+
+// ## Monthly totals
 
 // state.stet proves that a new server starts with this, and that every change keeps it.
 pub spec fn has_true_totals(db: State) -> Bool {
@@ -16,6 +16,17 @@ pub spec fn has_true_totals(db: State) -> Bool {
 
 spec fn held_under(db: State, month: MonthKey) -> Int {
   db.bookings.sum(it => if it.month() == month { it.held() } else { 0 })
+}
+
+pub spec fn totals_follow(before: State, after: State) -> Bool {
+  every month: MonthKey {
+    (after.used.row(month) else 0) - (before.used.row(month) else 0)
+      == after.bookings.sum_change(before.bookings, it => if it.month() == month {
+        it.held()
+      } else {
+        0
+      })
+  }
 }
 
 // The total that the ledger looks up is the one that the volunteer would work out by hand.
@@ -30,92 +41,28 @@ pub proof fn totals_are_calendar_months(db: State, volunteer_id: Str, date: time
     == promises.minutes_in_month(db, volunteer_id, date)
 }
 
-// All that has changed is that some of `wanted` have been added, each within its volunteer's
-// limits.
-pub spec fn has_only_added(before: State, after: State, wanted: [(Text, Booking)]) -> Bool {
-  identical(after, State { ..before, bookings: after.bookings, used: after.used })
-    and totals_follow(before, after)
+// ## Room for a new booking
+
+// This is `promises.can_take`, going by the month's saved total.
+pub spec fn has_room(db: State, volunteer_id: Str, slot: Slot) -> Bool {
+  claim if has_true_totals(db) { result == promises.can_take(db, volunteer_id, slot) }
+
+  promises.limits_set_by(db, volunteer_id) is some(limits)
+    and not promises.is_rest_day(limits, slot.date)
+    and (db.used.row(month_key(volunteer_id, slot.date)) else 0) + slot.minutes()
+      <= limits.minutes()
     and every id: Text {
-      if before.bookings.row(id) is none and after.bookings.row(id) is some(added) {
-        (any pair in wanted { identical(pair.1, added) }) and fits(after, id, added)
-      } else {
-        identical(after.bookings.row(id), before.bookings.row(id))
+      if db.bookings.row(id) is some(other) {
+        not promises.is_in_the_way(other, volunteer_id, slot)
       }
     }
 }
 
-// All that has changed is that some open bookings have been declined or canceled, in good time.
-pub spec fn has_only_ended(before: State, after: State, moment: Moment) -> Bool {
-  identical(after, State {
-    ..before,
-    bookings: after.bookings,
-    used: after.used,
-    cancellations: after.cancellations,
-    appeals: after.appeals,
-    outbox: after.outbox,
-  })
-    and totals_follow(before, after)
-    and places_follow(before, after)
-    and (every id: Text { needs_no_more(before.appeals.row(id), after.appeals.row(id)) })
-    and every id: Text {
-      identical(after.bookings.row(id), before.bookings.row(id))
-        or (before.bookings.row(id) is some(was)
-          and after.bookings.row(id) is some(now)
-          and identical(now, Booking { ..was, status: now.status })
-          and was.status.can_become(now.status)
-          and promises.is_time_for(was, now.status, moment)
-          and now.status is :declined | :dropped | :withdrawn)
+pub spec fn has_no_more_room(before: State, after: State) -> Bool {
+  every other: Booking {
+    if has_room(after, other.volunteer_id, other.slot) {
+      has_room(before, other.volunteer_id, other.slot)
     }
-}
-
-// All that has changed is one booking's status, and what follows from that for its cancellation or
-// appeal.
-pub spec fn has_only_recorded(before: State, after: State, id: Str, status: Status) -> Bool {
-  identical(after, State {
-    ..before,
-    bookings: after.bookings,
-    used: after.used,
-    cancellations: after.cancellations,
-    appeals: after.appeals,
-    outbox: after.outbox,
-  })
-    and totals_follow(before, after)
-    and places_follow(before, after)
-    and after.bookings.differs_only_at(before.bookings, id)
-    and before.bookings.row(id) is some(was)
-    and was.status.can_become(status)
-    and identical(after.bookings.row(id), some(Booking { ..was, status }))
-    and every appeal_id: Text {
-      if was.appeal_id() == appeal_id {
-        before.appeals.row(appeal_id)?.opening.job == was.job
-          and needs_no_more(before.appeals.row(appeal_id), after.appeals.row(appeal_id))
-          and (status is :withdrawn
-            or after.appeals.row(appeal_id)?.needed == before.appeals.row(appeal_id)?.needed)
-      } else {
-        identical(after.appeals.row(appeal_id), before.appeals.row(appeal_id))
-      }
-    }
-}
-
-pub spec fn needs_no_more(before: Appeal?, after: Appeal?) -> Bool {
-  if before is some(was) and after is some(now) {
-    identical(now.opening, was.opening)
-      and identical(now.tried, was.tried)
-      and now.is_canceled == was.is_canceled
-      and now.needed <= was.needed
-  } else {
-    before is none and after is none
-  }
-}
-
-pub spec fn totals_follow(before: State, after: State) -> Bool {
-  every month: MonthKey {
-    (after.used.row(month) else 0) - (before.used.row(month) else 0)
-      == after.bookings.sum_change(before.bookings, it => if it.month() == month {
-        it.held()
-      } else {
-        0
-      })
   }
 }
 
@@ -139,28 +86,7 @@ pub spec fn is_settled(db: State, id: Str, booking: Booking) -> Bool {
     or not has_room(db, booking.volunteer_id, booking.slot)
 }
 
-pub spec fn has_no_more_room(before: State, after: State) -> Bool {
-  every other: Booking {
-    if has_room(after, other.volunteer_id, other.slot) {
-      has_room(before, other.volunteer_id, other.slot)
-    }
-  }
-}
-
-// This is `promises.can_take`, going by the month's saved total.
-pub spec fn has_room(db: State, volunteer_id: Str, slot: Slot) -> Bool {
-  claim if has_true_totals(db) { result == promises.can_take(db, volunteer_id, slot) }
-
-  promises.limits_set_by(db, volunteer_id) is some(limits)
-    and not promises.is_rest_day(limits, slot.date)
-    and (db.used.row(month_key(volunteer_id, slot.date)) else 0) + slot.minutes()
-      <= limits.minutes()
-    and every id: Text {
-      if db.bookings.row(id) is some(other) {
-        not promises.is_in_the_way(other, volunteer_id, slot)
-      }
-    }
-}
+// ## A booking that has been saved
 
 pub spec fn fits(db: State, id: Str, added: Booking) -> Bool {
   db.limits.row(added.volunteer_id) is some(stored)

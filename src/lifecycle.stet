@@ -1,14 +1,14 @@
 // Everything that follows when a booking's status changes.
 import server/saved_state { Tx }
 import ./actions
-import ./appeal_specs {
-  has_only_advanced, has_only_withdrawn_from, has_true_turns, is_going, is_same_change,
-  places_follow,
-}
+import ./appeal_specs { has_true_turns, is_going, places_follow }
 import ./booking { Booking, Status }
 import ./cancellations
+import ./change_specs {
+  has_only_advanced, has_only_ended, has_only_recorded, has_only_withdrawn_from, is_same_change,
+}
 import ./ledger
-import ./ledger_specs { has_only_ended, has_only_recorded, totals_follow }
+import ./ledger_specs { totals_follow }
 import ./line
 import ./notices
 import ./promises

@@ -2,12 +2,12 @@
 import server/saved_state { Tx }
 import ../share/slot { Slot }
 import ./appeal { Appeal }
-import ./appeal_specs {
-  has_only_asked, has_only_closed, has_only_placed, has_only_tried, has_paid_for, has_tried,
-  is_going, is_same_change,
-}
+import ./appeal_specs { has_paid_for, has_tried, is_going }
 import ./availability
 import ./booking { Booking, Origin }
+import ./change_specs {
+  has_only_asked, has_only_closed, has_only_placed, has_only_tried, is_same_change,
+}
 import ./entry { Entry }
 import ./line_specs { has_run_out, is_in_line, is_next, is_saved, last_asked }
 import ./notices

@@ -5,6 +5,7 @@ import server/backend { Staff, Tx }
 import server/private_rows { Private }
 import ./appeal_specs
 import ./appeals
+import ./change_specs
 import ./departures
 import ./entry { Entry, Offer }
 import ./ledger_specs
@@ -38,7 +39,7 @@ export mutation load(_: Staff, edit db: State, edit tx: Tx) {
 }
 
 fn add_jobs(edit db: State, edit tx: Tx, load_id: Str) {
-  claim has_only_made_up_jobs(old db, db, tx.now) and appeal_specs.is_same_change(old tx, tx)
+  claim has_only_made_up_jobs(old db, db, tx.now) and change_specs.is_same_change(old tx, tx)
   claim ledger_specs.totals_follow(old db, db) and appeal_specs.places_follow(old db, db)
   claim if appeal_specs.has_true_turns(old db) { appeal_specs.has_true_turns(db) }
   claim promises.appeals_ask_for_their_own_jobs(old db, db)
