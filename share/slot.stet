@@ -39,13 +39,8 @@ pub fn Slot.overlap(self, other: Slot) -> Int {
   max(0, min(@end, other.end) - max(@start, other.start))
 }
 
+// `ledger_specs.clashing_is_sharing_a_minute` proves that this is true just if the volunteer would
+// be out for both at once.
 pub fn Slot.clashes(self, other: Slot) -> Bool {
-  // If two slots don't clash, there's no minute at which the volunteer is out for both.
-  claim if not result and @date == other.date {
-    every minute: Int { not (@is_out_at(minute) and other.is_out_at(minute)) }
-  }
-
   @date == other.date and @sets_out() < other.gets_home() and other.sets_out() < @gets_home()
 }
-
-spec fn Slot.is_out_at(self, minute: Int) -> Bool { @start - @travel <= minute < @end + @travel }

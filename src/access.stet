@@ -178,10 +178,6 @@ pub fn check_may_dismiss_cancellation(db: State, user: User, id: Str) {
 const days_of_contact = 7
 
 pub fn volunteer_contact(db: State, user: User, saved: Booking, now: Moment) -> Contact? {
-  claim if result is not none {
-    saved.job.organizer_id == user.id and saved.status is :accepted | :worked(_)
-  }
-
   claim result == promises.contact_earned(db, user.id, saved, now)
 
   if saved.job.organizer_id != user.id or not is_organizer(db, user) { return none }

@@ -16,28 +16,20 @@ spec fn filled(db: State, id: Str) -> Int {
   if db.appeals.row(id) is some(appeal) { appeal.needed - appeal.short } else { 0 }
 }
 
-// This counts as the store's own check does. `promises.no_appeal_has_too_many` has its own count.
-pub spec fn taken(db: State, id: Str) -> Int {
-  db.bookings.sum(it => if (it.appeal_id() else "") == id { it.places() } else { 0 })
+// This counts as the store's own check does. `promises.place_in` has its own count.
+spec fn places_of(booking: Booking, id: Str) -> Int {
+  if (booking.appeal_id() else "") == id { booking.places() } else { 0 }
 }
 
-pub spec fn places_taken(before: State, after: State, id: Str) -> Int? {
-  after.bookings.sum_change(before.bookings, it => if (it.appeal_id() else "") == id {
-    it.places()
-  } else {
-    0
-  })
+pub spec fn taken(db: State, id: Str) -> Int { db.bookings.sum(it => places_of(it, id)) }
+
+spec fn newly_taken(before: State, after: State, id: Str) -> Int? {
+  after.bookings.sum_change(before.bookings, it => places_of(it, id))
 }
 
 pub spec fn places_follow(before: State, after: State) -> Bool {
   every id: Text {
-    (if after.appeals.row(id) is some(now) { now.needed - now.short } else { 0 })
-        - (if before.appeals.row(id) is some(was) { was.needed - was.short } else { 0 })
-      == after.bookings.sum_change(before.bookings, it => if (it.appeal_id() else "") == id {
-        it.places()
-      } else {
-        0
-      })
+    filled(after, id) - filled(before, id) == newly_taken(before, after, id)
   }
 }
 
@@ -50,9 +42,9 @@ pub spec fn takes_places(
   wanted: [(Text, Booking)],
   count: Int,
 ) -> Bool {
-  (if wanted.all(it => promises.place_in(it.1, id) == 0) { places_taken(before, after, id) == 0 })
+  (if wanted.all(it => promises.place_in(it.1, id) == 0) { newly_taken(before, after, id) == 0 })
     and if wanted.all(it => promises.place_in(it.1, id) == 1) {
-      places_taken(before, after, id) == count
+      newly_taken(before, after, id) == count
     }
 }
 

@@ -12,6 +12,21 @@ import ./state { State }
 
 // ## What the steps share
 
+// These are the tables that asking, answering and canceling may change, so list a new one here if
+// they change it too. A step that leaves one of them alone says so itself.
+pub spec fn has_only_touched_jobs(before: State, after: State) -> Bool {
+  identical(after, State {
+    ..before,
+    bookings: after.bookings,
+    used: after.used,
+    cancellations: after.cancellations,
+    appeals: after.appeals,
+    tries: after.tries,
+    volunteers: after.volunteers,
+    outbox: after.outbox,
+  })
+}
+
 pub spec fn is_same_change(before: Tx, after: Tx) -> Bool {
   after.now == before.now and after.role == before.role and after.user_id == before.user_id
 }
@@ -41,14 +56,9 @@ pub spec fn has_only_added(before: State, after: State, wanted: [(Text, Booking)
 // All that has changed is one booking's status, and what follows from that for its cancellation or
 // appeal.
 pub spec fn has_only_recorded(before: State, after: State, id: Str, status: Status) -> Bool {
-  identical(after, State {
-    ..before,
-    bookings: after.bookings,
-    used: after.used,
-    cancellations: after.cancellations,
-    appeals: after.appeals,
-    outbox: after.outbox,
-  })
+  has_only_touched_jobs(before, after)
+    and identical(after.tries, before.tries)
+    and identical(after.volunteers, before.volunteers)
     and totals_follow(before, after)
     and places_follow(before, after)
     and after.bookings.differs_only_at(before.bookings, id)
@@ -76,16 +86,7 @@ pub spec fn has_only_advanced(
   status: Status,
   now: Moment,
 ) -> Bool {
-  identical(after, State {
-    ..before,
-    bookings: after.bookings,
-    used: after.used,
-    cancellations: after.cancellations,
-    appeals: after.appeals,
-    tries: after.tries,
-    volunteers: after.volunteers,
-    outbox: after.outbox,
-  })
+  has_only_touched_jobs(before, after)
     and before.bookings.row(id) is some(was)
     and was.status.can_become(status)
     and identical(after.bookings.row(id), some(Booking { ..was, status }))
@@ -106,14 +107,9 @@ pub spec fn has_only_advanced(
 
 // All that has changed is that some open bookings have been declined or canceled, in good time.
 pub spec fn has_only_ended(before: State, after: State, moment: Moment) -> Bool {
-  identical(after, State {
-    ..before,
-    bookings: after.bookings,
-    used: after.used,
-    cancellations: after.cancellations,
-    appeals: after.appeals,
-    outbox: after.outbox,
-  })
+  has_only_touched_jobs(before, after)
+    and identical(after.tries, before.tries)
+    and identical(after.volunteers, before.volunteers)
     and totals_follow(before, after)
     and places_follow(before, after)
     and (every id: Text { needs_no_more(before.appeals.row(id), after.appeals.row(id)) })
@@ -139,16 +135,7 @@ pub spec fn has_only_started(
   opening: Opening,
   now: Moment,
 ) -> Bool {
-  identical(after, State {
-    ..before,
-    bookings: after.bookings,
-    used: after.used,
-    cancellations: after.cancellations,
-    appeals: after.appeals,
-    tries: after.tries,
-    volunteers: after.volunteers,
-    outbox: after.outbox,
-  })
+  has_only_touched_jobs(before, after)
     and has_only_added_turns(before, after, now)
     and promises.tries_go_one_at_a_time(before, after, now)
     and before.appeals.row(id) is none
@@ -163,15 +150,8 @@ pub spec fn has_only_started(
 
 // All that has changed is that some appeals have gone down their lines.
 pub spec fn has_only_asked(before: State, after: State, now: Moment) -> Bool {
-  identical(after, State {
-    ..before,
-    bookings: after.bookings,
-    used: after.used,
-    appeals: after.appeals,
-    tries: after.tries,
-    volunteers: after.volunteers,
-    outbox: after.outbox,
-  })
+  has_only_touched_jobs(before, after)
+    and identical(after.cancellations, before.cancellations)
     and has_only_added_turns(before, after, now)
     and every id: Text {
       has_same_terms(before.appeals.row(id), after.appeals.row(id))
@@ -220,14 +200,9 @@ pub spec fn has_only_tried(before: State, after: State, id: Str, now: Moment) ->
 
 // All that has changed is that `added` has been saved, in one of the appeal's short places.
 pub spec fn has_only_placed(before: State, after: State, id: Str, added: Booking) -> Bool {
-  identical(after, State {
-    ..before,
-    bookings: after.bookings,
-    used: after.used,
-    appeals: after.appeals,
-    volunteers: after.volunteers,
-    outbox: after.outbox,
-  })
+  has_only_touched_jobs(before, after)
+    and identical(after.cancellations, before.cancellations)
+    and identical(after.tries, before.tries)
     and totals_follow(before, after)
     and still_fit(before, after)
     and places_follow(before, after)

@@ -144,16 +144,7 @@ spec fn is_real(row: Entry?) -> Bool { row is some(entry) and not is_made_up(ent
 
 // The new bookings are for made-up people, and fit. No older booking or appeal has changed.
 pub spec fn has_only_made_up_jobs(before: State, after: State, now: Moment) -> Bool {
-  identical(after, State {
-    ..before,
-    bookings: after.bookings,
-    used: after.used,
-    cancellations: after.cancellations,
-    appeals: after.appeals,
-    tries: after.tries,
-    volunteers: after.volunteers,
-    outbox: after.outbox,
-  })
+  change_specs.has_only_touched_jobs(before, after)
     and (every id: Text {
       before.appeals.row(id) is none or identical(after.appeals.row(id), before.appeals.row(id))
     })
