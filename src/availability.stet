@@ -1,8 +1,8 @@
 // Who can be asked for, and whose turn it is.
 import calls
-import text_search
 import time
 import ../share/hours
+import ../share/name_order
 import ../share/slot { Slot }
 import ./account
 import ./entry { Entry }
@@ -115,7 +115,7 @@ pub fn turn(db: State, volunteer_id: Str) -> (Moment, Text) {
   claim result.0 == line_specs.last_asked(db, volunteer_id)
 
   last_asked = db.volunteers.get(volunteer_id)?.last_asked else Moment.epoch()
-  (last_asked, text_search.fold(account.name_of(db, volunteer_id)))
+  (last_asked, name_order.sort_key(account.name_of(db, volunteer_id)))
 }
 
 pub fn note_asked(edit db: State, volunteer_id: Str, now: Moment) {

@@ -5,7 +5,7 @@ import server/saved_state { Tx }
 import ./appeal { Appeal }
 import ./appeal_specs { has_paid_for, has_same_terms, has_true_turns, needs_no_more, places_follow }
 import ./booking { Booking, Status }
-import ./ledger_specs { fits, still_fit, totals_follow }
+import ./ledger_specs { is_within_limits, stay_within_limits, totals_follow }
 import ./openings { Opening }
 import ./promises { tries_today }
 import ./state { State }
@@ -46,7 +46,7 @@ pub spec fn has_only_added(before: State, after: State, wanted: [(Text, Booking)
     and totals_follow(before, after)
     and every id: Text {
       if before.bookings.row(id) is none and after.bookings.row(id) is some(added) {
-        (any pair in wanted { identical(pair.1, added) }) and fits(after, id, added)
+        (any pair in wanted { identical(pair.1, added) }) and is_within_limits(after, id, added)
       } else {
         identical(after.bookings.row(id), before.bookings.row(id))
       }
@@ -98,7 +98,7 @@ pub spec fn has_only_advanced(
     })
     and every other_id: Text {
       if before.bookings.row(other_id) is none and after.bookings.row(other_id) is some(added) {
-        fits(after, other_id, added) and is_asked_in_turn(before, after, added, now)
+        is_within_limits(after, other_id, added) and is_asked_in_turn(before, after, added, now)
       } else {
         other_id == id or identical(after.bookings.row(other_id), before.bookings.row(other_id))
       }
@@ -160,14 +160,14 @@ pub spec fn has_only_asked(before: State, after: State, now: Moment) -> Bool {
 
 spec fn has_only_added_turns(before: State, after: State, now: Moment) -> Bool {
   totals_follow(before, after)
-    and still_fit(before, after)
+    and stay_within_limits(before, after)
     and places_follow(before, after)
     and promises.tries_are_only_used_up(before, after, now)
     and (if has_true_turns(before) { has_true_turns(after) })
     and nobody_comes_or_goes(before, after)
     and every id: Text {
       if before.bookings.row(id) is none and after.bookings.row(id) is some(added) {
-        fits(after, id, added) and is_asked_in_turn(before, after, added, now)
+        is_within_limits(after, id, added) and is_asked_in_turn(before, after, added, now)
       } else {
         identical(after.bookings.row(id), before.bookings.row(id))
       }
@@ -204,7 +204,7 @@ pub spec fn has_only_placed(before: State, after: State, id: Str, added: Booking
     and identical(after.cancellations, before.cancellations)
     and identical(after.tries, before.tries)
     and totals_follow(before, after)
-    and still_fit(before, after)
+    and stay_within_limits(before, after)
     and places_follow(before, after)
     and nobody_comes_or_goes(before, after)
     and after.appeals.differs_only_at(before.appeals, id)
@@ -216,7 +216,7 @@ pub spec fn has_only_placed(before: State, after: State, id: Str, added: Booking
       before.bookings.row(booking_id) is none
         and identical(after.bookings.row(booking_id), some(added))
         and after.bookings.differs_only_at(before.bookings, booking_id)
-        and fits(after, booking_id, added)
+        and is_within_limits(after, booking_id, added)
     }
 }
 

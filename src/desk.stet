@@ -1,9 +1,9 @@
 // What the coordinator sees of the whole town.
 import calls
 import fields
-import text_search
 import time { YearMonth }
 import server/backend { Now, Staff, User }
+import ../share/name_order
 import ../share/tally { Tally }
 import ./access
 import ./account
@@ -42,7 +42,7 @@ export query overview(staff: Staff, db: State, now: Now, wanted: YearMonth?) -> 
   loads = active.map(id => load_of(db, user, id, month))
   Overview {
     month,
-    loads: loads.sorted_by(it => (it.left, text_search.fold(it.name))),
+    loads: loads.sorted_by(it => (it.left, name_order.sort_key(it.name))),
     headings: headings(db, user),
   }
 }
@@ -74,7 +74,7 @@ fn headings(db: State, user: User) -> List<Heading> {
     }
   }
 
-  by_skill.values().sorted_by(it => text_search.fold(it.skill))
+  by_skill.values().sorted_by(it => name_order.sort_key(it.skill))
 }
 
 pub data VolunteerFile { diary: Diary, contact: ContactDetails }

@@ -7,7 +7,8 @@ import ./appeal_specs { takes_places }
 import ./booking { Booking, month_key, MonthKey, Status }
 import ./change_specs { has_only_added }
 import ./ledger_specs {
-  are_taken_from, fits, has_no_more_room, has_room, has_true_totals, is_settled, still_fit,
+  are_taken_from, has_no_more_room, has_room, has_true_totals, is_settled, is_within_limits,
+  stay_within_limits,
 }
 import ./promises { can_move, can_take }
 import ./state { State }
@@ -65,7 +66,7 @@ fn held_in(db: State, id: Str, month: MonthKey) -> Int {
 // Saves each new booking whose volunteer is free for it, in order, and holds its hours. Returns
 // those that it saved.
 pub fn hold_each(edit db: State, wanted: [(Text, Booking)]) -> List<(Text, Booking)> {
-  claim has_only_added(old db, db, wanted) and still_fit(old db, db)
+  claim has_only_added(old db, db, wanted) and stay_within_limits(old db, db)
   claim every pair in wanted { is_settled(db, pair.0, pair.1) }
   claim are_taken_from(result, wanted, old db, db)
   claim if result.is_empty() {
@@ -82,7 +83,7 @@ pub fn hold_each(edit db: State, wanted: [(Text, Booking)]) -> List<(Text, Booki
   var saved = List<(Text, Booking)>()
   for done, (id, booking) in wanted {
     invariant has_only_added(old db, db, wanted) and has_no_more_room(old db, db)
-    invariant still_fit(old db, db)
+    invariant stay_within_limits(old db, db)
     invariant are_taken_from(saved, wanted, old db, db) and saved.size <= done
     invariant if saved.is_empty() {
       identical(db, old db)
@@ -107,8 +108,8 @@ pub fn hold_each(edit db: State, wanted: [(Text, Booking)]) -> List<(Text, Booki
 fn hold(edit db: State, id: Str, booking: Booking) -> Bool {
   require booking.held() <= booking.slot.minutes()
   claim result == is_free(old db, booking.volunteer_id, booking.slot)
-  claim if result { fits(db, id, booking) } else { identical(db, old db) }
-  claim still_fit(old db, db) and has_no_more_room(old db, db)
+  claim if result { is_within_limits(db, id, booking) } else { identical(db, old db) }
+  claim stay_within_limits(old db, db) and has_no_more_room(old db, db)
 
   if not is_free(db, booking.volunteer_id, booking.slot) { return false }
   db.bookings.insert(id, booking)
@@ -145,9 +146,9 @@ pub fn set_status(edit db: State, id: Str, status: Status) {
   saved = db.bookings.get(id) else panic("the caller has just found it")
   if not saved.status.can_become(status) { panic("the caller has checked its status") }
 
-  moved = Booking { ..saved, status }
-  db.bookings.put(id, moved)
-  adjust(edit db, saved, moved.held() - saved.held())
+  changed = Booking { ..saved, status }
+  db.bookings.put(id, changed)
+  adjust(edit db, saved, changed.held() - saved.held())
 }
 
 fn adjust(edit db: State, booking: Booking, minutes: Int) {

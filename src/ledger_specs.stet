@@ -88,7 +88,8 @@ pub spec fn is_settled(db: State, id: Str, booking: Booking) -> Bool {
 
 // ## A booking that has been saved
 
-pub spec fn fits(db: State, id: Str, added: Booking) -> Bool {
+// The month's total already includes it, and it's on no rest day and clashes with no other booking.
+pub spec fn is_within_limits(db: State, id: Str, added: Booking) -> Bool {
   db.limits.row(added.volunteer_id) is some(stored)
     and stored.read(private_rows.read_as(added.volunteer_id)) is some(limits)
     and not limits.is_resting(added.slot.date)
@@ -99,9 +100,11 @@ pub spec fn fits(db: State, id: Str, added: Booking) -> Bool {
 }
 
 // What's been added hasn't crowded out any booking that was there.
-pub spec fn still_fit(before: State, after: State) -> Bool {
+pub spec fn stay_within_limits(before: State, after: State) -> Bool {
   every id: Text {
-    if before.bookings.row(id) is some(other) and fits(before, id, other) { fits(after, id, other) }
+    if before.bookings.row(id) is some(other) and is_within_limits(before, id, other) {
+      is_within_limits(after, id, other)
+    }
   }
 }
 

@@ -37,35 +37,35 @@ pub fn record(edit db: State, edit tx: Tx, id: Str, status: Status) -> Text? {
   }
 
   ledger.set_status(edit db, id, status)
-  moved = db.bookings.get(id) else panic("it has just been saved")
-  if moved.appeal_id() is some(appeal_id) {
-    return record_in_appeal(edit db, edit tx, appeal_id, moved)
+  changed = db.bookings.get(id) else panic("it has just been saved")
+  if changed.appeal_id() is some(appeal_id) {
+    return record_in_appeal(edit db, edit tx, appeal_id, changed)
   }
 
-  cancellations.note_status(edit db, id, moved)
-  notices.tell_of_status(edit db, edit tx, moved)
+  cancellations.note_status(edit db, id, changed)
+  notices.tell_of_status(edit db, edit tx, changed)
   none
 }
 
-fn record_in_appeal(edit db: State, edit tx: Tx, appeal_id: Str, moved: Booking) -> Text? {
+fn record_in_appeal(edit db: State, edit tx: Tx, appeal_id: Str, changed: Booking) -> Text? {
   var appeal = line.saved(db, appeal_id)
-  if moved.job != appeal.opening.job { panic("an appeal asks only for its own job") }
+  if changed.job != appeal.opening.job { panic("an appeal asks only for its own job") }
 
-  is_vacated = moved.status is :declined | :expired | :dropped
+  is_vacated = changed.status is :declined | :expired | :dropped
   if is_vacated { appeal.short += 1 }
-  if moved.status is :withdrawn { appeal.needed -= 1 }
+  if changed.status is :withdrawn { appeal.needed -= 1 }
   db.appeals.put(appeal_id, appeal)
 
   if appeal.is_canceled or not is_vacated {
-    notices.tell_of_status(edit db, edit tx, moved)
+    notices.tell_of_status(edit db, edit tx, changed)
     return none
   }
 
   // Of a decline or an expiry, the organizer hears only if it leaves a place short. It always does
   // for cover, since the line has already given up on that place.
-  if moved.status is :dropped {
-    notices.tell_of_status(edit db, edit tx, moved)
-  } else if moved.origin is :appeal_cover(_) {
+  if changed.status is :dropped {
+    notices.tell_of_status(edit db, edit tx, changed)
+  } else if changed.origin is :appeal_cover(_) {
     notices.tell_of_shortfall(edit db, edit tx, appeal)
     return none
   }

@@ -105,7 +105,7 @@ fn slot_for(db: State, saved: Booking, wanted: NewTime, now: Moment) -> Slot {
       }
   }
 
-  entry = listed_entry(db, saved) else fail calls.invalid(
+  entry = entry_for_job(db, saved) else fail calls.invalid(
     "They're no longer listed under {saved.job.skill}, so it can't be moved."
   )
   NewTime { date, start, end } = wanted
@@ -122,7 +122,8 @@ fn slot_for(db: State, saved: Booking, wanted: NewTime, now: Moment) -> Slot {
   slot
 }
 
-fn listed_entry(db: State, saved: Booking) -> Entry? {
+// The volunteer's entry under the job's heading, if that's in the directory.
+fn entry_for_job(db: State, saved: Booking) -> Entry? {
   claim if result is some(entry) {
     offers_job(db, saved, entry) and any id: Text { identical(db.entries.row(id), some(entry)) }
   } else {

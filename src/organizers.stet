@@ -1,7 +1,7 @@
 // Applying to organize for a group, and the coordinator's answer.
 import calls { Edit, Seen }
-import text_search
 import server/backend { Staff, Tx, User }
+import ../share/name_order
 import ./account
 import ./departures
 import ./organizer { Application, Organizer, Standing }
@@ -47,7 +47,7 @@ export mutation update(user: User, edit db: State, change: Edit<Application>) ->
 export query list(_: Staff, db: State) -> List<Applicant> {
   everyone = db.organizers.all().map(row => applicant(db, row.key(), row.value()))
   everyone.sorted_by(
-    it => (Int(it.standing), text_search.fold(spelling.key_of(it.application.group)))
+    it => (Int(it.standing), name_order.sort_key(spelling.key_of(it.application.group)))
   )
 }
 

@@ -150,7 +150,7 @@ pub spec fn has_only_made_up_jobs(before: State, after: State, now: Moment) -> B
     })
     and every id: Text {
       if before.bookings.row(id) is none and after.bookings.row(id) is some(added) {
-        ledger_specs.fits(after, id, added)
+        ledger_specs.is_within_limits(after, id, added)
           and is_made_up(added.volunteer_id)
           and before.organizers.row(added.job.organizer_id)?.standing == :approved
           and added.status is not :expired

@@ -1,8 +1,8 @@
 // The directory's headings. Volunteers may make up their own, but the directory spells each skill
 // one way, so that everyone who has it is listed and counted together.
 import calls
-import text_search
 import server/backend { User }
+import ../share/name_order
 import ./availability
 import ./entry { Entry, Skill }
 import ./promises
@@ -23,7 +23,7 @@ fn headings(entries: [Entry]) -> List<Skill> {
 
   Set.of(usual + entries.map(entry => entry.offer.skill))
     .keys()
-    .sorted_by(it => text_search.fold(it))
+    .sorted_by(it => name_order.sort_key(it))
 }
 
 export query suggestions(_user: User, db: State) -> List<Skill> {

@@ -4,7 +4,8 @@ import unicode
 
 pub fn are_same(a: Str, b: Str) -> Bool { key_of(a) == key_of(b) }
 
-// Every spelling of a name has the same key. It keeps accents, so sort by its `text_search.fold`.
+// Every spelling of a name has the same key. It keeps accents, so to sort names, use
+// share/name_order.stet.
 pub fn key_of(name: Str) -> Text { unicode.name_key(tidy(name)) }
 
 // Leaves one plain space between words.

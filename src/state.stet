@@ -156,6 +156,8 @@ pub State is saved_state.Stored {
     )
     proved require kept_appeals
 
+    // This one is only tested as each change is made. A proof starts from any saved rows at all,
+    // and nothing proved rules out a request that's already listed by two cancellations.
     tx.guard_rule("nobody covers two cancellations at once", rules.nobody_covers_two(before, after))
 
     // Those rules share helpers with the code that they test, and these promises share none.

@@ -1,7 +1,7 @@
 // What the coordinator should look at first.
-import text_search
 import ../../share/dates
 import ../../share/hours
+import ../../share/name_order
 import ../../src/cover { CancellationCard }
 import ../../src/desk { Overview }
 import ../../src/organizers { Applicant }
@@ -68,7 +68,7 @@ view ThinSkills(overview: Overview) {
           <div>
             <span class="name">{heading.skill}</span>
             <small>
-              for i, person in people.sorted_by(it => text_search.fold(it.name)) {
+              for i, person in people.sorted_by(it => name_order.sort_key(it.name)) {
                 if i > 0 { ", " }
                 <a href="/desk/{person.id}?month={overview.month}">{person.name}</a>
               }

@@ -3,6 +3,7 @@ import text_search
 import time
 import ../../share/dates
 import ../../share/hours
+import ../../share/name_order
 import ../../share/town
 import ../../src/directory { Directory, Listing }
 import ./appeal_dialog { AppealDialog }
@@ -15,7 +16,7 @@ view DirectoryScreen(
 ) at "/directory" in Shell {
   live found = await Server.directory.search(@date)
   live shown = @found.listings.filter(listing => matches(listing, @search))
-  live skills = Set.of(@shown.map(listing => listing.skill)).keys().sorted_by(text_search.fold)
+  live skills = Set.of(@shown.map(listing => listing.skill)).keys().sorted_by(name_order.sort_key)
   var wanted: Listing? = none
   var appealing_for: Text? = none
 
