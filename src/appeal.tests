@@ -13,7 +13,7 @@ import ./diary { own_diary }
 import ./ledger { march }
 import ./main { play }
 import ./organizers { approved_organizer, change_details, set_standing }
-import ./requests { asking }
+import ./requests { requesting }
 import ./rest
 import ./shortfalls { dismissing, on_desk }
 
@@ -103,7 +103,7 @@ fn Scene.upset(self, edit model: Model, upset: Upset) {
       @drivers[who].client.send(Server.rest.set_date(march(30), is_resting))
       model.people[who].is_resting = is_resting
     }
-    :asked_elsewhere(who) => if @pia.post_call(asking(@drivers[who].van, 29)).status() == 200 {
+    :asked_elsewhere(who) => if @pia.post_call(requesting(@drivers[who].van, 29)).status() == 200 {
       @pia.send(acting(own_diary(@drivers[who].client).to_answer[0], :withdraw))
       model.people[who].last_asked = model.now
     }

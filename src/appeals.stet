@@ -14,10 +14,10 @@ import ./lifecycle
 import ./line
 import ./openings { Opening }
 import ./promises
-import ./requests { Request }
 import ./sample
 import ./spelling
 import ./state { State }
+import ./timing
 import ./town_clock
 
 pub data NewAppeal {
@@ -68,7 +68,7 @@ pub fn opening_for(db: State, user: User, heading: Str, wanted: NewAppeal, now: 
   NewAppeal { date, start, end, place, duty, .. } = wanted
   Opening {
     job: Job { organizer_id: user.id, group, skill: first.offer.skill, place, duty },
-    slot: requests.slots_of(Request { date, start, end, place, duty }, travel: 0, now)[0],
+    slot: timing.checked_slot(date, start, end, travel: 0, now),
     is_made_up: listed.all(it => sample.is_made_up(it.1.volunteer_id)),
   }
 }

@@ -13,7 +13,7 @@ import ./ledger { march }
 import ./main { play }
 import ./organizers { approved_organizer, change_details, set_standing }
 import ./people { id_of }
-import ./requests { asking, asks }
+import ./requests { asks, requesting }
 import ./rest
 import ./sample
 import ./terms { Terms, change_terms, volunteer }
@@ -94,7 +94,7 @@ pub fn tries_left(organizer: TestClient, who: Driver) -> Int {
   saved = who.client.send(Server.terms.mine()) else never
   change_terms(who.client, Terms { ..saved, allowance: 0 })
   var left = 0
-  while organizer.post_call(asking(who.van, 30)).status() == 200 { left += 1 }
+  while organizer.post_call(requesting(who.van, 30)).status() == 200 { left += 1 }
   change_terms(who.client, saved)
   left
 }

@@ -1,5 +1,4 @@
 // Who can be asked for, and whose turn it is.
-import calls
 import time
 import ../share/hours
 import ../share/name_order
@@ -11,30 +10,7 @@ import ./ledger_specs { has_true_totals }
 import ./line_specs
 import ./promises { could_do_an_hour, could_start_at }
 import ./state { State }
-import ./town_clock
-
-// A volunteer always has this long to answer before they would have to set out.
-const least_notice = 1h
-
-pub fn gives_notice(slot: Slot, now: Moment) -> Bool {
-  town_clock.moment(slot.date, slot.sets_out()) >= now + least_notice
-}
-
-pub fn check_timing(slot: Slot, now: Moment) {
-  if date_problem(slot.date, now) is some(problem) { fail calls.invalid(problem) }
-  if not gives_notice(slot, now) {
-    fail calls.invalid("That's too soon. A volunteer needs an hour to answer before setting out.")
-  }
-}
-
-pub fn date_problem(date: time.Date, now: Moment) -> Text? {
-  if date < town_clock.today(now) { return "That date has passed." }
-  if date > town_clock.last_date(now) {
-    return "You can ask up to {town_clock.days_ahead} days ahead."
-  }
-
-  none
-}
+import ./timing
 
 // All the entries of each volunteer who is free for any of theirs.
 pub fn those_free_on(
@@ -104,7 +80,9 @@ fn is_free_on(db: State, entry: Entry, date: time.Date, now: Moment) -> Bool {
     }
 
     hour = Slot { date, start, end: start + 60, travel: entry.offer.travel }
-    if gives_notice(hour, now) and ledger.is_free(db, entry.volunteer_id, hour) { return true }
+    if timing.gives_notice(hour, now) and ledger.is_free(db, entry.volunteer_id, hour) {
+      return true
+    }
   }
 
   false

@@ -4,12 +4,12 @@ import server/backend { Now, Staff, Tx, User }
 import ../share/slot { Slot }
 import ./access
 import ./account
+import ./asking
 import ./cancellations
 import ./cover_search
 import ./diary
 import ./entry { Entry }
 import ./openings { Opening }
-import ./requests
 import ./state { State }
 
 // `left_after` is the minutes that they would still have that month.
@@ -65,7 +65,7 @@ export mutation ask(_: Staff, edit db: State, edit tx: Tx, id: Text, entry_id: T
 
   opening = openings.of_booking(canceled)
   entry = entry_to_ask(db, opening, entry_id, tx.now)
-  made = requests.ask(edit db, edit tx, entry.volunteer_id, opening.job, [opening.slot_for(entry)])
+  made = asking.ask(edit db, edit tx, entry.volunteer_id, opening.job, [opening.slot_for(entry)])
   for (request_id, request) in made {
     cancellations.add_replacement(edit db, id, request_id, request)
   }

@@ -6,6 +6,7 @@ import ./account
 import ./availability
 import ./sample
 import ./state { State }
+import ./timing
 import ./town_clock
 
 pub data Listing {
@@ -36,7 +37,7 @@ export query search(user: User, db: State, now: Now, date: time.Date?) -> Direct
     may_appeal: access.is_organizer(db, user),
   }
 
-  if date is some(day) { found.problem = availability.date_problem(day, now) }
+  if date is some(day) { found.problem = timing.date_problem(day, now) }
   if found.problem is not none { return found }
 
   shown = if date is some(day) {

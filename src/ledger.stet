@@ -120,6 +120,8 @@ fn hold(edit db: State, id: Str, booking: Booking) -> Bool {
 // Gives an open booking another slot, where it waits for an answer again. Returns false if its
 // volunteer isn't free.
 pub fn move(edit db: State, id: Str, slot: Slot, expires: Moment) -> Bool {
+  claim promises.nobody_loses_a_rest_day(old db, db)
+
   saved = db.bookings.get(id) else panic("the caller has just found it")
   if not is_free(db, saved.volunteer_id, slot, own_id: id) { return false }
 

@@ -3,6 +3,7 @@ import server/saved_state { Tx }
 import ../share/slot { Slot }
 import ./appeal { Appeal }
 import ./appeal_specs { has_paid_for, has_tried, is_going }
+import ./asking
 import ./availability
 import ./booking { Booking, Origin }
 import ./change_specs {
@@ -13,8 +14,8 @@ import ./line_specs { has_run_out, is_in_line, is_next, is_saved, last_asked }
 import ./notices
 import ./openings
 import ./promises { new_booking, tries_today }
-import ./requests
 import ./state { State }
+import ./timing
 import ./tries
 
 // Asks someone for each of `count` places, which have just been counted as short. Any that the
@@ -141,7 +142,7 @@ pub fn ask(edit db: State, edit tx: Tx, id: Str, entry: Entry, origin: Origin) {
 
   appeal = saved(db, id)
   (job, slot) = (appeal.opening.job, appeal.opening.slot_for(entry))
-  if requests.ask(edit db, edit tx, entry.volunteer_id, job, [slot], origin).is_empty() {
+  if asking.ask(edit db, edit tx, entry.volunteer_id, job, [slot], origin).is_empty() {
     panic("the caller has checked that it fits")
   }
 
@@ -165,6 +166,6 @@ pub fn saved(db: State, id: Str) -> Appeal { db.appeals.get(id) else panic("no a
 
 spec fn request_to(entry: Entry, appeal: Appeal, origin: Origin, now: Moment) -> Booking {
   slot = Slot { ..appeal.opening.slot, travel: entry.offer.travel }
-  expires = requests.expiry(slot, now, origin)
+  expires = timing.expiry(slot, now, origin)
   Booking { volunteer_id: entry.volunteer_id, job: appeal.opening.job, slot, expires, origin }
 }

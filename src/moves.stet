@@ -14,9 +14,9 @@ import ./ledger
 import ./ledger_specs { has_true_totals }
 import ./notices
 import ./promises { minutes_in_month, minutes_taken_in, tries_today }
-import ./requests { Request }
 import ./spelling
 import ./state { State }
+import ./timing
 import ./tries
 
 pub data NewTime { date: time.Date, start: ClockTime, end: ClockTime }
@@ -84,7 +84,7 @@ export mutation make(
   slot = slot_for(db, saved, wanted, now)
   tries.check_has_one_left(db, user.id, saved.volunteer_id, now)
   tries.use_one(edit db, user.id, saved.volunteer_id, now)
-  if not ledger.move(edit db, id, slot, requests.expiry(slot, now)) { return false }
+  if not ledger.move(edit db, id, slot, timing.expiry(slot, now)) { return false }
 
   availability.note_asked(edit db, saved.volunteer_id, now)
   notices.tell_of_move(edit db, edit tx, saved, slot)
@@ -94,14 +94,14 @@ export mutation make(
 // Fails unless a new request for the job could have that time. This goes by no secret.
 fn slot_for(db: State, saved: Booking, wanted: NewTime, now: Moment) -> Slot {
   claim if succeeds {
-    is_offered(db, saved, wanted, result) and requests.is_in_reach(result, now)
+    is_offered(db, saved, wanted, result) and timing.is_in_reach(result, now)
   }
 
   claim if fails and wanted.start < wanted.end {
     (wanted.date, wanted.start, wanted.end) == (saved.slot.date, saved.slot.start, saved.slot.end)
       or (every slot: Slot { not is_offered(db, saved, wanted, slot) })
       or any slot: Slot {
-        is_offered(db, saved, wanted, slot) and not requests.is_in_reach(slot, now)
+        is_offered(db, saved, wanted, slot) and not timing.is_in_reach(slot, now)
       }
   }
 
@@ -113,8 +113,7 @@ fn slot_for(db: State, saved: Booking, wanted: NewTime, now: Moment) -> Slot {
     is_offered(db, saved, wanted, Slot { date, start, end, travel: entry.offer.travel })
   }
 
-  request = Request { date, start, end, place: saved.job.place, duty: saved.job.duty }
-  slot = requests.slots_of(request, entry.offer.travel, now)[0]
+  slot = timing.checked_slot(date, start, end, entry.offer.travel, now)
   if slot.is_same_time(saved.slot) {
     fail calls.invalid("That's when it is already. Choose another date or other times.")
   }

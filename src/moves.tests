@@ -16,7 +16,7 @@ import ./entry { Offer }
 import ./ledger { march }
 import ./main { play }
 import ./organizers { approved_organizer, change_details }
-import ./requests { Cast, asks, cast, on_day }
+import ./requests { Cast, Request, asks, cast, on_day }
 import ./entries
 import ./rest
 import ./terms { Terms, change_terms }

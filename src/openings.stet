@@ -8,6 +8,7 @@ import ./promises
 import ./sample
 import ./spelling
 import ./state { State }
+import ./timing
 
 // The slot's travel is ignored, since each volunteer has their own. `is_made_up` says whether it's
 // for the sample town's people or for real ones, who never stand in for each other.
@@ -47,5 +48,5 @@ fn has_said_no(db: State, volunteer_id: Str, opening: Opening) -> Bool {
 // This goes by the volunteer's private limits.
 pub fn fits(db: State, opening: Opening, entry: Entry, now: Moment) -> Bool {
   wanted = opening.slot_for(entry)
-  availability.gives_notice(wanted, now) and ledger.is_free(db, entry.volunteer_id, wanted)
+  timing.gives_notice(wanted, now) and ledger.is_free(db, entry.volunteer_id, wanted)
 }

@@ -15,7 +15,7 @@ import ./main { play }
 import ./moves { after_accepting, moves_to, moving, to_day }
 import ./organizers { approved_organizer }
 import ./people { invited }
-import ./requests { Cast, Request, asking, asks, cast, on_day }
+import ./requests { Cast, Request, asks, cast, on_day, requesting }
 import ./rest
 import ./terms { Terms, volunteer }
 
@@ -91,7 +91,7 @@ type Reason = booked | asked_for | resting | spent
 fn make_unavailable(people: Cast, pia: TestClient, reason: Reason) -> Reply {
   Cast { vera, van, .. } = people
   until = if reason is :booked | :asked_for { 22 } else { 8 }
-  reply = pia.post_call(asking(van, 31, from: 7, to: until))
+  reply = pia.post_call(requesting(van, 31, from: 7, to: until))
   if reason is :resting | :spent { vera.send(acting(first_request(pia), :decline)) }
 
   match reason {
@@ -173,7 +173,7 @@ test "a refusal is the same for a rest day, another booking and a lack of hours"
     vera.send(Server.rest.set_date(march(8), true))
     expect asks(approved_organizer("pia"), van, 9)
     for (day, until) in [(8, 11), (9, 11), (10, 17)] {
-      expect omar.post_call(asking(van, day, to: until)).body
+      expect omar.post_call(requesting(van, day, to: until)).body
         == "\{\"asked\":[],\"unavailable\":[\"{march(day)}\"]}"
     }
   })

@@ -1,4 +1,4 @@
-// Asking for a volunteer.
+// Asking for a volunteer by name, for one date or as a repeat.
 import calls
 import time
 import server/backend { Tx, User }
@@ -7,24 +7,16 @@ import ../share/repeat { DateCount, Repeat }
 import ../share/slot { ClockTime, Slot }
 import ./access
 import ./account
-import ./availability
-import ./booking { Booking, Duty, Job, Origin, Place }
+import ./asking { is_waiting }
+import ./booking { Duty, Job, Place }
 import ./cancellations
 import ./entry { Entry }
-import ./ledger
 import ./ledger_specs { has_true_totals }
-import ./notices
 import ./promises { can_take, tries_today }
 import ./spelling
 import ./state { State }
-import ./town_clock
+import ./timing
 import ./tries
-
-// Others are waiting behind someone whose turn it is.
-table time_to_answer(origin: Origin) -> Duration {
-  :turn(_) => 24h
-  else     => 72h
-}
 
 pub data Request {
   date: time.Date,
@@ -108,20 +100,20 @@ export mutation make(
 
   tries.check_has_one_left(db, user.id, entry.volunteer_id, tx.now)
   tries.use_one(edit db, user.id, entry.volunteer_id, tx.now)
-  made = ask(edit db, edit tx, entry.volunteer_id, job, slots)
+  made = asking.ask(edit db, edit tx, entry.volunteer_id, job, slots)
   for (id, booking) in made { cancellations.note_request(edit db, id, booking, tx.now) }
 
   asked = made.map(((_, booking)) => booking.slot.date)
   Outcome { asked, unavailable: slots.map(it => it.date).filter(date => not asked.has(date)) }
 }
 
-pub fn slots_of(request: Request, travel: Travel, now: Moment) -> List<Slot> {
+fn slots_of(request: Request, travel: Travel, now: Moment) -> List<Slot> {
   claim if succeeds {
-    every slot in result { availability.gives_notice(slot, now) }
+    every slot in result { timing.gives_notice(slot, now) }
   }
 
   claim succeeds == every i in 0..dates_wanted(request) {
-    slot_wanted(request, travel, i) is some(slot) and is_in_reach(slot, now)
+    slot_wanted(request, travel, i) is some(slot) and timing.is_in_reach(slot, now)
   }
 
   claim if succeeds {
@@ -130,87 +122,14 @@ pub fn slots_of(request: Request, travel: Travel, now: Moment) -> List<Slot> {
   }
 
   Request { start, end, repeat, .. } = request
-  if end <= start {
-    fail calls.invalid("It has to end after it starts.", field: "end")
-  }
-
   var slots = List<Slot>()
   count = if repeat is :once { 1 } else { request.date_count }
   for number in 0..count {
     date = request.date.plus_days(number * repeat.days) else panic("the date before it was checked")
-    wanted = Slot { date, start, end, travel }
-    availability.check_timing(wanted, now)
-    slots.push(wanted)
+    slots.push(timing.checked_slot(date, start, end, travel, now))
   }
 
   slots
-}
-
-// Asks for each of the slots that the volunteer is free for, in order. Returns the bookings that
-// were made, each with its id.
-pub fn ask(
-  edit db: State,
-  edit tx: Tx,
-  volunteer_id: Str,
-  job: Job,
-  slots: [Slot],
-  origin: Origin = :by_name,
-) -> List<(Text, Booking)> {
-  claim if has_true_totals(old db) {
-    every slot in slots {
-      is_waiting(db, job.organizer_id, volunteer_id, slot) or not can_take(db, volunteer_id, slot)
-    }
-  }
-
-  claim if has_true_totals(old db) {
-    result.size <= slots.size
-      and (if result.is_empty() {
-        every slot in slots { not can_take(old db, volunteer_id, slot) }
-      })
-      and every pair in result {
-        slots.has(pair.1.slot)
-          and can_take(old db, volunteer_id, pair.1.slot)
-          and is_waiting(db, job.organizer_id, volunteer_id, pair.1.slot)
-      }
-  }
-
-  claim every id: Text {
-    if promises.new_booking(old db, db, id) is some(added) { added.job == job }
-  }
-
-  (request_id, now) = (tx.new_id(), tx.now)
-  wanted = slots.map(
-    slot => (
-      Text("{request_id}-{slot.date}"),
-      Booking { volunteer_id, job, slot, expires: expiry(slot, now, origin), origin },
-    )
-  )
-  made = ledger.hold_each(edit db, wanted)
-  prove if has_true_totals(old db) { has_true_totals(db) }
-  prove every i in 0..slots.size {
-    ledger_specs.is_settled(db, wanted[i].0, wanted[i].1) and wanted[i].1.slot == slots[i]
-  }
-
-  if not made.is_empty() {
-    availability.note_asked(edit db, volunteer_id, now)
-    notices.tell_of_request(edit db, edit tx, made.map(it => it.1))
-  }
-
-  made
-}
-
-pub fn expiry(slot: Slot, asked_at: Moment, origin: Origin = :by_name) -> Moment {
-  min(asked_at + time_to_answer(origin), town_clock.moment(slot.date, slot.sets_out()))
-}
-
-spec fn is_waiting(db: State, organizer_id: Str, volunteer_id: Str, slot: Slot) -> Bool {
-  any id: Text {
-    db.bookings.row(id) is some(saved)
-      and saved.job.organizer_id == organizer_id
-      and saved.volunteer_id == volunteer_id
-      and saved.slot == slot
-      and saved.status is :pending
-  }
 }
 
 spec fn may_ask(db: State, organizer_id: Str, entry: Entry, now: Moment) -> Bool {
@@ -229,9 +148,4 @@ spec fn slot_wanted(request: Request, travel: Travel, number: Int) -> Slot? {
   if request.end <= request.start or not (0 <= number < 6) { return none }
   date = try request.date.plus_days(number * request.repeat.days)
   Slot { date, start: request.start, end: request.end, travel }
-}
-
-pub spec fn is_in_reach(slot: Slot, now: Moment) -> Bool {
-  town_clock.today(now) <= slot.date <= town_clock.last_date(now)
-    and promises.setting_out(slot) >= now + 1h
 }

@@ -34,7 +34,7 @@ pub fn on_day(day: Int, from: Int = 9, to: Int = 11) -> Request {
   }
 }
 
-pub fn asking(
+pub fn requesting(
   entry_id: Str,
   day: Int,
   from: Int = 9,
@@ -52,7 +52,7 @@ pub fn asks(
   to: Int = 11,
   heading: Str = "Van driving",
 ) -> Bool {
-  not client.send(asking(entry_id, day, from, to, heading)).asked.is_empty()
+  not client.send(requesting(entry_id, day, from, to, heading)).asked.is_empty()
 }
 
 fn fill_in_request(client: TestClient) -> BrowserTab {
@@ -266,7 +266,7 @@ test "a request holds its hours once, even if the server crashes or its disk fai
   play(() => {
     Cast { vera, omar, van } = cast()
     same_call = omar.with_header("idempotency-key", "first-request")
-    _ = simulate(() => same_call.post_call(asking(van, 9)))
+    _ = simulate(() => same_call.post_call(requesting(van, 9)))
     expect asks(same_call, van, 9)
     expect own_diary(vera).tally.asked == 180
   })

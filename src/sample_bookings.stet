@@ -9,10 +9,10 @@ import ./ledger
 import ./ledger_specs
 import ./openings { Opening }
 import ./promises
-import ./requests
 import ./sample { has_only_made_up_jobs, is_made_up, made_up_id }
 import ./sample_town { Errand, Neighbor }
 import ./state { State }
+import ./timing
 import ./town_clock
 
 pub fn add(edit db: State, load_id: Str, now: Moment) {
@@ -90,7 +90,7 @@ fn booking_of(
   job = job_of(load_id, errand)
 
   // The others count as asked and answered just now, even if their dates have passed.
-  expires = if status is :pending { requests.expiry(slot, now) } else { now + 1h }
+  expires = if status is :pending { timing.expiry(slot, now) } else { now + 1h }
   Booking { volunteer_id: made_up_id(load_id, who.name), job, slot, expires, status }
 }
 

@@ -6,7 +6,7 @@ import ./ledger { march }
 import ./main { play }
 import ./moves { moves_to, to_day }
 import ./organizers { approved_organizer }
-import ./requests { Cast, Request, asking, asks, cast, on_day }
+import ./requests { Cast, Request, asks, cast, on_day, requesting }
 import ./terms { volunteer }
 
 const none_left = "You've tried this volunteer 3 times today. Ask someone else, or try tomorrow."
@@ -135,7 +135,7 @@ test "of five requests that an organizer sends at once, three are answered" with
   play(() => {
     simulate(only: [], () => {
       Cast { omar, van, .. } = cast(hours: 40)
-      statuses = tasks.map_index(5, i => omar.post_call(asking(van, 9 + i)).status())
+      statuses = tasks.map_index(5, i => omar.post_call(requesting(van, 9 + i)).status())
       expect statuses.sorted() == [200, 200, 200, 400, 400]
     })
   })

@@ -1,4 +1,4 @@
-import ../share/hours { Travel }
+import ../share/hours
 import ./ledger { march }
 
 // Once its time is confirmed, a job is no longer in anyone's way, as far as the ledger and its
