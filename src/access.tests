@@ -2,20 +2,19 @@ import calls { Edit }
 import server/access_test { Customer }
 import server/request_search
 import server/scenarios { TestClient, wait }
-import ./account { joined, signed_in }
 import ./appeals { NewAppeal }
-import ./bookings { acting }
 import ./cover
-import ./diary { accept_all, own_diary }
 import ./entries
 import ./entry { Offer }
 import ./main { play }
-import ./moves { NewTime, moving }
-import ./organizers { approved_organizer }
-import ./people { invited }
+import ./moves { NewTime }
+import ./people
 import ./requests { Request }
 import ./shortfalls
 import ./terms { Terms }
+import ./helpers/readings { own_diary }
+import ./helpers/steps { accept_all, acting, moving }
+import ./helpers/users { approved_organizer, invited, joined, signed_in }
 
 // This fails if a user can see or change what's another's, or use what's only for coordinators. It
 // finds each export by itself. privacy.tests covers what the shared routes might give away.

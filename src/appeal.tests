@@ -3,19 +3,17 @@
 import tasks
 import server/scenarios { TestClient, wait }
 import ../share/headcount { Headcount }
-import ./account { signed_in }
-import ./appeals {
-  Driver, NewAppeal, Town, appealing, appeals_for, asked, counts, does, for_people, open_request,
-  town, tries_left, van_driver,
-}
-import ./bookings { acting }
-import ./diary { own_diary }
-import ./ledger { march }
+import ./appeals { NewAppeal }
 import ./main { play }
-import ./organizers { approved_organizer, change_details, set_standing }
-import ./requests { requesting }
 import ./rest
-import ./shortfalls { dismissing, on_desk }
+import ./shortfalls
+import ./helpers/calendar { march }
+import ./helpers/readings { asked, counts, on_desk, open_request, own_diary, tries_left }
+import ./helpers/steps { acting, appealing, appeals_for, dismissing, does, for_people, requesting }
+import ./helpers/towns { Town, town }
+import ./helpers/users {
+  Driver, approved_organizer, change_details, set_standing, signed_in, van_driver,
+}
 
 type Who = Int where 0 <= it <= 4
 type Part = not_in | waiting(until: Int, is_cover: Bool) | accepted

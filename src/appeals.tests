@@ -1,115 +1,26 @@
-import calls { ExportCall }
 import test_tabs { css }
-import server/scenarios { Checkpoint, TestClient, becomes_true, checkpoint, stored_rows, wait }
-import ../share/dates
-import ../share/hours { Travel }
-import ./account { signed_in }
-import ./actions { Action }
-import ./bookings { Card, acting }
-import ./diary { own_diary }
-import ./directory { names_listed }
-import ./entries { offers }
-import ./ledger { march }
+import server/scenarios { becomes_true, checkpoint, stored_rows, wait }
+import ./bookings { Card }
 import ./main { play }
-import ./organizers { approved_organizer, change_details, set_standing }
-import ./people { id_of }
-import ./requests { asks, requesting }
 import ./rest
-import ./sample
-import ./terms { Terms, change_terms, volunteer }
-import ./town_clock
-
-pub data Driver { client: TestClient, van: Text }
-
-pub fn van_driver(name: Str, travel: Travel = 30) -> Driver {
-  client = volunteer(name, hours: 20)
-  Driver { client, van: offers(client, "Van driving", travel) }
+import ./terms { Terms }
+import ./helpers/calendar { march, wait_until }
+import ./helpers/mailboxes { first_lines, inbox }
+import ./helpers/readings {
+  asked, counts, deadline, hours_held, names_listed, open_request, own_diary, tries_left,
 }
-
-pub data Town { ana: Driver, ben: Driver, cy: Driver, dee: Driver, eve: Driver, omar: TestClient }
-
-// Five drivers have never been asked, and it's 10 am on Monday, March 1. They join out of order, so
-// that their ids don't sort as their names do.
-pub fn town(anas_travel: Travel = 30) -> Town {
-  people = Town {
-    dee: van_driver("dee"),
-    ben: van_driver("ben"),
-    eve: van_driver("eve"),
-    ana: van_driver("ana", anas_travel),
-    cy: van_driver("cy"),
-    omar: approved_organizer("omar"),
-  }
-
-  wait_until(1, 10)
-  people
-}
-
-// Waits until the town's clocks show this time, on a day in March.
-pub fn wait_until(day: Int, hour: Int, minute: Int = 0) {
-  wait(town_clock.moment(march(day), hour * 60 + minute) - Clock.now())
-}
-
-// The job is on Saturday, March 13, from 9 to 11 am.
-pub fn for_people(needed: Headcount) -> NewAppeal {
-  NewAppeal { date: march(13), start: 540, end: 660, place: "The hall", duty: "Move boxes", needed }
-}
-
-pub fn appealing(needed: Headcount) -> ExportCall<AppealCard> {
-  Server.appeals.make("Van driving", for_people(needed))
-}
-
-// Returns the appeal's id.
-pub fn appeals_for(organizer: TestClient, needed: Headcount) -> Text {
-  organizer.send(appealing(needed)).id
-}
-
-// How many are needed, accepted, waiting and short, in the organizer's only appeal.
-pub fn counts(organizer: TestClient) -> [Int; 4] {
-  [only] = organizer.send(Server.appeals.mine()) else panic("they should have one appeal")
-  [only.needed, only.accepted, only.waiting, only.short]
-}
-
-// Each person in the organizer's list, as in "ana pending".
-pub fn asked(organizer: TestClient) -> List<Text> {
-  organizer.send(Server.bookings.requested()).map(card => "{card.person} {card.stage.name}")
-}
-
-// The volunteer does this to their latest open request.
-pub fn does(who: Driver, action: Action) { who.client.send(acting(open_request(who), action)) }
-
-pub fn open_request(who: Driver) -> Card {
-  diary = own_diary(who.client)
-  (diary.in_month + diary.to_answer).last_where(it => it.stage is :pending | :accepted) else never
-}
-
-pub fn deadline(who: Driver) -> Text {
-  expires = own_diary(who.client).to_answer[0].expires
-  dates.long_with_time(expires.date, expires.time)
-}
-
-pub fn hours_held(who: Driver) -> Int { own_diary(who.client).tally.used() / 60 }
-
-// Finds out by using them up, while the volunteer gives no hours.
-pub fn tries_left(organizer: TestClient, who: Driver) -> Int {
-  saved = who.client.send(Server.terms.mine()) else never
-  change_terms(who.client, Terms { ..saved, allowance: 0 })
-  var left = 0
-  while organizer.post_call(requesting(who.van, 30)).status() == 200 { left += 1 }
-  change_terms(who.client, saved)
-  left
-}
-
-// The first line of each mail that someone has been sent.
-pub fn mails(name: Str, since: Checkpoint) -> List<Text> {
-  wait(20s)
-  since.outgoing_calls("MAIL {name}@example.com").map(it => Text(it.body.lines()[0]))
+import ./helpers/steps { acting, appealing, appeals_for, asks, does, for_people }
+import ./helpers/towns { Town, town }
+import ./helpers/users {
+  approved_organizer, change_details, change_terms, offers, set_disabled, set_standing, signed_in,
+  van_driver,
 }
 
 test "case 1: an appeal passes over those whom it doesn't fit, who keep their turn" with scenarios {
   play(() => {
     Town { ana, ben, cy, dee, eve, omar } = town()
     ana.client.send(Server.rest.set_date(march(13), true))
-    change_terms(ben.client, Terms { allowance: 2, phone: "555-0100" })
+    _ = change_terms(ben.client, Terms { allowance: 2, phone: "555-0100" })
     since = checkpoint()
 
     reply = omar.post_call(appealing(2)).body + omar.post_call(Server.appeals.mine()).body
@@ -120,7 +31,7 @@ test "case 1: an appeal passes over those whom it doesn't fit, who keep their tu
     }
 
     expect names_listed(omar) == ["ana", "ben", "eve", "cy", "dee"]
-    expect ["ana", "ben", "cy", "dee", "eve", "omar"].map(name => mails(name, since).size)
+    expect ["ana", "ben", "cy", "dee", "eve", "omar"].map(name => first_lines(name, since).size)
       == [0, 0, 1, 1, 0, 0]
     expect [ana, ben, cy, dee, eve].map(who => tries_left(omar, who)) == [2, 2, 2, 2, 3]
   })
@@ -170,7 +81,7 @@ test "an appeal skips its organizer, and says once that it's short" with scenari
     since = checkpoint()
     _ = appeals_for(omar, 6)
     expect counts(omar) == [6, 0, 5, 1] and own_diary(omar).to_answer.is_empty()
-    expect mails("omar", since) == ["Your appeal is 1 place short."]
+    expect first_lines("omar", since) == ["Your appeal is 1 place short."]
   })
 }
 
@@ -183,11 +94,6 @@ test "an appeal uses made-up people only if its heading has no real ones" with s
     _ = omar.send(Server.appeals.make("Website help", for_people(1)))
     expect asked(omar) == ["ana pending", "Priya Raman pending"]
   })
-}
-
-pub fn set_disabled(name: Str, is_disabled: Bool) {
-  admin = signed_in("admin")
-  admin.send(Server.people.set_disabled(id_of(admin, name), is_disabled))
 }
 
 type Ending = canceled | suspended | disabled
@@ -214,9 +120,9 @@ test "case 7: an appeal that's canceled, or whose organizer is put out, ends for
     set_standing(back, :approved)
     wait_until(4, 10)
     expect asked(back) == ["ana withdrawn", "ben withdrawn", "cy withdrawn"]
-    expect hours_held(ana) == 0 and hours_held(ben) == 0 and mails("omar", since).is_empty()
+    expect hours_held(ana) == 0 and hours_held(ben) == 0 and first_lines("omar", since).is_empty()
     for name in ["ana", "ben"] {
-      expect mails(name, since) == ["A group has canceled its request."]
+      expect first_lines(name, since) == ["A group has canceled its request."]
     }
 
     expect back.send(Server.appeals.mine())[0].is_canceled
@@ -390,7 +296,6 @@ test "a volunteer is sent the same as for a request by name, apart from its id a
     expect Card { ..in_turn, id: by_name.id, expires: by_name.expires } == by_name
 
     wait(20s)
-    expect since.outgoing_calls("MAIL ana@example.com").map(it => it.body)
-      == since.outgoing_calls("MAIL eve@example.com").map(it => it.body)
+    expect inbox("ana", since).map(it => it.body) == inbox("eve", since).map(it => it.body)
   })
 }

@@ -1,26 +1,15 @@
-import calls { ExportCall }
 import tasks
 import test_tabs { BrowserTab, css }
-import server/scenarios { TestClient, becomes_true, kill, start, wait }
-import ./account { joined, signed_in }
-import ./diary { accept_all }
-import ./entries { offers }
-import ./ledger { march }
+import server/scenarios { becomes_true, kill, start, wait }
 import ./main { play }
-import ./organizers { approved_organizer, set_standing }
-import ./requests { Cast, Request, asks, cast, on_day }
-import ./terms { Terms, change_terms, volunteer }
-
-pub fn first_request(organizer: TestClient) -> Card {
-  organizer.send(Server.bookings.requested())[0]
-}
-
-pub fn seeing(shown: Card) -> Seen<Progress> {
-  Seen.of(Progress { id: shown.id, stage: shown.stage, slot: shown.slot })
-}
-
-pub fn acting(shown: Card, action: Action) -> ExportCall<()> {
-  Server.bookings.act(seeing(shown), action)
+import ./requests { Request }
+import ./terms { Terms }
+import ./helpers/calendar { wait_until }
+import ./helpers/readings { first_request }
+import ./helpers/steps { accept_all, acting, asks, on_day }
+import ./helpers/towns { Cast, cast }
+import ./helpers/users {
+  approved_organizer, change_terms, offers, set_standing, signed_in, volunteer,
 }
 
 test "an organizer has the contact details only while their request is accepted" with scenarios {
@@ -61,12 +50,6 @@ test "each job has its own volunteer's details, which a suspended organizer lose
   })
 }
 
-// Waits until the town's clocks show this time, on a day in March.
-pub fn wait_until(day: Int, hour: Int, minute: Int = 0) {
-  hours_behind_utc = if (day, hour) < (14, 2) { 5 } else { 4 }
-  wait(march(day).start_of_day() + 1h * (hour + hours_behind_utc) + 1m * minute - Clock.now())
-}
-
 test "contact details lapse as the seventh day after the job ends, whatever time was confirmed"
     with scenarios, test_tabs {
   play(() => {
@@ -99,7 +82,7 @@ test "each date of a repeat lapses by itself, so an old one doesn't show a new n
     accept_all(vera)
 
     wait_until(20, 12)
-    change_terms(vera, Terms { allowance: 20, phone: "555-0142" })
+    _ = change_terms(vera, Terms { allowance: 20, phone: "555-0142" })
     expect omar.send(Server.bookings.requested()).map(it => it.contact?.phone) == [none, "555-0142"]
     wait_until(24, 0)
     expect omar.send(Server.bookings.requested()).map(it => it.contact) == [none, none]

@@ -1,24 +1,24 @@
 import tasks
 import test_tabs { css }
 import server/scenarios { TestClient, kill, start }
-import ./account { signed_in }
-import ./appeals {
-  Driver, NewAppeal, Town, appeals_for, asked, does, for_people, open_request, town, van_driver,
-}
-import ./bookings { acting }
-import ./cover { CancellationCard, after_a_cancellation, driver, to_cover }
-import ./diary { accept_all, own_diary }
+import ./appeals { NewAppeal }
+import ./bookings
+import ./cover { CancellationCard }
 import ./directory
-import ./entries { offers }
-import ./ledger { march }
 import ./main { play }
-import ./moves { NewTime, after_accepting, after_asking_for_cover, moving, to_day }
+import ./moves { NewTime }
 import ./organizer { GroupName }
-import ./organizers { approved_organizer, change_details, set_standing }
-import ./people { id_of }
-import ./requests { asks }
 import ./sample
-import ./shortfalls { on_desk }
+import ./helpers/calendar { march }
+import ./helpers/readings { asked, on_desk, open_request, own_diary, to_cover }
+import ./helpers/steps {
+  accept_all, acting, appeals_for, asks, coordinator_asks, does, for_people, moving, to_day,
+}
+import ./helpers/towns { Town, after_a_cancellation, after_accepting, after_asking_for_cover, town }
+import ./helpers/users {
+  Driver, approved_organizer, change_details, driver, offers, set_disabled, set_standing, signed_in,
+  van_driver,
+}
 
 // Omar books a driver for each of these spans of hours on March 9, and then they all cancel.
 fn let_down(spans: [(Int, Int)]) -> TestClient {
@@ -180,10 +180,6 @@ test "an appeal leaves a cancellation that awaits an answer, or is another group
     _ = omar.send(Server.appeals.make("Van driving", on_march_9))
     expect to_cover().map(it => it.waiting_for) == [some("zoe")]
   })
-}
-
-fn coordinator_asks(who: Driver) {
-  signed_in("admin").send(Server.cover.ask(to_cover()[0].id, who.van))
 }
 
 // Each cancellation on the desk, as in "waiting for cy" or "offers dee, eve".
@@ -395,8 +391,8 @@ test "withdrawing cover that was accepted and then moved leaves the search ended
 
 test "a spare covers for someone who is disabled, and outlasts a restart" with scenarios {
   play(() => {
-    (admin, _) = (signed_in("admin"), with_two_replacements())
-    admin.send(Server.people.set_disabled(id_of(admin, "ben"), true))
+    _ = with_two_replacements()
+    set_disabled("ben", true)
     kill()
     start([])
     expect desk() == ["waiting for cy"]
@@ -447,17 +443,13 @@ fn ask_for(work: OtherWork, omar: TestClient) {
 }
 
 fn go_through(event: Upheaval, edit omar: TestClient, new_name: GroupName) {
-  admin = signed_in("admin")
   match event {
     :renamed => change_details(omar, new_name)
     :approved => set_standing(omar, :approved)
     :suspended => set_standing(omar, :refused)
-    :sample_removed => admin.send(Server.sample.remove())
+    :sample_removed => signed_in("admin").send(Server.sample.remove())
     :disabled_for_a_while => {
-      for is_disabled in [true, false] {
-        admin.send(Server.people.set_disabled(id_of(admin, "omar"), is_disabled))
-      }
-
+      for is_disabled in [true, false] { set_disabled("omar", is_disabled) }
       omar = signed_in("omar")
     }
   }

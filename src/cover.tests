@@ -1,32 +1,14 @@
 import test_tabs { css }
-import server/scenarios { TestClient, becomes_true, wait }
+import server/scenarios { becomes_true, wait }
 import ../share/hours { Travel }
-import ./account { signed_in }
-import ./bookings { acting, first_request }
-import ./diary { accept_all, own_diary }
-import ./entries { offers }
-import ./ledger { march }
+import ./bookings
 import ./main { play }
-import ./organizers { approved_organizer }
-import ./requests { Cast, asks, cast }
 import ./rest
-import ./terms { volunteer }
-
-// Vera accepts Omar's job, from 9 to 11 on March 9, and then cancels.
-pub fn after_a_cancellation() -> Cast {
-  people = cast()
-  expect asks(people.omar, people.van, 9)
-  accept_all(people.vera)
-  people.vera.send(acting(first_request(people.omar), :drop))
-  people
-}
-
-pub fn driver(name: Str, hours: Int = 10) -> (TestClient, Text) {
-  client = volunteer(name, hours)
-  (client, offers(client, "Van driving"))
-}
-
-pub fn to_cover() -> List<CancellationCard> { signed_in("admin").send(Server.cover.list()) }
+import ./helpers/calendar { march }
+import ./helpers/readings { own_diary, to_cover }
+import ./helpers/steps { accept_all, acting, asks }
+import ./helpers/towns { Cast, after_a_cancellation }
+import ./helpers/users { approved_organizer, driver, offers, signed_in, volunteer }
 
 test "the coordinator sees who could cover, and asks until one accepts" with scenarios, test_tabs {
   play(() => {

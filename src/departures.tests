@@ -1,14 +1,12 @@
 import server/scenarios
-import ./account { signed_in }
+import ./bookings
 import ./cover
 import ./desk
-import ./diary { accept_all, own_diary }
-import ./directory { names_listed }
 import ./main { play }
-import ./organizers { set_standing }
-import ./people { id_of }
-import ./requests { Cast, asks, cast }
-import ./bookings
+import ./helpers/readings { names_listed, own_diary }
+import ./helpers/steps { accept_all, asks }
+import ./helpers/towns { Cast, cast }
+import ./helpers/users { set_disabled, set_standing, signed_in }
 
 // Vera has accepted one of Omar's requests, and hasn't answered the other.
 fn with_two_requests() -> Cast {
@@ -17,11 +15,6 @@ fn with_two_requests() -> Cast {
   accept_all(people.vera)
   expect asks(people.omar, people.van, 10)
   people
-}
-
-fn set_disabled(name: Str, is_disabled: Bool) {
-  admin = signed_in("admin")
-  admin.send(Server.people.set_disabled(id_of(admin, name), is_disabled))
 }
 
 test "a volunteer who leaves is unlisted, and their jobs need cover" with scenarios {

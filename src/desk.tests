@@ -1,15 +1,15 @@
 import test_tabs { css }
 import server/scenarios { TestClient, wait }
-import ./account { signed_in }
-import ./bookings { acting, first_request }
-import ./directory { names_listed }
-import ./entries { offers }
+import ./entries
 import ./entry { Offer }
 import ./main { play }
-import ./organizers { approved_organizer }
-import ./people { id_of }
-import ./requests { Cast, asks, cast }
-import ./terms { Terms, change_terms, volunteer }
+import ./terms { Terms }
+import ./helpers/readings { first_request, names_listed }
+import ./helpers/steps { acting, asks }
+import ./helpers/towns { Cast, cast }
+import ./helpers/users {
+  approved_organizer, change_terms, offers, set_disabled, signed_in, volunteer,
+}
 
 test "the coordinator sees who is nearly spent, and which skills rest on one person"
     with scenarios, test_tabs {
@@ -50,7 +50,7 @@ test "someone who gives no hours doesn't hold a skill, but someone who is spent 
     expect thin_skills() == ["First aid", "walt", "Nobody is giving hours", "Van driving", "vera"]
     expect names_listed(omar) == ["vera", "walt", "walt"]
 
-    change_terms(walt, Terms { allowance: 3, phone: "555-0100" })
+    _ = change_terms(walt, Terms { allowance: 3, phone: "555-0100" })
     expect asks(omar, first_aid, 9, heading: "First aid")
     expect thin_skills() == ["First aid", "walt", "Nearly spent"]
   })
@@ -84,13 +84,10 @@ fn move_in(name: Str, neighbor: Neighbor, omar: TestClient) {
   }
 
   if neighbor.giving is :stopped {
-    change_terms(client, Terms { allowance: 0, phone: "555-0100" })
+    _ = change_terms(client, Terms { allowance: 0, phone: "555-0100" })
   }
 
-  if neighbor.giving is :disabled {
-    admin = signed_in("admin")
-    admin.send(Server.people.set_disabled(id_of(admin, name), true))
-  }
+  if neighbor.giving is :disabled { set_disabled(name, true) }
 }
 
 test "the desk lists each skill that has at most one person giving hours"

@@ -1,20 +1,12 @@
-import calls { Edit }
 import test_tabs { BrowserTab, css }
 import server/scenarios { TestClient, becomes_true, wait }
-import ./account { signed_in }
-import ./appeals { Town, asked, does, town }
-import ./bookings { acting, first_request }
 import ./main { play }
-import ./moves { after_asking }
-import ./organizers { approved_organizer, set_standing }
-import ./requests { Cast, Request, asks, cast, on_day }
+import ./requests { Request }
 import ./terms { Terms }
-
-pub fn own_diary(client: TestClient) -> Diary { client.send(Server.diary.mine(none)) }
-
-pub fn accept_all(client: TestClient) {
-  for card in own_diary(client).to_answer { client.send(acting(card, :accept)) }
-}
+import ./helpers/readings { asked, first_request, own_diary }
+import ./helpers/steps { accept_all, acting, asks, does, on_day }
+import ./helpers/towns { Cast, Town, after_asking, cast, town }
+import ./helpers/users { approved_organizer, change_terms, set_standing, signed_in }
 
 test "a volunteer answers requests, and sees where each month's hours are"
     with scenarios, test_tabs {
@@ -65,8 +57,7 @@ test "lowering an allowance keeps what's booked, and stops new requests" with sc
     Cast { vera, omar, van } = cast(hours: 10)
     expect asks(omar, van, 9)
     accept_all(vera)
-    before = Terms { allowance: 10, phone: "555-0100" }
-    _ = vera.send(Server.terms.update(Edit.of(before, Terms { ..before, allowance: 2 })))
+    _ = change_terms(vera, Terms { allowance: 2, phone: "555-0100" })
 
     expect vera.open_tab("/diary").texts(css(".hours-left")) == ["1 h over the allowance of 2 h"]
     expect first_request(omar).stage is :accepted and not asks(omar, van, 10, to: 10)

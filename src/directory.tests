@@ -1,19 +1,18 @@
 import calls { Edit }
 import test_tabs { css }
 import server/scenarios { TestClient, anonymous }
-import ./account { UserName, signed_in }
-import ./appeals { Town, appeals_for, asked, counts, for_people, town }
-import ./entries { offers }
+import ./account { UserName }
+import ./appeals
+import ./entries
 import ./entry { Offer, Skill }
-import ./ledger { march }
 import ./main { play }
-import ./organizers { approved_organizer, set_standing }
+import ./organizers
 import ./skills
-import ./terms { volunteer }
-
-pub fn names_listed(client: TestClient, date: time.Date? = none) -> List<Text> {
-  client.send(Server.directory.search(date)).listings.map(listing => listing.name)
-}
+import ./helpers/calendar { march }
+import ./helpers/readings { asked, counts, names_listed }
+import ./helpers/steps { appeals_for, for_people }
+import ./helpers/towns { Town, town }
+import ./helpers/users { approved_organizer, offers, set_standing, signed_in, volunteer }
 
 test "an organizer searches the directory by words and by date" with scenarios, test_tabs {
   play(() => {

@@ -1,16 +1,8 @@
 import test_tabs { css }
-import server/scenarios { TestClient }
-import ../share/hours { Travel }
-import ./account { joined }
-import ./entry { Skill }
+import server/scenarios
 import ./main { play }
-import ./requests { click_outside }
-import ./terms { volunteer }
-
-// Adds an entry, and returns its id.
-pub fn offers(client: TestClient, skill: Skill, travel: Travel = 15) -> Text {
-  client.send(Server.entries.add(Offer { skill, description: "Glad to help.", travel }))
-}
+import ./helpers/forms { click_outside }
+import ./helpers/users { joined, offers, volunteer }
 
 test "a volunteer adds an entry, takes it off the list, and removes it" with scenarios, test_tabs {
   play(() => {

@@ -1,24 +1,7 @@
 import server/private_rows { Private }
-import ./booking { Job }
 import ./volunteer { Limits }
-
-pub fn march(day: Int) -> time.Date { time.Date.of(2027, 3, day) else panic("no such day") }
-
-// Omar's request for Vera. The times are whole hours, and she travels for half an hour each way.
-pub fn request_for(date: time.Date, from: Int, to: Int) -> Booking {
-  Booking {
-    volunteer_id: "vera",
-    job: Job {
-      organizer_id: "omar",
-      group: "Food Bank",
-      skill: "Driving",
-      place: "Hall",
-      duty: "Go",
-    },
-    slot: Slot { date, start: from * 60, end: to * 60, travel: 30 },
-    expires: Moment.epoch() + 1h,
-  }
-}
+import ./helpers/calendar { march }
+import ./helpers/values { request_for }
 
 fn state_with(limits: Limits) -> State {
   var db = State {}

@@ -1,11 +1,11 @@
 import server/private_rows { Private }
-import server/saved_state
 import ./appeals
 import ./entry { Entry, Offer }
-import ./ledger { march, request_for }
 import ./openings
 import ./organizer { Application, Organizer }
 import ./volunteer { Limits, Volunteer }
+import ./helpers/calendar { march }
+import ./helpers/values { request_for }
 
 // This happens if the job that expires requests runs late, which a scene can't arrange.
 test "a request that's overdue when its appeal is canceled isn't passed on" {

@@ -1,15 +1,15 @@
 import server/scenarios { checkpoint, kill, start, wait }
-import ./appeals {
-  Town, appeals_for, asked, counts, deadline, does, hours_held, mails, open_request, town,
-  tries_left, van_driver, wait_until,
-}
-import ./bookings { acting }
-import ./cover { to_cover }
-import ./ledger { march }
+import ./bookings
 import ./main { play }
-import ./organizers { approved_organizer, change_details, set_standing }
-import ./requests { asks }
 import ./rest
+import ./helpers/calendar { march, wait_until }
+import ./helpers/mailboxes { first_lines }
+import ./helpers/readings {
+  asked, counts, deadline, hours_held, open_request, to_cover, tries_left,
+}
+import ./helpers/steps { acting, appeals_for, asks, does }
+import ./helpers/towns { Town, town }
+import ./helpers/users { approved_organizer, change_details, set_standing, van_driver }
 
 test "case 2: a place passes on at a decline, and at an expiry with nobody signed in"
     with scenarios {
@@ -24,9 +24,10 @@ test "case 2: a place passes on at a decline, and at an expiry with nobody signe
     expect deadline(cy) == "Tuesday, March 2 at 12:00 pm"
 
     wait_until(2, 9, 59)
-    expect mails("dee", since).is_empty() and hours_held(ben) == 3
+    expect first_lines("dee", since).is_empty() and hours_held(ben) == 3
     wait_until(2, 10)
-    expect mails("dee", since) == ["Food Bank has asked for your help (Van driving) at The hall:"]
+    expect first_lines("dee", since)
+      == ["Food Bank has asked for your help (Van driving) at The hall:"]
     expect hours_held(ben) == 0
 
     wait_until(2, 11)
@@ -34,7 +35,7 @@ test "case 2: a place passes on at a decline, and at an expiry with nobody signe
     wait_until(12, 10)
     expect omar.send(Server.bookings.requested()).filter_map(it => it.contact?.email)
       == ["cy@example.com", "dee@example.com"]
-    expect mails("omar", since) == List.filled(2, "Your request has been accepted.")
+    expect first_lines("omar", since) == List.filled(2, "Your request has been accepted.")
     expect asked(omar) == ["ana declined", "ben expired", "cy accepted", "dee accepted"]
     expect counts(omar) == [2, 2, 0, 0]
   })
@@ -52,7 +53,7 @@ test "case 3: a cancellation goes down the line as it stands then, and not to th
     since = checkpoint()
     does(ana, :drop)
     expect asked(omar) == ["ana dropped", "cy pending"] and to_cover().is_empty()
-    expect mails("omar", since) == ["Your volunteer has had to cancel."]
+    expect first_lines("omar", since) == ["Your volunteer has had to cancel."]
   })
 }
 
@@ -90,7 +91,7 @@ test "a newcomer is asked for a place that's vacated, and not for one that's alr
     since = checkpoint()
     does(ana, :decline)
     expect asked(omar).last() == "flo pending" and counts(omar) == [6, 0, 5, 1]
-    expect mails("omar", since).is_empty()
+    expect first_lines("omar", since).is_empty()
   })
 }
 
@@ -115,7 +116,7 @@ test "while its organizer awaits approval, a vacated place goes short, and stays
     change_details(omar, "Scouts")
     since = checkpoint()
     does(ana, :decline)
-    expect counts(omar) == [2, 0, 1, 1] and mails("omar", since).size == 1
+    expect counts(omar) == [2, 0, 1, 1] and first_lines("omar", since).size == 1
 
     set_standing(omar, :approved)
     expect counts(omar) == [2, 0, 1, 1] and tries_left(omar, cy) == 3

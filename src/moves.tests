@@ -1,54 +1,32 @@
-import calls { Edit, ExportCall }
 import tasks
 import test_tabs { css }
 import server/scenarios { TestClient, becomes_true, checkpoint, wait }
 import ../share/dates
-import ./account { signed_in }
 import ./actions { Action, Stage }
-import ./appeals {
-  Driver, NewAppeal, Town, asked, deadline, does, for_people, mails, town, tries_left, wait_until,
-}
-import ./bookings { Card, acting, first_request, seeing }
-import ./cover { to_cover }
-import ./diary { accept_all, own_diary }
-import ./directory { names_listed }
+import ./appeals { NewAppeal }
+import ./bookings { Card }
+import ./diary
 import ./entry { Offer }
-import ./ledger { march }
 import ./main { play }
-import ./organizers { approved_organizer, change_details }
-import ./requests { Cast, Request, asks, cast, on_day }
-import ./entries
+import ./requests { Request }
 import ./rest
-import ./terms { Terms, change_terms }
-
-// It's 10 am on Monday, March 1, and Omar has just asked Ana for March 13, from 9 to 11 am.
-pub fn after_asking() -> Town {
-  people = town()
-  expect asks(people.omar, people.ana.van, 13)
-  people
+import ./terms { Terms }
+import ./helpers/calendar { march, wait_until }
+import ./helpers/mailboxes { first_lines, inbox }
+import ./helpers/readings {
+  asked, deadline, first_request, names_listed, own_diary, to_cover, tries_left,
 }
-
-pub fn after_accepting() -> Town {
-  people = after_asking()
-  does(people.ana, :accept)
-  people
+import ./helpers/steps {
+  accept_all, acting, asks, does, for_people, moves_to, moving, on_day, to_day,
 }
-
-// A day in March, between two whole hours.
-pub fn to_day(day: Int, from: Int = 9, to: Int = 11) -> NewTime {
-  NewTime { date: march(day), start: from * 60, end: to * 60 }
+import ./helpers/towns {
+  Cast, Town, after_accepting, after_asking, after_asking_for_cover, cast, town,
+}
+import ./helpers/users {
+  Driver, approved_organizer, change_details, change_offer, change_terms, signed_in,
 }
 
 const april_3 = NewTime { ..to_day(1), date: time.Date { year: 2027, month: 4, day: 3 } }
-
-pub fn moving(shown: Card, wanted: NewTime) -> ExportCall<Bool> {
-  Server.moves.make(seeing(shown), wanted)
-}
-
-// The organizer moves the first job in their list.
-pub fn moves_to(organizer: TestClient, wanted: NewTime) -> Bool {
-  organizer.send(moving(first_request(organizer), wanted))
-}
 
 fn when(slot: Slot) -> Text { "{dates.short(slot.date)}, {slot.times()}" }
 
@@ -67,11 +45,6 @@ fn hours(who: Driver, month: time.Date = march(1)) -> (Int, Int) {
   (tally.booked / 60, tally.asked / 60)
 }
 
-pub fn change_offer(who: Driver, change: fn(Offer) -> Offer) {
-  saved = who.client.send(Server.entries.mine())[0].offer
-  _ = who.client.send(Server.entries.update(who.van, Edit.of(saved, change(saved))))
-}
-
 const as_it_was: List<Text> = ["accepted Sat, Mar 13, 9:00 am to 11:00 am"]
 
 test "case 1: a moved job waits for a new answer, and its volunteer gets one mail" with scenarios {
@@ -86,20 +59,18 @@ test "case 1: a moved job waits for a new answer, and its volunteer gets one mai
     diary = own_diary(ana.client)
     expect jobs(omar) == [shown] and (diary.to_answer + diary.in_month).map(summary) == [shown]
 
-    expect mails("ana", since).size == 1 and mails("omar", since).is_empty()
-    expect since.outgoing_calls("MAIL ana@example.com")[0].body
-        .lines()
-        .filter(it => not it.is_blank())
-      == [
-        "Your job for Food Bank (Van driving) at The hall has moved, and needs a new answer.",
-        "Old time: Saturday, March 13, 9:00 am to 11:00 am",
-        "New time: Saturday, March 13, 10:00 am to 1:00 pm",
-        "It fits your allowance, but you're free to decline. If you don't answer, it will expire.",
-        "https://app.example",
-      ]
+    expect first_lines("ana", since).size == 1 and first_lines("omar", since).is_empty()
+    expect inbox("ana", since)[0].lines() == [
+      "Your job for Food Bank (Van driving) at The hall has moved, and needs a new answer.",
+      "Old time: Saturday, March 13, 9:00 am to 11:00 am",
+      "New time: Saturday, March 13, 10:00 am to 1:00 pm",
+      "It fits your allowance, but you're free to decline. If you don't answer, it will expire.",
+      "https://app.example",
+    ]
 
     does(ana, :accept)
-    expect mails("omar", since) == ["Your request has been accepted."] and hours(ana) == (4, 0)
+    expect first_lines("omar", since) == ["Your request has been accepted."]
+      and hours(ana) == (4, 0)
   })
 }
 
@@ -134,7 +105,7 @@ test "case 3: a moved job that's declined or expires ends as any request does" w
     outcome = each("declined", "expired")
     if outcome == "declined" { does(ana, :decline) } else { wait(72h) }
 
-    expect mails("omar", since) == [
+    expect first_lines("omar", since) == [
       if outcome == "declined" {
         "Your request has been declined."
       } else {
@@ -174,7 +145,7 @@ test "case 5: a move needs another time, and an hour's notice" with scenarios {
       and e.message.starts_with("That's when it is already.")
     expect moves_to(omar, NewTime { ..to_day(1, to: 12), start: 11 * 60 + 15 }) fails e
       and e.message.starts_with("That's too soon.")
-    expect jobs(omar) == as_it_was and mails("ana", since).is_empty()
+    expect jobs(omar) == as_it_was and first_lines("ana", since).is_empty()
 
     expect moves_to(omar, NewTime { ..to_day(1, to: 13), start: 11 * 60 + 45 })
     expect deadline(ana) == "Monday, March 1 at 11:15 am"
@@ -285,7 +256,9 @@ test "a move that doesn't fit changes nothing but the tries" with scenarios {
 
     // These are a rest day, a clash on the way home, and an hour more than she has left.
     expect not moves_to(omar, each(to_day(14), to_day(15, from: 19, to: 20), to_day(13, to: 16)))
-    expect first_request(omar) == shown and hours(ana) == (3, 13) and mails("ana", since).is_empty()
+    expect first_request(omar) == shown
+      and hours(ana) == (3, 13)
+      and first_lines("ana", since).is_empty()
     expect names_listed(omar)[3..] == ["ana", "ben"]
     expect moves_to(omar, to_day(13, to: 15))
       and hours(ana) == (0, 20)
@@ -296,7 +269,7 @@ test "a move that doesn't fit changes nothing but the tries" with scenarios {
 test "someone who is over their allowance is moved only to where the job fits" with scenarios {
   play(() => {
     Town { ana, omar, .. } = after_accepting()
-    change_terms(ana.client, Terms { allowance: 2, phone: "555-0100" })
+    _ = change_terms(ana.client, Terms { allowance: 2, phone: "555-0100" })
     expect not moves_to(omar, to_day(13, from: 10, to: 12))
     expect moves_to(omar, to_day(13, from: 10, to: 11))
   })
@@ -372,19 +345,6 @@ test "a move happens once, even if the server crashes or its disk fails" with sc
 
 fn request_to(organizer: TestClient, name: Str) -> Card {
   organizer.send(Server.bookings.requested()).first_where(it => it.person == name) else never
-}
-
-// Ana accepts and cancels, and then Ben is asked to cover.
-pub fn after_asking_for_cover(is_by_coordinator: Bool = true) -> Town {
-  people = after_accepting()
-  does(people.ana, :drop)
-  if is_by_coordinator {
-    signed_in("admin").send(Server.cover.ask(to_cover()[0].id, people.ben.van))
-  } else {
-    expect asks(people.omar, people.ben.van, 13)
-  }
-
-  people
 }
 
 test "case 8: cover moves only once it's accepted, and the cancellation stays off the desk"
@@ -558,7 +518,7 @@ test "a job is moved once, whatever the network does" with scenarios, test_tabs 
     tab.click("Move it")
     wait(45s)
     expect first_request(omar).slot.date == march(20) and tab.count(css("form")) == 0
-    expect mails("ana", since).size == 1 and tries_left(omar, ana) == 1
+    expect first_lines("ana", since).size == 1 and tries_left(omar, ana) == 1
   })
 }
 

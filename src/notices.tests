@@ -1,38 +1,42 @@
 import server/scenarios {
-  Behavior, Checkpoint, checkpoint, kill, last_as_reply, move_clock, set_peer, set_peer_behavior,
-  start, stored_rows, wait,
+  Behavior, Checkpoint, checkpoint, kill, move_clock, set_peer, set_peer_behavior, start,
+  stored_rows, wait,
 }
 import ./actions { Action, Stage }
-import ./appeals { Town, does, open_request, town, van_driver }
-import ./bookings { acting, first_request }
 import ./main { play }
-import ./moves { after_accepting, after_asking, moves_to, moving, to_day }
-import ./organizers { approved_organizer }
-import ./requests { Cast, Request, asks, cast, on_day }
+import ./requests { Request }
+import ./helpers/mailboxes { Mail, inbox }
+import ./helpers/readings { first_request, open_request }
+import ./helpers/steps { acting, asks, does, moves_to, moving, on_day, to_day }
+import ./helpers/towns { Cast, Town, after_accepting, after_asking, cast, town }
+import ./helpers/users { approved_organizer, van_driver }
 
 // Runs a step, and returns the one mail that it sends to this person.
-fn mail_to(name: Str, step: fn()) -> Text {
+fn only_mail_to(name: Str, step: fn()) -> Mail {
   wait(20s)
   since = checkpoint()
   step()
   wait(20s)
-  sent = since.outgoing_calls("MAIL {name}@example.com")
+  sent = inbox(name, since)
   expect sent.size == 1
-  copy last_as_reply(sent).body
+  sent[0]
 }
 
 test "each side is mailed what the other has done" with scenarios {
   play(() => {
     Cast { vera, omar, van } = cast()
     twice = Request { ..on_day(9), repeat: :fortnightly, date_count: 2 }
-    asked = mail_to("vera", () => _ = omar.send(Server.requests.make(van, "Van driving", twice)))
+    asked = only_mail_to(
+      "vera",
+      () => _ = omar.send(Server.requests.make(van, "Van driving", twice)),
+    ).body
     expect asked.contains("Tuesday, March 9, 9:00 am to 11:00 am") and asked.contains("March 23")
 
-    accepted = mail_to("omar", () => vera.send(acting(first_request(omar), :accept)))
+    accepted = only_mail_to("omar", () => vera.send(acting(first_request(omar), :accept))).body
     expect accepted.contains("accepted") and not accepted.contains("555-0100")
-    expect mail_to("vera", () => omar.send(acting(first_request(omar), :withdraw)))
+    expect only_mail_to("vera", () => omar.send(acting(first_request(omar), :withdraw))).body
       .contains("canceled")
-    expect mail_to("omar", () => wait(72h)).contains("expired")
+    expect only_mail_to("omar", () => wait(72h)).body.contains("expired")
   })
 }
 
@@ -40,11 +44,11 @@ test "an organizer is mailed when a volunteer declines or cancels" with scenario
   play(() => {
     Cast { vera, omar, van } = cast()
     expect asks(omar, van, 9)
-    expect mail_to("omar", () => vera.send(acting(first_request(omar), :decline)))
+    expect only_mail_to("omar", () => vera.send(acting(first_request(omar), :decline))).body
       .contains("declined")
     expect asks(omar, van, 8)
     vera.send(acting(first_request(omar), :accept))
-    expect mail_to("omar", () => vera.send(acting(first_request(omar), :drop)))
+    expect only_mail_to("omar", () => vera.send(acting(first_request(omar), :drop))).body
       .contains("had to cancel")
   })
 }
@@ -62,7 +66,7 @@ test "an organizer's mail says what happened, and nothing more about the volunte
     )
     if action == :drop { vera.send(acting(first_request(omar), :accept)) }
 
-    body = mail_to("omar", () => {
+    mail = only_mail_to("omar", () => {
       if action is some(chosen) {
         vera.send(acting(first_request(omar), chosen))
       } else {
@@ -70,7 +74,7 @@ test "an organizer's mail says what happened, and nothing more about the volunte
       }
     })
 
-    expect body.lines().filter(line => not line.is_blank()) == [
+    expect mail.lines() == [
       "{subject}.",
       "vera for Food Bank (Van driving)",
       "Tuesday, March 9, 9:00 am to 11:00 am",
@@ -88,10 +92,10 @@ fn put_off_mail_to(name: Str) {
 fn take_all_mail() { set_peer("smtp", :ok, optional: true) }
 
 // Each mail's subject and the last day that it gives, as in "A job has moved: 14".
-fn inbox(name: Str, since: Checkpoint) -> List<Text> {
-  since.outgoing_calls("MAIL {name}@example.com").map(it => {
-    line = it.body.lines().last_where(line => line.contains("March ")) else never
-    Text("{it.header("subject")}: {(line.cut_text("March ").1 else never).cut(',').0}")
+fn subjects_and_days(name: Str, since: Checkpoint) -> List<Text> {
+  inbox(name, since).map(it => {
+    line = it.lines().last_where(line => line.contains("March ")) else never
+    Text("{it.subject}: {(line.cut_text("March ").1 else never).cut(',').0}")
   })
 }
 
@@ -103,9 +107,9 @@ test "a mail that's put off isn't overtaken, and holds up nobody else's" with sc
     put_off_mail_to("ana")
     expect moves_to(omar, to_day(14)) and asks(omar, ben.van, 20)
     wait(1s)
-    expect inbox("ben", since) == ["A group has asked for your help: 20"]
+    expect subjects_and_days("ben", since) == ["A group has asked for your help: 20"]
     wait(19s)
-    expect inbox("ana", since).is_empty()
+    expect subjects_and_days("ana", since).is_empty()
     take_all_mail()
 
     (restarts, cancels) = (each(false, true), each(false, true))
@@ -122,7 +126,7 @@ test "a mail that's put off isn't overtaken, and holds up nobody else's" with sc
 
     wait(1h)
     last = if cancels { "A group has canceled its request: 14" } else { "A job has moved: 15" }
-    expect inbox("ana", since) == ["A job has moved: 14", last]
+    expect subjects_and_days("ana", since) == ["A job has moved: 14", last]
   })
 }
 
@@ -138,9 +142,9 @@ test "a repeat's mail that's put off isn't overtaken by one about a single date"
     omar.send(acting(open_request(ana), :withdraw))
 
     wait(1h)
-    expect inbox("ana", since)
+    expect subjects_and_days("ana", since)
       == ["A group has asked for your help: 20", "A group has canceled its request: 20"]
-    expect since.outgoing_calls("MAIL ana@example.com")[0].body.contains("Saturday, March 13")
+    expect inbox("ana", since)[0].body.contains("Saturday, March 13")
   })
 }
 
@@ -153,7 +157,7 @@ test "an organizer isn't told of an acceptance after its cancellation" with scen
     take_all_mail()
     does(ana, :drop)
     wait(1h)
-    expect inbox("omar", since)
+    expect subjects_and_days("omar", since)
       == ["Your request has been accepted: 13", "Your volunteer has had to cancel: 13"]
   })
 }
@@ -169,7 +173,7 @@ test "mail that the relay will never take holds up no other group's, and is give
     take_all_mail()
     expect asks(pia, ana.van, 20)
     wait(1s)
-    expect inbox("ana", since) == ["A group has asked for your help: 20"]
+    expect subjects_and_days("ana", since) == ["A group has asked for your help: 20"]
 
     // The relay then refuses both of Omar's mails, or puts off the first for its three days.
     is_refused = each(true, false)
@@ -178,7 +182,7 @@ test "mail that the relay will never take holds up no other group's, and is give
     take_all_mail()
     wait(1h)
     left: List<Text> = if is_refused { [] } else { ["A job has moved: 14"] }
-    expect inbox("ana", since)[1..] == left and stored_rows("outbox").is_empty()
+    expect subjects_and_days("ana", since)[1..] == left and stored_rows("outbox").is_empty()
     expect since.was_logged("gave up on a mail")
   })
 }
@@ -250,16 +254,16 @@ test "everyone gets their mail in the order that things happened, whatever the r
       // Someone whose own mail has never been put off has all of it already.
       so_far = events[..count + 1].map(it => it.trouble)
       if not so_far.any(it => it is :puts_off_ana | :is_down) {
-        expect inbox("ana", since) == to_ana
+        expect subjects_and_days("ana", since) == to_ana
       }
 
       if not so_far.any(it => it is :puts_off_omar | :is_down) {
-        expect inbox("omar", since) == to_omar
+        expect subjects_and_days("omar", since) == to_omar
       }
     }
 
     take_all_mail()
     wait(1h)
-    expect inbox("ana", since) == to_ana and inbox("omar", since) == to_omar
+    expect subjects_and_days("ana", since) == to_ana and subjects_and_days("omar", since) == to_omar
   })
 }

@@ -1,35 +1,16 @@
 import test_tabs { css }
-import server/scenarios { TestClient, becomes_true }
-import ./account { joined, signed_in }
-import ./bookings { first_request }
+import server/scenarios { becomes_true }
 import ./desk
-import ./diary { accept_all }
-import ./entries { offers }
 import ./main { play }
 import ./organizer { GroupName }
-import ./requests { Cast, asks, cast }
-import ./skills { Spelling }
-import ./terms { volunteer }
-
-pub fn approved_organizer(name: Str, group: GroupName = "Food Bank") -> TestClient {
-  client = joined(name)
-  client.send(Server.organizers.apply(Application { group, phone: "555-0199" }))
-  set_standing(client, :approved)
-  client
+import ./helpers/readings { first_request }
+import ./helpers/steps { accept_all, asks }
+import ./helpers/towns { Cast, cast }
+import ./helpers/users {
+  approved_organizer, change_details, joined, offers, own_application, set_standing, signed_in,
+  volunteer,
 }
-
-pub fn set_standing(client: TestClient, standing: Standing) {
-  signed_in("admin").send(Server.organizers.decide(Seen.of(own_application(client)), standing))
-}
-
-fn own_application(client: TestClient) -> Applicant {
-  client.send(Server.organizers.mine()) else panic("they haven't applied")
-}
-
-pub fn change_details(client: TestClient, group: GroupName) {
-  change = Edit.of(own_application(client).application, Application { group, phone: "555-0111" })
-  _ = client.send(Server.organizers.update(change))
-}
+import ./helpers/values { Spelling }
 
 test "a member applies for a group, and the coordinator approves them" with scenarios, test_tabs {
   play(() => {

@@ -1,27 +1,20 @@
 // Each test plays a scene twice, changing only a secret. It fails if any route then sends an
 // outsider something different.
-import calls { Edit }
 import server/scenarios { Reply, TestClient, anonymous, wait }
 import server/two_worlds
 import ../share/dates { Weekday }
-import ./account { signed_in }
-import ./appeals { Town, appeals_for, asked, does, van_driver }
-import ./bookings { acting, first_request }
-import ./diary { accept_all }
-import ./directory { names_listed }
-import ./entries { offers }
-import ./ledger { march }
 import ./main { play }
-import ./moves { after_accepting, moves_to, moving, to_day }
-import ./organizers { approved_organizer }
-import ./people { invited }
-import ./requests { Cast, Request, asks, cast, on_day, requesting }
+import ./people
 import ./rest
-import ./terms { Terms, volunteer }
-
-fn change_terms(client: TestClient, wanted: Terms) -> Reply {
-  saved = client.send(Server.terms.mine()) else never
-  client.post_call(Server.terms.update(Edit.of(saved, wanted)))
+import ./terms { Terms }
+import ./helpers/calendar { march }
+import ./helpers/readings { asked, first_request, names_listed }
+import ./helpers/steps {
+  accept_all, acting, appeals_for, asks, does, moves_to, moving, on_day, requesting, to_day,
+}
+import ./helpers/towns { Cast, Town, after_accepting, cast }
+import ./helpers/users {
+  approved_organizer, change_terms, invited, offers, signed_in, van_driver, volunteer,
 }
 
 test "until they accept, an organizer can't tell a volunteer's allowance or phone" with scenarios {

@@ -1,59 +1,17 @@
-import calls { ExportCall }
 import tasks
 import test_tabs { BrowserTab, css }
 import server/scenarios { TestClient, checkpoint, kill, start, stored_rows, wait }
-import ./appeals { Driver, Town, hours_held, mails, open_request, town, tries_left }
-import ./diary { own_diary }
-import ./directory { names_listed }
-import ./entries { offers }
 import ./entry { Offer }
-import ./ledger { march }
 import ./main { play }
-import ./moves { change_offer }
-import ./organizers { approved_organizer }
 import ./rest
-import ./terms { Terms, volunteer }
-
-// Vera drives a van, and travels for half an hour each way. Omar organizes for the Food Bank.
-pub data Cast { vera: TestClient, omar: TestClient, van: Text }
-
-pub fn cast(hours: Int = 10) -> Cast {
-  vera = volunteer("vera", hours)
-  van = offers(vera, "Van driving", travel: 30)
-  Cast { vera, omar: approved_organizer("omar"), van }
-}
-
-// A request for a day in March, between two whole hours.
-pub fn on_day(day: Int, from: Int = 9, to: Int = 11) -> Request {
-  Request {
-    date: march(day),
-    start: from * 60,
-    end: to * 60,
-    place: "The hall",
-    duty: "Move boxes",
-  }
-}
-
-pub fn requesting(
-  entry_id: Str,
-  day: Int,
-  from: Int = 9,
-  to: Int = 11,
-  heading: Str = "Van driving",
-) -> ExportCall<Outcome> {
-  Server.requests.make(entry_id, heading, on_day(day, from, to))
-}
-
-pub fn asks(
-  client: TestClient,
-  entry_id: Str,
-  day: Int,
-  from: Int = 9,
-  to: Int = 11,
-  heading: Str = "Van driving",
-) -> Bool {
-  not client.send(requesting(entry_id, day, from, to, heading)).asked.is_empty()
-}
+import ./terms { Terms }
+import ./helpers/calendar { march }
+import ./helpers/forms { click_outside }
+import ./helpers/mailboxes { first_lines }
+import ./helpers/readings { hours_held, names_listed, open_request, own_diary, tries_left }
+import ./helpers/steps { asks, on_day, requesting }
+import ./helpers/towns { Cast, Town, cast, town }
+import ./helpers/users { Driver, approved_organizer, change_offer, offers, volunteer }
 
 fn fill_in_request(client: TestClient) -> BrowserTab {
   tab = client.open_tab("/directory?date=2027-03-09")
@@ -109,7 +67,7 @@ test "a request is refused if its entry has moved to another heading" with scena
     tab = sent_after(ana, omar, it => Offer { ..it, skill: "First aid" })
     expect tab.is_visible("ana no longer offers Van driving.")
     expect tab.value("Where") == "The hall" and tab.value("What needs doing") == "Drive boxes"
-    expect hours_held(ana) == 0 and mails("ana", since).is_empty()
+    expect hours_held(ana) == 0 and first_lines("ana", since).is_empty()
 
     change_offer(ana, it => Offer { ..it, skill: "Van driving" })
     expect tries_left(omar, ana) == 3
@@ -135,12 +93,6 @@ test "a request is taken if only its heading's capitals or spacing have changed"
     expect asks(omar, tuning.van, 9, heading: "Piano tuning")
     expect open_request(tuning).skill == "PIANO Tuning"
   })
-}
-
-pub fn click_outside(tab: BrowserTab) {
-  tab.point_at(css("dialog"), -40.0, 40.0)
-  tab.pointer_down()
-  tab.pointer_up()
 }
 
 test "a stray click beside a request keeps what was typed" with scenarios, test_tabs {

@@ -1,10 +1,11 @@
 import test_tabs { css }
 import server/scenarios
-import ./directory { names_listed }
-import ./ledger { march }
 import ./main { play }
-import ./organizers { approved_organizer }
-import ./requests { Cast, asks, cast }
+import ./helpers/calendar { march }
+import ./helpers/readings { names_listed }
+import ./helpers/steps { asks }
+import ./helpers/towns { Cast, cast }
+import ./helpers/users { approved_organizer }
 
 test "a volunteer blocks out days, and nobody can ask for them then" with scenarios, test_tabs {
   play(() => {

@@ -1,15 +1,13 @@
 import test_tabs { css }
 import time
 import server/scenarios { wait }
-import ./account { signed_in }
-import ./bookings { acting, first_request }
 import ./cover_search
-import ./diary { own_diary }
-import ./directory { names_listed }
-import ./entries { offers }
+import ./directory
 import ./main { play }
-import ./requests { Cast, asks, cast }
-import ./shortfalls { on_desk }
+import ./helpers/readings { first_request, names_listed, on_desk, own_diary }
+import ./helpers/steps { acting, asks }
+import ./helpers/towns { cast }
+import ./helpers/users { offers, signed_in }
 
 test "the coordinator loads the sample town, removes it, and loads it again"
     with scenarios, test_tabs {

@@ -1,30 +1,22 @@
-import calls { ExportCall }
 import test_tabs { css }
 import server/scenarios { checkpoint, wait }
-import ./account { signed_in }
-import ./appeals {
-  Driver, Town, appeals_for, asked, counts, deadline, does, mails, open_request, town, tries_left,
-  van_driver, wait_until,
-}
-import ./bookings { acting }
-import ./cover { to_cover }
-import ./diary { accept_all }
+import ./appeals
 import ./main { play }
-import ./organizers { approved_organizer, change_details, set_standing }
-import ./requests { asks }
+import ./helpers/calendar { wait_until }
+import ./helpers/mailboxes { first_lines }
+import ./helpers/readings { asked, counts, deadline, on_desk, open_request, to_cover, tries_left }
+import ./helpers/steps { accept_all, acting, appeals_for, asks, dismissing, does }
+import ./helpers/towns { Town, town }
+import ./helpers/users {
+  Driver, approved_organizer, change_details, set_standing, signed_in, van_driver,
+}
 
-pub fn on_desk() -> List<Shortfall> { signed_in("admin").send(Server.shortfalls.list()) }
-
-pub fn ask_to_cover(id: Str, who: Driver) {
+fn ask_to_cover(id: Str, who: Driver) {
   signed_in("admin").send(Server.shortfalls.ask(id, who.van))
 }
 
-pub fn dismissing(id: Str, needed: Int) -> ExportCall<()> {
-  Server.shortfalls.dismiss(Seen.of(Need { id, needed }))
-}
-
 // Omar appeals for six. Three accept, Dee declines, and Eve lets hers expire.
-pub fn three_short(people: Town) -> Text {
+fn three_short(people: Town) -> Text {
   id = appeals_for(people.omar, 6)
   for who in [people.ana, people.ben, people.cy] { does(who, :accept) }
   does(people.dee, :decline)
@@ -38,7 +30,7 @@ test "case 4: short places are covered or dismissed, and whoever covers counts" 
     (eve, omar, since) = (people.eve, people.omar, checkpoint())
     id = three_short(people)
     expect counts(omar) == [6, 3, 0, 3]
-    expect mails("omar", since).filter(it => not it.contains("accepted")) == [
+    expect first_lines("omar", since).filter(it => not it.contains("accepted")) == [
       "Your appeal is 1 place short.",
       "Your appeal is 2 places short.",
       "Your appeal is 3 places short.",
@@ -66,7 +58,7 @@ test "case 6: each volunteer needs an hour's notice, and a short place leaves th
     expect asked(omar) == ["ben pending"] and deadline(ben) == "Saturday, March 13 at 8:30 am"
 
     wait_until(13, 8, 30)
-    expect mails("omar", since) == ["Your appeal is 1 place short."]
+    expect first_lines("omar", since) == ["Your appeal is 1 place short."]
     expect asked(omar) == ["ben expired"] and counts(omar) == [1, 0, 0, 1]
     wait_until(13, 8, 59)
     expect on_desk().map(it => (it.short, it.candidates.size)) == [(1, 0)]
@@ -106,7 +98,7 @@ test "cover that's declined or expires leaves the place short, and cover that ca
       :dropped => ([6, 5, 1, 0], ["Your volunteer has had to cancel."])
     }
 
-    expect counts(omar) == expected and mails("omar", since) == mail
+    expect counts(omar) == expected and first_lines("omar", since) == mail
     expect on_desk().size == expected[3] and to_cover().is_empty()
   })
 }

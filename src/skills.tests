@@ -1,18 +1,13 @@
 import calls { Edit, Seen }
-import unicode
 import server/scenarios { TestClient }
-import ./account { signed_in }
-import ./bookings { acting, first_request }
-import ./cover { to_cover }
 import ./desk
-import ./diary { accept_all }
-import ./entries { offers }
+import ./entries
 import ./entry { Offer }
 import ./main { play }
-import ./organizers { approved_organizer }
-import ./people { id_of }
-import ./requests { asks }
-import ./terms { volunteer }
+import ./helpers/readings { first_request, to_cover }
+import ./helpers/steps { accept_all, acting, asks }
+import ./helpers/users { approved_organizer, offers, set_disabled, signed_in, volunteer }
+import ./helpers/values { Spelling }
 
 // Vera offers this skill, accepts Omar's job on March 9, and cancels it.
 fn canceled_under(skill: Skill) -> (TestClient, TestClient) {
@@ -43,24 +38,6 @@ test "an entry that isn't listed still takes its heading" with scenarios {
 }
 
 expect heading_for(State {}, "Van\u{a0}driving") == "Van driving"
-
-pub table Space | typed: Str {
-  plain         | " "
-  doubled       | "  "
-  tab           | "\t"
-  no_break      | "\u{a0}"
-  wide          | "\u{3000}"
-}
-
-pub data Spelling { is_capitals: Bool, is_composed: Bool, space: Space, is_padded: Bool }
-
-// One of the ways to type "Café work".
-pub fn Spelling.typed(self) -> Skill {
-  cafe = if @is_composed { "Caf\u{e9}" } else { "Cafe\u{301}" }
-  padding = if @is_padded { @space.typed } else { "" }
-  text: Text = "{padding}{cafe}{@space.typed}work{padding}"
-  if @is_capitals { unicode.upper(text) } else { text }
-}
 
 type Fate = listed | unlisted | removed
 
@@ -94,7 +71,7 @@ test "disabling an account takes its headings out of everyone's suggestions" wit
     _ = offers(volunteer("mal"), "Cheap pills")
     admin = signed_in("admin")
     expect admin.send(Server.skills.suggestions()).has("Cheap pills")
-    admin.send(Server.people.set_disabled(id_of(admin, "mal"), true))
+    set_disabled("mal", true)
     expect not admin.send(Server.skills.suggestions()).has("Cheap pills")
   })
 }

@@ -4,9 +4,10 @@ import time
 import ../share/slot { Slot }
 import ./booking { Job, Origin, Status }
 import ./entry { Offer }
-import ./ledger { march, request_for }
 import ./openings
 import ./organizer { Application }
+import ./helpers/calendar { march }
+import ./helpers/values { request_for }
 
 const food_bank = Organizer {
   application: Application { group: "Food Bank", phone: "555-0199" },

@@ -1,18 +1,7 @@
 import test_tabs { css }
-import server/scenarios { TestClient }
-import ./account { joined }
+import server/scenarios
 import ./main { play }
-
-pub fn volunteer(name: Str, hours: Allowance = 10) -> TestClient {
-  client = joined(name)
-  client.send(Server.terms.sign_up(Terms { allowance: hours, phone: "555-0100" }))
-  client
-}
-
-pub fn change_terms(client: TestClient, wanted: Terms) {
-  saved = client.send(Server.terms.mine()) else panic("they haven't signed up")
-  _ = client.send(Server.terms.update(Edit.of(saved, wanted)))
-}
+import ./helpers/users { joined, volunteer }
 
 test "a member signs up as a volunteer, after a mistake in each field" with scenarios, test_tabs {
   play(() => {

@@ -1,5 +1,4 @@
-import ../share/hours
-import ./ledger { march }
+import ./helpers/calendar { march }
 
 // Once its time is confirmed, a job is no longer in anyone's way, as far as the ledger and its
 // proofs go. That's only safe while a request's notice is as long as the longest journey.

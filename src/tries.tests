@@ -1,13 +1,13 @@
 import tasks
 import server/scenarios { kill, start, wait }
-import ./bookings { acting, first_request }
-import ./entries { offers }
-import ./ledger { march }
+import ./bookings
 import ./main { play }
-import ./moves { moves_to, to_day }
-import ./organizers { approved_organizer }
-import ./requests { Cast, Request, asks, cast, on_day, requesting }
-import ./terms { volunteer }
+import ./requests { Request }
+import ./helpers/calendar { march }
+import ./helpers/readings { first_request }
+import ./helpers/steps { acting, asks, moves_to, on_day, requesting, to_day }
+import ./helpers/towns { Cast, cast }
+import ./helpers/users { approved_organizer, offers, volunteer }
 
 const none_left = "You've tried this volunteer 3 times today. Ask someone else, or try tomorrow."
 
