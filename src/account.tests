@@ -3,8 +3,7 @@ import server/scenarios { anonymous, checkpoint }
 import ./main { play }
 import ./helpers/forms { sign_in_by_form }
 import ./helpers/mailboxes { mailed_code }
-import ./helpers/towns { Cast, cast }
-import ./helpers/users { joined, post_join, signed_in }
+import ./helpers/users { approved_organizer, joined, post_join, signed_in, van_driver }
 
 test "signing in takes the right password, which its owner can change" with scenarios, test_tabs {
   play(() => {
@@ -34,8 +33,9 @@ test "nobody joins without the code that was mailed to their address" with scena
 test "each kind of person starts at their own screen, and is offered only theirs"
     with scenarios, test_tabs {
   play(() => {
-    Cast { vera, omar, .. } = cast()
-    tabs = [vera, omar, signed_in("admin"), joined("new")].map(client => client.open_tab("/"))
+    (vera, omar) = (van_driver("vera"), approved_organizer("omar"))
+    tabs =
+      [vera.client, omar, signed_in("admin"), joined("new")].map(client => client.open_tab("/"))
     expect tabs.map(tab => tab.address()) == ["/diary", "/directory", "/desk", "/"]
     expect tabs.map(tab => tab.texts(css("nav a")).join(" "))
       == ["Diary Entries", "Directory Requests", "Desk Directory People", ""]

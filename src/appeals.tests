@@ -9,7 +9,7 @@ import ./helpers/mailboxes { first_lines, inbox }
 import ./helpers/readings {
   asked, counts, deadline, hours_held, names_listed, open_request, own_diary, tries_left,
 }
-import ./helpers/steps { acting, appealing, appeals_for, asks, does, for_people }
+import ./helpers/steps { acting, appealing, appeals_for, asks, books, does, for_people }
 import ./helpers/towns { Town, town }
 import ./helpers/users {
   approved_organizer, change_details, change_terms, offers, set_disabled, set_standing, signed_in,
@@ -267,8 +267,7 @@ test "an appeal and a job by name show their date alike, and go to the past toge
     with scenarios, test_tabs {
   play(() => {
     Town { ana, ben, omar, .. } = town()
-    expect asks(omar, ana.van, 13)
-    does(ana, :accept)
+    books(omar, ana, 13)
     _ = appeals_for(omar, 1)
     does(ben, :accept)
     leaves = css(".leaf span, .leaf b")

@@ -12,26 +12,12 @@ import ./sample
 import ./helpers/calendar { march }
 import ./helpers/readings { asked, on_desk, open_request, own_diary, to_cover }
 import ./helpers/steps {
-  accept_all, acting, appeals_for, asks, coordinator_asks, does, for_people, moving, to_day,
+  acting, appeals_for, asks, books, coordinator_asks, does, for_people, moving, to_day,
 }
-import ./helpers/towns { Town, after_a_cancellation, after_accepting, after_asking_for_cover, town }
+import ./helpers/towns { Town, after_accepting, after_asking_for_cover, let_down, town }
 import ./helpers/users {
-  Driver, approved_organizer, change_details, driver, offers, set_disabled, set_standing, signed_in,
+  Driver, approved_organizer, change_details, offers, set_disabled, set_standing, signed_in,
   van_driver,
-}
-
-// Omar books a driver for each of these spans of hours on March 9, and then they all cancel.
-fn let_down(spans: [(Int, Int)]) -> TestClient {
-  omar = approved_organizer("omar")
-  drivers = List.filled_by(spans.size, i => {
-    (client, van) = driver("booked{i}")
-    expect asks(omar, van, 9, spans[i].0, spans[i].1)
-    accept_all(client)
-    client
-  })
-
-  for client in drivers { client.send(acting(own_diary(client).in_month[0], :drop)) }
-  omar
 }
 
 // This leaves out the sample town's.
@@ -54,18 +40,16 @@ fn made_up_van() -> Text {
 
 test "an evening's job isn't cover for the whole day's that it overlaps" with scenarios {
   play(() => {
-    (omar, (abe, van)) = (let_down([(9, 17)]), driver("abe"))
-    expect asks(omar, van, 9, from: 16, to: 19)
-    accept_all(abe)
+    (omar, abe) = (let_down([(9, 17)]), van_driver("abe"))
+    books(omar, abe, 9, from: 16, to: 19)
     expect omars_cancellations().map(span_of) == [(9, 17)]
   })
 }
 
 test "a replacement covers its own job, and not another that overlaps it" with scenarios {
   play(() => {
-    (omar, (abe, van)) = (let_down([(9, 11), (10, 16)]), driver("abe"))
-    expect asks(omar, van, 9, from: 10, to: 16)
-    accept_all(abe)
+    (omar, abe) = (let_down([(9, 11), (10, 16)]), van_driver("abe"))
+    books(omar, abe, 9, from: 10, to: 16)
     expect omars_cancellations().map(span_of) == [(9, 11)]
   })
 }
@@ -73,14 +57,14 @@ test "a replacement covers its own job, and not another that overlaps it" with s
 test "two jobs at the same time each need a replacement" with scenarios {
   play(() => {
     omar = let_down([(9, 11), (9, 11)])
-    expect asks(omar, driver("abe").1, 9) and asks(omar, driver("zoe").1, 9)
+    expect asks(omar, van_driver("abe").van, 9) and asks(omar, van_driver("zoe").van, 9)
     expect omars_cancellations().filter_map(it => it.waiting_for) == ["abe", "zoe"]
   })
 }
 
 test "asking a made-up driver isn't cover for a real one" with scenarios {
   play(() => {
-    expect asks(after_a_cancellation().omar, made_up_van(), 9)
+    expect asks(let_down(), made_up_van(), 9)
     expect omars_cancellations()[0].waiting_for is none
   })
 }
@@ -88,12 +72,11 @@ test "asking a made-up driver isn't cover for a real one" with scenarios {
 test "the organizer's replacement counts though the coordinator has asked someone too"
     with scenarios {
   play(() => {
-    omar = after_a_cancellation().omar
-    ((abe, abes_van), (zoe, zoes_van)) = (driver("abe"), driver("zoe"))
-    signed_in("admin").send(Server.cover.ask(to_cover()[0].id, abes_van))
-    expect asks(omar, zoes_van, 9)
-    accept_all(zoe)
-    abe.send(acting(own_diary(abe).to_answer[0], :decline))
+    omar = let_down()
+    (abe, zoe) = (van_driver("abe"), van_driver("zoe", travel: 15))
+    coordinator_asks(abe)
+    books(omar, zoe, 9)
+    does(abe, :decline)
     expect to_cover().is_empty()
   })
 }
@@ -101,11 +84,11 @@ test "the organizer's replacement counts though the coordinator has asked someon
 test "a job still needs cover while its organizer waits to have a new name approved"
     with scenarios {
   play(() => {
-    (omar, admin) = (after_a_cancellation().omar, signed_in("admin"))
+    (omar, admin) = (let_down(), signed_in("admin"))
     change_details(omar, "The Food Bank")
     expect to_cover().size == 1
 
-    ask_abe = Server.cover.ask(to_cover()[0].id, driver("abe").1)
+    ask_abe = Server.cover.ask(to_cover()[0].id, van_driver("abe").van)
     expect admin.send(ask_abe) fails e and e.message.contains("Approve them first")
     set_standing(omar, :approved)
     admin.send(ask_abe)
@@ -115,7 +98,7 @@ test "a job still needs cover while its organizer waits to have a new name appro
 test "a suspension ends the search for cover, and a new approval doesn't restart it"
     with scenarios {
   play(() => {
-    omar = after_a_cancellation().omar
+    omar = let_down()
     set_standing(omar, :refused)
     set_standing(omar, :approved)
     expect to_cover().is_empty()
@@ -124,7 +107,7 @@ test "a suspension ends the search for cover, and a new approval doesn't restart
 
 test "removing the sample town leaves no job that only its people could cover" with scenarios {
   play(() => {
-    (omar, admin) = (after_a_cancellation().omar, signed_in("admin"))
+    (omar, admin) = (let_down(), signed_in("admin"))
     expect asks(omar, made_up_van(), 10)
     admin.send(acting(omar.send(Server.bookings.requested())[1], :accept))
     admin.send(Server.sample.remove())
@@ -135,8 +118,7 @@ test "removing the sample town leaves no job that only its people could cover" w
 test "case 8: an appeal takes over a cancellation, and the desk lists the job once" with scenarios {
   play(() => {
     Town { ana, ben, cy, dee, eve, omar } = town()
-    expect asks(omar, ana.van, 13)
-    does(ana, :accept)
+    books(omar, ana, 13)
     does(ana, :drop)
     expect to_cover().size == 1
 
@@ -154,7 +136,7 @@ test "an appeal takes over one cancellation for each place, the nearest first, a
     with scenarios {
   play(() => {
     omar = let_down([(8, 12), (10, 16), (9, 12), (9, 11)])
-    _ = (driver("abe"), driver("zoe"))
+    _ = (van_driver("abe"), van_driver("zoe"))
     (needed, left): (Int, List<(Int, Int)>) =
       each((1, [(8, 12), (9, 12), (10, 16)]), (2, [(8, 12), (10, 16)]), (6, [(10, 16)]))
     made = omar.send(Server.appeals.make("Van driving", NewAppeal { ..on_march_9, needed }))
@@ -169,14 +151,14 @@ test "an appeal takes over one cancellation for each place, the nearest first, a
 test "an appeal leaves a cancellation that awaits an answer, or is another group's or skill's"
     with scenarios {
   play(() => {
-    (omar, (abe, _)) = (after_a_cancellation().omar, driver("abe"))
-    _ = offers(abe, "First aid")
+    (omar, abe) = (let_down(), van_driver("abe"))
+    _ = offers(abe.client, "First aid")
     _ = omar.send(Server.appeals.make("First aid", on_march_9))
-    abe.send(acting(own_diary(abe).to_answer[0], :decline))
+    does(abe, :decline)
     _ = approved_organizer("pia").send(Server.appeals.make("Van driving", on_march_9))
     expect to_cover().size == 1
 
-    signed_in("admin").send(Server.cover.ask(to_cover()[0].id, driver("zoe").1))
+    coordinator_asks(van_driver("zoe"))
     _ = omar.send(Server.appeals.make("Van driving", on_march_9))
     expect to_cover().map(it => it.waiting_for) == [some("zoe")]
   })
@@ -199,16 +181,14 @@ fn with_two_replacements() -> Town {
   people = after_accepting()
   does(people.ana, :drop)
   coordinator_asks(people.cy)
-  expect asks(people.omar, people.ben.van, 13)
-  does(people.ben, :accept)
+  books(people.omar, people.ben, 13)
   people
 }
 
 // Ana and Ben both accept, and then Ana cancels and the coordinator asks Cy.
 fn with_one_of_two_replaced() -> Town {
   people = after_accepting()
-  expect asks(people.omar, people.ben.van, 13)
-  does(people.ben, :accept)
+  books(people.omar, people.ben, 13)
   does(people.ana, :drop)
   coordinator_asks(people.cy)
   people
@@ -336,8 +316,7 @@ fn desk_by_canceler() -> List<Text> {
 test "of two spares, the one who is nearest in time covers the next cancellation" with scenarios {
   play(() => {
     Town { ana, ben, cy, dee, omar, .. } = after_accepting()
-    expect asks(omar, ben.van, 13, from: 10, to: 12)
-    does(ben, :accept)
+    books(omar, ben, 13, from: 10, to: 12)
     does(ana, :drop)
     expect asks(omar, dee.van, 13, from: 10, to: 12) and asks(omar, cy.van, 13)
     does(ben, :drop)
@@ -402,10 +381,7 @@ test "a spare covers for someone who is disabled, and outlasts a restart" with s
 test "two volunteers cancel at once, and the one spare covers just one of them" with scenarios {
   play(() => {
     Town { ana, ben, cy, dee, eve, omar } = after_accepting()
-    for who in [ben, eve] {
-      expect asks(omar, who.van, 13)
-      does(who, :accept)
-    }
+    for who in [ben, eve] { books(omar, who, 13) }
 
     does(ana, :drop)
     expect asks(omar, cy.van, 13) and asks(omar, dee.van, 13)
@@ -432,7 +408,7 @@ type Steps = List<Step> where it.size <= 14
 data Asked { job: Which, client: TestClient }
 
 fn ask_for(work: OtherWork, omar: TestClient) {
-  (client, van) = driver(work.name)
+  Driver { client, van } = van_driver(work.name)
   expect match work {
     :other_day => asks(omar, van, 10)
     :other_skill => asks(omar, offers(client, "First aid"), 9, heading: "First aid")
@@ -466,13 +442,13 @@ test "the desk lists just the jobs that still need someone, whoever asks" (steps
     for number, step in steps {
       match step {
         :organizer_asks(job) if is_approved and needed.has(job) => {
-          (client, van) = driver("driver{number}")
+          Driver { client, van } = van_driver("driver{number}")
           expect asks(omar, van, 9, spans[job].0, spans[job].1)
           waiting.push(Asked { job, client })
         }
         :coordinator_asks(job)
             if is_approved and needed.has(job) and waiting.all(it => it.job != job) => {
-          (client, van) = driver("driver{number}")
+          Driver { client, van } = van_driver("driver{number}")
           id = omars_cancellations().first_where(it => span_of(it) == spans[job])?.id else never
           signed_in("admin").send(Server.cover.ask(id, van))
           waiting.push(Asked { job, client })

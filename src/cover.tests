@@ -2,21 +2,23 @@ import test_tabs { css }
 import server/scenarios { becomes_true, wait }
 import ../share/hours { Travel }
 import ./bookings
+import ./entries
 import ./main { play }
 import ./rest
 import ./helpers/calendar { march }
-import ./helpers/readings { own_diary, to_cover }
-import ./helpers/steps { accept_all, acting, asks }
-import ./helpers/towns { Cast, after_a_cancellation }
-import ./helpers/users { approved_organizer, driver, offers, signed_in, volunteer }
+import ./helpers/readings { open_request, own_diary, to_cover }
+import ./helpers/steps { accept_all, acting, asks, coordinator_asks, does }
+import ./helpers/towns { let_down }
+import ./helpers/users { approved_organizer, offers, signed_in, van_driver, volunteer }
 
 test "the coordinator sees who could cover, and asks until one accepts" with scenarios, test_tabs {
   play(() => {
-    (omar, pia) = (after_a_cancellation().omar, approved_organizer("pia"))
-    ((abe, abes_van), (zoe, _)) = (driver("abe"), driver("zoe", hours: 4))
-    expect asks(pia, abes_van, 20) and asks(pia, driver("busy").1, 9)
-    driver("resting").0.send(Server.rest.set_date(march(9), true))
-    _ = (driver("spent", hours: 2), offers(volunteer("gardener"), "Gardening"))
+    (omar, pia) = (let_down(), approved_organizer("pia"))
+    abe = van_driver("abe", hours: 10, travel: 15)
+    zoe = van_driver("zoe", hours: 4, travel: 15)
+    expect asks(pia, abe.van, 20) and asks(pia, van_driver("busy").van, 9)
+    van_driver("resting").client.send(Server.rest.set_date(march(9), true))
+    _ = (van_driver("spent", hours: 2, travel: 15), offers(volunteer("gardener"), "Gardening"))
 
     tab = signed_in("admin").open_tab("/desk")
     expect tab.texts(css("#cover .when"))
@@ -26,11 +28,11 @@ test "the coordinator sees who could cover, and asks until one accepts" with sce
     tab.click("Ask zoe to cover Tue, Mar 9")
     expect tab.is_visible("Waiting for zoe to answer")
 
-    zoe.send(acting(own_diary(zoe).to_answer[0], :decline))
+    does(zoe, :decline)
     wait(5s)
     expect tab.texts(css("#cover .name")) == ["abe"]
     tab.click("Ask abe to cover Tue, Mar 9")
-    accept_all(abe)
+    accept_all(abe.client)
     expect becomes_true(5s, () => tab.is_visible("Nothing needs cover."))
     booked = omar.send(Server.bookings.requested()).filter(card => card.stage is :accepted)
     expect booked.map(card => card.person) == ["abe"]
@@ -39,12 +41,14 @@ test "the coordinator sees who could cover, and asks until one accepts" with sce
 
 test "only a coordinator asks for cover, and only one person at a time" with scenarios {
   play(() => {
-    Cast { omar, van, .. } = after_a_cancellation()
+    omar = let_down()
     (admin, id) = (signed_in("admin"), to_cover()[0].id)
     (ask_abe, ask_zoe) =
-      (Server.cover.ask(id, driver("abe").1), Server.cover.ask(id, driver("zoe").1))
+      (Server.cover.ask(id, van_driver("abe").van), Server.cover.ask(id, van_driver("zoe").van))
     expect omar.send(ask_abe) fails e and e.kind is :forbidden
-    expect admin.send(Server.cover.ask(id, van)) fails e and e.message.contains("no longer cover")
+    veras_van = signed_in("vera").send(Server.entries.mine())[0].id
+    expect admin.send(Server.cover.ask(id, veras_van)) fails e
+      and e.message.contains("no longer cover")
     admin.send(ask_abe)
     expect admin.send(ask_zoe) fails e and e.message.contains("already been asked")
     expect omar.send(Server.cover.dismiss(id)) fails e and e.message.contains("withdraw")
@@ -53,17 +57,18 @@ test "only a coordinator asks for cover, and only one person at a time" with sce
 
 test "a replacement that the organizer finds counts as cover" with scenarios {
   play(() => {
-    (omar, (_, abes_van)) = (after_a_cancellation().omar, driver("abe"))
-    expect asks(omar, abes_van, 9, from: 14, to: 15) and to_cover()[0].waiting_for is none
-    expect asks(omar, abes_van, 9, from: 10, to: 12) and to_cover()[0].waiting_for == "abe"
+    (omar, abe) = (let_down(), van_driver("abe", travel: 15))
+    expect asks(omar, abe.van, 9, from: 14, to: 15) and to_cover()[0].waiting_for is none
+    expect asks(omar, abe.van, 9, from: 10, to: 12) and to_cover()[0].waiting_for == "abe"
   })
 }
 
 test "the organizer can say that no cover is needed, but the volunteer can't"
     with scenarios, test_tabs {
   play(() => {
-    Cast { vera, omar, .. } = after_a_cancellation()
-    expect vera.send(Server.cover.dismiss(to_cover()[0].id)) fails e and e.kind is :not_found
+    omar = let_down()
+    expect signed_in("vera").send(Server.cover.dismiss(to_cover()[0].id)) fails e
+      and e.kind is :not_found
     tab = omar.open_tab("/requests")
     tab.click("No cover needed for Van driving on Tue, Mar 9")
     tab.click("Stop looking")
@@ -74,16 +79,15 @@ test "the organizer can say that no cover is needed, but the volunteer can't"
 test "if the cover is canceled too, the search goes on unless it was the group that canceled"
     with scenarios {
   play(() => {
-    (omar, (abe, abes_van)) = (after_a_cancellation().omar, driver("abe"))
-    signed_in("admin").send(Server.cover.ask(to_cover()[0].id, abes_van))
-    accept_all(abe)
-    covering = own_diary(abe).in_month[0]
+    (omar, abe) = (let_down(), van_driver("abe"))
+    coordinator_asks(abe)
+    does(abe, :accept)
     if each(true, false) {
-      abe.send(acting(covering, :drop))
+      does(abe, :drop)
       expect to_cover().map(it => it.canceled_by) == ["abe"] and to_cover()[0].candidates.is_empty()
       wait(24h * 9)
     } else {
-      omar.send(acting(covering, :withdraw))
+      omar.send(acting(open_request(abe), :withdraw))
     }
 
     expect to_cover().is_empty()
@@ -92,19 +96,19 @@ test "if the cover is canceled too, the search goes on unless it was the group t
 
 test "someone who declined the group's next job is still offered for this one" with scenarios {
   play(() => {
-    (omar, (abe, abes_van)) = (after_a_cancellation().omar, driver("abe"))
-    expect asks(omar, abes_van, 9, from: 11, to: 13)
-    abe.send(acting(own_diary(abe).to_answer[0], :decline))
+    (omar, abe) = (let_down(), van_driver("abe"))
+    expect asks(omar, abe.van, 9, from: 11, to: 13)
+    does(abe, :decline)
     expect to_cover()[0].candidates.map(it => it.name) == ["abe"]
   })
 }
 
 test "a no counts for the organizer who asked, and not for their whole group" with scenarios {
   play(() => {
-    (omar, (abe, abes_van)) = (after_a_cancellation().omar, driver("abe"))
+    (omar, abe) = (let_down(), van_driver("abe"))
     is_to_omar = each(true, false)
-    expect asks(if is_to_omar { omar } else { approved_organizer("pia", "Food Bank") }, abes_van, 9)
-    abe.send(acting(own_diary(abe).to_answer[0], :decline))
+    expect asks(if is_to_omar { omar } else { approved_organizer("pia", "Food Bank") }, abe.van, 9)
+    does(abe, :decline)
     expect to_cover()[0].candidates.is_empty() == is_to_omar
   })
 }
@@ -122,7 +126,7 @@ test "someone is offered as cover just if they're free and haven't said no to th
 ) with scenarios {
   set_time_limit(5m)
   play(() => {
-    (omar, abe, to) = (after_a_cancellation().omar, volunteer("abe", hours: 6), from + length)
+    (omar, abe, to) = (let_down(), volunteer("abe", hours: 6), from + length)
     asker = if is_same_group { omar } else { approved_organizer("pia", "Scouts") }
     _ = offers(abe, "Van driving", travel)
     expect asks(asker, offers(abe, "First aid", travel), 9, from, to, heading: "First aid")

@@ -6,21 +6,20 @@ import ./main { play }
 import ./terms { Terms }
 import ./helpers/readings { first_request, names_listed }
 import ./helpers/steps { acting, asks }
-import ./helpers/towns { Cast, cast }
 import ./helpers/users {
-  approved_organizer, change_terms, offers, set_disabled, signed_in, volunteer,
+  approved_organizer, change_terms, offers, set_disabled, signed_in, van_driver, volunteer,
 }
 
 test "the coordinator sees who is nearly spent, and which skills rest on one person"
     with scenarios, test_tabs {
   play(() => {
-    Cast { vera, omar, van } = cast(hours: 12)
+    (vera, omar) = (van_driver("vera", hours: 12), approved_organizer("omar"))
     walt = volunteer("walt", hours: 8)
-    _ = (offers(vera, "First aid"), offers(walt, "Gardening"))
+    _ = (offers(vera.client, "First aid"), offers(walt, "Gardening"))
     expect asks(omar, offers(walt, "Van driving"), 9)
-    expect asks(omar, van, 9)
-      and asks(omar, van, 10)
-      and asks(approved_organizer("pia", "Scouts"), van, 11)
+    expect asks(omar, vera.van, 9)
+      and asks(omar, vera.van, 10)
+      and asks(approved_organizer("pia", "Scouts"), vera.van, 11)
 
     tab = signed_in("admin").open_tab("/desk")
     expect tab.texts(css("#nearly-spent a, #nearly-spent small, #nearly-spent b"))
@@ -45,7 +44,7 @@ fn thin_skills() -> List<Text> {
 test "someone who gives no hours doesn't hold a skill, but someone who is spent does"
     with scenarios, test_tabs {
   play(() => {
-    (omar, walt) = (cast(hours: 20).omar, volunteer("walt", hours: 0))
+    (_, omar, walt) = (van_driver("vera"), approved_organizer("omar"), volunteer("walt", hours: 0))
     (_, first_aid) = (offers(walt, "Van driving"), offers(walt, "First aid", travel: 30))
     expect thin_skills() == ["First aid", "walt", "Nobody is giving hours", "Van driving", "vera"]
     expect names_listed(omar) == ["vera", "walt", "walt"]
@@ -128,8 +127,8 @@ test "the desk lists each skill that has at most one person giving hours"
 test "the coordinator reads a diary, but can't accept or rest for anyone"
     with scenarios, test_tabs {
   play(() => {
-    Cast { omar, van, .. } = cast()
-    expect asks(omar, van, 9)
+    (vera, omar) = (van_driver("vera", hours: 10), approved_organizer("omar"))
+    expect asks(omar, vera.van, 9)
     tab = signed_in("admin").open_tab("/desk")
     tab.click("vera")
     expect tab.is_visible("7 h left of 10 h") and tab.is_visible("555-0100 · vera@example.com")
@@ -140,9 +139,9 @@ test "the coordinator reads a diary, but can't accept or rest for anyone"
 
 test "the desk is closed to volunteers and organizers" with scenarios {
   play(() => {
-    Cast { vera, omar, .. } = cast()
+    (vera, omar) = (van_driver("vera"), approved_organizer("omar"))
     id = signed_in("admin").send(Server.desk.overview(none)).loads[0].id
-    for client in [vera, omar] {
+    for client in [vera.client, omar] {
       expect client.send(Server.desk.overview(none)) fails e and e.kind is :forbidden
       expect client.send(Server.desk.volunteer_file(id, none)) fails e and e.kind is :forbidden
     }
@@ -152,9 +151,10 @@ test "the desk is closed to volunteers and organizers" with scenarios {
 test "a declined request counts as being asked, but not as helping a group"
     with scenarios, test_tabs {
   play(() => {
-    (Cast { vera, omar, van }, _) = (cast(hours: 5), volunteer("walt"))
-    expect asks(omar, van, 9)
-    vera.send(acting(first_request(omar), :decline))
+    (vera, omar) = (van_driver("vera", hours: 5), approved_organizer("omar"))
+    _ = volunteer("walt")
+    expect asks(omar, vera.van, 9)
+    vera.client.send(acting(first_request(omar), :decline))
     wait(3h + 1m)
 
     tab = signed_in("admin").open_tab("/desk?show=volunteers")

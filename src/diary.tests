@@ -4,19 +4,21 @@ import ./main { play }
 import ./requests { Request }
 import ./terms { Terms }
 import ./helpers/readings { asked, first_request, own_diary }
-import ./helpers/steps { accept_all, acting, asks, does, on_day }
-import ./helpers/towns { Cast, Town, after_asking, cast, town }
-import ./helpers/users { approved_organizer, change_terms, set_standing, signed_in }
+import ./helpers/steps { accept_all, acting, asks, books, does, on_day }
+import ./helpers/towns { Town, after_asking, town }
+import ./helpers/users { approved_organizer, change_terms, set_standing, signed_in, van_driver }
 
 test "a volunteer answers requests, and sees where each month's hours are"
     with scenarios, test_tabs {
   play(() => {
-    Cast { vera, omar, van } = cast(hours: 10)
-    expect asks(omar, van, 9) and asks(omar, van, 10, to: 10) and asks(omar, van, 11, to: 12)
+    (vera, omar) = (van_driver("vera", hours: 10), approved_organizer("omar"))
+    expect asks(omar, vera.van, 9)
+      and asks(omar, vera.van, 10, to: 10)
+      and asks(omar, vera.van, 11, to: 12)
     in_april = Request { ..on_day(1), date: time.Date.of(2027, 4, 1) else never, end: 585 }
-    _ = approved_organizer("pia").send(Server.requests.make(van, "Van driving", in_april))
+    _ = approved_organizer("pia").send(Server.requests.make(vera.van, "Van driving", in_april))
 
-    tab = vera.open_tab("/diary")
+    tab = vera.client.open_tab("/diary")
     figures = css(".hours-left, .meter-key dd")
     expect tab.texts(css("#to-answer .leaf b")) == ["9", "10", "11", "1"]
     expect tab.texts(figures) == ["1 h left of 10 h", "0 h", "0 h", "9 h"]
@@ -41,9 +43,9 @@ test "a volunteer answers requests, and sees where each month's hours are"
 
 test "a volunteer who accepts just too late is told what happened" with scenarios, test_tabs {
   play(() => {
-    Cast { vera, omar, van } = cast(hours: 10)
-    expect asks(omar, van, 9)
-    tab = vera.open_tab("/diary")
+    (vera, omar) = (van_driver("vera", hours: 10), approved_organizer("omar"))
+    expect asks(omar, vera.van, 9)
+    tab = vera.client.open_tab("/diary")
     tab.set_network(:late_request(2s))
     tab.click("Accept Van driving on Tue, Mar 9")
     omar.send(acting(first_request(omar), :withdraw))
@@ -54,25 +56,24 @@ test "a volunteer who accepts just too late is told what happened" with scenario
 
 test "lowering an allowance keeps what's booked, and stops new requests" with scenarios, test_tabs {
   play(() => {
-    Cast { vera, omar, van } = cast(hours: 10)
-    expect asks(omar, van, 9)
-    accept_all(vera)
-    _ = change_terms(vera, Terms { allowance: 2, phone: "555-0100" })
+    (vera, omar) = (van_driver("vera", hours: 10), approved_organizer("omar"))
+    books(omar, vera, 9)
+    _ = change_terms(vera.client, Terms { allowance: 2, phone: "555-0100" })
 
-    expect vera.open_tab("/diary").texts(css(".hours-left")) == ["1 h over the allowance of 2 h"]
-    expect first_request(omar).stage is :accepted and not asks(omar, van, 10, to: 10)
+    expect vera.client.open_tab("/diary").texts(css(".hours-left"))
+      == ["1 h over the allowance of 2 h"]
+    expect first_request(omar).stage is :accepted and not asks(omar, vera.van, 10, to: 10)
   })
 }
 
 test "the time that a volunteer confirms replaces the time that was held"
     with scenarios, test_tabs {
   play(() => {
-    Cast { vera, omar, van } = cast(hours: 10)
-    expect asks(omar, van, 1)
-    accept_all(vera)
+    (vera, omar) = (van_driver("vera", hours: 10), approved_organizer("omar"))
+    books(omar, vera, 1)
     wait(8h)
 
-    tab = vera.open_tab("/diary")
+    tab = vera.client.open_tab("/diary")
     expect tab.value("Time for Van driving on Mon, Mar 1") == "180"
     tab.type("Time for Van driving on Mon, Mar 1", "4½ h with travel")
     tab.click("Confirm Van driving on Mon, Mar 1")
@@ -86,19 +87,19 @@ test "the time that a volunteer confirms replaces the time that was held"
 
 test "time is confirmed by the volunteer, once, after the job" with scenarios {
   play(() => {
-    Cast { vera, omar, van } = cast(hours: 3)
-    expect asks(omar, van, 1)
+    (vera, omar) = (van_driver("vera", hours: 3), approved_organizer("omar"))
+    expect asks(omar, vera.van, 1)
     confirming = Server.bookings.confirm_time(first_request(omar).id, 240)
-    expect vera.send(confirming) fails e and e.message.contains("no time to confirm")
-    accept_all(vera)
+    expect vera.client.send(confirming) fails e and e.message.contains("no time to confirm")
+    accept_all(vera.client)
     wait(6h)
-    expect vera.send(confirming) fails e and e.message.contains("once the job has ended")
+    expect vera.client.send(confirming) fails e and e.message.contains("once the job has ended")
 
     wait(1h)
     expect omar.send(confirming) fails e and e.kind is :not_found
-    vera.send(confirming)
-    expect vera.send(confirming) fails e and e.message.contains("already confirmed")
-    expect own_diary(vera).tally.left() == -60
+    vera.client.send(confirming)
+    expect vera.client.send(confirming) fails e and e.message.contains("already confirmed")
+    expect own_diary(vera.client).tally.left() == -60
   })
 }
 

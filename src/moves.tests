@@ -17,13 +17,11 @@ import ./helpers/readings {
   asked, deadline, first_request, names_listed, own_diary, to_cover, tries_left,
 }
 import ./helpers/steps {
-  accept_all, acting, asks, does, for_people, moves_to, moving, on_day, to_day,
+  accept_all, acting, asks, books, does, for_people, moves_to, moving, on_day, to_day,
 }
-import ./helpers/towns {
-  Cast, Town, after_accepting, after_asking, after_asking_for_cover, cast, town,
-}
+import ./helpers/towns { Town, after_accepting, after_asking, after_asking_for_cover, town }
 import ./helpers/users {
-  Driver, approved_organizer, change_details, change_offer, change_terms, signed_in,
+  Driver, approved_organizer, change_details, change_offer, change_terms, signed_in, van_driver,
 }
 
 const april_3 = NewTime { ..to_day(1), date: time.Date { year: 2027, month: 4, day: 3 } }
@@ -376,8 +374,7 @@ test "case 8: cover moves only once it's accepted, and the cancellation stays of
 test "moving one person's cover doesn't free another's that's unanswered" with scenarios {
   play(() => {
     Town { ben, cy, omar, .. } = after_asking_for_cover()
-    expect asks(omar, cy.van, 13)
-    does(cy, :accept)
+    books(omar, cy, 13)
     expect omar.send(moving(request_to(omar, "cy"), to_day(20)))
     expect not request_to(omar, "ben").may_move
 
@@ -419,8 +416,7 @@ test "an organizer moves a job from their list, and both sides see it once"
   play(() => {
     Town { ana, omar, .. } = town()
     ana.client.send(Server.rest.set_date(march(14), true))
-    expect asks(omar, ana.van, 13, from: 14, to: 15)
-    does(ana, :accept)
+    books(omar, ana, 13, from: 14, to: 15)
 
     tab = omar.open_tab("/requests")
     expect tab.count(css(".moved")) == 0
@@ -556,10 +552,10 @@ test "moves and answers, from fresh pages and stale ones, go as the rules say" (
     with scenarios {
   set_time_limit(5m)
   play(() => {
-    Cast { vera, omar, van } = cast(hours: 7)
-    vera.send(Server.rest.set_date(march(22), true))
+    (vera, omar) = (van_driver("vera", hours: 7), approved_organizer("omar"))
+    vera.client.send(Server.rest.set_date(march(22), true))
     wait_until(1, 10)
-    expect asks(omar, van, 20) and asks(omar, van, 21)
+    expect asks(omar, vera.van, 20) and asks(omar, vera.van, 21)
     first = omar.send(Server.bookings.requested())
     var model = [20, 21].map(day => Planned { time: to_day(day) }), tries_used = 2
     var cards = copy first
@@ -592,7 +588,7 @@ test "moves and answers, from fresh pages and stale ones, go as the rules say" (
             else => none
           }
 
-          person = if action is :withdraw { omar } else { vera }
+          person = if action is :withdraw { omar } else { vera.client }
           expect person.post_call(acting(shown, action)).status()
             == if next is none { 400 } else { 200 }
           if next is some(stage) { model[job].stage = stage }
@@ -613,7 +609,7 @@ test "moves and answers, from fresh pages and stale ones, go as the rules say" (
       expect cards.map(
         it => (it.stage, NewTime { date: it.slot.date, start: it.slot.start, end: it.slot.end })
       ) == model.map(it => (it.stage, it.time))
-      expect own_diary(vera).tally.used() == model.sum(it => it.minutes())
+      expect own_diary(vera.client).tally.used() == model.sum(it => it.minutes())
     }
   })
 }

@@ -8,7 +8,7 @@ import ./requests { Request }
 import ./helpers/mailboxes { Mail, inbox }
 import ./helpers/readings { first_request, open_request }
 import ./helpers/steps { acting, asks, does, moves_to, moving, on_day, to_day }
-import ./helpers/towns { Cast, Town, after_accepting, after_asking, cast, town }
+import ./helpers/towns { Town, after_accepting, after_asking, town }
 import ./helpers/users { approved_organizer, van_driver }
 
 // Runs a step, and returns the one mail that it sends to this person.
@@ -24,15 +24,16 @@ fn only_mail_to(name: Str, step: fn()) -> Mail {
 
 test "each side is mailed what the other has done" with scenarios {
   play(() => {
-    Cast { vera, omar, van } = cast()
+    (vera, omar) = (van_driver("vera"), approved_organizer("omar"))
     twice = Request { ..on_day(9), repeat: :fortnightly, date_count: 2 }
     asked = only_mail_to(
       "vera",
-      () => _ = omar.send(Server.requests.make(van, "Van driving", twice)),
+      () => _ = omar.send(Server.requests.make(vera.van, "Van driving", twice)),
     ).body
     expect asked.contains("Tuesday, March 9, 9:00 am to 11:00 am") and asked.contains("March 23")
 
-    accepted = only_mail_to("omar", () => vera.send(acting(first_request(omar), :accept))).body
+    accepted =
+      only_mail_to("omar", () => vera.client.send(acting(first_request(omar), :accept))).body
     expect accepted.contains("accepted") and not accepted.contains("555-0100")
     expect only_mail_to("vera", () => omar.send(acting(first_request(omar), :withdraw))).body
       .contains("canceled")
@@ -42,13 +43,13 @@ test "each side is mailed what the other has done" with scenarios {
 
 test "an organizer is mailed when a volunteer declines or cancels" with scenarios {
   play(() => {
-    Cast { vera, omar, van } = cast()
-    expect asks(omar, van, 9)
-    expect only_mail_to("omar", () => vera.send(acting(first_request(omar), :decline))).body
+    (vera, omar) = (van_driver("vera"), approved_organizer("omar"))
+    expect asks(omar, vera.van, 9)
+    expect only_mail_to("omar", () => vera.client.send(acting(first_request(omar), :decline))).body
       .contains("declined")
-    expect asks(omar, van, 8)
-    vera.send(acting(first_request(omar), :accept))
-    expect only_mail_to("omar", () => vera.send(acting(first_request(omar), :drop))).body
+    expect asks(omar, vera.van, 8)
+    vera.client.send(acting(first_request(omar), :accept))
+    expect only_mail_to("omar", () => vera.client.send(acting(first_request(omar), :drop))).body
       .contains("had to cancel")
   })
 }
@@ -56,19 +57,19 @@ test "an organizer is mailed when a volunteer declines or cancels" with scenario
 // No claim covers mail, and the test of two worlds doesn't read it. So this checks every word.
 test "an organizer's mail says what happened, and nothing more about the volunteer" with scenarios {
   play(() => {
-    Cast { vera, omar, van } = cast()
-    expect asks(omar, van, 9)
+    (vera, omar) = (van_driver("vera"), approved_organizer("omar"))
+    expect asks(omar, vera.van, 9)
     (action, subject) = each(
       (some(Action.accept), "Your request has been accepted"),
       (some(Action.decline), "Your request has been declined"),
       (some(Action.drop), "Your volunteer has had to cancel"),
       (none, "Your request has expired"),
     )
-    if action == :drop { vera.send(acting(first_request(omar), :accept)) }
+    if action == :drop { vera.client.send(acting(first_request(omar), :accept)) }
 
     mail = only_mail_to("omar", () => {
       if action is some(chosen) {
-        vera.send(acting(first_request(omar), chosen))
+        vera.client.send(acting(first_request(omar), chosen))
       } else {
         wait(72h)
       }

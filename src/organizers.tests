@@ -4,11 +4,10 @@ import ./desk
 import ./main { play }
 import ./organizer { GroupName }
 import ./helpers/readings { first_request }
-import ./helpers/steps { accept_all, asks }
-import ./helpers/towns { Cast, cast }
+import ./helpers/steps { asks, books }
 import ./helpers/users {
   approved_organizer, change_details, joined, offers, own_application, set_standing, signed_in,
-  volunteer,
+  van_driver, volunteer,
 }
 import ./helpers/values { Spelling }
 
@@ -41,14 +40,13 @@ test "an approval outlasts a new phone number, but not a new group" with scenari
 test "respelling a group keeps its approval and its contact details, and it's still one group"
     with scenarios {
   play(() => {
-    Cast { vera, omar, van } = cast(hours: 20)
-    expect asks(omar, van, 9)
-    accept_all(vera)
+    (vera, omar) = (van_driver("vera"), approved_organizer("omar"))
+    books(omar, vera, 9)
 
     change_details(omar, "food  bank")
     expect own_application(omar).application.group == "food  bank"
     expect own_application(omar).standing is :approved
-    expect first_request(omar).contact?.phone == "555-0100" and asks(omar, van, 10)
+    expect first_request(omar).contact?.phone == "555-0100" and asks(omar, vera.van, 10)
     expect signed_in("admin").send(Server.desk.overview(none)).loads[0].group_count == 1
 
     for group in ["Food Banks", "FOOD BANKS", "Food Bank"] {

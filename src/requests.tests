@@ -10,11 +10,12 @@ import ./helpers/forms { click_outside }
 import ./helpers/mailboxes { first_lines }
 import ./helpers/readings { hours_held, names_listed, open_request, own_diary, tries_left }
 import ./helpers/steps { asks, on_day, requesting }
-import ./helpers/towns { Cast, Town, cast, town }
-import ./helpers/users { Driver, approved_organizer, change_offer, offers, volunteer }
+import ./helpers/towns { Town, town }
+import ./helpers/users { Driver, approved_organizer, change_offer, offers, van_driver, volunteer }
 
-fn fill_in_request(client: TestClient) -> BrowserTab {
-  tab = client.open_tab("/directory?date=2027-03-09")
+// Omar joins, and fills in a request on Vera's entry.
+fn fill_in_request() -> BrowserTab {
+  tab = approved_organizer("omar").open_tab("/directory?date=2027-03-09")
   tab.click("Request vera for Van driving")
   tab.type("Where", "The hall")
   tab.type("What needs doing", "Move boxes")
@@ -24,7 +25,8 @@ fn fill_in_request(client: TestClient) -> BrowserTab {
 test "an organizer is told what's wrong with a request, and then sends it"
     with scenarios, test_tabs {
   play(() => {
-    tab = fill_in_request(cast(hours: 4).omar)
+    _ = van_driver("vera", hours: 4)
+    tab = fill_in_request()
     tab.type("Until", "8:00 am")
     tab.click("Send request")
     expect tab.is_visible("It has to end after it starts.")
@@ -41,7 +43,8 @@ test "an organizer is told what's wrong with a request, and then sends it"
 
 test "an organizer is told how long they'll have the contact details" with scenarios, test_tabs {
   play(() => {
-    expect fill_in_request(cast().omar).has_text(
+    _ = van_driver("vera")
+    expect fill_in_request().has_text(
       css("form"),
       "You'll have their contact details from when they accept until a week after the job.",
     )
@@ -97,7 +100,8 @@ test "a request is taken if only its heading's capitals or spacing have changed"
 
 test "a stray click beside a request keeps what was typed" with scenarios, test_tabs {
   play(() => {
-    tab = fill_in_request(cast().omar)
+    _ = van_driver("vera")
+    tab = fill_in_request()
     click_outside(tab)
     expect tab.count(css("form")) == 1 and tab.value("What needs doing") == "Move boxes"
   })
@@ -105,9 +109,10 @@ test "a stray click beside a request keeps what was typed" with scenarios, test_
 
 test "all of a volunteer's entries draw on one allowance, for every group" with scenarios {
   play(() => {
-    Cast { vera, omar, van } = cast(hours: 5)
-    (accounts, pia) = (offers(vera, "Checking accounts", travel: 0), approved_organizer("pia"))
-    expect asks(omar, van, 9)
+    (vera, omar) = (van_driver("vera", hours: 5), approved_organizer("omar"))
+    (accounts, pia) =
+      (offers(vera.client, "Checking accounts", travel: 0), approved_organizer("pia"))
+    expect asks(omar, vera.van, 9)
     expect not asks(pia, accounts, 10, to: 12, heading: "Checking accounts")
     expect asks(pia, accounts, 10, to: 11, heading: "Checking accounts")
     expect names_listed(omar, march(11)).is_empty()
@@ -116,10 +121,11 @@ test "all of a volunteer's entries draw on one allowance, for every group" with 
 
 test "being asked for one entry moves a volunteer to the back under every heading" with scenarios {
   play(() => {
-    Cast { vera, omar, van } = cast()
-    (_, walts_first_aid) = (offers(vera, "First aid"), offers(volunteer("walt"), "First aid"))
+    (vera, omar) = (van_driver("vera"), approved_organizer("omar"))
+    (_, walts_first_aid) =
+      (offers(vera.client, "First aid"), offers(volunteer("walt"), "First aid"))
     expect names_listed(omar) == ["vera", "vera", "walt"]
-    expect asks(omar, van, 9) and names_listed(omar) == ["walt", "vera", "vera"]
+    expect asks(omar, vera.van, 9) and names_listed(omar) == ["walt", "vera", "vera"]
     wait(1s)
     expect asks(omar, walts_first_aid, 2, heading: "First aid")
       and names_listed(omar) == ["vera", "vera", "walt"]
@@ -141,7 +147,8 @@ test "four groups ask at once, and nobody is overdrawn or double-booked" with sc
 
 test "a request is made once, whatever the network does" with scenarios, test_tabs {
   play(() => {
-    tab = fill_in_request(cast().omar)
+    _ = van_driver("vera")
+    tab = fill_in_request()
     tab.set_network(each(:lost_request(1), :lost_reply(1), :repeat(5s)))
     tab.click("Send request")
     wait(45s)
@@ -151,33 +158,33 @@ test "a request is made once, whatever the network does" with scenarios, test_ta
 
 test "held hours outlast a restart" with scenarios {
   play(() => {
-    Cast { omar, van, .. } = cast(hours: 5)
-    expect asks(omar, van, 9)
+    (vera, omar) = (van_driver("vera", hours: 5), approved_organizer("omar"))
+    expect asks(omar, vera.van, 9)
     kill()
     start([])
-    expect not asks(omar, van, 10) and asks(omar, van, 10, to: 10)
+    expect not asks(omar, vera.van, 10) and asks(omar, vera.van, 10, to: 10)
   })
 }
 
 test "a request can't be too late or too early" with scenarios {
   play(() => {
-    Cast { omar, van, .. } = cast()
+    (vera, omar) = (van_driver("vera"), approved_organizer("omar"))
     wait(28h)  // In the town it's now 8 am on March 2.
     far_off = Request { ..on_day(2), date: march(2).plus_days(181) else never }
-    expect asks(omar, van, 1) fails e and e.message == "That date has passed."
-    expect asks(omar, van, 2, from: 9) fails e and e.message.starts_with("That's too soon.")
-    expect omar.send(Server.requests.make(van, "Van driving", far_off)) fails e
+    expect asks(omar, vera.van, 1) fails e and e.message == "That date has passed."
+    expect asks(omar, vera.van, 2, from: 9) fails e and e.message.starts_with("That's too soon.")
+    expect omar.send(Server.requests.make(vera.van, "Van driving", far_off)) fails e
       and e.message.contains("180 days")
-    expect asks(omar, van, 2, from: 10)
+    expect asks(omar, vera.van, 2, from: 10)
   })
 }
 
 test "only an organizer can ask, and not for themselves" with scenarios {
   play(() => {
-    Cast { vera, omar, .. } = cast()
+    (vera, omar) = (van_driver("vera"), approved_organizer("omar"))
     omar.send(Server.terms.sign_up(Terms { allowance: 9, phone: "555-0199" }))
     own = offers(omar, "First aid")
-    expect asks(vera, own, 9, heading: "First aid") fails e and e.kind is :forbidden
+    expect asks(vera.client, own, 9, heading: "First aid") fails e and e.kind is :forbidden
     expect asks(omar, own, 9, heading: "First aid") fails e
       and e.message == "That's your own entry."
     expect asks(omar, "gone", 9) fails e
@@ -187,9 +194,9 @@ test "only an organizer can ask, and not for themselves" with scenarios {
 
 test "a weekly request takes the dates that fit, and names the others" with scenarios, test_tabs {
   play(() => {
-    Cast { vera, omar, .. } = cast(hours: 7)
-    vera.send(Server.rest.set_date(march(16), true))
-    tab = fill_in_request(omar)
+    vera = van_driver("vera", hours: 7)
+    vera.client.send(Server.rest.set_date(march(16), true))
+    tab = fill_in_request()
     tab.type("How often", "Every week")
     tab.type("How many dates", "5 dates")
     tab.click("Send request")
@@ -197,17 +204,17 @@ test "a weekly request takes the dates that fit, and names the others" with scen
     expect tab.is_visible(
       "vera has been asked for 3 dates, but isn't available on Tue, Mar 16 or Tue, Mar 30."
     )
-    expect own_diary(vera).to_answer.map(card => "{card.slot.date}")
+    expect own_diary(vera.client).to_answer.map(card => "{card.slot.date}")
       == ["2027-03-09", "2027-03-23", "2027-04-06"]
   })
 }
 
 test "a repeat that runs too far ahead asks for nothing" with scenarios {
   play(() => {
-    Cast { omar, van, .. } = cast()
+    (vera, omar) = (van_driver("vera"), approved_organizer("omar"))
     date = march(1).plus_days(170) else never
     request = Request { ..on_day(1), date, repeat: :weekly, date_count: 3 }
-    expect omar.send(Server.requests.make(van, "Van driving", request)) fails e
+    expect omar.send(Server.requests.make(vera.van, "Van driving", request)) fails e
       and e.message.contains("180 days")
     expect stored_rows("bookings").is_empty()
   })
@@ -216,10 +223,10 @@ test "a repeat that runs too far ahead asks for nothing" with scenarios {
 test "a request holds its hours once, even if the server crashes or its disk fails" with scenarios {
   set_time_limit(5m)
   play(() => {
-    Cast { vera, omar, van } = cast()
+    (vera, omar) = (van_driver("vera"), approved_organizer("omar"))
     same_call = omar.with_header("idempotency-key", "first-request")
-    _ = simulate(() => same_call.post_call(requesting(van, 9)))
-    expect asks(same_call, van, 9)
-    expect own_diary(vera).tally.asked == 180
+    _ = simulate(() => same_call.post_call(requesting(vera.van, 9)))
+    expect asks(same_call, vera.van, 9)
+    expect own_diary(vera.client).tally.asked == 180
   })
 }

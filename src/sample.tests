@@ -6,13 +6,12 @@ import ./directory
 import ./main { play }
 import ./helpers/readings { first_request, names_listed, on_desk, own_diary }
 import ./helpers/steps { acting, asks }
-import ./helpers/towns { cast }
-import ./helpers/users { offers, signed_in }
+import ./helpers/users { approved_organizer, offers, signed_in, van_driver }
 
 test "the coordinator loads the sample town, removes it, and loads it again"
     with scenarios, test_tabs {
   play(() => {
-    omar = cast().omar
+    (_, omar) = (van_driver("vera"), approved_organizer("omar"))
     tab = signed_in("admin").open_tab("/desk")
     for _ in 0..2 {
       tab.click("Load the sample town")
@@ -35,7 +34,7 @@ test "the coordinator loads the sample town, removes it, and loads it again"
 
 test "only a coordinator loads the sample town, once, and answers for its people" with scenarios {
   play(() => {
-    (omar, admin) = (cast().omar, signed_in("admin"))
+    (_, omar, admin) = (van_driver("vera"), approved_organizer("omar"), signed_in("admin"))
     expect omar.send(Server.sample.load()) fails e and e.kind is :forbidden
     admin.send(Server.sample.load())
     expect admin.send(Server.sample.load()) fails e and e.message.contains("already loaded")
@@ -61,7 +60,7 @@ test "the sample town has its bookings on whatever day it's loaded" {
 
 test "the sample town has an appeal, which is short and asks nobody real" with scenarios {
   play(() => {
-    (vera, admin) = (cast().vera, signed_in("admin"))
+    (vera, admin) = (van_driver("vera").client, signed_in("admin"))
     _ = offers(vera, "Gardening")
     admin.send(Server.sample.load())
     expect on_desk().map(it => "{it.group}, {it.slot.date}: {it.short} of {it.needed}")

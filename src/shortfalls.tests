@@ -5,7 +5,7 @@ import ./main { play }
 import ./helpers/calendar { wait_until }
 import ./helpers/mailboxes { first_lines }
 import ./helpers/readings { asked, counts, deadline, on_desk, open_request, to_cover, tries_left }
-import ./helpers/steps { accept_all, acting, appeals_for, asks, dismissing, does }
+import ./helpers/steps { accept_all, acting, appeals_for, books, dismissing, does }
 import ./helpers/towns { Town, town }
 import ./helpers/users {
   Driver, approved_organizer, change_details, set_standing, signed_in, van_driver,
@@ -140,8 +140,7 @@ test "a request by name isn't cover for a short place, and a canceled appeal lea
   play(() => {
     people = town()
     id = three_short(people)
-    expect asks(people.omar, people.eve.van, 13)
-    does(people.eve, :accept)
+    books(people.omar, people.eve, 13)
     expect counts(people.omar) == [6, 3, 0, 3] and on_desk().map(it => it.short) == [3]
 
     people.omar.send(Server.appeals.cancel(id))

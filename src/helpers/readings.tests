@@ -16,6 +16,8 @@ import ./users { Driver, change_terms, signed_in }
 
 pub fn own_diary(client: TestClient) -> Diary { client.send(Server.diary.mine(none)) }
 
+// Their request with the latest date among those that are waiting, or else among this month's
+// accepted ones.
 pub fn open_request(who: Driver) -> Card {
   diary = own_diary(who.client)
   (diary.in_month + diary.to_answer).last_where(it => it.stage is :pending | :accepted) else never

@@ -57,11 +57,17 @@ pub fn acting(shown: Card, action: Action) -> ExportCall<()> {
   Server.bookings.act(seeing(shown), action)
 }
 
-// The volunteer does this to their latest open request.
+// The volunteer does this to the request that `open_request` gives.
 pub fn does(who: Driver, action: Action) { who.client.send(acting(open_request(who), action)) }
 
 pub fn accept_all(client: TestClient) {
   for card in own_diary(client).to_answer { client.send(acting(card, :accept)) }
+}
+
+// The organizer asks for the driver, who accepts that and anything else that's waiting.
+pub fn books(organizer: TestClient, who: Driver, day: Int, from: Int = 9, to: Int = 11) {
+  expect asks(organizer, who.van, day, from, to)
+  accept_all(who.client)
 }
 
 // ## Moving

@@ -1,28 +1,10 @@
-// Where scenes start from.
+// Where scenes start from. A scene that needs fewer people makes them with `van_driver` and
+// `approved_organizer`.
 import server/scenarios { TestClient }
 import ../../share/hours { Travel }
 import ./calendar { wait_until }
-import ./readings { first_request }
-import ./steps { accept_all, acting, asks, coordinator_asks, does }
-import ./users { Driver, approved_organizer, offers, van_driver, volunteer }
-
-// Vera drives a van, and travels for half an hour each way. Omar organizes for the Food Bank.
-pub data Cast { vera: TestClient, omar: TestClient, van: Text }
-
-pub fn cast(hours: Int = 10) -> Cast {
-  vera = volunteer("vera", hours)
-  van = offers(vera, "Van driving", travel: 30)
-  Cast { vera, omar: approved_organizer("omar"), van }
-}
-
-// Vera accepts Omar's job, from 9 to 11 on March 9, and then cancels.
-pub fn after_a_cancellation() -> Cast {
-  people = cast()
-  expect asks(people.omar, people.van, 9)
-  accept_all(people.vera)
-  people.vera.send(acting(first_request(people.omar), :drop))
-  people
-}
+import ./steps { asks, books, coordinator_asks, does }
+import ./users { Driver, approved_organizer, van_driver }
 
 pub data Town { ana: Driver, ben: Driver, cy: Driver, dee: Driver, eve: Driver, omar: TestClient }
 
@@ -33,7 +15,7 @@ pub fn town(anas_travel: Travel = 30) -> Town {
     dee: van_driver("dee"),
     ben: van_driver("ben"),
     eve: van_driver("eve"),
-    ana: van_driver("ana", anas_travel),
+    ana: van_driver("ana", travel: anas_travel),
     cy: van_driver("cy"),
     omar: approved_organizer("omar"),
   }
@@ -66,4 +48,14 @@ pub fn after_asking_for_cover(is_by_coordinator: Bool = true) -> Town {
   }
 
   people
+}
+
+// Omar books a driver for each of these spans of hours on March 9, and then they all cancel. Vera
+// is the first, and the town has no other drivers. Returns Omar.
+pub fn let_down(spans: [(Int, Int)] = [(9, 11)]) -> TestClient {
+  omar = approved_organizer("omar")
+  drivers = ["vera", "walt", "xena", "yuri"][..spans.size].map(name => van_driver(name))
+  for i, (from, to) in spans { books(omar, drivers[i], 9, from, to) }
+  for who in drivers { does(who, :drop) }
+  omar
 }

@@ -73,16 +73,12 @@ pub fn offers(client: TestClient, skill: Skill, travel: Travel = 15) -> Text {
   client.send(Server.entries.add(Offer { skill, description: "Glad to help.", travel }))
 }
 
+// `van` is the id of their entry under "Van driving".
 pub data Driver { client: TestClient, van: Text }
 
-pub fn van_driver(name: Str, travel: Travel = 30) -> Driver {
-  client = volunteer(name, hours: 20)
-  Driver { client, van: offers(client, "Van driving", travel) }
-}
-
-pub fn driver(name: Str, hours: Int = 10) -> (TestClient, Text) {
+pub fn van_driver(name: Str, hours: Allowance = 20, travel: Travel = 30) -> Driver {
   client = volunteer(name, hours)
-  (client, offers(client, "Van driving"))
+  Driver { client, van: offers(client, "Van driving", travel) }
 }
 
 pub fn change_offer(who: Driver, change: fn(Offer) -> Offer) {
