@@ -106,8 +106,8 @@ These are in src/promises.stet and src/rules.stet.
 - Which names are the same group or heading, and that respelling a group leaves its organizer's standing as it was.
 - Which skills rest on one person or on nobody, which is compared with a model.
 - Which canceled jobs need cover, which is compared with a model, and who could cover them.
-- That a spare replacement covers the next cancellation. src/cancellations.tests counts heads after random runs of requests, answers and cancellations. That nobody covers two at once is checked on every change.
-- When an appeal's line is tried, and for how many places: as it's made, and as someone declines, expires or cancels, but not for a place that's short, withdrawn or dismissed. That, the order of people whose turns tie, and the figures in the organizer's list are compared with a model in src/appeal.tests.
+- That a spare replacement covers the next cancellation. src/cover_model.tests counts heads after random runs of requests, answers and cancellations. That nobody covers two at once is checked on every change.
+- When an appeal's line is tried, and for how many places: as it's made, and as someone declines, expires or cancels, but not for a place that's short, withdrawn or dismissed. That, the order of people whose turns tie, and the figures in the organizer's list are compared with a model in src/line_model.tests.
 - That canceling an appeal, or suspending its organizer, withdraws everyone. Which cancellations an appeal takes over, whether it uses real or made-up people, and its limits on dates and times.
 - That a volunteer sees an appeal's request as an ordinary one.
 - That a move counts for the directory's order, which requests have "Move", which are recorded as cover, and that moving cover doesn't put its cancellation back on the desk. src/moves.tests also compares runs of moves and answers with a model.

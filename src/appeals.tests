@@ -1,3 +1,5 @@
+// Making an appeal, canceling it, and how it's shown. line.tests has who is asked after that, and
+// shortfalls.tests has the places that nobody could fill.
 import test_tabs { css }
 import server/scenarios { becomes_true, checkpoint, stored_rows, wait }
 import ./bookings { Card }
@@ -16,7 +18,7 @@ import ./helpers/users {
   van_driver,
 }
 
-test "case 1: an appeal passes over those whom it doesn't fit, who keep their turn" with scenarios {
+test "an appeal passes over those whom it doesn't fit, who keep their turn" with scenarios {
   play(() => {
     Town { ana, ben, cy, dee, eve, omar } = town()
     ana.client.send(Server.rest.set_date(march(13), true))
@@ -37,7 +39,7 @@ test "case 1: an appeal passes over those whom it doesn't fit, who keep their tu
   })
 }
 
-test "case 1: an appeal for 0 or 7 is refused, and uses no try" with scenarios {
+test "an appeal for 0 or 7 is refused, and uses no try" with scenarios {
   play(() => {
     omar = town().omar
     wanted = `"date":"2027-03-13","start":540,"end":660,"place":"Hall","duty":"Go","needed"`
@@ -98,8 +100,7 @@ test "an appeal uses made-up people only if its heading has no real ones" with s
 
 type Ending = canceled | suspended | disabled
 
-test "case 7: an appeal that's canceled, or whose organizer is put out, ends for good"
-    with scenarios {
+test "an appeal that's canceled, or whose organizer is put out, ends for good" with scenarios {
   play(() => {
     Town { ana, ben, cy, dee, omar, .. } = town()
     id = appeals_for(omar, 3)

@@ -1,3 +1,4 @@
+// Whom the desk offers as cover, and who may ask them or say that none is needed.
 import test_tabs { css }
 import server/scenarios { becomes_true, wait }
 import ../share/hours { Travel }
@@ -6,8 +7,8 @@ import ./entries
 import ./main { play }
 import ./rest
 import ./helpers/calendar { march }
-import ./helpers/readings { open_request, own_diary, to_cover }
-import ./helpers/steps { accept_all, acting, asks, coordinator_asks, does }
+import ./helpers/readings { own_diary, to_cover }
+import ./helpers/steps { accept_all, acting, asks, does }
 import ./helpers/towns { let_down }
 import ./helpers/users { approved_organizer, offers, signed_in, van_driver, volunteer }
 
@@ -55,14 +56,6 @@ test "only a coordinator asks for cover, and only one person at a time" with sce
   })
 }
 
-test "a replacement that the organizer finds counts as cover" with scenarios {
-  play(() => {
-    (omar, abe) = (let_down(), van_driver("abe", travel: 15))
-    expect asks(omar, abe.van, 9, from: 14, to: 15) and to_cover()[0].waiting_for is none
-    expect asks(omar, abe.van, 9, from: 10, to: 12) and to_cover()[0].waiting_for == "abe"
-  })
-}
-
 test "the organizer can say that no cover is needed, but the volunteer can't"
     with scenarios, test_tabs {
   play(() => {
@@ -73,24 +66,6 @@ test "the organizer can say that no cover is needed, but the volunteer can't"
     tab.click("No cover needed for Van driving on Tue, Mar 9")
     tab.click("Stop looking")
     expect to_cover().is_empty() and tab.count(css("#uncovered")) == 0
-  })
-}
-
-test "if the cover is canceled too, the search goes on unless it was the group that canceled"
-    with scenarios {
-  play(() => {
-    (omar, abe) = (let_down(), van_driver("abe"))
-    coordinator_asks(abe)
-    does(abe, :accept)
-    if each(true, false) {
-      does(abe, :drop)
-      expect to_cover().map(it => it.canceled_by) == ["abe"] and to_cover()[0].candidates.is_empty()
-      wait(24h * 9)
-    } else {
-      omar.send(acting(open_request(abe), :withdraw))
-    }
-
-    expect to_cover().is_empty()
   })
 }
 

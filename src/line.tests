@@ -1,18 +1,20 @@
+// Who is asked next as an appeal's places are vacated, also when several people act at once.
+import tasks
 import server/scenarios { checkpoint, kill, start, wait }
 import ./bookings
 import ./main { play }
 import ./rest
+import ./shortfalls
 import ./helpers/calendar { march, wait_until }
 import ./helpers/mailboxes { first_lines }
 import ./helpers/readings {
   asked, counts, deadline, hours_held, open_request, to_cover, tries_left,
 }
-import ./helpers/steps { acting, appeals_for, asks, does }
+import ./helpers/steps { acting, appealing, appeals_for, asks, dismissing, does }
 import ./helpers/towns { Town, town }
-import ./helpers/users { approved_organizer, change_details, set_standing, van_driver }
+import ./helpers/users { approved_organizer, change_details, set_standing, signed_in, van_driver }
 
-test "case 2: a place passes on at a decline, and at an expiry with nobody signed in"
-    with scenarios {
+test "a place passes on at a decline, and at an expiry with nobody signed in" with scenarios {
   play(() => {
     Town { ana, ben, cy, dee, omar, .. } = town()
     since = checkpoint()
@@ -41,8 +43,7 @@ test "case 2: a place passes on at a decline, and at an expiry with nobody signe
   })
 }
 
-test "case 3: a cancellation goes down the line as it stands then, and not to the desk"
-    with scenarios {
+test "a cancellation goes down the line as it stands then, and not to the desk" with scenarios {
   play(() => {
     Town { ana, ben, omar, .. } = town()
     _ = appeals_for(omar, 1)
@@ -57,7 +58,7 @@ test "case 3: a cancellation goes down the line as it stands then, and not to th
   })
 }
 
-test "case 5: someone who was skipped for want of a try is in line the next day" with scenarios {
+test "someone who was skipped for want of a try is in line the next day" with scenarios {
   play(() => {
     Town { ana, ben, omar, .. } = town()
     ana.client.send(Server.rest.set_date(march(9), true))
@@ -137,5 +138,61 @@ test "a place that expired while the server was down passes on when it starts" w
     wait(5s)
     expect asked(omar) == ["ana expired", "ben pending"]
     expect deadline(ben) == "Friday, March 5 at 3:00 pm"
+  })
+}
+
+test "answers, an expiry, cover and a dismissal arrive at once, and no place is filled twice"
+    with scenarios {
+  set_time_limit(5m)
+  play(() => {
+    (omar, admin) = (approved_organizer("omar"), signed_in("admin"))
+    (ana, ben, _) = (van_driver("ana"), van_driver("ben"), van_driver("cy"))
+    deadline = Clock.now() + 24h
+    id = appeals_for(omar, 4)
+    spare = ["dee", "eve", "flo", "gus", "hal"].map(name => van_driver(name))
+    calls = [
+      (ana.client, acting(open_request(ana), :accept)),
+      (ben.client, acting(open_request(ben), :decline)),
+      (admin, Server.shortfalls.ask(id, spare[3].van)),
+      (admin, Server.shortfalls.ask(id, spare[4].van)),
+      (omar, dismissing(id, 4)),
+    ]
+
+    wait(deadline - Clock.now() + each(-5ms, 0ms, 5ms))
+    worked = simulate(only: [], () => {
+      tasks.map_index(5, i => calls[i].0.post_call(calls[i].1).status() == 200)
+    })
+
+    wait(5s)
+
+    // Just one of the last three gets the short place, and each that's vacated is filled once.
+    (needed, accepted) = (4 - Int(worked[4]), Int(worked[0]))
+    expect worked[2..].count(it => it) == 1
+    expect counts(omar) == [needed, accepted, needed - accepted, 0]
+    expect asked(omar).size == needed + 3 - accepted
+  })
+}
+
+test "three groups appeal at once, and nobody is asked by two of them" with scenarios {
+  set_time_limit(5m)
+  play(() => {
+    groups = [town().omar, approved_organizer("pia"), approved_organizer("quin")]
+    made = simulate(only: [], () => tasks.map_index(3, i => groups[i].send(appealing(2))))
+    expect made.map(it => it.short).sorted() == [0, 0, 1]
+    expect groups.flat_map(group => asked(group)).sorted()
+      == ["ana pending", "ben pending", "cy pending", "dee pending", "eve pending"]
+  })
+}
+
+test "a place passes on once, even if the server crashes or its disk fails" with scenarios {
+  set_time_limit(5m)
+  play(() => {
+    Town { ana, omar, .. } = town()
+    _ = appeals_for(omar, 1)
+    same_call = ana.client.with_header("idempotency-key", "first-answer")
+    decline = acting(open_request(ana), :decline)
+    _ = simulate(() => same_call.post_call(decline))
+    same_call.send(decline)
+    expect asked(omar) == ["ana declined", "ben pending"] and counts(omar) == [1, 0, 1, 0]
   })
 }

@@ -45,7 +45,7 @@ fn hours(who: Driver, month: time.Date = march(1)) -> (Int, Int) {
 
 const as_it_was: List<Text> = ["accepted Sat, Mar 13, 9:00 am to 11:00 am"]
 
-test "case 1: a moved job waits for a new answer, and its volunteer gets one mail" with scenarios {
+test "a moved job waits for a new answer, and its volunteer gets one mail" with scenarios {
   play(() => {
     Town { ana, omar, .. } = after_accepting()
     wait_until(2, 12)
@@ -72,7 +72,7 @@ test "case 1: a moved job waits for a new answer, and its volunteer gets one mai
   })
 }
 
-test "case 2: the hours go to the new month, and an answer to the old time is refused"
+test "a moved job's hours go to the new month, and an answer to the old time is refused"
     with scenarios {
   play(() => {
     Town { ana, omar, .. } = after_asking()
@@ -94,7 +94,7 @@ test "case 2: the hours go to the new month, and an answer to the old time is re
   })
 }
 
-test "case 3: a moved job that's declined or expires ends as any request does" with scenarios {
+test "a moved job that's declined or expires ends as any request does" with scenarios {
   play(() => {
     Town { ana, omar, .. } = after_accepting()
     wait(1m)
@@ -117,7 +117,7 @@ test "case 3: a moved job that's declined or expires ends as any request does" w
   })
 }
 
-test "case 4: each date of a repeat moves by itself" with scenarios {
+test "each date of a repeat moves by itself" with scenarios {
   play(() => {
     Town { ana, omar, .. } = town()
     weekly = Request { ..on_day(13), repeat: :weekly, date_count: 3 }
@@ -134,7 +134,7 @@ test "case 4: each date of a repeat moves by itself" with scenarios {
   })
 }
 
-test "case 5: a move needs another time, and an hour's notice" with scenarios {
+test "a move needs another time, and an hour's notice" with scenarios {
   play(() => {
     Town { ana, omar, .. } = after_accepting()
     wait(1m)
@@ -171,7 +171,7 @@ test "a job moves only to dates and times that the request form allows" with sce
   })
 }
 
-test "case 6: the travel is what the entry now says" with scenarios {
+test "a moved job's travel is what the entry now says" with scenarios {
   play(() => {
     Town { ana, omar, .. } = after_accepting()
     change_offer(ana, offer => Offer { ..offer, travel: 60 })
@@ -181,7 +181,7 @@ test "case 6: the travel is what the entry now says" with scenarios {
   })
 }
 
-test "case 6: the volunteer must still be listed under that heading" with scenarios {
+test "a job moves only if its volunteer is still listed under its heading" with scenarios {
   play(() => {
     Town { ana, omar, .. } = after_accepting()
     if each(true, false) {
@@ -195,8 +195,7 @@ test "case 6: the volunteer must still be listed under that heading" with scenar
   })
 }
 
-test "case 7: only its organizer moves a job, until it starts, and never an appeal's"
-    with scenarios {
+test "only its organizer moves a job, until it starts, and never an appeal's" with scenarios {
   play(() => {
     Town { ana, ben, omar, .. } = after_accepting()
     job = first_request(omar)
@@ -345,8 +344,7 @@ fn request_to(organizer: TestClient, name: Str) -> Card {
   organizer.send(Server.bookings.requested()).first_where(it => it.person == name) else never
 }
 
-test "case 8: cover moves only once it's accepted, and the cancellation stays off the desk"
-    with scenarios {
+test "cover moves only once it's accepted, and the cancellation stays off the desk" with scenarios {
   play(() => {
     Town { ben, omar, .. } = after_asking_for_cover(is_by_coordinator: each(true, false))
     expect not request_to(omar, "ben").may_move
@@ -464,7 +462,7 @@ test "a yes is stopped if the job moves under the volunteer's eyes" with scenari
   })
 }
 
-test "case 2: Accept is refused on a page that still shows the old date" with scenarios, test_tabs {
+test "Accept is refused on a page that still shows the old date" with scenarios, test_tabs {
   play(() => {
     Town { ana, omar, .. } = after_asking()
     tab = ana.client.open_tab("/diary")

@@ -4,7 +4,7 @@ import server/scenarios { wait }
 import ./cover_search
 import ./directory
 import ./main { play }
-import ./helpers/readings { first_request, names_listed, on_desk, own_diary }
+import ./helpers/readings { first_request, names_listed, own_diary, short_appeals }
 import ./helpers/steps { acting, asks }
 import ./helpers/users { approved_organizer, offers, signed_in, van_driver }
 
@@ -63,14 +63,14 @@ test "the sample town has an appeal, which is short and asks nobody real" with s
     (vera, admin) = (van_driver("vera").client, signed_in("admin"))
     _ = offers(vera, "Gardening")
     admin.send(Server.sample.load())
-    expect on_desk().map(it => "{it.group}, {it.slot.date}: {it.short} of {it.needed}")
+    expect short_appeals().map(it => "{it.group}, {it.slot.date}: {it.short} of {it.needed}")
       == ["Friends of the Library, 2027-03-12: 1 of 3"]
-    expect on_desk()[0].candidates.is_empty()
+    expect short_appeals()[0].candidates.is_empty()
 
     wait(25h)
-    expect on_desk().map(it => it.short) == [3] and own_diary(vera).in_month.is_empty()
+    expect short_appeals().map(it => it.short) == [3] and own_diary(vera).in_month.is_empty()
     expect own_diary(vera).to_answer.is_empty()
     admin.send(Server.sample.remove())
-    expect on_desk().is_empty()
+    expect short_appeals().is_empty()
   })
 }

@@ -4,7 +4,9 @@ import ./appeals
 import ./main { play }
 import ./helpers/calendar { wait_until }
 import ./helpers/mailboxes { first_lines }
-import ./helpers/readings { asked, counts, deadline, on_desk, open_request, to_cover, tries_left }
+import ./helpers/readings {
+  asked, counts, deadline, open_request, short_appeals, to_cover, tries_left,
+}
 import ./helpers/steps { accept_all, acting, appeals_for, books, dismissing, does }
 import ./helpers/towns { Town, town }
 import ./helpers/users {
@@ -24,7 +26,7 @@ fn three_short(people: Town) -> Text {
   id
 }
 
-test "case 4: short places are covered or dismissed, and whoever covers counts" with scenarios {
+test "short places are covered or dismissed, and whoever covers counts" with scenarios {
   play(() => {
     people = town()
     (eve, omar, since) = (people.eve, people.omar, checkpoint())
@@ -36,19 +38,19 @@ test "case 4: short places are covered or dismissed, and whoever covers counts" 
       "Your appeal is 3 places short.",
     ]
 
-    expect on_desk().map(it => it.short) == [3] and to_cover().is_empty()
-    expect on_desk()[0].candidates.map(it => it.name) == ["eve"]
+    expect short_appeals().map(it => it.short) == [3] and to_cover().is_empty()
+    expect short_appeals()[0].candidates.map(it => it.name) == ["eve"]
     ask_to_cover(id, eve)
     expect deadline(eve) == "Friday, March 5 at 11:00 am" and counts(omar) == [6, 3, 1, 2]
-    expect on_desk()[0].waiting_for == ["eve"] and tries_left(omar, eve) == 3
+    expect short_appeals()[0].waiting_for == ["eve"] and tries_left(omar, eve) == 3
 
     does(eve, :accept)
     omar.send(dismissing(id, 6))
-    expect counts(omar) == [5, 4, 0, 1] and on_desk().map(it => it.short) == [1]
+    expect counts(omar) == [5, 4, 0, 1] and short_appeals().map(it => it.short) == [1]
   })
 }
 
-test "case 6: each volunteer needs an hour's notice, and a short place leaves the desk at the start"
+test "each volunteer needs an hour's notice, and a short place leaves the desk at the start"
     with scenarios {
   play(() => {
     Town { ben, eve, omar, .. } = town(anas_travel: 60)
@@ -61,9 +63,9 @@ test "case 6: each volunteer needs an hour's notice, and a short place leaves th
     expect first_lines("omar", since) == ["Your appeal is 1 place short."]
     expect asked(omar) == ["ben expired"] and counts(omar) == [1, 0, 0, 1]
     wait_until(13, 8, 59)
-    expect on_desk().map(it => (it.short, it.candidates.size)) == [(1, 0)]
+    expect short_appeals().map(it => (it.short, it.candidates.size)) == [(1, 0)]
     wait_until(13, 9)
-    expect on_desk().is_empty()
+    expect short_appeals().is_empty()
     expect omar.send(dismissing(id, 1)) fails e and e.message.contains("no longer")
     expect tries_left(omar, eve) == 2
   })
@@ -79,7 +81,7 @@ test "cover that's declined or expires leaves the place short, and cover that ca
     for name in ["ana", "ben", "cy", "dee", "eve"] { accept_all(signed_in(name)) }
     (flo, _) = (van_driver("flo"), van_driver("gus"))
     ask_to_cover(id, flo)
-    expect on_desk().map(it => (it.short, it.candidates.size)) == [(0, 0)]
+    expect short_appeals().map(it => (it.short, it.candidates.size)) == [(0, 0)]
 
     ending = each(CoverEnds.declined, CoverEnds.expired, CoverEnds.withdrawn, CoverEnds.dropped)
     if ending is :dropped { does(flo, :accept) }
@@ -99,7 +101,7 @@ test "cover that's declined or expires leaves the place short, and cover that ca
     }
 
     expect counts(omar) == expected and first_lines("omar", since) == mail
-    expect on_desk().size == expected[3] and to_cover().is_empty()
+    expect short_appeals().size == expected[3] and to_cover().is_empty()
   })
 }
 
@@ -141,10 +143,10 @@ test "a request by name isn't cover for a short place, and a canceled appeal lea
     people = town()
     id = three_short(people)
     books(people.omar, people.eve, 13)
-    expect counts(people.omar) == [6, 3, 0, 3] and on_desk().map(it => it.short) == [3]
+    expect counts(people.omar) == [6, 3, 0, 3] and short_appeals().map(it => it.short) == [3]
 
     people.omar.send(Server.appeals.cancel(id))
-    expect on_desk().is_empty() and asked(people.omar).last() == "eve accepted"
+    expect short_appeals().is_empty() and asked(people.omar).last() == "eve accepted"
     expect ask_to_cover(id, van_driver("flo")) fails e and e.message == not_short
   })
 }

@@ -65,4 +65,22 @@ pub fn tries_left(organizer: TestClient, who: Driver) -> Int {
 
 pub fn to_cover() -> List<CancellationCard> { signed_in("admin").send(Server.cover.list()) }
 
-pub fn on_desk() -> List<Shortfall> { signed_in("admin").send(Server.shortfalls.list()) }
+pub fn short_appeals() -> List<Shortfall> { signed_in("admin").send(Server.shortfalls.list()) }
+
+// Each cancellation on the desk, as in "waiting for cy" or "offers dee, eve".
+pub fn cover_lines() -> List<Text> {
+  to_cover().map(job => {
+    if job.waiting_for is some(name) { return Text("waiting for {name}") }
+    Text("offers {job.candidates.map(it => it.name).join(", ")}")
+  })
+}
+
+// This leaves out the sample town's.
+pub fn omars_cancellations() -> List<CancellationCard> {
+  to_cover().filter(it => it.group == "Food Bank")
+}
+
+// From which hour to which.
+pub fn span_of(cancellation: CancellationCard) -> (Int, Int) {
+  (cancellation.slot.start / 60, cancellation.slot.end / 60)
+}

@@ -2,9 +2,11 @@
 // `approved_organizer`.
 import server/scenarios { TestClient }
 import ../../share/hours { Travel }
-import ./calendar { wait_until }
+import ../directory
+import ../sample
+import ./calendar { march, wait_until }
 import ./steps { asks, books, coordinator_asks, does }
-import ./users { Driver, approved_organizer, van_driver }
+import ./users { Driver, approved_organizer, signed_in, van_driver }
 
 pub data Town { ana: Driver, ben: Driver, cy: Driver, dee: Driver, eve: Driver, omar: TestClient }
 
@@ -58,4 +60,22 @@ pub fn let_down(spans: [(Int, Int)] = [(9, 11)]) -> TestClient {
   for i, (from, to) in spans { books(omar, drivers[i], 9, from, to) }
   for who in drivers { does(who, :drop) }
   omar
+}
+
+// Ana accepts and cancels. The coordinator asks Cy to cover, and Omar asks Ben, who accepts.
+pub fn with_two_replacements() -> Town {
+  people = after_accepting()
+  does(people.ana, :drop)
+  coordinator_asks(people.cy)
+  books(people.omar, people.ben, 13)
+  people
+}
+
+// Loads the sample town, and returns the entry of a driver there who is free on March 9.
+pub fn made_up_van() -> Text {
+  admin = signed_in("admin")
+  admin.send(Server.sample.load())
+  listings = admin.send(Server.directory.search(march(9))).listings
+  listings.first_where(it => it.name == "Dale Kowalski" and it.skill == "Van driving")?.id
+    else never
 }

@@ -1,6 +1,4 @@
-// Compares the server with a model of one appeal, which is written from the rules alone, and then
-// has several people act at once.
-import tasks
+// Compares the server with a model of one appeal's line, which is written from the rules alone.
 import server/scenarios { TestClient, wait }
 import ../share/headcount { Headcount }
 import ./appeals { NewAppeal }
@@ -8,12 +6,10 @@ import ./main { play }
 import ./rest
 import ./shortfalls
 import ./helpers/calendar { march }
-import ./helpers/readings { asked, counts, on_desk, open_request, own_diary, tries_left }
-import ./helpers/steps { acting, appealing, appeals_for, dismissing, does, for_people, requesting }
+import ./helpers/readings { asked, counts, open_request, own_diary, short_appeals, tries_left }
+import ./helpers/steps { acting, dismissing, does, for_people, requesting }
 import ./helpers/towns { Town, town }
-import ./helpers/users {
-  Driver, approved_organizer, change_details, set_standing, signed_in, van_driver,
-}
+import ./helpers/users { Driver, approved_organizer, change_details, set_standing, signed_in }
 
 type Who = Int where 0 <= it <= 4
 type Part = not_in | waiting(until: Int, is_cover: Bool) | accepted
@@ -196,7 +192,8 @@ test "an appeal asks just those whom the rules say, whatever happens" (
     for step in steps {
       pass(edit model, 1)
       scene.step(edit model, id, step)
-      expect counts(omar) == model.counts() and on_desk().sum(it => it.short) == model.counts()[3]
+      expect counts(omar) == model.counts()
+        and short_appeals().sum(it => it.short) == model.counts()[3]
       expect asked(omar).filter(it => it.ends_with("pending") or it.ends_with("accepted")).sorted()
         == model.people.filter_map(it => match it.part {
           :not_in => none
@@ -207,61 +204,5 @@ test "an appeal asks just those whom the rules say, whatever happens" (
 
     set_standing(omar, :approved)
     expect scene.drivers.map(who => 3 - tries_left(omar, who)) == model.people.map(it => it.tries)
-  })
-}
-
-test "answers, an expiry, cover and a dismissal arrive at once, and no place is filled twice"
-    with scenarios {
-  set_time_limit(5m)
-  play(() => {
-    (omar, admin) = (approved_organizer("omar"), signed_in("admin"))
-    (ana, ben, _) = (van_driver("ana"), van_driver("ben"), van_driver("cy"))
-    deadline = Clock.now() + 24h
-    id = appeals_for(omar, 4)
-    spare = ["dee", "eve", "flo", "gus", "hal"].map(name => van_driver(name))
-    calls = [
-      (ana.client, acting(open_request(ana), :accept)),
-      (ben.client, acting(open_request(ben), :decline)),
-      (admin, Server.shortfalls.ask(id, spare[3].van)),
-      (admin, Server.shortfalls.ask(id, spare[4].van)),
-      (omar, dismissing(id, 4)),
-    ]
-
-    wait(deadline - Clock.now() + each(-5ms, 0ms, 5ms))
-    worked = simulate(only: [], () => {
-      tasks.map_index(5, i => calls[i].0.post_call(calls[i].1).status() == 200)
-    })
-
-    wait(5s)
-
-    // Just one of the last three gets the short place, and each that's vacated is filled once.
-    (needed, accepted) = (4 - Int(worked[4]), Int(worked[0]))
-    expect worked[2..].count(it => it) == 1
-    expect counts(omar) == [needed, accepted, needed - accepted, 0]
-    expect asked(omar).size == needed + 3 - accepted
-  })
-}
-
-test "three groups appeal at once, and nobody is asked by two of them" with scenarios {
-  set_time_limit(5m)
-  play(() => {
-    groups = [town().omar, approved_organizer("pia"), approved_organizer("quin")]
-    made = simulate(only: [], () => tasks.map_index(3, i => groups[i].send(appealing(2))))
-    expect made.map(it => it.short).sorted() == [0, 0, 1]
-    expect groups.flat_map(group => asked(group)).sorted()
-      == ["ana pending", "ben pending", "cy pending", "dee pending", "eve pending"]
-  })
-}
-
-test "a place passes on once, even if the server crashes or its disk fails" with scenarios {
-  set_time_limit(5m)
-  play(() => {
-    Town { ana, omar, .. } = town()
-    _ = appeals_for(omar, 1)
-    same_call = ana.client.with_header("idempotency-key", "first-answer")
-    decline = acting(open_request(ana), :decline)
-    _ = simulate(() => same_call.post_call(decline))
-    same_call.send(decline)
-    expect asked(omar) == ["ana declined", "ben pending"] and counts(omar) == [1, 0, 1, 0]
   })
 }
