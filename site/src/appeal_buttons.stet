@@ -1,12 +1,12 @@
 // The buttons that lower what an appeal needs.
 import calls
 import widgets/dialog
-import ../../share/dates
 import ../../src/appeals { AppealCard }
 import ../../src/shortfalls { Need }
+import ./labels
 
 pub view AppealButtons(appeal: AppealCard) {
-  live job: Text = "{appeal.skill} on {dates.short(appeal.slot.date)}"
+  live job = labels.job(appeal.skill, appeal.slot.date)
 
   fn cancel() {
     is_sure = await dialog.confirm(

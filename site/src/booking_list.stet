@@ -5,82 +5,64 @@ import time
 import widgets/dialog
 import ../../share/dates
 import ../../share/hours
+import ../../share/slot { Slot }
 import ../../src/actions { Action, Side, Stage }
 import ../../src/appeals { AppealCard }
 import ../../src/bookings { Card, ContactDetails, Progress }
 import ./appeal_buttons { AppealButtons }
 import ./confirm_time_form { ConfirmTimeForm }
 import ./cover_list { DismissButton }
+import ./labels
 import ./move_dialog { MoveDialog }
 import ./presses
 
 // This draws nothing if there are no cards.
-pub view BookingList(title: Str, cards: [Card], side: Side, ...section) {
+pub view BookingList(title: Str, cards: [Card], side: Side, ...JobList) {
   if not cards.is_empty() {
-    <section ...>
-      <h2>{title}</h2>
-      <ul class="bookings">
-        for card in cards { <BookingRow card={card} side={side}/> }
-      </ul>
-    </section>
+    <JobList heading={title} ...>
+      for card in cards { <BookingRow card={card} side={side}/> }
+    </JobList>
   }
 }
 
 view BookingRow(card: Card, side: Side) {
-  <li class="booking {card.stage.name}" tabindex="-1">
-    <Leaf date={card.slot.date} is_over={card.is_over}/>
-    <div class="details">
-      <h3>
-        match side {
-          :organizer => "{card.person} · {card.skill}"
-          :volunteer => "{card.group} · {card.skill}"
-        }
-      </h3>
-      <p class="when">"{card.slot.times()} · {card.place}"</p>
-      if card.moved_from is some(was) {
-        <p class="facts moved">"Moved from {dates.long(was.date)}, {was.times()}"</p>
-      }
-      <p class="prose">{card.duty}</p>
-      <Standing card={card} side={side}/>
-      if card.contact is some(contact) { <ContactLine name={card.person} contact={contact}/> }
-    </div>
+  live other_side = if side is :organizer { card.person } else { card.group }
+
+  <JobRow
+    class={card.stage.name}
+    heading="{@other_side} · {card.skill}"
+    slot={card.slot}
+    moved_from={card.moved_from}
+    is_over={card.is_over}
+    place={card.place}
+    duty={card.duty}
+  >
+    view facts() { <StandingAndContact card={card} side={side}/> }
     <Buttons card={card}/>
-  </li>
+  </JobRow>
 }
 
 // Each appeal is one job, with those of `cards` that it asked beneath it. This draws nothing if
 // there are no appeals.
-pub view AppealList(title: Str, appeals: [AppealCard], cards: [Card], ...section) {
+pub view AppealList(title: Str, appeals: [AppealCard], cards: [Card], ...JobList) {
   if not appeals.is_empty() {
-    <section ...>
-      <h2>{title}</h2>
-      <ul class="bookings">
-        for appeal in appeals {
-          <AppealRow appeal={appeal} asked={cards.filter(card => card.appeal_id == appeal.id)}/>
-        }
-      </ul>
-    </section>
+    <JobList heading={title} ...>
+      for appeal in appeals {
+        <AppealRow appeal={appeal} asked={cards.filter(card => card.appeal_id == appeal.id)}/>
+      }
+    </JobList>
   }
 }
 
 view AppealRow(appeal: AppealCard, asked: [Card]) {
-  <li class="booking" tabindex="-1">
-    <Leaf date={appeal.slot.date} is_over={appeal.is_over}/>
-    <div class="details">
-      <h3>{appeal.skill}</h3>
-      <p class="when">"{appeal.slot.times()} · {appeal.place}"</p>
-      <p class="prose">{appeal.duty}</p>
-      <p class="facts counts">
-        if appeal.is_canceled {
-          <span class="status">"Canceled"</span>
-        } else {
-          <span>"{appeal.needed} needed"</span>
-          <span>"{appeal.accepted} accepted"</span>
-          <span>"{appeal.waiting} waiting"</span>
-          <span class.danger={appeal.short > 0}>"{appeal.short} short"</span>
-        }
-      </p>
-    </div>
+  <JobRow
+    heading={appeal.skill}
+    slot={appeal.slot}
+    is_over={appeal.is_over}
+    place={appeal.place}
+    duty={appeal.duty}
+  >
+    view facts() { <Counts appeal={appeal}/> }
     <div class="row buttons">
       if appeal.is_open and appeal.needed > 0 { <AppealButtons appeal={appeal}/> }
     </div>
@@ -89,13 +71,61 @@ view AppealRow(appeal: AppealCard, asked: [Card]) {
         <li class={card.stage.name} tabindex="-1">
           <div class="details">
             <p class="name">{card.person}</p>
-            <Standing card={card} side={:organizer}/>
-            if card.contact is some(contact) { <ContactLine name={card.person} contact={contact}/> }
+            <StandingAndContact card={card} side={:organizer}/>
           </div>
           <Buttons card={card}/>
         </li>
       }
     </ul>
+  </JobRow>
+}
+
+view Counts(appeal: AppealCard) {
+  <p class="facts counts">
+    if appeal.is_canceled {
+      <span class="status">"Canceled"</span>
+    } else {
+      <span>"{appeal.needed} needed"</span>
+      <span>"{appeal.accepted} accepted"</span>
+      <span>"{appeal.waiting} waiting"</span>
+      <span class.danger={appeal.short > 0}>"{appeal.short} short"</span>
+    }
+  </p>
+}
+
+// ## What both kinds of job share
+
+view JobList(heading: Str, children: view(), ...section) {
+  <section ...>
+    <h2>{heading}</h2>
+    <ul class="bookings">children()</ul>
+  </section>
+}
+
+// `facts` goes under the duty, and `children` after all of the details.
+view JobRow(
+  heading: Str,
+  slot: Slot,
+  moved_from: Slot? = none,
+  is_over: Bool,
+  place: Str,
+  duty: Str,
+  facts: view(),
+  children: view(),
+  ...li,
+) {
+  <li class="booking" tabindex="-1" ...>
+    <Leaf date={slot.date} is_over={is_over}/>
+    <div class="details">
+      <h3>{heading}</h3>
+      <p class="when">"{slot.times()} · {place}"</p>
+      if moved_from is some(was) {
+        <p class="facts moved">"Moved from {dates.long(was.date)}, {was.times()}"</p>
+      }
+      <p class="prose">{duty}</p>
+      facts()
+    </div>
+    children()
   </li>
 }
 
@@ -118,7 +148,7 @@ table stage_label(stage: Stage) -> Str {
   :worked    => "Done"
 }
 
-view Standing(card: Card, side: Side) {
+view StandingAndContact(card: Card, side: Side) {
   <p class="facts standing">
     <span
       class="status"
@@ -135,6 +165,7 @@ view Standing(card: Card, side: Side) {
       <span class="held">"Holds {hours.text(card.slot.minutes())}, travel included"</span>
     }
   </p>
+  if card.contact is some(contact) { <ContactLine name={card.person} contact={contact}/> }
 }
 
 view ContactLine(name: Str, contact: ContactDetails) {
@@ -155,12 +186,15 @@ table verb(choice: Action, stage: Stage) -> Str {
 view Buttons(card: Card) {
   live decision = calls.deciding_on(Progress { id: card.id, stage: card.stage, slot: card.slot })
   live who: Text = if card.appeal_id is none { "" } else { "{card.person} for " }
-  live job: Text = "{@who}{card.skill} on {dates.short(card.slot.date)}"
+  live job: Text = "{@who}{labels.job(card.skill, card.slot.date)}"
   var is_moving = false
 
   // Only an acceptance can be taken back, so the others ask first.
   fn act(chosen: Action) {
     button: Text = "{chosen.name} {card.id}"
+
+    // A stray press shouldn't even open the dialog. But it's the press in the dialog that decides
+    // and moves the rows, so `may_decide` has to come after that, to note where it was.
     if presses.is_stray(button) { return }
 
     word = verb(chosen, card.stage)

@@ -1,11 +1,11 @@
 // The form in which a volunteer says how long a job really took.
-import ../../share/dates
 import ../../share/hours
 import ../../src/bookings { Card }
+import ./labels
 import ./presses
 
 pub view ConfirmTimeForm(card: Card) {
-  live job: Text = "{card.skill} on {dates.short(card.slot.date)}"
+  live job = labels.job(card.skill, card.slot.date)
   live longest = min(24 * 60, card.slot.minutes() + 8 * 60)
 
   // allow(unchecked-edit): It suggests the time that was held, and is only ever saved once.

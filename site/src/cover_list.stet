@@ -4,9 +4,11 @@ import time
 import widgets/dialog
 import ../../share/dates
 import ../../share/hours
+import ../../share/slot { Slot }
 import ../../src/cover { CancellationCard, Candidate }
 import ../../src/shortfalls { Need, Shortfall }
 import ./appeal_buttons { DismissPlaceButton }
+import ./labels
 import ./presses
 
 pub view CoverList(cancellations: [CancellationCard], shortfalls: [Shortfall]) {
@@ -21,27 +23,31 @@ pub view CoverList(cancellations: [CancellationCard], shortfalls: [Shortfall]) {
     if cancellations.is_empty() and shortfalls.is_empty() {
       <p class="all-clear">"Nothing needs cover."</p>
     }
-    for job in cancellations {
-      <article>
-        <h3>"{job.group} · {job.skill}"</h3>
-        <p class="when">
-          "{dates.long(job.slot.date)}, {job.slot.times()} · {job.place} · {job.canceled_by} canceled"
-        </p>
-        if job.waiting_for is some(name) {
-          <p class="status warning">"Waiting for {name} to answer"</p>
-        } else {
-          <Candidates
-            job_id={job.id}
-            candidates={job.candidates}
-            date={job.slot.date}
-            on.ask={await Server.cover.ask(job.id, value)}
-          />
-          <DismissButton id={job.id} job="{job.skill} on {dates.short(job.slot.date)}"/>
-        }
-      </article>
-    }
+    for job in cancellations { <CanceledJob job={job}/> }
     for job in shortfalls { <ShortJob job={job}/> }
   </section>
+}
+
+view CanceledJob(job: CancellationCard) {
+  <JobToCover
+    group={job.group}
+    skill={job.skill}
+    slot={job.slot}
+    place={job.place}
+    standing="{job.canceled_by} canceled"
+  >
+    if job.waiting_for is some(name) {
+      <WaitingFor name={name}/>
+    } else {
+      <Candidates
+        job_id={job.id}
+        candidates={job.candidates}
+        date={job.slot.date}
+        on.ask={await Server.cover.ask(job.id, value)}
+      />
+      <DismissButton id={job.id} job={labels.job(job.skill, job.slot.date)}/>
+    }
+  </JobToCover>
 }
 
 view ShortJob(job: Shortfall) {
@@ -51,14 +57,14 @@ view ShortJob(job: Shortfall) {
     "cover asked for"
   }
 
-  <article>
-    <h3>"{job.group} · {job.skill}"</h3>
-    <p class="when">
-      "{dates.long(job.slot.date)}, {job.slot.times()} · {job.place} · {@standing}"
-    </p>
-    for i, name in job.waiting_for key i {
-      <p class="status warning">"Waiting for {name} to answer"</p>
-    }
+  <JobToCover
+    group={job.group}
+    skill={job.skill}
+    slot={job.slot}
+    place={job.place}
+    standing={@standing}
+  >
+    for i, name in job.waiting_for key i { <WaitingFor name={name}/> }
     if job.short > 0 {
       <Candidates
         job_id={job.id}
@@ -68,11 +74,21 @@ view ShortJob(job: Shortfall) {
       />
       <DismissPlaceButton
         need={Need { id: job.id, needed: job.needed }}
-        job="{job.skill} on {dates.short(job.slot.date)}"
+        job={labels.job(job.skill, job.slot.date)}
       />
     }
+  </JobToCover>
+}
+
+view JobToCover(group: Str, skill: Str, slot: Slot, place: Str, standing: Str, children: view()) {
+  <article>
+    <h3>"{group} · {skill}"</h3>
+    <p class="when">"{dates.long(slot.date)}, {slot.times()} · {place} · {standing}"</p>
+    children()
   </article>
 }
+
+view WaitingFor(name: Str) { <p class="status warning">"Waiting for {name} to answer"</p> }
 
 // `on.ask` is given an entry's id.
 view Candidates(job_id: Text, candidates: [Candidate], date: time.Date, on.ask: Text) {
