@@ -50,11 +50,11 @@ hgroup > p { margin-top: .35rem }
 .hours-left { color: var(--muted-foreground); font: 1.15rem var(--font-heading) }
 .hours-left b { color: var(--foreground); font-size: 2rem; font-weight: 400 }
 
-.cover { display: grid; gap: 2rem; max-width: 34rem; margin-inline: auto; padding: 9vh 1rem 2rem }
-.cover > header { display: grid; gap: .75rem; padding-block: 2rem; border-block: 3px double var(--input); text-align: center }
-.cover h1 { font-size: 1.5rem }
-.cover-title { font: italic clamp(2.2rem, 9vw, 3.4rem) / 1.1 var(--font-heading) }
-.cover-text { color: var(--muted-foreground); font: 1.1rem / 1.45 var(--font-heading) }
+.title-page { display: grid; gap: 2rem; max-width: 34rem; margin-inline: auto; padding: 9vh 1rem 2rem }
+.title-page > header { display: grid; gap: .75rem; padding-block: 2rem; border-block: 3px double var(--input); text-align: center }
+.title-page h1 { font-size: 1.5rem }
+.book-title { font: italic clamp(2.2rem, 9vw, 3.4rem) / 1.1 var(--font-heading) }
+.blurb { color: var(--muted-foreground); font: 1.1rem / 1.45 var(--font-heading) }
 
 .sign-in { width: 100%; max-width: 24rem; margin-inline: auto }
 .signed-out { visibility: hidden }

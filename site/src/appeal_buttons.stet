@@ -1,8 +1,8 @@
 // The buttons that lower what an appeal needs.
-import calls
 import widgets/dialog
 import ../../src/appeals { AppealCard }
 import ../../src/shortfalls { Need }
+import ./dismiss_buttons { DismissPlaceButton }
 import ./labels
 
 pub view AppealButtons(appeal: AppealCard) {
@@ -24,22 +24,5 @@ pub view AppealButtons(appeal: AppealCard) {
   }
   <button aria-label="Cancel the appeal for {@job}" on.click={await cancel()}>
     "Cancel appeal"
-  </button>
-}
-
-pub view DismissPlaceButton(need: Need, job: Text) {
-  live decision = calls.deciding_on(need)
-
-  fn dismiss() {
-    is_sure = await dialog.confirm(
-      "Stop looking for one of the people for {job}?",
-      accept: "Need one fewer",
-      decline: "Go back",
-    )
-    if is_sure { await Server.shortfalls.dismiss(@decision.seen) }
-  }
-
-  <button class="link" aria-label="Dismiss a short place for {job}" on.click={await dismiss()}>
-    "Dismiss a short place"
   </button>
 }

@@ -4,7 +4,7 @@ import widgets/dialog
 import widgets/toasts
 import ../../share/headcount
 import ../../src/appeals { AppealCard, NewAppeal }
-import ./request_dialog { WhatFields, WhenFields }
+import ./job_fields { WhatFields, WhenFields }
 
 pub view AppealDialog(heading: Text, date: time.Date?, on.close) {
   fn send(wanted: NewAppeal) {

@@ -11,7 +11,7 @@ import ../../src/appeals { AppealCard }
 import ../../src/bookings { Card, ContactDetails, Progress }
 import ./appeal_buttons { AppealButtons }
 import ./confirm_time_form { ConfirmTimeForm }
-import ./cover_list { DismissButton }
+import ./dismiss_buttons { DismissCancellationButton }
 import ./labels
 import ./move_dialog { MoveDialog }
 import ./presses
@@ -216,7 +216,7 @@ view Buttons(card: Card) {
   <div class="row buttons">
     if card.may_confirm { <ConfirmTimeForm card={card}/> }
     if card.needs_cover {
-      <DismissButton id={card.id} job={@job}/>
+      <DismissCancellationButton id={card.id} job={@job}/>
       <a class="button" href="/directory?date={card.slot.date}&search={card.skill}">
         "Find someone"
       </a>

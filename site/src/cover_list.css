@@ -5,4 +5,3 @@ ol { justify-self: stretch; margin: .2rem 0; padding: 0 0 0 1rem; border-inline-
 ol:empty { display: none }
 li { display: flex; gap: .75rem; align-items: baseline; padding-block: .2rem }
 li button { margin-inline-start: auto }
-.link { font-size: .85rem }

@@ -1,13 +1,12 @@
 // The jobs that a volunteer has canceled and the appeals that are short, each with the people who
 // could step in.
 import time
-import widgets/dialog
 import ../../share/dates
 import ../../share/hours
 import ../../share/slot { Slot }
 import ../../src/cover { CancellationCard, Candidate }
 import ../../src/shortfalls { Need, Shortfall }
-import ./appeal_buttons { DismissPlaceButton }
+import ./dismiss_buttons { DismissCancellationButton, DismissPlaceButton }
 import ./labels
 import ./presses
 
@@ -45,7 +44,7 @@ view CanceledJob(job: CancellationCard) {
         date={job.slot.date}
         on.ask={await Server.cover.ask(job.id, value)}
       />
-      <DismissButton id={job.id} job={labels.job(job.skill, job.slot.date)}/>
+      <DismissCancellationButton id={job.id} job={labels.job(job.skill, job.slot.date)}/>
     }
   </JobToCover>
 }
@@ -114,20 +113,4 @@ view Candidates(job_id: Text, candidates: [Candidate], date: time.Date, on.ask: 
       </li>
     }
   </ol>
-}
-
-pub view DismissButton(id: Text, job: Text) {
-  fn dismiss() {
-    if await dialog.confirm(
-      "Stop looking for cover for {job}?",
-      accept: "Stop looking",
-      decline: "Go back",
-    ) {
-      await Server.cover.dismiss(id)
-    }
-  }
-
-  <button class="link" aria-label="No cover needed for {job}" on.click={await dismiss()}>
-    "No cover needed"
-  </button>
 }

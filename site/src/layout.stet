@@ -21,14 +21,14 @@ pub view Layout(children: view()) {
 }
 
 // Goes around the screens that a visitor sees, like the title page of a book.
-pub view Cover(children: view()) in Layout { <TitlePage>children()</TitlePage> }
+pub view VisitorLayout(children: view()) in Layout { <TitlePage>children()</TitlePage> }
 
 pub view TitlePage(children: view()) {
-  <div class="cover">
+  <div class="title-page">
     <header>
       <p class="kicker">"{town.name} Volunteer Center"</p>
-      <p class="cover-title">"Borrow a Volunteer"</p>
-      <p class="cover-text">
+      <p class="book-title">"Borrow a Volunteer"</p>
+      <p class="blurb">
         "A directory of neighbors who will drive a van, interpret or check the accounts. Each sets one private limit on their hours, and it holds across every group in town."
       </p>
     </header>

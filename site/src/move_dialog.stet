@@ -5,7 +5,7 @@ import widgets/toasts
 import ../../share/dates
 import ../../src/bookings { Card, Progress }
 import ../../src/moves { NewTime }
-import ./request_dialog { WhenFields }
+import ./job_fields { WhenFields }
 
 pub view MoveDialog(card: Card, seen: Seen<Progress>, on.close) {
   fn send(shown: Seen<Progress>, wanted: NewTime) {

@@ -4,12 +4,10 @@ import time
 import widgets/dialog
 import widgets/toasts
 import ../../share/dates
-import ../../share/hours
 import ../../share/repeat { Repeat }
-import ../../share/slot
 import ../../src/directory { Listing }
 import ../../src/requests { Outcome, Request }
-import ./layout { Field }
+import ./job_fields { WhatFields, WhenFields }
 
 pub view RequestDialog(listing: Listing, date: time.Date?, on.close) {
   fn send(request: Request) {
@@ -58,21 +56,6 @@ fn report(outcome: Outcome, name: Str) {
   )
 }
 
-pub view WhenFields(date: time.Date?, start: Int = 9 * 60, end: Int = 11 * 60) {
-  <div class="side-by-side">
-    <Field label="Date" name="date" type="date" value={date.map(day => "{day}")} required/>
-    <TimeField label="From" name="start" value="{start}"/>
-    <TimeField label="Until" name="end" value="{end}"/>
-  </div>
-}
-
-pub view WhatFields() {
-  <Field label="Where" name="place" required/>
-  <div>
-    <label>"What needs doing" <textarea name="duty" rows="3" required></textarea></label>
-  </div>
-}
-
 view RepeatFields() {
   var chosen = Repeat.once
 
@@ -91,18 +74,5 @@ view RepeatFields() {
         </select>
       </label>
     }
-  </div>
-}
-
-view TimeField(label: Str, ...select) {
-  <div>
-    <label>
-      {label}
-      <select ...>
-        for quarter in slot.earliest / hours.step..=slot.latest / hours.step {
-          <option value={quarter * hours.step}>{dates.clock(quarter * hours.step)}</option>
-        }
-      </select>
-    </label>
   </div>
 }

@@ -1,0 +1,1 @@
+.cancellation { font-size: .85rem }
